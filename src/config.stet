@@ -1,0 +1,180 @@
+// The operator's configuration: how to probe, and the court's rules.
+import json { Node }
+import time
+import zone { Zone }
+import ./calendar
+import ./needs { Need }
+import ./thresholds { ClockTime, Threshold }
+
+// Text from a person that goes in a statement, where it mustn't be able to forge a line.
+pub type Line = Text
+  where not it.is_blank() and not it.char_list().any(c => c.is_unsafe_to_print()),
+    "has to be one line of text"
+
+pub data Config {
+  court: Line,
+  zone_name: Text,
+  zone: Zone,
+  staff_group: Int?,
+  schedule: Schedule,
+  probes: List<Probe>,
+  // The components that have probes, and the retired ones that earlier rules may still name.
+  components: Set<Text>,
+  rules: List<Rules>,
+}
+
+pub data Schedule { interval: Duration, timeout: Duration }
+pub data Probe { component: Text, program: Text, arguments: List<Text> }
+pub data Service { name: Line, need: Need }
+
+// The court's rules, from the day `since` until a later set takes over.
+pub data Rules {
+  since: time.Date,
+  services: List<Service>,
+  thresholds: List<Threshold>,
+  excuses_maintenance: Bool,
+}
+
+pub fn Config.rules_on(self, date: time.Date) -> Rules? {
+  @rules.filter(rules => not rules.since.is_after(date)).max_by(rules => rules.since)
+}
+
+// Filing works only while all of its services do.
+pub fn Rules.filing(self) -> Need {
+  :at_least(@services.size, @services.map(service => service.need))
+}
+
+const seconds_in_day = 86_400
+
+pub fn parse(source: [u8], find_zone: fn(Str) -> Zone?) -> Config {
+  document = json.parse(source)
+  top = document.root()
+  top.deny_unknown_names([
+    "court", "time_zone", "staff_group", "interval_seconds", "timeout_seconds", "probes", "retired",
+    "rules",
+  ])
+
+  zone_name = top.at("time_zone").text()
+  interval = top.at("interval_seconds").int(1, seconds_in_day)
+  timeout = top.at("timeout_seconds").int(1, interval)
+
+  var probes = List<Probe>()
+  for member in top.at("probes").entries() { probes.push(parse_probe(member.name, member.value)) }
+  probed = Set.of(probes.map(probe => probe.component))
+  retired = top.at("retired").opt_list(f: node => component_name(node.text(), node)) else []
+  components = probed.union(Set.of(retired))
+
+  Config {
+    court: line(top.at("court").text(), top.at("court")),
+    zone: find_zone(zone_name) else fail top.at("time_zone").error("isn't a known time zone"),
+    zone_name,
+    staff_group: top.at("staff_group").opt_int(0, 0xffff_fffe),
+    schedule: Schedule {
+      interval: Duration.from_seconds(interval),
+      timeout: Duration.from_seconds(timeout),
+    },
+    probes,
+    rules: parse_history(top.at("rules"), components, probed),
+    components,
+  }
+}
+
+fn line(text: Str, at: Node) -> Line {
+  Line.of(text) else fail at.error("has to be one line of text")
+}
+
+// A component's name is also the name of its files.
+fn component_name(name: Str, at: Node) -> Text {
+  is_plain = name.bytes.all(byte => byte.is_letter() or byte.is_digit() or byte is '-' | '_')
+  if not is_plain or not 1 <= name.size <= 200 {
+    fail at.error("a component's name has 1 to 200 ASCII letters, digits, - or _")
+  }
+
+  name
+}
+
+fn parse_probe(name: Str, command: Node) -> Probe {
+  words = command.list(min_items: 1, f: word => word.text())
+  Probe { component: component_name(name, command), program: words[0], arguments: words[1..] }
+}
+
+fn parse_history(list: Node, components: Set<Text>, probed: Set<Text>) -> List<Rules> {
+  history = list.list(min_items: 1, f: node => parse_rules(node, components))
+  for i in 1..history.size {
+    if not history[i].since.is_after(history[i - 1].since) {
+      fail list.item(i).at("since").error("has to be later than the one before it")
+    }
+  }
+
+  if not probed.has_all(history[history.size - 1].filing().components()) {
+    fail list.item(history.size - 1).error("the latest rules can't name a retired component")
+  }
+
+  history
+}
+
+fn parse_rules(node: Node, components: Set<Text>) -> Rules {
+  node.deny_unknown_names(["since", "services", "thresholds", "excuses_maintenance"])
+  var services = List<Service>()
+  for member in node.at("services").entries() {
+    name = line(member.name, member.value)
+    services.push(Service { name, need: parse_need(member.value, components) })
+  }
+
+  if services.is_empty() { fail node.at("services").error("needs at least one service") }
+  Rules {
+    since: node.at("since").decode<time.Date>(),
+    services,
+    thresholds: node.at("thresholds").list(min_items: 1, f: parse_threshold),
+    excuses_maintenance: node.at("excuses_maintenance").opt_bool() else false,
+  }
+}
+
+// The JSON parser has already limited how deep this can go.
+fn parse_need(node: Node, components: Set<Text>) -> Need {
+  if node.as_text() is some(name) {
+    if not components.has(name) { fail node.error("isn't in probes or in retired") }
+    return :component(name)
+  }
+
+  if node.get("all") is some(list) {
+    node.deny_unknown_names(["all"])
+    parts = parse_parts(list, components)
+    return :at_least(parts.size, parts)
+  }
+
+  if node.get("any") is some(list) {
+    node.deny_unknown_names(["any"])
+    return :at_least(1, parse_parts(list, components))
+  }
+
+  count = node.get("at_least")
+    else fail node.error("has to be a component's name, or an object with all, any or at_least")
+
+  node.deny_unknown_names(["at_least", "of"])
+  parts = parse_parts(node.at("of"), components)
+  :at_least(count.int(1, parts.size), parts)
+}
+
+fn parse_parts(list: Node, components: Set<Text>) -> List<Need> {
+  parts = list.list(min_items: 1, f: part => parse_need(part, components))
+
+  // A part that's listed twice would pass for its own substitute.
+  if parts.any(part => parts.count(other => other == part) > 1) {
+    fail list.error("has the same part twice")
+  }
+
+  parts
+}
+
+fn parse_threshold(node: Node) -> Threshold {
+  node.deny_unknown_names(["from", "until", "seconds"])
+  from = parse_clock_time(node.at("from"))
+  until = parse_clock_time(node.at("until"))
+  if until <= from { fail node.at("until").error("has to be later than from") }
+  Threshold { from, until, seconds: node.at("seconds").int(1, until - from) }
+}
+
+fn parse_clock_time(node: Node) -> ClockTime {
+  calendar.parse_clock_time(node.text()) else fail node.error("has to be from 00:00 to 24:00")
+}

@@ -1,0 +1,68 @@
+import tzdata
+
+const example: Str = embed "../court.example.json"
+
+fn parsed(source: Str) -> Config { parse(source, tzdata.load) }
+
+// Where the example goes wrong once it has this edit.
+fn fault_after(before: Str, after: Str) -> Text {
+  _ = parsed(example.replace(before, after)) catch e { return e.path }
+  "nowhere"
+}
+
+test "the example is read" {
+  config = parsed(example)
+  expect config.schedule == Schedule { interval: 30s, timeout: 10s }
+  expect config.probes[1]
+    == Probe { component: "database-a", program: "pg_isready", arguments: ["-h", "db-a.example"] }
+  expect config.rules[0].services[0].need == :at_least(2, [
+    :component("portal"),
+    :at_least(1, [:component("database-a"), :component("database-b")]),
+  ])
+  expect config.rules[0].thresholds[1] == Threshold { from: 82_800, until: 86_400, seconds: 1 }
+}
+
+test fault_after {
+  "Sao_Paulo", "Atlantis"                      => "time_zone"
+  "de Exemplo", `\nde Exemplo`                 => "court"
+  `: 10,`, `: 31,`                             => "timeout_seconds"
+  `"portal": [`, `"../portal": [`              => "probes.../portal"
+  `["pg_isready", "-h", "db-a.example"]`, "[]" => "probes.database-a"
+  `"at_least": 2`, `"at_least": 4`             => "rules[0].services.petitions.all[1].at_least"
+  `"signer-3"]`, `"signer-4"]`                 => "rules[0].services.petitions.all[1].of[2]"
+  `"signer-3"]`, `"signer-2"]`                 => "rules[0].services.petitions.all[1].of"
+  `"at_least"`, `"most"`                       => "rules[0].services.petitions.all[1]"
+  `"until": "23:00"`, `"until": "05:00"`       => "rules[0].thresholds[0].until"
+  `"seconds": 1}`, `"seconds": 3601}`          => "rules[0].thresholds[1].seconds"
+  `"seconds": 1}`, `"seconds": 0}`             => "rules[0].thresholds[1].seconds"
+  "excuses_maintenance", "excuse"              => "rules[0].excuse"
+}
+
+// Puts another set of rules before the example's, which names a component that has no probe.
+fn with_earlier_rules(since: Str) -> Text {
+  earlier = `
+    "retired": ["mainframe"],
+    "rules": [
+      {"since": "SINCE", "services": {"all": "mainframe"},
+       "thresholds": [{"from": "00:00", "until": "24:00", "seconds": 60}]},
+    `
+  example.replace(`"rules": [`, earlier.replace("SINCE", since))
+}
+
+fn rules_since(date: Str) -> Text? {
+  rules = try parsed(with_earlier_rules("2020-06-01")).rules_on(try time.Date.parse(date))
+  "{rules.since}"
+}
+
+test "a day is judged by the rules of its own date" {
+  expect rules_since("2020-05-31") is none
+  expect rules_since("2020-06-01") == "2020-06-01" and rules_since("2026-12-31") == "2020-06-01"
+  expect rules_since("2027-01-01") == "2027-01-01" and rules_since("9999-01-01") == "2027-01-01"
+}
+
+test "the rules come in order, and the latest have all their probes" {
+  expect parsed(with_earlier_rules("2027-01-01")) fails json.Error { path: "rules[1].since", .. }
+  expect parsed(
+    with_earlier_rules("2020-06-01").replace(`"signer-3"]`, `"mainframe"]`)
+  ) fails json.Error { path: "rules[1]", .. }
+}

@@ -1,0 +1,91 @@
+// What the probes have proved. There's a file for each component and each date in UTC, which only
+// grows. Each line stands alone and has a checksum, so one that's lost or damaged only makes its
+// own seconds unobserved:
+//
+//     5f0e9a11 2027-01-06T12:00:01Z 2027-01-06T12:00:31Z failed exit 7
+import cores
+import crc
+import io
+import time
+import zone
+import ./needs { State }
+import ./timelines { Instant, Span }
+
+pub data Observation { span: Span, works: Bool }
+
+pub type Journal { folder: Path }
+
+pub fn Journal.new(data_folder: Path) -> Journal { Journal { folder: "{data_folder}/readings" } }
+
+// The observation is durable when this returns. `detail` is only for people who read the file.
+pub fn Journal.add(self, component: Str, observation: Observation, detail: Str) {
+  line = encode(component, observation, detail)
+  for date in utc_dates(observation.span) {
+    io.make_folders("{@folder}/{date}")
+    io.append_lines(@file(date, component), line)
+  }
+}
+
+// A file that can't be read is a failure, since it may well hold an outage.
+pub fn Journal.timeline(self, component: Str, day: Span) -> List<State> {
+  files = utc_dates(day).map(date => {
+    io.read(@file(date, component)) catch io.Error { reason: :missing, .. } { [] }
+  })
+
+  // Probes have to stay on time while this runs.
+  (timeline, damaged) = cores.compute(() => replay(component, files, day)) else fail NoAnswer {}
+  if damaged > 0 {
+    Log.line("{component}: skipped {damaged} damaged lines of its readings")
+  }
+
+  timeline
+}
+
+fn Journal.file(self, date: time.Date, component: Str) -> Path {
+  "{@folder}/{date}/{component}.log"
+}
+
+fn utc_dates(span: Span) -> List<time.Date> {
+  first = time.date(Moment.from_seconds(span.from))
+  first.through(time.date(Moment.from_seconds(span.until - 1)))
+}
+
+// Also returns the number of damaged lines.
+fn replay(component: Str, files: [List<u8>], day: Span) -> (List<State>, Int) {
+  var worked = List<Span>(), failed = List<Span>(), damaged = 0
+  for file in files {
+    for line in file.split('\n') {
+      if line.is_empty() { continue }
+      match decode(component, line) {
+        some(seen) => if seen.works { worked.push(seen.span) } else { failed.push(seen.span) }
+        none => damaged += 1
+      }
+    }
+  }
+
+  (timelines.of_component(worked, failed, day), damaged)
+}
+
+// The name is included because a power cut can leave another file's old bytes in this one.
+fn checksum(component: Str, fields: [u8]) -> Text {
+  crc.crc32(crc.crc32(0, component), fields).hex(8)
+}
+
+fn encode(component: Str, observation: Observation, detail: Str) -> Text {
+  answer = if observation.works { "worked" } else { "failed" }
+  fields = "{utc(observation.span.from)} {utc(observation.span.until)} {answer} {detail}"
+  "{checksum(component, fields)} {fields}\n"
+}
+
+fn utc(instant: Instant) -> Text { zone.format("%FT%TZ", Moment.from_seconds(instant)) }
+
+fn decode(component: Str, line: [u8]) -> Observation? {
+  (sum, some(fields)) = line.cut(' ') else return none
+  if sum != checksum(component, fields).bytes { return none }
+
+  [start, end, answer, ..] = fields.split(' ').list() else return none
+  from = try Instant.of((try time.parse(start)).seconds())
+  until = try Instant.of((try time.parse(end)).seconds())
+  if until < from or answer is not "worked" | "failed" { return none }
+  Observation { span: Span { from, until }, works: answer is "worked" }
+}
