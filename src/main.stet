@@ -7,12 +7,20 @@ import system
 import tzdata
 import zone { Zone }
 import ./config { Config }
+import ./daemon
 
 // Records when a court's electronic filing was down, and issues a statement for each day.
 type Invocation =
   | check(config: cli.File)  // check a configuration file
+  | daemon(DaemonOptions)    // run the probes until stopped
+
+data DaemonOptions {
+  config: cli.File,  // the probes and the court's rules
+  data: cli.File,    // where to keep the records
+}
 
 Invocation is cli.Cli
+DaemonOptions is cli.Cli { config as "--config FILE", data as "--data FOLDER" }
 
 // The system's zones come first, since its updates bring them any change in the law.
 fn find_zone(name: Str) -> Zone? {
@@ -32,6 +40,7 @@ fn run(invocation: Invocation) {
       _ = load_config(file.path())
       Console.print("The configuration is valid.")
     }
+    :daemon(options) => daemon.run(load_config(options.config.path()), options.data.path())
   }
 }
 

@@ -1,0 +1,95 @@
+import exec { Script }
+import server/scenarios { main_host, move_clock, read_file, run_command, set_disk_fault, wait }
+import ./scenes { set_exit_code, start_recorder, with_recorder }
+
+with scenarios
+
+// The portal's journal, with only the minutes and seconds of each time.
+fn recorded() -> List<Text> {
+  file = read_file("data/readings/2027-03-01/portal.log") else ""
+  file.lines().map(line => "{line[23..28]} {line[44..49]} {line[51..]}")
+}
+
+test "probes that agree prove the time between them" {
+  with_recorder(recorder => {
+    wait(1m)
+    set_exit_code("portal", 7)
+    wait(1m)
+    Exec.register("portal", Script { steps: [:sleep(1h)], ignores_signals: true })
+    wait(1m + 15s)
+    expect recorded() == [
+      "00:00 00:01 worked exit 0",
+      "00:01 01:01 worked exit 0",
+      "02:00 02:01 failed exit 7",
+      "02:01 03:01 failed timeout",
+    ]
+    recorder.signal(:term)
+    expect recorder.wait_for_exit(5s) == 0
+  })
+}
+
+test "a probe that can't tell is no evidence" {
+  with_recorder(_ => {
+    script = each(Script { code: 3 }, Script { code: 127 }, Script { runnable: false })
+    Exec.register("portal", script)
+    wait(1m)
+    set_exit_code("portal", 0)
+    wait(1m)
+    expect recorded() == ["00:00 00:01 worked exit 0", "02:00 02:01 worked exit 0"]
+  })
+}
+
+test "nothing is assumed across a restart" {
+  with_recorder(recorder => {
+    recorder.signal(:kill)
+    wait(9s)
+    _ = start_recorder()
+    expect recorded() == ["00:00 00:01 worked exit 0", "00:10 00:11 worked exit 0"]
+  })
+}
+
+test "nothing is assumed across a jump in the date" {
+  with_recorder(_ => {
+    move_clock(20s)
+    wait(1m)
+    expect recorded() == ["00:00 00:01 worked exit 0", "01:20 01:21 worked exit 0"]
+  })
+}
+
+test "a timeout while the recorder was frozen isn't a failure" {
+  with_recorder(_ => {
+    Exec.register("portal", Script { steps: [:sleep(1h)] })
+    wait(1m)
+    main_host().pause(30s)
+    wait(45s)
+    expect recorded() == ["00:00 00:01 worked exit 0"]
+  })
+}
+
+test "a stop in the middle of a probe isn't a failure" {
+  with_recorder(recorder => {
+    Exec.register("portal", Script { steps: [:sleep(1h)] })
+    wait(1m)
+    recorder.signal(:term)
+    expect recorder.wait_for_exit(5s) == 0
+    expect recorded() == ["00:00 00:01 worked exit 0"]
+  })
+}
+
+test "a full disk is logged, and loses only the time that it lasts" {
+  with_recorder(recorder => {
+    set_disk_fault(:full)
+    wait(1m)
+    set_disk_fault(:ok)
+    wait(1m)
+    expect recorded() == ["00:00 00:01 worked exit 0", "01:01 02:01 worked exit 0"]
+    expect recorder.stderr().contains("couldn't be recorded")
+  })
+}
+
+test "a second recorder can't use the same folder" {
+  with_recorder(_ => {
+    second = run_command("daemon --config court.json --data data")
+    expect second.exit_code == 1 and second.stderr.contains("another recorder")
+  })
+}

@@ -1,0 +1,41 @@
+// Runs the real main on a simulated machine, whose clock starts at 2027-03-01 06:00 in São Paulo.
+import exec { Script }
+import sim
+import server/scenarios { HostProcess, start_command, wait }
+import ./main
+
+with scenarios
+
+// Filing needs the portal, and either database.
+pub const court_config = `
+  {
+    "court": "Tribunal de Teste",
+    "time_zone": "America/Sao_Paulo",
+    "interval_seconds": 60,
+    "timeout_seconds": 10,
+    "probes": {"portal": ["portal"], "db-a": ["db-a"], "db-b": ["db-b"]},
+    "rules": [{
+      "since": "2027-02-01",
+      "services": {"records": {"any": ["db-a", "db-b"]}, "petitions": "portal"},
+      "thresholds": [{"from": "06:00", "until": "23:00", "seconds": 180}],
+      "excuses_maintenance": true
+    }]
+  }
+  `
+
+pub fn set_exit_code(component: Str, code: Int) { Exec.register(component, Script { code }) }
+
+pub fn start_recorder() -> HostProcess {
+  recorder = start_command("daemon --config court.json --data data")
+  wait(1s)
+  recorder
+}
+
+// Every component works at first.
+pub fn with_recorder(scene: fn(HostProcess)) {
+  scenarios.run(main.main, autostart: false, files: [("court.json", court_config)], () => {
+    sim.set_max_delay(0ms)
+    for component in ["portal", "db-a", "db-b"] { set_exit_code(component, 0) }
+    scene(start_recorder())
+  })
+}
