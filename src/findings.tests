@@ -1,0 +1,72 @@
+import time
+import tzdata
+import ./config { Service }
+
+fn sao_paulo() -> Zone {
+  tzdata.load("America/Sao_Paulo") else panic("the zone is built in")
+}
+
+fn date(text: Str) -> time.Date { time.Date.parse(text) else panic("the test's date is valid") }
+
+// Filing needs a, and either b or c.
+fn rules_with(threshold: Threshold) -> Rules {
+  Rules {
+    since: date("2000-01-01"),
+    services: [
+      Service { name: "petitions", need: :component("a") },
+      Service { name: "records", need: :at_least(1, [:component("b"), :component("c")]) },
+    ],
+    thresholds: [threshold],
+    excuses_maintenance: true,
+  }
+}
+
+type Moments = List<(State, State, State)> where it.size <= 40
+
+test "a short day agrees with the spec's own words" (moments: Moments) {
+  evidence: Evidence = Map.of_pairs([
+    ("a", moments.map(m => m.0)),
+    ("b", moments.map(m => m.1)),
+    ("c", moments.map(m => m.2)),
+  ])
+  rules = rules_with(Threshold { from: 0, until: 86_400, seconds: 3 })
+  found = of_day(Span { from: 500, until: 500 + moments.size }, sao_paulo(), rules, evidence)
+
+  var down = 0, unknown = 0
+  for second, (a, b, c) in moments {
+    is_down = a is :unavailable or (b is :unavailable and c is :unavailable)
+    is_up = a is :available and (b is :available or c is :available)
+    down += Int(is_down)
+    unknown += Int(not is_down and not is_up)
+    expect found.outages.count(outage => outage.span.from <= 500 + second < outage.span.until)
+      == Int(is_down)
+    expect found.gaps.count(gap => gap.span.from <= 500 + second < gap.span.until)
+      == Int(not is_down and not is_up)
+  }
+
+  expect found.totals
+    == Totals { available: moments.size - down - unknown, unavailable: down, unobserved: unknown }
+  expect (found.verdict is :reached) == (down >= 3)
+  expect (found.verdict is :not_reached) == (down + unknown < 3)
+}
+
+// The seconds from 23:00 to 24:00 and from 00:00 to 06:00, on a day when filing never worked.
+fn late_and_early(text: Str) -> List<Int> {
+  day = calendar.day_span(sao_paulo(), date(text)) else panic("the test's date is in range")
+  evidence: Evidence = Map.of_pairs([("a", List.filled(day.size(), State.unavailable))])
+  rules = Rules {
+    ..rules_with(Threshold { from: 0, until: 1, seconds: 1 }),
+    thresholds: [
+      Threshold { from: 82_800, until: 86_400, seconds: 1 },
+      Threshold { from: 0, until: 21_600, seconds: 1 },
+    ],
+  }
+
+  found = of_day(day, sao_paulo(), rules, evidence)
+  found.assessments.map(((_, assessment)) => Int(assessment.unavailable))
+}
+
+test "a threshold's hours follow the court's clock when it changes" {
+  expect late_and_early("2019-02-16") == [7200, 21_600]
+  expect late_and_early("2018-11-04") == [3600, 18_000]
+}

@@ -1,0 +1,76 @@
+// The text of a day's findings. It depends on nothing but them, so the same facts always give the
+// same text.
+import time
+import zone { Zone }
+import ./calendar
+import ./config { Config, Rules }
+import ./findings { Findings, Incident }
+import ./needs { Need }
+import ./thresholds { Verdict }
+import ./timelines { Totals }
+
+pub fn of_findings(court: Config, date: time.Date, rules: Rules, found: Findings) -> Text {
+  [
+    section("Day", [
+      "Court: {court.court}",
+      "Date: {date} in {court.zone_name}, {length(found.day.size())}",
+    ]),
+    section("Result", [
+      "Threshold: {verdict_words(found.verdict)}",
+      "Available: {length(found.totals.available)}",
+      "Unavailable: {length(found.totals.unavailable)}",
+      "Unobserved: {length(found.totals.unobserved)}",
+    ]),
+    section("Thresholds", found.assessments.flat_map(((threshold, assessment)) => [
+      "{threshold.seconds} s from {calendar.hours(threshold.from)} to "
+        + "{calendar.hours(threshold.until)}: {verdict_words(assessment.verdict)}",
+      "  counted {assessment.unavailable} s unavailable, with {assessment.unobserved} s unobserved",
+    ])),
+    section("Outages", found.outages.flat_map(outage => incident(court.zone, outage, "failed"))),
+    section(
+      "Unobserved periods",
+      found.gaps.flat_map(gap => incident(court.zone, gap, "unobserved")),
+    ),
+    section("Services", found.services.map(((name, totals)) => "{name}: {in_brief(totals)}")),
+    section(
+      "Definition in force since {rules.since}",
+      rules.services.map(service => "{service.name} needs {need_words(service.need)}"),
+    ),
+  ].join("\n")
+}
+
+fn section(title: Str, lines: [Text]) -> Text {
+  if lines.is_empty() { return "{title}\n  None.\n" }
+  "{title}\n{lines.map(line => "  {line}\n").join("")}"
+}
+
+fn incident(court: Zone, it: Incident, condition: Str) -> List<Text> {
+  [
+    "{calendar.show_span(court, it.span)}, {length(it.span.size())}",
+    "  services: {it.services.join(", ")}",
+    "  {condition} components: {it.components.join(", ")}",
+  ]
+}
+
+fn length(seconds: Size) -> Text { "{seconds} s ({calendar.hours(seconds)})" }
+
+fn in_brief(totals: Totals) -> Text {
+  "{totals.available} s available, {totals.unavailable} s unavailable, "
+    + "{totals.unobserved} s unobserved"
+}
+
+table verdict_words(verdict: Verdict) -> Str {
+  :reached      => "REACHED"
+  :not_reached  => "NOT REACHED"
+  :undetermined => "UNDETERMINED (not proven, but the unobserved time could reach it)"
+}
+
+fn need_words(need: Need) -> Text {
+  match need {
+    :component(name) => name
+    :at_least(count, parts) => {
+      how_many = if count == parts.size { "all" } else { "at least {count}" }
+      "{how_many} of ({parts.map(need_words).join(", ")})"
+    }
+  }
+}
