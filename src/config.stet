@@ -130,7 +130,7 @@ fn parse_rules(node: Node, components: Set<Text>) -> Rules {
   }
 }
 
-// The JSON parser has already limited how deep this can go.
+// allow(may-not-terminate): each call goes deeper into the JSON, whose parser limits its depth.
 fn parse_need(node: Node, components: Set<Text>) -> Need {
   if node.as_text() is some(name) {
     if not components.has(name) { fail node.error("isn't in probes or in retired") }

@@ -1,13 +1,17 @@
 // Starts the recorder's tasks, and stops them at a signal.
 import error
 import io
+import net
+import semaphore
 import sockets
 import tasks
 import ./config { Config }
+import ./control
+import ./desk { Desk, Turns }
 import ./journal { Journal }
 import ./probes
 
-pub fn run(court: Config, data_folder: Path) {
+pub fn run(court: Config, data_folder: Path, socket: Path) {
   io.make_private_folders(data_folder)
 
   // The system releases the lock however this process ends, so it's never left stale.
@@ -15,8 +19,23 @@ pub fn run(court: Config, data_folder: Path) {
     fail error.other("another recorder is using {data_folder.display()}")
   }
 
+  listener = control.listen(socket, court.staff_group)
   log = Journal(data_folder)
+  office = Desk { court, journal: log }
+  Log.line("recording in {data_folder.display()}, and listening at {socket.display()}")
+
   _ = sockets.until_signal([:term, :int, :hup], 15s, () => {
-    tasks.each_index(court.probes.size, i => probes.watch(court.probes[i], court.schedule, log))
+    _ = tasks.all(
+      () => serve_staff(listener, office),
+      () => tasks.each_index(court.probes.size, i => {
+        probes.watch(court.probes[i], court.schedule, log)
+      }),
+    )
   })
+}
+
+fn serve_staff(listener: net.Conn, office: Desk) {
+  with Turns = semaphore.Semaphore.new(1) {
+    control.serve(listener, (request, user) => office.respond(request, user))
+  }
 }

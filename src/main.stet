@@ -4,22 +4,31 @@ import error
 import io
 import json
 import system
+import time
 import tzdata
 import zone { Zone }
 import ./config { Config }
+import ./control
 import ./daemon
+import ./protocol { Request }
 
 // Records when a court's electronic filing was down, and issues a statement for each day.
-type Invocation =
-  | check(config: cli.File)  // check a configuration file
-  | daemon(DaemonOptions)    // run the probes until stopped
+data Invocation {
+  socket: cli.File?,  // the recorder's socket, if it isn't /run/outages/socket
+  action: Action,
+}
+
+type Action =
+  | check(config: cli.File)   // check a configuration file
+  | daemon(DaemonOptions)     // run the probes and answer requests, until stopped
+  | preview(date: time.Date)  // show what the records say of a day, without issuing anything
 
 data DaemonOptions {
   config: cli.File,  // the probes and the court's rules
   data: cli.File,    // where to keep the records
 }
 
-Invocation is cli.Cli
+Invocation is cli.Cli { socket as "--socket PATH", action as "COMMAND" }
 DaemonOptions is cli.Cli { config as "--config FILE", data as "--data FOLDER" }
 
 // The system's zones come first, since its updates bring them any change in the law.
@@ -34,18 +43,37 @@ fn load_config(file: Path) -> Config {
   }
 }
 
-fn run(invocation: Invocation) {
-  match invocation {
+fn send(socket: Path, request: Request) -> u8 {
+  match control.ask(socket, request) {
+    :done(answer) => {
+      io.write_stdout(answer.text)
+      if answer.warning is some(warning) { io.print_error("outages: {warning}") }
+      0
+    }
+    :error(reason) => {
+      io.print_error("outages: {reason}")
+      1
+    }
+  }
+}
+
+fn run(action: Action, socket: Path) -> u8 {
+  match action {
     :check(file) => {
       _ = load_config(file.path())
       Console.print("The configuration is valid.")
+      0
     }
-    :daemon(options) => daemon.run(load_config(options.config.path()), options.data.path())
+    :daemon(options) => {
+      daemon.run(load_config(options.config.path()), options.data.path(), socket)
+      0
+    }
+    :preview(date) => send(socket, :preview(protocol.Day { date }))
   }
 }
 
 fn main() -> u8 {
   invocation = cli.read<Invocation>("outages") catch e { return cli.report(e) }
-  run(invocation) catch e { return io.report(1, "outages: {e}") }
-  0
+  socket: Path = invocation.socket?.path() else "/run/outages/socket"
+  run(invocation.action, socket) catch e { io.report(1, "outages: {e}") }
 }

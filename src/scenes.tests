@@ -1,7 +1,7 @@
 // Runs the real main on a simulated machine, whose clock starts at 2027-03-01 06:00 in São Paulo.
 import exec { Script }
 import sim
-import server/scenarios { HostProcess, start_command, wait }
+import server/scenarios { CommandResult, HostProcess, run_command, start_command, wait }
 import ./main
 
 with scenarios
@@ -26,7 +26,7 @@ pub const court_config = `
 pub fn set_exit_code(component: Str, code: Int) { Exec.register(component, Script { code }) }
 
 pub fn start_recorder() -> HostProcess {
-  recorder = start_command("daemon --config court.json --data data")
+  recorder = start_command("--socket socket daemon --config court.json --data data")
   wait(1s)
   recorder
 }
@@ -38,4 +38,28 @@ pub fn with_recorder(scene: fn(HostProcess)) {
     for component in ["portal", "db-a", "db-b"] { set_exit_code(component, 0) }
     scene(start_recorder())
   })
+}
+
+pub fn staff(arguments: Str) -> CommandResult { run_command("--socket socket {arguments}") }
+
+// The output of a command that has to succeed.
+pub fn printed(arguments: Str) -> Text {
+  result = staff(arguments)
+  expect result.exit_code == 0
+  result.stdout
+}
+
+// The message of a command that has to be refused.
+pub fn refused(arguments: Str) -> Text {
+  result = staff(arguments)
+  expect result.exit_code == 1 and result.stdout == ""
+  result.stderr
+}
+
+// The portal fails from 06:01:00 to 06:04:01. This returns just after the probe at 06:05:00.
+pub fn record_outage() {
+  set_exit_code("portal", 7)
+  wait(4m)
+  set_exit_code("portal", 0)
+  wait(1m)
 }

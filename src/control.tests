@@ -1,0 +1,68 @@
+import server/scenarios { main_host, wait }
+import ./scenes { printed, record_outage, refused, set_exit_code, with_recorder }
+
+with scenarios
+
+// Sends any bytes, and returns all that comes back.
+fn raw_reply(request: Str) -> Text {
+  main_host()
+    .run_function(
+      () => {
+        connection = net.connect_at("socket")
+        connection.add(request)
+        var reply = ""
+        while connection.next() is some(piece) { reply.add(piece.utf8_lossy()) }
+        reply
+      } catch e {
+        "{e}"
+      }
+    )
+}
+
+test "a preview shows the day so far" {
+  with_recorder(_ => {
+    set_exit_code("db-a", 1)
+    record_outage()
+    preview = printed("preview 2027-03-01")
+    expect preview.starts_with("PREVIEW") and preview.contains("Threshold: REACHED")
+    expect preview.contains("Available: 2 s") and preview.contains("Unavailable: 181 s")
+    expect preview.contains("2027-03-01 06:01:00-03:00 to 2027-03-01 06:04:01-03:00, 181 s")
+    expect preview.contains("records: 301 s available, 0 s unavailable")
+  })
+}
+
+test "a day that can't be judged is refused" {
+  with_recorder(_ => {
+    expect refused("preview 2027-01-31").contains("no rules in force")
+    expect refused("preview 9999-12-31").contains("out of range")
+  })
+}
+
+test "the socket speaks JSON, and says what's wrong with a request" {
+  with_recorder(_ => {
+    expect raw_reply(`{"command":"preview","date":"2027-03-01"}` + "\n")
+      .starts_with(`{"done":{"text":"PREVIEW`)
+    expect raw_reply(each("hello", "", `{"command":"preview","date":"2027-02-30"}`) + "\n")
+      .starts_with(`{"error":"the request is invalid`)
+  })
+}
+
+test "a silent client holds nobody up, and is dropped" {
+  with_recorder(_ => {
+    (silence, preview) = tasks.all(
+      () => raw_reply(""),
+      () => {
+        wait(1s)
+        tasks.limit_waits(2s, () => printed("preview 2027-03-01"))
+      },
+    )
+    expect silence == "" and preview.starts_with("PREVIEW")
+  })
+}
+
+test "a command says so if the recorder isn't running" {
+  with_recorder(recorder => {
+    recorder.signal(:kill)
+    expect refused("preview 2027-03-01").contains("connect")
+  })
+}

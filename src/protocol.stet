@@ -1,0 +1,17 @@
+// What goes over the socket: a line of JSON each way, on a connection of its own.
+import json { Json }
+import time
+
+pub type Request = preview(Day)
+pub data Day { date: time.Date }
+pub Request is Json { tag = :member("command") }
+
+// `warning` is for the person who asked, and isn't part of the document in `text`.
+pub data Answer { text: Text, warning: Text? = none }
+pub type Reply = done(Answer) | error(Text)
+pub Reply is Json
+
+// The failure of a request that can't be granted as it stands. Nothing was changed.
+pub data Refusal { reason: Text }
+
+pub fn refusal(reason: Str) -> Refusal { Refusal { reason } }
