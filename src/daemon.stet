@@ -5,6 +5,7 @@ import net
 import semaphore
 import sockets
 import tasks
+import ./archive { Archive }
 import ./config { Config }
 import ./control
 import ./desk { Desk, Turns }
@@ -21,7 +22,7 @@ pub fn run(court: Config, data_folder: Path, socket: Path) {
 
   listener = control.listen(socket, court.staff_group)
   log = Journal(data_folder)
-  office = Desk { court, journal: log }
+  office = Desk { court, journal: log, archive: Archive(data_folder) }
   Log.line("recording in {data_folder.display()}, and listening at {socket.display()}")
 
   _ = sockets.until_signal([:term, :int, :hup], 15s, () => {

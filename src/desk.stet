@@ -2,34 +2,74 @@
 import cores
 import semaphore
 import time
+import ./archive { Archive, Document }
 import ./calendar
 import ./config { Config }
 import ./findings
 import ./journal { Journal }
 import ./needs { Evidence }
+import ./probes
 import ./protocol { Answer, Refusal, Reply, Request, refusal }
-import ./timelines { Span }
+import ./timelines { Instant, Span }
 import ./wording
 
 // Requests take turns, so that none sees the records while another is changing them.
 pub shared port Turns = semaphore.Semaphore
 
-pub data Desk { court: Config, journal: Journal }
+pub data Desk { court: Config, journal: Journal, archive: Archive }
 
 pub fn Desk.respond(self, request: Request, user: Int) -> Reply {
-  Reply.done(semaphore.with_permit(Turns, () => @answer(request))) catch e {
+  Reply.done(semaphore.with_permit(Turns, () => @answer(request, user))) catch e {
     if e is Refusal(refused) { return :error(refused.reason) }
     Log.line("a request from user {user} failed: {e}")
     Reply.error("the request failed: {e}")
   }
 }
 
-fn Desk.answer(self, request: Request) -> Answer {
+fn Desk.answer(self, request: Request, user: Int) -> Answer {
   match request {
     :preview(day) => Answer {
       text: "PREVIEW, NOT AN ISSUED STATEMENT\n\n{@findings_text(day.date)}",
     }
+    :statement(day) => @statement(day.date, user)
   }
+}
+
+// Issues the day's statement if it has none, and returns all that has been issued for it.
+fn Desk.statement(self, date: time.Date, user: Int) -> Answer {
+  issued = @archive.documents(date)
+  latest = issued.last() else return @issue_statement(date, user)
+
+  // What was issued stands, whatever has become of the records and the rules since.
+  warning = (if @findings_text(date) == latest.findings {
+    none
+  } else {
+    some("the findings for {date} have changed since this was issued, so it needs an amendment")
+  }) catch e {
+    "this couldn't be compared with the records: {e}"
+  }
+
+  Answer { text: issued.map(document => document.text()).join("\n"), warning }
+}
+
+fn Desk.issue_statement(self, date: time.Date, user: Int) -> Answer {
+  settling = probes.settling_time(@court.schedule).seconds()
+  ready = Instant.of(@day_span(date).until + settling) else fail refusal("{date} is out of range")
+  if now() < ready {
+    fail refusal("{date} can't be issued until {calendar.show(@court.zone, ready)}, so try preview")
+  }
+
+  document = Document {
+    findings: @findings_text(date),
+    heading: wording.statement_heading(@court.zone, date, now(), user),
+  }
+
+  @archive.issue(date, 0, document)
+  Answer { text: document.text() }
+}
+
+fn now() -> Instant {
+  Instant.of(Clock.now().seconds()) else fail refusal("the recorder's date is out of range")
 }
 
 fn Desk.day_span(self, date: time.Date) -> Span {

@@ -1,6 +1,7 @@
 // The command line.
 import cli
 import error
+import exec
 import io
 import json
 import system
@@ -10,7 +11,21 @@ import zone { Zone }
 import ./config { Config }
 import ./control
 import ./daemon
+import ./journal
 import ./protocol { Request }
+
+// Apart from adding to the journal and running the operator's probes, the program can only create
+// files. So it has no way to replace, rename or remove an issued statement.
+claim never uses files except [
+  files.read,
+  io.save_new,
+  io.make_folders,
+  io.make_private_folders,
+  io.lock,
+  io.sync_all,
+  journal.Journal.add,
+  exec.run,
+]
 
 // Records when a court's electronic filing was down, and issues a statement for each day.
 data Invocation {
@@ -19,9 +34,10 @@ data Invocation {
 }
 
 type Action =
-  | check(config: cli.File)   // check a configuration file
-  | daemon(DaemonOptions)     // run the probes and answer requests, until stopped
-  | preview(date: time.Date)  // show what the records say of a day, without issuing anything
+  | check(config: cli.File)     // check a configuration file
+  | daemon(DaemonOptions)       // run the probes and answer requests, until stopped
+  | preview(date: time.Date)    // show what the records say of a day, without issuing anything
+  | statement(date: time.Date)  // show a day's statement and amendments, issuing it the first time
 
 data DaemonOptions {
   config: cli.File,  // the probes and the court's rules
@@ -69,6 +85,7 @@ fn run(action: Action, socket: Path) -> u8 {
       0
     }
     :preview(date) => send(socket, :preview(protocol.Day { date }))
+    :statement(date) => send(socket, :statement(protocol.Day { date }))
   }
 }
 

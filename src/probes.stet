@@ -7,7 +7,13 @@ import ./journal { Journal, Observation }
 import ./readings { Reading, Stamp }
 
 // How long after its timeout a probe may take to be killed and reaped.
-pub const reaping_time = 2s
+const reaping_time = 2s
+
+// How long it can take for a second's evidence to be complete: the next probe has to begin, end and
+// be recorded.
+pub fn settling_time(schedule: Schedule) -> Duration {
+  schedule.interval * 2 + schedule.timeout + reaping_time + 3s
+}
 
 // `works` is none if the run says nothing about the component.
 data Answer { works: Bool?, detail: Text }

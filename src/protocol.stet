@@ -2,7 +2,7 @@
 import json { Json }
 import time
 
-pub type Request = preview(Day)
+pub type Request = preview(Day) | statement(Day)
 pub data Day { date: time.Date }
 pub Request is Json { tag = :member("command") }
 
@@ -13,5 +13,9 @@ pub Reply is Json
 
 // The failure of a request that can't be granted as it stands. Nothing was changed.
 pub data Refusal { reason: Text }
+
+pub Refusal is Shown {
+  fn text(self) -> Text { @reason }
+}
 
 pub fn refusal(reason: Str) -> Refusal { Refusal { reason } }

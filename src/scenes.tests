@@ -1,7 +1,7 @@
 // Runs the real main on a simulated machine, whose clock starts at 2027-03-01 06:00 in São Paulo.
 import exec { Script }
 import sim
-import server/scenarios { CommandResult, HostProcess, run_command, start_command, wait }
+import server/scenarios { CommandResult, HostProcess, move_clock, run_command, start_command, wait }
 import ./main
 
 with scenarios
@@ -63,3 +63,6 @@ pub fn record_outage() {
   set_exit_code("portal", 0)
   wait(1m)
 }
+
+// Moves on to 2027-03-02 06:00 or so, with the rest of the first day unobserved.
+pub fn skip_to_next_day() { move_clock(24h) }

@@ -1,5 +1,4 @@
-// The text of a day's findings. It depends on nothing but them, so the same facts always give the
-// same text.
+// The text of a statement.
 import time
 import zone { Zone }
 import ./calendar
@@ -7,8 +6,18 @@ import ./config { Config, Rules }
 import ./findings { Findings, Incident }
 import ./needs { Need }
 import ./thresholds { Verdict }
-import ./timelines { Totals }
+import ./timelines { Instant, Totals }
 
+pub fn statement_heading(court: Zone, date: time.Date, at: Instant, user: Int) -> Text {
+  "STATEMENT OF FILING AVAILABILITY FOR {date}\n  Issued {signed(court, at, user)}"
+}
+
+fn signed(court: Zone, at: Instant, user: Int) -> Text {
+  "{calendar.show(court, at)} by user {user}"
+}
+
+// The same facts always give the same text, which is how the need for an amendment is noticed. So
+// after a change to this wording, every issued statement will seem to need one.
 pub fn of_findings(court: Config, date: time.Date, rules: Rules, found: Findings) -> Text {
   [
     section("Day", [

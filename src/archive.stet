@@ -1,0 +1,72 @@
+// The documents that have been issued for each day: number 0 is its statement, and the rest are
+// its amendments. Each is a text file that's created once, and ends with its own checksum.
+import codec
+import error
+import io
+import sha256
+import time
+
+// The heading has no blank line, since one separates it from the findings.
+pub data Document { heading: Text, findings: Text }
+
+const seal_label = "SHA-256 of all the lines above: "
+
+fn Document.body(self) -> Text { "{@heading}\n\n{@findings}\n" }
+pub fn Document.checksum(self) -> Text { codec.hex(sha256.sha256(@body())) }
+pub fn Document.text(self) -> Text { "{@body()}{seal_label}{@checksum()}\n" }
+
+// Returns none unless the document would be written as exactly this text.
+fn parse(text: Str) -> Document? {
+  claim if result is some(document) { document.text() == text }
+
+  (heading, rest) = text.cut_text("\n\n")
+  (findings, _) = (try rest).cut_text("\n{seal_label}")
+  document = Document { heading, findings }
+  if document.text() == text { document } else { none }
+}
+
+pub type Archive { data_folder: Path }
+
+pub fn Archive.new(data_folder: Path) -> Archive { Archive { data_folder } }
+
+// Fails if one is damaged, or missing from before a later one, so that it's never issued afresh.
+pub fn Archive.documents(self, date: time.Date) -> List<Document> {
+  folder = @folder(date)
+  names = io.list_names(folder) catch io.Error { reason: :missing, .. } { [] }
+  latest = names.filter_map(name => number_of(name)).max() else return []
+
+  // A run that was killed as it issued one may have left it visible but not durable. Nobody may see
+  // a document that a power cut could still take back.
+  io.sync_all([folder, "{@data_folder}/statements", @data_folder])
+
+  var documents = List<Document>()
+  for number in 0..=latest {
+    file: Path = "{folder}/{file_name(number)}"
+    documents.push(
+      parse(io.read_text(file)) else fail error.other(
+        "{file.display()} has been damaged or edited, so restore it from a backup"
+      )
+    )
+  }
+
+  documents
+}
+
+// Fails if that number has been issued already.
+pub fn Archive.issue(self, date: time.Date, number: Size, document: Document) {
+  claim if succeeds { io.save_new returned _ }
+
+  io.make_folders(@folder(date))
+  io.save_new("{@folder(date)}/{file_name(number)}", document.text())
+}
+
+fn Archive.folder(self, date: time.Date) -> Path { "{@data_folder}/statements/{date}" }
+
+fn file_name(number: Int) -> Text {
+  if number == 0 { "statement.txt" } else { "amendment-{number}.txt" }
+}
+
+fn number_of(name: Str) -> Int? {
+  if name == file_name(0) { return 0 }
+  (try (try name.strip_prefix("amendment-")).strip_suffix(".txt")).parse_digits(10)
+}
