@@ -33,6 +33,8 @@ pub data Rules {
   services: List<Service>,
   thresholds: List<Threshold>,
   excuses_maintenance: Bool,
+  // How far ahead maintenance has to be declared, to be excused.
+  notice_seconds: Size = 0,
 }
 
 pub fn Config.rules_on(self, date: time.Date) -> Rules? {
@@ -114,7 +116,9 @@ fn parse_history(list: Node, components: Set<Text>, probed: Set<Text>) -> List<R
 }
 
 fn parse_rules(node: Node, components: Set<Text>) -> Rules {
-  node.deny_unknown_names(["since", "services", "thresholds", "excuses_maintenance"])
+  node.deny_unknown_names([
+    "since", "services", "thresholds", "excuses_maintenance", "notice_seconds",
+  ])
   var services = List<Service>()
   for member in node.at("services").entries() {
     name = line(member.name, member.value)
@@ -127,6 +131,7 @@ fn parse_rules(node: Node, components: Set<Text>) -> Rules {
     services,
     thresholds: node.at("thresholds").list(min_items: 1, f: parse_threshold),
     excuses_maintenance: node.at("excuses_maintenance").opt_bool() else false,
+    notice_seconds: node.at("notice_seconds").opt_int(0, Size.largest()) else 0,
   }
 }
 

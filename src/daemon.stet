@@ -10,6 +10,7 @@ import ./config { Config }
 import ./control
 import ./desk { Desk, Turns }
 import ./journal { Journal }
+import ./ledger { Ledger }
 import ./probes
 
 pub fn run(court: Config, data_folder: Path, socket: Path) {
@@ -22,7 +23,7 @@ pub fn run(court: Config, data_folder: Path, socket: Path) {
 
   listener = control.listen(socket, court.staff_group)
   log = Journal(data_folder)
-  office = Desk { court, journal: log, archive: Archive(data_folder) }
+  office = Desk { court, journal: log, ledger: Ledger(data_folder), archive: Archive(data_folder) }
   Log.line("recording in {data_folder.display()}, and listening at {socket.display()}")
 
   _ = sockets.until_signal([:term, :int, :hup], 15s, () => {

@@ -4,19 +4,21 @@ import semaphore
 import time
 import ./archive { Archive, Document }
 import ./calendar
-import ./config { Config }
+import ./config { Config, Line }
+import ./entries { Entry, Signature }
 import ./findings
 import ./journal { Journal }
+import ./ledger { Ledger }
 import ./needs { Evidence }
 import ./probes
-import ./protocol { Answer, Refusal, Reply, Request, refusal }
+import ./protocol { Answer, Declaration, Refusal, Reply, Request, refusal }
 import ./timelines { Instant, Span }
 import ./wording
 
 // Requests take turns, so that none sees the records while another is changing them.
 pub shared port Turns = semaphore.Semaphore
 
-pub data Desk { court: Config, journal: Journal, archive: Archive }
+pub data Desk { court: Config, journal: Journal, ledger: Ledger, archive: Archive }
 
 pub fn Desk.respond(self, request: Request, user: Int) -> Reply {
   Reply.done(semaphore.with_permit(Turns, () => @answer(request, user))) catch e {
@@ -32,7 +34,31 @@ fn Desk.answer(self, request: Request, user: Int) -> Answer {
       text: "PREVIEW, NOT AN ISSUED STATEMENT\n\n{@findings_text(day.date)}",
     }
     :statement(day) => @statement(day.date, user)
+    :maintenance(declared) =>
+      @receipt(@ledger.add(:maintenance, @span_of(declared), sign(user, declared.reason)))
+    :withdraw(withdrawal) =>
+      @receipt(@ledger.withdraw(withdrawal.number, sign(user, withdrawal.reason)))
+    :entries => Answer { text: wording.of_entries(@court.zone, @ledger.entries()) }
   }
+}
+
+fn Desk.receipt(self, entry: Entry) -> Answer {
+  Answer { text: wording.of_entries(@court.zone, [entry]) }
+}
+
+fn sign(user: Int, reason: Line) -> Signature { Signature { at: now(), user, reason } }
+
+fn Desk.span_of(self, declared: Declaration) -> Span {
+  from = calendar.parse_instant(@court.zone, declared.from) catch e {
+    fail refusal("the start {e.message}")
+  }
+
+  until = calendar.parse_instant(@court.zone, declared.until) catch e {
+    fail refusal("the end {e.message}")
+  }
+
+  if until <= from { fail refusal("the end has to be later than the start") }
+  Span { from, until }
 }
 
 // Issues the day's statement if it has none, and returns all that has been issued for it.
@@ -86,9 +112,11 @@ fn Desk.findings_text(self, date: time.Date) -> Text {
     evidence[component] = @journal.timeline(component, day)
   }
 
+  (court, declared) = (@court, @ledger.entries())
+
   // Probes have to stay on time while this runs.
-  court = @court
   cores.compute(() => {
-    wording.of_findings(court, date, rules, findings.of_day(day, court.zone, rules, evidence))
+    found = findings.of_day(day, court.zone, rules, evidence, declared)
+    wording.of_findings(court, date, rules, found)
   }) else fail NoAnswer {}
 }

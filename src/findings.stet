@@ -2,6 +2,7 @@
 import zone { Zone }
 import ./calendar
 import ./config { Rules }
+import ./entries { Entry }
 import ./needs { Evidence, State }
 import ./thresholds { Assessment, Second, Threshold, Verdict }
 import ./timelines { Period, Span, Totals }
@@ -14,13 +15,21 @@ pub data Findings {
   services: List<(Text, Totals)>,
   assessments: List<(Threshold, Assessment)>,
   verdict: Verdict,
+  // The staff's entries that touch this day.
+  entries: List<Entry>,
 }
 
 // A time when filing was unavailable, or unobserved, with the services and the components that were
 // in that state for any of it.
 pub data Incident { span: Span, services: List<Text>, components: List<Text> }
 
-pub fn of_day(day: Span, court: Zone, rules: Rules, evidence: Evidence) -> Findings {
+pub fn of_day(
+  day: Span,
+  court: Zone,
+  rules: Rules,
+  evidence: Evidence,
+  ledger: [Entry],
+) -> Findings {
   claim result.totals.available + result.totals.unavailable + result.totals.unobserved == day.size()
   claim result.outages.sum(outage => outage.span.size()) == result.totals.unavailable
   claim result.gaps.sum(gap => gap.span.size()) == result.totals.unobserved
@@ -31,10 +40,11 @@ pub fn of_day(day: Span, court: Zone, rules: Rules, evidence: Evidence) -> Findi
     service => (service.name, timelines.of_service(service.need, evidence, day)),
   )
 
+  excused = entries.excused_seconds(ledger, rules, day)
   seconds = List.filled_by(day.size(), second => Second {
     state: filing[second],
     clock: calendar.clock_time(court, day.from + second),
-    is_excused: false,
+    is_excused: excused[second],
   })
 
   assessments = rules.thresholds.map(threshold => (threshold, threshold.assess(seconds)))
@@ -47,6 +57,7 @@ pub fn of_day(day: Span, court: Zone, rules: Rules, evidence: Evidence) -> Findi
     services: services.map((name, timeline) => (copy name, timelines.totals(timeline))),
     verdict: thresholds.overall(assessments.map(((_, assessment)) => assessment.verdict)),
     assessments,
+    entries: ledger.filter(entry => entry.span.overlaps(day)),
   }
 }
 

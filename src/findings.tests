@@ -30,7 +30,7 @@ test "a short day agrees with the spec's own words" (moments: Moments) {
     ("c", moments.map(m => m.2)),
   ])
   rules = rules_with(Threshold { from: 0, until: 86_400, seconds: 3 })
-  found = of_day(Span { from: 500, until: 500 + moments.size }, sao_paulo(), rules, evidence)
+  found = of_day(Span { from: 500, until: 500 + moments.size }, sao_paulo(), rules, evidence, [])
 
   var down = 0, unknown = 0
   for second, (a, b, c) in moments {
@@ -62,7 +62,7 @@ fn late_and_early(text: Str) -> List<Int> {
     ],
   }
 
-  found = of_day(day, sao_paulo(), rules, evidence)
+  found = of_day(day, sao_paulo(), rules, evidence, [])
   found.assessments.map(((_, assessment)) => Int(assessment.unavailable))
 }
 

@@ -8,14 +8,15 @@ import system
 import time
 import tzdata
 import zone { Zone }
-import ./config { Config }
+import ./config { Config, Line }
 import ./control
 import ./daemon
 import ./journal
+import ./ledger
 import ./protocol { Request }
 
-// Apart from adding to the journal and running the operator's probes, the program can only create
-// files. So it has no way to replace, rename or remove an issued statement.
+// Apart from adding to the journal, saving the ledger and running the operator's probes, the
+// program can only create files. So it has no way to replace, rename or remove an issued statement.
 claim never uses files except [
   files.read,
   io.save_new,
@@ -24,6 +25,7 @@ claim never uses files except [
   io.lock,
   io.sync_all,
   journal.Journal.add,
+  ledger.Ledger.save,
   exec.run,
 ]
 
@@ -38,14 +40,28 @@ type Action =
   | daemon(DaemonOptions)       // run the probes and answer requests, until stopped
   | preview(date: time.Date)    // show what the records say of a day, without issuing anything
   | statement(date: time.Date)  // show a day's statement and amendments, issuing it the first time
+  | maintenance(Declaration)    // declare a period of maintenance
+  | withdraw(number: Int, Why)  // withdraw an entry
+  | entries                     // list everything that staff have declared
 
 data DaemonOptions {
   config: cli.File,  // the probes and the court's rules
   data: cli.File,    // where to keep the records
 }
 
+data Declaration {
+  from: Text,    // when it starts on the court's clock, as in 2027-01-06T22:00
+  until: Text,   // when it ends
+  reason: Line,  // why, as statements will show it
+}
+
+data Why {
+  reason: Line,  // why, as statements will show it
+}
+
 Invocation is cli.Cli { socket as "--socket PATH", action as "COMMAND" }
 DaemonOptions is cli.Cli { config as "--config FILE", data as "--data FOLDER" }
+Declaration is cli.Cli { from as "--from TIME", until as "--until TIME" }
 
 // The system's zones come first, since its updates bring them any change in the law.
 fn find_zone(name: Str) -> Zone? {
@@ -57,6 +73,10 @@ fn load_config(file: Path) -> Config {
     // The error's own text hides names that came from the file, which the operator needs to see.
     fail error.other("{file.display()}: {e.path}: {e.reason}")
   }
+}
+
+fn Declaration.to_send(self) -> protocol.Declaration {
+  protocol.Declaration { from: @from, until: @until, reason: @reason }
 }
 
 fn send(socket: Path, request: Request) -> u8 {
@@ -86,6 +106,10 @@ fn run(action: Action, socket: Path) -> u8 {
     }
     :preview(date) => send(socket, :preview(protocol.Day { date }))
     :statement(date) => send(socket, :statement(protocol.Day { date }))
+    :maintenance(declared) => send(socket, :maintenance(declared.to_send()))
+    :withdraw(number, why) =>
+      send(socket, :withdraw(protocol.Withdrawal { number, reason: why.reason }))
+    :entries => send(socket, :entries)
   }
 }
 

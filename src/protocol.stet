@@ -1,9 +1,21 @@
 // What goes over the socket: a line of JSON each way, on a connection of its own.
 import json { Json }
 import time
+import ./config { Line }
 
-pub type Request = preview(Day) | statement(Day)
+pub type Request =
+  | preview(Day)
+  | statement(Day)
+  | maintenance(Declaration)
+  | withdraw(Withdrawal)
+  | entries
+
 pub data Day { date: time.Date }
+
+// The times are as staff typed them, since only the recorder knows the court's time zone.
+pub data Declaration { from: Text, until: Text, reason: Line }
+pub data Withdrawal { number: Int, reason: Line }
+
 pub Request is Json { tag = :member("command") }
 
 // `warning` is for the person who asked, and isn't part of the document in `text`.

@@ -66,3 +66,8 @@ pub fn record_outage() {
 
 // Moves on to 2027-03-02 06:00 or so, with the rest of the first day unobserved.
 pub fn skip_to_next_day() { move_clock(24h) }
+
+// The options of a declaration for 2027-03-01.
+pub fn period(from: Str, until: Str) -> Text {
+  "--from 2027-03-01T{from} --until 2027-03-01T{until} --reason upgrade"
+}

@@ -3,6 +3,7 @@ import time
 import zone { Zone }
 import ./calendar
 import ./config { Config, Rules }
+import ./entries { Entry }
 import ./findings { Findings, Incident }
 import ./needs { Need }
 import ./thresholds { Verdict }
@@ -35,10 +36,17 @@ pub fn of_findings(court: Config, date: time.Date, rules: Rules, found: Findings
         + "{calendar.hours(threshold.until)}: {verdict_words(assessment.verdict)}",
       "  counted {assessment.unavailable} s unavailable, with {assessment.unobserved} s unobserved",
     ])),
-    section("Outages", found.outages.flat_map(outage => incident(court.zone, outage, "failed"))),
+    section(
+      "Outages",
+      found.outages.flat_map(outage => incident(court.zone, outage, "failed", found.entries)),
+    ),
     section(
       "Unobserved periods",
-      found.gaps.flat_map(gap => incident(court.zone, gap, "unobserved")),
+      found.gaps.flat_map(gap => incident(court.zone, gap, "unobserved", found.entries)),
+    ),
+    section(
+      "Entries by staff",
+      found.entries.flat_map(entry => entry_on_day(court.zone, entry, rules)),
     ),
     section("Services", found.services.map(((name, totals)) => "{name}: {in_brief(totals)}")),
     section(
@@ -53,12 +61,50 @@ fn section(title: Str, lines: [Text]) -> Text {
   "{title}\n{lines.map(line => "  {line}\n").join("")}"
 }
 
-fn incident(court: Zone, it: Incident, condition: Str) -> List<Text> {
-  [
+fn incident(court: Zone, it: Incident, condition: Str, declared: [Entry]) -> List<Text> {
+  var lines: List<Text> = [
     "{calendar.show_span(court, it.span)}, {length(it.span.size())}",
     "  services: {it.services.join(", ")}",
     "  {condition} components: {it.components.join(", ")}",
   ]
+
+  related = declared.filter(entry => entry.withdrawn is none and entry.span.overlaps(it.span))
+  if not related.is_empty() { lines.push("  see: {related.map(entry_title).join(", ")}") }
+  lines
+}
+
+pub fn of_entries(court: Zone, all: [Entry]) -> Text {
+  section("Entries by staff", all.flat_map(entry => entry_lines(court, entry)))
+}
+
+fn entry_title(entry: Entry) -> Text {
+  match entry.kind {
+    :maintenance => "maintenance {entry.number}"
+  }
+}
+
+fn entry_lines(court: Zone, entry: Entry) -> List<Text> {
+  var lines: List<Text> = [
+    "{entry_title(entry)}: {calendar.show_span(court, entry.span)}",
+    "  declared {signed(court, entry.made.at, entry.made.user)}: {entry.made.reason}",
+  ]
+
+  if entry.withdrawn is some(withdrawn) {
+    lines.push("  WITHDRAWN {signed(court, withdrawn.at, withdrawn.user)}: {withdrawn.reason}")
+  }
+
+  lines
+}
+
+fn entry_on_day(court: Zone, entry: Entry, rules: Rules) -> List<Text> {
+  var lines = entry_lines(court, entry)
+  if entry.is_excused(rules) {
+    lines.push("  excused, so this time doesn't count toward the thresholds")
+  } else if entry.kind is :maintenance {
+    lines.push("  not excused, so this time counts toward the thresholds")
+  }
+
+  lines
 }
 
 fn length(seconds: Size) -> Text { "{seconds} s ({calendar.hours(seconds)})" }

@@ -27,7 +27,7 @@ test "a day's findings are written out in full" {
     ("signer-3", down_for(day, 60, 60)),
   ])
 
-  found = findings.of_day(day, court.zone, court.rules[0], evidence)
+  found = findings.of_day(day, court.zone, court.rules[0], evidence, [])
   expect of_findings(court, date, court.rules[0], found) == """
     Day
       Court: Tribunal de Justiça de Exemplo
@@ -54,6 +54,9 @@ test "a day's findings are written out in full" {
       2027-01-06 00:00:00-03:00 to 2027-01-06 00:01:00-03:00, 60 s (00:01:00)
         services: case records, petitions
         unobserved components: portal, database-a, database-b, signer-1, signer-2, signer-3
+
+    Entries by staff
+      None.
 
     Services
       case records: 82739 s available, 3601 s unavailable, 60 s unobserved

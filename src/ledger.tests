@@ -1,0 +1,77 @@
+import tasks
+import server/scenarios { power_loss, read_file, write_file }
+import ./scenes { period, printed, record_outage, refused, staff, start_recorder, with_recorder }
+
+with scenarios
+
+test "maintenance that's declared ahead is still an outage, but is excused until it's withdrawn" {
+  with_recorder(_ => {
+    expect printed("maintenance {period("06:01", "06:03")}") == """
+      Entries by staff
+        maintenance 1: 2027-03-01 06:01:00-03:00 to 2027-03-01 06:03:00-03:00
+          declared 2027-03-01 06:00:01-03:00 by user 0: upgrade
+
+      """
+    record_outage()
+    excused = printed("preview 2027-03-01")
+    expect excused.contains("Unavailable: 181 s") and excused.contains("counted 61 s unavailable")
+    expect excused.contains("see: maintenance 1") and excused.contains("  excused, so")
+    expect not printed("preview 2027-03-02").contains("maintenance 1")
+
+    _ = printed("withdraw 1 --reason canceled")
+    withdrawn = printed("preview 2027-03-01")
+    expect withdrawn.contains("Threshold: REACHED") and withdrawn.contains("WITHDRAWN")
+    expect refused("withdraw 1 --reason again").contains("already been withdrawn")
+  })
+}
+
+test "maintenance that's declared afterward takes nothing away" {
+  with_recorder(_ => {
+    record_outage()
+    _ = printed("maintenance {period("06:00", "07:00")}")
+    preview = printed("preview 2027-03-01")
+    expect preview.contains("Threshold: REACHED") and preview.contains("not excused")
+  })
+}
+
+test "a bad declaration changes nothing" {
+  with_recorder(_ => {
+    expect refused("maintenance {period("07:00", "07:00")}").contains("later than the start")
+    expect refused("maintenance {period("noon", "13:00")}").contains("the start isn't a time")
+    expect refused("withdraw 1 --reason typo").contains("no entry 1")
+    expect staff("maintenance {period("07:00", "08:00")}\u{202e}").exit_code == 2
+    expect printed("entries") == "Entries by staff\n  None.\n"
+  })
+}
+
+test "a damaged ledger isn't taken for an empty one" {
+  with_recorder(_ => {
+    write_file("data/ledger.json", `{"entries":[`)
+    expect refused("maintenance {period("07:00", "08:00")}").contains("damaged")
+    expect refused("statement 2027-02-27").contains("damaged")
+    expect read_file("data/ledger.json") == `{"entries":[`
+  })
+}
+
+test "staff who declare at the same time each get an entry" {
+  with_recorder(_ => {
+    receipts = simulate(only: [], () => {
+      tasks.map_index(3, i => printed("maintenance {period("1{i}:00", "14:00")}"))
+    })
+
+    all = printed("entries")
+    expect all.count("maintenance") == 3 and all.contains("maintenance 3")
+    expect receipts.all(receipt => all.contains(receipt.lines()[1]))
+  })
+}
+
+test "whatever fails, a declaration that's acknowledged is kept, and a retry doesn't repeat it" {
+  with_recorder(_ => {
+    declare = "maintenance {period("07:00", "08:00")}"
+    first = simulate(() => staff(declare))
+    power_loss()
+    _ = start_recorder()
+    expect first.exit_code != 0 or printed("entries") == first.stdout
+    expect printed(declare) == printed("entries")
+  })
+}
