@@ -36,10 +36,21 @@ fn Desk.answer(self, request: Request, user: Int) -> Answer {
     :statement(day) => @statement(day.date, user)
     :maintenance(declared) =>
       @receipt(@ledger.add(:maintenance, @span_of(declared), sign(user, declared.reason)))
+    :correct(correction) => @receipt(@correct(correction, user))
     :withdraw(withdrawal) =>
       @receipt(@ledger.withdraw(withdrawal.number, sign(user, withdrawal.reason)))
     :entries => Answer { text: wording.of_entries(@court.zone, @ledger.entries()) }
   }
+}
+
+fn Desk.correct(self, request: protocol.Correction, user: Int) -> Entry {
+  fact = entries.Correction { component: request.component, state: request.state }
+  if not @court.components.has(fact.component) { fail refusal("there's no component of that name") }
+
+  declared = request.declared.value
+  span = @span_of(declared)
+  if span.until > now() { fail refusal("a correction can only be about the past") }
+  @ledger.add(:correction(fact), span, sign(user, declared.reason))
 }
 
 fn Desk.receipt(self, entry: Entry) -> Answer {
@@ -117,6 +128,7 @@ fn Desk.findings_text(self, date: time.Date) -> Text {
   // Probes have to stay on time while this runs.
   cores.compute(() => {
     found = findings.of_day(day, court.zone, rules, evidence, declared)
-    wording.of_findings(court, date, rules, found)
+    uncorrected = findings.uncorrected(day, court.zone, rules, evidence, declared)
+    wording.of_findings(court, date, rules, found, uncorrected)
   }) else fail NoAnswer {}
 }

@@ -1,11 +1,16 @@
 // What staff have declared, and how it bears on a day.
 import ./config { Line, Rules }
+import ./needs { State }
 import ./timelines { Instant, Span }
 
 // Who did something, when and why.
 pub data Signature { at: Instant, user: Int, reason: Line }
 
-pub type Kind = maintenance
+pub type Kind = maintenance | correction(Correction)
+
+// Says what state a component was really in, whatever its probe said. The court's definition then
+// applies as usual, so a correction can't make an outage of a component that had a substitute.
+pub data Correction { component: Text, state: State }
 
 // An entry that was withdrawn has no effect, but statements still show it.
 pub data Entry {
@@ -40,4 +45,34 @@ pub fn excused_seconds(entries: [Entry], rules: Rules, day: Span) -> List<Bool> 
   }
 
   timelines.coverage(entries.filter(entry => entry.is_excused(rules)).map(entry => entry.span), day)
+}
+
+// The state that this entry gives the component, if it gives one.
+pub fn Entry.corrects(self, component: Str) -> State? {
+  :correction(correction) = @kind else return none
+  if @withdrawn is none and correction.component == component { correction.state } else { none }
+}
+
+// Where corrections overlap, the later entry wins.
+pub fn corrected(probed: [State], component: Str, entries: [Entry], day: Span) -> List<State> {
+  require probed.size == day.size()
+  claim result.size == day.size()
+
+  // A second has the state that its probe gave it, or one that staff have signed for.
+  claim every second in 0..day.size() {
+    result[second] == probed[second] or any entry in entries {
+      entry.corrects(component) == result[second]
+        and entry.span.from <= day.from + second < entry.span.until
+    }
+  }
+
+  var timeline = copy probed
+  for entry in entries {
+    state = entry.corrects(component) else continue
+    for instant in max(entry.span.from, day.from)..min(entry.span.until, day.until) {
+      timeline[instant - day.from] = state
+    }
+  }
+
+  timeline
 }

@@ -32,3 +32,19 @@ test excused {
   0, 0, false, false   => 0
   0, 0, true, true     => 0
 }
+
+fn correction(component: Str, state: State, from: Instant, until: Instant) -> Entry {
+  kind: Kind = :correction(Correction { component, state })
+  Entry { number: 1, kind, span: Span { from, until }, made: signed(500) }
+}
+
+test "the latest correction that stands wins, for its own component and seconds" {
+  all = [
+    correction("portal", :unavailable, 0, 103),
+    correction("portal", :unobserved, 101, 102),
+    correction("signer", :unavailable, 0, 200),
+    Entry { ..correction("portal", :unobserved, 0, 200), withdrawn: signed(600) },
+  ]
+  expect corrected(List.filled(4, State.available), "portal", all, Span { from: 100, until: 104 })
+    == [:unavailable, :unobserved, :unavailable, :available]
+}

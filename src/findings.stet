@@ -23,17 +23,14 @@ pub data Findings {
 // in that state for any of it.
 pub data Incident { span: Span, services: List<Text>, components: List<Text> }
 
-pub fn of_day(
-  day: Span,
-  court: Zone,
-  rules: Rules,
-  evidence: Evidence,
-  ledger: [Entry],
-) -> Findings {
+pub fn of_day(day: Span, court: Zone, rules: Rules, probed: Evidence, ledger: [Entry]) -> Findings {
   claim result.totals.available + result.totals.unavailable + result.totals.unobserved == day.size()
   claim result.outages.sum(outage => outage.span.size()) == result.totals.unavailable
   claim result.gaps.sum(gap => gap.span.size()) == result.totals.unobserved
 
+  evidence: Evidence = Map.of_pairs(
+    probed.map((name, timeline) => (copy name, entries.corrected(timeline, name, ledger, day)))
+  )
   filing = timelines.of_service(rules.filing(), evidence, day)
   services: Evidence = Map.of(
     rules.services,
@@ -59,6 +56,22 @@ pub fn of_day(
     assessments,
     entries: ledger.filter(entry => entry.span.overlaps(day)),
   }
+}
+
+// What the probes showed by themselves, or none if staff haven't corrected this day.
+pub fn uncorrected(
+  day: Span,
+  court: Zone,
+  rules: Rules,
+  probed: Evidence,
+  ledger: [Entry],
+) -> Findings? {
+  is_corrected = ledger.any(entry => {
+    entry.kind is :correction(_) and entry.withdrawn is none and entry.span.overlaps(day)
+  })
+
+  if not is_corrected { return none }
+  of_day(day, court, rules, probed, ledger.filter(entry => entry.kind is not :correction(_)))
 }
 
 fn incidents(

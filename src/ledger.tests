@@ -75,3 +75,38 @@ test "whatever fails, a declaration that's acknowledged is kept, and a retry doe
     expect printed(declare) == printed("entries")
   })
 }
+
+test "a correction changes the result, beside what the probes alone showed" {
+  with_recorder(_ => {
+    record_outage()
+    _ = printed("correct portal available {period("06:00", "06:03")}")
+    preview = printed("preview 2027-03-01")
+    (result, rest) = preview.cut_text("By the probes alone")
+    expect result.contains("with corrections") and result.contains("Unavailable: 61 s")
+    expect rest is some(probed) and probed.contains("Unavailable: 181 s")
+
+    _ = printed("withdraw 1 --reason mistake")
+    expect not printed("preview 2027-03-01").contains("probes alone")
+  })
+}
+
+test "a corrected failure is an outage only if there was no substitute" {
+  with_recorder(_ => {
+    record_outage()
+    _ = printed("correct db-a unavailable {period("06:00", "06:00:30")}")
+    expect printed("preview 2027-03-01").contains("records: 301 s available, 0 s unavailable")
+
+    _ = printed("correct db-b unavailable {period("06:00:20", "06:00:50")}")
+    preview = printed("preview 2027-03-01")
+    expect preview.contains("records: 291 s available, 10 s unavailable")
+    expect preview.contains("see: correction 1 (db-a was unavailable), correction 2")
+  })
+}
+
+test "a correction has to be about a known component's past" {
+  with_recorder(_ => {
+    expect refused("correct printer available {period("05:00", "06:00")}").contains("no component")
+    expect refused("correct portal available {period("05:00", "07:00")}").contains("the past")
+    expect staff("correct portal broken {period("05:00", "06:00")}").exit_code == 2
+  })
+}

@@ -2,6 +2,7 @@
 import cli
 import error
 import exec
+import format
 import io
 import json
 import system
@@ -13,6 +14,7 @@ import ./control
 import ./daemon
 import ./journal
 import ./ledger
+import ./needs { State }
 import ./protocol { Request }
 
 // Apart from adding to the journal, saving the ledger and running the operator's probes, the
@@ -41,6 +43,8 @@ type Action =
   | preview(date: time.Date)    // show what the records say of a day, without issuing anything
   | statement(date: time.Date)  // show a day's statement and amendments, issuing it the first time
   | maintenance(Declaration)    // declare a period of maintenance
+  // say that a component was really available, unavailable or unobserved
+  | correct(component: Text, state: State, Declaration)
   | withdraw(number: Int, Why)  // withdraw an entry
   | entries                     // list everything that staff have declared
 
@@ -107,6 +111,15 @@ fn run(action: Action, socket: Path) -> u8 {
     :preview(date) => send(socket, :preview(protocol.Day { date }))
     :statement(date) => send(socket, :statement(protocol.Day { date }))
     :maintenance(declared) => send(socket, :maintenance(declared.to_send()))
+    :correct(component, state, declared) => {
+      correction = protocol.Correction {
+        component,
+        state,
+        declared: format.Flat(declared.to_send()),
+      }
+
+      send(socket, :correct(correction))
+    }
     :withdraw(number, why) =>
       send(socket, :withdraw(protocol.Withdrawal { number, reason: why.reason }))
     :entries => send(socket, :entries)

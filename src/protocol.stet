@@ -1,12 +1,15 @@
 // What goes over the socket: a line of JSON each way, on a connection of its own.
+import format
 import json { Json }
 import time
 import ./config { Line }
+import ./needs { State }
 
 pub type Request =
   | preview(Day)
   | statement(Day)
   | maintenance(Declaration)
+  | correct(Correction)
   | withdraw(Withdrawal)
   | entries
 
@@ -14,6 +17,7 @@ pub data Day { date: time.Date }
 
 // The times are as staff typed them, since only the recorder knows the court's time zone.
 pub data Declaration { from: Text, until: Text, reason: Line }
+pub data Correction { component: Text, state: State, declared: format.Flat<Declaration> }
 pub data Withdrawal { number: Int, reason: Line }
 
 pub Request is Json { tag = :member("command") }

@@ -19,18 +19,19 @@ fn signed(court: Zone, at: Instant, user: Int) -> Text {
 
 // The same facts always give the same text, which is how the need for an amendment is noticed. So
 // after a change to this wording, every issued statement will seem to need one.
-pub fn of_findings(court: Config, date: time.Date, rules: Rules, found: Findings) -> Text {
+pub fn of_findings(
+  court: Config,
+  date: time.Date,
+  rules: Rules,
+  found: Findings,
+  uncorrected: Findings?,
+) -> Text {
   [
     section("Day", [
       "Court: {court.court}",
       "Date: {date} in {court.zone_name}, {length(found.day.size())}",
     ]),
-    section("Result", [
-      "Threshold: {verdict_words(found.verdict)}",
-      "Available: {length(found.totals.available)}",
-      "Unavailable: {length(found.totals.unavailable)}",
-      "Unobserved: {length(found.totals.unobserved)}",
-    ]),
+    result_sections(found, uncorrected),
     section("Thresholds", found.assessments.flat_map(((threshold, assessment)) => [
       "{threshold.seconds} s from {calendar.hours(threshold.from)} to "
         + "{calendar.hours(threshold.until)}: {verdict_words(assessment.verdict)}",
@@ -54,6 +55,22 @@ pub fn of_findings(court: Config, date: time.Date, rules: Rules, found: Findings
       rules.services.map(service => "{service.name} needs {need_words(service.need)}"),
     ),
   ].join("\n")
+}
+
+fn result_sections(found: Findings, uncorrected: Findings?) -> Text {
+  probed = uncorrected else return outcome("Result", found)
+  outcome("Result, with corrections by staff", found)
+    + "\n"
+    + outcome("By the probes alone", probed)
+}
+
+fn outcome(title: Str, found: Findings) -> Text {
+  section(title, [
+    "Threshold: {verdict_words(found.verdict)}",
+    "Available: {length(found.totals.available)}",
+    "Unavailable: {length(found.totals.unavailable)}",
+    "Unobserved: {length(found.totals.unobserved)}",
+  ])
 }
 
 fn section(title: Str, lines: [Text]) -> Text {
@@ -80,6 +97,7 @@ pub fn of_entries(court: Zone, all: [Entry]) -> Text {
 fn entry_title(entry: Entry) -> Text {
   match entry.kind {
     :maintenance => "maintenance {entry.number}"
+    :correction(fact) => "correction {entry.number} ({fact.component} was {fact.state.name})"
   }
 }
 

@@ -28,7 +28,7 @@ test "a day's findings are written out in full" {
   ])
 
   found = findings.of_day(day, court.zone, court.rules[0], evidence, [])
-  expect of_findings(court, date, court.rules[0], found) == """
+  expect of_findings(court, date, court.rules[0], found, none) == """
     Day
       Court: Tribunal de Justiça de Exemplo
       Date: 2027-01-06 in America/Sao_Paulo, 86400 s (24:00:00)
