@@ -34,6 +34,7 @@ fn Desk.answer(self, request: Request, user: Int) -> Answer {
       text: "PREVIEW, NOT AN ISSUED STATEMENT\n\n{@findings_text(day.date)}",
     }
     :statement(day) => @statement(day.date, user)
+    :amend(amendment) => @amend(amendment.date, sign(user, amendment.reason))
     :maintenance(declared) =>
       @receipt(@ledger.add(:maintenance, @span_of(declared), sign(user, declared.reason)))
     :correct(correction) => @receipt(@correct(correction, user))
@@ -102,6 +103,24 @@ fn Desk.issue_statement(self, date: time.Date, user: Int) -> Answer {
   }
 
   @archive.issue(date, 0, document)
+  Answer { text: document.text() }
+}
+
+// It's safe to try this again after a failure, since the same findings aren't issued twice in a
+// row.
+fn Desk.amend(self, date: time.Date, made: Signature) -> Answer {
+  issued = @archive.documents(date)
+  latest = issued.last() else fail refusal("{date} has no statement to amend")
+  document = Document {
+    findings: @findings_text(date),
+    heading: wording.amendment_heading(@court.zone, date, issued.size, latest.checksum(), made),
+  }
+
+  if document.findings == latest.findings {
+    fail refusal("the findings for {date} haven't changed since they were last issued")
+  }
+
+  @archive.issue(date, issued.size, document)
   Answer { text: document.text() }
 }
 

@@ -1,7 +1,7 @@
 import tasks
 import server/scenarios { move_clock, power_loss, read_file, wait, write_file }
 import ./scenes {
-  court_config, printed, record_outage, refused, skip_to_next_day, staff, start_recorder,
+  court_config, period, printed, record_outage, refused, skip_to_next_day, staff, start_recorder,
   with_recorder,
 }
 
@@ -82,5 +82,69 @@ test "whatever fails, a statement that someone has seen never changes" {
     power_loss()
     _ = start_recorder()
     expect printed("statement 2027-03-01") == second
+  })
+}
+
+// Issues the statement of a day with an outage, and then corrects the outage away.
+fn issue_and_correct() -> Text {
+  record_outage()
+  skip_to_next_day()
+  statement = printed("statement 2027-03-01")
+  _ = printed("correct portal available {period("06:00", "06:05")}")
+  statement
+}
+
+fn checksum_of(document: Str) -> Text { document.trim_end().last_bytes(64) }
+
+test "corrections leave the statement alone, and appear as numbered amendments" {
+  with_recorder(_ => {
+    statement = issue_and_correct()
+    stale = staff("statement 2027-03-01")
+    expect stale.stdout == statement and stale.stderr.contains("needs an amendment")
+
+    first = printed("amend 2027-03-01 --reason bad-probe")
+    expect first.starts_with("AMENDMENT 1 TO") and first.contains("Reason: bad-probe")
+    expect first.contains("original statement, whose SHA-256 is {checksum_of(statement)}")
+    expect first.contains("Outages\n  None.")
+
+    _ = printed("withdraw 1 --reason mistake")
+    second = printed("amend 2027-03-01 --reason probe-was-right")
+    expect second.starts_with("AMENDMENT 2 TO") and second.contains("Threshold: REACHED")
+    expect second.contains("amendment 1, whose SHA-256 is {checksum_of(first)}")
+    expect staff("statement 2027-03-01")
+      == scenarios.CommandResult { stdout: "{statement}\n{first}\n{second}" }
+  })
+}
+
+test "an amendment needs a statement, and something to change" {
+  with_recorder(_ => {
+    expect refused("amend 2027-02-27 --reason none").contains("no statement to amend")
+    _ = printed("statement 2027-02-27")
+    _ = printed("correct portal unavailable {period("00:00", "01:00")}")
+    expect refused("amend 2027-02-27 --reason none").contains("haven't changed")
+  })
+}
+
+test "staff who amend at the same time issue one amendment" {
+  with_recorder(_ => {
+    statement = issue_and_correct()
+    results =
+      simulate(only: [], () => tasks.map_index(2, i => staff("amend 2027-03-01 --reason {i}")))
+    expect results.count(result => result.exit_code == 0) == 1
+    expect printed("statement 2027-03-01") == "{statement}\n{results[0].stdout}{results[1].stdout}"
+  })
+}
+
+test "whatever fails, an amendment is issued once, and the statement stays as it was" {
+  with_recorder(_ => {
+    statement = issue_and_correct()
+    first = simulate(() => staff("amend 2027-03-01 --reason first"))
+    power_loss()
+    _ = start_recorder()
+    _ = staff("amend 2027-03-01 --reason retry")
+
+    all = printed("statement 2027-03-01")
+    expect all.starts_with(statement) and all.count("AMENDMENT") == 1
+    expect first.exit_code != 0 or all.ends_with(first.stdout)
   })
 }

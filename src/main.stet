@@ -38,11 +38,12 @@ data Invocation {
 }
 
 type Action =
-  | check(config: cli.File)     // check a configuration file
-  | daemon(DaemonOptions)       // run the probes and answer requests, until stopped
-  | preview(date: time.Date)    // show what the records say of a day, without issuing anything
-  | statement(date: time.Date)  // show a day's statement and amendments, issuing it the first time
-  | maintenance(Declaration)    // declare a period of maintenance
+  | check(config: cli.File)      // check a configuration file
+  | daemon(DaemonOptions)        // run the probes and answer requests, until stopped
+  | preview(date: time.Date)     // show what the records say of a day, without issuing anything
+  | statement(date: time.Date)   // show a day's statement and amendments, issuing it the first time
+  | amend(date: time.Date, Why)  // issue a day's changed findings as its next amendment
+  | maintenance(Declaration)     // declare a period of maintenance
   // say that a component was really available, unavailable or unobserved
   | correct(component: Text, state: State, Declaration)
   | withdraw(number: Int, Why)  // withdraw an entry
@@ -110,6 +111,7 @@ fn run(action: Action, socket: Path) -> u8 {
     }
     :preview(date) => send(socket, :preview(protocol.Day { date }))
     :statement(date) => send(socket, :statement(protocol.Day { date }))
+    :amend(date, why) => send(socket, :amend(protocol.Amendment { date, reason: why.reason }))
     :maintenance(declared) => send(socket, :maintenance(declared.to_send()))
     :correct(component, state, declared) => {
       correction = protocol.Correction {

@@ -8,12 +8,14 @@ import ./needs { State }
 pub type Request =
   | preview(Day)
   | statement(Day)
+  | amend(Amendment)
   | maintenance(Declaration)
   | correct(Correction)
   | withdraw(Withdrawal)
   | entries
 
 pub data Day { date: time.Date }
+pub data Amendment { date: time.Date, reason: Line }
 
 // The times are as staff typed them, since only the recorder knows the court's time zone.
 pub data Declaration { from: Text, until: Text, reason: Line }

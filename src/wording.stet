@@ -3,7 +3,7 @@ import time
 import zone { Zone }
 import ./calendar
 import ./config { Config, Rules }
-import ./entries { Entry }
+import ./entries { Entry, Signature }
 import ./findings { Findings, Incident }
 import ./needs { Need }
 import ./thresholds { Verdict }
@@ -11,6 +11,22 @@ import ./timelines { Instant, Totals }
 
 pub fn statement_heading(court: Zone, date: time.Date, at: Instant, user: Int) -> Text {
   "STATEMENT OF FILING AVAILABILITY FOR {date}\n  Issued {signed(court, at, user)}"
+}
+
+pub fn amendment_heading(
+  court: Zone,
+  date: time.Date,
+  number: Int,
+  previous_checksum: Str,
+  made: Signature,
+) -> Text {
+  previous = if number == 1 { "the original statement" } else { "amendment {number - 1}" }
+  """
+    AMENDMENT {number} TO THE STATEMENT OF FILING AVAILABILITY FOR {date}
+      Issued {signed(court, made.at, made.user)}
+      Reason: {made.reason}
+      Takes the place of {previous}, whose SHA-256 is {previous_checksum}
+    """
 }
 
 fn signed(court: Zone, at: Instant, user: Int) -> Text {
