@@ -56,6 +56,8 @@ pub fn Archive.documents(self, date: time.Date) -> List<Document> {
 pub fn Archive.issue(self, date: time.Date, number: Size, document: Document) {
   claim if succeeds { io.save_new returned _ }
 
+  // If an earlier try made these and failed to sync them, each call only makes up for its deepest.
+  io.make_folders("{@data_folder}/statements")
   io.make_folders(@folder(date))
   io.save_new("{@folder(date)}/{file_name(number)}", document.text())
 }

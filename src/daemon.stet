@@ -22,7 +22,7 @@ pub fn run(court: Config, data_folder: Path, socket: Path) {
   }
 
   listener = control.listen(socket, court.staff_group)
-  log = Journal(data_folder)
+  log = Journal.open(data_folder)
   office = Desk { court, journal: log, ledger: Ledger(data_folder), archive: Archive(data_folder) }
   Log.line("recording in {data_folder.display()}, and listening at {socket.display()}")
 

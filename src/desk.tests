@@ -85,6 +85,19 @@ test "whatever fails, a statement that someone has seen never changes" {
   })
 }
 
+test "a statement is durable even if an earlier try failed to sync its folders" {
+  with_recorder(_ => {
+    skip_to_next_day()
+    faults = "error(Disk.sync_yielding, {each(1..=5)}, failed(other)), late_power_loss(after_failed_sync, 1)"
+    _ = simulate(replay: faults, () => staff("statement 2027-03-01"))
+    seen = printed("statement 2027-03-01")
+
+    power_loss()
+    _ = start_recorder()
+    expect printed("statement 2027-03-01") == seen
+  })
+}
+
 // Issues the statement of a day with an outage, and then corrects the outage away.
 fn issue_and_correct() -> Text {
   record_outage()

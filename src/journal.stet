@@ -15,7 +15,11 @@ pub data Observation { span: Span, works: Bool }
 
 pub type Journal { folder: Path }
 
-pub fn Journal.new(data_folder: Path) -> Journal { Journal { folder: "{data_folder}/readings" } }
+pub fn Journal.open(data_folder: Path) -> Journal {
+  folder: Path = "{data_folder}/readings"
+  io.make_folders(folder)
+  Journal { folder }
+}
 
 // The observation is durable when this returns. `detail` is only for people who read the file.
 pub fn Journal.add(self, component: Str, observation: Observation, detail: Str) {

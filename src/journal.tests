@@ -5,11 +5,14 @@ with Fs, Disk, FileInfo, FileControl = FakeDisk.new(), Log = FakeLog.new()
 const file = "data/readings/1970-01-01/portal.log"
 
 fn add_failure(from: Instant, until: Instant) {
-  Journal("data").add("portal", Observation { span: Span { from, until }, works: false }, "exit 7")
+  Journal.open("data")
+    .add("portal", Observation { span: Span { from, until }, works: false }, "exit 7")
 }
 
 fn seconds_down(from: Instant, until: Instant, component: Str = "portal") -> Int {
-  Journal("data").timeline(component, Span { from, until }).count(state => state is :unavailable)
+  Journal.open("data")
+    .timeline(component, Span { from, until })
+    .count(state => state is :unavailable)
 }
 
 test "a line reads back" (from: u32, size: u16, works: Bool) {
@@ -37,7 +40,7 @@ test "a changed byte is never believed" {
   add_failure(0, 30)
   at = each(0..64)
   Fs.files[file][at] ^= 1
-  expect Journal("data")
+  expect Journal.open("data")
     .timeline("portal", Span { from: 0, until: 100 })
     .all(state => state is :unobserved)
 }
