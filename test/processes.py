@@ -1,0 +1,87 @@
+#!/usr/bin/env python3
+"""Runs the recorder with real probes, signals and sockets."""
+import datetime
+import glob
+import os
+import signal
+import socket
+import stat
+import time
+from pathlib import Path
+
+from recorder import configure, daemon, printed, run, totals, wait_for
+
+
+def spans(component, answer):
+    found = []
+    for path in sorted(glob.glob(f"data/readings/*/{component}.log")):
+        for line in Path(path).read_text().split("\n")[:-1]:
+            _, start, end, rest = line.split(" ", 3)
+            if rest == answer:
+                times = [datetime.datetime.strptime(t, "%Y-%m-%dT%H:%M:%S%z") for t in (start, end)]
+                found.append([t.timestamp() for t in times])
+    return found
+
+
+def is_running(pid):
+    try:
+        return Path(f"/proc/{pid}/stat").read_text().split()[2] != "Z"
+    except (FileNotFoundError, ProcessLookupError):
+        return False
+
+
+configure(
+    probes={
+        "portal": ["test", "!", "-e", "portal-down"],
+        "hung": ["sh", "-c", "trap 'exit 0' TERM; setsid sleep 60 & echo $! >> orphans; wait"],
+        "missing": ["./no-such-probe"],
+        "crashing": ["sh", "-c", "kill -KILL $$"],
+    },
+    services={"filing": {"any": ["portal", "hung"]}},
+    staff_group=os.getgid(),
+)
+
+with daemon() as process:
+    assert stat.S_IMODE(os.stat("socket").st_mode) == 0o660
+    assert stat.S_IMODE(os.stat("data").st_mode) == 0o700
+
+    # A probe that hangs has failed, and what it started is killed, even in another session.
+    wait_for(lambda: spans("portal", "worked exit 0") and len(spans("hung", "failed timeout")) > 1)
+    assert not is_running(Path("orphans").read_text().split()[0])
+    assert not spans("hung", "worked exit 0")
+    assert not glob.glob("data/readings/*/missing.log") + glob.glob("data/readings/*/crashing.log")
+
+    # A second recorder can't take the socket, even with a folder of its own.
+    second = run("daemon", "--config", "court.json", "--data", "other")
+    assert second.returncode == 1 and "can't listen" in second.stderr, second.stderr
+
+    # A request that's too long is skipped and gets no reply, even if it's valid JSON.
+    with socket.socket(socket.AF_UNIX) as client:
+        client.connect("socket")
+        client.sendall(b" " * (10 << 20) + b'{"command":"entries"}\n')
+        assert client.recv(100) == b""
+
+    # While the recorder is frozen, it can't vouch for an outage that goes on.
+    Path("portal-down").touch()
+    wait_for(lambda: len(spans("portal", "failed exit 1")) > 2)
+    process.send_signal(signal.SIGSTOP)
+    frozen = time.time()
+    time.sleep(5)
+    process.send_signal(signal.SIGCONT)
+    wait_for(lambda: spans("portal", "failed exit 1")[-1][1] > frozen + 6)
+    for start, end in spans("portal", "failed exit 1") + spans("hung", "failed timeout"):
+        assert not start <= frozen + 2.5 < end
+
+    statement = printed("statement", "2024-05-01")
+    assert totals(statement) == [0, 0, 86400] and f"by user {os.getuid()}" in statement
+
+# That one was killed, so its socket is still there.
+configure(probes={"portal": ["true"]}, services={"filing": "portal"})
+with daemon() as process:
+    assert stat.S_IMODE(os.stat("socket").st_mode) == 0o600
+    again = run("statement", "2024-05-01")
+    assert again.stdout == statement and "needs an amendment" in again.stderr
+    process.terminate()
+    assert process.wait(30) == 0
+
+wait_for(lambda: not any(is_running(pid) for pid in Path("orphans").read_text().split()))
