@@ -22,6 +22,12 @@ test "the example is read" {
   expect config.rules[0].thresholds[1] == Threshold { from: 82_800, until: 86_400, seconds: 1 }
 }
 
+test "maintenance counts unless the rules excuse it" {
+  unsaid = parsed(example.replace(`"excuses_maintenance": false`, `"notice_seconds": 60`)).rules[0]
+  expect not unsaid.excuses_maintenance and unsaid.notice_seconds == 60
+  expect parsed(example.replace("false", "true")).rules[0].excuses_maintenance
+}
+
 test fault_after {
   "Sao_Paulo", "Atlantis"                      => "time_zone"
   "de Exemplo", `\nde Exemplo`                 => "court"

@@ -23,6 +23,17 @@ test "a statement waits until its day is over and its last probes are in" {
   })
 }
 
+test "an outage that crosses midnight is shared between its two days" {
+  with_recorder(_ => {
+    move_clock(17h + 57m + 30s)
+    record_outage()
+    expect printed("statement 2027-03-01")
+      .contains("Outages\n  2027-03-01 23:58:30-03:00 to 2027-03-02 00:00:00-03:00, 90 s")
+    expect printed("preview 2027-03-02")
+      .contains("Outages\n  2027-03-02 00:00:00-03:00 to 2027-03-02 00:01:31-03:00, 91 s")
+  })
+}
+
 test "a day that nobody watched has no outage, and no verdict" {
   with_recorder(_ => {
     statement = printed("statement 2027-02-27")

@@ -70,6 +70,11 @@ pub fn of_findings(
       "Definition in force since {rules.since}",
       rules.services.map(service => "{service.name} needs {need_words(service.need)}"),
     ),
+    section("How to read this", [
+      "Filing is unavailable while any of its services is.",
+      "Unobserved time is neither an outage nor working service: nobody saw which it was.",
+      "A period includes its start, but not its end.",
+    ]),
   ].join("\n")
 }
 

@@ -66,5 +66,10 @@ test "a day's findings are written out in full" {
       case records needs all of (portal, at least 1 of (database-a, database-b))
       petitions needs all of (portal, at least 2 of (signer-1, signer-2, signer-3))
 
+    How to read this
+      Filing is unavailable while any of its services is.
+      Unobserved time is neither an outage nor working service: nobody saw which it was.
+      A period includes its start, but not its end.
+
     """
 }
