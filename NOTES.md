@@ -24,3 +24,27 @@
    was watching.
 6. Declaring maintenance afterward never takes away a lawyer's outage.
 7. An issued statement never changes. Corrections appear as numbered amendments.
+
+## Other rules
+- A day runs from midnight to midnight on the court's clock, so it has 23 or 25 hours when that
+  changes. The system's time zone data is used, or else a copy that's built in.
+- A reading is dated by the second in which its probe began.
+- Nothing is assumed across a restart, a gap of two intervals, or a jump of a second or more in the
+  date. A probe during which the date jumped, or that ended over 2 s after its timeout because the
+  recorder was held up, is no evidence.
+- A probe's output is discarded, and whatever it started is killed when it ends.
+- A second with readings that disagree, as after the clock is set back, is unobserved. So are the
+  seconds of a reading that couldn't be saved or is damaged, which is logged.
+- A statement can be issued two intervals, a timeout and 5 s after its day ends, and not before.
+  Nothing is issued until someone asks. A day before the first rules can't have one.
+- A preview shows the rest of today, or a future day, as unobserved.
+- An amendment restates the whole day, and names the SHA-256 of the document that it follows. One
+  that would change nothing is refused. Editing a past day's rules also calls for one.
+- An issued document that's damaged, or missing from before a later one, stops that day's statements
+  and amendments until it's restored. A damaged ledger stops new findings and entries.
+- Maintenance covers all of filing. If it's declared late, none of it is excused.
+- A correction has to end in the past. Where two overlap, the later one wins.
+- A withdrawn entry has no effect, but is still listed. Repeating the latest entry adds nothing.
+- Anyone who can use the socket may use every command, and is named by their user number.
+- A request may have 64 KiB, and has 10 s to arrive. A reason is one line.
+- SIGTERM, SIGINT and SIGHUP stop the daemon, with exit code 0.
