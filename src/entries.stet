@@ -49,6 +49,13 @@ pub fn excused_seconds(entries: [Entry], rules: Rules, day: Span) -> List<Bool> 
 
 // The state that this entry gives the component, if it gives one.
 pub fn Entry.corrects(self, component: Str) -> State? {
+  claim if result is some(state) {
+    @withdrawn is none
+      and @kind is :correction(fact)
+      and fact.component == component
+      and fact.state == state
+  }
+
   :correction(correction) = @kind else return none
   if @withdrawn is none and correction.component == component { correction.state } else { none }
 }

@@ -103,3 +103,9 @@ pub proof fn watched_is_observed(need: Need, evidence: Evidence, second: Int) {
     }
   }
 }
+
+// However many of its redundant parts have failed, one that works keeps a group available.
+pub proof fn substitute_is_enough(parts: List<Need>, evidence: Evidence, second: Int) {
+  require any part in parts { part.state_at(evidence, second) is :available }
+  claim Need.at_least(1, parts).state_at(evidence, second) is :available
+}
