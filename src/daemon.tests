@@ -30,7 +30,12 @@ test "probes that agree prove the time between them" {
 
 test "a probe that can't tell is no evidence" {
   with_recorder(_ => {
-    script = each(Script { code: 3 }, Script { code: 127 }, Script { runnable: false })
+    script = each(
+      Script { code: 3 },
+      Script { code: 126 },
+      Script { code: 127 },
+      Script { runnable: false },
+    )
     Exec.register("portal", script)
     wait(1m)
     set_exit_code("portal", 0)

@@ -70,3 +70,56 @@ test "a threshold's hours follow the court's clock when it changes" {
   expect late_and_early("2019-02-16") == [7200, 21_600]
   expect late_and_early("2018-11-04") == [3600, 18_000]
 }
+
+// A few seconds from midnight in São Paulo, in which only `a` is ever in doubt.
+const midnight = 10_800
+
+fn day_of(a: [State]) -> Span { Span { from: midnight, until: midnight + a.size } }
+
+fn evidence_of(a: [State]) -> Evidence {
+  Map.of_pairs([("a", copy a), ("b", List.filled(a.size, State.available))])
+}
+
+// An entry for these seconds after midnight, which was made well before them.
+fn entry_of(kind: entries.Kind, from: u8, until: u8) -> Entry {
+  span = Span { from: midnight + Int(from), until: midnight + Int(until) }
+  Entry { number: 1, kind, span, made: entries.Signature { at: 0, user: 1000, reason: "upgrade" } }
+}
+
+// The verdict of two thresholds, which each look at one second.
+fn verdict_of_two(first: State, second: State) -> Verdict {
+  var rules = rules_with(Threshold { from: 0, until: 1, seconds: 1 })
+  rules.thresholds.push(Threshold { from: 1, until: 2, seconds: 1 })
+  a = [first, second]
+  of_day(day_of(a), sao_paulo(), rules, evidence_of(a), []).verdict
+}
+
+test verdict_of_two {
+  :unavailable, :available  => :reached
+  :available, :unavailable  => :reached
+  :unobserved, :unavailable => :reached
+  :available, :unobserved   => :undetermined
+  :available, :available    => :not_reached
+}
+
+test "unobserved time in excused maintenance can't leave the verdict open" {
+  a: List<State> = [:unobserved, :unavailable, :available]
+  rules = rules_with(Threshold { from: 0, until: 3, seconds: 1 })
+  found = of_day(day_of(a), sao_paulo(), rules, evidence_of(a), [entry_of(:maintenance, 0, 2)])
+  expect found.assessments[0].1
+    == Assessment { unavailable: 0, unobserved: 0, verdict: :not_reached }
+  expect found.totals == Totals { available: 1, unavailable: 1, unobserved: 1 }
+}
+
+test "the probes' own result leaves out corrections, but not excused maintenance" {
+  a: List<State> = [:unavailable, :available]
+  rules = rules_with(Threshold { from: 0, until: 2, seconds: 1 })
+  ledger = [
+    entry_of(:maintenance, 0, 1),
+    entry_of(:correction(entries.Correction { component: "a", state: :unavailable }), 1, 2),
+  ]
+  expect of_day(day_of(a), sao_paulo(), rules, evidence_of(a), ledger).verdict == :reached
+
+  alone = uncorrected(day_of(a), sao_paulo(), rules, evidence_of(a), ledger)
+  expect alone?.verdict == :not_reached and alone?.totals.unavailable == 1
+}

@@ -110,3 +110,38 @@ test "a correction has to be about a known component's past" {
     expect staff("correct portal broken {period("05:00", "06:00")}").exit_code == 2
   })
 }
+
+test "what was just withdrawn can be declared again" {
+  with_recorder(_ => {
+    declare = "maintenance {period("06:01", "06:03")}"
+    _ = printed(declare)
+    _ = printed("withdraw 1 --reason postponed")
+    again = printed(declare)
+    expect again.contains("maintenance 2") and not again.contains("WITHDRAWN")
+
+    record_outage()
+    expect printed("preview 2027-03-01").contains("counted 61 s unavailable")
+  })
+}
+
+test "only an exact repeat of the latest entry adds nothing" {
+  io.make_folders("data")
+  ledger = Ledger("data")
+  span = Span { from: 100, until: 200 }
+  made = Signature { at: 10, user: 1000, reason: "upgrade" }
+  first = ledger.add(:maintenance, span, made)
+  expect ledger.add(:maintenance, span, Signature { ..made, at: 20 }) == first
+
+  correction = Kind.correction(entries.Correction { component: "portal", state: :available })
+  (kind, other_span, other_made) = each(
+    (correction, span, made),
+    (Kind.maintenance, Span { ..span, until: 201 }, made),
+    (Kind.maintenance, span, Signature { ..made, user: 1001 }),
+    (Kind.maintenance, span, Signature { ..made, reason: "repair" }),
+  )
+  second = Entry { number: 2, kind, span: other_span, made: other_made }
+  expect ledger.add(kind, other_span, other_made) == second
+
+  third = ledger.add(:maintenance, span, made)
+  expect third.number == 3 and ledger.entries() == [first, second, third]
+}

@@ -26,6 +26,13 @@ table meaning_of_exit(code: Int) -> Bool? {
   else             => none
 }
 
+// Only a probe that ran and said so can prove an outage, or working service.
+claim every code: Int { (meaning_of_exit(code) == true) == (code == 0) }
+
+claim every code: Int {
+  (meaning_of_exit(code) == false) == (1 <= code <= 125 and code != 3)
+}
+
 fn answer_of(run: exec.RunResult) -> Answer {
   // If the recorder was held up, it may reach the timeout for a probe that had ended by itself.
   status: exec.ExitStatus = if run.stop_result is some(:exited(code)) {
