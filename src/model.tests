@@ -1,0 +1,232 @@
+// Compares what a lawyer reads with a slow model, on days of a few seconds. The model follows
+// SPEC.md and NOTES.md, and calls none of the code that it checks.
+import arrays
+import random
+import time
+import tzdata
+import ./config { Rules, Service }
+import ./entries { Correction, Entry, Signature }
+import ./findings
+import ./needs { Evidence, State }
+import ./thresholds { Threshold }
+import ./timelines { Span }
+import ./wording
+
+const example: Str = embed "../court.example.json"
+const midnight = 10_800  // 1970-01-01 in São Paulo
+const day_size = 6
+
+// Filing needs a, and either b or c.
+type Part = a | b | c
+type Few = Int where 0 <= it <= 7
+type Small = Int where 0 <= it <= 2
+type Act = maintenance | correction(Part, State)
+
+// It may start just before the day, and was declared `lead` seconds before it starts.
+data Declared { act: Act, from: Few, size: Few, lead: Small, is_withdrawn: Bool }
+data Limit { from: Small, size: Few, tolerated: Small }
+type Declarations = List<Declared> where it.size <= 5
+
+data Day {
+  probed: [[State; 3]; day_size],
+  declared: Declarations,
+  limits: [Limit; 2],
+  counts_maintenance: Bool,
+  notice: Small,
+}
+
+fn Declared.start(self) -> Int { @from - 1 }
+
+fn Declared.applies(self, second: Int) -> Bool {
+  not @is_withdrawn and @start() <= second <= @start() + @size
+}
+
+fn Day.part_state(self, part: Part, second: Int) -> State {
+  for declared in reverse @declared {
+    if declared.act is :correction(named, state) and named == part and declared.applies(second) {
+      return state
+    }
+  }
+
+  @probed[second][Int(part)]
+}
+
+// Filing is in doubt if it matters what the unobserved parts were doing.
+fn Day.state(self, second: Int) -> State {
+  parts = Part.all.map(part => @part_state(part, second))
+  at_worst = parts[0] is :available and parts[1..].has(:available)
+  at_best = parts[0] is not :unavailable and parts[1..].any(state => state is not :unavailable)
+  if at_worst { :available } else if at_best { :unobserved } else { :unavailable }
+}
+
+fn Day.is_excused(self, second: Int) -> Bool {
+  not @counts_maintenance and @declared.any(declared => {
+    declared.act is :maintenance and declared.applies(second) and declared.lead > @notice
+  })
+}
+
+fn Day.counted(self, limit: Limit, state: State) -> Int {
+  var count = 0
+  for second in limit.from..min(limit.end(), day_size) {
+    count += Int(@state(second) == state and not @is_excused(second))
+  }
+
+  count
+}
+
+fn Limit.end(self) -> Size { @from + @size + 1 }
+fn Limit.needed(self) -> Size { @tolerated + 1 }
+
+fn Day.verdict(self, limits: [Limit]) -> Str {
+  if limits.any(limit => @counted(limit, :unavailable) >= limit.needed()) { return "REACHED" }
+  could_be_reached = limits.any(limit => {
+    @counted(limit, :unavailable) + @counted(limit, :unobserved) >= limit.needed()
+  })
+
+  if could_be_reached {
+    "UNDETERMINED (not proven, but the unobserved time could reach it)"
+  } else {
+    "NOT REACHED"
+  }
+}
+
+fn clock(seconds: Int) -> Text { "00:00:{seconds.zero_pad(2)}" }
+fn length(seconds: Int) -> Text { "{seconds} s ({clock(seconds)})" }
+
+fn Day.outcome(self) -> List<Text> {
+  states = List.filled_by(day_size, second => @state(second))
+  [
+    "Threshold: {@verdict(@limits)}",
+    "Available: {length(states.count(state => state is :available))}",
+    "Unavailable: {length(states.count(state => state is :unavailable))}",
+    "Unobserved: {length(states.count(state => state is :unobserved))}",
+  ]
+}
+
+fn Day.threshold_lines(self, limit: Limit) -> List<Text> {
+  [
+    "{limit.needed()} s from {clock(limit.from)} to {clock(limit.end())}: {@verdict([limit])}",
+    "  counted {@counted(limit, :unavailable)} s unavailable, "
+      + "with {@counted(limit, :unobserved)} s unobserved",
+  ]
+}
+
+fn Day.period_lines(self, state: State) -> List<Text> {
+  var lines = List<Text>(), from = 0
+  for until in 0..=day_size {
+    if until < day_size and @state(until) == state { continue }
+    if from < until {
+      lines.push(
+        "1970-01-01 {clock(from)}-03:00 to 1970-01-01 {clock(until)}-03:00, {length(until - from)}"
+      )
+    }
+
+    from = until + 1
+  }
+
+  if lines.is_empty() { ["None."] } else { lines }
+}
+
+fn Declared.entry(self) -> Entry {
+  from = midnight + @start()
+  made = Signature { at: from - @lead, user: 1000, reason: "upgrade" }
+  Entry {
+    number: 1,
+    kind: match @act {
+      :maintenance => :maintenance
+      :correction(part, state) => :correction(Correction { component: part.name, state })
+    },
+    span: Span { from, until: from + @size + 1 },
+    made,
+    withdrawn: if @is_withdrawn { made } else { none },
+  }
+}
+
+// What the real code writes about this day.
+fn Day.written(self) -> Text {
+  court = config.parse(example, tzdata.load)
+  date = time.Date { year: 1970, month: 1, day: 1 }
+  rules = Rules {
+    since: date,
+    services: [
+      Service { name: "petitions", need: :component("a") },
+      Service { name: "records", need: :at_least(1, [:component("b"), :component("c")]) },
+    ],
+    thresholds: @limits.map(limit => Threshold {
+      from: limit.from,
+      until: limit.end(),
+      seconds: limit.needed(),
+    }),
+    excuses_maintenance: not @counts_maintenance,
+    notice_seconds: @notice,
+  }
+
+  day = Span { from: midnight, until: midnight + day_size }
+  probed: Evidence =
+    Map.of(Part.all, part => (copy part.name, @probed.map(states => states[Int(part)])))
+  ledger = @declared.map(declared => declared.entry())
+  found = findings.of_day(day, court.zone, rules, probed, ledger)
+  uncorrected = findings.uncorrected(day, court.zone, rules, probed, ledger)
+  wording.of_findings(court, date, rules, found, uncorrected)
+}
+
+fn section(text: Str, title: Str) -> List<Text>? {
+  (_, rest) = text.cut_text("\n\n{title}\n")
+  (try rest).cut_text("\n\n").0.lines().map(line => copy line[2..])
+}
+
+fn check_statement(day: Day) {
+  text = day.written()
+  is_corrected = day.declared.any(declared => {
+    declared.act is not :maintenance and any second in 0..day_size { declared.applies(second) }
+  })
+
+  if is_corrected {
+    alone = Day { ..day, declared: day.declared.filter(declared => declared.act is :maintenance) }
+    expect section(text, "Result, with corrections by staff") == day.outcome()
+    expect section(text, "By the probes alone") == alone.outcome()
+  } else {
+    expect section(text, "Result") == day.outcome()
+    expect section(text, "By the probes alone") is none
+  }
+
+  expect section(text, "Thresholds") == day.limits.flat_map(limit => day.threshold_lines(limit))
+  for (title, state) in [("Outages", State.unavailable), ("Unobserved periods", State.unobserved)] {
+    expect section(text, title)?.filter(line => not line.starts_with(" "))
+      == day.period_lines(state)
+  }
+}
+
+test "a statement's verdicts, totals and periods are the model's" (day: Day) {
+  check_statement(day)
+}
+
+// Generated days lean toward small numbers, and seldom have maintenance that's excused.
+test "so are those of days that are full of entries" (seed: u64) {
+  var rng = random.new(seed)
+  for _ in 0..5 {
+    declared = List.filled_by(5, _ => Declared {
+      act: if rng.below(2) == 0 {
+        :maintenance
+      } else {
+        :correction(Part.all[rng.below(3)], State.all[rng.below(3)])
+      },
+      from: rng.below(8),
+      size: rng.below(4),
+      lead: rng.below(3),
+      is_withdrawn: rng.below(4) == 0,
+    })
+
+    check_statement(Day {
+      probed: arrays.map([0; day_size], _ => arrays.map([0; 3], _ => State.all[rng.below(3)])),
+      declared,
+      limits: arrays.map([0; 2], _ => Limit {
+        from: rng.below(3),
+        size: rng.below(6),
+        tolerated: rng.below(3),
+      }),
+      counts_maintenance: rng.below(4) == 0,
+      notice: rng.below(2),
+    })
+  }
+}
