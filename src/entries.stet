@@ -21,7 +21,34 @@ pub data Entry {
   withdrawn: Signature? = none,
 }
 
+// Whether the entry stands, and its period includes this instant.
+pub spec fn applies(entry: Entry, instant: Int) -> Bool {
+  entry.withdrawn is none and entry.span.from <= instant < entry.span.until
+}
+
+// Whether it's maintenance that was declared with more than the notice that the rules ask for.
+pub spec fn gave_notice(entry: Entry, rules: Rules) -> Bool {
+  entry.kind is :maintenance and entry.span.from - entry.made.at > rules.notice_seconds
+}
+
+pub spec fn is_excused_at(entries: [Entry], rules: Rules, instant: Int) -> Bool {
+  rules.excuses_maintenance
+    and any entry in entries { applies(entry, instant) and gave_notice(entry, rules) }
+}
+
+// A component's state by the latest correction that applies to it, or else by its probe.
+pub spec fn corrected_at(probed: State, component: Str, entries: [Entry], instant: Int) -> State {
+  latest = entries.last() else return probed
+  if applies(latest, instant) and latest.kind is :correction(fact) and fact.component == component {
+    fact.state
+  } else {
+    corrected_at(probed, component, entries[..entries.size - 1], instant)
+  }
+}
+
 pub fn Entry.is_excused(self, rules: Rules) -> Bool {
+  claim result == (rules.excuses_maintenance and @withdrawn is none and gave_notice(self, rules))
+
   @kind is :maintenance
     and @withdrawn is none
     and rules.excuses_maintenance
@@ -31,6 +58,9 @@ pub fn Entry.is_excused(self, rules: Rules) -> Bool {
 // For each second of the day, whether it's left out of the thresholds.
 pub fn excused_seconds(entries: [Entry], rules: Rules, day: Span) -> List<Bool> {
   claim result.size == day.size()
+  claim every second in 0..day.size() {
+    result[second] == is_excused_at(entries, rules, day.from + second)
+  }
 
   // Nothing that staff declare can excuse a second that has already begun.
   claim every second in 0..day.size() {
@@ -64,6 +94,9 @@ pub fn Entry.corrects(self, component: Str) -> State? {
 pub fn corrected(probed: [State], component: Str, entries: [Entry], day: Span) -> List<State> {
   require probed.size == day.size()
   claim result.size == day.size()
+  claim every second in 0..day.size() {
+    result[second] == corrected_at(probed[second], component, entries, day.from + second)
+  }
 
   // A second has the state that its probe gave it, or one that staff have signed for.
   claim every second in 0..day.size() {
