@@ -3,7 +3,8 @@ import zone { Zone }
 import ./calendar
 import ./config { Rules }
 import ./entries { Entry }
-import ./needs { Evidence, State }
+import ./facts { Facts }
+import ./needs { Evidence, Need, State }
 import ./thresholds { Assessment, Second, Threshold, Verdict }
 import ./timelines { Period, Span, Totals }
 
@@ -23,15 +24,41 @@ pub data Findings {
 // in that state for any of it.
 pub data Incident { span: Span, services: List<Text>, components: List<Text> }
 
+// Whether each second in this state is in just one of the incidents, and no other second is in any.
+pub spec fn lists(found: [Incident], facts: Facts, state: State) -> Bool {
+  (every incident in found {
+    facts.day.from <= incident.span.from < incident.span.until <= facts.day.until
+  })
+    and (every i in 1..found.size { found[i - 1].span.until < found[i].span.from })
+    and every second in 0..facts.day.size() {
+      (facts.filing(second) == state) == any incident in found {
+        incident.span.from <= facts.day.from + second < incident.span.until
+      }
+    }
+}
+
 pub fn of_day(day: Span, court: Zone, rules: Rules, probed: Evidence, ledger: [Entry]) -> Findings {
   claim result.totals.available + result.totals.unavailable + result.totals.unobserved == day.size()
   claim result.outages.sum(outage => outage.span.size()) == result.totals.unavailable
   claim result.gaps.sum(gap => gap.span.size()) == result.totals.unobserved
 
+  spec facts = Facts { day, court, rules, probed, ledger }
+  claim result.day == day
+  claim result.totals.available == facts.total(:available)
+  claim result.totals.unavailable == facts.total(:unavailable)
+  claim result.totals.unobserved == facts.total(:unobserved)
+  claim lists(result.outages, facts, :unavailable)
+  claim lists(result.gaps, facts, :unobserved)
+
   evidence: Evidence = Map.of_pairs(
     probed.map((name, timeline) => (copy name, entries.corrected(timeline, name, ledger, day)))
   )
+  prove holds_components(evidence, facts)
   filing = timelines.of_service(rules.filing(), evidence, day)
+  prove every second, state in filing { state == facts.filing(second) } by {
+    filing_agrees(evidence, facts, second)
+  }
+
   services: Evidence = Map.of(
     rules.services,
     service => (service.name, timelines.of_service(service.need, evidence, day)),
@@ -83,6 +110,16 @@ fn incidents(
 ) -> List<Incident> {
   require filing.size == day.size()
   claim result.sum(incident => incident.span.size()) == filing.count_of(state)
+  claim every incident in result {
+    day.from <= incident.span.from < incident.span.until <= day.until
+  }
+
+  claim every i in 1..result.size { result[i - 1].span.until < result[i].span.from }
+  claim every second in 0..day.size() {
+    (filing[second] == state) == any incident in result {
+      incident.span.from <= day.from + second < incident.span.until
+    }
+  }
 
   timelines.periods(filing, state).map(period => Incident {
     span: Span { from: day.from + period.from, until: day.from + period.until },
@@ -95,4 +132,30 @@ fn names_in_state(named: Evidence, period: Period, state: State) -> List<Text> {
   named.filter_map((name, timeline) => {
     if timeline[period.from..period.until].has(state) { some(copy name) } else { none }
   })
+}
+
+spec fn holds_components(evidence: Evidence, facts: Facts) -> Bool {
+  every name: Text {
+    every second in 0..facts.day.size() {
+      needs.component_state(evidence, name, second) == facts.component(name, second)
+    }
+  }
+}
+
+proof fn need_agrees(evidence: Evidence, facts: Facts, need: Need, second: Int) {
+  require holds_components(evidence, facts), 0 <= second < facts.day.size()
+  claim need.state_at(evidence, second) == facts.state(need, second)
+
+  if need is :at_least(_, parts) {
+    prove every part in parts { part.state_at(evidence, second) == facts.state(part, second) } by {
+      need_agrees(evidence, facts, part, second)
+    }
+  }
+}
+
+proof fn filing_agrees(evidence: Evidence, facts: Facts, second: Int) {
+  require holds_components(evidence, facts), 0 <= second < facts.day.size()
+  claim facts.rules.filing().state_at(evidence, second) == facts.filing(second)
+
+  need_agrees(evidence, facts, facts.rules.filing(), second)
 }

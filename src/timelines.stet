@@ -92,7 +92,13 @@ pub fn periods(timeline: [State], state: State) -> List<Period> {
 
   claim every i in 1..result.size { result[i - 1].until < result[i].from }
 
-  // So if their lengths add up to the total, none is left out.
+  // None is left out.
+  claim every second, current in timeline {
+    if current == state {
+      any period in result { period.from <= second < period.until }
+    }
+  }
+
   claim result.sum(period => period.until - period.from) == timeline.count_of(state)
 
   var found = List<Period>()
