@@ -44,3 +44,37 @@ pub spec fn Facts.filing(self, second: Int) -> State {
 pub spec fn Facts.total(self, state: State) -> Int {
   range_list(0, @day.until - @day.from).count(second => @filing(second) == state)
 }
+
+// Whether the second is in the threshold's hours, and isn't excused.
+pub spec fn Facts.counts(self, threshold: Threshold, second: Int) -> Bool {
+  instant = @day.from + second
+  @day.from <= instant < @day.until
+    and threshold.from <= calendar.clock_time(@court, instant) < threshold.until
+    and not entries.is_excused_at(@ledger, @rules, instant)
+}
+
+pub spec fn Facts.counted(self, threshold: Threshold, state: State) -> Int {
+  range_list(0, @day.until - @day.from)
+    .count(second => @counts(threshold, second) and @filing(second) == state)
+}
+
+pub spec fn Facts.verdict_of(self, threshold: Threshold) -> Verdict {
+  proven = @counted(threshold, :unavailable)
+  if proven >= threshold.seconds {
+    :reached
+  } else if proven + @counted(threshold, :unobserved) >= threshold.seconds {
+    :undetermined
+  } else {
+    :not_reached
+  }
+}
+
+pub spec fn Facts.verdict(self) -> Verdict {
+  if any threshold in @rules.thresholds { @verdict_of(threshold) is :reached } {
+    :reached
+  } else if every threshold in @rules.thresholds { @verdict_of(threshold) is :not_reached } {
+    :not_reached
+  } else {
+    :undetermined
+  }
+}

@@ -37,6 +37,12 @@ pub spec fn lists(found: [Incident], facts: Facts, state: State) -> Bool {
     }
 }
 
+pub spec fn assesses(found: Assessment, facts: Facts, threshold: Threshold) -> Bool {
+  found.unavailable == facts.counted(threshold, :unavailable)
+    and found.unobserved == facts.counted(threshold, :unobserved)
+    and found.verdict == facts.verdict_of(threshold)
+}
+
 pub fn of_day(day: Span, court: Zone, rules: Rules, probed: Evidence, ledger: [Entry]) -> Findings {
   claim result.totals.available + result.totals.unavailable + result.totals.unobserved == day.size()
   claim result.outages.sum(outage => outage.span.size()) == result.totals.unavailable
@@ -49,6 +55,12 @@ pub fn of_day(day: Span, court: Zone, rules: Rules, probed: Evidence, ledger: [E
   claim result.totals.unobserved == facts.total(:unobserved)
   claim lists(result.outages, facts, :unavailable)
   claim lists(result.gaps, facts, :unobserved)
+  claim result.assessments.size == rules.thresholds.size
+  claim every i, threshold in rules.thresholds {
+    result.assessments[i].0 == threshold and assesses(result.assessments[i].1, facts, threshold)
+  }
+
+  claim result.verdict == facts.verdict()
 
   evidence: Evidence = Map.of_pairs(
     probed.map((name, timeline) => (copy name, entries.corrected(timeline, name, ledger, day)))
@@ -70,6 +82,16 @@ pub fn of_day(day: Span, court: Zone, rules: Rules, probed: Evidence, ledger: [E
     clock: calendar.clock_time(court, day.from + second),
     is_excused: excused[second],
   })
+
+  prove every second, each in seconds {
+    each.state == facts.filing(second)
+      and each.clock == calendar.clock_time(court, day.from + second)
+      and each.is_excused == entries.is_excused_at(ledger, rules, day.from + second)
+  }
+
+  prove every threshold in rules.thresholds {
+    assesses(threshold.assess(seconds), facts, threshold)
+  }
 
   assessments = rules.thresholds.map(threshold => (threshold, threshold.assess(seconds)))
 
