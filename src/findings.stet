@@ -43,24 +43,36 @@ pub spec fn assesses(found: Assessment, facts: Facts, threshold: Threshold) -> B
     and found.verdict == facts.verdict_of(threshold)
 }
 
+pub spec fn touches(entry: Entry, day: Span) -> Bool {
+  entry.span.from < entry.span.until
+    and day.from < day.until
+    and entry.span.from < day.until
+    and day.from < entry.span.until
+}
+
+// Whether the totals, the periods and the verdicts are the ones that follow from the facts.
+pub spec fn reports(found: Findings, facts: Facts) -> Bool {
+  found.day == facts.day
+    and found.totals.available == facts.total(:available)
+    and found.totals.unavailable == facts.total(:unavailable)
+    and found.totals.unobserved == facts.total(:unobserved)
+    and lists(found.outages, facts, :unavailable)
+    and lists(found.gaps, facts, :unobserved)
+    and found.assessments.size == facts.rules.thresholds.size
+    and (every i, threshold in facts.rules.thresholds {
+      found.assessments[i].0 == threshold and assesses(found.assessments[i].1, facts, threshold)
+    })
+    and found.verdict == facts.verdict()
+}
+
 pub fn of_day(day: Span, court: Zone, rules: Rules, probed: Evidence, ledger: [Entry]) -> Findings {
   claim result.totals.available + result.totals.unavailable + result.totals.unobserved == day.size()
   claim result.outages.sum(outage => outage.span.size()) == result.totals.unavailable
   claim result.gaps.sum(gap => gap.span.size()) == result.totals.unobserved
 
   spec facts = Facts { day, court, rules, probed, ledger }
-  claim result.day == day
-  claim result.totals.available == facts.total(:available)
-  claim result.totals.unavailable == facts.total(:unavailable)
-  claim result.totals.unobserved == facts.total(:unobserved)
-  claim lists(result.outages, facts, :unavailable)
-  claim lists(result.gaps, facts, :unobserved)
-  claim result.assessments.size == rules.thresholds.size
-  claim every i, threshold in rules.thresholds {
-    result.assessments[i].0 == threshold and assesses(result.assessments[i].1, facts, threshold)
-  }
-
-  claim result.verdict == facts.verdict()
+  claim reports(result, facts)
+  claim result.entries == ledger.filter(entry => touches(entry, day))
 
   evidence: Evidence = Map.of_pairs(
     probed.map((name, timeline) => (copy name, entries.corrected(timeline, name, ledger, day)))
@@ -71,6 +83,7 @@ pub fn of_day(day: Span, court: Zone, rules: Rules, probed: Evidence, ledger: [E
     filing_agrees(evidence, facts, second)
   }
 
+  prove every state: State { filing.count_of(state) == facts.total(state) }
   services: Evidence = Map.of(
     rules.services,
     service => (service.name, timelines.of_service(service.need, evidence, day)),
@@ -115,6 +128,21 @@ pub fn uncorrected(
   probed: Evidence,
   ledger: [Entry],
 ) -> Findings? {
+  claim (result is none) == every entry in ledger {
+    entry.kind is :maintenance or entry.withdrawn is not none or not touches(entry, day)
+  }
+
+  // Maintenance is excused here just as it is in the corrected result.
+  claim if result is some(found) {
+    reports(found, Facts {
+      day,
+      court,
+      rules,
+      probed,
+      ledger: ledger.filter(entry => entry.kind is :maintenance),
+    })
+  }
+
   is_corrected = ledger.any(entry => {
     entry.kind is :correction(_) and entry.withdrawn is none and entry.span.overlaps(day)
   })

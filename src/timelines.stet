@@ -69,6 +69,7 @@ pub data Totals { available: Size, unavailable: Size, unobserved: Size }
 
 pub fn totals(timeline: [State]) -> Totals {
   claim result.available + result.unavailable + result.unobserved == timeline.size
+  claim result.available == timeline.count_of(:available)
   claim result.unavailable == timeline.count_of(:unavailable)
   claim result.unobserved == timeline.count_of(:unobserved)
 
