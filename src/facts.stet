@@ -78,3 +78,101 @@ pub spec fn Facts.verdict(self) -> Verdict {
     :undetermined
   }
 }
+
+// What follows is about the harm that those rules mustn't do. A `history` has the components that
+// really worked in each second of the day, whether or not anyone saw them.
+
+pub spec fn Facts.allows(self, history: [Set<Text>]) -> Bool {
+  history.size == @day.until - @day.from and every second, working in history {
+    every name: Text { needs.allows(@component(name, second), working.has(name)) }
+  }
+}
+
+pub spec fn Facts.could_file(self, working: Set<Text>) -> Bool {
+  every service in @rules.services { needs.is_met(service.need, working) }
+}
+
+pub spec fn Facts.was_reached(self, threshold: Threshold, history: [Set<Text>]) -> Bool {
+  downtime = range_list(0, history.size)
+    .count(second => @counts(threshold, second) and not @could_file(history[second]))
+  downtime >= threshold.seconds
+}
+
+// Nobody could file during an outage, by any substitute, and anyone could during available time.
+pub proof fn filing_is_true(facts: Facts, history: [Set<Text>], second: Int) {
+  require facts.allows(history), 0 <= second < history.size
+  claim needs.allows(facts.filing(second), facts.could_file(history[second]))
+
+  prove every service in facts.rules.services {
+    needs.allows(facts.state(service.need, second), needs.is_met(service.need, history[second]))
+  } by {
+    need_is_true(facts, service.need, history, second)
+  }
+}
+
+proof fn need_is_true(facts: Facts, need: Need, history: [Set<Text>], second: Int) {
+  require facts.allows(history), 0 <= second < history.size
+  claim needs.allows(facts.state(need, second), needs.is_met(need, history[second]))
+
+  if need is :at_least(_, parts) {
+    prove every part in parts {
+      needs.allows(facts.state(part, second), needs.is_met(part, history[second]))
+    } by {
+      need_is_true(facts, part, history, second)
+    }
+  }
+}
+
+// No lawyer is granted or denied more time by a verdict that the unobserved seconds could overturn.
+pub proof fn verdict_is_true(facts: Facts, history: [Set<Text>]) {
+  require facts.allows(history)
+  claim if facts.verdict() is not :undetermined {
+    (facts.verdict() is :reached)
+      == any threshold in facts.rules.thresholds { facts.was_reached(threshold, history) }
+  }
+
+  prove every second in 0..history.size {
+    needs.allows(facts.filing(second), facts.could_file(history[second]))
+  } by {
+    filing_is_true(facts, history, second)
+  }
+}
+
+// Declaring maintenance hides no outage. It takes nothing from the thresholds that had happened by
+// then, and nothing at all if the maintenance had already begun.
+pub proof fn maintenance_takes_nothing_back(before: Facts, entry: Entry) {
+  require entry.kind is :maintenance
+
+  spec after = Facts { ..before, ledger: before.ledger + [entry] }
+  claim every second in 0..before.day.size() { after.filing(second) == before.filing(second) }
+  claim every threshold in before.rules.thresholds {
+    every second in 0..before.day.size() {
+      if before.day.from + second <= entry.made.at {
+        after.counts(threshold, second) == before.counts(threshold, second)
+      }
+    }
+  }
+
+  claim if entry.span.from <= entry.made.at { after.verdict() == before.verdict() }
+
+  prove every second in 0..before.day.size() {
+    every service in before.rules.services {
+      after.state(service.need, second) == before.state(service.need, second)
+    }
+  } by {
+    maintenance_hides_nothing(before, entry, service.need, second)
+  }
+}
+
+proof fn maintenance_hides_nothing(before: Facts, entry: Entry, need: Need, second: Int) {
+  require entry.kind is :maintenance
+
+  spec after = Facts { ..before, ledger: before.ledger + [entry] }
+  claim after.state(need, second) == before.state(need, second)
+
+  if need is :at_least(_, parts) {
+    prove every part in parts { after.state(part, second) == before.state(part, second) } by {
+      maintenance_hides_nothing(before, entry, part, second)
+    }
+  }
+}
