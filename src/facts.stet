@@ -45,6 +45,10 @@ pub spec fn Facts.total(self, state: State) -> Int {
   range_list(0, @day.until - @day.from).count(second => @filing(second) == state)
 }
 
+pub spec fn Facts.service_total(self, need: Need, state: State) -> Int {
+  range_list(0, @day.until - @day.from).count(second => @state(need, second) == state)
+}
+
 // Whether the second is in the threshold's hours, and isn't excused.
 pub spec fn Facts.counts(self, threshold: Threshold, second: Int) -> Bool {
   instant = @day.from + second

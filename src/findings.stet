@@ -1,4 +1,6 @@
 // Works out a day's facts from the evidence and the court's rules.
+part proofs/findings
+
 import zone { Zone }
 import ./calendar
 import ./config { Rules }
@@ -50,6 +52,12 @@ pub spec fn touches(entry: Entry, day: Span) -> Bool {
     and day.from < entry.span.until
 }
 
+pub spec fn sums_up(found: Totals, facts: Facts, need: Need) -> Bool {
+  found.available == facts.service_total(need, :available)
+    and found.unavailable == facts.service_total(need, :unavailable)
+    and found.unobserved == facts.service_total(need, :unobserved)
+}
+
 // Whether the totals, the periods and the verdicts are the ones that follow from the facts.
 pub spec fn reports(found: Findings, facts: Facts) -> Bool {
   found.day == facts.day
@@ -72,6 +80,16 @@ pub fn of_day(day: Span, court: Zone, rules: Rules, probed: Evidence, ledger: [E
 
   spec facts = Facts { day, court, rules, probed, ledger }
   claim reports(result, facts)
+  claim every service in rules.services {
+    any named in result.services { named.0 == service.name }
+  }
+
+  claim every named in result.services {
+    any service in rules.services {
+      service.name == named.0 and sums_up(named.1, facts, service.need)
+    }
+  }
+
   claim result.entries == ledger.filter(entry => touches(entry, day))
 
   evidence: Evidence = Map.of_pairs(
@@ -79,15 +97,17 @@ pub fn of_day(day: Span, court: Zone, rules: Rules, probed: Evidence, ledger: [E
   )
   prove holds_components(evidence, facts)
   filing = timelines.of_service(rules.filing(), evidence, day)
-  prove every second, state in filing { state == facts.filing(second) } by {
-    filing_agrees(evidence, facts, second)
-  }
+  proof filing_agrees(facts, evidence, filing)
 
-  prove every state: State { filing.count_of(state) == facts.total(state) }
   services: Evidence = Map.of(
     rules.services,
     service => (service.name, timelines.of_service(service.need, evidence, day)),
   )
+  prove every name, timeline in services {
+    any service in rules.services {
+      service.name == name and follows(timeline, evidence, service.need, day)
+    }
+  }
 
   excused = entries.excused_seconds(ledger, rules, day)
   seconds = List.filled_by(day.size(), second => Second {
@@ -96,16 +116,8 @@ pub fn of_day(day: Span, court: Zone, rules: Rules, probed: Evidence, ledger: [E
     is_excused: excused[second],
   })
 
-  prove every second, each in seconds {
-    each.state == facts.filing(second)
-      and each.clock == calendar.clock_time(court, day.from + second)
-      and each.is_excused == entries.is_excused_at(ledger, rules, day.from + second)
-  }
-
-  prove every threshold in rules.thresholds {
-    assesses(threshold.assess(seconds), facts, threshold)
-  }
-
+  proof assessments_agree(facts, seconds)
+  proof services_agree(facts, evidence, services)
   assessments = rules.thresholds.map(threshold => (threshold, threshold.assess(seconds)))
 
   Findings {
@@ -182,30 +194,4 @@ fn names_in_state(named: Evidence, period: Period, state: State) -> List<Text> {
   named.filter_map((name, timeline) => {
     if timeline[period.from..period.until].has(state) { some(copy name) } else { none }
   })
-}
-
-spec fn holds_components(evidence: Evidence, facts: Facts) -> Bool {
-  every name: Text {
-    every second in 0..facts.day.size() {
-      needs.component_state(evidence, name, second) == facts.component(name, second)
-    }
-  }
-}
-
-proof fn need_agrees(evidence: Evidence, facts: Facts, need: Need, second: Int) {
-  require holds_components(evidence, facts), 0 <= second < facts.day.size()
-  claim need.state_at(evidence, second) == facts.state(need, second)
-
-  if need is :at_least(_, parts) {
-    prove every part in parts { part.state_at(evidence, second) == facts.state(part, second) } by {
-      need_agrees(evidence, facts, part, second)
-    }
-  }
-}
-
-proof fn filing_agrees(evidence: Evidence, facts: Facts, second: Int) {
-  require holds_components(evidence, facts), 0 <= second < facts.day.size()
-  claim facts.rules.filing().state_at(evidence, second) == facts.filing(second)
-
-  need_agrees(evidence, facts, facts.rules.filing(), second)
 }

@@ -1,0 +1,87 @@
+// Why the timelines that `of_day` works with agree with the facts.
+part of findings
+
+spec fn holds_components(evidence: Evidence, facts: Facts) -> Bool {
+  every name: Text {
+    every second in 0..facts.day.size() {
+      needs.component_state(evidence, name, second) == facts.component(name, second)
+    }
+  }
+}
+
+spec fn follows(timeline: [State], evidence: Evidence, need: Need, day: Span) -> Bool {
+  timeline.size == day.size()
+    and every second, state in timeline { state == need.state_at(evidence, second) }
+}
+
+proof fn need_agrees(facts: Facts, evidence: Evidence, need: Need, second: Int) {
+  require holds_components(evidence, facts), 0 <= second < facts.day.size()
+  claim need.state_at(evidence, second) == facts.state(need, second)
+
+  if need is :at_least(_, parts) {
+    prove every part in parts { part.state_at(evidence, second) == facts.state(part, second) } by {
+      need_agrees(facts, evidence, part, second)
+    }
+  }
+}
+
+proof fn filing_agrees(facts: Facts, evidence: Evidence, filing: [State]) {
+  require holds_components(evidence, facts)
+  require follows(filing, evidence, facts.rules.filing(), facts.day)
+  claim every second, state in filing { state == facts.filing(second) }
+  claim every state: State { filing.count_of(state) == facts.total(state) }
+
+  prove every second, state in filing { state == facts.filing(second) } by {
+    need_agrees(facts, evidence, facts.rules.filing(), second)
+  }
+}
+
+proof fn service_agrees(facts: Facts, evidence: Evidence, need: Need, timeline: [State]) {
+  require holds_components(evidence, facts), follows(timeline, evidence, need, facts.day)
+  claim sums_up(timelines.totals(timeline), facts, need)
+
+  prove every second, state in timeline { state == facts.state(need, second) } by {
+    need_agrees(facts, evidence, need, second)
+  }
+
+  prove every state: State { timeline.count_of(state) == facts.service_total(need, state) }
+}
+
+proof fn services_agree(facts: Facts, evidence: Evidence, services: Evidence) {
+  require holds_components(evidence, facts)
+  require every name, timeline in services {
+    any service in facts.rules.services {
+      service.name == name and follows(timeline, evidence, service.need, facts.day)
+    }
+  }
+
+  claim every name, timeline in services {
+    any service in facts.rules.services {
+      service.name == name and sums_up(timelines.totals(timeline), facts, service.need)
+    }
+  }
+
+  prove every _, timeline in services {
+    every service in facts.rules.services {
+      if follows(timeline, evidence, service.need, facts.day) {
+        sums_up(timelines.totals(timeline), facts, service.need)
+      }
+    }
+  } by {
+    service_agrees(facts, evidence, service.need, timeline)
+  }
+}
+
+proof fn assessments_agree(facts: Facts, seconds: [Second]) {
+  require seconds.size == facts.day.size()
+  require every second, seen in seconds {
+    seen.state == facts.filing(second)
+      and seen.clock == calendar.clock_time(facts.court, facts.day.from + second)
+      and seen.is_excused
+        == entries.is_excused_at(facts.ledger, facts.rules, facts.day.from + second)
+  }
+
+  claim every threshold in facts.rules.thresholds {
+    assesses(threshold.assess(seconds), facts, threshold)
+  }
+}
