@@ -111,6 +111,32 @@ fn Day.threshold_lines(self, limit: Limit) -> List<Text> {
   ]
 }
 
+// The services and the components that were in this state for any of a period.
+fn Day.blame_lines(self, from: Int, until: Int, state: State) -> List<Text> {
+  seconds = List.filled_by(until - from, i => from + i)
+  parts = Part.all.filter(part => seconds.any(second => @part_state(part, second) == state))
+  var services = List<Text>()
+  if parts.has(:a) { services.push("petitions") }
+  if seconds.any(second => @records_state(second) == state) { services.push("records") }
+
+  condition = if state is :unavailable { "failed" } else { "unobserved" }
+  [
+    "  services: {services.join(", ")}",
+    "  {condition} components: {parts.map(part => copy part.name).join(", ")}",
+  ]
+}
+
+fn Day.records_state(self, second: Int) -> State {
+  both = [@part_state(:b, second), @part_state(:c, second)]
+  if both.has(:available) {
+    :available
+  } else if both.has(:unobserved) {
+    :unobserved
+  } else {
+    :unavailable
+  }
+}
+
 fn Day.period_lines(self, state: State) -> List<Text> {
   var lines = List<Text>(), from = 0
   for until in 0..=day_size {
@@ -119,6 +145,7 @@ fn Day.period_lines(self, state: State) -> List<Text> {
       lines.push(
         "1970-01-01 {clock(from)}-03:00 to 1970-01-01 {clock(until)}-03:00, {length(until - from)}"
       )
+      lines.append(@blame_lines(from, until, state))
     }
 
     from = until + 1
@@ -192,7 +219,7 @@ fn check_statement(day: Day) {
 
   expect section(text, "Thresholds") == day.limits.flat_map(limit => day.threshold_lines(limit))
   for (title, state) in [("Outages", State.unavailable), ("Unobserved periods", State.unobserved)] {
-    expect section(text, title)?.filter(line => not line.starts_with(" "))
+    expect section(text, title)?.filter(line => not line.starts_with("  see:"))
       == day.period_lines(state)
   }
 }
