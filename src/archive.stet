@@ -15,6 +15,20 @@ fn Document.body(self) -> Text { "{@heading}\n\n{@findings}\n" }
 pub fn Document.checksum(self) -> Text { codec.hex(sha256.sha256(@body())) }
 pub fn Document.text(self) -> Text { "{@body()}{seal_label}{@checksum()}\n" }
 
+// The first line of a heading. Issued documents are recognized by it, so it can never be reworded.
+pub fn title(date: time.Date, number: Int) -> Text {
+  statement = "STATEMENT OF FILING AVAILABILITY FOR {date}"
+  if number == 0 { statement } else { "AMENDMENT {number} TO THE {statement}" }
+}
+
+// Whether this can be the day's next document. An amendment's heading ends with the checksum of the
+// document that it follows.
+fn Document.comes_after(self, earlier: [Document], date: time.Date) -> Bool {
+  if not @heading.starts_with("{title(date, earlier.size)}\n") { return false }
+  previous = earlier.last() else return true
+  @heading.ends_with(previous.checksum())
+}
+
 // Returns none unless the document would be written as exactly this text.
 fn parse(text: Str) -> Document? {
   claim if result is some(document) { document.text() == text }
@@ -29,7 +43,8 @@ pub type Archive { data_folder: Path }
 
 pub fn Archive.new(data_folder: Path) -> Archive { Archive { data_folder } }
 
-// Fails if one is damaged, or missing from before a later one, so that it's never issued afresh.
+// Fails if one is damaged, out of place, or missing from before a later one, so that it's never
+// issued afresh.
 pub fn Archive.documents(self, date: time.Date) -> List<Document> {
   folder = @folder(date)
   names = io.list_names(folder) catch io.Error { reason: :missing, .. } { [] }
@@ -42,14 +57,19 @@ pub fn Archive.documents(self, date: time.Date) -> List<Document> {
   var documents = List<Document>()
   for number in 0..=latest {
     file: Path = "{folder}/{file_name(number)}"
-    documents.push(
-      parse(io.read_text(file)) else fail error.other(
-        "{file.display()} has been damaged or edited, so restore it from a backup"
-      )
-    )
+    document = parse(io.read_text(file)) else fail unusable(file, "has been damaged or edited")
+    if not document.comes_after(documents, date) {
+      fail unusable(file, "is another day's or number's, or doesn't follow the one before it")
+    }
+
+    documents.push(document)
   }
 
   documents
+}
+
+fn unusable(file: Path, problem: Str) -> error.Error {
+  error.other("{file.display()} {problem}, so restore it from a backup")
 }
 
 // Fails if that number has been issued already.

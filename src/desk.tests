@@ -72,6 +72,20 @@ test "an edited statement is neither shown nor issued afresh" {
   })
 }
 
+test "another day's statement is neither shown nor amended" {
+  with_recorder(_ => {
+    skip_to_next_day()
+    other = printed("statement 2027-02-27")
+    own = printed("statement 2027-03-01")
+    write_file(statement_file, other)
+    expect refused("statement 2027-03-01").contains("another day's")
+    expect refused("amend 2027-03-01 --reason advised").contains("another day's")
+
+    write_file(statement_file, own)
+    expect printed("statement 2027-03-01") == own
+  })
+}
+
 test "staff who ask at the same time get the same statement" {
   with_recorder(_ => {
     skip_to_next_day()

@@ -1,6 +1,7 @@
 // The text of a statement.
 import time
 import zone { Zone }
+import ./archive
 import ./calendar
 import ./config { Config, Rules }
 import ./entries { Entry, Signature }
@@ -10,7 +11,7 @@ import ./thresholds { Verdict }
 import ./timelines { Instant, Totals }
 
 pub fn statement_heading(court: Zone, date: time.Date, at: Instant, user: Int) -> Text {
-  "STATEMENT OF FILING AVAILABILITY FOR {date}\n  Issued {signed(court, at, user)}"
+  "{archive.title(date, 0)}\n  Issued {signed(court, at, user)}"
 }
 
 pub fn amendment_heading(
@@ -22,7 +23,7 @@ pub fn amendment_heading(
 ) -> Text {
   previous = if number == 1 { "the original statement" } else { "amendment {number - 1}" }
   """
-    AMENDMENT {number} TO THE STATEMENT OF FILING AVAILABILITY FOR {date}
+    {archive.title(date, number)}
       Issued {signed(court, made.at, made.user)}
       Reason: {made.reason}
       Takes the place of {previous}, whose SHA-256 is {previous_checksum}
