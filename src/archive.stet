@@ -1,5 +1,7 @@
 // The documents that have been issued for each day: number 0 is its statement, and the rest are
 // its amendments. Each is a text file that's created once, and ends with its own checksum.
+// The register keeps that checksum in another folder, so that a document that's lost or replaced is
+// noticed. It's written once the document is durable, and before anyone sees the document.
 import codec
 import error
 import io
@@ -14,6 +16,7 @@ const seal_label = "SHA-256 of all the lines above: "
 fn Document.body(self) -> Text { "{@heading}\n\n{@findings}\n" }
 pub fn Document.checksum(self) -> Text { codec.hex(sha256.sha256(@body())) }
 pub fn Document.text(self) -> Text { "{@body()}{seal_label}{@checksum()}\n" }
+fn Document.seal(self) -> Text { "{@checksum()}\n" }
 
 // The first line of a heading. Issued documents are recognized by it, so it can never be reworded.
 pub fn title(date: time.Date, number: Int) -> Text {
@@ -39,36 +42,62 @@ fn parse(text: Str) -> Document? {
   if document.text() == text { document } else { none }
 }
 
+// A folder with a file for each document. Their names differ too, so that one slip can't hit both.
+table Shelf  | extension: Str {
+  statements | "txt"
+  register   | "seal"
+}
+
 pub type Archive { data_folder: Path }
 
 pub fn Archive.new(data_folder: Path) -> Archive { Archive { data_folder } }
 
-// Fails if one is damaged, out of place, or missing from before a later one, so that it's never
-// issued afresh.
+// Fails if one is missing, damaged, replaced or out of place, so that it's never issued afresh.
 pub fn Archive.documents(self, date: time.Date) -> List<Document> {
-  folder = @folder(date)
-  names = io.list_names(folder) catch io.Error { reason: :missing, .. } { [] }
-  latest = names.filter_map(name => number_of(name)).max() else return []
+  count = max(@count(:statements, date), @count(:register, date))
+  if count == 0 { return [] }
 
-  // A run that was killed as it issued one may have left it visible but not durable. Nobody may see
-  // a document that a power cut could still take back.
-  io.sync_all([folder, "{@data_folder}/statements", @data_folder])
-
-  var documents = List<Document>()
-  for number in 0..=latest {
-    file: Path = "{folder}/{file_name(number)}"
-    document = parse(io.read_text(file)) else fail unusable(file, "has been damaged or edited")
-    if not document.comes_after(documents, date) {
-      fail unusable(file, "is another day's or number's, or doesn't follow the one before it")
-    }
-
+  var documents = List<Document>(), unregistered = List<Size>()
+  for number in 0..count {
+    document = @next_document(date, documents)
+    if not @is_registered(date, number, document) { unregistered.push(number) }
     documents.push(document)
   }
 
+  // A run that was killed as it issued one may have left it unregistered, or visible but not
+  // durable. Nobody may see a document that a power cut or a slip could still take back unnoticed.
+  @sync(:statements, date)
+  for number in unregistered { @create(:register, date, number, documents[number].seal()) }
+  @sync(:register, date)
   documents
 }
 
-fn unusable(file: Path, problem: Str) -> error.Error {
+fn Archive.next_document(self, date: time.Date, earlier: [Document]) -> Document {
+  file = @file(:statements, date, earlier.size)
+  text = io.read_text(file) catch io.Error { reason: :missing, .. } {
+    fail unusable(file, "was issued but is missing")
+  }
+
+  document = parse(text) else fail unusable(file, "has been damaged or edited")
+  if not document.comes_after(earlier, date) {
+    fail unusable(file, "is another day's or number's, or doesn't follow the one before it")
+  }
+
+  document
+}
+
+// Fails if the register has some other document under this number.
+fn Archive.is_registered(self, date: time.Date, number: Size, document: Document) -> Bool {
+  file = @file(:register, date, number)
+  seal = io.read(file) catch io.Error { reason: :missing, .. } { return false }
+  if seal != document.seal().bytes {
+    fail unusable(@file(:statements, date, number), "doesn't match {file.display()}")
+  }
+
+  true
+}
+
+fn unusable(file: Path, problem: LogLine) -> error.Error {
   error.other("{file.display()} {problem}, so restore it from a backup")
 }
 
@@ -76,19 +105,41 @@ fn unusable(file: Path, problem: Str) -> error.Error {
 pub fn Archive.issue(self, date: time.Date, number: Size, document: Document) {
   claim if succeeds { io.save_new returned _ }
 
+  @create(:statements, date, number, document.text())
+  @create(:register, date, number, document.seal())
+}
+
+fn Archive.create(self, shelf: Shelf, date: time.Date, number: Size, text: Str) {
   // If an earlier try made these and failed to sync them, each call only makes up for its deepest.
-  io.make_folders("{@data_folder}/statements")
-  io.make_folders(@folder(date))
-  io.save_new("{@folder(date)}/{file_name(number)}", document.text())
+  io.make_folders(@top(shelf))
+  io.make_folders(@folder(shelf, date))
+  io.save_new(@file(shelf, date, number), text)
 }
 
-fn Archive.folder(self, date: time.Date) -> Path { "{@data_folder}/statements/{date}" }
-
-fn file_name(number: Int) -> Text {
-  if number == 0 { "statement.txt" } else { "amendment-{number}.txt" }
+fn Archive.sync(self, shelf: Shelf, date: time.Date) {
+  io.sync_all([@folder(shelf, date), @top(shelf), @data_folder])
 }
 
-fn number_of(name: Str) -> Int? {
-  if name == file_name(0) { return 0 }
-  (try (try name.strip_prefix("amendment-")).strip_suffix(".txt")).parse_digits(10)
+// How many documents the day has had, going by the highest number on this shelf.
+fn Archive.count(self, shelf: Shelf, date: time.Date) -> Int {
+  names = io.list_names(@folder(shelf, date)) catch io.Error { reason: :missing, .. } { [] }
+  latest = names.filter_map(name => shelf.number_of(name)).max() else return 0
+  Int(latest) + 1
+}
+
+fn Archive.top(self, shelf: Shelf) -> Path { "{@data_folder}/{shelf.name}" }
+fn Archive.folder(self, shelf: Shelf, date: time.Date) -> Path { "{@top(shelf)}/{date}" }
+
+fn Archive.file(self, shelf: Shelf, date: time.Date, number: Int) -> Path {
+  "{@folder(shelf, date)}/{shelf.file_name(number)}"
+}
+
+fn Shelf.file_name(self, number: Int) -> Text {
+  if number == 0 { "statement.{@extension}" } else { "amendment-{number}.{@extension}" }
+}
+
+fn Shelf.number_of(self, name: Str) -> Size? {
+  if name == @file_name(0) { return 0 }
+  digits = try (try name.strip_prefix("amendment-")).strip_suffix(".{@extension}")
+  Size.of(try digits.parse_digits(10))
 }

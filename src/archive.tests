@@ -13,6 +13,11 @@ fn numbered(number: Int) -> Document {
   }
 }
 
+fn problem() -> Text {
+  _ = Archive("data").documents(date) catch e { return "{e}".replace("\"", "") }
+  "none"
+}
+
 test "documents come back in order" {
   expect Archive("data").documents(date).is_empty()
   for number in 0..12 { Archive("data").issue(date, number, numbered(number)) }
@@ -36,7 +41,8 @@ test "any change to a document is noticed" {
 test "a statement that's missing from before its amendment is noticed" {
   for number in 0..2 { Archive("data").issue(date, number, numbered(number)) }
   io.remove(statement_file)
-  expect Archive("data").documents(date) fails io.Error { reason: :missing, .. }
+  if each(false, true) { io.remove_tree("data/register") }
+  expect problem().contains("statement.txt was issued but is missing")
 }
 
 test "a whole document that's in the wrong place is noticed" {
@@ -51,6 +57,41 @@ test "a whole document that's in the wrong place is noticed" {
     // This one has the right title, but isn't what the next one follows.
     (1, Document { ..numbered(1), findings: "Other" }),
   )
-  io.save("data/statements/2027-01-06/{file_name(number)}", document.text())
+  io.save(Archive("data").file(:statements, date, number), document.text())
+  if each(false, true) { io.remove_tree("data/register") }
   expect Archive("data").documents(date) fails error.Error { .. }
+}
+
+test "the latest document is missed, even if its whole folder is lost" {
+  for number in 0..2 { Archive("data").issue(date, number, numbered(number)) }
+  match each(0..3) {
+    0 => io.remove("data/statements/2027-01-06/amendment-1.txt")
+    1 => io.remove_tree("data/statements/2027-01-06")
+    else => io.remove_tree("data/statements")
+  }
+
+  expect problem().contains("was issued but is missing")
+}
+
+test "another version of the latest document is noticed" {
+  Archive("data").issue(date, 0, numbered(0))
+  io.save(statement_file, Document { ..numbered(0), findings: "Other" }.text())
+  expect problem().contains("doesn't match data/register/2027-01-06/statement.seal")
+}
+
+test "a document that the register lacks is entered before it's shown" {
+  for number in 0..2 { Archive("data").issue(date, number, numbered(number)) }
+  io.remove_tree("data/register")
+  expect Archive("data").documents(date) == [numbered(0), numbered(1)]
+  io.remove("data/statements/2027-01-06/amendment-1.txt")
+  expect problem().contains("amendment-1.txt was issued but is missing")
+}
+
+test "a document that's refused isn't entered, so the right one can still be restored" {
+  for number in 0..2 { Archive("data").issue(date, number, numbered(number)) }
+  io.remove_tree("data/register")
+  io.save(statement_file, Document { ..numbered(0), findings: "Other" }.text())
+  expect problem().contains("doesn't follow")
+  io.save(statement_file, numbered(0).text())
+  expect Archive("data").documents(date) == [numbered(0), numbered(1)]
 }

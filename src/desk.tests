@@ -1,5 +1,6 @@
+import io
 import tasks
-import server/scenarios { move_clock, power_loss, read_file, wait, write_file }
+import server/scenarios { main_host, move_clock, power_loss, read_file, wait, write_file }
 import ./scenes {
   court_config, period, printed, record_outage, refused, skip_to_next_day, staff, start_recorder,
   with_recorder,
@@ -113,13 +114,31 @@ test "whatever fails, a statement that someone has seen never changes" {
 test "a statement is durable even if an earlier try failed to sync its folders" {
   with_recorder(_ => {
     skip_to_next_day()
-    faults = "error(Disk.sync_yielding, {each(1..=5)}, failed(other)), late_power_loss(after_failed_sync, 1)"
+    faults = "error(Disk.sync_yielding, {each(1..=9)}, failed(other)), late_power_loss(after_failed_sync, 1)"
     _ = simulate(replay: faults, () => staff("statement 2027-03-01"))
     seen = printed("statement 2027-03-01")
 
     power_loss()
     _ = start_recorder()
     expect printed("statement 2027-03-01") == seen
+  })
+}
+
+fn lose(file: Path) {
+  main_host().run_function(() => io.remove(file) catch e { panic("{e}") })
+}
+
+test "whatever fails, a statement that someone has seen isn't issued again once it's lost" {
+  with_recorder(_ => {
+    if simulate(() => staff("statement 2027-02-27")).exit_code != 0 {
+      _ = start_recorder()
+      _ = printed("statement 2027-02-27")
+    }
+
+    power_loss()
+    lose("data/statements/2027-02-27/statement.txt")
+    _ = start_recorder()
+    expect refused("statement 2027-02-27").contains("was issued but is missing")
   })
 }
 
@@ -151,6 +170,19 @@ test "corrections leave the statement alone, and appear as numbered amendments" 
     expect second.contains("amendment 1, whose SHA-256 is {checksum_of(first)}")
     expect staff("statement 2027-03-01")
       == scenarios.CommandResult { stdout: "{statement}\n{first}\n{second}" }
+  })
+}
+
+test "a lost amendment's number isn't issued again" {
+  with_recorder(_ => {
+    statement = issue_and_correct()
+    first = printed("amend 2027-03-01 --reason bad-probe")
+    lose("data/statements/2027-03-01/amendment-1.txt")
+    expect refused("amend 2027-03-01 --reason other").contains(`amendment-1.txt" was issued`)
+    expect refused("statement 2027-03-01").contains(`amendment-1.txt" was issued`)
+
+    write_file("data/statements/2027-03-01/amendment-1.txt", first)
+    expect printed("statement 2027-03-01") == "{statement}\n{first}"
   })
 }
 
