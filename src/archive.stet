@@ -72,6 +72,19 @@ pub fn Archive.documents(self, date: time.Date) -> List<Document> {
   documents
 }
 
+// Registers the documents that were issued before there was a register, or since it was lost, and
+// logs any day whose latest one is missing.
+pub fn Archive.reconcile(self) {
+  for name in names_in(@top(:statements)) {
+    date = time.Date.parse(name) else continue
+    {
+      if @count(:statements, date) != @count(:register, date) { _ = @documents(date) }
+    } catch e {
+      Log.line("the documents of {date} can't be used: {e}")
+    }
+  }
+}
+
 fn Archive.next_document(self, date: time.Date, earlier: [Document]) -> Document {
   file = @file(:statements, date, earlier.size)
   text = io.read_text(file) catch io.Error { reason: :missing, .. } {
@@ -122,9 +135,13 @@ fn Archive.sync(self, shelf: Shelf, date: time.Date) {
 
 // How many documents the day has had, going by the highest number on this shelf.
 fn Archive.count(self, shelf: Shelf, date: time.Date) -> Int {
-  names = io.list_names(@folder(shelf, date)) catch io.Error { reason: :missing, .. } { [] }
+  names = names_in(@folder(shelf, date))
   latest = names.filter_map(name => shelf.number_of(name)).max() else return 0
   Int(latest) + 1
+}
+
+fn names_in(folder: Path) -> List<Text> {
+  io.list_names(folder) catch io.Error { reason: :missing, .. } { [] }
 }
 
 fn Archive.top(self, shelf: Shelf) -> Path { "{@data_folder}/{shelf.name}" }

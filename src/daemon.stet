@@ -37,6 +37,7 @@ pub fn run(court: Config, data_folder: Path, socket: Path) {
 }
 
 fn serve_staff(listener: net.Conn, office: Desk) {
+  office.archive.reconcile() catch e { Log.line("couldn't check the issued documents: {e}") }
   with Turns = semaphore.Semaphore.new(1) {
     control.serve(listener, (request, user) => office.respond(request, user))
   }

@@ -186,6 +186,25 @@ test "a lost amendment's number isn't issued again" {
   })
 }
 
+// These were issued by the program as it was before it had a register.
+const early_statement: Str = embed "golden/statement.txt"
+const early_amendment: Str = embed "golden/amendment-1.txt"
+
+test "documents from before the register are protected once the recorder has started" {
+  with_recorder(_ => {
+    power_loss()
+    write_file("data/statements/2024-04-30/statement.txt", "This day's damage stops no other.")
+    write_file("data/statements/2024-05-01/statement.txt", early_statement)
+    write_file("data/statements/2024-05-01/amendment-1.txt", early_amendment)
+    expect start_recorder().stderr().contains("the documents of 2024-04-30 can't be used")
+
+    lose("data/statements/2024-05-01/amendment-1.txt")
+    expect refused("statement 2024-05-01").contains("was issued but is missing")
+    write_file("data/statements/2024-05-01/amendment-1.txt", early_amendment)
+    expect printed("statement 2024-05-01") == "{early_statement}\n{early_amendment}"
+  })
+}
+
 test "an amendment needs a statement, and something to change" {
   with_recorder(_ => {
     expect refused("amend 2027-02-27 --reason none").contains("no statement to amend")
