@@ -54,11 +54,37 @@ pub fn Archive.new(data_folder: Path) -> Archive { Archive { data_folder } }
 
 // Fails if one is missing, damaged, replaced or out of place, so that it's never issued afresh.
 pub fn Archive.documents(self, date: time.Date) -> List<Document> {
+  // There are as many as either shelf has a trace of, and each is in its place.
+  claim if succeeds {
+    every shelf: Shelf {
+      any Archive.count(_, counted, day) returned found {
+        counted == shelf and day == date and found <= result.size
+      }
+    }
+  }
+
+  claim if succeeds {
+    every i, document in result { document.comes_after(result[..i], date) }
+  }
+
+  // None is returned unless it matched the register, or has just been entered there.
+  claim if succeeds {
+    every i, document in result {
+      Archive.is_registered(_, date, i, document) returned true
+        or Archive.register(_, date, i, document) returned _
+    }
+  }
+
   count = max(@count(:statements, date), @count(:register, date))
   if count == 0 { return [] }
 
   var documents = List<Document>(), unregistered = List<Size>()
   for number in 0..count {
+    invariant documents.size == number
+    invariant every i, earlier in documents {
+      unregistered.has(i) or Archive.is_registered(_, date, i, earlier) returned true
+    }
+
     document = @next_document(date, documents)
     if not @is_registered(date, number, document) { unregistered.push(number) }
     documents.push(document)
@@ -67,7 +93,16 @@ pub fn Archive.documents(self, date: time.Date) -> List<Document> {
   // A run that was killed as it issued one may have left it unregistered, or visible but not
   // durable. Nobody may see a document that a power cut or a slip could still take back unnoticed.
   @sync(:statements, date)
-  for number in unregistered { @create(:register, date, number, documents[number].seal()) }
+  for at, number in unregistered {
+    invariant every i, document in documents {
+      unregistered[at..].has(i)
+        or Archive.is_registered(_, date, i, document) returned true
+        or Archive.register(_, date, i, document) returned _
+    }
+
+    @register(date, number, documents[number])
+  }
+
   @sync(:register, date)
   documents
 }
@@ -117,12 +152,30 @@ fn unusable(file: Path, problem: LogLine) -> error.Error {
 // Fails if that number has been issued already.
 pub fn Archive.issue(self, date: time.Date, number: Size, document: Document) {
   claim if succeeds { io.save_new returned _ }
+  claim if succeeds { Archive.register(_, date, number, document) returned _ }
+
+  // In the other order, a crash could leave the register waiting for a document that never was.
+  claim before Archive.register(_, _, _, _) {
+    any Archive.create(_, shelf, day, created, text) returned _ {
+      shelf is :statements and day == date and created == number and text == document.text()
+    }
+  }
 
   @create(:statements, date, number, document.text())
+  @register(date, number, document)
+}
+
+fn Archive.register(self, date: time.Date, number: Size, document: Document) {
   @create(:register, date, number, document.seal())
 }
 
 fn Archive.create(self, shelf: Shelf, date: time.Date, number: Size, text: Str) {
+  claim if succeeds {
+    any io.save_new(path, saved, _) returned _ {
+      path == @file(shelf, date, number) and saved == text.bytes
+    }
+  }
+
   // If an earlier try made these and failed to sync them, each call only makes up for its deepest.
   io.make_folders(@top(shelf))
   io.make_folders(@folder(shelf, date))
@@ -135,6 +188,14 @@ fn Archive.sync(self, shelf: Shelf, date: time.Date) {
 
 // How many documents the day has had, going by the highest number on this shelf.
 fn Archive.count(self, shelf: Shelf, date: time.Date) -> Int {
+  claim if succeeds {
+    any names_in(folder) returned names {
+      folder == @folder(shelf, date) and every name in names {
+        if shelf.number_of(name) is some(number) { number < result }
+      }
+    }
+  }
+
   names = names_in(@folder(shelf, date))
   latest = names.filter_map(name => shelf.number_of(name)).max() else return 0
   Int(latest) + 1

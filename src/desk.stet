@@ -29,6 +29,11 @@ pub fn Desk.respond(self, request: Request, user: Int) -> Reply {
 }
 
 fn Desk.answer(self, request: Request, user: Int) -> Answer {
+  // A document is only issued as its day's next, going by an archive that has just been checked.
+  claim before Archive.issue(_, date, number, _) {
+    last Archive.documents(_, checked) returned issued and checked == date and number == issued.size
+  }
+
   match request {
     :preview(day) => Answer {
       text: "PREVIEW, NOT AN ISSUED STATEMENT\n\n{@findings_text(day.date)}",

@@ -23,6 +23,11 @@ pub fn Journal.open(data_folder: Path) -> Journal {
 
 // The observation is durable when this returns. `detail` is only for people who read the file.
 pub fn Journal.add(self, component: Str, observation: Observation, detail: Str) {
+  claim never uses files except [io.make_folders, io.append_lines]
+  claim before io.append_lines(path, _, _, _) {
+    any date: time.Date { path == @file(date, component) }
+  }
+
   line = encode(component, observation, detail)
   for date in utc_dates(observation.span) {
     io.make_folders("{@folder}/{date}")

@@ -53,6 +53,9 @@ pub fn Ledger.withdraw(self, number: Int, withdrawn: Signature) -> Entry {
 }
 
 fn Ledger.save(self, all: [Entry]) {
+  claim never uses files except [io.save]
+  claim before io.save(path, _, _) { path == @file() }
+
   io.save(@file(), "{json.pretty(json.encode(Saved { entries: all }))}\n")
 }
 

@@ -9,6 +9,7 @@ import system
 import time
 import tzdata
 import zone { Zone }
+import ./archive
 import ./config { Config, Line }
 import ./control
 import ./daemon
@@ -30,6 +31,9 @@ claim never uses files except [
   ledger.Ledger.save,
   exec.run,
 ]
+
+// Documents and their seals are the only files that it creates that way.
+claim never uses io.save_new except [archive.Archive.create]
 
 // Records when a court's electronic filing was down, and issues a statement for each day.
 data Invocation {
