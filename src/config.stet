@@ -23,7 +23,7 @@ pub data Config {
   rules: List<Rules>,
 }
 
-pub data Schedule { interval: Duration, timeout: Duration }
+pub data Schedule { interval: Duration, timeout: Duration } where 0s < timeout <= interval
 pub data Probe { component: Text, program: Text, arguments: List<Text> }
 pub data Service { name: Line, need: Need }
 
@@ -38,6 +38,13 @@ pub data Rules {
 }
 
 pub fn Config.rules_on(self, date: time.Date) -> Rules? {
+  claim (result is none) == every rules in @rules { rules.since.is_after(date) }
+  claim if result is some(chosen) {
+    @rules.has(chosen) and not chosen.since.is_after(date) and every rules in @rules {
+      rules.since.is_after(date) or not rules.since.is_after(chosen.since)
+    }
+  }
+
   @rules.filter(rules => not rules.since.is_after(date)).max_by(rules => rules.since)
 }
 

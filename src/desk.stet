@@ -34,6 +34,11 @@ fn Desk.answer(self, request: Request, user: Int) -> Answer {
     last Archive.documents(_, checked) returned issued and checked == date and number == issued.size
   }
 
+  // An entry is dated by the recorder's clock, so nobody can claim to have given notice.
+  claim before Ledger.add(_, _, _, made) {
+    made.user == user and last now returned at and made.at == at
+  }
+
   match request {
     :preview(day) => Answer {
       text: "PREVIEW, NOT AN ISSUED STATEMENT\n\n{@findings_text(day.date)}",
@@ -96,6 +101,11 @@ fn Desk.statement(self, date: time.Date, user: Int) -> Answer {
 }
 
 fn Desk.issue_statement(self, date: time.Date, user: Int) -> Answer {
+  // A day that isn't over would be fixed for good with its last hours unobserved.
+  claim before Archive.issue(_, _, _, _) {
+    calendar.day_span(@court.zone, date) is some(day) and any now returned at { at >= day.until }
+  }
+
   settling = probes.settling_time(@court.schedule).seconds()
   ready = Instant.of(@day_span(date).until + settling) else fail refusal("{date} is out of range")
   if now() < ready {
@@ -130,6 +140,10 @@ fn Desk.amend(self, date: time.Date, made: Signature) -> Answer {
 }
 
 fn now() -> Instant {
+  claim if succeeds {
+    last Clock.now returned moment and result == moment.seconds()
+  }
+
   Instant.of(Clock.now().seconds()) else fail refusal("the recorder's date is out of range")
 }
 

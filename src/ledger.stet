@@ -28,6 +28,29 @@ pub fn Ledger.entries(self) -> List<Entry> {
 
 // Repeating the latest entry returns that one, so it's safe to try again after a failure.
 pub fn Ledger.add(self, kind: Kind, span: Span, made: Signature) -> Entry {
+  // What's acknowledged stands, is what was declared, and is in the ledger.
+  claim if succeeds {
+    result.withdrawn is none
+      and result.kind == kind
+      and result.span == span
+      and result.made.user == made.user
+      and result.made.reason == made.reason
+  }
+
+  claim if succeeds {
+    (any Ledger.save(_, saved) returned _ { saved.last() == result })
+      or (last Ledger.entries returned had and had.last() == result)
+  }
+
+  // Earlier entries are left as they were, and a new one can't be backdated.
+  claim before Ledger.save(_, saved) {
+    last Ledger.entries returned had
+      and saved.size == had.size + 1
+      and saved[..had.size] == had
+      and saved[had.size].number == saved.size
+      and saved[had.size].made == made
+  }
+
   var all = @entries()
   if all.last() is some(last)
       and last.withdrawn is none
@@ -43,6 +66,22 @@ pub fn Ledger.add(self, kind: Kind, span: Span, made: Signature) -> Entry {
 }
 
 pub fn Ledger.withdraw(self, number: Int, withdrawn: Signature) -> Entry {
+  claim if succeeds {
+    result.number == number
+      and result.withdrawn == withdrawn
+      and any Ledger.save(_, saved) returned _ { saved.has(result) }
+  }
+
+  // Nothing changes but that entry's withdrawal, and only if it had none.
+  claim before Ledger.save(_, saved) {
+    last Ledger.entries returned had and saved.size == had.size and every i, entry in had {
+      saved[i] == entry
+        or (entry.number == number
+          and entry.withdrawn is none
+          and saved[i] == Entry { ..entry, withdrawn })
+    }
+  }
+
   var all = @entries()
   at = all.find_where(entry => entry.number == number)
     else fail refusal("there's no entry {number}")

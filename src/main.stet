@@ -35,6 +35,9 @@ claim never uses files except [
 // Documents and their seals are the only files that it creates that way.
 claim never uses io.save_new except [archive.Archive.create]
 
+// The ledger only changes in those two ways.
+claim never uses ledger.Ledger.save except [ledger.Ledger.add, ledger.Ledger.withdraw]
+
 // Records when a court's electronic filing was down, and issues a statement for each day.
 data Invocation {
   socket: cli.File?,  // the recorder's socket, if it isn't /run/outages/socket
