@@ -4,8 +4,9 @@ import semaphore
 import time
 import ./archive { Archive, Document }
 import ./calendar
-import ./config { Config, Line }
+import ./config { Config, Line, Rules }
 import ./entries { Entry, Signature }
+import ./facts { Facts }
 import ./findings
 import ./journal { Journal }
 import ./ledger { Ledger }
@@ -38,6 +39,9 @@ fn Desk.answer(self, request: Request, user: Int) -> Answer {
   claim before Ledger.add(_, _, _, made) {
     made.user == user and last now returned at and made.at == at
   }
+
+  claim before Ledger.withdraw(_, _, made) { made.user == user }
+  claim before Desk.amend(_, _, made) { made.user == user }
 
   match request {
     :preview(day) => Answer {
@@ -153,6 +157,20 @@ fn Desk.day_span(self, date: time.Date) -> Span {
 
 // What the records say about a day, as they stand now.
 fn Desk.findings_text(self, date: time.Date) -> Text {
+  // A date is judged on its own seconds and rules, the whole ledger, and each component's readings.
+  claim before describe(config, named, span, applied, probed, ledger) {
+    identical(config, @court)
+      and named == date
+      and calendar.day_span(@court.zone, date) == span
+      and @court.rules_on(date) == applied
+      and (last Ledger.entries returned had and ledger == had)
+      and every name in applied.filing().components() {
+        any Journal.timeline(_, asked, during) returned timeline {
+          asked == name and during == span and probed.get(name) == timeline
+        }
+      }
+  }
+
   day = @day_span(date)
   rules = @court.rules_on(date) else fail refusal("the court had no rules in force on {date}")
 
@@ -164,9 +182,23 @@ fn Desk.findings_text(self, date: time.Date) -> Text {
   (court, declared) = (@court, @ledger.entries())
 
   // Probes have to stay on time while this runs.
-  cores.compute(() => {
-    found = findings.of_day(day, court.zone, rules, evidence, declared)
-    uncorrected = findings.uncorrected(day, court.zone, rules, evidence, declared)
-    wording.of_findings(court, date, rules, found, uncorrected)
-  }) else fail NoAnswer {}
+  cores.compute(() => describe(court, date, day, rules, evidence, declared)) else fail NoAnswer {}
+}
+
+fn describe(
+  court: Config,
+  date: time.Date,
+  day: Span,
+  rules: Rules,
+  probed: Evidence,
+  ledger: [Entry],
+) -> Text {
+  claim before wording.of_findings(_, _, _, shown, shown_alone) {
+    findings.reports(shown, Facts { day, court: court.zone, rules, probed, ledger })
+      and shown_alone == findings.uncorrected(day, court.zone, rules, probed, ledger)
+  }
+
+  found = findings.of_day(day, court.zone, rules, probed, ledger)
+  uncorrected = findings.uncorrected(day, court.zone, rules, probed, ledger)
+  wording.of_findings(court, date, rules, found, uncorrected)
 }
