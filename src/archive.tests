@@ -95,3 +95,15 @@ test "a document that's refused isn't entered, so the right one can still be res
   io.save(statement_file, numbered(0).text())
   expect Archive("data").documents(date) == [numbered(0), numbered(1)]
 }
+
+test "a register that can't be read isn't taken for an empty one" {
+  Archive("data").issue(date, 0, numbered(0))
+  if each(false, true) {
+    io.remove(statement_file)
+    Fs.denied = ["data/register/2027-01-06"]
+  } else {
+    Fs.denied = ["data/register/2027-01-06/statement.seal"]
+  }
+
+  expect Archive("data").documents(date) fails io.Error { reason: :denied, .. }
+}

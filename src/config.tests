@@ -72,3 +72,35 @@ test "the rules come in order, and the latest have all their probes" {
     with_earlier_rules("2020-06-01").replace(`"signer-3"]`, `"mainframe"]`)
   ) fails json.Error { path: "rules[1]", .. }
 }
+
+// With no service, threshold or part, a day would seem to be judged though nothing was looked at.
+fn fault_with(services: Str, thresholds: Str) -> Text {
+  rules = `"rules": [{"since": "2020-01-01", "services": `
+    + "{services}, "
+    + `"thresholds": `
+    + "{thresholds}"
+    + "},"
+  fault_after(`"rules": [`, rules)
+}
+
+const any_threshold = `[{"from": "00:00", "until": "24:00", "seconds": 1}]`
+
+test fault_with {
+  `{"filing": "portal"}`, any_threshold    => "nowhere"
+  `{}`, any_threshold                      => "rules[0].services"
+  `{"filing": {"all": []}}`, any_threshold => "rules[0].services.filing.all"
+  `{"filing": {"any": []}}`, any_threshold => "rules[0].services.filing.any"
+  `{"filing": "portal"}`, "[]"             => "rules[0].thresholds"
+}
+
+test "a service or a probe can't be named twice" {
+  expect parsed(example.replace("petitions", "case records")) fails json.Error { .. }
+  expect parsed(example.replace(`"probes": {`, `"probes": {"portal": ["true"],`)) fails json.Error {
+    ..,
+  }
+}
+
+test "all needs each of its parts" {
+  three = parsed(example.replace(`"at_least": 2, "of"`, `"all"`)).rules[0].services[1].need
+  expect three is :at_least(2, [_, :at_least(3, [_, _, _])])
+}

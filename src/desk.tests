@@ -1,4 +1,5 @@
 import io
+import sockets
 import tasks
 import server/scenarios { main_host, move_clock, power_loss, read_file, wait, write_file }
 import ./scenes {
@@ -60,6 +61,47 @@ test "a statement outlasts a power cut and any change to the rules" {
     _ = start_recorder()
     again = staff("statement 2027-03-01")
     expect again.exit_code == 0 and again.stdout == first and again.stderr.contains(warning)
+  })
+}
+
+test "new rules leave an earlier day's findings alone" {
+  with_recorder(_ => {
+    record_outage()
+    skip_to_next_day()
+    first = printed("statement 2027-03-01")
+
+    later = `true}, {"since": "2027-03-02", "services": {"records": "db-a"}, `
+      + `"thresholds": [{"from": "00:00", "until": "24:00", "seconds": 7200}]`
+    power_loss()
+    write_file("court.json", court_config.replace("true", later))
+    _ = start_recorder()
+    expect staff("statement 2027-03-01") == scenarios.CommandResult { stdout: first }
+    expect printed("preview 2027-03-02").contains("Definition in force since 2027-03-02")
+  })
+}
+
+// The output of a command whose caller is this user, as the kernel reports it.
+fn printed_for(user: Int, arguments: Str) -> Text {
+  Sockets.peer_credentials.answer_next(:known(sockets.Credentials { process: 1, user, group: 0 }))
+  printed(arguments)
+}
+
+test "documents and entries say who asked for them, and when" {
+  with_recorder(_ => {
+    expect printed_for(1001, "statement 2027-02-27")
+      .contains("Issued 2027-03-01 06:00:01-03:00 by user 1001\n")
+    wait(1s)
+    _ = printed_for(
+      1002,
+      "maintenance --from 2027-02-27T10:00 --until 2027-02-27T11:00 --reason late",
+    )
+    wait(1s)
+    _ = printed_for(1003, "withdraw 1 --reason mistake")
+    wait(1s)
+    amendment = printed_for(1004, "amend 2027-02-27 --reason noted")
+    expect amendment.contains("declared 2027-03-01 06:00:02-03:00 by user 1002: late\n")
+    expect amendment.contains("WITHDRAWN 2027-03-01 06:00:03-03:00 by user 1003: mistake\n")
+    expect amendment.contains("Issued 2027-03-01 06:00:04-03:00 by user 1004\n")
   })
 }
 

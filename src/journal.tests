@@ -56,3 +56,12 @@ test "a file that can't be read isn't taken for an empty one" {
   Fs.denied = [file]
   expect seconds_down(0, 30) fails io.Error { reason: :denied, .. }
 }
+
+test "a line with the right checksum still has to make sense" {
+  fields = each(
+    "1970-01-01T00:00:00Z 1970-01-01T00:00:30Z unknown exit 3",
+    "1970-01-01T00:00:30Z 1970-01-01T00:00:00Z failed exit 7",
+    "1970-01-01T00:00:00Z 1970-01-01T00:00:30Z",
+  )
+  expect decode("portal", "{checksum("portal", fields)} {fields}") is none
+}

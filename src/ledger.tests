@@ -107,6 +107,9 @@ test "a correction has to be about a known component's past" {
   with_recorder(_ => {
     expect refused("correct printer available {period("05:00", "06:00")}").contains("no component")
     expect refused("correct portal available {period("05:00", "07:00")}").contains("the past")
+    expect refused("correct portal available {period("05:00", "06:00:02")}").contains("the past")
+    expect printed("correct portal available {period("05:00", "06:00:01")}")
+      .contains("correction 1")
     expect staff("correct portal broken {period("05:00", "06:00")}").exit_code == 2
   })
 }
@@ -144,4 +147,37 @@ test "only an exact repeat of the latest entry adds nothing" {
 
   third = ledger.add(:maintenance, span, made)
   expect third.number == 3 and ledger.entries() == [first, second, third]
+}
+
+test "an outage only points to the standing entries that overlap it" {
+  with_recorder(_ => {
+    _ = printed("maintenance {period("06:02", "06:03")}")
+    _ = printed("maintenance {period("06:04:01", "07:00")}")
+    _ = printed("withdraw 1 --reason postponed")
+    record_outage()
+    _ = printed("correct db-a unavailable {period("06:04", "06:05")}")
+    preview = printed("preview 2027-03-01")
+    expect preview.contains(
+      "components: db-a, portal\n    see: correction 3 (db-a was unavailable)\n"
+    )
+
+    // Only maintenance is said to be excused or not.
+    expect preview.count("  not excused, so") == 1 and preview.count("  excused, so") == 1
+  })
+}
+
+test "a ledger that can't be read isn't taken for an empty one" {
+  io.make_folders("data/ledger.json")
+  expect Ledger("data").entries() fails io.Error { reason: :is_folder, .. }
+}
+
+test "whatever fails, an entry that someone has seen outlasts a power cut" {
+  with_recorder(_ => {
+    _ = simulate(() => staff("maintenance {period("07:00", "08:00")}"))
+    _ = start_recorder()
+    seen = printed("entries")
+    power_loss()
+    _ = start_recorder()
+    expect printed("entries") == seen
+  })
 }
