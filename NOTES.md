@@ -42,7 +42,7 @@
   that would change nothing is refused. Editing a past day's rules also calls for one.
 - An issued document that's missing, damaged, replaced or in another's place stops that day's
   statements and amendments until it's restored. A register entry that's missing is made again from
-  its document, when the daemon starts or the day is asked for. One that's damaged stops the day. A damaged ledger stops new findings and entries.
+  its document, when the daemon starts or the day is asked for. One that's damaged stops the day. A damaged or lost ledger stops new findings and entries.
 - Maintenance covers all of filing. If it's declared late, none of it is excused.
 - A correction has to end in the past. Where two overlap, the later one wins.
 - A withdrawn entry has no effect, but is still listed. Repeating the latest entry adds nothing.

@@ -1,10 +1,9 @@
-import io
 import sockets
 import tasks
-import server/scenarios { main_host, move_clock, power_loss, read_file, wait, write_file }
+import server/scenarios { move_clock, power_loss, read_file, wait, write_file }
 import ./scenes {
-  court_config, period, printed, record_outage, refused, skip_to_next_day, staff, start_recorder,
-  with_recorder,
+  court_config, lose, period, printed, record_outage, refused, skip_to_next_day, staff,
+  start_recorder, with_recorder,
 }
 
 with scenarios
@@ -164,10 +163,6 @@ test "a statement is durable even if an earlier try failed to sync its folders" 
     _ = start_recorder()
     expect printed("statement 2027-03-01") == seen
   })
-}
-
-fn lose(file: Path) {
-  main_host().run_function(() => io.remove(file) catch e { panic("{e}") })
 }
 
 test "whatever fails, a statement that someone has seen isn't issued again once it's lost" {

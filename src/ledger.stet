@@ -14,11 +14,15 @@ pub type Ledger { data_folder: Path }
 pub fn Ledger.new(data_folder: Path) -> Ledger { Ledger { data_folder } }
 
 pub fn Ledger.entries(self) -> List<Entry> {
-  contents = io.read(@file()) catch io.Error { reason: :missing, .. } { return [] }
+  contents = io.read(@file()) catch io.Error { reason: :missing, .. } {
+    if not io.exists(@marker()) { return [] }
+    fail error.other("{@file().display()} is missing, so restore it from a backup")
+  }
 
   // A run that was killed as it saved may have left the file visible but not durable, and a
   // statement mustn't cite an entry that a power cut could take back.
   io.sync_all([@data_folder])
+  @mark_begun()
   saved = json.decode_saved<Saved>(contents) catch e {
     fail error.other("{@file().display()} is damaged: {e}")
   }
@@ -62,6 +66,7 @@ pub fn Ledger.add(self, kind: Kind, span: Span, made: Signature) -> Entry {
   entry = Entry { number: all.size + 1, kind, span, made }
   all.push(entry)
   @save(all)
+  @mark_begun()
   entry
 }
 
@@ -99,3 +104,12 @@ fn Ledger.save(self, all: [Entry]) {
 }
 
 fn Ledger.file(self) -> Path { "{@data_folder}/ledger.json" }
+
+// This tells a ledger that's lost from one that's empty, so it's made once the ledger is durable.
+fn Ledger.mark_begun(self) {
+  if not io.exists(@marker()) {
+    io.save_new(@marker(), "Staff have made entries in ledger.json.\n")
+  }
+}
+
+fn Ledger.marker(self) -> Path { "{@data_folder}/has-entries" }

@@ -1,6 +1,8 @@
 import tasks
 import server/scenarios { power_loss, read_file, write_file }
-import ./scenes { period, printed, record_outage, refused, staff, start_recorder, with_recorder }
+import ./scenes {
+  lose, period, printed, record_outage, refused, staff, start_recorder, with_recorder,
+}
 
 with scenarios
 
@@ -50,6 +52,24 @@ test "a damaged ledger isn't taken for an empty one" {
     expect refused("maintenance {period("07:00", "08:00")}").contains("damaged")
     expect refused("statement 2027-02-27").contains("damaged")
     expect read_file("data/ledger.json") == `{"entries":[`
+  })
+}
+
+test "a lost ledger isn't taken for an empty one, which would amend its corrections away" {
+  with_recorder(_ => {
+    _ = printed(
+      "correct portal unavailable --from 2027-02-27T10:00 --until 2027-02-27T11:00 --reason log"
+    )
+
+    // A ledger from before there was a marker gets one when it's read.
+    if each(false, true) {
+      lose("data/has-entries")
+      _ = printed("entries")
+    }
+
+    lose("data/ledger.json")
+    expect refused("statement 2027-02-27").contains("is missing")
+    expect refused("maintenance {period("07:00", "08:00")}").contains("is missing")
   })
 }
 

@@ -32,8 +32,8 @@ claim never uses files except [
   exec.run,
 ]
 
-// Documents and their seals are the only files that it creates that way.
-claim never uses io.save_new except [archive.Archive.create]
+// Documents, their seals and the ledger's marker are the only files that it creates that way.
+claim never uses io.save_new except [archive.Archive.create, ledger.Ledger.mark_begun]
 
 // The ledger only changes in those two ways.
 claim never uses ledger.Ledger.save except [ledger.Ledger.add, ledger.Ledger.withdraw]

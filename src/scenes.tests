@@ -1,7 +1,10 @@
 // Runs the real main on a simulated machine, whose clock starts at 2027-03-01 06:00 in São Paulo.
 import exec { Script }
+import io
 import sim
-import server/scenarios { CommandResult, HostProcess, move_clock, run_command, start_command, wait }
+import server/scenarios {
+  CommandResult, HostProcess, main_host, move_clock, run_command, start_command, wait,
+}
 import ./main
 
 with scenarios
@@ -70,4 +73,8 @@ pub fn skip_to_next_day() { move_clock(24h) }
 // The options of a declaration for 2027-03-01.
 pub fn period(from: Str, until: Str) -> Text {
   "--from 2027-03-01T{from} --until 2027-03-01T{until} --reason upgrade"
+}
+
+pub fn lose(file: Path) {
+  main_host().run_function(() => io.remove(file) catch e { panic("{e}") })
 }
