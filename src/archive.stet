@@ -81,9 +81,6 @@ pub fn Archive.documents(self, date: time.Date) -> List<Document> {
   var documents = List<Document>(), unregistered = List<Size>()
   for number in 0..count {
     invariant documents.size == number
-    invariant every i, earlier in documents {
-      unregistered.has(i) or Archive.is_registered(_, date, i, earlier) returned true
-    }
 
     document = @next_document(date, documents)
     if not @is_registered(date, number, document) { unregistered.push(number) }

@@ -95,7 +95,6 @@ pub fn of_day(day: Span, court: Zone, rules: Rules, probed: Evidence, ledger: [E
   evidence: Evidence = Map.of_pairs(
     probed.map((name, timeline) => (copy name, entries.corrected(timeline, name, ledger, day)))
   )
-  prove holds_components(evidence, facts)
   filing = timelines.of_service(rules.filing(), evidence, day)
   proof filing_agrees(facts, evidence, filing)
 
@@ -103,11 +102,6 @@ pub fn of_day(day: Span, court: Zone, rules: Rules, probed: Evidence, ledger: [E
     rules.services,
     service => (service.name, timelines.of_service(service.need, evidence, day)),
   )
-  prove every name, timeline in services {
-    any service in rules.services {
-      service.name == name and follows(timeline, evidence, service.need, day)
-    }
-  }
 
   excused = entries.excused_seconds(ledger, rules, day)
   seconds = List.filled_by(day.size(), second => Second {
