@@ -195,6 +195,7 @@ fn describe(
 ) -> Text {
   claim before wording.of_findings(_, _, _, shown, shown_alone) {
     findings.reports(shown, Facts { day, court: court.zone, rules, probed, ledger })
+      and shown == findings.of_day(day, court.zone, rules, probed, ledger)
       and shown_alone == findings.uncorrected(day, court.zone, rules, probed, ledger)
   }
 

@@ -14,6 +14,8 @@ pub type Ledger { data_folder: Path }
 pub fn Ledger.new(data_folder: Path) -> Ledger { Ledger { data_folder } }
 
 pub fn Ledger.entries(self) -> List<Entry> {
+  claim if succeeds and not result.is_empty() { io.sync_all returned _ }
+
   contents = io.read(@file()) catch io.Error { reason: :missing, .. } {
     if not io.exists(@marker()) { return [] }
     fail error.other("{@file().display()} is missing, so restore it from a backup")

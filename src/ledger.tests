@@ -193,6 +193,7 @@ test "a ledger that can't be read isn't taken for an empty one" {
 
 test "whatever fails, an entry that someone has seen outlasts a power cut" {
   with_recorder(_ => {
+    if each(false, true) { _ = printed("maintenance {period("09:00", "10:00")}") }
     _ = simulate(() => staff("maintenance {period("07:00", "08:00")}"))
     _ = start_recorder()
     seen = printed("entries")

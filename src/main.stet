@@ -13,6 +13,7 @@ import ./archive
 import ./config { Config, Line }
 import ./control
 import ./daemon
+import ./desk
 import ./journal
 import ./ledger
 import ./needs { State }
@@ -37,6 +38,10 @@ claim never uses io.save_new except [archive.Archive.create, ledger.Ledger.mark_
 
 // The ledger only changes in those two ways.
 claim never uses ledger.Ledger.save except [ledger.Ledger.add, ledger.Ledger.withdraw]
+
+// Nothing gets around the claims of `Desk.answer`, on a document's number and an entry's date.
+claim never uses archive.Archive.issue except [desk.Desk.answer]
+claim never uses ledger.Ledger.add except [desk.Desk.answer]
 
 // Records when a court's electronic filing was down, and issues a statement for each day.
 data Invocation {
