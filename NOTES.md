@@ -12,6 +12,8 @@
   probes' own totals too.
 - **Should statements be in Portuguese, or signed?** They're English text, with a checksum and no
   signature.
+- **What if an issued document is lost, and nobody has a copy?** That day can then never be shown or
+  amended, since its number mustn't be used for other text. No command records such a loss.
 - **Weekends and holidays.** A statement gives the facts for any day. Whether a deadline moves is
   left to the court.
 
@@ -42,7 +44,8 @@
   that would change nothing is refused. Editing a past day's rules also calls for one.
 - An issued document that's missing, damaged, replaced or in another's place stops that day's
   statements and amendments until it's restored. A register entry that's missing is made again from
-  its document, when the daemon starts or the day is asked for. One that's damaged stops the day. A damaged or lost ledger stops new findings and entries.
+  its document, when the daemon starts or the day is asked for. One that's damaged stops the day.
+- A damaged or lost ledger stops new findings and entries.
 - Maintenance covers all of filing. If it's declared late, none of it is excused.
 - A correction has to end in the past. Where two overlap, the later one wins.
 - A withdrawn entry has no effect, but is still listed. Repeating the latest entry adds nothing.

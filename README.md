@@ -69,32 +69,65 @@ its folder has to exist. It takes one line of JSON, such as
   own user may. Every entry and document records the user who asked for it.
 
 The data folder has the probes' evidence in readings/, the staff's entries in ledger.json, and the
-issued documents, as plain text, in statements/. Nothing is ever pruned, so back it up and watch its
-size: a reading takes about 65 bytes.
+issued documents, as plain text, in statements/. register/ has each document's checksum, and
+has-entries says that there's a ledger, so that losing either is noticed. Nothing is ever pruned, so
+back up the whole folder and watch its size: a reading takes about 65 bytes. If a document is lost,
+any exact copy of it will do to restore it.
 
 ## What's proved
 
-- A day's available, unavailable and unobserved seconds add up to its length. Its listed outages
-  add up to the unavailable total, and its unobserved periods to the unobserved one.
-- A component is down in just the seconds that some reading says it failed and none says it worked,
-  however the readings overlap. The periods found in a timeline never overlap.
-- If the components' states are true, a service that's called down or up really was, by the court's
-  definition, whatever its unobserved components were doing. If all were observed, so is the
-  service. One working substitute keeps an `any` group up.
-- A reading covers more than its own second only back to a previous one that agreed with it, less
-  than two intervals before.
-- A threshold's *reached* or *not reached* would be the same whatever happened in the unobserved
-  seconds.
-- A second is only excused by standing maintenance that was declared before it, under rules that
-  allow that. A component's second only differs from its probe's if a standing correction says so.
+src/facts.stet says what a day's findings have to be, second by second, given each component's
+timeline, the ledger and the rules. The findings that are handed to the wording are proved to match.
 
-The compiler also checks that, apart from appending readings, saving the ledger and running probes,
-the program's only writes are to create files, folders and its lock. An issued document is checked
-against its SHA-256 each time it's read, which catches damage but not a forger who can write there.
+- Available, unavailable and unobserved seconds are each counted exactly, for filing and for each
+  service, and filing's add up to the day. Every second when filing was down is in exactly one
+  listed outage, and no other second is in any. The same goes for the unobserved periods.
+- Each threshold counts just the seconds in its hours that aren't excused. The day's verdict is
+  *reached* if any threshold's is, and *not reached* if every one's is.
+- If the components' states are true, filing really was down during an outage and up during
+  available time, by the court's definition, and a *reached* or *not reached* is right, whatever the
+  unobserved components were doing. One working substitute keeps an `any` group up. If all of a
+  service's components were observed, so is the service.
+- A component's state is that of the latest standing correction for that second, or else its
+  probe's. "By the probes alone" is worked out just when a standing correction touches the day, in
+  the same way, with the maintenance and without the corrections.
+- A second is excused exactly if the rules allow that, and standing maintenance that covers it was
+  declared with more than the required notice. Declaring maintenance hides no outage and excuses no
+  second that has begun. If the maintenance itself has begun, it can't change the verdict.
+- A date is judged by the rules in force on it, the whole ledger, and the journal's timeline of each
+  component that those rules name. Its statement isn't issued until the recorder's clock has passed
+  the day's end.
+- A component is down in just the seconds that some reading says it failed and none says it worked,
+  however the readings overlap. A reading covers more than its own second only back to a previous
+  one that agreed with it, less than two intervals before. Exit codes mean what's said above.
+- The ledger is only saved to add one entry, dated by the recorder's clock, or to withdraw one that
+  stands. What's acknowledged as declared is in it, and stands.
+- A document is only issued with the next number after all that statements/ or register/ lists for
+  its day. It's saved before it's registered, and issuing only succeeds if both were done.
+- Apart from appending to readings, saving the ledger and running probes, the program's only writes
+  are to create files, folders and its lock. So it never replaces or removes an issued document.
+
+The proofs take the court's clock as given: where a day starts and ends, and what time a second
+shows.
+
+## What's checked as it runs
+
+Each time a day's documents are read, each is checked against its own SHA-256, its day and number,
+the document before it, and the register. One that the register lacks is entered before it's shown.
+That catches a document that's lost, damaged, replaced or in the wrong place.
+
+It doesn't catch a forger who can write there, or the loss of a day's latest document together with
+its register entry, as when the whole folder is put back from an older backup. Lost readings, or an
+older copy of the ledger, only show as findings that have changed since they were issued.
 
 ## What's only tested
 
-The code that joins those parts is only tested: reading the configuration, time zones and clock
-changes, running probes, the files, the socket, and a statement's wording. So is the rule that an
-issued statement never changes, under simulated kills, power cuts, failing disks and simultaneous
-requests. The scripts in test/ use real processes and signals, and a day with a reading every second.
+- A statement's wording, and which services and components it blames for a period. On generated days
+  of a few seconds, its printed verdicts, totals, periods and blame are compared with a slow model
+  (src/model.tests).
+- Reading the configuration, finding the components that rules name, time zones and clock changes,
+  running probes, the formats and names of the files, and the socket.
+- That what someone has seen outlasts kills, power cuts, failing disks and simultaneous requests.
+  Those are simulated, and the slowest simulations try only some of their faults and orders.
+
+The scripts in test/ use real processes and signals, and a day with a reading every second.
