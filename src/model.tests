@@ -1,6 +1,5 @@
 // Compares what a lawyer reads with a slow model, on days of a few seconds. The model follows
 // SPEC.md and NOTES.md, and calls none of the code that it checks.
-import arrays
 import random
 import time
 import tzdata
@@ -26,11 +25,13 @@ type Act = maintenance | correction(Part, State)
 data Declared { act: Act, from: Few, size: Few, lead: Small, is_withdrawn: Bool }
 data Limit { from: Small, size: Few, tolerated: Small }
 type Declarations = List<Declared> where it.size <= 5
+type Seconds = List<[State; 3]> where it.size == day_size
+type Limits = List<Limit> where it.size == 2
 
 data Day {
-  probed: [[State; 3]; day_size],
+  probed: Seconds,
   declared: Declarations,
-  limits: [Limit; 2],
+  limits: Limits,
   counts_maintenance: Bool,
   notice: Small,
 }
@@ -228,6 +229,8 @@ test "a statement's verdicts, totals and periods are the model's" (day: Day) {
   check_statement(day)
 }
 
+fn any_state(edit rng: random.Rng) -> State { State.all[rng.below(3)] }
+
 // Generated days lean toward small numbers, and seldom have maintenance that's excused.
 test "so are those of days that are full of entries" (seed: u64) {
   var rng = random.new(seed)
@@ -236,7 +239,7 @@ test "so are those of days that are full of entries" (seed: u64) {
       act: if rng.below(2) == 0 {
         :maintenance
       } else {
-        :correction(Part.all[rng.below(3)], State.all[rng.below(3)])
+        :correction(Part.all[rng.below(3)], any_state(edit rng))
       },
       from: rng.below(8),
       size: rng.below(4),
@@ -245,9 +248,13 @@ test "so are those of days that are full of entries" (seed: u64) {
     })
 
     check_statement(Day {
-      probed: arrays.map([0; day_size], _ => arrays.map([0; 3], _ => State.all[rng.below(3)])),
+      probed: List.filled_by(day_size, _ => [
+        any_state(edit rng),
+        any_state(edit rng),
+        any_state(edit rng),
+      ]),
       declared,
-      limits: arrays.map([0; 2], _ => Limit {
+      limits: List.filled_by(2, _ => Limit {
         from: rng.below(3),
         size: rng.below(6),
         tolerated: rng.below(3),
