@@ -1,3 +1,4 @@
+import sim
 import system { FakeDisk }
 
 with Fs, Disk, FileInfo, FileControl = FakeDisk.new()
@@ -106,4 +107,26 @@ test "a register that can't be read isn't taken for an empty one" {
   }
 
   expect Archive("data").documents(date) fails io.Error { reason: :denied, .. }
+}
+
+// This is short, so it gets far more of its faults tried than the whole recorder's simulations do.
+test "whatever fails as it's issued, an amendment is either absent or guarded by the register" {
+  archive = Archive("data")
+  archive.issue(date, 0, numbered(0))
+  is_issued = simulate(() => sim.with_crashes(() => {
+    {
+      if archive.documents(date).size == 1 { archive.issue(date, 1, numbered(1)) }
+      true
+    } catch _ {
+      false
+    }
+  }))
+
+  Disk.restart(Sim.below(9))
+  seen = archive.documents(date)
+  expect seen == [numbered(0), numbered(1)] or (seen == [numbered(0)] and not is_issued)
+
+  Disk.restart(Sim.below(9))
+  io.remove(archive.file(:statements, date, seen.size - 1))
+  expect problem().contains("was issued but is missing")
 }
