@@ -65,7 +65,7 @@ test "a timeout while the recorder was frozen isn't a failure" {
   with_recorder(_ => {
     Exec.register("portal", Script { steps: [:sleep(1h)] })
     wait(1m)
-    main_host().pause(each(12s, 30s))
+    main_host().pause(each(10s, 12s, 30s))
     wait(45s)
     expect recorded() == ["00:00 00:01 worked exit 0"]
   })

@@ -1,5 +1,6 @@
 #!/usr/bin/env python3
 """Runs the recorder with real probes, signals and sockets."""
+import contextlib
 import datetime
 import glob
 import os
@@ -28,6 +29,12 @@ def is_running(pid):
         return Path(f"/proc/{pid}/stat").read_text().split()[2] != "Z"
     except (FileNotFoundError, ProcessLookupError):
         return False
+
+
+def family(pid):
+    """A process and all of its descendants."""
+    lists = [Path(path).read_text() for path in glob.glob(f"/proc/{pid}/task/*/children")]
+    return [pid] + [each for child in " ".join(lists).split() for each in family(int(child))]
 
 
 configure(
@@ -85,3 +92,22 @@ with daemon() as process:
     assert process.wait(30) == 0
 
 wait_for(lambda: not any(is_running(pid) for pid in Path("orphans").read_text().split()))
+
+# A healthy probe that's frozen along with the recorder, as in a paused container, hasn't failed.
+configure(
+    probes={"healthy": ["sh", "-c", "touch began; sleep 1; sleep 0.5"]},
+    services={"filing": "healthy"},
+    interval_seconds=3,
+    timeout_seconds=3,
+)
+with daemon() as process:
+    wait_for(Path("began").exists)
+    time.sleep(0.1)
+    members = family(process.pid)
+    for sent, lasting in [(signal.SIGSTOP, 3), (signal.SIGCONT, 0)]:
+        for pid in members:
+            with contextlib.suppress(ProcessLookupError):
+                os.kill(pid, sent)
+        time.sleep(lasting)
+    wait_for(lambda: spans("healthy", "worked exit 0"))
+    assert not spans("healthy", "failed timeout")
