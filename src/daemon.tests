@@ -71,6 +71,39 @@ test "a timeout while the recorder was frozen isn't a failure" {
   })
 }
 
+// The machine freezes `count` times while a probe runs, for at least half a second in all. Times
+// are in tenths of a second, and the first freeze begins `lead` after the probe does.
+data Freezes { lead: Tenths, count: Few, length: Tenths }
+type Tenths = Int where 0 <= it <= 80
+type Few = Int where 0 <= it <= 3
+
+fn Freezes.happen(self) {
+  wait(100ms * @lead)
+  each_lasts = 100ms * @length + if @count == 1 { 500ms } else { 250ms }
+  for _ in 0..@count {
+    main_host().pause(each_lasts)
+    wait(each_lasts + 50ms)
+  }
+}
+
+// A probe may fail by a time limit of its own, which a freeze uses up just as it does the timeout.
+test "a failure counts just if the recorder was running while it was probed" (
+  freezes: Freezes,
+  gives_up: Bool,
+) {
+  with_recorder(_ => {
+    Exec.register("portal", Script { steps: [:sleep(if gives_up { 9s } else { 1h })], code: 28 })
+    wait(59s + 50ms)
+    freezes.happen()
+    wait(15s)
+    expect recorded().count(line => line.contains("failed")) == Int(freezes.count == 0)
+
+    // The next probe is judged afresh.
+    wait(1m)
+    expect recorded().last() is some(line) and line.contains("02:01 failed")
+  })
+}
+
 test "a stop in the middle of a probe isn't a failure" {
   with_recorder(recorder => {
     Exec.register("portal", Script { steps: [:sleep(1h)] })
