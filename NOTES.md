@@ -33,7 +33,8 @@
 - A reading is dated by the second in which its probe began.
 - Nothing is assumed across a restart, a gap of two intervals, or a jump of a second or more in the
   date. A probe during which the date jumped, or that ended over 2 s after its timeout because the
-  recorder was held up, is no evidence.
+  recorder was held up, is no evidence. Nor is one that failed, if the recorder was held up for half
+  a second of it in all, counting stretches of over 0.2 s.
 - A probe's output is discarded, and whatever it started is killed when it ends.
 - A second with readings that disagree, as after the clock is set back, is unobserved. So are the
   seconds of a reading that couldn't be saved or is damaged, which is logged.

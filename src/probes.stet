@@ -9,6 +9,10 @@ import ./readings { Reading, Stamp }
 // How long after its timeout a probe may take to be killed and reaped.
 const reaping_time = 2s
 
+// While a probe runs, the recorder wakes this often to see whether it's being held up.
+const heartbeat = 100ms
+const max_holdup = 500ms
+
 // How long it can take for a second's evidence to be complete: the next probe has to begin, end and
 // be recorded.
 pub fn settling_time(schedule: Schedule) -> Duration {
@@ -64,12 +68,33 @@ fn ask(probe: Probe, timeout: Duration, origin: MonotonicTime) -> (Stamp, Answer
   command = exec.any_program(probe.program, probe.arguments)
 
   began = stamp(origin)
-  run = exec.run(command, options, timeout, stop: stop) catch e { e.result }
+  (run, held_up) = tasks.race(
+    () => exec.run(command, options, timeout, stop: stop) catch e { e.result },
+    () => time_held_up(),
+  )
   if not readings.is_unbroken(began, stamp(origin), timeout + reaping_time) {
     return (began, Answer { works: none, detail: "the recorder was paused, or its date was set" })
   }
 
-  (began, answer_of(run))
+  // Whatever held the recorder up may have frozen the probe too, and used up its time.
+  answer = answer_of(run)
+  if answer.works == false and held_up >= max_holdup {
+    return (began, Answer { works: none, detail: "{answer.detail}, but the recorder was held up" })
+  }
+
+  (began, answer)
+}
+
+// Runs until the task is canceled, and adds up the stretches in which it missed a heartbeat.
+fn time_held_up() -> Duration {
+  var total = 0s
+  loop {
+    asleep = Clock.monotonic()
+    end = tasks.sleep(heartbeat)
+    slept = clock.since(asleep)
+    if slept > heartbeat * 2 { total += slept }
+    if end is not :woke { return total }
+  }
 }
 
 // Runs until the task is canceled.
