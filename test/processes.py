@@ -2,8 +2,10 @@
 """Runs the recorder with real probes, signals and sockets."""
 import contextlib
 import datetime
+import fcntl
 import glob
 import os
+import re
 import signal
 import socket
 import stat
@@ -111,3 +113,26 @@ with daemon() as process:
         time.sleep(lasting)
     wait_for(lambda: spans("healthy", "worked exit 0"))
     assert not spans("healthy", "failed timeout")
+
+# A log that nobody reads stops neither the probes nor the staff.
+own_rights = re.search("NoNewPrivs.*", Path("/proc/self/status").read_text())[0]
+configure(
+    probes={
+        "logged": ["test", "!", "-e", "logged-down"],
+        "may-sudo": ["grep", "-Fx", own_rights, "/proc/self/status"],
+    },
+    services={"filing": "logged"},
+)
+reader, writer = os.pipe()
+with daemon(log=writer) as process:
+    wait_for(lambda: len(spans("logged", "worked exit 0")) > 1)
+    os.read(reader, 1 << 16)
+    os.write(writer, b"x" * fcntl.fcntl(writer, fcntl.F_GETPIPE_SZ))
+    Path("logged-down").touch()
+    wait_for(lambda: len(spans("logged", "failed exit 1")) > 2)
+    assert printed("entries")
+
+    # Probes keep the right to use sudo, which a server's children lose.
+    assert spans("may-sudo", "worked exit 0") and not spans("may-sudo", "failed exit 1")
+    process.terminate()
+    assert process.wait(30) == 0

@@ -47,9 +47,9 @@ def wait_for(condition):
 
 
 @contextlib.contextmanager
-def daemon():
+def daemon(log=None):
     options = ["--config", "court.json", "--data", "data"]
-    process = subprocess.Popen([PROGRAM, "--socket", "socket", "daemon", *options])
+    process = subprocess.Popen([PROGRAM, "--socket", "socket", "daemon", *options], stderr=log)
     try:
         wait_for(lambda: run("entries").returncode == 0)
         yield process
