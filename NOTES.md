@@ -52,4 +52,5 @@
 - A withdrawn entry has no effect, but is still listed. Repeating the latest entry adds nothing.
 - Anyone who can use the socket may use every command, and is named by their user number.
 - A request may have 64 KiB, and has 10 s to arrive. A reason is one line.
+- If nobody reads the log, up to 1 MB of it is kept and later lines are dropped. Recording goes on.
 - SIGTERM, SIGINT and SIGHUP stop the daemon, with exit code 0.

@@ -3,6 +3,7 @@ import error
 import io
 import net
 import semaphore
+import serving
 import sockets
 import tasks
 import ./archive { Archive }
@@ -24,14 +25,19 @@ pub fn run(court: Config, data_folder: Path, socket: Path) {
   listener = control.listen(socket, court.staff_group)
   log = Journal.open(data_folder)
   office = Desk { court, journal: log, ledger: Ledger(data_folder), archive: Archive(data_folder) }
-  Log.line("recording in {data_folder.display()}, and listening at {socket.display()}")
 
   _ = sockets.until_signal([:term, :int, :hup], 15s, () => {
     _ = tasks.all(
-      () => serve_staff(listener, office),
       () => tasks.each_index(court.probes.size, i => {
         probes.watch(court.probes[i], court.schedule, log)
       }),
+      () => {
+        // From here on, a log that isn't read loses lines and holds nothing up. This is kept out of
+        // the probes' task, where it would take away their right to use sudo.
+        _serving = serving.begin()
+        Log.line("recording in {data_folder.display()}, and listening at {socket.display()}")
+        serve_staff(listener, office)
+      },
     )
   })
 }
