@@ -36,6 +36,20 @@ test "maintenance that's declared afterward takes nothing away" {
   })
 }
 
+test "time that one entry excuses isn't said to count because of another" {
+  with_recorder(_ => {
+    _ = printed("maintenance {period("06:01", "06:03")}")
+    record_outage()
+
+    // The work overran, and staff declare all of it afterward.
+    _ = printed("maintenance {period("06:01", "06:05")}")
+    preview = printed("preview 2027-03-01")
+    expect preview.contains("counted 61 s unavailable")
+    expect not preview.contains("this time counts toward the thresholds\n")
+    expect preview.contains("counts toward the thresholds, except during maintenance 1\n")
+  })
+}
+
 test "a bad declaration changes nothing" {
   with_recorder(_ => {
     expect refused("maintenance {period("07:00", "07:00")}").contains("later than the start")
