@@ -155,11 +155,11 @@ fn Day.period_lines(self, state: State) -> List<Text> {
   if lines.is_empty() { ["None."] } else { lines }
 }
 
-fn Declared.entry(self) -> Entry {
+fn Declared.entry(self, number: Int) -> Entry {
   from = midnight + @start()
   made = Signature { at: from - @lead, user: 1000, reason: "upgrade" }
   Entry {
-    number: 1,
+    number,
     kind: match @act {
       :maintenance => :maintenance
       :correction(part, state) => :correction(Correction { component: part.name, state })
@@ -192,7 +192,7 @@ fn Day.written(self) -> Text {
   day = Span { from: midnight, until: midnight + day_size }
   probed: Evidence =
     Map.of(Part.all, part => (copy part.name, @probed.map(states => states[Int(part)])))
-  ledger = @declared.map(declared => declared.entry())
+  ledger = List.filled_by(@declared.size, i => @declared[i].entry(i + 1))
   found = findings.of_day(day, court.zone, rules, probed, ledger)
   uncorrected = findings.uncorrected(day, court.zone, rules, probed, ledger)
   wording.of_findings(court, date, rules, found, uncorrected)
@@ -201,6 +201,36 @@ fn Day.written(self) -> Text {
 fn section(text: Str, title: Str) -> List<Text>? {
   (_, rest) = text.cut_text("\n\n{title}\n")
   (try rest).cut_text("\n\n").0.lines().map(line => copy line[2..])
+}
+
+// Takes what's said under each maintenance at its word, for each of its seconds.
+fn check_what_counts(day: Day, lines: [Text]) {
+  var subject: Declared? = none
+  for line in lines {
+    if not line.starts_with(" ") { subject = named_in(day, line.cut(':').0).first() }
+    declared = subject else continue
+    if not line.contains("toward the thresholds") { continue }
+
+    exceptions = named_in(day, line)
+    for second in max(declared.start(), 0)..min(declared.start() + declared.size + 1, day_size) {
+      is_said_to_count =
+        line.contains("this time counts") and not exceptions.any(other => other.applies(second))
+      expect is_said_to_count == not day.is_excused(second)
+    }
+  }
+
+  expect lines.count(line => line.contains("toward the thresholds"))
+    == lines.count(line => line.starts_with("maintenance"))
+}
+
+// The maintenance that a text mentions. There are fewer than ten entries.
+fn named_in(day: Day, text: Str) -> List<Declared> {
+  var named = List<Declared>()
+  for i, declared in day.declared {
+    if text.contains("maintenance {i + 1}") { named.push(declared) }
+  }
+
+  named
 }
 
 fn check_statement(day: Day) {
@@ -223,6 +253,8 @@ fn check_statement(day: Day) {
     expect section(text, title)?.filter(line => not line.starts_with("  see:"))
       == day.period_lines(state)
   }
+
+  check_what_counts(day, section(text, "Entries by staff") else panic("it's always there"))
 }
 
 test "a statement's verdicts, totals and periods are the model's" (day: Day) {
