@@ -64,7 +64,7 @@ pub fn of_findings(
     ),
     section(
       "Entries by staff",
-      found.entries.flat_map(entry => entry_on_day(court.zone, entry, rules)),
+      found.entries.flat_map(entry => entry_on_day(court.zone, entry, rules, found.entries)),
     ),
     section("Services", found.services.map(((name, totals)) => "{name}: {in_brief(totals)}")),
     section(
@@ -136,12 +136,18 @@ fn entry_lines(court: Zone, entry: Entry) -> List<Text> {
   lines
 }
 
-fn entry_on_day(court: Zone, entry: Entry, rules: Rules) -> List<Text> {
+fn entry_on_day(court: Zone, entry: Entry, rules: Rules, declared: [Entry]) -> List<Text> {
   var lines = entry_lines(court, entry)
   if entry.is_excused(rules) {
     lines.push("  excused, so this time doesn't count toward the thresholds")
   } else if entry.kind is :maintenance {
-    lines.push("  not excused, so this time counts toward the thresholds")
+    excused = declared.filter(other => other.is_excused(rules) and other.span.overlaps(entry.span))
+    var line = "  not excused, so this time counts toward the thresholds"
+    if not excused.is_empty() {
+      line.add(", except during {excused.map(entry_title).join(", ")}")
+    }
+
+    lines.push(line)
   }
 
   lines
