@@ -2,7 +2,7 @@ import sockets
 import tasks
 import server/scenarios { move_clock, power_loss, read_file, wait, write_file }
 import ./scenes {
-  court_config, lose, period, printed, record_outage, refused, skip_to_next_day, staff,
+  court_config, lose, move, period, printed, record_outage, refused, skip_to_next_day, staff,
   start_recorder, with_recorder,
 }
 
@@ -220,6 +220,16 @@ test "a lost amendment's number isn't issued again" {
 
     write_file("data/statements/2027-03-01/amendment-1.txt", first)
     expect printed("statement 2027-03-01") == "{statement}\n{first}"
+  })
+}
+
+test "a statement isn't issued again while the data folder has been moved away" {
+  with_recorder(_ => {
+    _ = printed("statement 2027-02-27")
+    move("data", "elsewhere")
+    wait(1m)
+    expect refused("statement 2027-02-27").contains("moved or replaced")
+    expect read_file("data/readings/2027-03-01/portal.log") is none
   })
 }
 

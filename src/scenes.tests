@@ -78,3 +78,7 @@ pub fn period(from: Str, until: Str) -> Text {
 pub fn lose(file: Path) {
   main_host().run_function(() => io.remove(file) catch e { panic("{e}") })
 }
+
+pub fn move(from: Path, to: Path) {
+  main_host().run_function(() => io.rename(from, to) catch e { panic("{e}") })
+}
