@@ -1,3 +1,4 @@
+import sim
 import sockets
 import tasks
 import server/scenarios { move_clock, power_loss, read_file, wait, write_file }
@@ -9,6 +10,9 @@ import ./scenes {
 with scenarios
 
 const statement_file = "data/statements/2027-03-01/statement.txt"
+
+// Issuing a statement takes fewer file operations than this.
+const last_operation = 100
 
 test "a statement waits until its day is over and its last probes are in" {
   with_recorder(_ => {
@@ -230,6 +234,53 @@ test "a statement isn't issued again while the data folder has been moved away" 
     wait(1m)
     expect refused("statement 2027-02-27").contains("moved or replaced")
     expect read_file("data/readings/2027-03-01/portal.log") is none
+  })
+}
+
+test "only the folder that the recorder locked is used, and it's used again once it's back" {
+  with_recorder(_ => {
+    statement = printed("statement 2027-02-27")
+    entries = printed("maintenance {period("07:00", "08:00")}")
+    move("data", "elsewhere")
+
+    // Nothing takes its place, or a folder with just this file in it.
+    stand_in: Text? = each(none, "other", "lock")
+    if stand_in is some(name) { write_file("data/{name}", "") }
+    for request in [
+      "preview 2027-03-01",
+      "statement 2027-02-27",
+      "amend 2027-02-27 --reason again",
+      "maintenance {period("09:00", "10:00")}",
+      "correct portal available {period("05:00", "06:00")}",
+      "withdraw 1 --reason postponed",
+      "entries",
+    ] {
+      expect refused(request).contains("moved or replaced")
+    }
+
+    expect read_file("data/ledger.json") is none
+    expect read_file("data/statements/2027-02-27/statement.txt") is none
+    if stand_in is not none { move("data", "stand-in") }
+    move("elsewhere", "data")
+    expect printed("statement 2027-02-27") == statement and printed("entries") == entries
+  })
+}
+
+test "a statement that someone has seen is in the data folder, whenever that was moved" {
+  with_recorder(_ => {
+    operation = each(1..=last_operation)
+    (first, moved) = sim.pause_at_file_operation(
+      operation,
+      1s,
+      () => staff("statement 2027-02-27"),
+      _ => move("data", "elsewhere"),
+    )
+
+    if operation == 1 { expect moved is not none }
+    if operation == last_operation { expect moved is none }  // So no operation was left out.
+    if first.exit_code == 0 and moved is not none {
+      expect read_file("elsewhere/statements/2027-02-27/statement.txt") == first.stdout
+    }
   })
 }
 
