@@ -47,6 +47,8 @@
   statements and amendments until it's restored. A register entry that's missing is made again from
   its document, when the daemon starts or the day is asked for. One that's damaged stops the day.
 - A damaged or lost ledger stops new findings and entries.
+- If the data folder or its lock is moved or replaced under the daemon, every request is refused until
+  it's put back or the daemon is restarted. Readings go on, if there's a folder to hold them.
 - Maintenance covers all of filing. If it's declared late, none of it is excused.
 - A correction has to end in the past. Where two overlap, the later one wins.
 - A withdrawn entry has no effect, but is still listed. Repeating the latest entry adds nothing.

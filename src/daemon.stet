@@ -1,6 +1,4 @@
 // Starts the recorder's tasks, and stops them at a signal.
-import error
-import io
 import net
 import semaphore
 import serving
@@ -13,18 +11,19 @@ import ./desk { Desk, Turns }
 import ./journal { Journal }
 import ./ledger { Ledger }
 import ./probes
+import ./tenure
 
 pub fn run(court: Config, data_folder: Path, socket: Path) {
-  io.make_private_folders(data_folder)
-
-  // The system releases the lock however this process ends, so it's never left stale.
-  _lock = io.lock("{data_folder}/lock", 0s) catch io.Error { reason: :busy, .. } {
-    fail error.other("another recorder is using {data_folder.display()}")
-  }
-
+  (_lock, held) = tenure.begin(data_folder)
   listener = control.listen(socket, court.staff_group)
   log = Journal.open(data_folder)
-  office = Desk { court, journal: log, ledger: Ledger(data_folder), archive: Archive(data_folder) }
+  office = Desk {
+    court,
+    tenure: held,
+    journal: log,
+    ledger: Ledger(data_folder),
+    archive: Archive(data_folder),
+  }
 
   _ = sockets.until_signal([:term, :int, :hup], 15s, () => {
     _ = tasks.all(

@@ -13,20 +13,34 @@ import ./ledger { Ledger }
 import ./needs { Evidence }
 import ./probes
 import ./protocol { Answer, Declaration, Refusal, Reply, Request, refusal }
+import ./tenure { Tenure }
 import ./timelines { Instant, Span }
 import ./wording
 
 // Requests take turns, so that none sees the records while another is changing them.
 pub shared port Turns = semaphore.Semaphore
 
-pub data Desk { court: Config, journal: Journal, ledger: Ledger, archive: Archive }
+pub data Desk { court: Config, tenure: Tenure, journal: Journal, ledger: Ledger, archive: Archive }
 
 pub fn Desk.respond(self, request: Request, user: Int) -> Reply {
-  Reply.done(semaphore.with_permit(Turns, () => @answer(request, user))) catch e {
+  Reply.done(semaphore.with_permit(Turns, () => @answer_if_held(request, user))) catch e {
     if e is Refusal(refused) { return :error(refused.reason) }
     Log.line("a request from user {user} failed: {e}")
     Reply.error("the request failed: {e}")
   }
+}
+
+fn Desk.answer_if_held(self, request: Request, user: Int) -> Answer {
+  // Nobody is given an answer unless the data folder was the recorder's own, before and after.
+  claim before Desk.answer(_, _, _) { Tenure.check returned _ }
+  claim if succeeds {
+    after Desk.answer(_, _, _) returned _ { Tenure.check returned _ }
+  }
+
+  @tenure.check()
+  answer = @answer(request, user)
+  @tenure.check()
+  answer
 }
 
 fn Desk.answer(self, request: Request, user: Int) -> Answer {

@@ -277,10 +277,13 @@ test "a statement that someone has seen is in the data folder, whenever that was
     )
 
     if operation == 1 { expect moved is not none }
-    if operation == last_operation { expect moved is none }  // So no operation was left out.
-    if first.exit_code == 0 and moved is not none {
-      expect read_file("elsewhere/statements/2027-02-27/statement.txt") == first.stdout
-    }
+
+    // So no operation was left out.
+    if operation == last_operation { expect moved is none and first.exit_code == 0 }
+
+    folder = if moved is none { "data" } else { "elsewhere" }
+    expect first.exit_code != 0
+      or read_file("{folder}/statements/2027-02-27/statement.txt") == first.stdout
   })
 }
 

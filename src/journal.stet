@@ -13,20 +13,23 @@ import ./timelines { Instant, Span }
 
 pub data Observation { span: Span, works: Bool }
 
-pub type Journal { folder: Path }
+pub type Journal { data_folder: Path, folder: Path }
 
 pub fn Journal.open(data_folder: Path) -> Journal {
   folder: Path = "{data_folder}/readings"
   io.make_folders(folder)
-  Journal { folder }
+  Journal { data_folder, folder }
 }
 
 // The observation is durable when this returns. `detail` is only for people who read the file.
 pub fn Journal.add(self, component: Str, observation: Observation, detail: Str) {
-  claim never uses files except [io.make_folders, io.append_lines]
+  claim never uses files except [files.read, io.make_folders, io.append_lines]
   claim before io.append_lines(path, _, _, _) {
     any date: time.Date { path == @file(date, component) }
   }
+
+  // A blank data folder in the place of one that has gone would pass for it at the next start.
+  if not io.exists(@data_folder) { fail io.error(@data_folder, :missing) }
 
   line = encode(component, observation, detail)
   for date in utc_dates(observation.span) {

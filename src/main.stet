@@ -42,6 +42,7 @@ claim never uses ledger.Ledger.save except [ledger.Ledger.add, ledger.Ledger.wit
 // Nothing gets around the claims of `Desk.answer`, on a document's number and an entry's date.
 claim never uses archive.Archive.issue except [desk.Desk.answer]
 claim never uses ledger.Ledger.add except [desk.Desk.answer]
+claim never uses desk.Desk.answer except [desk.Desk.answer_if_held]
 
 // Records when a court's electronic filing was down, and issues a statement for each day.
 data Invocation {
