@@ -87,6 +87,26 @@ test "a lost ledger isn't taken for an empty one, which would amend its correcti
   })
 }
 
+test "a ledger that's emptied, altered or out of date isn't believed" {
+  with_recorder(_ => {
+    _ = printed("maintenance {period("07:00", "08:00")}")
+    backup = read_file("data/ledger.json") else panic("it was just saved")
+    _ = printed(
+      "correct portal unavailable --from 2027-02-27T10:00 --until 2027-02-27T12:00 --reason log"
+    )
+    statement = printed("statement 2027-02-27")
+    expect statement.contains("Threshold: REACHED")
+
+    saved = read_file("data/ledger.json") else panic("it was just saved")
+    write_file("data/ledger.json", each("\{}", saved.replace("unavailable", "available"), backup))
+    expect refused("amend 2027-02-27 --reason advised").contains("restore it")
+    expect refused("maintenance {period("09:00", "10:00")}").contains("restore it")
+
+    write_file("data/ledger.json", saved)
+    expect staff("statement 2027-02-27") == scenarios.CommandResult { stdout: statement }
+  })
+}
+
 test "staff who declare at the same time each get an entry" {
   with_recorder(_ => {
     receipts = simulate(only: [], () => {
