@@ -46,7 +46,8 @@
 - An issued document that's missing, damaged, replaced or in another's place stops that day's
   statements and amendments until it's restored. A register entry that's missing is made again from
   its document, when the daemon starts or the day is asked for. One that's damaged stops the day.
-- A damaged or lost ledger stops new findings and entries.
+- A ledger that's lost, damaged, edited or older than its latest seal stops new findings and entries
+  until it's restored. One that has no seal gets one when it's read or the daemon starts.
 - If the data folder or its lock is moved or replaced under the daemon, every request is refused until
   it's put back or the daemon is restarted. Readings go on, if there's a folder to hold them.
 - Maintenance covers all of filing. If it's declared late, none of it is excused.

@@ -70,9 +70,13 @@ its folder has to exist. It takes one line of JSON, such as
 
 The data folder has the probes' evidence in readings/, the staff's entries in ledger.json, and the
 issued documents, as plain text, in statements/. register/ has each document's checksum, and
-has-entries says that there's a ledger, so that losing either is noticed. Nothing is ever pruned, so
-back up the whole folder and watch its size: a reading takes about 65 bytes. If a document is lost,
-any exact copy of it will do to restore it.
+ledger-seals/ has that of each version of the ledger, so that losing or damaging either is noticed.
+Nothing is ever pruned, so back up the whole folder and watch its size: a reading takes about 65
+bytes. If a document is lost, any exact copy of it will do to restore it.
+
+If only an older ledger.json can be found, remove the highest-numbered seals until it's accepted.
+The later entries are then gone and their numbers will be used again, so declare them afresh, in
+order, before anything is amended.
 
 ## What's proved
 
@@ -115,10 +119,11 @@ shows.
 Each time a day's documents are read, each is checked against its own SHA-256, its day and number,
 the document before it, and the register. One that the register lacks is entered before it's shown.
 That catches a document that's lost, damaged, replaced or in the wrong place.
+Each time the ledger is read, it's checked against its latest seal.
 
-It doesn't catch a forger who can write there, or the loss of a day's latest document together with
-its register entry, as when the whole folder is put back from an older backup. Lost readings, or an
-older copy of the ledger, only show as findings that have changed since they were issued.
+That doesn't catch a forger who can write there, or the loss of a day's latest document together with
+its register entry, as when the whole folder is put back from an older backup. Lost readings only
+show as findings that have changed since they were issued.
 
 ## What's only tested
 

@@ -43,6 +43,9 @@ pub fn run(court: Config, data_folder: Path, socket: Path) {
 
 fn serve_staff(listener: net.Conn, office: Desk) {
   office.archive.reconcile() catch e { Log.line("couldn't check the issued documents: {e}") }
+
+  // Reading the ledger seals it, if that hasn't been done.
+  _ = office.ledger.entries() catch e { Log.line("the ledger can't be used: {e}") }
   with Turns = semaphore.Semaphore.new(1) {
     control.serve(listener, (request, user) => office.respond(request, user))
   }

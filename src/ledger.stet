@@ -1,7 +1,10 @@
-// The file of everything that staff have declared.
+// The file of everything that staff have declared. Each version of it has its checksum kept in a
+// seal, so that a file that's lost, damaged or out of date is noticed.
+import codec
 import error
 import io
 import json { Json }
+import sha256
 import ./entries { Entry, Kind, Signature }
 import ./protocol { refusal }
 import ./timelines { Span }
@@ -16,20 +19,48 @@ pub fn Ledger.new(data_folder: Path) -> Ledger { Ledger { data_folder } }
 pub fn Ledger.entries(self) -> List<Entry> {
   claim if succeeds and not result.is_empty() { io.sync_all returned _ }
 
+  // No version is believed that's older than one that has been sealed.
+  claim if succeeds {
+    last Ledger.sealed_version returned sealed and version_of(result) >= sealed
+  }
+
+  // There are no entries only if there's no file. Otherwise they're the file's, and it's sealed.
+  claim if succeeds and result.is_empty() { io.read failed _ }
+  claim if succeeds and not result.is_empty() {
+    any io.read(path, _) returned contents {
+      path == @file()
+        and Ledger.decode(_, contents) returned result
+        and Ledger.seal(_, version_of(result), contents) returned _
+    }
+  }
+
+  sealed = @sealed_version()
   contents = io.read(@file()) catch io.Error { reason: :missing, .. } {
-    if not io.exists(@marker()) { return [] }
-    fail error.other("{@file().display()} is missing, so restore it from a backup")
+    // Before there were seals, has-entries said that there was a ledger.
+    if sealed == 0 and not io.exists("{@data_folder}/has-entries") { return [] }
+    fail @unusable("is missing")
+  }
+
+  all = @decode(contents)
+  if all.is_empty() { fail @unusable("has lost its entries") }
+  if version_of(all) < sealed {
+    fail @unusable("is older than {@seal_file(sealed).display()}")
   }
 
   // A run that was killed as it saved may have left the file visible but not durable, and a
   // statement mustn't cite an entry that a power cut could take back.
   io.sync_all([@data_folder])
-  @mark_begun()
-  saved = json.decode_saved<Saved>(contents) catch e {
-    fail error.other("{@file().display()} is damaged: {e}")
-  }
+  @seal(version_of(all), contents)
+  all
+}
 
+fn Ledger.decode(self, contents: [u8]) -> List<Entry> {
+  saved = json.decode_saved<Saved>(contents) catch e { fail @unusable("is damaged ({e})") }
   saved.entries
+}
+
+fn Ledger.unusable(self, problem: LogLine) -> error.Error {
+  error.other("{@file().display()} {problem}, so restore it from a backup")
 }
 
 // Repeating the latest entry returns that one, so it's safe to try again after a failure.
@@ -68,7 +99,6 @@ pub fn Ledger.add(self, kind: Kind, span: Span, made: Signature) -> Entry {
   entry = Entry { number: all.size + 1, kind, span, made }
   all.push(entry)
   @save(all)
-  @mark_begun()
   entry
 }
 
@@ -99,19 +129,42 @@ pub fn Ledger.withdraw(self, number: Int, withdrawn: Signature) -> Entry {
 }
 
 fn Ledger.save(self, all: [Entry]) {
-  claim never uses files except [io.save]
+  claim never uses files except [io.save, Ledger.seal]
   claim before io.save(path, _, _) { path == @file() }
 
-  io.save(@file(), "{json.pretty(json.encode(Saved { entries: all }))}\n")
+  // In the other order, a crash could leave a seal waiting for a version that never was.
+  claim before Ledger.seal(_, _, contents) { io.save(_, contents) returned _ }
+  claim if succeeds { Ledger.seal(_, version_of(all)) returned _ }
+
+  text = "{json.pretty(json.encode(Saved { entries: all }))}\n"
+  io.save(@file(), text)
+  @seal(version_of(all), text)
 }
 
 fn Ledger.file(self) -> Path { "{@data_folder}/ledger.json" }
 
-// This tells a ledger that's lost from one that's empty, so it's made once the ledger is durable.
-fn Ledger.mark_begun(self) {
-  if not io.exists(@marker()) {
-    io.save_new(@marker(), "Staff have made entries in ledger.json.\n")
+// Each change adds an entry or a withdrawal.
+fn version_of(all: [Entry]) -> Int { all.size + all.count(entry => entry.withdrawn is not none) }
+
+// Fails if this version was sealed with other contents. Otherwise its seal is durable on return.
+fn Ledger.seal(self, version: Int, contents: [u8]) {
+  file = @seal_file(version)
+  checksum = "{codec.hex(sha256.sha256(contents))}\n"
+  if not io.exists(file) {
+    io.make_folders(@seals())
+    io.save_new(file, checksum)
+  } else if io.read(file) == checksum.bytes {
+    io.sync_all([@seals()])
+  } else {
+    fail @unusable("doesn't match {file.display()}")
   }
 }
 
-fn Ledger.marker(self) -> Path { "{@data_folder}/has-entries" }
+// The latest version that has a seal, or else 0.
+fn Ledger.sealed_version(self) -> Int {
+  names = io.list_names(@seals()) catch io.Error { reason: :missing, .. } { [] }
+  names.filter_map(name => Size.of(try name.parse_digits(10))).max() else 0
+}
+
+fn Ledger.seals(self) -> Path { "{@data_folder}/ledger-seals" }
+fn Ledger.seal_file(self, version: Int) -> Path { "{@seals()}/{version}" }

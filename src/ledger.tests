@@ -75,10 +75,15 @@ test "a lost ledger isn't taken for an empty one, which would amend its correcti
       "correct portal unavailable --from 2027-02-27T10:00 --until 2027-02-27T11:00 --reason log"
     )
 
-    // A ledger from before there was a marker gets one when it's read.
-    if each(false, true) {
-      lose("data/has-entries")
-      _ = printed("entries")
+    // A ledger from before there were seals gets one when it's read or the recorder starts, and may
+    // have the marker that was used then.
+    history = each("sealed", "read", "restarted", "marked")
+    if history != "sealed" { lose("data/ledger-seals/1") }
+    if history == "read" { _ = printed("entries") }
+    if history == "marked" { write_file("data/has-entries", "") }
+    if history == "restarted" {
+      power_loss()
+      _ = start_recorder()
     }
 
     lose("data/ledger.json")
@@ -201,51 +206,6 @@ test "only an exact repeat of the latest entry adds nothing" {
 
   third = ledger.add(:maintenance, span, made)
   expect third.number == 3 and ledger.entries() == [first, second, third]
-}
-
-// Each step adds an entry, or withdraws the one with that number if it stands.
-type Steps = List<Step?> where it.size <= 5
-type Step = Int where 1 <= it <= 3
-
-// Makes one entry and then takes the steps. Returns each version of the file, and the last entries.
-fn keep_ledger(steps: [Step?]) -> (List<List<u8>>, List<Entry>) {
-  io.make_folders("data")
-  ledger = Ledger("data")
-  made = Signature { at: 10, user: 1000, reason: "upgrade" }
-  var all: List<Entry> = [ledger.add(:maintenance, Span { from: 100, until: 200 }, made)]
-  var versions: List<List<u8>> = [io.read("data/ledger.json")]
-  for step in steps {
-    if step is some(number) and number <= all.size and all[number - 1].withdrawn is none {
-      all[number - 1] = ledger.withdraw(number, made)
-    } else {
-      all.push(ledger.add(:maintenance, Span { from: 100, until: 200 + all.size }, made))
-    }
-
-    versions.push(io.read("data/ledger.json"))
-  }
-
-  (versions, all)
-}
-
-test "no version of the ledger is believed but the last that was acknowledged" (steps: Steps) {
-  (versions, all) = keep_ledger(steps)
-  for i, version in versions {
-    io.save("data/ledger.json", version)
-    if i < steps.size {
-      expect Ledger("data").entries() fails error.Error { .. }
-    } else {
-      expect Ledger("data").entries() == all
-    }
-  }
-}
-
-test "no damage to the ledger changes what it's taken to say" {
-  (versions, all) = keep_ledger([none, 1])
-  var damaged = copy versions[2]
-  damaged[each(0..damaged.size)] ^= 1
-  io.save("data/ledger.json", damaged)
-  found = Ledger("data").entries() catch _ { return }
-  expect found == all
 }
 
 test "an outage only points to the standing entries that overlap it" {

@@ -33,8 +33,8 @@ claim never uses files except [
   exec.run,
 ]
 
-// Documents, their seals and the ledger's marker are the only files that it creates that way.
-claim never uses io.save_new except [archive.Archive.create, ledger.Ledger.mark_begun]
+// Documents, their seals and the ledger's seals are the only files that it creates that way.
+claim never uses io.save_new except [archive.Archive.create, ledger.Ledger.seal]
 
 // The ledger only changes in those two ways.
 claim never uses ledger.Ledger.save except [ledger.Ledger.add, ledger.Ledger.withdraw]
