@@ -1,7 +1,7 @@
 import sim
-import system { FakeDisk }
+import system { FakeDisk, FakeLog }
 
-with Fs, Disk, FileInfo, FileControl = FakeDisk.new()
+with Fs, Disk, FileInfo, FileControl = FakeDisk.new(), Log = FakeLog.new()
 
 const date = time.Date { year: 2027, month: 1, day: 6 }
 const statement_file = "data/statements/2027-01-06/statement.txt"
@@ -72,6 +72,13 @@ test "the latest document is missed, even if its whole folder is lost" {
   }
 
   expect problem().contains("was issued but is missing")
+}
+
+test "a day whose whole folder is lost is logged at the start" {
+  Archive("data").issue(date, 0, numbered(0))
+  io.remove_tree("data/statements/2027-01-06")
+  Archive("data").reconcile()
+  expect Log.lines.any(line => line.contains("the documents of 2027-01-06 can't be used"))
 }
 
 test "another version of the latest document is noticed" {
