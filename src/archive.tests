@@ -81,6 +81,25 @@ test "a day whose whole folder is lost is logged at the start" {
   expect Log.lines.any(line => line.contains("the documents of 2027-01-06 can't be used"))
 }
 
+test "at the start, whatever one shelf has lost is either made again or logged" {
+  archive = Archive("data")
+  for number in 0..3 { archive.issue(date, number, numbered(number)) }
+  whole = Fs.files.keys().sorted()
+  shelf = each(Shelf.all)
+  match each(0..5) {
+    3 => io.remove_tree(archive.folder(shelf, date))
+    4 => io.remove_tree(archive.top(shelf))
+    number => io.remove(archive.file(shelf, date, number))
+  }
+
+  archive.reconcile()
+  if shelf is :register {
+    expect Fs.files.keys().sorted() == whole and Log.lines.is_empty()
+  } else {
+    expect Log.lines.count(line => line.contains("was issued but is missing")) == 1
+  }
+}
+
 test "another version of the latest document is noticed" {
   Archive("data").issue(date, 0, numbered(0))
   io.save(statement_file, Document { ..numbered(0), findings: "Other" }.text())
