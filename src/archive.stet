@@ -105,12 +105,12 @@ pub fn Archive.documents(self, date: time.Date) -> List<Document> {
 }
 
 // Registers the documents that were issued before there was a register, or since it was lost, and
-// logs any day whose latest one is missing.
+// logs any day that has lost one.
 pub fn Archive.reconcile(self) {
-  for name in names_in(@top(:statements)) {
+  for name in Set.of(names_in(@top(:statements)) + names_in(@top(:register))) {
     date = time.Date.parse(name) else continue
     {
-      if @count(:statements, date) != @count(:register, date) { _ = @documents(date) }
+      if @numbers(:statements, date) != @numbers(:register, date) { _ = @documents(date) }
     } catch e {
       Log.line("the documents of {date} can't be used: {e}")
     }
@@ -196,6 +196,10 @@ fn Archive.count(self, shelf: Shelf, date: time.Date) -> Int {
   names = names_in(@folder(shelf, date))
   latest = names.filter_map(name => shelf.number_of(name)).max() else return 0
   Int(latest) + 1
+}
+
+fn Archive.numbers(self, shelf: Shelf, date: time.Date) -> Set<Size> {
+  Set.of(names_in(@folder(shelf, date)).filter_map(name => shelf.number_of(name)))
 }
 
 fn names_in(folder: Path) -> List<Text> {
