@@ -105,9 +105,11 @@ timeline, the ledger and the rules. The findings that are handed to the wording 
   however the readings overlap. A reading covers more than its own second only back to a previous
   one that agreed with it, less than two intervals before. Exit codes mean what's said above.
 - The ledger is only saved to add one entry, dated by the recorder's clock, or to withdraw one that
-  stands. What's acknowledged as declared is in it, and stands.
+  stands. What's acknowledged as declared is in it, and stands. A correction is entered as it was
+  asked for, and only if it ends in the past.
 - A document is only issued with the next number after all that statements/ or register/ lists for
-  its day. It's saved before it's registered, and issuing only succeeds if both were done.
+  its day. It has the wording of that day's findings, and is what the person who asked is given. It's
+  saved before it's registered, and issuing only succeeds if both were done.
 - Apart from appending to readings, saving the ledger and running probes, the program's only writes
   are to create files, folders and its lock. So it never replaces or removes an issued document.
 
@@ -119,7 +121,9 @@ shows.
 Each time a day's documents are read, each is checked against its own SHA-256, its day and number,
 the document before it, and the register. One that the register lacks is entered before it's shown.
 That catches a document that's lost, damaged, replaced or in the wrong place.
-Each time the ledger is read, it's checked against its latest seal.
+Each time the ledger is read, it's checked against its latest seal. Before and after each request,
+the data folder is checked to be the one that the daemon locked. It's proved that these checks are
+made, and how they compare is tested.
 
 That doesn't catch a forger who can write there, or the loss of a day's latest document together with
 its register entry, as when the whole folder is put back from an older backup. Lost readings only

@@ -49,6 +49,13 @@ fn Desk.answer(self, request: Request, user: Int) -> Answer {
     last Archive.documents(_, checked) returned issued and checked == date and number == issued.size
   }
 
+  // It has that day's findings, as they stand.
+  claim before Archive.issue(_, date, _, document) {
+    last Desk.findings_text(_, judged) returned text
+      and judged == date
+      and document.findings == text
+  }
+
   // An entry is dated by the recorder's clock, so nobody can claim to have given notice.
   claim before Ledger.add(_, _, _, made) {
     made.user == user and last now returned at and made.at == at
@@ -73,6 +80,13 @@ fn Desk.answer(self, request: Request, user: Int) -> Answer {
 }
 
 fn Desk.correct(self, request: protocol.Correction, user: Int) -> Entry {
+  // What's entered is the correction that was asked for, and it's about the past.
+  claim before Ledger.add(_, kind, entered, _) {
+    kind == :correction(entries.Correction { component: request.component, state: request.state })
+      and Desk.span_of(_, request.declared.value) returned entered
+      and any now returned at { entered.until <= at }
+  }
+
   fact = entries.Correction { component: request.component, state: request.state }
   if not @court.components.has(fact.component) { fail refusal("there's no component of that name") }
 
@@ -124,6 +138,13 @@ fn Desk.issue_statement(self, date: time.Date, user: Int) -> Answer {
     calendar.day_span(@court.zone, date) is some(day) and any now returned at { at >= day.until }
   }
 
+  // What staff are given is what was issued.
+  claim if succeeds {
+    any Archive.issue(_, day, _, document) returned _ {
+      day == date and result.text == document.text()
+    }
+  }
+
   settling = probes.settling_time(@court.schedule).seconds()
   ready = Instant.of(@day_span(date).until + settling) else fail refusal("{date} is out of range")
   if now() < ready {
@@ -142,6 +163,13 @@ fn Desk.issue_statement(self, date: time.Date, user: Int) -> Answer {
 // It's safe to try this again after a failure, since the same findings aren't issued twice in a
 // row.
 fn Desk.amend(self, date: time.Date, made: Signature) -> Answer {
+  // What staff are given is what was issued.
+  claim if succeeds {
+    any Archive.issue(_, day, _, document) returned _ {
+      day == date and result.text == document.text()
+    }
+  }
+
   issued = @archive.documents(date)
   latest = issued.last() else fail refusal("{date} has no statement to amend")
   document = Document {
@@ -185,6 +213,8 @@ fn Desk.findings_text(self, date: time.Date) -> Text {
       }
   }
 
+  claim if succeeds { describe returned result }
+
   day = @day_span(date)
   rules = @court.rules_on(date) else fail refusal("the court had no rules in force on {date}")
 
@@ -212,6 +242,8 @@ fn describe(
       and shown == findings.of_day(day, court.zone, rules, probed, ledger)
       and shown_alone == findings.uncorrected(day, court.zone, rules, probed, ledger)
   }
+
+  claim wording.of_findings returned result
 
   found = findings.of_day(day, court.zone, rules, probed, ledger)
   uncorrected = findings.uncorrected(day, court.zone, rules, probed, ledger)
