@@ -61,6 +61,26 @@ test "nothing is assumed across a jump in the date" {
   })
 }
 
+test "a probe during which the date jumped is no evidence" {
+  with_recorder(_ => {
+    Exec.register("portal", Script { steps: [:sleep(5s)], code: each(0, 7) })
+    wait(1m)
+    move_clock(each(-20s, 20s))
+    wait(10s)
+    expect recorded() == ["00:00 00:01 worked exit 0"]
+  })
+}
+
+test "a success counts even if the recorder was held up" {
+  with_recorder(_ => {
+    Exec.register("portal", Script { steps: [:sleep(5s)] })
+    wait(1m)
+    main_host().pause(2s)
+    wait(10s)
+    expect recorded() == ["00:00 00:01 worked exit 0", "00:01 01:01 worked exit 0"]
+  })
+}
+
 test "a timeout while the recorder was frozen isn't a failure" {
   with_recorder(_ => {
     Exec.register("portal", Script { steps: [:sleep(1h)] })

@@ -214,6 +214,21 @@ test "corrections leave the statement alone, and appear as numbered amendments" 
   })
 }
 
+test "each change can be issued, even one that goes back to earlier findings" {
+  with_recorder(recorder => {
+    _ = printed("statement 2027-02-27")
+    var running = recorder
+    for i, seconds in ["3600", "180", "3600", "180"] {
+      running.signal(:kill)
+      write_file("court.json", court_config.replace("180", seconds))
+      running = start_recorder()
+      amendment = printed("amend 2027-02-27 --reason rules")
+      expect amendment.starts_with("AMENDMENT {i + 1} TO")
+      expect amendment.contains("Thresholds\n  {seconds} s from")
+    }
+  })
+}
+
 test "a lost amendment's number isn't issued again" {
   with_recorder(_ => {
     statement = issue_and_correct()

@@ -1,7 +1,7 @@
 import tasks
 import server/scenarios { power_loss, read_file, write_file }
 import ./scenes {
-  lose, period, printed, record_outage, refused, staff, start_recorder, with_recorder,
+  court_config, lose, period, printed, record_outage, refused, staff, start_recorder, with_recorder,
 }
 
 with scenarios
@@ -170,6 +170,17 @@ test "a correction has to be about a known component's past" {
     expect printed("correct portal available {period("05:00", "06:00:01")}")
       .contains("correction 1")
     expect staff("correct portal broken {period("05:00", "06:00")}").exit_code == 2
+  })
+}
+
+test "a retired component's past can still be corrected" {
+  with_recorder(recorder => {
+    recorder.signal(:kill)
+    retiring = court_config.replace(`"probes"`, `"retired": ["mainframe"], "probes"`)
+    write_file("court.json", retiring)
+    _ = start_recorder()
+    expect printed("correct mainframe unobserved {period("05:00", "06:00")}")
+      .contains("correction 1 (mainframe was unobserved)")
   })
 }
 

@@ -70,10 +70,11 @@ test "whatever fails as it's changed, the ledger can be read, and can't go back 
   expect seen == [Entry { ..all[0], withdrawn: all[0].made }] or (seen == all and not is_done)
 
   Disk.restart(Sim.below(9))
-  expect ledger.entries() == seen
-  if seen != all {
+  if seen != all and each(false, true) {
     io.save("data/ledger.json", versions[0])
     expect ledger.entries() fails error.Error { .. }
+  } else {
+    expect ledger.entries() == seen
   }
 }
 
