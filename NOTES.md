@@ -14,6 +14,21 @@
   signature.
 - **What if an issued document is lost, and nobody has a copy?** That day can then never be shown or
   amended, since its number mustn't be used for other text. No command records such a loss.
+- **May the recorder's clock be trusted?** It is, so rules 2 and 6 depend on it. If it's set back,
+  maintenance can be declared "ahead" of an outage that has happened, and excuse it. If it runs
+  ahead, readings and even a statement are made for days that haven't come. The daemon could refuse
+  requests while it has readings from the future, but one wrong date could then block it for years.
+- **May maintenance excuse the rest of an outage that has begun?** It may, if the rules excuse
+  maintenance and it has their notice, which by default is none. So staff can stop the count just
+  short of a threshold. A court can set `notice_seconds`, or might want such an outage to count whole.
+- **Should lost readings stop a day?** They don't, since they look like time when nobody watched. An
+  issued statement then seems to need an amendment, which would turn its proven outage into
+  unobserved time. Keeping a checksum of them with each statement would catch that, but would rule
+  out ever pruning them.
+- **Should something outside the data folder vouch for it?** Nothing does. A daemon that's started on
+  an empty folder, as when a disk isn't mounted, or on an older backup, issues the numbers that it
+  lacks again. A command to create the folder would catch the first, and a copy of the register on
+  another machine would catch both.
 - **Weekends and holidays.** A statement gives the facts for any day. Whether a deadline moves is
   left to the court.
 

@@ -114,20 +114,21 @@ timeline, the ledger and the rules. The findings that are handed to the wording 
   are to create files, folders and its lock. So it never replaces or removes an issued document.
 
 The proofs take the court's clock as given: where a day starts and ends, and what time a second
-shows.
+shows. They also trust the recorder's clock, which dates every reading and entry.
 
 ## What's checked as it runs
 
 Each time a day's documents are read, each is checked against its own SHA-256, its day and number,
 the document before it, and the register. One that the register lacks is entered before it's shown.
 That catches a document that's lost, damaged, replaced or in the wrong place.
-Each time the ledger is read, it's checked against its latest seal. Before and after each request,
-the data folder is checked to be the one that the daemon locked. It's proved that these checks are
-made, and how they compare is tested.
 
-That doesn't catch a forger who can write there, or the loss of a day's latest document together with
-its register entry, as when the whole folder is put back from an older backup. Lost readings only
-show as findings that have changed since they were issued.
+Each time the ledger is read, it's checked against its latest seal. Before and after each request,
+the data folder is checked to be the one that the daemon locked. It's proved that those two checks
+are made. How they compare is only tested.
+
+None of this catches a forger who can write there, or the loss of the latest document or ledger
+together with its checksum, as when the daemon is started on an empty folder or an older backup. Lost
+readings only show as findings that have changed since they were issued.
 
 ## What's only tested
 
@@ -135,7 +136,8 @@ show as findings that have changed since they were issued.
   of a few seconds, its printed verdicts, totals, periods and blame are compared with a slow model
   (src/model.tests).
 - Reading the configuration, finding the components that rules name, time zones and clock changes,
-  running probes, the formats and names of the files, and the socket.
+  running probes and noticing that they were held up, the formats and names of the files, and the
+  socket.
 - That what someone has seen outlasts kills, power cuts, failing disks and simultaneous requests.
   Those are simulated, and the slowest simulations try only some of their faults and orders.
 
