@@ -35,8 +35,11 @@ def is_running(pid):
 
 def family(pid):
     """A process and all of its descendants."""
-    lists = [Path(path).read_text() for path in glob.glob(f"/proc/{pid}/task/*/children")]
-    return [pid] + [each for child in " ".join(lists).split() for each in family(int(child))]
+    children = []
+    for path in glob.glob(f"/proc/{pid}/task/*/children"):
+        with contextlib.suppress(FileNotFoundError, ProcessLookupError):
+            children += Path(path).read_text().split()
+    return [pid] + [each for child in children for each in family(int(child))]
 
 
 configure(
