@@ -1,19 +1,6 @@
 # Notes
 
 ## Open questions
-- **What does a failed probe prove?** Here the time between two probes of a component counts only
-  if both gave the same answer and no probe was missed between them. So the seconds in which an
-  outage began or ended are unobserved, up to one interval at each end. A court may prefer to
-  charge those to the outage.
-- **Does maintenance count toward the threshold?** The spec doesn't say. It does, unless the court's
-  rules excuse it, since that's the safer answer for a lawyer. It's always listed as an outage.
-- **May staff's word stand in for a probe?** Here a correction can set any state of a component,
-  even for time that wasn't watched. The statement then says who did it and why, and gives the
-  probes' own totals too.
-- **Should statements be in Portuguese, or signed?** They're English text, with a checksum and no
-  signature.
-- **What if an issued document is lost, and nobody has a copy?** That day can then never be shown or
-  amended, since its number mustn't be used for other text. No command records such a loss.
 - **May the recorder's clock be trusted?** It is, so rules 2 and 6 depend on it. If it's set back,
   maintenance can be declared "ahead" of an outage that has happened, and excuse it. If it runs
   ahead, readings and even a statement are made for days that haven't come. The daemon could refuse
@@ -29,8 +16,6 @@
   an empty folder, as when a disk isn't mounted, or on an older backup, issues the numbers that it
   lacks again. A command to create the folder would catch the first, and a copy of the register on
   another machine would catch both.
-- **Weekends and holidays.** A statement gives the facts for any day. Whether a deadline moves is
-  left to the court.
 
 ## Rules that must always hold
 1. Available, unavailable and unobserved seconds add up to the whole day.
@@ -45,7 +30,8 @@
 ## Other rules
 - A day runs from midnight to midnight on the court's clock, so it has 23 or 25 hours when that
   changes. The system's time zone data is used, or else a copy that's built in.
-- A reading is dated by the second in which its probe began.
+- A reading is dated by the second in which its probe began. The time between two probes counts only
+  if they agree, so an outage's edges are unobserved, up to one interval at each end.
 - Nothing is assumed across a restart, a gap of two intervals, or a jump of a second or more in the
   date. A probe during which the date jumped, or that ended over 2 s after its timeout because the
   recorder was held up, is no evidence. Nor is one that failed, if the recorder was held up for half
@@ -55,18 +41,23 @@
   seconds of a reading that couldn't be saved or is damaged, which is logged.
 - A statement can be issued two intervals, a timeout and 5 s after its day ends, and not before.
   Nothing is issued until someone asks. A day before the first rules can't have one.
+- Statements are unsigned, and in English. They give the facts for any day, even a weekend or a
+  holiday. Whether a deadline moves is left to the court.
 - A preview shows the rest of today, or a future day, as unobserved.
 - An amendment restates the whole day, and names the SHA-256 of the document that it follows. One
   that would change nothing is refused. Editing a past day's rules also calls for one.
 - An issued document that's missing, damaged, replaced or in another's place stops that day's
-  statements and amendments until it's restored. A register entry that's missing is made again from
-  its document, when the daemon starts or the day is asked for. One that's damaged stops the day.
+  statements and amendments until it's restored, and for good if there's no copy.
+- A register entry that's missing is made again from its document, when the daemon starts or the day
+  is asked for. One that's damaged stops the day.
 - A ledger that's lost, damaged, edited or older than its latest seal stops new findings and entries
   until it's restored. One that has no seal gets one when it's read or the daemon starts.
 - If the data folder or its lock is moved or replaced under the daemon, every request is refused until
   it's put back or the daemon is restarted. Readings go on, if there's a folder to hold them.
-- Maintenance covers all of filing. If it's declared late, none of it is excused.
-- A correction has to end in the past. Where two overlap, the later one wins.
+- Maintenance covers all of filing, and counts toward the thresholds unless the rules excuse it. An
+  outage is listed either way. If it's declared late, none of it is excused.
+- A correction may override a probe, or fill time that wasn't watched, and the probes' own result is
+  shown beside it. It has to end in the past. Where two overlap, the later one wins.
 - A withdrawn entry has no effect, but is still listed. Repeating the latest entry adds nothing.
 - Anyone who can use the socket may use every command, and is named by their user number.
 - A request may have 64 KiB, and has 10 s to arrive. A reason is one line.
