@@ -1,6 +1,7 @@
 import exec { Script }
+import io
 import server/scenarios { main_host, move_clock, read_file, run_command, set_disk_fault, wait }
-import ./scenes { set_exit_code, start_recorder, with_recorder }
+import ./scenes { move, printed, refused, set_exit_code, start_recorder, with_recorder }
 
 with scenarios
 
@@ -149,5 +150,17 @@ test "a second recorder can't use the same folder" {
   with_recorder(_ => {
     second = run_command("daemon --config court.json --data data")
     expect second.exit_code == 1 and second.stderr.contains("another recorder")
+  })
+}
+
+test "a day isn't issued again after a restart on an empty folder" {
+  with_recorder(recorder => {
+    _ = printed("statement 2027-02-27")
+    recorder.signal(:kill)
+    move("data", "disk")
+    main_host().run_function(() => io.make_folders("data") catch e { panic("{e}") })
+
+    expect start_recorder().exit_code() == 1
+    expect refused("statement 2027-02-27").contains("connect")
   })
 }
