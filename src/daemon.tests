@@ -1,7 +1,6 @@
 import exec { Script }
-import io
 import server/scenarios { main_host, move_clock, read_file, run_command, set_disk_fault, wait }
-import ./scenes { move, printed, refused, set_exit_code, start_recorder, with_recorder }
+import ./scenes { make_folder, move, printed, refused, set_exit_code, start_recorder, with_recorder }
 
 with scenarios
 
@@ -158,7 +157,7 @@ test "a day isn't issued again after a restart on an empty folder" {
     _ = printed("statement 2027-02-27")
     recorder.signal(:kill)
     move("data", "disk")
-    main_host().run_function(() => io.make_folders("data") catch e { panic("{e}") })
+    make_folder("data")
 
     expect start_recorder().exit_code() == 1
     expect refused("statement 2027-02-27").contains("connect")
