@@ -12,10 +12,6 @@
   issued statement then seems to need an amendment, which would turn its proven outage into
   unobserved time. Keeping a checksum of them with each statement would catch that, but would rule
   out ever pruning them.
-- **Should something outside the data folder vouch for it?** Nothing does. A daemon that's started on
-  an empty folder, as when a disk isn't mounted, or on an older backup, issues the numbers that it
-  lacks again. A command to create the folder would catch the first, and a copy of the register on
-  another machine would catch both.
 
 ## Rules that must always hold
 1. Available, unavailable and unobserved seconds add up to the whole day.
@@ -53,7 +49,9 @@
 - A ledger that's lost, damaged, edited or older than its latest seal stops new findings and entries
   until it's restored. One that has no seal gets one when it's read or the daemon starts.
 - If the data folder or its lock is moved or replaced under the daemon, every request is refused until
-  it's put back or the daemon is restarted. Readings go on, if there's a folder to hold them.
+  it's put back or the daemon is restarted. Readings go on only if a prepared folder is there.
+- A folder counts as prepared if it has the lock, which `init` makes, or any kind of record. `init`
+  refuses such a folder, and one that holds anything else but lost+found.
 - Maintenance covers all of filing, and counts toward the thresholds unless the rules excuse it. An
   outage is listed either way. If it's declared late, none of it is excused.
 - A correction may override a probe, or fill time that wasn't watched, and the probes' own result is

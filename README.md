@@ -21,6 +21,7 @@ cat > demo.json <<'END'
 }
 END
 ./outages check demo.json
+./outages init --data data
 ./outages --socket demo.sock daemon --config demo.json --data data &
 sleep 2; touch down; sleep 5; rm down
 
@@ -37,6 +38,7 @@ kill $!
 
 | Command | What it does |
 |-|-|
+| `init --data FOLDER` | Prepares a missing or empty folder, once, for a new recorder. The daemon won't start on a folder that's missing or unprepared, as when its disk isn't mounted. One that an earlier version used needs no `init` |
 | `preview DATE` | Shows what the records say now, without issuing anything |
 | `statement DATE` | Issues the statement the first time, once the day is over. After that it prints the same one and its amendments, and warns if the findings have since changed |
 | `amend DATE` | Issues the changed findings as the next numbered amendment |
@@ -127,8 +129,8 @@ the data folder is checked to be the one that the daemon locked. It's proved tha
 are made. How they compare is only tested.
 
 None of this catches a forger who can write there, or the loss of the latest document or ledger
-together with its checksum, as when the daemon is started on an empty folder or an older backup. Lost
-readings only show as findings that have changed since they were issued.
+together with its checksum. So **an older backup of the whole folder goes unnoticed,** and the numbers
+that it lacks are issued again. Lost readings only show as findings that have changed since they were issued.
 
 ## What's only tested
 

@@ -9,6 +9,7 @@ import io
 import time
 import zone
 import ./needs { State }
+import ./tenure
 import ./timelines { Instant, Span }
 
 pub data Observation { span: Span, works: Bool }
@@ -28,8 +29,8 @@ pub fn Journal.add(self, component: Str, observation: Observation, detail: Str) 
     any date: time.Date { path == @file(date, component) }
   }
 
-  // A blank data folder in the place of one that has gone would pass for it at the next start.
-  if not io.exists(@data_folder) { fail io.error(@data_folder, :missing) }
+  // If the data folder has gone, a reading would make whatever is there pass for it at next start.
+  if not tenure.is_prepared(@data_folder) { fail io.error(@data_folder, :missing) }
 
   line = encode(component, observation, detail)
   for date in utc_dates(observation.span) {

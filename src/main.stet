@@ -18,6 +18,7 @@ import ./journal
 import ./ledger
 import ./needs { State }
 import ./protocol { Request }
+import ./tenure
 
 // Apart from adding to the journal, saving the ledger and running the operator's probes, the
 // program can only create files. So it has no way to replace, rename or remove an issued statement.
@@ -52,6 +53,7 @@ data Invocation {
 
 type Action =
   | check(config: cli.File)      // check a configuration file
+  | init(InitOptions)            // prepare a missing or empty folder for a new recorder
   | daemon(DaemonOptions)        // run the probes and answer requests, until stopped
   | preview(date: time.Date)     // show what the records say of a day, without issuing anything
   | statement(date: time.Date)   // show a day's statement and amendments, issuing it the first time
@@ -61,6 +63,10 @@ type Action =
   | correct(component: Text, state: State, Declaration)
   | withdraw(number: Int, Why)  // withdraw an entry
   | entries                     // list everything that staff have declared
+
+data InitOptions {
+  data: cli.File,  // where to keep the records
+}
 
 data DaemonOptions {
   config: cli.File,  // the probes and the court's rules
@@ -78,6 +84,7 @@ data Why {
 }
 
 Invocation is cli.Cli { socket as "--socket PATH", action as "COMMAND" }
+InitOptions is cli.Cli { data as "--data FOLDER" }
 DaemonOptions is cli.Cli { config as "--config FILE", data as "--data FOLDER" }
 Declaration is cli.Cli { from as "--from TIME", until as "--until TIME" }
 
@@ -116,6 +123,11 @@ fn run(action: Action, socket: Path) -> u8 {
     :check(file) => {
       _ = load_config(file.path())
       Console.print("The configuration is valid.")
+      0
+    }
+    :init(options) => {
+      tenure.prepare(options.data.path())
+      Console.print("The data folder is ready.")
       0
     }
     :daemon(options) => {

@@ -39,6 +39,7 @@ pub fn with_recorder(scene: fn(HostProcess)) {
   scenarios.run(main.main, autostart: false, files: [("court.json", court_config)], () => {
     sim.set_max_delay(0ms)
     for component in ["portal", "db-a", "db-b"] { set_exit_code(component, 0) }
+    expect run_command("init --data data").exit_code == 0
     scene(start_recorder())
   })
 }
@@ -89,12 +90,15 @@ pub fn make_folder(folder: Path) {
 
 // The path and contents of everything in a folder, or none if it's missing.
 pub fn contents_of(folder: Path) -> List<(Text, List<u8>)>? {
-  main_host().run_function(() => {
-    if not io.exists(folder) { return none }
-    some(io.walk(folder, _ => true).map(entry => {
-      (copy entry.name, if entry.stat.kind is :file { io.read(entry.path) } else { [] })
-    }))
-  } catch e {
-    panic("{e}")
-  })
+  main_host()
+    .run_function(
+      () => {
+        if not io.exists(folder) { return none }
+        some(io.walk(folder, _ => true).map(entry => {
+          (copy entry.name, if entry.stat.kind is :file { io.read(entry.path) } else { [] })
+        }))
+      } catch e {
+        panic("{e}")
+      }
+    )
 }

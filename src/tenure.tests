@@ -1,4 +1,4 @@
-import server/scenarios { wait, write_file }
+import server/scenarios { power_loss, run_command, wait, write_file }
 import ./scenes {
   contents_of, make_folder, move, period, printed, staff, start_recorder, with_recorder,
 }
@@ -39,7 +39,7 @@ test "whatever stands in for the data folder, it's left alone and the daemon won
   })
 }
 
-test "a folder that a recorder has used starts, whichever part of it is left" {
+test "a folder that a recorder has used starts and is refused by init, whichever part of it is left" {
   with_recorder(recorder => {
     _ = printed("statement 2027-02-27")
     _ = printed("maintenance {period("07:00", "08:00")}")
@@ -51,6 +51,31 @@ test "a folder that a recorder has used starts, whichever part of it is left" {
     name = names[each(0..names.size)]
     make_folder("data")
     move("used/{name}", "data/{name}")
+    before = contents_of("data")
+    expect run_command("init --data data").exit_code == 1 and contents_of("data") == before
     expect start_recorder().exit_code() is none
+  })
+}
+
+test "init prepares a missing or empty folder, for good, and leaves any other alone" {
+  with_recorder(recorder => {
+    recorder.signal(:kill)
+    move("data", "disk")
+    stand_in = each(StandIn.all)
+    stand_in.put_at("data")
+    before = contents_of("data")
+    prepared = run_command("init --data data")
+    if stand_in is :other_files {
+      expect prepared.exit_code == 1 and contents_of("data") == before
+      return
+    }
+
+    expect prepared.exit_code == 0
+    power_loss()
+    _ = start_recorder()
+    expect printed("preview 2027-03-01").contains("Available: 1 s")
+
+    recorded = contents_of("data")
+    expect run_command("init --data data").exit_code == 1 and contents_of("data") == recorded
   })
 }

@@ -53,6 +53,13 @@ configure(
     staff_group=os.getgid(),
 )
 
+# The daemon creates nothing until its folder has been prepared.
+before = sorted(os.listdir())
+refused = run("daemon", "--config", "court.json", "--data", "data")
+assert refused.returncode == 1 and "init" in refused.stderr, refused.stderr
+assert sorted(os.listdir()) == before
+printed("init", "--data", "data")
+
 with daemon() as process:
     assert stat.S_IMODE(os.stat("socket").st_mode) == 0o660
     assert stat.S_IMODE(os.stat("data").st_mode) == 0o700
@@ -64,6 +71,7 @@ with daemon() as process:
     assert not glob.glob("data/readings/*/missing.log") + glob.glob("data/readings/*/crashing.log")
 
     # A second recorder can't take the socket, even with a folder of its own.
+    printed("init", "--data", "other")
     second = run("daemon", "--config", "court.json", "--data", "other")
     assert second.returncode == 1 and "can't listen" in second.stderr, second.stderr
 
