@@ -34,9 +34,11 @@ pub fn start_recorder() -> HostProcess {
   recorder
 }
 
+pub fn with_recorder(scene: fn(HostProcess)) { with_court(court_config, scene) }
+
 // Every component works at first.
-pub fn with_recorder(scene: fn(HostProcess)) {
-  scenarios.run(main.main, autostart: false, files: [("court.json", court_config)], () => {
+pub fn with_court(config: Str, scene: fn(HostProcess)) {
+  scenarios.run(main.main, autostart: false, files: [("court.json", config)], () => {
     sim.set_max_delay(0ms)
     for component in ["portal", "db-a", "db-b"] { set_exit_code(component, 0) }
     expect run_command("init --data data").exit_code == 0
