@@ -1,6 +1,9 @@
 import server/scenarios { CommandResult, power_loss, read_file, write_file }
 import ./scenes { lose, printed, refused, staff, start_recorder }
-import ./the_day { afternoon, first_file, morning, outage, second_file, with_the_day }
+import ./the_day {
+  afternoon, evening, first_file, morning, outage, reading, restore_readings, second_file,
+  with_the_day,
+}
 
 with scenarios
 
@@ -34,5 +37,109 @@ test "lost readings don't amend an outage away" {
     power_loss()
     _ = start_recorder()
     expect_loss_of(if loss == "second file" { second_file } else { first_file }, statement)
+  })
+}
+
+fn correct(from: Str, until: Str) {
+  _ = printed(
+    "correct portal unavailable --from 2026-03-10T{from} --until 2026-03-10T{until} --reason log"
+  )
+}
+
+// No rule names this component, but a later edit of the day's rules could.
+const spare_file = "data/readings/2026-03-10/spare.log"
+
+data Sample { file: Text, line: Text, is_of_day: Bool = true }
+
+const samples: List<Sample> = [
+  Sample { file: first_file, line: reading("10T01", "10T03", "failed exit 7"), is_of_day: false },
+  Sample { file: first_file, line: reading("10T02", "10T04", "failed exit 7") },
+  Sample { file: first_file, line: outage },
+  // The outage covers this one, so the findings don't show its loss.
+  Sample { file: first_file, line: reading("10T13", "10T14", "failed exit 7") },
+  Sample { file: second_file, line: evening },
+  Sample { file: second_file, line: reading("11T03", "11T04", "failed exit 7"), is_of_day: false },
+  Sample { file: spare_file, line: reading("10T13", "10T15", "failed exit 7", "spare") },
+]
+
+type Condition = sound | absent | damaged
+
+fn write_samples(conditions: [Condition], is_reversed: Bool) {
+  for file in [first_file, second_file, spare_file] {
+    var lines = List<Text>()
+    for i, sample in samples {
+      if sample.file != file or conditions[i] is :absent { continue }
+      lines.push(
+        if conditions[i] is :sound { sample.line } else { sample.line.replace("it ", "it 1") }
+      )
+    }
+
+    if is_reversed { lines.reverse() }
+    if lines.is_empty() { remove(file) } else { write_file(file, lines.join("")) }
+  }
+}
+
+fn remove(file: Str) {
+  if read_file(file) is not none { scenarios.remove_file(file) }
+}
+
+test "a day can be amended just if each reading that it had when last issued is still there" (
+  then: [Condition; 7],
+  now: [Condition; 7],
+  is_reversed: Bool,
+  is_amended: Bool,
+) {
+  with_the_day(_ => {
+    var documents = List<Text>()
+    if is_amended {
+      write_samples(List.filled(7, Condition.absent), false)
+      documents.push(printed(show))
+      correct("14:00", "14:10")
+    }
+
+    write_samples(then, false)
+    documents.push(printed(if is_amended { amend } else { show }))
+    write_samples(now, is_reversed)
+    correct("15:00", "15:10")
+
+    var lost = Set<Text>()
+    for i, sample in samples {
+      if sample.is_of_day and then[i] is :sound and now[i] is not :sound { lost.add(sample.file) }
+    }
+
+    for file in lost { expect_loss_of(file, documents.join("\n")) }
+    if not lost.is_empty() {
+      expect refused(amend).count(".log") == lost.size
+      write_samples(then, is_reversed)
+    }
+
+    expect staff(show).stderr.contains("needs an amendment")
+    expect printed(amend).starts_with("AMENDMENT {documents.size} TO")
+  })
+}
+
+test "whatever fails as a document is issued, it's either absent or guards its readings" {
+  with_the_day(_ => {
+    request = each(show, amend)
+    var earlier = ""
+    if request == amend {
+      write_file(first_file, morning + afternoon)
+      earlier = printed(show)
+      restore_readings()
+    }
+
+    first = simulate(() => staff(request))
+    power_loss()
+    _ = start_recorder()
+    write_file(first_file, morning + afternoon)
+    correct("14:00", "14:30")
+
+    issued = printed(show)
+    expect issued.starts_with(earlier) and (first.exit_code != 0 or issued.ends_with(first.stdout))
+    if issued.contains("Unavailable: 7200 s") {
+      expect_loss_of(first_file, issued)
+    } else {
+      expect not staff(show).stderr.contains("lost")
+    }
   })
 }
