@@ -8,10 +8,6 @@
 - **May maintenance excuse the rest of an outage that has begun?** It may, if the rules excuse
   maintenance and it has their notice, which by default is none. So staff can stop the count just
   short of a threshold. A court can set `notice_seconds`, or might want such an outage to count whole.
-- **Should lost readings stop a day?** They don't, since they look like time when nobody watched. An
-  issued statement then seems to need an amendment, which would turn its proven outage into
-  unobserved time. Keeping a checksum of them with each statement would catch that, but would rule
-  out ever pruning them.
 
 ## Rules that must always hold
 1. Available, unavailable and unobserved seconds add up to the whole day.
@@ -22,6 +18,8 @@
    was watching.
 6. Declaring maintenance afterward never takes away a lawyer's outage.
 7. An issued statement never changes. Corrections appear as numbered amendments.
+8. No amendment is issued while readings that the document before it rested on are lost, even across
+   a crash or restart.
 
 ## Other rules
 - A day runs from midnight to midnight on the court's clock, so it has 23 or 25 hours when that
@@ -46,6 +44,11 @@
   statements and amendments until it's restored, and for good if there's no copy.
 - A register entry that's missing is made again from its document, when the daemon starts or the day
   is asked for. One that's damaged stops the day.
+- A document rests on every sound reading that overlaps its day, even of a component that no rule
+  names. A reading is known by its file, its seconds and its answer. One that's lost with no copy
+  blocks that day's amendments for good. Entries and previews go on.
+- An inventory that's lost or damaged blocks amendments too, unless the day's readings are exactly
+  as they were. Then an amendment makes it again, once a damaged one has been removed.
 - A ledger that's lost, damaged, edited or older than its latest seal stops new findings and entries
   until it's restored. One that has no seal gets one when it's read or the daemon starts.
 - If the data folder or its lock is moved or replaced under the daemon, every request is refused until

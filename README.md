@@ -40,8 +40,8 @@ kill $!
 |-|-|
 | `init --data FOLDER` | Prepares a missing or empty folder, once, for a new recorder. The daemon won't start on a folder that's missing or unprepared, as when its disk isn't mounted. One that an earlier version used needs no `init` |
 | `preview DATE` | Shows what the records say now, without issuing anything |
-| `statement DATE` | Issues the statement the first time, once the day is over. After that it prints the same one and its amendments, and warns if the findings have since changed |
-| `amend DATE` | Issues the changed findings as the next numbered amendment |
+| `statement DATE` | Issues the statement the first time, once the day is over. After that it prints the same one and its amendments, and warns if the findings have since changed, or readings have been lost |
+| `amend DATE` | Issues the changed findings as the next numbered amendment, unless readings have been lost |
 | `maintenance` | Declares maintenance |
 | `correct COMPONENT STATE` | Says that a component was really `available`, `unavailable` or `unobserved` |
 | `withdraw NUMBER`, `entries` | Withdraws a declaration or a correction, or lists them all |
@@ -73,8 +73,15 @@ its folder has to exist. It takes one line of JSON, such as
 The data folder has the probes' evidence in readings/, the staff's entries in ledger.json, and the
 issued documents, as plain text, in statements/. register/ has each document's checksum, and
 ledger-seals/ has that of each version of the ledger, so that losing or damaging either is noticed.
-Nothing is ever pruned, so back up the whole folder and watch its size: a reading takes about 65
-bytes. If a document is lost, any exact copy of it will do to restore it.
+inventories/ lists the readings that each document rests on, and its heading names that list.
+The daemon prunes nothing, so back up the whole folder and watch its size: a reading takes about 65
+bytes, and 10 more in an inventory. If a document is lost, any exact copy of it will do to restore it.
+
+If a day loses a reading that it had when its latest document was issued, `statement` and `amend`
+name the file, and the day can't be amended until the reading is back. The order of a file's lines
+doesn't matter, so if it has grown since its backup, append the backup to it. Old readings can be
+deleted once their days need no more amendments. Their folders go by the date in UTC, so one may
+serve two of the court's days. A document from before there were inventories has no such protection.
 
 If only an older ledger.json can be found, remove the highest-numbered seals until it's accepted.
 The later entries are then gone and their numbers will be used again, so declare them afresh, in
@@ -130,7 +137,7 @@ are made. How they compare is only tested.
 
 None of this catches a forger who can write there, or the loss of the latest document or ledger
 together with its checksum. So **an older backup of the whole folder goes unnoticed,** and the numbers
-that it lacks are issued again. Lost readings only show as findings that have changed since they were issued.
+that it lacks are issued again.
 
 ## What's only tested
 

@@ -24,6 +24,15 @@ pub fn title(date: time.Date, number: Int) -> Text {
   if number == 0 { statement } else { "AMENDMENT {number} TO THE {statement}" }
 }
 
+// The line of a heading that names an inventory begins with this, so it can't be reworded either.
+pub const inventory_label = "Inventory of readings: "
+
+// The checksum of the inventory that it rests on, or none if it's from before there were any.
+pub fn Document.inventory(self) -> Text? {
+  line = try @heading.lines().first_where(line => line.starts_with("  {inventory_label}"))
+  line.trim_prefix("  {inventory_label}")
+}
+
 // Whether this can be the day's next document. An amendment's heading ends with the checksum of the
 // document that it follows.
 fn Document.comes_after(self, earlier: [Document], date: time.Date) -> Bool {

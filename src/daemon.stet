@@ -8,6 +8,7 @@ import ./archive { Archive }
 import ./config { Config }
 import ./control
 import ./desk { Desk, Turns }
+import ./inventory { Inventories }
 import ./journal { Journal }
 import ./ledger { Ledger }
 import ./probes
@@ -21,6 +22,7 @@ pub fn run(court: Config, data_folder: Path, socket: Path) {
     court,
     tenure: held,
     journal: log,
+    inventories: Inventories(data_folder),
     ledger: Ledger(data_folder),
     archive: Archive(data_folder),
   }

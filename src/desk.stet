@@ -8,6 +8,7 @@ import ./config { Config, Line, Rules }
 import ./entries { Entry, Signature }
 import ./facts { Facts }
 import ./findings
+import ./inventory { Inventories, Inventory }
 import ./journal { Journal }
 import ./ledger { Ledger }
 import ./needs { Evidence }
@@ -20,7 +21,14 @@ import ./wording
 // Requests take turns, so that none sees the records while another is changing them.
 pub shared port Turns = semaphore.Semaphore
 
-pub data Desk { court: Config, tenure: Tenure, journal: Journal, ledger: Ledger, archive: Archive }
+pub data Desk {
+  court: Config,
+  tenure: Tenure,
+  journal: Journal,
+  inventories: Inventories,
+  ledger: Ledger,
+  archive: Archive,
+}
 
 pub fn Desk.respond(self, request: Request, user: Int) -> Reply {
   Reply.done(semaphore.with_permit(Turns, () => @answer_if_held(request, user))) catch e {
@@ -51,7 +59,7 @@ fn Desk.answer(self, request: Request, user: Int) -> Answer {
 
   // It has that day's findings, as they stand.
   claim before Archive.issue(_, date, _, document) {
-    last Desk.findings_text(_, judged) returned text
+    last Desk.findings_text(_, judged, _) returned text
       and judged == date
       and document.findings == text
   }
@@ -65,9 +73,7 @@ fn Desk.answer(self, request: Request, user: Int) -> Answer {
   claim before Desk.amend(_, _, made) { made.user == user }
 
   match request {
-    :preview(day) => Answer {
-      text: "PREVIEW, NOT AN ISSUED STATEMENT\n\n{@findings_text(day.date)}",
-    }
+    :preview(day) => @preview(day.date)
     :statement(day) => @statement(day.date, user)
     :amend(amendment) => @amend(amendment.date, sign(user, amendment.reason))
     :maintenance(declared) =>
@@ -115,21 +121,54 @@ fn Desk.span_of(self, declared: Declaration) -> Span {
   Span { from, until }
 }
 
+fn Desk.preview(self, date: time.Date) -> Answer {
+  readings = @journal.inventory(@day_span(date), only: @rules_on(date).filing().components())
+  Answer { text: "PREVIEW, NOT AN ISSUED STATEMENT\n\n{@findings_text(date, readings)}" }
+}
+
 // Issues the day's statement if it has none, and returns all that has been issued for it.
 fn Desk.statement(self, date: time.Date, user: Int) -> Answer {
   issued = @archive.documents(date)
   latest = issued.last() else return @issue_statement(date, user)
 
   // What was issued stands, whatever has become of the records and the rules since.
-  warning = (if @findings_text(date) == latest.findings {
-    none
+  warning = @warning(date, latest) catch e { "this couldn't be compared with the records: {e}" }
+  Answer { text: issued.map(document => document.text()).join("\n"), warning }
+}
+
+fn Desk.warning(self, date: time.Date, latest: Document) -> Text? {
+  readings = @journal.inventory(@day_span(date))
+  if @loss(date, latest, readings) is some(loss) { return loss }
+  if @findings_text(date, readings) == latest.findings { return none }
+  "the findings for {date} have changed since this was issued, so it needs an amendment"
+}
+
+// Says what to restore, if the document rests on a reading that the day no longer has.
+fn Desk.loss(self, date: time.Date, document: Document, readings: Inventory) -> Text? {
+  checksum = try document.inventory()
+  if checksum == (cores.compute(() => readings.checksum()) else fail NoAnswer {}) { return none }
+
+  // If the court's time zone has changed, so have the day's seconds.
+  earlier = @inventories.load(date, checksum)
+  lost = if earlier.span == readings.span {
+    lost_between(earlier, readings)
   } else {
-    some("the findings for {date} have changed since this was issued, so it needs an amendment")
-  }) catch e {
-    "this couldn't be compared with the records: {e}"
+    lost_between(earlier, @journal.inventory(earlier.span))
   }
 
-  Answer { text: issued.map(document => document.text()).join("\n"), warning }
+  if lost.is_empty() { return none }
+  files = lost.map(source => "{@journal.file(source.date, source.component).display()}").join(", ")
+  "readings have been lost or damaged since {date} was last issued, so restore {files}"
+}
+
+fn lost_between(earlier: Inventory, later: Inventory) -> List<inventory.Source> {
+  cores.compute(() => later.lost_since(earlier)) else fail NoAnswer {}
+}
+
+// Makes the readings and their inventory durable, and returns its checksum for a document to cite.
+fn Desk.keep(self, date: time.Date, readings: Inventory) -> Text {
+  @journal.sync(readings)
+  @inventories.keep(date, readings)
 }
 
 fn Desk.issue_statement(self, date: time.Date, user: Int) -> Answer {
@@ -151,9 +190,10 @@ fn Desk.issue_statement(self, date: time.Date, user: Int) -> Answer {
     fail refusal("{date} can't be issued until {calendar.show(@court.zone, ready)}, so try preview")
   }
 
+  readings = @journal.inventory(@day_span(date))
   document = Document {
-    findings: @findings_text(date),
-    heading: wording.statement_heading(@court.zone, date, now(), user),
+    findings: @findings_text(date, readings),
+    heading: wording.statement_heading(@court.zone, date, @keep(date, readings), now(), user),
   }
 
   @archive.issue(date, 0, document)
@@ -172,15 +212,19 @@ fn Desk.amend(self, date: time.Date, made: Signature) -> Answer {
 
   issued = @archive.documents(date)
   latest = issued.last() else fail refusal("{date} has no statement to amend")
-  document = Document {
-    findings: @findings_text(date),
-    heading: wording.amendment_heading(@court.zone, date, issued.size, latest.checksum(), made),
-  }
 
-  if document.findings == latest.findings {
+  // They're read just once, so that the readings that are checked are the ones that are judged.
+  readings = @journal.inventory(@day_span(date))
+  if @loss(date, latest, readings) is some(loss) { fail refusal(loss) }
+
+  found = @findings_text(date, readings)
+  if found == latest.findings {
     fail refusal("the findings for {date} haven't changed since they were last issued")
   }
 
+  kept = @keep(date, readings)
+  heading = wording.amendment_heading(@court.zone, date, issued.size, latest.checksum(), kept, made)
+  document = Document { heading, findings: found }
   @archive.issue(date, issued.size, document)
   Answer { text: document.text() }
 }
@@ -197,8 +241,14 @@ fn Desk.day_span(self, date: time.Date) -> Span {
   calendar.day_span(@court.zone, date) else fail refusal("{date} is out of range")
 }
 
-// What the records say about a day, as they stand now.
-fn Desk.findings_text(self, date: time.Date) -> Text {
+fn Desk.rules_on(self, date: time.Date) -> Rules {
+  @court.rules_on(date) else fail refusal("the court had no rules in force on {date}")
+}
+
+// What the records say about a day, given its readings.
+fn Desk.findings_text(self, date: time.Date, readings: Inventory) -> Text {
+  proved require calendar.day_span(@court.zone, date) == readings.span
+
   // A date is judged on its own seconds and rules, the whole ledger, and each component's readings.
   claim before describe(config, named, span, applied, probed, ledger) {
     identical(config, @court)
@@ -207,26 +257,23 @@ fn Desk.findings_text(self, date: time.Date) -> Text {
       and @court.rules_on(date) == applied
       and (last Ledger.entries returned had and ledger == had)
       and every name in applied.filing().components() {
-        any Journal.timeline(_, asked, during) returned timeline {
-          asked == name and during == span and probed.get(name) == timeline
-        }
+        probed.get(name) == readings.timeline(name)
       }
   }
 
   claim if succeeds { describe returned result }
 
-  day = @day_span(date)
-  rules = @court.rules_on(date) else fail refusal("the court had no rules in force on {date}")
-
-  var evidence: Evidence = Map()
-  for component in rules.filing().components() {
-    evidence[component] = @journal.timeline(component, day)
-  }
-
-  (court, declared) = (@court, @ledger.entries())
+  (court, rules, declared) = (@court, @rules_on(date), @ledger.entries())
 
   // Probes have to stay on time while this runs.
-  cores.compute(() => describe(court, date, day, rules, evidence, declared)) else fail NoAnswer {}
+  cores.compute(() => {
+    var evidence: Evidence = Map()
+    for component in rules.filing().components() {
+      evidence[component] = readings.timeline(component)
+    }
+
+    describe(court, date, readings.span, rules, evidence, declared)
+  }) else fail NoAnswer {}
 }
 
 fn describe(

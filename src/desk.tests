@@ -159,7 +159,7 @@ test "whatever fails, a statement that someone has seen never changes" {
 test "a statement is durable even if an earlier try failed to sync its folders" {
   with_recorder(_ => {
     skip_to_next_day()
-    faults = "error(Disk.sync_yielding, {each(1..=9)}, failed(other)), late_power_loss(after_failed_sync, 1)"
+    faults = "error(Disk.sync_yielding, {each(1..=23)}, failed(other)), late_power_loss(after_failed_sync, 1)"
     _ = simulate(replay: faults, () => staff("statement 2027-03-01"))
     seen = printed("statement 2027-03-01")
 

@@ -8,7 +8,7 @@ import crc
 import io
 import time
 import zone
-import ./needs { State }
+import ./inventory { Inventory, Sheet, Source }
 import ./tenure
 import ./timelines { Instant, Span }
 
@@ -39,22 +39,50 @@ pub fn Journal.add(self, component: Str, observation: Observation, detail: Str) 
   }
 }
 
-// A file that can't be read is a failure, since it may well hold an outage.
-pub fn Journal.timeline(self, component: Str, day: Span) -> List<State> {
-  files = utc_dates(day).map(date => {
-    io.read(@file(date, component)) catch io.Error { reason: :missing, .. } { [] }
-  })
-
-  // Probes have to stay on time while this runs.
-  (timeline, damaged) = cores.compute(() => replay(component, files, day)) else fail NoAnswer {}
-  if damaged > 0 {
-    Log.line("{component}: skipped {damaged} damaged lines of its readings")
+// The readings that overlap a day, of every component or `only` of these.
+pub fn Journal.inventory(self, day: Span, only: Set<Text>? = none) -> Inventory {
+  var sheets = List<Sheet>()
+  for source in @sources(utc_dates(day)) {
+    if only is some(wanted) and not wanted.has(source.component) { continue }
+    sheet = @sheet(source, day)
+    if not (sheet.worked.is_empty() and sheet.failed.is_empty()) { sheets.push(sheet) }
   }
 
-  timeline
+  Inventory { span: day, sheets }
 }
 
-fn Journal.file(self, date: time.Date, component: Str) -> Path {
+// A run that was killed as it added a reading may have left it visible but not durable.
+pub fn Journal.sync(self, found: Inventory) {
+  for sheet in found.sheets { io.sync(@file(sheet.source.date, sheet.source.component)) }
+  for date in Set.of(found.sheets.map(sheet => sheet.source.date)) {
+    io.sync_all(["{@folder}/{date}", @folder])
+  }
+}
+
+fn Journal.sources(self, dates: [time.Date]) -> List<Source> {
+  dates.flat_map(date => names_in("{@folder}/{date}").filter_map(name => {
+    some(Source { date, component: try name.strip_suffix(".log") })
+  }))
+}
+
+fn names_in(folder: Path) -> List<Text> {
+  io.list_names(folder) catch io.Error { reason: :missing, .. } { [] }
+}
+
+// A file that can't be read is a failure, since it may well hold an outage.
+fn Journal.sheet(self, source: Source, span: Span) -> Sheet {
+  contents = io.read(@file(source.date, source.component))
+
+  // Probes have to stay on time while this runs.
+  (sheet, damaged) = cores.compute(() => replay(source, contents, span)) else fail NoAnswer {}
+  if damaged > 0 {
+    Log.line("{source.component}: skipped {damaged} damaged lines of its readings")
+  }
+
+  sheet
+}
+
+pub fn Journal.file(self, date: time.Date, component: Str) -> Path {
   "{@folder}/{date}/{component}.log"
 }
 
@@ -64,19 +92,18 @@ fn utc_dates(span: Span) -> List<time.Date> {
 }
 
 // Also returns the number of damaged lines.
-fn replay(component: Str, files: [List<u8>], day: Span) -> (List<State>, Int) {
+fn replay(source: Source, contents: [u8], span: Span) -> (Sheet, Int) {
   var worked = List<Span>(), failed = List<Span>(), damaged = 0
-  for file in files {
-    for line in file.split('\n') {
-      if line.is_empty() { continue }
-      match decode(component, line) {
-        some(seen) => if seen.works { worked.push(seen.span) } else { failed.push(seen.span) }
-        none => damaged += 1
-      }
+  for line in contents.split('\n') {
+    if line.is_empty() { continue }
+    match decode(source.component, line) {
+      some(seen) if not seen.span.overlaps(span) => {}
+      some(seen) => if seen.works { worked.push(seen.span) } else { failed.push(seen.span) }
+      none => damaged += 1
     }
   }
 
-  (timelines.of_component(worked, failed, day), damaged)
+  (Sheet { source, worked, failed }, damaged)
 }
 
 // The name is included because a power cut can leave another file's old bytes in this one.

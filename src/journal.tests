@@ -11,7 +11,8 @@ fn add_failure(from: Instant, until: Instant) {
 
 fn seconds_down(from: Instant, until: Instant, component: Str = "portal") -> Int {
   Journal.open("data")
-    .timeline(component, Span { from, until })
+    .inventory(Span { from, until })
+    .timeline(component)
     .count(state => state is :unavailable)
 }
 
@@ -41,7 +42,8 @@ test "a changed byte is never believed" {
   at = each(0..64)
   Fs.files[file][at] ^= 1
   expect Journal.open("data")
-    .timeline("portal", Span { from: 0, until: 100 })
+    .inventory(Span { from: 0, until: 100 })
+    .timeline("portal")
     .all(state => state is :unobserved)
 }
 

@@ -1,8 +1,10 @@
-import server/scenarios { CommandResult, power_loss, read_file, write_file }
-import ./scenes { lose, printed, refused, staff, start_recorder }
+import io
+import sim
+import server/scenarios { CommandResult, main_host, power_loss, read_file, write_file }
+import ./scenes { contents_of, lose, printed, refused, staff, start_recorder }
 import ./the_day {
-  afternoon, evening, first_file, morning, outage, reading, restore_readings, second_file,
-  with_the_day,
+  afternoon, evening, first_file, morning, outage, portal_config, reading, restore_readings,
+  second_file, with_the_day,
 }
 
 with scenarios
@@ -141,5 +143,131 @@ test "whatever fails as a document is issued, it's either absent or guards its r
     } else {
       expect not staff(show).stderr.contains("lost")
     }
+  })
+}
+
+test "a correction is accepted while readings are lost, and issued once they're restored" {
+  with_the_day(_ => {
+    statement = printed(show)
+    lose(first_file)
+    correct("14:00", "14:30")
+    expect_loss_of(first_file, statement)
+
+    restore_readings()
+    expect staff(show).stderr.contains("needs an amendment")
+    first = printed(amend)
+    expect first.starts_with("AMENDMENT 1 TO") and first.contains("Unavailable: 9000 s")
+
+    lose(first_file)
+    expect_loss_of(first_file, "{statement}\n{first}")
+  })
+}
+
+test "readings that are added later are no loss" {
+  with_the_day(_ => {
+    write_file(first_file, morning + afternoon)
+    statement = printed(show)
+    expect statement.contains("UNDETERMINED") and statement.contains("Unobserved: 7200 s")
+
+    restore_readings()
+    write_file(second_file, evening + reading("11T03", "11T09", "worked exit 0"))
+    warning = staff(show).stderr
+    expect warning.contains("needs an amendment") and not warning.contains("lost")
+    first = printed(amend)
+    expect first.contains("Threshold: REACHED") and first.contains("Unavailable: 7200 s")
+  })
+}
+
+// The program issued this for the day before it kept inventories.
+const early: Str = embed "golden/before-inventories.txt"
+
+test "a day whose latest document has no inventory can be amended, and then has one" {
+  with_the_day(_ => {
+    write_file("data/statements/2026-03-10/statement.txt", early)
+    expect staff(show) == CommandResult { stdout: early }
+
+    lose(first_file)
+    expect staff(show).stderr.contains("needs an amendment")
+    first = printed(amend)
+    lose(second_file)
+    expect_loss_of(second_file, "{early}\n{first}")
+  })
+}
+
+test "an inventory that's lost or damaged doesn't let a loss of readings through" {
+  with_the_day(_ => {
+    statement = printed(show)
+    some([(name, saved)]) = contents_of("data/inventories/2026-03-10") else panic("one was kept")
+    file: Path = "data/inventories/2026-03-10/{name}"
+    is_damaged = each(false, true)
+    if is_damaged { write_file("{file.display()}", saved + [0]) } else { lose(file) }
+    lose("data/register/2026-03-10/statement.seal")
+    lose(first_file)
+    correct("14:00", "14:30")
+    expect_loss_of(name, statement)
+
+    // Readings that are just as they were need no list.
+    restore_readings()
+    if is_damaged {
+      expect refused(amend).contains("remove it")
+      lose(file)
+    }
+
+    expect printed(amend).contains("Unavailable: 9000 s")
+    expect scenarios.read_file_bytes("{file.display()}") == saved
+  })
+}
+
+test "a change of time zone is no loss, and hides none" {
+  with_the_day(recorder => {
+    statement = printed(show)
+    recorder.signal(:kill)
+    write_file("court.json", portal_config.replace("America/Sao_Paulo", "UTC"))
+    _ = start_recorder()
+
+    lose(second_file)
+    expect_loss_of(second_file, statement)
+    restore_readings()
+    expect printed(amend).contains("2026-03-10 in UTC")
+  })
+}
+
+test "a power cut can't take back a reading that a document rests on" {
+  with_the_day(_ => {
+    line = reading("10T13", "10T15", "failed exit 7", "spare")
+    main_host()
+      .run_function(() => io.save(spare_file, line, durable: false) catch e { panic("{e}") })
+    statement = printed(show)
+    power_loss()
+    _ = start_recorder()
+    expect staff(show) == CommandResult { stdout: statement }
+  })
+}
+
+// An amendment takes fewer file operations than this.
+const last_operation = 160
+
+test "an amendment has the outage, whenever in its making the readings are lost or restored" {
+  with_the_day(_ => {
+    _ = printed(show)
+    correct("14:00", "14:30")
+    starts_lost = each(false, true)
+    if starts_lost { write_file(first_file, morning + afternoon) }
+
+    operation = each(1..=last_operation)
+    (result, changed) = sim.pause_at_file_operation(
+      operation,
+      1s,
+      () => staff(amend),
+      _ => {
+        if starts_lost { restore_readings() } else { write_file(first_file, morning + afternoon) }
+      },
+    )
+
+    if operation == last_operation {
+      expect changed is none and result.exit_code == Int(starts_lost)
+    }
+
+    expect result.exit_code == 1 or result.stdout.contains("Unavailable: 9000 s")
   })
 }

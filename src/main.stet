@@ -14,6 +14,7 @@ import ./config { Config, Line }
 import ./control
 import ./daemon
 import ./desk
+import ./inventory
 import ./journal
 import ./ledger
 import ./needs { State }
@@ -28,14 +29,19 @@ claim never uses files except [
   io.make_folders,
   io.make_private_folders,
   io.lock,
+  io.sync,
   io.sync_all,
   journal.Journal.add,
   ledger.Ledger.save,
   exec.run,
 ]
 
-// Documents, their seals and the ledger's seals are the only files that it creates that way.
-claim never uses io.save_new except [archive.Archive.create, ledger.Ledger.seal]
+// Documents, their inventories and seals, and the ledger's seals are all that it creates that way.
+claim never uses io.save_new except [
+  archive.Archive.create,
+  inventory.Inventories.keep,
+  ledger.Ledger.seal,
+]
 
 // The ledger only changes in those two ways.
 claim never uses ledger.Ledger.save except [ledger.Ledger.add, ledger.Ledger.withdraw]

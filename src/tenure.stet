@@ -7,7 +7,8 @@ pub type Tenure { data_folder: Path, lock_file: io.Stat }
 
 // `prepare` only makes the lock. The rest vouch for a folder that has lost it, as a copy may have.
 const own_names: List<Text> = [
-  "lock", "readings", "statements", "register", "ledger.json", "ledger-seals", "has-entries",
+  "lock", "readings", "inventories", "statements", "register", "ledger.json", "ledger-seals",
+  "has-entries",
 ]
 
 pub fn is_prepared(data_folder: Path) -> Bool {

@@ -10,8 +10,18 @@ import ./needs { Need }
 import ./thresholds { Verdict }
 import ./timelines { Instant, Totals }
 
-pub fn statement_heading(court: Zone, date: time.Date, at: Instant, user: Int) -> Text {
-  "{archive.title(date, 0)}\n  Issued {signed(court, at, user)}"
+pub fn statement_heading(
+  court: Zone,
+  date: time.Date,
+  inventory: Str,
+  at: Instant,
+  user: Int,
+) -> Text {
+  """
+    {archive.title(date, 0)}
+      Issued {signed(court, at, user)}
+      {archive.inventory_label}{inventory}
+    """
 }
 
 pub fn amendment_heading(
@@ -19,6 +29,7 @@ pub fn amendment_heading(
   date: time.Date,
   number: Int,
   previous_checksum: Str,
+  inventory: Str,
   made: Signature,
 ) -> Text {
   previous = if number == 1 { "the original statement" } else { "amendment {number - 1}" }
@@ -26,6 +37,7 @@ pub fn amendment_heading(
     {archive.title(date, number)}
       Issued {signed(court, made.at, made.user)}
       Reason: {made.reason}
+      {archive.inventory_label}{inventory}
       Takes the place of {previous}, whose SHA-256 is {previous_checksum}
     """
 }

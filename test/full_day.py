@@ -8,7 +8,7 @@ import time
 import zlib
 from pathlib import Path
 
-from recorder import configure, daemon, printed, totals
+from recorder import configure, daemon, printed, run, totals
 
 DAY = 86400
 MIDNIGHT = 1714532400  # 2024-05-01 in São Paulo
@@ -46,6 +46,17 @@ with daemon() as process:
 
     body, _, checksum = statement.rpartition("SHA-256 of all the lines above: ")
     assert hashlib.sha256(body.encode()).hexdigest() == checksum.strip()
+
+    # One lost line among them all stops an amendment.
+    file = Path(f"data/readings/2024-05-02/{names[-1]}.log")
+    whole = file.read_text()
+    file.write_text(whole.split("\n", 1)[1])
+    period = ["--from", "2024-05-01T10:00", "--until", "2024-05-01T11:00", "--reason", "log"]
+    printed("correct", names[0], "unavailable", *period)
+    refused = run("amend", "2024-05-01", "--reason", "log")
+    assert refused.returncode == 1 and f"restore {file}" in refused.stderr, refused.stderr
+    file.write_text(whole)
+    assert printed("amend", "2024-05-01", "--reason", "log").startswith("AMENDMENT 1")
 
     status = Path(f"/proc/{process.pid}/status").read_text()
     peak = status.split("VmHWM:")[1].split("\n")[0].strip()

@@ -1,0 +1,91 @@
+// The readings that a day has. Each document names the inventory that it rests on by its checksum,
+// so that a reading that's lost afterward can be told from time when nobody was watching.
+import bytes { Bytes }
+import codec
+import cores
+import error
+import io
+import sha256
+import time
+import ./needs { State }
+import ./timelines { Span }
+
+// Every sound reading that overlaps `span`, with a sheet for each file that has any.
+pub data Inventory { span: Span, sheets: List<Sheet> }
+pub data Sheet { source: Source, worked: List<Span>, failed: List<Span> }
+
+// One of the journal's files.
+pub data Source { date: time.Date, component: Text }
+
+Inventory is Bytes { is_saved = true }
+
+pub fn Inventory.timeline(self, component: Str) -> List<State> {
+  own = @sheets.filter(sheet => sheet.source.component == component)
+  worked = own.flat_map(sheet => sheet.worked)
+  failed = own.flat_map(sheet => sheet.failed)
+  timelines.of_component(worked, failed, @span)
+}
+
+// The files that no longer have all the readings that they had in `earlier`.
+pub fn Inventory.lost_since(self, earlier: Inventory) -> List<Source> {
+  earlier.sheets.filter_map(had => {
+    if @sheets.any(sheet => sheet.includes(had)) { none } else { some(copy had.source) }
+  })
+}
+
+fn Sheet.includes(self, other: Sheet) -> Bool {
+  @source == other.source and has_all(@worked, other.worked) and has_all(@failed, other.failed)
+}
+
+fn has_all(spans: [Span], wanted: [Span]) -> Bool {
+  present = Set.of(spans)
+  wanted.all(span => present.has(span))
+}
+
+pub fn Inventory.checksum(self) -> Text { checksum_of(bytes.encode(self)) }
+fn checksum_of(contents: [u8]) -> Text { codec.hex(sha256.sha256(contents)) }
+
+// Each file is named by its checksum, so one that a crash left without a document is in no one's
+// way.
+pub type Inventories { data_folder: Path }
+
+pub fn Inventories.new(data_folder: Path) -> Inventories { Inventories { data_folder } }
+
+// Returns the inventory's checksum, once it's durable.
+pub fn Inventories.keep(self, date: time.Date, inventory: Inventory) -> Text {
+  (contents, checksum) = cores.compute(() => {
+    encoded = bytes.encode(inventory)
+    (encoded, checksum_of(encoded))
+  }) else fail NoAnswer {}
+
+  file = @file(date, checksum)
+  if not io.exists(file) {
+    io.make_folders(@folder(date))
+    io.save_new(file, contents)
+  } else if io.read(file) != contents {
+    fail error.other("{file.display()} is damaged, so remove it and try again")
+  }
+
+  // An earlier try may have made any of these, and failed to sync it.
+  io.sync_all([@folder(date), @top(), @data_folder])
+  checksum
+}
+
+pub fn Inventories.load(self, date: time.Date, checksum: Str) -> Inventory {
+  file = @file(date, checksum)
+  contents = io.read(file) catch io.Error { reason: :missing, .. } { fail unusable(file) }
+  inventory = cores.compute(() => {
+    if checksum_of(contents) == checksum { bytes.try_decode<Inventory>(contents) } else { none }
+  }) else fail NoAnswer {}
+
+  inventory else fail unusable(file)
+}
+
+fn unusable(file: Path) -> error.Error {
+  problem: LogLine = "is missing or damaged, so restore it from a backup"
+  error.other("readings may have been lost, and their inventory {file.display()} {problem}")
+}
+
+fn Inventories.top(self) -> Path { "{@data_folder}/inventories" }
+fn Inventories.folder(self, date: time.Date) -> Path { "{@top()}/{date}" }
+fn Inventories.file(self, date: time.Date, checksum: Str) -> Path { "{@folder(date)}/{checksum}" }
