@@ -1,7 +1,10 @@
 // Maintenance that's declared while the recorder's clock is wrong, or with little notice.
-import server/scenarios { move_clock }
-import ./scenes { printed, refused }
+import sim
+import server/scenarios { main_host, move_clock, wait }
+import ./journal { Journal, Observation }
+import ./scenes { printed, refused, staff }
 import ./the_day { portal_config, with_the_day }
+import ./timelines { Span }
 
 with scenarios
 
@@ -26,5 +29,84 @@ test "with the clock set back, maintenance doesn't excuse an outage that was rec
 
     expect printed(maintenance("2026-03-11T10:00", "2026-03-11T12:00"))
       .contains("declared 2026-03-09 06:00:01")
+  })
+}
+
+// A few seconds around a midnight in UTC, where the journal's files change.
+const origin = 1_805_155_196
+type Second = Int where 0 <= it <= 7
+type Few = Int where 1 <= it <= 3
+data Stretch { from: Second, length: Few }
+data Probed { stretch: Stretch, works: Bool, is_retired: Bool }
+type Probes = List<Probed> where it.size <= 3
+
+fn Stretch.span(self) -> Span {
+  Span { from: origin + @from, until: origin + @from + @length }
+}
+
+fn Stretch.has(self, second: Int) -> Bool { @from <= second < @from + @length }
+fn at(instant: Int) -> Text { "{Moment.from_seconds(instant)}" }
+
+test "maintenance is refused just if one of its seconds has a reading and is later than the clock" (
+  probes: Probes,
+  clock: Second,
+  declared: Stretch,
+  is_excusing: Bool,
+) {
+  with_the_day(if is_excusing { excusing(0) } else { portal_config }, _ => {
+    main_host()
+      .run_function(
+        () => {
+          for probed in probes {
+            seen = Observation { span: probed.stretch.span(), works: probed.works }
+            Journal.open("data")
+              .add(if probed.is_retired { "mainframe" } else { "portal" }, seen, "")
+          }
+        } catch e {
+          panic("{e}")
+        }
+      )
+
+    move_clock(Moment.from_seconds(origin + clock) - main_host().run_function(() => Clock.now()))
+    result = staff(maintenance(at(declared.span().from), at(declared.span().until)))
+
+    var is_probed = false
+    for second in clock + 1..declared.from + declared.length {
+      if declared.has(second) and probes.any(probed => probed.stretch.has(second)) {
+        is_probed = true
+      }
+    }
+
+    expect result.exit_code == Int(is_probed) and result.stderr.contains("clock") == is_probed
+    expect printed("entries").contains("None.") == is_probed
+  })
+}
+
+// A declaration takes fewer file operations than this.
+const last_operation = 70
+
+test "with a right clock, maintenance that has begun is accepted, even if a probe comes meanwhile" {
+  with_the_day(excusing(0), _ => {
+    operation = each(1..=last_operation)
+    (result, paused) = sim.pause_at_file_operation(
+      operation,
+      5s,
+      () => staff(maintenance("2027-03-01T05:00", "2027-03-01T07:00")),
+      _ => {
+        wait(2s)
+        add_reading_of_now()
+      },
+    )
+
+    if operation == last_operation { expect paused is none }
+    expect result.exit_code == 0 and printed("preview 2027-03-01").contains("not excused")
+  })
+}
+
+fn add_reading_of_now() {
+  main_host().run_function(() => {
+    now = Clock.now().seconds()
+    seen = Observation { span: Span { from: now, until: now + 1 }, works: true }
+    Journal.open("data").add("portal", seen, "") catch e { panic("{e}") }
   })
 }
