@@ -1,10 +1,6 @@
 # Notes
 
 ## Open questions
-- **May the recorder's clock be trusted?** It is, so rules 2 and 6 depend on it. If it's set back,
-  maintenance can be declared "ahead" of an outage that has happened, and excuse it. If it runs
-  ahead, readings and even a statement are made for days that haven't come. The daemon could refuse
-  requests while it has readings from the future, but one wrong date could then block it for years.
 - **May maintenance excuse the rest of an outage that has begun?** It may, if the rules excuse
   maintenance and it has their notice, which by default is none. So staff can stop the count just
   short of a threshold. A court can set `notice_seconds`, or might want such an outage to count whole.
@@ -20,6 +16,7 @@
 7. An issued statement never changes. Corrections appear as numbered amendments.
 8. No amendment is issued while readings that the document before it rested on are lost, even across
    a crash or restart.
+9. Declaring maintenance never excuses a second that the recorder had already probed.
 
 ## Other rules
 - A day runs from midnight to midnight on the court's clock, so it has 23 or 25 hours when that
@@ -57,6 +54,8 @@
   refuses such a folder, and one that holds anything else but lost+found.
 - Maintenance covers all of filing, and counts toward the thresholds unless the rules excuse it. An
   outage is listed either way. If it's declared late, none of it is excused.
+- Maintenance is refused if any component has a reading for one of its seconds that's later than the
+  recorder's clock, even if it wouldn't be excused, or if the clock goes back as it's checked.
 - A correction may override a probe, or fill time that wasn't watched, and the probes' own result is
   shown beside it. It has to end in the past. Where two overlap, the later one wins.
 - A withdrawn entry has no effect, but is still listed. Repeating the latest entry adds nothing.

@@ -42,7 +42,7 @@ kill $!
 | `preview DATE` | Shows what the records say now, without issuing anything |
 | `statement DATE` | Issues the statement the first time, once the day is over. After that it prints the same one and its amendments, and warns if the findings have since changed, or readings have been lost |
 | `amend DATE` | Issues the changed findings as the next numbered amendment, unless readings have been lost |
-| `maintenance` | Declares maintenance |
+| `maintenance` | Declares maintenance. It's refused if one of its seconds is later than the recorder's clock, and yet has a reading |
 | `correct COMPONENT STATE` | Says that a component was really `available`, `unavailable` or `unobserved` |
 | `withdraw NUMBER`, `entries` | Withdraws a declaration or a correction, or lists them all |
 
@@ -123,7 +123,8 @@ timeline, the ledger and the rules. The findings that are handed to the wording 
   are to create files, folders and its lock. So it never replaces or removes an issued document.
 
 The proofs take the court's clock as given: where a day starts and ends, and what time a second
-shows. They also trust the recorder's clock, which dates every reading and entry.
+shows. **The recorder's clock is trusted,** apart from the check that `maintenance` makes. It dates every
+reading and entry, so if it runs ahead, a day that hasn't come can have readings and be issued.
 
 ## What's checked as it runs
 

@@ -76,13 +76,33 @@ fn Desk.answer(self, request: Request, user: Int) -> Answer {
     :preview(day) => @preview(day.date)
     :statement(day) => @statement(day.date, user)
     :amend(amendment) => @amend(amendment.date, sign(user, amendment.reason))
-    :maintenance(declared) =>
-      @receipt(@ledger.add(:maintenance, @span_of(declared), sign(user, declared.reason)))
+    :maintenance(declared) => @receipt(@declare_maintenance(declared, user))
     :correct(correction) => @receipt(@correct(correction, user))
     :withdraw(withdrawal) =>
       @receipt(@ledger.withdraw(withdrawal.number, sign(user, withdrawal.reason)))
     :entries => Answer { text: wording.of_entries(@court.zone, @ledger.entries()) }
   }
+}
+
+fn Desk.declare_maintenance(self, declared: Declaration, user: Int) -> Entry {
+  span = @span_of(declared)
+  began = now()
+  probed = @journal.last_probed(span, after: began)
+
+  // The clock is read again, since a right one has moved on with any probe that came meanwhile.
+  made = sign(user, declared.reason)
+  if made.at < began {
+    fail refusal("the recorder's time has just gone back, so check the clock")
+  }
+
+  if probed is some(second) and second > made.at {
+    fail refusal(
+      "there's already a reading for {calendar.show(@court.zone, second)}, but the recorder's time "
+        + "is {calendar.show(@court.zone, made.at)}, so check the clock"
+    )
+  }
+
+  @ledger.add(:maintenance, span, made)
 }
 
 fn Desk.correct(self, request: protocol.Correction, user: Int) -> Entry {

@@ -51,6 +51,25 @@ pub fn Journal.inventory(self, day: Span, only: Set<Text>? = none) -> Inventory 
   Inventory { span: day, sheets }
 }
 
+// The last second of the span that any component has a reading for, if it's later than `after`.
+pub fn Journal.last_probed(self, span: Span, after: Instant) -> Instant? {
+  from = max(span.from, after + 1)
+  if from >= span.until { return none }
+
+  // The span may last for centuries, so this goes by the dates that have readings.
+  dates = names_in(@folder).filter_map(name => time.Date.parse(name)).filter(date => {
+    not utc_date(from).is_after(date) and not date.is_after(utc_date(span.until - 1))
+  })
+
+  var ends = List<Instant>()
+  for source in @sources(dates) {
+    sheet = @sheet(source, Span { from, until: span.until })
+    if (sheet.worked + sheet.failed).map(seen => seen.until).max() is some(end) { ends.push(end) }
+  }
+
+  min(try ends.max(), span.until) - 1
+}
+
 // A run that was killed as it added a reading may have left it visible but not durable.
 pub fn Journal.sync(self, found: Inventory) {
   for sheet in found.sheets { io.sync(@file(sheet.source.date, sheet.source.component)) }
@@ -86,9 +105,10 @@ pub fn Journal.file(self, date: time.Date, component: Str) -> Path {
   "{@folder}/{date}/{component}.log"
 }
 
+fn utc_date(second: Int) -> time.Date { time.date(Moment.from_seconds(second)) }
+
 fn utc_dates(span: Span) -> List<time.Date> {
-  first = time.date(Moment.from_seconds(span.from))
-  first.through(time.date(Moment.from_seconds(span.until - 1)))
+  utc_date(span.from).through(utc_date(span.until - 1))
 }
 
 // Also returns the number of damaged lines.

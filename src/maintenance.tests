@@ -67,7 +67,10 @@ test "maintenance is refused just if one of its seconds has a reading and is lat
         }
       )
 
-    move_clock(Moment.from_seconds(origin + clock) - main_host().run_function(() => Clock.now()))
+    // The clock only moves by whole milliseconds, so this aims at the middle of the second.
+    move_clock(
+      Moment.from_seconds(origin + clock) + 500ms - main_host().run_function(() => Clock.now())
+    )
     result = staff(maintenance(at(declared.span().from), at(declared.span().until)))
 
     var is_probed = false
@@ -100,6 +103,19 @@ test "with a right clock, maintenance that has begun is accepted, even if a prob
 
     if operation == last_operation { expect paused is none }
     expect result.exit_code == 0 and printed("preview 2027-03-01").contains("not excused")
+  })
+}
+
+test "if the clock is set back during a declaration, it still excuses nothing that was recorded" {
+  with_the_day(excusing(0), _ => {
+    _ = sim.pause_at_file_operation(
+      each(1..=last_operation),
+      1s,
+      () => staff(maintenance("2026-03-10T10:00", "2026-03-10T12:00")),
+      _ => move_clock(back_to_the_day),
+    )
+
+    expect printed("preview 2026-03-10").contains("Threshold: REACHED")
   })
 }
 
