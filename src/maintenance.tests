@@ -1,9 +1,9 @@
 // Maintenance that's declared while the recorder's clock is wrong, or with little notice.
 import sim
-import server/scenarios { main_host, move_clock, wait }
+import server/scenarios { main_host, move_clock, run_command, wait, write_file }
 import ./journal { Journal, Observation }
-import ./scenes { printed, refused, staff }
-import ./the_day { portal_config, with_the_day }
+import ./scenes { printed, refused, staff, start_recorder, with_court }
+import ./the_day { portal_config, restore_readings, with_the_day }
 import ./timelines { Span }
 
 with scenarios
@@ -124,5 +124,29 @@ fn add_reading_of_now() {
     now = Clock.now().seconds()
     seen = Observation { span: Span { from: now, until: now + 1 }, works: true }
     Journal.open("data").add("portal", seen, "") catch e { panic("{e}") }
+  })
+}
+
+test "rules that excuse maintenance have to state its notice" {
+  with_the_day(recorder => {
+    recorder.signal(:kill)
+    write_file("court.json", excusing(0).replace(`, "notice_seconds": 0`, ""))
+    checked = run_command("check court.json")
+    expect checked.exit_code == 1 and checked.stderr.contains("notice_seconds")
+    again = start_recorder()
+    expect again.exit_code() == 1 and again.stderr().contains("notice_seconds")
+  })
+}
+
+test "a minute's notice stops the count only if the court asks for no more" {
+  (notice_seconds, verdict, counted) = each((0, "NOT REACHED", 3540), (86_400, "REACHED", 7200))
+  with_court(excusing(notice_seconds), _ => {
+    move_clock(back_to_the_day + 4h + 58m)
+    expect printed(maintenance("2026-03-10T10:59", "2026-03-10T12:00"))
+      .contains("declared 2026-03-10 10:58")
+
+    restore_readings()
+    preview = printed("preview 2026-03-10")
+    expect preview.contains("Threshold: {verdict}\n") and preview.contains("counted {counted} s")
   })
 }
