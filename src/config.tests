@@ -104,3 +104,25 @@ test "all needs each of its parts" {
   three = parsed(example.replace(`"at_least": 2, "of"`, `"all"`)).rules[0].services[1].need
   expect three is :at_least(2, [_, :at_least(3, [_, _, _])])
 }
+
+test "wherever rules excuse maintenance, its notice is one that the court stated" {
+  excuses: Text? = each(none, "null", "false", "true")
+  notice: Text? = each(none, "null", "0", "60")
+  var fields = ""
+  if excuses is some(value) { fields.add(`"excuses_maintenance": ` + "{value}, ") }
+  if notice is some(value) { fields.add(`"notice_seconds": ` + "{value}, ") }
+
+  (at, since) = each((0, `"since": "2020-06-01"`), (1, `"since": "2027-01-01"`))
+  source = with_earlier_rules("2020-06-01")
+    .replace(",\n      \"excuses_maintenance\": false", "")
+    .replace(since, fields + since)
+
+  stated = notice?.to_int()
+  config = parsed(source) catch e {
+    expect excuses == "true" and stated is none and e.path == "rules[{at}].notice_seconds"
+    return
+  }
+
+  expect config.rules[at].excuses_maintenance == (excuses == "true")
+  if excuses == "true" { expect stated == config.rules[at].notice_seconds }
+}
