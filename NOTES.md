@@ -1,9 +1,7 @@
 # Notes
 
 ## Open questions
-- **May maintenance excuse the rest of an outage that has begun?** It may, if the rules excuse
-  maintenance and it has their notice, which by default is none. So staff can stop the count just
-  short of a threshold. A court can set `notice_seconds`, or might want such an outage to count whole.
+None.
 
 ## Rules that must always hold
 1. Available, unavailable and unobserved seconds add up to the whole day.

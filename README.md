@@ -66,7 +66,10 @@ its folder has to exist. It takes one line of JSON, such as
     `from` and `until`. So "more than an hour" is 3601. Reaching any one is enough. The verdict is
     *undetermined* if it hangs on the unobserved time.
   - **`excuses_maintenance`**, if true, leaves maintenance out of the thresholds when it was declared
-    more than `notice_seconds` (by default 0) before it began.
+    more than `notice_seconds` before it began. Rules that excuse it have to state that number.
+    **With 0, staff can stop the count during an outage,** by declaring maintenance from the next
+    second. Any notice that's shorter than a threshold can do the same. Rules that were written without
+    it have been using 0, so state that to keep their days' findings, and add a new set to ask for more.
 - **`staff_group`** is the number of a group that may use the socket. Without it, only the daemon's
   own user may. Every entry and document records the user who asked for it.
 

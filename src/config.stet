@@ -133,12 +133,19 @@ fn parse_rules(node: Node, components: Set<Text>) -> Rules {
   }
 
   if services.is_empty() { fail node.at("services").error("needs at least one service") }
+
+  excuses_maintenance = node.at("excuses_maintenance").opt_bool() else false
+  notice = node.at("notice_seconds").opt_int(0, Size.largest())
+  if excuses_maintenance and notice is none {
+    fail node.at("notice_seconds").error("has to be stated, since these rules excuse maintenance")
+  }
+
   Rules {
     since: node.at("since").decode<time.Date>(),
     services,
     thresholds: node.at("thresholds").list(min_items: 1, f: parse_threshold),
-    excuses_maintenance: node.at("excuses_maintenance").opt_bool() else false,
-    notice_seconds: node.at("notice_seconds").opt_int(0, Size.largest()) else 0,
+    excuses_maintenance,
+    notice_seconds: notice else 0,
   }
 }
 

@@ -25,7 +25,7 @@ test "the example is read" {
 test "maintenance counts unless the rules excuse it" {
   unsaid = parsed(example.replace(`"excuses_maintenance": false`, `"notice_seconds": 60`)).rules[0]
   expect not unsaid.excuses_maintenance and unsaid.notice_seconds == 60
-  expect parsed(example.replace("false", "true")).rules[0].excuses_maintenance
+  expect parsed(example.replace("false", `true, "notice_seconds": 0`)).rules[0].excuses_maintenance
 }
 
 test fault_after {

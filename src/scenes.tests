@@ -21,6 +21,7 @@ pub const court_config = `
       "since": "2027-02-01",
       "services": {"records": {"any": ["db-a", "db-b"]}, "petitions": "portal"},
       "thresholds": [{"from": "06:00", "until": "23:00", "seconds": 180}],
+      "notice_seconds": 0,
       "excuses_maintenance": true
     }]
   }
