@@ -21,3 +21,12 @@ test "check says what's wrong with a configuration" with scenarios {
     },
   )
 }
+
+test "check and the daemon refuse a probe with no program's name" with scenarios {
+  wrong = example.replace(`["curl", "-fsS", "https://pje.example/login"]`, `[""]`)
+  scenarios.run(main, autostart: false, files: [("court.json", wrong)], () => {
+    expect run_command("init --data data").exit_code == 0
+    result = run_command(each("check court.json", "daemon --config court.json --data data"))
+    expect result.exit_code == 1 and result.stderr.contains("probes.portal")
+  })
+}
