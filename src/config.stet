@@ -24,7 +24,8 @@ pub data Config {
 }
 
 pub data Schedule { interval: Duration, timeout: Duration } where 0s < timeout <= interval
-pub data Probe { component: Text, program: Text, arguments: List<Text> }
+pub type Program = Text where it.size > 0
+pub data Probe { component: Text, program: Program, arguments: List<Text> }
 pub data Service { name: Line, need: Need }
 
 // The court's rules, from the day `since` until a later set takes over.
