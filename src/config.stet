@@ -105,7 +105,8 @@ fn component_name(name: Str, at: Node) -> Text {
 
 fn parse_probe(name: Str, command: Node) -> Probe {
   words = command.list(min_items: 1, f: word => word.text())
-  Probe { component: component_name(name, command), program: words[0], arguments: words[1..] }
+  program = Program.of(words[0]) else fail command.error("has to begin with a program's name")
+  Probe { component: component_name(name, command), program, arguments: words[1..] }
 }
 
 fn parse_history(list: Node, components: Set<Text>, probed: Set<Text>) -> List<Rules> {
