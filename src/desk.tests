@@ -118,6 +118,17 @@ test "an edited statement is neither shown nor issued afresh" {
   })
 }
 
+test "a damaged register entry isn't blamed on the document" {
+  with_recorder(_ => {
+    _ = printed("statement 2027-02-27")
+    entry = "data/register/2027-02-27/statement.seal"
+    write_file(entry, "{read_file(entry) else panic("it was just saved")}x")
+    refusal = refused("statement 2027-02-27")
+    expect refusal.contains(entry) and refusal.contains("data/statements/2027-02-27/statement.txt")
+    expect refusal.contains("either file may be wrong")
+  })
+}
+
 test "another day's statement is neither shown nor amended" {
   with_recorder(_ => {
     skip_to_next_day()
