@@ -156,3 +156,15 @@ test "whatever fails as it's issued, an amendment is either absent or guarded by
   io.remove(archive.file(:statements, date, seen.size - 1))
   expect problem().contains("was issued but is missing")
 }
+
+test "whichever file is changed, and however, the advice covers that file" {
+  archive = Archive("data")
+  for number in 0..2 { archive.issue(date, number, numbered(number)) }
+  file = archive.file(each(Shelf.all), date, each(0..2))
+  had = io.read(file)
+  io.save(file, each(List<u8>(), had + [0], copy had[1..]))
+
+  name = "{file.display()}".replace("\"", "")
+  advice = problem()
+  expect advice.starts_with(name) or (advice.contains(name) and advice.contains("either file"))
+}

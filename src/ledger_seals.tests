@@ -85,3 +85,19 @@ test "any change to the ledger is noticed" {
   io.save("data/ledger.json", damaged)
   expect Ledger("data").entries() fails error.Error { .. }
 }
+
+test "whether the ledger or its seal is changed, the advice covers that file" {
+  _ = keep_ledger([none])
+  file: Path = if each(false, true) { "data/ledger.json" } else { "data/ledger-seals/2" }
+  io.save(file, io.read(file) + [' '])
+
+  name = "{file.display()}".replace("\"", "")
+  advice = {
+    _ = Ledger("data").entries()
+    "none"
+  } catch e {
+    "{e}".replace("\"", "")
+  }
+
+  expect advice.starts_with(name) or (advice.contains(name) and advice.contains("either file"))
+}
