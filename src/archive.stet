@@ -7,6 +7,7 @@ import error
 import io
 import sha256
 import time
+import ./damage
 
 // The heading has no blank line, since one separates it from the findings.
 pub data Document { heading: Text, findings: Text }
@@ -144,9 +145,7 @@ fn Archive.next_document(self, date: time.Date, earlier: [Document]) -> Document
 fn Archive.is_registered(self, date: time.Date, number: Size, document: Document) -> Bool {
   file = @file(:register, date, number)
   seal = io.read(file) catch io.Error { reason: :missing, .. } { return false }
-  if seal != document.seal().bytes {
-    fail unusable(@file(:statements, date, number), "doesn't match {file.display()}")
-  }
+  if seal != document.seal().bytes { fail damage.mismatch(@file(:statements, date, number), file) }
 
   true
 }

@@ -5,6 +5,7 @@ import error
 import io
 import json { Json }
 import sha256
+import ./damage
 import ./entries { Entry, Kind, Signature }
 import ./protocol { refusal }
 import ./timelines { Span }
@@ -156,7 +157,7 @@ fn Ledger.seal(self, version: Int, contents: [u8]) {
   } else if io.read(file) == checksum.bytes {
     io.sync_all([@seals()])
   } else {
-    fail @unusable("doesn't match {file.display()}")
+    fail damage.mismatch(@file(), file)
   }
 }
 
