@@ -4,12 +4,13 @@ import ./scenes { printed, record_outage, refused, set_exit_code, with_recorder 
 with scenarios
 
 // Sends any bytes, and returns all that comes back.
-fn raw_reply(request: Str) -> Text {
+fn raw_reply(request: Str, shuts_down: Bool = false) -> Text {
   main_host()
     .run_function(
       () => {
         connection = net.connect_at("socket")
         connection.add(request)
+        if shuts_down { Net.shutdown(connection) }
         var reply = ""
         while connection.next() is some(piece) { reply.add(piece.utf8_lossy()) }
         reply
@@ -44,6 +45,21 @@ test "the socket speaks JSON, and says what's wrong with a request" {
       .starts_with(`{"done":{"text":"PREVIEW`)
     expect raw_reply(each("hello", "", `{"command":"preview","date":"2027-02-30"}`) + "\n")
       .starts_with(`{"error":"the request is invalid`)
+  })
+}
+
+const declaration = `{"command":"maintenance","from":"2027-03-02T10:00","until":"2027-03-02T11:00",`
+  + `"reason":"upgrade"}`
+
+test "a request that's too long, or has no newline, is told so" {
+  with_recorder(_ => {
+    (request, problem) = each(
+      (declaration.pad_start(69_999) + "\n", "is over 65536 bytes"),
+      (declaration, "without its newline"),
+    )
+    reply = raw_reply(request, shuts_down: true)
+    expect reply.starts_with(`{"error":`) and reply.contains(problem)
+    expect printed("entries") == "Entries by staff\n  None.\n"
   })
 }
 
