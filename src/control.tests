@@ -63,6 +63,22 @@ test "a request that's too long, or has no newline, is told so" {
   })
 }
 
+test "whatever is sent gets a reply, and is carried out only if it's whole and within the limit" {
+  with_recorder(_ => {
+    size = each(declaration.size + 1, 65_535, 65_536, 65_537, 200_000)
+    has_newline = each(true, false)
+    request = (declaration + if has_newline { "\n" } else { "" }).pad_start(size)
+
+    // A sender that doesn't shut down just stops writing.
+    reply = raw_reply(request, shuts_down: each(true, false))
+    is_carried_out = has_newline and size <= 65_536
+    expect reply.starts_with(if is_carried_out { `{"done":` } else { `{"error":` })
+    expect reply.contains("is over") == (size > 65_536)
+    expect reply.contains("newline") == (size <= 65_536 and not has_newline)
+    expect printed("entries").contains("maintenance 1") == is_carried_out
+  })
+}
+
 test "a silent client holds nobody up, and is dropped" {
   with_recorder(_ => {
     (silence, preview) = tasks.all(
