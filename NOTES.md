@@ -58,6 +58,7 @@ None.
   shown beside it. It has to end in the past. Where two overlap, the later one wins.
 - A withdrawn entry has no effect, but is still listed. Repeating the latest entry adds nothing.
 - Anyone who can use the socket may use every command, and is named by their user number.
-- A request may have 64 KiB, and has 10 s to arrive. A reason is one line.
+- A request may have 64 KiB with its newline, and has 10 s to arrive. One that's longer or unfinished
+  gets an error, and isn't carried out. A client that sends nothing gets no reply. A reason is one line.
 - If nobody reads the log, up to 1 MB of it is kept and later lines are dropped. Recording goes on.
 - SIGTERM, SIGINT and SIGHUP stop the daemon, with exit code 0.

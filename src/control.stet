@@ -6,7 +6,7 @@ import sockets
 import streams
 import system
 import tasks
-import ./protocol { Reply, Request }
+import ./protocol { Refusal, Reply, Request, refusal }
 
 // These keep a stuck or broken client from using up the recorder's memory or its connections.
 const max_request_bytes = 1 << 16
@@ -51,14 +51,32 @@ pub fn serve(listener: net.Conn, respond: concurrent fn(Request, Int) -> Reply) 
 
 fn serve_client(client: net.Conn, respond: fn(Request, Int) -> Reply) {
   :known(peer) = Sockets.peer_credentials(client) else fail error.other("its user is unknown")
-  var lines = streams.LineReader.new(max_request_bytes)
-  if not tasks.limit_waits(client_patience, () => client.next_line(edit lines)) { return }
-
-  reply = respond(json.decode_strict<Request>(lines.line()), peer.user) catch e {
-    Reply.error("the request is invalid: {e}")
+  reply = {
+    request = tasks.limit_waits(client_patience, () => read_request(client)) else return
+    respond(request, peer.user)
+  } catch Refusal(refused) {
+    Reply.error(refused.reason)
   }
 
   tasks.limit_waits(client_patience, () => client.add("{json.encode(reply)}\n"))
+}
+
+// Returns none if the client sends nothing. A line that's too long is read to its end, so that a
+// client that's still writing isn't cut off before it can read the reply.
+fn read_request(client: net.Conn) -> Request? {
+  var lines = streams.LineReader.new(max_request_bytes)
+  has_line = lines.next(() => client.next() catch error.Error { cause: :timed_out, .. } {
+    none
+  }) catch streams.LineTooLong(_) {
+    fail refusal("the request is over {max_request_bytes} bytes")
+  }
+
+  if not has_line { return none }
+  if not lines.line_with_ending().ends_with("\n") {
+    fail refusal("the request ended without its newline")
+  }
+
+  json.decode_strict<Request>(lines.line()) catch e { fail refusal("the request is invalid: {e}") }
 }
 
 pub fn ask(path: Path, request: Request) -> Reply {

@@ -75,11 +75,16 @@ with daemon() as process:
     second = run("daemon", "--config", "court.json", "--data", "other")
     assert second.returncode == 1 and "can't listen" in second.stderr, second.stderr
 
-    # A request that's too long is skipped and gets no reply, even if it's valid JSON.
-    with socket.socket(socket.AF_UNIX) as client:
-        client.connect("socket")
-        client.sendall(b" " * (10 << 20) + b'{"command":"entries"}\n')
-        assert client.recv(100) == b""
+    # A request that's too long or unfinished gets an error, even if it's valid JSON.
+    for request, problem in [
+        (b" " * (10 << 20) + b'{"command":"entries"}\n', "is over 65536 bytes"),
+        (b'{"command":"entries"}', "ended without its newline"),
+    ]:
+        with socket.socket(socket.AF_UNIX) as client:
+            client.connect("socket")
+            client.sendall(request)
+            client.shutdown(socket.SHUT_WR)
+            assert client.makefile().read() == f'{{"error":"the request {problem}"}}\n'
 
     # While the recorder is frozen, it can't vouch for an outage that goes on.
     Path("portal-down").touch()
