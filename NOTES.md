@@ -46,10 +46,11 @@ None.
   as they were. Then an amendment makes it again, once a damaged one has been removed.
 - A ledger that's lost, damaged, edited or older than its latest seal stops new findings and entries
   until it's restored. One that has no seal gets one when it's read or the daemon starts.
-- If the data folder or its lock is moved or replaced under the daemon, every request is refused until
-  it's put back or the daemon is restarted. Readings go on only if a prepared folder is there.
+- If the data folder or its lock is moved or replaced under the daemon, every request is refused
+  until it's put back or the daemon is restarted. Readings go on only if a prepared folder is there.
 - A folder counts as prepared if it has the lock, which `init` makes, or any kind of record. `init`
-  refuses such a folder, and one that holds anything else but lost+found.
+  refuses such a folder, and one that holds anything else but lost+found. If the folder goes away in
+  the middle of a write, that may land in its place, and has to be cleared out before a restart.
 - Maintenance covers all of filing, and counts toward the thresholds unless the rules excuse it. An
   outage is listed either way. If it's declared late, none of it is excused.
 - Maintenance is refused if any component has a reading for one of its seconds that's later than the
@@ -58,7 +59,8 @@ None.
   shown beside it. It has to end in the past. Where two overlap, the later one wins.
 - A withdrawn entry has no effect, but is still listed. Repeating the latest entry adds nothing.
 - Anyone who can use the socket may use every command, and is named by their user number.
-- A request may have 64 KiB with its newline, and has 10 s to arrive. One that's longer or unfinished
-  gets an error, and isn't carried out. A client that sends nothing gets no reply. A reason is one line.
+- A request may have 64 KiB with its newline, and has 10 s to arrive. One that's longer or
+  unfinished gets an error, and isn't carried out. A client that sends nothing gets no reply. A
+  reason is one line.
 - If nobody reads the log, up to 1 MB of it is kept and later lines are dropped. Recording goes on.
 - SIGTERM, SIGINT and SIGHUP stop the daemon, with exit code 0.

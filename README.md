@@ -65,20 +65,22 @@ its folder has to exist. It takes one line of JSON, such as
   - **`thresholds`** are each reached by at least `seconds` of downtime, unbroken or not, between
     `from` and `until`. So "more than an hour" is 3601. Reaching any one is enough. The verdict is
     *undetermined* if it hangs on the unobserved time.
-  - **`excuses_maintenance`**, if true, leaves maintenance out of the thresholds when it was declared
-    more than `notice_seconds` before it began. Rules that excuse it have to state that number.
-    **With 0, staff can stop the count during an outage,** by declaring maintenance from the next
-    second. Any notice that's shorter than a threshold can do the same. Rules that were written without
-    it have been using 0, so state that to keep their days' findings, and add a new set to ask for more.
+  - **`excuses_maintenance`**, if true, leaves maintenance out of the thresholds when it was
+    declared more than `notice_seconds` before it began. Rules that excuse it have to state that
+    number. **With 0, staff can stop the count during an outage,** by declaring maintenance from the
+    next second. Any notice that's shorter than a threshold can do the same. Rules that were written
+    without it have been using 0, so state that to keep their days' findings, and add a new set to
+    ask for more.
 - **`staff_group`** is the number of a group that may use the socket. Without it, only the daemon's
   own user may. Every entry and document records the user who asked for it.
 
 The data folder has the probes' evidence in readings/, the staff's entries in ledger.json, and the
 issued documents, as plain text, in statements/. register/ has each document's checksum, and
 ledger-seals/ has that of each version of the ledger, so that losing or damaging either is noticed.
-inventories/ lists the readings that each document rests on, and its heading names that list.
-The daemon prunes nothing, so back up the whole folder and watch its size: a reading takes about 65
-bytes, and 10 more in an inventory. If a document is lost, any exact copy of it will do to restore it.
+inventories/ lists the readings that each document rests on, and its heading names that list. The
+daemon prunes nothing, so back up the whole folder and watch its size: a reading takes about 65
+bytes, and 10 more in an inventory. If a document is lost, any exact copy of it will do to restore
+it.
 
 If a day loses a reading that it had when its latest document was issued, `statement` and `amend`
 name the file, and the day can't be amended until the reading is back. The order of a file's lines
@@ -110,9 +112,9 @@ timeline, the ledger and the rules. The findings that are handed to the wording 
 - A second is excused exactly if the rules allow that, and standing maintenance that covers it was
   declared with more than the required notice. Declaring maintenance hides no outage and excuses no
   second that has begun. If the maintenance itself has begun, it can't change the verdict.
-- A date is judged by the rules in force on it, the whole ledger, and the journal's timeline of each
-  component that those rules name. Its statement isn't issued until the recorder's clock has passed
-  the day's end.
+- A date is judged by the rules in force on it, the whole ledger, and the readings that the journal
+  found for each component that those rules name. Its statement isn't issued until the recorder's
+  clock has passed the day's end.
 - A component is down in just the seconds that some reading says it failed and none says it worked,
   however the readings overlap. A reading covers more than its own second only back to a previous
   one that agreed with it, less than two intervals before. Exit codes mean what's said above.
@@ -122,12 +124,20 @@ timeline, the ledger and the rules. The findings that are handed to the wording 
 - A document is only issued with the next number after all that statements/ or register/ lists for
   its day. It has the wording of that day's findings, and is what the person who asked is given. It's
   saved before it's registered, and issuing only succeeds if both were done.
+- A document is only issued once the readings that it was judged on have been handed over to be kept.
+  An amendment is only issued if, file by file, they include every reading in the inventory that the
+  document before it names, or have the same checksum. If the day's time zone has changed, the old
+  day's readings are compared instead. Finding the readings, saving an inventory and naming it in the
+  heading are only tested.
+- Maintenance is only entered if the journal's search found no reading in it that's later than the
+  time that it's dated by. The search is only tested.
 - Apart from appending to readings, saving the ledger and running probes, the program's only writes
   are to create files, folders and its lock. So it never replaces or removes an issued document.
 
 The proofs take the court's clock as given: where a day starts and ends, and what time a second
-shows. **The recorder's clock is trusted,** apart from the check that `maintenance` makes. It dates every
-reading and entry, so if it runs ahead, a day that hasn't come can have readings and be issued.
+shows. **The recorder's clock is trusted,** apart from the check that `maintenance` makes against
+the readings that are on the disk. The clock dates every reading and entry, so if it runs ahead, a
+day that hasn't come can have readings and be issued.
 
 ## What's checked as it runs
 
@@ -140,8 +150,8 @@ the data folder is checked to be the one that the daemon locked. It's proved tha
 are made. How they compare is only tested.
 
 None of this catches a forger who can write there, or the loss of the latest document or ledger
-together with its checksum. So **an older backup of the whole folder goes unnoticed,** and the numbers
-that it lacks are issued again.
+together with its checksum. So **an older backup of the whole folder goes unnoticed,** and the
+numbers that it lacks are issued again.
 
 ## What's only tested
 
@@ -149,8 +159,8 @@ that it lacks are issued again.
   of a few seconds, its printed verdicts, totals, periods and blame are compared with a slow model
   (src/model.tests).
 - Reading the configuration, finding the components that rules name, time zones and clock changes,
-  running probes and noticing that they were held up, the formats and names of the files, and the
-  socket.
+  running probes and noticing that they were held up, the formats and names of the files,
+  `init` and telling whether a folder is prepared, and the socket.
 - That what someone has seen outlasts kills, power cuts, failing disks and simultaneous requests.
   Those are simulated, and the slowest simulations try only some of their faults and orders.
 

@@ -64,6 +64,13 @@ fn Desk.answer(self, request: Request, user: Int) -> Answer {
       and document.findings == text
   }
 
+  // The readings that it was judged on are all of the day's, and were kept first.
+  claim before Archive.issue(_, date, _, _) {
+    last Desk.findings_text(_, _, readings) returned _
+      and Journal.inventory(_, _, none) returned readings
+      and Desk.keep(_, date, readings) returned _
+  }
+
   // An entry is dated by the recorder's clock, so nobody can claim to have given notice.
   claim before Ledger.add(_, _, _, made) {
     made.user == user and last now returned at and made.at == at
@@ -85,6 +92,13 @@ fn Desk.answer(self, request: Request, user: Int) -> Answer {
 }
 
 fn Desk.declare_maintenance(self, declared: Declaration, user: Int) -> Entry {
+  // No reading was found for a second of it that's later than the time that it's dated by.
+  claim before Ledger.add(_, _, entered, made) {
+    any Journal.last_probed(_, searched, after) returned found {
+      searched == entered and after <= made.at and (found else made.at) <= made.at
+    }
+  }
+
   span = @span_of(declared)
   began = now()
   probed = @journal.last_probed(span, after: began)
@@ -142,6 +156,15 @@ fn Desk.span_of(self, declared: Declaration) -> Span {
 }
 
 fn Desk.preview(self, date: time.Date) -> Answer {
+  // It's judged on the readings of each component that the day's rules name.
+  claim before Desk.findings_text(_, judged, readings) {
+    judged == date
+      and @court.rules_on(date) is some(rules)
+      and any Journal.inventory(_, _, only) returned found {
+        found == readings and only == rules.filing().components()
+      }
+  }
+
   readings = @journal.inventory(@day_span(date), only: @rules_on(date).filing().components())
   Answer { text: "PREVIEW, NOT AN ISSUED STATEMENT\n\n{@findings_text(date, readings)}" }
 }
@@ -165,6 +188,15 @@ fn Desk.warning(self, date: time.Date, latest: Document) -> Text? {
 
 // Says what to restore, if the document rests on a reading that the day no longer has.
 fn Desk.loss(self, date: time.Date, document: Document, readings: Inventory) -> Text? {
+  claim if succeeds and result is none and document.inventory() is some(cited) {
+    Inventory.checksum(readings) returned cited or any lost_between(earlier, later) returned lost {
+      lost.is_empty()
+        and Inventories.load(_, date, cited) returned earlier
+        and later.span == earlier.span
+        and (later == readings or earlier.span != readings.span)
+    }
+  }
+
   checksum = try document.inventory()
   if checksum == (cores.compute(() => readings.checksum()) else fail NoAnswer {}) { return none }
 
@@ -182,6 +214,8 @@ fn Desk.loss(self, date: time.Date, document: Document, readings: Inventory) -> 
 }
 
 fn lost_between(earlier: Inventory, later: Inventory) -> List<inventory.Source> {
+  claim if succeeds { result == later.lost_since(earlier) }
+
   cores.compute(() => later.lost_since(earlier)) else fail NoAnswer {}
 }
 
@@ -223,6 +257,14 @@ fn Desk.issue_statement(self, date: time.Date, user: Int) -> Answer {
 // It's safe to try this again after a failure, since the same findings aren't issued twice in a
 // row.
 fn Desk.amend(self, date: time.Date, made: Signature) -> Answer {
+  // The readings that it's judged on have lost nothing since the document before it.
+  claim before Archive.issue(_, _, _, _) {
+    last Archive.documents(_, date) returned issued
+      and issued.last() is some(latest)
+      and last Desk.findings_text(_, date, readings) returned _
+      and Desk.loss(_, date, latest, readings) returned none
+  }
+
   // What staff are given is what was issued.
   claim if succeeds {
     any Archive.issue(_, day, _, document) returned _ {

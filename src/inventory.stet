@@ -8,7 +8,7 @@ import io
 import sha256
 import time
 import ./needs { State }
-import ./timelines { Span }
+import ./timelines { Span, covers }
 
 // Every sound reading that overlaps `span`, with a sheet for each file that has any.
 pub data Inventory { span: Span, sheets: List<Sheet> }
@@ -19,15 +19,49 @@ pub data Source { date: time.Date, component: Text }
 
 Inventory is Bytes { is_saved = true }
 
+// Whether one of the component's readings gives this answer for the instant.
+spec fn Inventory.says(self, component: Str, works: Bool, instant: Int) -> Bool {
+  any sheet in @sheets {
+    sheet.source.component == component
+      and covers(if works { sheet.worked } else { sheet.failed }, instant)
+  }
+}
+
 pub fn Inventory.timeline(self, component: Str) -> List<State> {
+  claim result.size == @span.size()
+  claim every second, state in result {
+    (state is :unavailable)
+      == (@says(component, false, @span.from + second)
+        and not @says(component, true, @span.from + second))
+  }
+
+  claim every second, state in result {
+    (state is :available)
+      == (@says(component, true, @span.from + second)
+        and not @says(component, false, @span.from + second))
+  }
+
   own = @sheets.filter(sheet => sheet.source.component == component)
   worked = own.flat_map(sheet => sheet.worked)
   failed = own.flat_map(sheet => sheet.failed)
   timelines.of_component(worked, failed, @span)
 }
 
+spec fn Inventory.still_has(self, had: Sheet) -> Bool {
+  any sheet in @sheets {
+    sheet.source == had.source
+      and (every span in had.worked { sheet.worked.has(span) })
+      and every span in had.failed { sheet.failed.has(span) }
+  }
+}
+
 // The files that no longer have all the readings that they had in `earlier`.
 pub fn Inventory.lost_since(self, earlier: Inventory) -> List<Source> {
+  claim every had in earlier.sheets { @still_has(had) or result.has(had.source) }
+  claim every source in result {
+    any had in earlier.sheets { had.source == source and not @still_has(had) }
+  }
+
   earlier.sheets.filter_map(had => {
     if @sheets.any(sheet => sheet.includes(had)) { none } else { some(copy had.source) }
   })
