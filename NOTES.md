@@ -15,6 +15,12 @@ None.
 8. No amendment is issued while readings that the document before it rested on are lost, even across
    a crash or restart.
 9. Declaring maintenance never excuses a second that the recorder had already probed.
+10. No outage rests on a probe's failure unless that component's control, if it has one, held
+    throughout the margin.
+11. Controls only ever turn unavailable time into unobserved time. They never add an outage or
+    available time, or make a day NOT REACHED.
+12. A day whose rules have no controls comes out exactly as it did before there were any, and needs
+    no amendment.
 
 ## Other rules
 - A day runs from midnight to midnight on the court's clock, so it has 23 or 25 hours when that
@@ -29,10 +35,18 @@ None.
 - A second with readings that disagree, as after the clock is set back, is unobserved. So are the
   seconds of a reading that couldn't be saved or is damaged, which is logged.
 - A statement can be issued two intervals, a timeout and 5 s after its day ends, and not before.
-  Nothing is issued until someone asks. A day before the first rules can't have one.
+  Under rules with controls it waits for the margin too, and so does an amendment. Nothing is issued
+  until someone asks. A day before the first rules can't have one.
+- A margin with no controls has no effect, but still has to be from 0 to 3600.
+- The margin reaches into the days on either side, using this day's controls. A correction of a
+  control's component that touches only the margin is listed, and treated, as one that touches the
+  day. Other entries there aren't.
+- A second that a standing correction of the component covers is never listed as set aside, whatever
+  state it gives. "By the probes alone" applies the controls, with no corrections.
 - Statements are unsigned, and in English. They give the facts for any day, even a weekend or a
   holiday. Whether a deadline moves is left to the court.
-- A preview shows the rest of today, or a future day, as unobserved.
+- A preview shows the rest of today, or a future day, as unobserved. So it sets a failure aside until
+  the control's readings for the margin after it are in.
 - An amendment restates the whole day, and names the SHA-256 of the document that it follows. One
   that would change nothing is refused. Editing a past day's rules also calls for one.
 - An issued document that's missing, damaged, replaced or in another's place stops that day's
@@ -40,10 +54,12 @@ None.
 - A register entry that's missing is made again from its document, when the daemon starts or the day
   is asked for. One that's damaged stops the day.
 - A document rests on every sound reading that overlaps its day, even of a component that no rule
-  names. A reading is known by its file, its seconds and its answer. One that's lost with no copy
-  blocks that day's amendments for good. Entries and previews go on.
-- An inventory that's lost or damaged blocks amendments too, unless the day's readings are exactly
-  as they were. Then an amendment makes it again, once a damaged one has been removed.
+  names, and on its controls' readings that overlap the margin, even once the rules have changed. A
+  reading is known by its file, its seconds and its answer. One that's lost with no copy blocks that
+  day's amendments for good. Entries and previews go on.
+- An inventory that's lost or damaged blocks amendments too, unless the day's readings, with its
+  controls' in the margin, are exactly as they were. Then an amendment makes it again, once a damaged
+  one has been removed.
 - A ledger that's lost, damaged, edited or older than its latest seal stops new findings and entries
   until it's restored. One that has no seal gets one when it's read or the daemon starts.
 - If the data folder or its lock is moved or replaced under the daemon, every request is refused
