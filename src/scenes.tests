@@ -27,6 +27,8 @@ pub const court_config = `
   }
   `
 
+pub const components: List<Text> = ["portal", "db-a", "db-b", "out-1", "out-2", "switch"]
+
 pub fn set_exit_code(component: Str, code: Int) { Exec.register(component, Script { code }) }
 
 pub fn start_recorder() -> HostProcess {
@@ -41,7 +43,7 @@ pub fn with_recorder(scene: fn(HostProcess)) { with_court(court_config, scene) }
 pub fn with_court(config: Str, scene: fn(HostProcess)) {
   scenarios.run(main.main, autostart: false, files: [("court.json", config)], () => {
     sim.set_max_delay(0ms)
-    for component in ["portal", "db-a", "db-b"] { set_exit_code(component, 0) }
+    for component in components { set_exit_code(component, 0) }
     expect run_command("init --data data").exit_code == 0
     scene(start_recorder())
   })

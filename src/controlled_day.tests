@@ -1,0 +1,96 @@
+// A court whose components have controls, and its readings around 2026-03-10.
+import crc
+import time
+import zone
+import server/scenarios { HostProcess, write_file }
+import ./scenes { start_recorder, with_court }
+
+with scenarios
+
+// A set of rules, with these fields besides its services and thresholds.
+pub fn rules(fields: Str, since: Str = "2026-01-01") -> Text {
+  `
+    {
+      "since": "SINCE", FIELDS
+      "services": {"filing": {"all": ["portal", {"any": ["db-a", "db-b"]}]}},
+      "thresholds": [
+        {"from": "06:00", "until": "23:00", "seconds": 3601},
+        {"from": "23:00", "until": "24:00", "seconds": 1}
+      ]
+    }
+    `
+    .replace("SINCE", since)
+    .replace("FIELDS", fields)
+}
+
+pub fn court_with(history: Str) -> Text {
+  `
+    {
+      "court": "Tribunal de Teste",
+      "time_zone": "America/Sao_Paulo",
+      "interval_seconds": 30,
+      "timeout_seconds": 10,
+      "probes": {
+        "out-1": ["out-1"], "out-2": ["out-2"], "switch": ["switch"],
+        "portal": ["portal"], "db-a": ["db-a"], "db-b": ["db-b"]
+      },
+      "rules": [HISTORY]
+    }
+    `.replace("HISTORY", history)
+}
+
+pub const uncontrolled = court_with(rules(""))
+
+const midnight = 1_773_111_600
+
+// Reads HH:MM or HH:MM:SS on the day's clock. Hours below 0 or from 24 on are in the days around
+// it.
+fn moment(clock: Str) -> Moment {
+  parts = clock.split(':').map(part => part.to_int() else panic("the test's time is valid"))
+  Moment.from_seconds(midnight + parts[0] * 3600 + parts[1] * 60 + (parts.get(2) else 0))
+}
+
+// Replaces a component's readings with ones that each last from their time until the next's. The
+// last ends at 06:00 on the 11th, and an empty answer leaves a gap.
+pub fn record(component: Str, answers: [(Str, Str)]) {
+  var files = Map<time.Date, Text>()
+  for i, (start, answer) in answers {
+    (from, until) = (moment(start), moment(answers.get(i + 1)?.0 else "30:00"))
+    fields = "{zone.format("%FT%TZ", from)} {zone.format("%FT%TZ", until)} {answer} exit"
+    line = "{crc.crc32(crc.crc32(0, component), fields).hex(8)} {fields}\n"
+    for date in time.date(from).through(time.date(until - 1s)) {
+      files.get_or_insert(date, "").add(if answer == "" { "" } else { line })
+    }
+  }
+
+  for date, lines in files { write_file("data/readings/{date}/{component}.log", lines) }
+}
+
+pub fn record_failure(components: [Str], from: Str, until: Str, answer: Str = "failed") {
+  for component in components {
+    record(component, [("-6:00", "worked"), (from, answer), (until, "worked")])
+  }
+}
+
+pub fn record_working(components: [Str]) {
+  for component in components { record(component, [("-6:00", "worked")]) }
+}
+
+// The recorder's own link was down for five minutes, while the portal stayed up.
+pub fn record_cut() {
+  record_failure(["portal", "out-1", "out-2"], "23:10", "23:15")
+}
+
+// Every component's readings work at first.
+pub fn with_day(config: Str, scene: fn(HostProcess)) {
+  with_court(config, recorder => {
+    for component in scenes.components { record_working([component]) }
+    scene(recorder)
+  })
+}
+
+pub fn restart_with(config: Str) {
+  scenarios.power_loss()
+  write_file("court.json", config)
+  _ = start_recorder()
+}
