@@ -28,6 +28,13 @@ pub type Program = Text where it.size > 0
 pub data Probe { component: Text, program: Program, arguments: List<Text> }
 pub data Service { name: Line, need: Need }
 
+// What shows that the recorder could see a component.
+pub data Control { component: Text, need: Need }
+
+const max_margin_seconds = 3600
+
+pub type Margin = Int where 0 <= it <= max_margin_seconds
+
 // The court's rules, from the day `since` until a later set takes over.
 pub data Rules {
   since: time.Date,
@@ -36,7 +43,10 @@ pub data Rules {
   excuses_maintenance: Bool,
   // How far ahead maintenance has to be declared, to be excused.
   notice_seconds: Size = 0,
-}
+  controls: List<Control> = [],
+  // For how long before and after a probe's failure its control has to hold.
+  margin_seconds: Margin = 0,
+} where margin_seconds == 0 or not controls.is_empty()
 
 pub fn Config.rules_on(self, date: time.Date) -> Rules? {
   claim (result is none) == every rules in @rules { rules.since.is_after(date) }
@@ -52,6 +62,11 @@ pub fn Config.rules_on(self, date: time.Date) -> Rules? {
 // Filing works only while all of its services do.
 pub fn Rules.filing(self) -> Need {
   :at_least(@services.size, @services.map(service => service.need))
+}
+
+// The components that the controls name.
+pub fn Rules.control_components(self) -> Set<Text> {
+  Set.of(@controls.flat_map(control => control.need.components().keys()))
 }
 
 const seconds_in_day = 86_400
@@ -117,8 +132,18 @@ fn parse_history(list: Node, components: Set<Text>, probed: Set<Text>) -> List<R
     }
   }
 
-  if not probed.has_all(history[history.size - 1].filing().components()) {
-    fail list.item(history.size - 1).error("the latest rules can't name a retired component")
+  (latest, at) = (history[history.size - 1], list.item(history.size - 1))
+  if not probed.has_all(latest.filing().components()) {
+    fail at.error("the latest rules can't name a retired component")
+  }
+
+  for control in latest.controls {
+    if not probed.has_all(control.need.components()) {
+      fail at
+        .at("controls")
+        .at(control.component)
+        .error("the latest rules can't name a retired component")
+    }
   }
 
   history
@@ -126,7 +151,8 @@ fn parse_history(list: Node, components: Set<Text>, probed: Set<Text>) -> List<R
 
 fn parse_rules(node: Node, components: Set<Text>) -> Rules {
   node.deny_unknown_names([
-    "since", "services", "thresholds", "excuses_maintenance", "notice_seconds",
+    "since", "services", "thresholds", "excuses_maintenance", "notice_seconds", "controls",
+    "margin_seconds",
   ])
   var services = List<Service>()
   for member in node.at("services").entries() {
@@ -142,13 +168,43 @@ fn parse_rules(node: Node, components: Set<Text>) -> Rules {
     fail node.at("notice_seconds").error("has to be stated, since these rules excuse maintenance")
   }
 
+  controls = parse_controls(node.at("controls"), services, components)
+  margin = node.at("margin_seconds").opt_int(0, max_margin_seconds)
+  if not controls.is_empty() and margin is none {
+    fail node.at("margin_seconds").error("has to be stated, since these rules have controls")
+  }
+
   Rules {
     since: node.at("since").decode<time.Date>(),
     services,
     thresholds: node.at("thresholds").list(min_items: 1, f: parse_threshold),
     excuses_maintenance,
     notice_seconds: notice else 0,
+    margin_seconds: if controls.is_empty() { 0 } else { margin else 0 },
+    controls,
   }
+}
+
+fn parse_controls(node: Node, services: [Service], components: Set<Text>) -> List<Control> {
+  if not node.has_value() { return [] }
+
+  needed = Set.of(services.flat_map(service => service.need.components().keys()))
+  var controls = List<Control>()
+  for member in node.entries() {
+    if not needed.has(member.name) {
+      fail member.value.error("isn't a component that a service in these rules needs")
+    }
+
+    // Otherwise the court's own failure would be what sets itself aside.
+    need = parse_need(member.value, components)
+    if needed.has_any(need.components()) {
+      fail member.value.error("can't name a component that a service in these rules needs")
+    }
+
+    controls.push(Control { component: member.name, need })
+  }
+
+  controls
 }
 
 // allow(may-not-terminate): each call goes deeper into the JSON, whose parser limits its depth.

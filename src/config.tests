@@ -1,4 +1,5 @@
 import tzdata
+import ./controlled_day { controlled, controls, court_with, rules }
 
 const example: Str = embed "../court.example.json"
 
@@ -125,4 +126,59 @@ test "wherever rules excuse maintenance, its notice is one that the court stated
 
   expect config.rules[at].excuses_maintenance == (excuses == "true")
   if excuses == "true" { expect stated == config.rules[at].notice_seconds }
+}
+
+test "controls are read with their margin" {
+  read = parsed(controlled).rules[0]
+  expect read.margin_seconds == 10
+    and read.controls == [
+      Control {
+        component: "portal",
+        need: :at_least(1, [:component("out-1"), :component("out-2")]),
+      },
+      Control { component: "db-b", need: :component("switch") },
+      Control { component: "db-a", need: :component("switch") },
+    ]
+}
+
+test "an empty controls means none, with or without a margin" {
+  fields = each(`"controls": {},`, `"controls": {}, "margin_seconds": 10,`, `"margin_seconds": 10,`)
+  expect parsed(court_with(rules(fields))).rules == parsed(court_with(rules(""))).rules
+}
+
+fn fault_in(source: Str) -> Text {
+  _ = parsed(source) catch e { return e.path }
+  "nowhere"
+}
+
+fn fault_in_controls(given: Str, margin: Str) -> Text {
+  fault_in(court_with(rules(`"controls": ` + "{given}, " + `"margin_seconds": ` + "{margin},")))
+}
+
+test fault_in_controls {
+  `{"portal": "out-1"}`, "0"                    => "nowhere"
+  `{"portal": "out-1"}`, "3600"                 => "nowhere"
+  `{"portal": "out-1"}`, "3601"                 => "rules[0].margin_seconds"
+  `{"portal": "out-1"}`, "-1"                   => "rules[0].margin_seconds"
+  `{"portal": "out-1"}`, "null"                 => "rules[0].margin_seconds"
+  `{}`, "3601"                                  => "rules[0].margin_seconds"
+  `["out-1"]`, "10"                             => "rules[0].controls"
+  `{"portal": "db-a"}`, "10"                    => "rules[0].controls.portal"
+  `{"portal": "portal"}`, "10"                  => "rules[0].controls.portal"
+  `{"portal": {"any": ["out-1", "db-b"]}}`, "0" => "rules[0].controls.portal"
+  `{"out-1": "out-2"}`, "10"                    => "rules[0].controls.out-1"
+  `{"nope": "out-2"}`, "10"                     => "rules[0].controls.nope"
+  `{"portal": "nope"}`, "10"                    => "rules[0].controls.portal"
+}
+
+fn with_out_1_retired(history: Str) -> Text {
+  court_with(history)
+    .replace(`"out-1": ["out-1"],`, "")
+    .replace(`"probes"`, `"retired": ["out-1"], "probes"`)
+}
+
+test "only an older set's control can name a retired component" {
+  (older, later) = (rules(controls), rules(controls.replace("out-1", "switch"), "2026-06-01"))
+  expect fault_in(with_out_1_retired(older)) == "rules[0].controls.portal"
+  expect fault_in(with_out_1_retired("{older}, {later}")) == "nowhere"
 }

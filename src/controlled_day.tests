@@ -39,6 +39,12 @@ pub fn court_with(history: Str) -> Text {
     `.replace("HISTORY", history)
 }
 
+pub const controls = `
+  "controls": {"portal": {"any": ["out-1", "out-2"]}, "db-b": "switch", "db-a": "switch"},
+  "margin_seconds": 10,
+  `
+
+pub const controlled = court_with(rules(controls))
 pub const uncontrolled = court_with(rules(""))
 
 const midnight = 1_773_111_600

@@ -1,4 +1,5 @@
 import server/scenarios { CommandResult, run_command }
+import ./controlled_day { court_with, rules }
 
 const example: Str = embed "../court.example.json"
 
@@ -28,5 +29,14 @@ test "check and the daemon refuse a probe with no program's name" with scenarios
     expect run_command("init --data data").exit_code == 0
     result = run_command(each("check court.json", "daemon --config court.json --data data"))
     expect result.exit_code == 1 and result.stderr.contains("probes.portal")
+  })
+}
+
+test "check and the daemon refuse controls with no margin" with scenarios {
+  wrong = court_with(rules(`"controls": {"portal": "out-1"},`))
+  scenarios.run(main, autostart: false, files: [("court.json", wrong)], () => {
+    expect run_command("init --data data").exit_code == 0
+    result = run_command(each("check court.json", "daemon --config court.json --data data"))
+    expect result.exit_code == 1 and result.stderr.contains("rules[0].margin_seconds")
   })
 }
