@@ -12,6 +12,12 @@ pub fn day_span(court: Zone, date: time.Date) -> Span? {
   Span { from, until }
 }
 
+pub fn utc_date(second: Int) -> time.Date { time.date(Moment.from_seconds(second)) }
+
+pub fn utc_dates(span: Span) -> List<time.Date> {
+  utc_date(span.from).through(utc_date(span.until - 1))
+}
+
 pub fn clock_time(court: Zone, instant: Instant) -> ClockTime {
   court.to_local(Moment.from_seconds(instant)).time.ms_since_midnight() / 1000
 }

@@ -8,7 +8,7 @@ import ./config { Config, Line, Rules }
 import ./entries { Entry, Signature }
 import ./facts { Facts }
 import ./findings
-import ./inventory { Inventories, Inventory }
+import ./inventory { Inventories, Inventory, Scope }
 import ./journal { Journal }
 import ./ledger { Ledger }
 import ./needs { Evidence }
@@ -67,7 +67,9 @@ fn Desk.answer(self, request: Request, user: Int) -> Answer {
   // The readings that it was judged on are all of the day's, and were kept first.
   claim before Archive.issue(_, date, _, _) {
     last Desk.findings_text(_, _, readings) returned _
-      and Journal.inventory(_, _, none) returned readings
+      and (any Journal.inventory(_, scope, only) returned found {
+        found == readings and @is_scope_of(date, scope) and only is none
+      })
       and Desk.keep(_, date, readings) returned _
   }
 
@@ -160,12 +162,16 @@ fn Desk.preview(self, date: time.Date) -> Answer {
   claim before Desk.findings_text(_, judged, readings) {
     judged == date
       and @court.rules_on(date) is some(rules)
-      and any Journal.inventory(_, _, only) returned found {
-        found == readings and only == rules.filing().components()
+      and any Journal.inventory(_, scope, only) returned found {
+        found == readings
+          and @is_scope_of(date, scope)
+          and only == rules.filing().components().union(rules.control_components())
       }
   }
 
-  readings = @journal.inventory(@day_span(date), only: @rules_on(date).filing().components())
+  scope = @scope(date)
+  named = @rules_on(date).filing().components().union(scope.control_components)
+  readings = @journal.inventory(scope, only: named)
   Answer { text: "PREVIEW, NOT AN ISSUED STATEMENT\n\n{@findings_text(date, readings)}" }
 }
 
@@ -180,7 +186,7 @@ fn Desk.statement(self, date: time.Date, user: Int) -> Answer {
 }
 
 fn Desk.warning(self, date: time.Date, latest: Document) -> Text? {
-  readings = @journal.inventory(@day_span(date))
+  readings = @journal.inventory(@scope(date))
   if @loss(date, latest, readings) is some(loss) { return loss }
   if @findings_text(date, readings) == latest.findings { return none }
   "the findings for {date} have changed since this was issued, so it needs an amendment"
@@ -189,28 +195,34 @@ fn Desk.warning(self, date: time.Date, latest: Document) -> Text? {
 // Says what to restore, if the document rests on a reading that the day no longer has.
 fn Desk.loss(self, date: time.Date, document: Document, readings: Inventory) -> Text? {
   claim if succeeds and result is none and document.inventory() is some(cited) {
-    Inventory.checksum(readings) returned cited or any lost_between(earlier, later) returned lost {
-      lost.is_empty()
-        and Inventories.load(_, date, cited) returned earlier
-        and later.span == earlier.span
-        and (later == readings or earlier.span != readings.span)
+    Inventory.checksum(readings) returned cited or any split(earlier, scope) returned parts {
+      Inventories.load(_, date, cited) returned earlier
+        and @is_scope_of(date, scope)
+        and readings.lost_since(parts.0).is_empty()
+        and any Journal.reread(_, _) returned found { found.lost_since(parts.1).is_empty() }
     }
   }
 
   checksum = try document.inventory()
   if checksum == (cores.compute(() => readings.checksum()) else fail NoAnswer {}) { return none }
 
-  // If the court's time zone has changed, so have the day's seconds.
-  earlier = @inventories.load(date, checksum)
-  lost = if earlier.span == readings.span {
-    lost_between(earlier, readings)
-  } else {
-    lost_between(earlier, @journal.inventory(earlier.span))
-  }
+  // If the controls, the margin or the time zone have changed, the day's scope may not have all
+  // that the document rests on. Only the rest is read afresh, so what's judged is what's checked.
+  (inside, outside) = split(@inventories.load(date, checksum), @scope(date))
+  var lost = lost_between(inside, readings)
+  for source in lost_between(outside, @journal.reread(outside)) { lost.push_unique(source) }
 
   if lost.is_empty() { return none }
   files = lost.map(source => "{@journal.file(source.date, source.component).display()}").join(", ")
   "readings have been lost or damaged since {date} was last issued, so restore {files}"
+}
+
+fn split(earlier: Inventory, scope: Scope) -> (Inventory, Inventory) {
+  claim if succeeds {
+    result == (earlier.part(scope, true), earlier.part(scope, false))
+  }
+
+  cores.compute(() => (earlier.part(scope, true), earlier.part(scope, false))) else fail NoAnswer {}
 }
 
 fn lost_between(earlier: Inventory, later: Inventory) -> List<inventory.Source> {
@@ -244,7 +256,7 @@ fn Desk.issue_statement(self, date: time.Date, user: Int) -> Answer {
     fail refusal("{date} can't be issued until {calendar.show(@court.zone, ready)}, so try preview")
   }
 
-  readings = @journal.inventory(@day_span(date))
+  readings = @journal.inventory(@scope(date))
   document = Document {
     findings: @findings_text(date, readings),
     heading: wording.statement_heading(@court.zone, date, @keep(date, readings), now(), user),
@@ -276,7 +288,7 @@ fn Desk.amend(self, date: time.Date, made: Signature) -> Answer {
   latest = issued.last() else fail refusal("{date} has no statement to amend")
 
   // They're read just once, so that the readings that are checked are the ones that are judged.
-  readings = @journal.inventory(@day_span(date))
+  readings = @journal.inventory(@scope(date))
   if @loss(date, latest, readings) is some(loss) { fail refusal(loss) }
 
   found = @findings_text(date, readings)
@@ -301,6 +313,27 @@ fn now() -> Instant {
 
 fn Desk.day_span(self, date: time.Date) -> Span {
   calendar.day_span(@court.zone, date) else fail refusal("{date} is out of range")
+}
+
+spec fn Desk.is_scope_of(self, date: time.Date, scope: Scope) -> Bool {
+  calendar.day_span(@court.zone, date) == scope.day
+    and if @court.rules_on(date) is some(rules) {
+      scope.reach == scope.day.widened(rules.margin_seconds)
+        and scope.control_components == rules.control_components()
+    }
+}
+
+fn Desk.scope(self, date: time.Date) -> Scope {
+  claim if succeeds { @is_scope_of(date, result) }
+
+  // A day whose rules have been removed can still lose readings.
+  day = @day_span(date)
+  rules = @court.rules_on(date) else return Scope { day, reach: day, control_components: Set() }
+  Scope {
+    day,
+    reach: day.widened(rules.margin_seconds),
+    control_components: rules.control_components(),
+  }
 }
 
 fn Desk.rules_on(self, date: time.Date) -> Rules {

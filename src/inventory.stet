@@ -7,10 +7,11 @@ import error
 import io
 import sha256
 import time
+import ./calendar
 import ./needs { State }
 import ./timelines { Span, covers }
 
-// Every sound reading that overlaps `span`, with a sheet for each file that has any.
+// Every sound reading in the scope of the day `span`, with a sheet for each file that has any.
 pub data Inventory { span: Span, sheets: List<Sheet> }
 pub data Sheet { source: Source, worked: List<Span>, failed: List<Span> }
 
@@ -18,6 +19,34 @@ pub data Sheet { source: Source, worked: List<Span>, failed: List<Span> }
 pub data Source { date: time.Date, component: Text }
 
 Inventory is Bytes { is_saved = true }
+
+// The readings that a day rests on: any that overlaps it, and those of its controls' components
+// that overlap `reach`, which is the day with its margins.
+pub data Scope { day: Span, reach: Span, control_components: Set<Text> }
+
+// The seconds whose readings are wanted from this file, if any are.
+pub fn Scope.span_in(self, source: Source) -> Span? {
+  span = if @control_components.has(source.component) { @reach } else { @day }
+  if calendar.utc_dates(span).has(source.date) { span } else { none }
+}
+
+pub fn Sheet.is_empty(self) -> Bool { @worked.is_empty() and @failed.is_empty() }
+
+// Just the readings that are in the scope, or just those that aren't.
+pub fn Inventory.part(self, scope: Scope, is_inside: Bool) -> Inventory {
+  sheets = @sheets.map(sheet => sheet.part(scope.span_in(sheet.source), is_inside))
+  Inventory { span: @span, sheets: sheets.filter(sheet => not sheet.is_empty()) }
+}
+
+fn Sheet.part(self, wanted: Span?, is_inside: Bool) -> Sheet {
+  Sheet {
+    source: @source,
+    worked: @worked.filter(seen => is_wanted(seen, wanted) == is_inside),
+    failed: @failed.filter(seen => is_wanted(seen, wanted) == is_inside),
+  }
+}
+
+fn is_wanted(seen: Span, wanted: Span?) -> Bool { wanted is some(span) and seen.overlaps(span) }
 
 // Whether one of the component's readings gives this answer for the instant.
 spec fn Inventory.says(self, component: Str, works: Bool, instant: Int) -> Bool {

@@ -8,7 +8,8 @@ import crc
 import io
 import time
 import zone
-import ./inventory { Inventory, Sheet, Source }
+import ./calendar { utc_date, utc_dates }
+import ./inventory { Inventory, Scope, Sheet, Source }
 import ./tenure
 import ./timelines { Instant, Span }
 
@@ -39,16 +40,26 @@ pub fn Journal.add(self, component: Str, observation: Observation, detail: Str) 
   }
 }
 
-// The readings that overlap a day, of every component or `only` of these.
-pub fn Journal.inventory(self, day: Span, only: Set<Text>? = none) -> Inventory {
+// The readings in a scope, of every component or `only` of these.
+pub fn Journal.inventory(self, scope: Scope, only: Set<Text>? = none) -> Inventory {
   var sheets = List<Sheet>()
-  for source in @sources(utc_dates(day)) {
+  for source in @sources(utc_dates(scope.reach)) {
     if only is some(wanted) and not wanted.has(source.component) { continue }
-    sheet = @sheet(source, day)
-    if not (sheet.worked.is_empty() and sheet.failed.is_empty()) { sheets.push(sheet) }
+    span = scope.span_in(source) else continue
+    sheet = @sheet(source, span)
+    if not sheet.is_empty() { sheets.push(sheet) }
   }
 
-  Inventory { span: day, sheets }
+  Inventory { span: scope.day, sheets }
+}
+
+// All the readings that an earlier inventory's files have now.
+pub fn Journal.reread(self, earlier: Inventory) -> Inventory {
+  wanted = earlier.sheets.map(sheet => sheet.source)
+  present = @sources(Set.of(wanted.map(source => source.date)).keys())
+  span = Span { from: 0, until: timelines.end_of_time }
+  sheets = wanted.filter(source => present.has(source)).map(source => @sheet(source, span))
+  Inventory { span, sheets }
 }
 
 // The last second of the span that any component has a reading for, if it's later than `after`.
@@ -103,12 +114,6 @@ fn Journal.sheet(self, source: Source, span: Span) -> Sheet {
 
 pub fn Journal.file(self, date: time.Date, component: Str) -> Path {
   "{@folder}/{date}/{component}.log"
-}
-
-fn utc_date(second: Int) -> time.Date { time.date(Moment.from_seconds(second)) }
-
-fn utc_dates(span: Span) -> List<time.Date> {
-  utc_date(span.from).through(utc_date(span.until - 1))
 }
 
 // Also returns the number of damaged lines.

@@ -9,9 +9,14 @@ fn add_failure(from: Instant, until: Instant) {
     .add("portal", Observation { span: Span { from, until }, works: false }, "exit 7")
 }
 
+fn scope_of(from: Instant, until: Instant) -> Scope {
+  day = Span { from, until }
+  Scope { day, reach: day, control_components: Set() }
+}
+
 fn seconds_down(from: Instant, until: Instant, component: Str = "portal") -> Int {
   Journal.open("data")
-    .inventory(Span { from, until })
+    .inventory(scope_of(from, until))
     .timeline(component)
     .count(state => state is :unavailable)
 }
@@ -42,7 +47,7 @@ test "a changed byte is never believed" {
   at = each(0..64)
   Fs.files[file][at] ^= 1
   expect Journal.open("data")
-    .inventory(Span { from: 0, until: 100 })
+    .inventory(scope_of(0, 100))
     .timeline("portal")
     .all(state => state is :unobserved)
 }

@@ -1,6 +1,10 @@
 import io
 import sim
 import server/scenarios { CommandResult, main_host, power_loss, read_file, write_file }
+import ./controlled_day {
+  controlled, controls, court_with, record, record_failure, restart_with, rules, uncontrolled,
+  with_day,
+}
 import ./scenes { contents_of, lose, printed, refused, staff, start_recorder }
 import ./the_day {
   afternoon, evening, first_file, morning, outage, portal_config, reading, restore_readings,
@@ -268,6 +272,83 @@ test "an amendment has the outage, whenever in its making the readings are lost 
       expect changed is none and result.exit_code == Int(starts_lost)
     }
 
+    expect result.exit_code == 1 or result.stdout.contains("Unavailable: 9000 s")
+  })
+}
+
+// Gives a component a reading for each margin, and one just past each. The one that starts at
+// `lost` is left out.
+fn record_margins(component: Str, lost: Str = "") {
+  starts = ["-6:00", "-1:59:40", "-1:59:50", "00:00", "24:00", "24:00:10", "24:00:20"]
+  record(component, starts.map(start => (start, if start == lost { "" } else { "worked" })))
+}
+
+test "a document rests on its controls' readings in the margin, and on no others there" {
+  with_day(controlled, _ => {
+    record_failure(["portal"], "23:59:55", "24:00")
+    component = each("out-1", "db-a")
+    record_margins(component)
+    statement = printed(show)
+    expect statement.contains("Threshold: REACHED\n  Available: 86395 s")
+
+    lost = each("-1:59:40", "-1:59:50", "24:00", "24:00:10")
+    record_margins(component, lost)
+    restart_with(controlled)
+    match (component, lost) {
+      ("out-1", "-1:59:50") => expect_loss_of("readings/2026-03-10/out-1.log", statement)
+      ("out-1", "24:00") => expect_loss_of("readings/2026-03-11/out-1.log", statement)
+      else => expect staff(show) == CommandResult { stdout: statement }
+    }
+  })
+}
+
+test "a change of controls is no loss, and hides none" {
+  with_day(controlled, _ => {
+    record_margins("out-1")
+    statement = printed(show)
+    correct("14:00", "14:30")
+
+    (was, now) = each((controls, ""), ("10", "0"), ("10", "15"), (`"out-1"`, `"switch"`))
+    restart_with(court_with(rules(controls.replace(was, now))))
+    record_margins("out-1", lost: "24:00")
+    expect_loss_of("readings/2026-03-11/out-1.log", statement)
+
+    record_margins("out-1")
+    expect staff(show).stderr.contains("needs an amendment")
+    expect printed(amend).starts_with("AMENDMENT 1 TO")
+  })
+}
+
+test "a margin's readings are kept from loss when their file has none of the day's" {
+  with_day(controlled.replace("America/Sao_Paulo", "UTC"), _ => {
+    statement = printed(show)
+    lose("data/readings/2026-03-11/portal.log")
+    expect staff(show) == CommandResult { stdout: statement }
+
+    lose("data/readings/2026-03-11/out-1.log")
+    expect_loss_of("readings/2026-03-11/out-1.log", statement)
+    restart_with(uncontrolled.replace("America/Sao_Paulo", "UTC"))
+    expect_loss_of("readings/2026-03-11/out-1.log", statement)
+  })
+}
+
+test "with its controls taken out, an amendment has the outage, whenever its reading is restored" {
+  with_day(controlled, _ => {
+    record_failure(["portal"], "10:00", "12:00")
+    _ = printed(show)
+    restart_with(uncontrolled)
+    correct("14:00", "14:30")
+    record_failure(["portal"], "10:00", "12:00", answer: "")
+
+    operation = each(1..=last_operation)
+    (result, changed) = sim.pause_at_file_operation(
+      operation,
+      1s,
+      () => staff(amend),
+      _ => { record_failure(["portal"], "10:00", "12:00") },
+    )
+
+    if operation == last_operation { expect changed is none and result.exit_code == 1 }
     expect result.exit_code == 1 or result.stdout.contains("Unavailable: 9000 s")
   })
 }

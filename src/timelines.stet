@@ -3,7 +3,8 @@
 import ./needs { Evidence, Need, State }
 
 // Seconds since 1970, up to the end of the year 9999.
-pub type Instant = Int where 0 <= it <= 253_402_300_800
+pub type Instant = Int where 0 <= it <= end_of_time
+pub const end_of_time = 253_402_300_800
 
 // The seconds from `from` up to, but not including, `until`.
 pub data Span { from: Instant, until: Instant } where from <= until
@@ -12,6 +13,15 @@ pub fn Span.size(self) -> Size { @until - @from }
 
 pub fn Span.overlaps(self, other: Span) -> Bool {
   max(@from, other.from) < min(@until, other.until)
+}
+
+// The span with `margin` seconds on each side, as far as there are instants.
+pub fn Span.widened(self, margin: Size) -> Span {
+  claim every instant in 0..end_of_time {
+    (result.from <= instant < result.until) == (@from - margin <= instant < @until + margin)
+  }
+
+  Span { from: max(@from - margin, 0), until: min(@until + margin, end_of_time) }
 }
 
 pub spec fn covers(spans: [Span], instant: Int) -> Bool {
