@@ -64,6 +64,15 @@ pub fn Rules.filing(self) -> Need {
   :at_least(@services.size, @services.map(service => service.need))
 }
 
+pub fn Rules.control_of(self, component: Str) -> Need? {
+  claim (result is none) == every control in @controls { control.component != component }
+  claim if result is some(need) {
+    any control in @controls { control.component == component and control.need == need }
+  }
+
+  @controls.first_where(control => control.component == component)?.need
+}
+
 // The components that the controls name.
 pub fn Rules.control_components(self) -> Set<Text> {
   Set.of(@controls.flat_map(control => control.need.components().keys()))

@@ -1,10 +1,35 @@
-import server/scenarios
-import ./controlled_day { record_cut, uncontrolled, with_day }
-import ./scenes { printed }
+import tzdata
+import server/scenarios { CommandResult }
+import ./controlled_day {
+  controlled, controls, court_with, record_cut, record_failure, record_working, restart_with, rules,
+  uncontrolled, with_day,
+}
+import ./scenes { printed, staff }
 
 with scenarios
 
 const show = "statement 2026-03-10"
+const preview = "preview 2026-03-10"
+const amend = "amend 2026-03-10 --reason advised"
+
+fn section(text: Str, title: Str) -> List<Text> {
+  (_, some(rest)) = text.cut_text("\n\n{title}\n") else panic("there's no section {title}")
+  rest.cut_text("\n\n").0.lines().map(line => copy line[2..])
+}
+
+// The verdict, and the seconds that were available, unavailable and unobserved.
+fn outcome(text: Str, title: Str = "Result") -> Text {
+  values = section(text, title).map(line => line.split(' ').list()[1..].join(" "))
+  totals = values[1..].map(value => copy value.cut(' ').0)
+  "{values[0].cut_text(" (").0}, {totals.join(" / ")}"
+}
+
+const corrected = "Result, with corrections by staff"
+const alone = "By the probes alone"
+
+fn correct(what: Str, from: Str, until: Str) {
+  _ = printed("correct {what} --from 2026-03-{from} --until 2026-03-{until} --reason log")
+}
 
 // The program issued this before there were controls. Its heading has its inventory's checksum.
 const early: Str = embed "golden/before-controls.txt"
@@ -14,4 +39,140 @@ test "a day with no controls comes out as it did before there were any" {
     record_cut()
     expect printed(show) == early
   })
+}
+
+test "a cut in the recorder's own link is no outage" {
+  with_day(controlled, _ => {
+    record_cut()
+    text = printed(each(show, preview))
+    expect outcome(text) == "UNDETERMINED, 86100 / 0 / 300"
+    expect section(text, "Outages") == ["None."]
+    expect section(text, "Unobserved periods") == [
+      "2026-03-10 23:10:00-03:00 to 2026-03-10 23:15:00-03:00, 300 s (00:05:00)",
+      "  services: filing",
+      "  unobserved components: portal",
+    ]
+  })
+}
+
+test "a failure counts while its control holds" {
+  with_day(controlled, _ => {
+    record_cut()
+    record_working(["out-2"])
+    text = printed(show)
+    expect outcome(text) == "REACHED, 86100 / 300 / 0"
+    expect section(text, "Outages")[2] == "  failed components: portal"
+  })
+}
+
+test "a failure is set aside for the margin around a control that fails or has no readings" {
+  with_day(controlled, _ => {
+    record_failure(["portal"], "10:00", "12:00")
+    record_failure(["out-1", "out-2"], "10:30:00", "11:29:45", answer: each("failed", ""))
+    text = printed(preview)
+    expect outcome(text) == "UNDETERMINED, 79200 / 3595 / 3605"
+    expect section(text, "Outages").count(line => line.starts_with("2026")) == 2
+
+    restart_with(court_with(rules(controls.replace("10", "0"))))
+    expect outcome(printed(preview)) == "REACHED, 79200 / 3615 / 3585"
+  })
+}
+
+test "a probe that worked stands, whatever its control did" {
+  with_day(controlled, _ => {
+    record_failure(["out-1", "out-2"], "10:30:00", "11:29:45")
+    text = printed(show)
+    expect outcome(text) == "NOT REACHED, 86400 / 0 / 0"
+  })
+}
+
+test "substitutes and blame follow from what's left" {
+  with_day(controlled, _ => {
+    record_failure(["db-a", "switch"], "10:00", "12:00")
+    one = printed(preview)
+    expect outcome(one) == "NOT REACHED, 86400 / 0 / 0"
+
+    record_failure(["db-b"], "10:00", "12:00")
+    record_failure(["portal"], "11:00", "11:30")
+    both = printed(preview)
+    expect outcome(both) == "UNDETERMINED, 79200 / 1800 / 5400"
+    expect section(both, "Outages")[2] == "  failed components: portal"
+  })
+}
+
+test "a correction of the component itself is never set aside" {
+  with_day(controlled, _ => {
+    record_cut()
+    correct("portal unavailable", "10T23:10", "10T23:12")
+    text = printed(show)
+    expect outcome(text, corrected) == "REACHED, 86100 / 120 / 180"
+    expect outcome(text, alone) == "UNDETERMINED, 86100 / 0 / 300"
+  })
+}
+
+test "a correction of a control's component changes whether it holds" {
+  with_day(controlled, _ => {
+    record_failure(["db-a", "db-b"], "10:00", "12:00")
+    correct("switch unobserved", "10T10:00", "10T12:00")
+    text = printed(show)
+    expect outcome(text, corrected) == "UNDETERMINED, 79200 / 0 / 7200"
+    expect outcome(text, alone) == "REACHED, 79200 / 7200 / 0"
+  })
+}
+
+test "the margin reaches past midnight, and so do the corrections that matter" {
+  // The next day's own rules have no say in it.
+  with_day(each(controlled, court_with("{rules(controls)}, {rules("", "2026-03-11")}")), _ => {
+    record_failure(["portal"], "23:59:55", "24:00")
+    record_failure(["out-1", "out-2"], "24:00:02", "24:01")
+    statement = printed(show)
+    expect outcome(statement) == "UNDETERMINED, 86395 / 0 / 5"
+
+    correct("portal available", "11T00:00", "11T00:05")
+    correct("out-1 available", "11T00:00:10", "11T00:05")
+    expect staff(show) == CommandResult { stdout: statement }
+
+    correct("out-1 available", "11T00:00", "11T00:05")
+    expect staff(show).stderr.contains("needs an amendment")
+    first = printed(amend)
+    expect outcome(first, corrected) == "REACHED, 86395 / 5 / 0"
+    expect outcome(first, alone) == "UNDETERMINED, 86395 / 0 / 5"
+    listed = section(first, "Entries by staff")
+    expect listed.size == 2 and listed[0].starts_with("correction 3 (out-1 was available)")
+  })
+}
+
+test "the margin reaches into the day before" {
+  with_day(controlled, _ => {
+    record_failure(["portal"], "00:00", "00:01")
+    record_failure(["out-1", "out-2"], "-1:59:00", "-1:59:55")
+    expect outcome(printed(show)) == "NOT REACHED, 86340 / 55 / 5"
+  })
+}
+
+test "controls change a day that was issued without them only if they're in its own rules" {
+  with_day(uncontrolled, _ => {
+    record_cut()
+    expect printed(show) == early
+    restart_with(court_with("{rules("")}, {rules(controls, "2026-03-11")}"))
+    expect staff(show) == CommandResult { stdout: early }
+
+    for (config, found) in [
+      (controlled, "UNDETERMINED, 86100 / 0 / 300"),
+      (uncontrolled, "REACHED, 86100 / 300 / 0"),
+    ] {
+      restart_with(config)
+      warning = staff(show).stderr
+      expect warning.contains("needs an amendment") and not warning.contains("lost")
+      expect outcome(printed(amend)) == found
+    }
+  })
+}
+
+test "a control doesn't hold where its margin is before the first instant" {
+  day = Span { from: 0, until: 4 }
+  ruled = config.parse(court_with(rules(controls.replace("10", "2"))), tzdata.load).rules[0]
+  around: Evidence = Map.of_pairs([("switch", List.filled(6, State.available))])
+  expect applied(List.filled(4, State.unavailable), "db-a", ruled, around, day)
+    == [:unobserved, :unobserved, :unavailable, :unavailable]
 }

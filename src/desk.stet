@@ -345,14 +345,17 @@ fn Desk.findings_text(self, date: time.Date, readings: Inventory) -> Text {
   proved require calendar.day_span(@court.zone, date) == readings.span
 
   // A date is judged on its own seconds and rules, the whole ledger, and each component's readings.
-  claim before describe(config, named, span, applied, probed, ledger) {
+  claim before describe(config, named, span, applied, probed, around, ledger) {
     identical(config, @court)
       and named == date
       and calendar.day_span(@court.zone, date) == span
       and @court.rules_on(date) == applied
       and (last Ledger.entries returned had and ledger == had)
-      and every name in applied.filing().components() {
-        probed.get(name) == readings.timeline(name)
+      and (every name in applied.filing().components() {
+        probed.get(name) == readings.timeline(name, span)
+      })
+      and every name in applied.control_components() {
+        around.get(name) == readings.timeline(name, span.widened(applied.margin_seconds))
       }
   }
 
@@ -362,13 +365,19 @@ fn Desk.findings_text(self, date: time.Date, readings: Inventory) -> Text {
 
   // Probes have to stay on time while this runs.
   cores.compute(() => {
-    var evidence: Evidence = Map()
-    for component in rules.filing().components() {
-      evidence[component] = readings.timeline(component)
-    }
-
-    describe(court, date, readings.span, rules, evidence, declared)
+    day = readings.span
+    probed = evidence_of(readings, rules.filing().components(), day)
+    around = evidence_of(readings, rules.control_components(), day.widened(rules.margin_seconds))
+    describe(court, date, day, rules, probed, around, declared)
   }) else fail NoAnswer {}
+}
+
+fn evidence_of(readings: Inventory, components: Set<Text>, span: Span) -> Evidence {
+  claim every name in components { result.get(name) == readings.timeline(name, span) }
+
+  var evidence: Evidence = Map()
+  for component in components { evidence[component] = readings.timeline(component, span) }
+  evidence
 }
 
 fn describe(
@@ -377,17 +386,18 @@ fn describe(
   day: Span,
   rules: Rules,
   probed: Evidence,
+  around: Evidence,
   ledger: [Entry],
 ) -> Text {
   claim before wording.of_findings(_, _, _, shown, shown_alone) {
-    findings.reports(shown, Facts { day, court: court.zone, rules, probed, ledger })
-      and shown == findings.of_day(day, court.zone, rules, probed, ledger)
-      and shown_alone == findings.uncorrected(day, court.zone, rules, probed, ledger)
+    findings.reports(shown, Facts { day, court: court.zone, rules, probed, around, ledger })
+      and shown == findings.of_day(day, court.zone, rules, probed, around, ledger)
+      and shown_alone == findings.uncorrected(day, court.zone, rules, probed, around, ledger)
   }
 
   claim wording.of_findings returned result
 
-  found = findings.of_day(day, court.zone, rules, probed, ledger)
-  uncorrected = findings.uncorrected(day, court.zone, rules, probed, ledger)
+  found = findings.of_day(day, court.zone, rules, probed, around, ledger)
+  uncorrected = findings.uncorrected(day, court.zone, rules, probed, around, ledger)
   wording.of_findings(court, date, rules, found, uncorrected)
 }

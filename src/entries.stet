@@ -55,6 +55,12 @@ pub fn Entry.is_excused(self, rules: Rules) -> Bool {
     and @made.at + rules.notice_seconds < @span.from
 }
 
+// A correction of a control's component matters in the day's margins too.
+pub fn Entry.bears_on(self, day: Span, rules: Rules) -> Bool {
+  is_of_control = @kind is :correction(fact) and rules.control_components().has(fact.component)
+  @span.overlaps(if is_of_control { day.widened(rules.margin_seconds) } else { day })
+}
+
 // For each second of the day, whether it's left out of the thresholds.
 pub fn excused_seconds(entries: [Entry], rules: Rules, day: Span) -> List<Bool> {
   claim result.size == day.size()

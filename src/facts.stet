@@ -8,13 +8,47 @@ import ./needs { Evidence, Need, State }
 import ./thresholds { Threshold, Verdict }
 import ./timelines { Span }
 
-// All that a day is judged by.
-pub spec data Facts { day: Span, court: Zone, rules: Rules, probed: Evidence, ledger: [Entry] }
+// All that a day is judged by. `probed` has the services' components for the day, and `around` has
+// the controls' components for the day with its margins.
+pub spec data Facts {
+  day: Span,
+  court: Zone,
+  rules: Rules,
+  probed: Evidence,
+  around: Evidence,
+  ledger: [Entry],
+}
+
+// Here a second may be before the day or after it.
+pub spec fn Facts.holds(self, control: Need, second: Int) -> Bool {
+  match control {
+    :component(name) => {
+      timeline = @around.get(name) else return false
+      first = max(@day.from - @rules.margin_seconds, 0)
+      state = timeline.get(@day.from + second - first) else return false
+      entries.corrected_at(state, name, @ledger, @day.from + second) is :available
+    }
+    :at_least(count, parts) => parts.count(part => @holds(part, second)) >= count
+  }
+}
+
+pub spec fn Facts.could_see(self, name: Text, second: Int) -> Bool {
+  control = @rules.control_of(name) else return true
+  every near in second - @rules.margin_seconds..second + @rules.margin_seconds + 1 {
+    @holds(control, near)
+  }
+}
 
 pub spec fn Facts.component(self, name: Text, second: Int) -> State {
   timeline = @probed.get(name) else return :unobserved
   state = timeline.get(second) else return :unobserved
-  entries.corrected_at(state, name, @ledger, @day.from + second)
+  seen = if state is :unavailable and not @could_see(name, second) {
+    State.unobserved
+  } else {
+    state
+  }
+
+  entries.corrected_at(seen, name, @ledger, @day.from + second)
 }
 
 // A group is down only if it would be even with all of its unobserved parts working.

@@ -4,6 +4,7 @@ part proofs/findings
 import zone { Zone }
 import ./calendar
 import ./config { Rules }
+import ./controls
 import ./entries { Entry }
 import ./facts { Facts }
 import ./needs { Evidence, Need, State }
@@ -18,7 +19,7 @@ pub data Findings {
   services: List<(Text, Totals)>,
   assessments: List<(Threshold, Assessment)>,
   verdict: Verdict,
-  // The staff's entries that touch this day.
+  // The staff's entries that touch this day, or correct a control's component in its margin.
   entries: List<Entry>,
 }
 
@@ -45,11 +46,13 @@ pub spec fn assesses(found: Assessment, facts: Facts, threshold: Threshold) -> B
     and found.verdict == facts.verdict_of(threshold)
 }
 
-pub spec fn touches(entry: Entry, day: Span) -> Bool {
+pub spec fn touches(entry: Entry, day: Span, rules: Rules) -> Bool {
+  is_of_control = entry.kind is :correction(fact) and rules.control_components().has(fact.component)
+  margin = if is_of_control { rules.margin_seconds } else { 0 }
   entry.span.from < entry.span.until
-    and day.from < day.until
-    and entry.span.from < day.until
-    and day.from < entry.span.until
+    and day.from - margin < day.until + margin
+    and entry.span.from < day.until + margin
+    and day.from - margin < entry.span.until
 }
 
 pub spec fn sums_up(found: Totals, facts: Facts, need: Need) -> Bool {
@@ -73,12 +76,20 @@ pub spec fn reports(found: Findings, facts: Facts) -> Bool {
     and found.verdict == facts.verdict()
 }
 
-pub fn of_day(day: Span, court: Zone, rules: Rules, probed: Evidence, ledger: [Entry]) -> Findings {
+// `around` has the timelines of the controls' components, for the day with its margins.
+pub fn of_day(
+  day: Span,
+  court: Zone,
+  rules: Rules,
+  probed: Evidence,
+  around: Evidence,
+  ledger: [Entry],
+) -> Findings {
   claim result.totals.available + result.totals.unavailable + result.totals.unobserved == day.size()
   claim result.outages.sum(outage => outage.span.size()) == result.totals.unavailable
   claim result.gaps.sum(gap => gap.span.size()) == result.totals.unobserved
 
-  spec facts = Facts { day, court, rules, probed, ledger }
+  spec facts = Facts { day, court, rules, probed, around, ledger }
   claim reports(result, facts)
   claim every service in rules.services {
     any named in result.services { named.0 == service.name }
@@ -90,11 +101,19 @@ pub fn of_day(day: Span, court: Zone, rules: Rules, probed: Evidence, ledger: [E
     }
   }
 
-  claim result.entries == ledger.filter(entry => touches(entry, day))
+  claim result.entries == ledger.filter(entry => touches(entry, day, rules))
 
-  evidence: Evidence = Map.of_pairs(
-    probed.map((name, timeline) => (copy name, entries.corrected(timeline, name, ledger, day)))
+  reach = day.widened(rules.margin_seconds)
+  sight: Evidence = Map.of_pairs(
+    around.map((name, timeline) => (copy name, entries.corrected(timeline, name, ledger, reach)))
   )
+
+  // Corrections come last, so that none is set aside.
+  evidence: Evidence = Map.of_pairs(probed.map((name, timeline) => {
+    seen = controls.applied(timeline, name, rules, sight, day)
+    (copy name, entries.corrected(seen, name, ledger, day))
+  }))
+
   filing = timelines.of_service(rules.filing(), evidence, day)
   proof filing_agrees(facts, evidence, filing)
 
@@ -122,7 +141,7 @@ pub fn of_day(day: Span, court: Zone, rules: Rules, probed: Evidence, ledger: [E
     services: services.map((name, timeline) => (copy name, timelines.totals(timeline))),
     verdict: thresholds.overall(assessments.map(((_, assessment)) => assessment.verdict)),
     assessments,
-    entries: ledger.filter(entry => entry.span.overlaps(day)),
+    entries: ledger.filter(entry => entry.bears_on(day, rules)),
   }
 }
 
@@ -132,10 +151,11 @@ pub fn uncorrected(
   court: Zone,
   rules: Rules,
   probed: Evidence,
+  around: Evidence,
   ledger: [Entry],
 ) -> Findings? {
   claim (result is none) == every entry in ledger {
-    entry.kind is :maintenance or entry.withdrawn is not none or not touches(entry, day)
+    entry.kind is :maintenance or entry.withdrawn is not none or not touches(entry, day, rules)
   }
 
   // Maintenance is excused here just as it is in the corrected result.
@@ -145,16 +165,24 @@ pub fn uncorrected(
       court,
       rules,
       probed,
+      around,
       ledger: ledger.filter(entry => entry.kind is :maintenance),
     })
   }
 
   is_corrected = ledger.any(entry => {
-    entry.kind is :correction(_) and entry.withdrawn is none and entry.span.overlaps(day)
+    entry.kind is :correction(_) and entry.withdrawn is none and entry.bears_on(day, rules)
   })
 
   if not is_corrected { return none }
-  of_day(day, court, rules, probed, ledger.filter(entry => entry.kind is not :correction(_)))
+  of_day(
+    day,
+    court,
+    rules,
+    probed,
+    around,
+    ledger.filter(entry => entry.kind is not :correction(_)),
+  )
 }
 
 fn incidents(

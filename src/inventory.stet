@@ -56,24 +56,24 @@ spec fn Inventory.says(self, component: Str, works: Bool, instant: Int) -> Bool 
   }
 }
 
-pub fn Inventory.timeline(self, component: Str) -> List<State> {
-  claim result.size == @span.size()
+pub fn Inventory.timeline(self, component: Str, span: Span) -> List<State> {
+  claim result.size == span.size()
   claim every second, state in result {
     (state is :unavailable)
-      == (@says(component, false, @span.from + second)
-        and not @says(component, true, @span.from + second))
+      == (@says(component, false, span.from + second)
+        and not @says(component, true, span.from + second))
   }
 
   claim every second, state in result {
     (state is :available)
-      == (@says(component, true, @span.from + second)
-        and not @says(component, false, @span.from + second))
+      == (@says(component, true, span.from + second)
+        and not @says(component, false, span.from + second))
   }
 
   own = @sheets.filter(sheet => sheet.source.component == component)
   worked = own.flat_map(sheet => sheet.worked)
   failed = own.flat_map(sheet => sheet.failed)
-  timelines.of_component(worked, failed, @span)
+  timelines.of_component(worked, failed, span)
 }
 
 spec fn Inventory.still_has(self, had: Sheet) -> Bool {

@@ -17,7 +17,7 @@ fn scope_of(from: Instant, until: Instant) -> Scope {
 fn seconds_down(from: Instant, until: Instant, component: Str = "portal") -> Int {
   Journal.open("data")
     .inventory(scope_of(from, until))
-    .timeline(component)
+    .timeline(component, Span { from, until })
     .count(state => state is :unavailable)
 }
 
@@ -48,7 +48,7 @@ test "a changed byte is never believed" {
   Fs.files[file][at] ^= 1
   expect Journal.open("data")
     .inventory(scope_of(0, 100))
-    .timeline("portal")
+    .timeline("portal", Span { from: 0, until: 100 })
     .all(state => state is :unobserved)
 }
 

@@ -3,7 +3,7 @@
 import random
 import time
 import tzdata
-import ./config { Rules, Service }
+import ./config { Control, Rules, Service }
 import ./entries { Correction, Entry, Signature }
 import ./findings
 import ./needs { Evidence, State }
@@ -15,17 +15,22 @@ const example: Str = embed "../court.example.json"
 const midnight = 10_800  // 1970-01-01 in São Paulo
 const day_size = 6
 
-// Filing needs a, and either b or c.
-type Part = a | b | c
+// Filing needs a, and either b or c. With controls, a's is either x or y, b's is x, and c has none.
+type Part = a | b | c | x | y
+const needed: List<Part> = [:a, :b, :c]
+const max_margin = 2
+
 type Few = Int where 0 <= it <= 7
+type Wide = Int where 0 <= it <= 11
 type Small = Int where 0 <= it <= 2
 type Act = maintenance | correction(Part, State)
 
-// It may start just before the day, and was declared `lead` seconds before it starts.
-data Declared { act: Act, from: Few, size: Few, lead: Small, is_withdrawn: Bool }
+// It may start outside the day and its margins, and was declared `lead` seconds before it starts.
+data Declared { act: Act, from: Wide, size: Few, lead: Small, is_withdrawn: Bool }
 data Limit { from: Small, size: Few, tolerated: Small }
 type Declarations = List<Declared> where it.size <= 5
 type Seconds = List<[State; 3]> where it.size == day_size
+type Around = List<[State; 2]> where it.size == day_size + 2 * max_margin
 type Limits = List<Limit> where it.size == 2
 
 data Day {
@@ -34,27 +39,57 @@ data Day {
   limits: Limits,
   counts_maintenance: Bool,
   notice: Small,
+  // It's none if there are no controls.
+  margin: Small?,
+  around: Around,
 }
 
-fn Declared.start(self) -> Int { @from - 1 }
+fn Declared.start(self) -> Int { @from - 3 }
 
 fn Declared.applies(self, second: Int) -> Bool {
   not @is_withdrawn and @start() <= second <= @start() + @size
 }
 
-fn Day.part_state(self, part: Part, second: Int) -> State {
+fn Day.correction(self, part: Part, second: Int) -> State? {
   for declared in reverse @declared {
     if declared.act is :correction(named, state) and named == part and declared.applies(second) {
       return state
     }
   }
 
-  @probed[second][Int(part)]
+  none
+}
+
+fn Day.control_probe(self, part: Part, second: Int) -> State {
+  @around[max_margin + second][Int(part is :y)]
+}
+
+fn Day.control_holds(self, part: Part, second: Int) -> Bool {
+  any_of: List<Part> = if part is :a { [:x, :y] } else { [:x] }
+  any_of.any(other => (@correction(other, second) else @control_probe(other, second)) is :available)
+}
+
+fn Day.is_set_aside(self, part: Part, second: Int) -> Bool {
+  margin = @margin else return false
+  part is not :c
+    and @probed[second][Int(part)] is :unavailable
+    and @correction(part, second) is none
+    and any near in second - margin..=second + margin { not @control_holds(part, near) }
+}
+
+fn Day.part_state(self, part: Part, second: Int) -> State {
+  if @is_set_aside(part, second) { return :unobserved }
+  @correction(part, second) else @probed[second][Int(part)]
+}
+
+fn Day.is_touched_by(self, declared: Declared) -> Bool {
+  margin = if declared.act is :correction(:x | :y, _) { @margin else 0 } else { 0 }
+  declared.start() < day_size + margin and declared.start() + declared.size >= -margin
 }
 
 // Filing is in doubt if it matters what the unobserved parts were doing.
 fn Day.state(self, second: Int) -> State {
-  parts = Part.all.map(part => @part_state(part, second))
+  parts = needed.map(part => @part_state(part, second))
   at_worst = parts[0] is :available and parts[1..].has(:available)
   at_best = parts[0] is not :unavailable and parts[1..].any(state => state is not :unavailable)
   if at_worst { :available } else if at_best { :unobserved } else { :unavailable }
@@ -115,7 +150,7 @@ fn Day.threshold_lines(self, limit: Limit) -> List<Text> {
 // The services and the components that were in this state for any of a period.
 fn Day.blame_lines(self, from: Int, until: Int, state: State) -> List<Text> {
   seconds = List.filled_by(until - from, i => from + i)
-  parts = Part.all.filter(part => seconds.any(second => @part_state(part, second) == state))
+  parts = needed.filter(part => seconds.any(second => @part_state(part, second) == state))
   var services = List<Text>()
   if parts.has(:a) { services.push("petitions") }
   if seconds.any(second => @records_state(second) == state) { services.push("records") }
@@ -187,14 +222,32 @@ fn Day.written(self) -> Text {
     }),
     excuses_maintenance: not @counts_maintenance,
     notice_seconds: @notice,
+    controls: if @margin is none {
+      []
+    } else {
+      [
+        Control { component: "b", need: :component("x") },
+        Control { component: "a", need: :at_least(1, [:component("x"), :component("y")]) },
+      ]
+    },
+    margin_seconds: @margin else 0,
   }
 
   day = Span { from: midnight, until: midnight + day_size }
   probed: Evidence =
-    Map.of(Part.all, part => (copy part.name, @probed.map(states => states[Int(part)])))
+    Map.of(needed, part => (copy part.name, @probed.map(states => states[Int(part)])))
+  margin = rules.margin_seconds
+  around: Evidence = Map.of(
+    [Part.x, Part.y],
+    part => (
+      copy part.name,
+      List.filled_by(day_size + 2 * margin, at => @control_probe(part, at - margin)),
+    ),
+  )
+
   ledger = List.filled_by(@declared.size, i => @declared[i].entry(i + 1))
-  found = findings.of_day(day, court.zone, rules, probed, ledger)
-  uncorrected = findings.uncorrected(day, court.zone, rules, probed, ledger)
+  found = findings.of_day(day, court.zone, rules, probed, around, ledger)
+  uncorrected = findings.uncorrected(day, court.zone, rules, probed, around, ledger)
   wording.of_findings(court, date, rules, found, uncorrected)
 }
 
@@ -236,7 +289,7 @@ fn named_in(day: Day, text: Str) -> List<Declared> {
 fn check_statement(day: Day) {
   text = day.written()
   is_corrected = day.declared.any(declared => {
-    declared.act is not :maintenance and any second in 0..day_size { declared.applies(second) }
+    declared.act is not :maintenance and not declared.is_withdrawn and day.is_touched_by(declared)
   })
 
   if is_corrected {
@@ -254,7 +307,12 @@ fn check_statement(day: Day) {
       == day.period_lines(state)
   }
 
-  check_what_counts(day, section(text, "Entries by staff") else panic("it's always there"))
+  listed = section(text, "Entries by staff") else panic("it's always there")
+  check_what_counts(day, listed)
+  for i, declared in day.declared {
+    kind = if declared.act is :maintenance { "maintenance" } else { "correction" }
+    expect listed.any(line => line.starts_with("{kind} {i + 1}")) == day.is_touched_by(declared)
+  }
 }
 
 test "a statement's verdicts, totals and periods are the model's" (day: Day) {
@@ -263,17 +321,21 @@ test "a statement's verdicts, totals and periods are the model's" (day: Day) {
 
 fn any_state(edit rng: random.Rng) -> State { State.all[rng.below(3)] }
 
+fn mostly_available(edit rng: random.Rng) -> State {
+  if rng.below(3) == 0 { any_state(edit rng) } else { :available }
+}
+
 // Generated days lean toward small numbers, and seldom have maintenance that's excused.
 test "so are those of days that are full of entries" (seed: u64) {
   var rng = random.new(seed)
-  for _ in 0..5 {
+  for _ in 0..10 {
     declared = List.filled_by(5, _ => Declared {
       act: if rng.below(2) == 0 {
         :maintenance
       } else {
-        :correction(Part.all[rng.below(3)], any_state(edit rng))
+        :correction(Part.all[rng.below(5)], any_state(edit rng))
       },
-      from: rng.below(8),
+      from: rng.below(12),
       size: rng.below(4),
       lead: rng.below(3),
       is_withdrawn: rng.below(4) == 0,
@@ -293,6 +355,11 @@ test "so are those of days that are full of entries" (seed: u64) {
       }),
       counts_maintenance: rng.below(4) == 0,
       notice: rng.below(2),
+      margin: if rng.below(3) == 0 { none } else { rng.below(3) },
+      around: List.filled_by(day_size + 2 * max_margin, _ => [
+        mostly_available(edit rng),
+        any_state(edit rng),
+      ]),
     })
   }
 }

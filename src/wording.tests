@@ -27,7 +27,7 @@ test "a day's findings are written out in full" {
     ("signer-3", down_for(day, 60, 60)),
   ])
 
-  found = findings.of_day(day, court.zone, court.rules[0], evidence, [])
+  found = findings.of_day(day, court.zone, court.rules[0], evidence, Map(), [])
   expect of_findings(court, date, court.rules[0], found, none) == """
     Day
       Court: Tribunal de Justiça de Exemplo
