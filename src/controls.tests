@@ -24,6 +24,12 @@ fn outcome(text: Str, title: Str = "Result") -> Text {
   "{values[0].cut_text(" (").0}, {totals.join(" / ")}"
 }
 
+const aside = "Failures set aside"
+
+fn listing(component: Str, from: Str, until: Str, length: Str) -> Text {
+  "{component}: 2026-03-10 {from}-03:00 to 2026-03-10 {until}-03:00, {length}"
+}
+
 const corrected = "Result, with corrections by staff"
 const alone = "By the probes alone"
 
@@ -52,6 +58,22 @@ test "a cut in the recorder's own link is no outage" {
       "  services: filing",
       "  unobserved components: portal",
     ]
+
+    expect text.contains("""
+        unobserved components: portal
+
+      Failures set aside
+        portal: 2026-03-10 23:10:00-03:00 to 2026-03-10 23:15:00-03:00, 300 s (00:05:00)
+
+      Entries by staff
+      """)
+    expect section(text, "Definition in force since 2026-01-01")[1..] == [
+      "the control for portal is at least 1 of (out-1, out-2)",
+      "the control for db-b is switch",
+      "the control for db-a is switch",
+      "the margin is 10 s",
+    ]
+    expect section(text, "How to read this").any(line => line.contains("is set aside"))
   })
 }
 
@@ -60,7 +82,7 @@ test "a failure counts while its control holds" {
     record_cut()
     record_working(["out-2"])
     text = printed(show)
-    expect outcome(text) == "REACHED, 86100 / 300 / 0"
+    expect outcome(text) == "REACHED, 86100 / 300 / 0" and section(text, aside) == ["None."]
     expect section(text, "Outages")[2] == "  failed components: portal"
   })
 }
@@ -72,6 +94,7 @@ test "a failure is set aside for the margin around a control that fails or has n
     text = printed(preview)
     expect outcome(text) == "UNDETERMINED, 79200 / 3595 / 3605"
     expect section(text, "Outages").count(line => line.starts_with("2026")) == 2
+    expect section(text, aside) == [listing("portal", "10:29:50", "11:29:55", "3605 s (01:00:05)")]
 
     restart_with(court_with(rules(controls.replace("10", "0"))))
     expect outcome(printed(preview)) == "REACHED, 79200 / 3615 / 3585"
@@ -82,7 +105,7 @@ test "a probe that worked stands, whatever its control did" {
   with_day(controlled, _ => {
     record_failure(["out-1", "out-2"], "10:30:00", "11:29:45")
     text = printed(show)
-    expect outcome(text) == "NOT REACHED, 86400 / 0 / 0"
+    expect outcome(text) == "NOT REACHED, 86400 / 0 / 0" and section(text, aside) == ["None."]
   })
 }
 
@@ -91,12 +114,25 @@ test "substitutes and blame follow from what's left" {
     record_failure(["db-a", "switch"], "10:00", "12:00")
     one = printed(preview)
     expect outcome(one) == "NOT REACHED, 86400 / 0 / 0"
+    expect section(one, aside) == [listing("db-a", "10:00:00", "12:00:00", "7200 s (02:00:00)")]
 
     record_failure(["db-b"], "10:00", "12:00")
     record_failure(["portal"], "11:00", "11:30")
     both = printed(preview)
     expect outcome(both) == "UNDETERMINED, 79200 / 1800 / 5400"
     expect section(both, "Outages")[2] == "  failed components: portal"
+    expect section(both, aside)
+      == ["db-a", "db-b"].map(name => listing(name, "10:00:00", "12:00:00", "7200 s (02:00:00)"))
+  })
+}
+
+test "what's set aside is listed by start, and then by name" {
+  with_day(controlled, _ => {
+    record_failure(["out-1", "out-2", "switch"], "09:00", "13:00")
+    record_failure(["db-a"], "11:00", "12:00")
+    record_failure(["portal", "db-b"], "10:00", "12:00")
+    expect section(printed(show), aside).map(line => copy line.cut(':').0)
+      == ["db-b", "portal", "db-a"]
   })
 }
 
@@ -106,6 +142,7 @@ test "a correction of the component itself is never set aside" {
     correct("portal unavailable", "10T23:10", "10T23:12")
     text = printed(show)
     expect outcome(text, corrected) == "REACHED, 86100 / 120 / 180"
+    expect section(text, aside) == [listing("portal", "23:12:00", "23:15:00", "180 s (00:03:00)")]
     expect outcome(text, alone) == "UNDETERMINED, 86100 / 0 / 300"
   })
 }

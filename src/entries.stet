@@ -36,6 +36,12 @@ pub spec fn is_excused_at(entries: [Entry], rules: Rules, instant: Int) -> Bool 
     and any entry in entries { applies(entry, instant) and gave_notice(entry, rules) }
 }
 
+pub spec fn is_corrected_at(component: Str, entries: [Entry], instant: Int) -> Bool {
+  any entry in entries {
+    applies(entry, instant) and entry.kind is :correction(fact) and fact.component == component
+  }
+}
+
 // A component's state by the latest correction that applies to it, or else by its probe.
 pub spec fn corrected_at(probed: State, component: Str, entries: [Entry], instant: Int) -> State {
   latest = entries.last() else return probed

@@ -51,6 +51,15 @@ pub spec fn Facts.component(self, name: Text, second: Int) -> State {
   entries.corrected_at(seen, name, @ledger, @day.from + second)
 }
 
+// Whether the probe failed while the recorder may have been blind, and staff haven't said
+// otherwise.
+pub spec fn Facts.is_set_aside(self, name: Text, second: Int) -> Bool {
+  timeline = @probed.get(name) else return false
+  timeline.get(second) == :unavailable
+    and not @could_see(name, second)
+    and not entries.is_corrected_at(name, @ledger, @day.from + second)
+}
+
 // A group is down only if it would be even with all of its unobserved parts working.
 pub spec fn Facts.state(self, need: Need, second: Int) -> State {
   match need {

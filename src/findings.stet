@@ -16,6 +16,8 @@ pub data Findings {
   totals: Totals,
   outages: List<Incident>,
   gaps: List<Incident>,
+  // By start, and then by name.
+  set_aside: List<SetAside>,
   services: List<(Text, Totals)>,
   assessments: List<(Threshold, Assessment)>,
   verdict: Verdict,
@@ -26,6 +28,9 @@ pub data Findings {
 // A time when filing was unavailable, or unobserved, with the services and the components that were
 // in that state for any of it.
 pub data Incident { span: Span, services: List<Text>, components: List<Text> }
+
+// An unbroken period in which a component's probe failed, but its control didn't back that up.
+pub data SetAside { component: Text, span: Span }
 
 // Whether each second in this state is in just one of the incidents, and no other second is in any.
 pub spec fn lists(found: [Incident], facts: Facts, state: State) -> Bool {
@@ -138,6 +143,7 @@ pub fn of_day(
     totals: timelines.totals(filing),
     outages: incidents(day, filing, :unavailable, services, evidence),
     gaps: incidents(day, filing, :unobserved, services, evidence),
+    set_aside: set_aside(day, rules, probed, evidence, ledger),
     services: services.map((name, timeline) => (copy name, timelines.totals(timeline))),
     verdict: thresholds.overall(assessments.map(((_, assessment)) => assessment.verdict)),
     assessments,
@@ -183,6 +189,30 @@ pub fn uncorrected(
     around,
     ledger.filter(entry => entry.kind is not :correction(_)),
   )
+}
+
+// The seconds in which `evidence` differs from what it would be with no controls.
+fn set_aside(
+  day: Span,
+  rules: Rules,
+  probed: Evidence,
+  evidence: Evidence,
+  ledger: [Entry],
+) -> List<SetAside> {
+  var found = List<SetAside>()
+  for component, timeline in probed {
+    if rules.control_of(component) is none { continue }
+    (unchecked, checked) =
+      (entries.corrected(timeline, component, ledger, day), evidence[component])
+    differs = List.filled_by(day.size(), second => unchecked[second] != checked[second])
+    for period in timelines.periods(differs, true) {
+      span = Span { from: day.from + period.from, until: day.from + period.until }
+      found.push(SetAside { component, span })
+    }
+  }
+
+  found.sort_by(period => (period.span.from, period.component[..]))
+  found
 }
 
 fn incidents(

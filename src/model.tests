@@ -129,6 +129,10 @@ fn Day.verdict(self, limits: [Limit]) -> Str {
 fn clock(seconds: Int) -> Text { "00:00:{seconds.zero_pad(2)}" }
 fn length(seconds: Int) -> Text { "{seconds} s ({clock(seconds)})" }
 
+fn period(from: Int, until: Int) -> Text {
+  "1970-01-01 {clock(from)}-03:00 to 1970-01-01 {clock(until)}-03:00, {length(until - from)}"
+}
+
 fn Day.outcome(self) -> List<Text> {
   states = List.filled_by(day_size, second => @state(second))
   [
@@ -178,9 +182,7 @@ fn Day.period_lines(self, state: State) -> List<Text> {
   for until in 0..=day_size {
     if until < day_size and @state(until) == state { continue }
     if from < until {
-      lines.push(
-        "1970-01-01 {clock(from)}-03:00 to 1970-01-01 {clock(until)}-03:00, {length(until - from)}"
-      )
+      lines.push(period(from, until))
       lines.append(@blame_lines(from, until, state))
     }
 
@@ -188,6 +190,23 @@ fn Day.period_lines(self, state: State) -> List<Text> {
   }
 
   if lines.is_empty() { ["None."] } else { lines }
+}
+
+fn Day.set_aside_lines(self) -> List<Text>? {
+  if @margin is none { return none }
+
+  var lines = List<Text>()
+  for from in 0..day_size {
+    for part in needed {
+      if from > 0 and @is_set_aside(part, from - 1) { continue }
+      var until = from
+      while until < day_size and @is_set_aside(part, until) { until += 1 }
+      if from < until { lines.push("{part.name}: {period(from, until)}") }
+    }
+  }
+
+  if lines.is_empty() { lines.push("None.") }
+  lines
 }
 
 fn Declared.entry(self, number: Int) -> Entry {
@@ -306,6 +325,8 @@ fn check_statement(day: Day) {
     expect section(text, title)?.filter(line => not line.starts_with("  see:"))
       == day.period_lines(state)
   }
+
+  expect section(text, "Failures set aside") == day.set_aside_lines()
 
   listed = section(text, "Entries by staff") else panic("it's always there")
   check_what_counts(day, listed)

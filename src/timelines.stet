@@ -94,7 +94,7 @@ pub fn totals(timeline: [State]) -> Totals {
 pub data Period { from: Size, until: Size }
 
 // Lists the periods that the timeline spends in this state.
-pub fn periods(timeline: [State], state: State) -> List<Period> {
+pub fn periods<T: Equal + Plain>(timeline: [T], state: T) -> List<Period> {
   // They have only seconds of that state, and never overlap or touch.
   claim every period in result { period.from < period.until <= timeline.size }
   claim every period in result {

@@ -70,10 +70,7 @@ pub fn of_findings(
       "Outages",
       found.outages.flat_map(outage => incident(court.zone, outage, "failed", found.entries)),
     ),
-    section(
-      "Unobserved periods",
-      found.gaps.flat_map(gap => incident(court.zone, gap, "unobserved", found.entries)),
-    ),
+    unobserved_sections(court.zone, rules, found),
     section(
       "Entries by staff",
       found.entries.flat_map(entry => entry_on_day(court.zone, entry, rules, found.entries)),
@@ -81,14 +78,49 @@ pub fn of_findings(
     section("Services", found.services.map(((name, totals)) => "{name}: {in_brief(totals)}")),
     section(
       "Definition in force since {rules.since}",
-      rules.services.map(service => "{service.name} needs {need_words(service.need)}"),
+      rules.services.map(service => "{service.name} needs {need_words(service.need)}")
+        + control_lines(rules),
     ),
-    section("How to read this", [
-      "Filing is unavailable while any of its services is.",
-      "Unobserved time is neither an outage nor working service: nobody saw which it was.",
-      "A period includes its start, but not its end.",
-    ]),
+    section("How to read this", explanation(rules)),
   ].join("\n")
+}
+
+fn unobserved_sections(court: Zone, rules: Rules, found: Findings) -> Text {
+  gaps = section(
+    "Unobserved periods",
+    found.gaps.flat_map(gap => incident(court, gap, "unobserved", found.entries)),
+  )
+
+  if rules.controls.is_empty() { return gaps }
+  gaps + "\n" + section("Failures set aside", found.set_aside.map(period => {
+    "{period.component}: {calendar.show_span(court, period.span)}, {length(period.span.size())}"
+  }))
+}
+
+fn control_lines(rules: Rules) -> List<Text> {
+  if rules.controls.is_empty() { return [] }
+  rules.controls.map(control => "the control for {control.component} is {need_words(control.need)}")
+    + ["the margin is {rules.margin_seconds} s"]
+}
+
+fn explanation(rules: Rules) -> List<Text> {
+  var lines: List<Text> = [
+    "Filing is unavailable while any of its services is.",
+    "Unobserved time is neither an outage nor working service: nobody saw which it was.",
+    "A period includes its start, but not its end.",
+  ]
+
+  if not rules.controls.is_empty() {
+    lines.append([
+      "A control shows that the recorder could see a component. A failed probe counts only if the",
+      "  control was available in that second, and for the margin before and after it.",
+      "Otherwise the failure is set aside, since the fault may have been the recorder's own, and the",
+      "  component is unobserved. Each such period is listed, even if a substitute kept filing up.",
+      "A correction by staff is never set aside.",
+    ])
+  }
+
+  lines
 }
 
 fn result_sections(found: Findings, uncorrected: Findings?) -> Text {
