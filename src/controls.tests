@@ -1,10 +1,10 @@
 import tzdata
-import server/scenarios { CommandResult }
+import server/scenarios { CommandResult, move_clock, wait }
 import ./controlled_day {
   controlled, controls, court_with, record_cut, record_failure, record_working, restart_with, rules,
   uncontrolled, with_day,
 }
-import ./scenes { printed, staff }
+import ./scenes { printed, refused, staff }
 
 with scenarios
 
@@ -212,4 +212,25 @@ test "a control doesn't hold where its margin is before the first instant" {
   around: Evidence = Map.of_pairs([("switch", List.filled(6, State.available))])
   expect applied(List.filled(4, State.unavailable), "db-a", ruled, around, day)
     == [:unobserved, :unobserved, :unavailable, :unavailable]
+}
+
+test "a statement waits for the margin too" {
+  (config, ready) = each((uncontrolled, 15), (controlled, 25))
+  with_day(config, _ => {
+    move_clock(18h + 1m + Duration.from_seconds(ready - 2))
+    expect refused("statement 2027-03-01").contains("until 2027-03-02 00:01:{ready}-03:00")
+    wait(1s)
+    expect printed("statement 2027-03-01").contains("Issued 2027-03-02 00:01:{ready}-03:00")
+  })
+}
+
+test "an amendment waits for a margin that was added since the statement" {
+  with_day(uncontrolled, _ => {
+    move_clock(18h + 2m)
+    _ = printed("statement 2027-03-01")
+    restart_with(court_with(rules(controls.replace("10", "600"))))
+    expect refused("amend 2027-03-01 --reason controls").contains("until 2027-03-02 00:11:15-03:00")
+    move_clock(10m)
+    expect printed("amend 2027-03-01 --reason controls").starts_with("AMENDMENT 1 TO")
+  })
 }

@@ -238,9 +238,12 @@ fn Desk.keep(self, date: time.Date, readings: Inventory) -> Text {
 }
 
 fn Desk.issue_statement(self, date: time.Date, user: Int) -> Answer {
-  // A day that isn't over would be fixed for good with its last hours unobserved.
+  // A day that isn't over would be fixed for good with its last hours unobserved, and one whose
+  // margin isn't with its last failures set aside.
   claim before Archive.issue(_, _, _, _) {
-    calendar.day_span(@court.zone, date) is some(day) and any now returned at { at >= day.until }
+    calendar.day_span(@court.zone, date) is some(day)
+      and @court.rules_on(date) is some(rules)
+      and any now returned at { at >= day.until + rules.margin_seconds }
   }
 
   // What staff are given is what was issued.
@@ -250,13 +253,9 @@ fn Desk.issue_statement(self, date: time.Date, user: Int) -> Answer {
     }
   }
 
-  settling = probes.settling_time(@court.schedule).seconds()
-  ready = Instant.of(@day_span(date).until + settling) else fail refusal("{date} is out of range")
-  if now() < ready {
-    fail refusal("{date} can't be issued until {calendar.show(@court.zone, ready)}, so try preview")
-  }
-
-  readings = @journal.inventory(@scope(date))
+  scope = @scope(date)
+  @check_settled(date, scope)
+  readings = @journal.inventory(scope)
   document = Document {
     findings: @findings_text(date, readings),
     heading: wording.statement_heading(@court.zone, date, @keep(date, readings), now(), user),
@@ -264,6 +263,15 @@ fn Desk.issue_statement(self, date: time.Date, user: Int) -> Answer {
 
   @archive.issue(date, 0, document)
   Answer { text: document.text() }
+}
+
+// Fails until the probes of the scope's last second are in.
+fn Desk.check_settled(self, date: time.Date, scope: Scope) {
+  settling = probes.settling_time(@court.schedule).seconds()
+  ready = Instant.of(scope.reach.until + settling) else fail refusal("{date} is out of range")
+  if now() < ready {
+    fail refusal("{date} can't be issued until {calendar.show(@court.zone, ready)}, so try preview")
+  }
 }
 
 // It's safe to try this again after a failure, since the same findings aren't issued twice in a
@@ -287,8 +295,12 @@ fn Desk.amend(self, date: time.Date, made: Signature) -> Answer {
   issued = @archive.documents(date)
   latest = issued.last() else fail refusal("{date} has no statement to amend")
 
+  // The margin may have been added or lengthened since the statement waited for it.
+  scope = @scope(date)
+  if not scope.control_components.is_empty() { @check_settled(date, scope) }
+
   // They're read just once, so that the readings that are checked are the ones that are judged.
-  readings = @journal.inventory(@scope(date))
+  readings = @journal.inventory(scope)
   if @loss(date, latest, readings) is some(loss) { fail refusal(loss) }
 
   found = @findings_text(date, readings)
