@@ -40,7 +40,7 @@ kill $!
 |-|-|
 | `init --data FOLDER` | Prepares a missing or empty folder, once, for a new recorder. The daemon won't start on a folder that's missing or unprepared, as when its disk isn't mounted. One that an earlier version used needs no `init` |
 | `preview DATE` | Shows what the records say now, without issuing anything |
-| `statement DATE` | Issues the statement the first time, once the day is over. After that it prints the same one and its amendments, and warns if the findings have since changed, or readings have been lost |
+| `statement DATE` | Issues the statement the first time, once the day and its margin are over. After that it prints the same one and its amendments, and warns if the findings have since changed, or readings have been lost |
 | `amend DATE` | Issues the changed findings as the next numbered amendment, unless readings have been lost |
 | `maintenance` | Declares maintenance. It's refused if one of its seconds is later than the recorder's clock, and yet has a reading |
 | `correct COMPONENT STATE` | Says that a component was really `available`, `unavailable` or `unobserved` |
@@ -65,6 +65,12 @@ its folder has to exist. It takes one line of JSON, such as
   - **`thresholds`** are each reached by at least `seconds` of downtime, unbroken or not, between
     `from` and `until`. So "more than an hour" is 3601. Reaching any one is enough. The verdict is
     *undetermined* if it hangs on the unobserved time.
+  - **`controls`** says, for any component that a service needs, what shows that the recorder could
+    see it. It's written like a service's need, over probed components that no service in the set
+    needs, and *holds* while that's available. A failed probe counts only if its control holds in
+    that second and for **`margin_seconds`** (0 to 3600, which has to be stated) before and after it.
+    Otherwise it's *set aside*: the component is unobserved, and the statement lists the period under
+    "Failures set aside". A probe that worked always stands, and so does a correction.
   - **`excuses_maintenance`**, if true, leaves maintenance out of the thresholds when it was
     declared more than `notice_seconds` before it began. Rules that excuse it have to state that
     number. **With 0, staff can stop the count during an outage,** by declaring maintenance from the
@@ -73,6 +79,14 @@ its folder has to exist. It takes one line of JSON, such as
     ask for more.
 - **`staff_group`** is the number of a group that may use the socket. Without it, only the daemon's
   own user may. Every entry and document records the user who asked for it.
+
+**Choose controls that are on the recorder's path but not the court's.** The portal's might be two
+unrelated sites, reached over the link that the recorder reaches the portal by. If that's also the
+court's own link, its failing is set aside, though lawyers really couldn't file. Make the margin at
+least `timeout_seconds`, since probes in flight notice a cut at different moments. **A cut that the
+controls' probes miss goes unnoticed,** as when it falls between two of them, and the failures that
+it causes still count. If a control's probes are new, put it in a new set of rules, since a day
+that has no readings for them would have every failure set aside.
 
 The data folder has the probes' evidence in readings/, the staff's entries in ledger.json, and the
 issued documents, as plain text, in statements/. register/ has each document's checksum, and
@@ -86,7 +100,7 @@ If a day loses a reading that it had when its latest document was issued, `state
 name the file, and the day can't be amended until the reading is back. The order of a file's lines
 doesn't matter, so if it has grown since its backup, append the backup to it. Old readings can be
 deleted once their days need no more amendments. Their folders go by the date in UTC, so one may
-serve two of the court's days. A document from before there were inventories has no such protection.
+serve two of the court's days, and a day's controls need their readings in its margins too. A document from before there were inventories has no such protection.
 
 If only an older ledger.json can be found, remove the highest-numbered seals until it's accepted.
 The later entries are then gone and their numbers will be used again, so declare them afresh, in

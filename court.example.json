@@ -9,7 +9,10 @@
     "database-b": ["pg_isready", "-h", "db-b.example"],
     "signer-1": ["curl", "-fsS", "https://signer-1.example/health"],
     "signer-2": ["curl", "-fsS", "https://signer-2.example/health"],
-    "signer-3": ["curl", "-fsS", "https://signer-3.example/health"]
+    "signer-3": ["curl", "-fsS", "https://signer-3.example/health"],
+    "outside-1": ["curl", "-fsS", "https://unrelated-1.example/"],
+    "outside-2": ["curl", "-fsS", "https://unrelated-2.example/"],
+    "switch": ["ping", "-c", "1", "recorder-switch.example"]
   },
   "rules": [
     {
@@ -18,6 +21,15 @@
         "case records": {"all": ["portal", {"any": ["database-a", "database-b"]}]},
         "petitions": {"all": ["portal", {"at_least": 2, "of": ["signer-1", "signer-2", "signer-3"]}]}
       },
+      "controls": {
+        "portal": {"any": ["outside-1", "outside-2"]},
+        "database-a": "switch",
+        "database-b": "switch",
+        "signer-1": "switch",
+        "signer-2": "switch",
+        "signer-3": "switch"
+      },
+      "margin_seconds": 10,
       "thresholds": [
         {"from": "06:00", "until": "23:00", "seconds": 3601},
         {"from": "23:00", "until": "24:00", "seconds": 1}

@@ -21,6 +21,8 @@ test "the example is read" {
     :at_least(1, [:component("database-a"), :component("database-b")]),
   ])
   expect config.rules[0].thresholds[1] == Threshold { from: 82_800, until: 86_400, seconds: 1 }
+  expect config.rules[0].controls.map(control => copy control.component).sorted()
+    == config.rules[0].filing().components().keys().sorted()
 }
 
 test "maintenance counts unless the rules excuse it" {
@@ -69,9 +71,10 @@ test "a day is judged by the rules of its own date" {
 
 test "the rules come in order, and the latest have all their probes" {
   expect parsed(with_earlier_rules("2027-01-01")) fails json.Error { path: "rules[1].since", .. }
-  expect parsed(
-    with_earlier_rules("2020-06-01").replace(`"signer-3"]`, `"mainframe"]`)
-  ) fails json.Error { path: "rules[1]", .. }
+  retired = with_earlier_rules("2020-06-01")
+    .replace(`"signer-3"]`, `"mainframe"]`)
+    .replace(`"signer-3": "switch"`, `"mainframe": "switch"`)
+  expect parsed(retired) fails json.Error { path: "rules[1]", .. }
 }
 
 // With no service, threshold or part, a day would seem to be judged though nothing was looked at.

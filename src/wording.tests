@@ -27,8 +27,9 @@ test "a day's findings are written out in full" {
     ("signer-3", down_for(day, 60, 60)),
   ])
 
-  found = findings.of_day(day, court.zone, court.rules[0], evidence, Map(), [])
-  expect of_findings(court, date, court.rules[0], found, none) == """
+  rules = Rules { ..court.rules[0], controls: [], margin_seconds: 0 }
+  found = findings.of_day(day, court.zone, rules, evidence, Map(), [])
+  expect of_findings(court, date, rules, found, none) == """
     Day
       Court: Tribunal de Justiça de Exemplo
       Date: 2027-01-06 in America/Sao_Paulo, 86400 s (24:00:00)
