@@ -9,11 +9,12 @@ import time
 PROGRAM = os.environ["PROGRAM"]
 
 
-def configure(probes, services, **settings):
+def configure(probes, services, more_rules=None, **settings):
     rules = {
         "since": "2020-01-01",
         "services": services,
         "thresholds": [{"from": "06:00", "until": "23:00", "seconds": 3601}],
+        **(more_rules or {}),
     }
     config = {
         "court": "Tribunal de Teste",
