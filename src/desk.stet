@@ -198,8 +198,12 @@ fn Desk.loss(self, date: time.Date, document: Document, readings: Inventory) -> 
     Inventory.checksum(readings) returned cited or any split(earlier, scope) returned parts {
       Inventories.load(_, date, cited) returned earlier
         and @is_scope_of(date, scope)
-        and readings.lost_since(parts.0).is_empty()
-        and any Journal.reread(_, _) returned found { found.lost_since(parts.1).is_empty() }
+        and (any lost_between(had, later) returned lost {
+          lost.is_empty() and had == parts.0 and later == readings
+        })
+        and any lost_between(had, later) returned lost {
+          lost.is_empty() and had == parts.1 and Journal.reread(_, had) returned later
+        }
     }
   }
 
@@ -209,11 +213,12 @@ fn Desk.loss(self, date: time.Date, document: Document, readings: Inventory) -> 
   // If the controls, the margin or the time zone have changed, the day's scope may not have all
   // that the document rests on. Only the rest is read afresh, so what's judged is what's checked.
   (inside, outside) = split(@inventories.load(date, checksum), @scope(date))
-  var lost = lost_between(inside, readings)
-  for source in lost_between(outside, @journal.reread(outside)) { lost.push_unique(source) }
+  lost = lost_between(inside, readings) + lost_between(outside, @journal.reread(outside))
 
   if lost.is_empty() { return none }
-  files = lost.map(source => "{@journal.file(source.date, source.component).display()}").join(", ")
+  files = Set.of(lost)
+    .map(source => "{@journal.file(source.date, source.component).display()}")
+    .join(", ")
   "readings have been lost or damaged since {date} was last issued, so restore {files}"
 }
 

@@ -1,5 +1,5 @@
 // What staff have declared, and how it bears on a day.
-import ./config { Line, Rules }
+import ./config { Line, Margin, Rules }
 import ./needs { State }
 import ./timelines { Instant, Span }
 
@@ -62,9 +62,9 @@ pub fn Entry.is_excused(self, rules: Rules) -> Bool {
 }
 
 // A correction of a control's component matters in the day's margins too.
-pub fn Entry.bears_on(self, day: Span, rules: Rules) -> Bool {
-  is_of_control = @kind is :correction(fact) and rules.control_components().has(fact.component)
-  @span.overlaps(if is_of_control { day.widened(rules.margin_seconds) } else { day })
+pub fn Entry.bears_on(self, day: Span, control_components: Set<Text>, margin: Margin) -> Bool {
+  is_of_control = @kind is :correction(fact) and control_components.has(fact.component)
+  @span.overlaps(if is_of_control { day.widened(margin) } else { day })
 }
 
 // For each second of the day, whether it's left out of the thresholds.

@@ -222,4 +222,26 @@ proof fn maintenance_hides_nothing(before: Facts, entry: Entry, need: Need, seco
       maintenance_hides_nothing(before, entry, part, second)
     }
   }
+
+  if need is :component(name) and before.rules.control_of(name) is some(control) {
+    spec margin = before.rules.margin_seconds
+    prove every near in second - margin..second + margin + 1 {
+      after.holds(control, near) == before.holds(control, near)
+    } by {
+      maintenance_leaves_controls(before, entry, control, near)
+    }
+  }
+}
+
+proof fn maintenance_leaves_controls(before: Facts, entry: Entry, control: Need, second: Int) {
+  require entry.kind is :maintenance
+
+  spec after = Facts { ..before, ledger: before.ledger + [entry] }
+  claim after.holds(control, second) == before.holds(control, second)
+
+  if control is :at_least(_, parts) {
+    prove every part in parts { after.holds(part, second) == before.holds(part, second) } by {
+      maintenance_leaves_controls(before, entry, part, second)
+    }
+  }
 }

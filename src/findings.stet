@@ -113,11 +113,15 @@ pub fn of_day(
     around.map((name, timeline) => (copy name, entries.corrected(timeline, name, ledger, reach)))
   )
 
+  prove holds_controls(sight, facts)
+
   // Corrections come last, so that none is set aside.
   evidence: Evidence = Map.of_pairs(probed.map((name, timeline) => {
     seen = controls.applied(timeline, name, rules, sight, day)
     (copy name, entries.corrected(seen, name, ledger, day))
   }))
+
+  proof sight_agrees(facts, sight)
 
   filing = timelines.of_service(rules.filing(), evidence, day)
   proof filing_agrees(facts, evidence, filing)
@@ -137,6 +141,7 @@ pub fn of_day(
   proof assessments_agree(facts, seconds)
   proof services_agree(facts, evidence, services)
   assessments = rules.thresholds.map(threshold => (threshold, threshold.assess(seconds)))
+  control_components = rules.control_components()
 
   Findings {
     day,
@@ -147,7 +152,7 @@ pub fn of_day(
     services: services.map((name, timeline) => (copy name, timelines.totals(timeline))),
     verdict: thresholds.overall(assessments.map(((_, assessment)) => assessment.verdict)),
     assessments,
-    entries: ledger.filter(entry => entry.bears_on(day, rules)),
+    entries: ledger.filter(entry => entry.bears_on(day, control_components, rules.margin_seconds)),
   }
 }
 
@@ -176,8 +181,11 @@ pub fn uncorrected(
     })
   }
 
+  control_components = rules.control_components()
   is_corrected = ledger.any(entry => {
-    entry.kind is :correction(_) and entry.withdrawn is none and entry.bears_on(day, rules)
+    entry.kind is :correction(_)
+      and entry.withdrawn is none
+      and entry.bears_on(day, control_components, rules.margin_seconds)
   })
 
   if not is_corrected { return none }

@@ -30,10 +30,26 @@ pub fn Scope.span_in(self, source: Source) -> Span? {
   if calendar.utc_dates(span).has(source.date) { span } else { none }
 }
 
+spec fn Sheet.readings(self, works: Bool) -> [Span] {
+  if works { @worked } else { @failed }
+}
+
 pub fn Sheet.is_empty(self) -> Bool { @worked.is_empty() and @failed.is_empty() }
 
 // Just the readings that are in the scope, or just those that aren't.
 pub fn Inventory.part(self, scope: Scope, is_inside: Bool) -> Inventory {
+  claim every had in @sheets {
+    every works: Bool {
+      every seen in had.readings(works) {
+        if is_wanted(seen, scope.span_in(had.source)) == is_inside {
+          any sheet in result.sheets {
+            sheet.source == had.source and sheet.readings(works).has(seen)
+          }
+        }
+      }
+    }
+  }
+
   sheets = @sheets.map(sheet => sheet.part(scope.span_in(sheet.source), is_inside))
   Inventory { span: @span, sheets: sheets.filter(sheet => not sheet.is_empty()) }
 }

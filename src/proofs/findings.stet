@@ -9,6 +9,55 @@ spec fn holds_components(evidence: Evidence, facts: Facts) -> Bool {
   }
 }
 
+spec fn holds_controls(sight: Evidence, facts: Facts) -> Bool {
+  every name: Text {
+    every second in -facts.rules.margin_seconds..facts.day.size() + facts.rules.margin_seconds {
+      controls.holds_at(:component(name), sight, facts.rules.margin_seconds, facts.day, second)
+        == facts.holds(:component(name), second)
+    }
+  }
+}
+
+proof fn control_agrees(facts: Facts, sight: Evidence, control: Need, second: Int) {
+  spec margin = facts.rules.margin_seconds
+
+  require holds_controls(sight, facts), -margin <= second < facts.day.size() + margin
+
+  claim controls.holds_at(control, sight, margin, facts.day, second) == facts.holds(control, second)
+
+  if control is :at_least(_, parts) {
+    prove every part in parts {
+      controls.holds_at(part, sight, margin, facts.day, second) == facts.holds(part, second)
+    } by {
+      control_agrees(facts, sight, part, second)
+    }
+  }
+}
+
+proof fn sight_agrees(facts: Facts, sight: Evidence) {
+  spec margin = facts.rules.margin_seconds
+
+  require holds_controls(sight, facts)
+
+  claim every name: Text {
+    every second in 0..facts.day.size() {
+      if facts.rules.control_of(name) is some(control) {
+        controls.holds_around(control, sight, margin, facts.day, second)
+          == facts.could_see(name, second)
+      }
+    }
+  }
+
+  prove every control in facts.rules.controls {
+    every second in -margin..facts.day.size() + margin {
+      controls.holds_at(control.need, sight, margin, facts.day, second)
+        == facts.holds(control.need, second)
+    }
+  } by {
+    control_agrees(facts, sight, control.need, second)
+  }
+}
+
 spec fn follows(timeline: [State], evidence: Evidence, need: Need, day: Span) -> Bool {
   timeline.size == day.size()
     and every second, state in timeline { state == need.state_at(evidence, second) }
