@@ -52,6 +52,22 @@ pub spec fn corrected_at(probed: State, component: Str, entries: [Entry], instan
   }
 }
 
+// Where a correction applies, what the probe said makes no difference. Elsewhere it stands.
+pub proof fn correction_overrides(component: Str, entries: [Entry], instant: Int) {
+  claim every probed: State {
+    corrected_at(probed, component, entries, instant)
+      == if is_corrected_at(component, entries, instant) {
+        corrected_at(:unobserved, component, entries, instant)
+      } else {
+        probed
+      }
+  }
+
+  if not entries.is_empty() {
+    correction_overrides(component, entries[..entries.size - 1], instant)
+  }
+}
+
 pub fn Entry.is_excused(self, rules: Rules) -> Bool {
   claim result == (rules.excuses_maintenance and @withdrawn is none and gave_notice(self, rules))
 

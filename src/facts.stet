@@ -185,6 +185,85 @@ pub proof fn verdict_is_true(facts: Facts, history: [Set<Text>]) {
   }
 }
 
+// Whether the need fails on nothing but staff's corrections, and probes that failed with no control
+// or with one that held in that second and throughout the margin.
+pub spec fn Facts.is_seen_down(self, need: Need, second: Int) -> Bool {
+  match need {
+    :component(name) => entries.corrected_at(:unobserved, name, @ledger, @day.from + second)
+        is :unavailable
+      or (needs.component_state(@probed, name, second) is :unavailable and @could_see(name, second))
+    :at_least(count, parts) => parts.count(part => not @is_seen_down(part, second)) < count
+  }
+}
+
+// The recorder's own blindness is never certified as an outage.
+pub proof fn outage_was_seen(facts: Facts, second: Int) {
+  require facts.filing(second) is :unavailable
+  claim any service in facts.rules.services { facts.is_seen_down(service.need, second) }
+
+  prove every service in facts.rules.services {
+    if facts.state(service.need, second) is :unavailable {
+      facts.is_seen_down(service.need, second)
+    }
+  } by {
+    failure_was_seen(facts, service.need, second)
+  }
+}
+
+proof fn failure_was_seen(facts: Facts, need: Need, second: Int) {
+  claim if facts.state(need, second) is :unavailable { facts.is_seen_down(need, second) }
+
+  match need {
+    :component(name) => entries.correction_overrides(name, facts.ledger, facts.day.from + second)
+    :at_least(_, parts) => prove every part in parts {
+      if facts.state(part, second) is :unavailable { facts.is_seen_down(part, second) }
+    } by {
+      failure_was_seen(facts, part, second)
+    }
+  }
+}
+
+spec fn only_adds_doubt(without: State, checked: State) -> Bool {
+  checked == without or (without is :unavailable and checked is :unobserved)
+}
+
+spec fn Facts.without_controls(self) -> Facts {
+  Facts { ..self, rules: Rules { ..@rules, controls: [], margin_seconds: 0 } }
+}
+
+// Controls can't give a lawyer more time, and can't be what denies it.
+pub proof fn controls_only_add_doubt(facts: Facts) {
+  spec bare = facts.without_controls()
+  claim every second in 0..facts.day.size() {
+    only_adds_doubt(bare.filing(second), facts.filing(second))
+  }
+
+  claim if facts.verdict() is :reached { bare.verdict() is :reached }
+  claim if facts.verdict() is :not_reached { bare.verdict() is :not_reached }
+
+  prove every second in 0..facts.day.size() {
+    every service in facts.rules.services {
+      only_adds_doubt(bare.state(service.need, second), facts.state(service.need, second))
+    }
+  } by {
+    need_only_gains_doubt(facts, service.need, second)
+  }
+}
+
+proof fn need_only_gains_doubt(facts: Facts, need: Need, second: Int) {
+  spec bare = facts.without_controls()
+  claim only_adds_doubt(bare.state(need, second), facts.state(need, second))
+
+  match need {
+    :component(name) => entries.correction_overrides(name, facts.ledger, facts.day.from + second)
+    :at_least(_, parts) => prove every part in parts {
+      only_adds_doubt(bare.state(part, second), facts.state(part, second))
+    } by {
+      need_only_gains_doubt(facts, part, second)
+    }
+  }
+}
+
 // Declaring maintenance hides no outage. It takes nothing from the thresholds that had happened by
 // then, and nothing at all if the maintenance had already begun.
 pub proof fn maintenance_takes_nothing_back(before: Facts, entry: Entry) {
