@@ -45,6 +45,12 @@ pub spec fn lists(found: [Incident], facts: Facts, state: State) -> Bool {
     }
 }
 
+pub spec fn is_listed(found: [SetAside], component: Text, instant: Int) -> Bool {
+  any period in found {
+    period.component == component and period.span.from <= instant < period.span.until
+  }
+}
+
 pub spec fn assesses(found: Assessment, facts: Facts, threshold: Threshold) -> Bool {
   found.unavailable == facts.counted(threshold, :unavailable)
     and found.unobserved == facts.counted(threshold, :unobserved)
@@ -96,6 +102,12 @@ pub fn of_day(
 
   spec facts = Facts { day, court, rules, probed, around, ledger }
   claim reports(result, facts)
+  claim every name: Text {
+    every second in 0..day.size() {
+      is_listed(result.set_aside, name, day.from + second) == facts.is_set_aside(name, second)
+    }
+  }
+
   claim every service in rules.services {
     any named in result.services { named.0 == service.name }
   }
@@ -123,6 +135,9 @@ pub fn of_day(
 
   proof sight_agrees(facts, sight)
 
+  aside = set_aside(day, rules, probed, evidence, ledger)
+  proof set_aside_agrees(facts, evidence)
+
   filing = timelines.of_service(rules.filing(), evidence, day)
   proof filing_agrees(facts, evidence, filing)
 
@@ -148,7 +163,7 @@ pub fn of_day(
     totals: timelines.totals(filing),
     outages: incidents(day, filing, :unavailable, services, evidence),
     gaps: incidents(day, filing, :unobserved, services, evidence),
-    set_aside: set_aside(day, rules, probed, evidence, ledger),
+    set_aside: aside,
     services: services.map((name, timeline) => (copy name, timelines.totals(timeline))),
     verdict: thresholds.overall(assessments.map(((_, assessment)) => assessment.verdict)),
     assessments,
@@ -207,20 +222,46 @@ fn set_aside(
   evidence: Evidence,
   ledger: [Entry],
 ) -> List<SetAside> {
+  claim every name: Text {
+    every second in 0..day.size() {
+      is_listed(result, name, day.from + second)
+        == (rules.control_of(name) is not none
+          and differs(day, probed, evidence, ledger, name, second))
+    }
+  }
+
   var found = List<SetAside>()
   for component, timeline in probed {
-    if rules.control_of(component) is none { continue }
-    (unchecked, checked) =
-      (entries.corrected(timeline, component, ledger, day), evidence[component])
-    differs = List.filled_by(day.size(), second => unchecked[second] != checked[second])
-    for period in timelines.periods(differs, true) {
-      span = Span { from: day.from + period.from, until: day.from + period.until }
-      found.push(SetAside { component, span })
+    invariant every name: Text {
+      every second in 0..day.size() {
+        is_listed(found, name, day.from + second)
+          == (not _rest.has(name)
+            and rules.control_of(name) is not none
+            and differs(day, probed, evidence, ledger, name, second))
+      }
     }
+
+    if rules.control_of(component) is none { continue }
+    unchecked = entries.corrected(timeline, component, ledger, day)
+    found.append(differences(component, unchecked, evidence[component], day))
   }
 
   found.sort_by(period => (period.span.from, period.component[..]))
   found
+}
+
+fn differences(component: Text, unchecked: [State], checked: [State], day: Span) -> List<SetAside> {
+  require unchecked.size == day.size(), checked.size == day.size()
+  claim every period in result { period.component == component }
+  claim every second in 0..day.size() {
+    is_listed(result, component, day.from + second) == (unchecked[second] != checked[second])
+  }
+
+  is_different = List.filled_by(day.size(), second => unchecked[second] != checked[second])
+  timelines.periods(is_different, true).map(period => SetAside {
+    component,
+    span: Span { from: day.from + period.from, until: day.from + period.until },
+  })
 }
 
 fn incidents(

@@ -58,6 +58,36 @@ proof fn sight_agrees(facts: Facts, sight: Evidence) {
   }
 }
 
+spec fn differs(
+  day: Span,
+  probed: Evidence,
+  evidence: Evidence,
+  ledger: [Entry],
+  name: Text,
+  second: Int,
+) -> Bool {
+  probed.has(name)
+    and needs.component_state(evidence, name, second) != entries.corrected_at(
+      needs.component_state(probed, name, second),
+      name,
+      ledger,
+      day.from + second,
+    )
+}
+
+proof fn set_aside_agrees(facts: Facts, evidence: Evidence) {
+  require holds_components(evidence, facts)
+  require every _, timeline in facts.probed { timeline.size == facts.day.size() }
+  claim every name: Text {
+    every second in 0..facts.day.size() {
+      facts.is_set_aside(name, second)
+        == differs(facts.day, facts.probed, evidence, facts.ledger, name, second)
+    }
+  } by {
+    entries.correction_overrides(name, facts.ledger, facts.day.from + second)
+  }
+}
+
 spec fn follows(timeline: [State], evidence: Evidence, need: Need, day: Span) -> Bool {
   timeline.size == day.size()
     and every second, state in timeline { state == need.state_at(evidence, second) }
