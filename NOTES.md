@@ -45,8 +45,8 @@ None.
   state it gives. "By the probes alone" applies the controls, with no corrections.
 - Statements are unsigned, and in English. They give the facts for any day, even a weekend or a
   holiday. Whether a deadline moves is left to the court.
-- A preview shows the rest of today, or a future day, as unobserved. So it sets a failure aside until
-  the control's readings for the margin after it are in.
+- A preview shows the rest of today, or a future day, as unobserved. So it sets a failure aside
+  until the control's readings for the margin after it are in.
 - An amendment restates the whole day, and names the SHA-256 of the document that it follows. One
   that would change nothing is refused. Editing a past day's rules also calls for one.
 - An issued document that's missing, damaged, replaced or in another's place stops that day's
@@ -58,8 +58,8 @@ None.
   reading is known by its file, its seconds and its answer. One that's lost with no copy blocks that
   day's amendments for good. Entries and previews go on.
 - An inventory that's lost or damaged blocks amendments too, unless the day's readings, with its
-  controls' in the margin, are exactly as they were. Then an amendment makes it again, once a damaged
-  one has been removed.
+  controls' in the margin, are exactly as they were. Then an amendment makes it again, once a
+  damaged one has been removed.
 - A ledger that's lost, damaged, edited or older than its latest seal stops new findings and entries
   until it's restored. One that has no seal gets one when it's read or the daemon starts.
 - If the data folder or its lock is moved or replaced under the daemon, every request is refused

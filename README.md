@@ -68,9 +68,9 @@ its folder has to exist. It takes one line of JSON, such as
   - **`controls`** says, for any component that a service needs, what shows that the recorder could
     see it. It's written like a service's need, over probed components that no service in the set
     needs, and *holds* while that's available. A failed probe counts only if its control holds in
-    that second and for **`margin_seconds`** (0 to 3600, which has to be stated) before and after it.
-    Otherwise it's *set aside*: the component is unobserved, and the statement lists the period under
-    "Failures set aside". A probe that worked always stands, and so does a correction.
+    that second and for **`margin_seconds`** (0 to 3600, which has to be stated) before and after
+    it. Otherwise it's *set aside*: the component is unobserved, and the statement lists the period
+    under "Failures set aside". A probe that worked always stands, and so does a correction.
   - **`excuses_maintenance`**, if true, leaves maintenance out of the thresholds when it was
     declared more than `notice_seconds` before it began. Rules that excuse it have to state that
     number. **With 0, staff can stop the count during an outage,** by declaring maintenance from the
@@ -100,7 +100,8 @@ If a day loses a reading that it had when its latest document was issued, `state
 name the file, and the day can't be amended until the reading is back. The order of a file's lines
 doesn't matter, so if it has grown since its backup, append the backup to it. Old readings can be
 deleted once their days need no more amendments. Their folders go by the date in UTC, so one may
-serve two of the court's days, and a day's controls need their readings in its margins too. A document from before there were inventories has no such protection.
+serve two of the court's days, and a day's controls need their readings in its margins too. A
+document from before there were inventories has no such protection.
 
 If only an older ledger.json can be found, remove the highest-numbered seals until it's accepted.
 The later entries are then gone and their numbers will be used again, so declare them afresh, in
@@ -121,14 +122,19 @@ timeline, the ledger and the rules. The findings that are handed to the wording 
   unobserved components were doing. One working substitute keeps an `any` group up. If all of a
   service's components were observed, so is the service.
 - A component's state is that of the latest standing correction for that second, or else its
-  probe's. "By the probes alone" is worked out just when a standing correction touches the day, in
-  the same way, with the maintenance and without the corrections.
+  probe's, unless that failed and its control didn't hold throughout the margin. Then it's
+  unobserved, and those are just the day's seconds that are listed as set aside. "By the probes
+  alone" is worked out just when a standing correction touches the day, or one of a control's
+  component touches its margin, in the same way, with the maintenance and without the corrections.
+- Every outage follows from staff's corrections, and from failed probes that have no control or
+  whose control held throughout the margin. Controls only turn unavailable seconds into unobserved
+  ones, and a day that's *reached* or *not reached* with them would be so without them.
 - A second is excused exactly if the rules allow that, and standing maintenance that covers it was
   declared with more than the required notice. Declaring maintenance hides no outage and excuses no
   second that has begun. If the maintenance itself has begun, it can't change the verdict.
 - A date is judged by the rules in force on it, the whole ledger, and the readings that the journal
   found for each component that those rules name. Its statement isn't issued until the recorder's
-  clock has passed the day's end.
+  clock has passed the day's end and its margin. That an amendment waits too is only tested.
 - A component is down in just the seconds that some reading says it failed and none says it worked,
   however the readings overlap. A reading covers more than its own second only back to a previous
   one that agreed with it, less than two intervals before. Exit codes mean what's said above.
@@ -136,13 +142,14 @@ timeline, the ledger and the rules. The findings that are handed to the wording 
   stands. What's acknowledged as declared is in it, and stands. A correction is entered as it was
   asked for, and only if it ends in the past.
 - A document is only issued with the next number after all that statements/ or register/ lists for
-  its day. It has the wording of that day's findings, and is what the person who asked is given. It's
-  saved before it's registered, and issuing only succeeds if both were done.
-- A document is only issued once the readings that it was judged on have been handed over to be kept.
-  An amendment is only issued if, file by file, they include every reading in the inventory that the
-  document before it names, or have the same checksum. If the day's time zone has changed, the old
-  day's readings are compared instead. Finding the readings, saving an inventory and naming it in the
-  heading are only tested.
+  its day. It has the wording of that day's findings, and is what the person who asked is given.
+  It's saved before it's registered, and issuing only succeeds if both were done.
+- A document is only issued once the readings that it was judged on have been handed over to be
+  kept. An amendment is only issued if, file by file, they include every reading in the inventory
+  that the document before it names, or have the same checksum. Any that the day no longer rests on,
+  since its controls, margin or time zone have changed, have to be found in their files instead.
+  Which readings a day rests on, finding them, saving an inventory and naming it in the heading are
+  only tested.
 - Maintenance is only entered if the journal's search found no reading in it that's later than the
   time that it's dated by. The search is only tested.
 - Apart from appending to readings, saving the ledger and running probes, the program's only writes
@@ -170,12 +177,14 @@ numbers that it lacks are issued again.
 ## What's only tested
 
 - A statement's wording, and which services and components it blames for a period. On generated days
-  of a few seconds, its printed verdicts, totals, periods and blame are compared with a slow model
-  (src/model.tests).
+  of a few seconds, its printed verdicts, totals, periods, blame and failures set aside, with their
+  order, are compared with a slow model (src/model.tests).
+- That a day with no controls gets the same bytes as before there were any.
 - Reading the configuration, finding the components that rules name, time zones and clock changes,
   running probes and noticing that they were held up, the formats and names of the files,
   `init` and telling whether a folder is prepared, and the socket.
 - That what someone has seen outlasts kills, power cuts, failing disks and simultaneous requests.
   Those are simulated, and the slowest simulations try only some of their faults and orders.
 
-The scripts in test/ use real processes and signals, and a day with a reading every second.
+The scripts in test/ use real processes and signals, and a day with a reading every second, with
+and without controls.
