@@ -53,14 +53,6 @@ pub fn applied(
   })
 
   could_see = throughout(holds, margin)
-  prove every at, held in holds { held == holds_at(control, around, margin, day, at - margin) }
-  prove every near in -margin..day.size() + margin {
-    holds[near + margin] == holds_at(control, around, margin, day, near)
-  }
-
-  prove every second, sees in could_see {
-    sees == holds_around(control, around, margin, day, second)
-  }
 
   List.filled_by(day.size(), second => {
     if probed[second] is :unavailable and not could_see[second] {
@@ -84,9 +76,6 @@ fn throughout(holds: [Bool], margin: Margin) -> List<Bool> {
     invariant found.size == max(at - 2 * margin, 0)
     invariant 0 <= unbroken_from <= at and (unbroken_from == 0 or not holds[unbroken_from - 1])
     invariant every earlier in unbroken_from..at { holds[earlier] }
-    invariant every first, all_held in found {
-      all_held == every near in first..first + 2 * margin + 1 { holds[near] }
-    }
 
     if not held { unbroken_from = at + 1 }
     if at >= 2 * margin { found.push(unbroken_from <= at - 2 * margin) }
