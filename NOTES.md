@@ -1,7 +1,10 @@
 # Notes
 
 ## Open questions
-None.
+- Should unobserved time in excused maintenance join the outages on either side of it, for an
+  unbroken threshold? For now it doesn't, since filing may have worked then (rules 2, 5 and 13). If
+  that decides it, the threshold is UNDETERMINED, though it may show 0 s unobserved, since that
+  count leaves out excused time. A correction settles it.
 
 ## Rules that must always hold
 1. Available, unavailable and unobserved seconds add up to the whole day.
@@ -21,6 +24,10 @@ None.
     available time, or make a day NOT REACHED.
 12. A day whose rules have no controls comes out exactly as it did before there were any, and needs
     no amendment.
+13. Outages with working service between them are never added together to reach an unbroken
+    threshold.
+14. A day whose rules have no unbroken threshold comes out exactly as it did before there were any,
+    and needs no amendment.
 
 ## Other rules
 - A day runs from midnight to midnight on the court's clock, so it has 23 or 25 hours when that
@@ -43,6 +50,11 @@ None.
   day. Other entries there aren't.
 - A second that a standing correction of the component covers is never listed as set aside, whatever
   state it gives. "By the probes alone" applies the controls, with no corrections.
+- An unbroken threshold is REACHED only by one listed outage, so unobserved time ends an outage. It's
+  NOT REACHED only if it would be even had filing been down in all of the unobserved time.
+- Working service splits an outage even if it's in excused maintenance, or outside the threshold's
+  hours, as between their two turns when the clock goes back.
+- `"unbroken": null` is refused, like any other value that isn't true or false.
 - Statements are unsigned, and in English. They give the facts for any day, even a weekend or a
   holiday. Whether a deadline moves is left to the court.
 - A preview shows the rest of today, or a future day, as unobserved. So it sets a failure aside
