@@ -4,15 +4,17 @@ import ./needs { State }
 // Seconds after midnight, as the court's clock shows them.
 pub type ClockTime = Int where 0 <= it <= 86_400
 
-// Reached by `seconds` of downtime, unbroken or not, from `from` up to `until`.
-pub data Threshold { from: ClockTime, until: ClockTime, seconds: Int }
+// Reached by `seconds` of downtime from `from` up to `until`. If it's unbroken, they all have to be
+// in one outage.
+pub data Threshold { from: ClockTime, until: ClockTime, seconds: Int, is_unbroken: Bool = false }
 
 // One second of a day. When the clocks go back, two of them have the same `clock`.
 pub data Second { state: State, clock: ClockTime, is_excused: Bool }
 
 pub type Verdict = reached | not_reached | undetermined
 
-// `unavailable` and `unobserved` leave out the seconds that are excused.
+// `unavailable` and `unobserved` leave out the seconds that are excused. For an unbroken threshold,
+// `unavailable` is the most that any one outage counted.
 pub data Assessment { unavailable: Size, unobserved: Size, verdict: Verdict }
 
 fn Threshold.counts(self, second: Second) -> Bool {
@@ -21,23 +23,52 @@ fn Threshold.counts(self, second: Second) -> Bool {
   @from <= second.clock < @until and not second.is_excused
 }
 
+// What filing is supposed to have done while it was unobserved.
+pub type Gaps = worked | failed
+
+table is_down(state: State, gaps: Gaps) -> Bool {
+  :unavailable | _       => true
+  :unobserved  | :failed => true
+  _            | _       => false
+}
+
+// The most seconds that count in any one outage. A second that doesn't count still ends the outage
+// if filing worked in it, and carries it on if it didn't.
+fn Threshold.most_in_one_outage(self, day: [Second], gaps: Gaps) -> Size {
+  var most = 0, current = 0
+  for second in day {
+    current = if is_down(second.state, gaps) { current + Int(@counts(second)) } else { 0 }
+    most = max(most, current)
+  }
+
+  most
+}
+
 pub fn Threshold.assess(self, day: [Second]) -> Assessment {
-  claim result.unavailable == day.count(second => @counts(second) and second.state is :unavailable)
   claim result.unobserved == day.count(second => @counts(second) and second.state is :unobserved)
   claim (result.verdict is :reached) == (result.unavailable >= @seconds)
-  claim (result.verdict is :not_reached) == (result.unavailable + result.unobserved < @seconds)
+  claim if not @is_unbroken {
+    result.unavailable == day.count(second => @counts(second) and second.state is :unavailable)
+      and (result.verdict is :not_reached) == (result.unavailable + result.unobserved < @seconds)
+  }
 
-  unavailable = day.count(second => @counts(second) and second.state is :unavailable)
   unobserved = day.count(second => @counts(second) and second.state is :unobserved)
-  verdict: Verdict = if unavailable >= @seconds {
+  (proven, possible) = if @is_unbroken {
+    (@most_in_one_outage(day, :worked), @most_in_one_outage(day, :failed))
+  } else {
+    unavailable = day.count(second => @counts(second) and second.state is :unavailable)
+    (unavailable, unavailable + unobserved)
+  }
+
+  verdict: Verdict = if proven >= @seconds {
     :reached
-  } else if unavailable + unobserved < @seconds {
+  } else if possible < @seconds {
     :not_reached
   } else {
     :undetermined
   }
 
-  Assessment { unavailable, unobserved, verdict }
+  Assessment { unavailable: proven, unobserved, verdict }
 }
 
 // Had the gaps been watched, nothing that was seen in them could have overturned a verdict.
