@@ -254,11 +254,16 @@ fn parse_parts(list: Node, components: Set<Text>) -> List<Need> {
 }
 
 fn parse_threshold(node: Node) -> Threshold {
-  node.deny_unknown_names(["from", "until", "seconds"])
+  node.deny_unknown_names(["from", "until", "seconds", "unbroken"])
   from = parse_clock_time(node.at("from"))
   until = parse_clock_time(node.at("until"))
   if until <= from { fail node.at("until").error("has to be later than from") }
-  Threshold { from, until, seconds: node.at("seconds").int(1, until - from) }
+  Threshold {
+    from,
+    until,
+    seconds: node.at("seconds").int(1, until - from),
+    is_unbroken: node.get("unbroken")?.bool() else false,
+  }
 }
 
 fn parse_clock_time(node: Node) -> ClockTime {

@@ -4,25 +4,13 @@ import ./controlled_day {
   controlled, controls, court_with, record_cut, record_failure, record_working, restart_with, rules,
   uncontrolled, with_day,
 }
-import ./scenes { printed, refused, staff }
+import ./scenes { outcome, printed, refused, section, staff }
 
 with scenarios
 
 const show = "statement 2026-03-10"
 const preview = "preview 2026-03-10"
 const amend = "amend 2026-03-10 --reason advised"
-
-fn section(text: Str, title: Str) -> List<Text> {
-  (_, some(rest)) = text.cut_text("\n\n{title}\n") else panic("there's no section {title}")
-  rest.cut_text("\n\n").0.lines().map(line => copy line[2..])
-}
-
-// The verdict, and the seconds that were available, unavailable and unobserved.
-fn outcome(text: Str, title: Str = "Result") -> Text {
-  values = section(text, title).map(line => line.split(' ').list()[1..].join(" "))
-  totals = values[1..].map(value => copy value.cut(' ').0)
-  "{values[0].cut_text(" (").0}, {totals.join(" / ")}"
-}
 
 const aside = "Failures set aside"
 

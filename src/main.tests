@@ -40,3 +40,13 @@ test "check and the daemon refuse controls with no margin" with scenarios {
     expect result.exit_code == 1 and result.stderr.contains("rules[0].margin_seconds")
   })
 }
+
+test "check and the daemon refuse an unbroken that isn't true or false" with scenarios {
+  value = each(`"yes"`, `"true"`, "1", "0", "null", "[]")
+  wrong = example.replace("3601", `3601, "unbroken": ` + value)
+  scenarios.run(main, autostart: false, files: [("court.json", wrong)], () => {
+    expect run_command("init --data data").exit_code == 0
+    result = run_command(each("check court.json", "daemon --config court.json --data data"))
+    expect result.exit_code == 1 and result.stderr.contains("rules[0].thresholds[0].unbroken")
+  })
+}

@@ -65,6 +65,19 @@ pub fn refused(arguments: Str) -> Text {
   result.stderr
 }
 
+// The lines under one of a document's titles.
+pub fn section(text: Str, title: Str) -> List<Text> {
+  (_, some(rest)) = text.cut_text("\n\n{title}\n") else panic("there's no section {title}")
+  rest.cut_text("\n\n").0.lines().map(line => copy line[2..])
+}
+
+// The verdict, and the seconds that were available, unavailable and unobserved.
+pub fn outcome(text: Str, title: Str = "Result") -> Text {
+  values = section(text, title).map(line => line.split(' ').list()[1..].join(" "))
+  totals = values[1..].map(value => copy value.cut(' ').0)
+  "{values[0].cut_text(" (").0}, {totals.join(" / ")}"
+}
+
 // The portal fails from 06:01:00 to 06:04:01. This returns just after the probe at 06:05:00.
 pub fn record_outage() {
   set_exit_code("portal", 7)

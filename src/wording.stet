@@ -7,7 +7,7 @@ import ./config { Config, Rules }
 import ./entries { Entry, Signature }
 import ./findings { Findings, Incident }
 import ./needs { Need }
-import ./thresholds { Verdict }
+import ./thresholds { Assessment, Threshold, Verdict }
 import ./timelines { Instant, Totals }
 
 pub fn statement_heading(
@@ -61,11 +61,12 @@ pub fn of_findings(
       "Date: {date} in {court.zone_name}, {length(found.day.size())}",
     ]),
     result_sections(found, uncorrected),
-    section("Thresholds", found.assessments.flat_map(((threshold, assessment)) => [
-      "{threshold.seconds} s from {calendar.hours(threshold.from)} to "
-        + "{calendar.hours(threshold.until)}: {verdict_words(assessment.verdict)}",
-      "  counted {assessment.unavailable} s unavailable, with {assessment.unobserved} s unobserved",
-    ])),
+    section(
+      "Thresholds",
+      found.assessments.flat_map(
+        ((threshold, assessment)) => threshold_lines(threshold, assessment)
+      ),
+    ),
     section(
       "Outages",
       found.outages.flat_map(outage => incident(court.zone, outage, "failed", found.entries)),
@@ -83,6 +84,15 @@ pub fn of_findings(
     ),
     section("How to read this", explanation(rules)),
   ].join("\n")
+}
+
+fn threshold_lines(threshold: Threshold, found: Assessment) -> List<Text> {
+  (kind, scope) = if threshold.is_unbroken { (" unbroken", " in one outage") } else { ("", "") }
+  [
+    "{threshold.seconds} s{kind} from {calendar.hours(threshold.from)} to "
+      + "{calendar.hours(threshold.until)}: {verdict_words(found.verdict)}",
+    "  counted {found.unavailable} s unavailable{scope}, with {found.unobserved} s unobserved",
+  ]
 }
 
 fn unobserved_sections(court: Zone, rules: Rules, found: Findings) -> Text {
