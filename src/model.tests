@@ -27,7 +27,7 @@ type Act = maintenance | correction(Part, State)
 
 // It may start outside the day and its margins, and was declared `lead` seconds before it starts.
 data Declared { act: Act, from: Wide, size: Few, lead: Small, is_withdrawn: Bool }
-data Limit { from: Small, size: Few, tolerated: Small }
+data Limit { from: Small, size: Few, tolerated: Small, is_unbroken: Bool }
 type Declarations = List<Declared> where it.size <= 5
 type Seconds = List<[State; 3]> where it.size == day_size
 type Around = List<[State; 2]> where it.size == day_size + 2 * max_margin
@@ -113,13 +113,36 @@ fn Day.counted(self, limit: Limit, state: State) -> Int {
 fn Limit.end(self) -> Size { @from + @size + 1 }
 fn Limit.needed(self) -> Size { @tolerated + 1 }
 
-fn Day.verdict(self, limits: [Limit]) -> Str {
-  if limits.any(limit => @counted(limit, :unavailable) >= limit.needed()) { return "REACHED" }
-  could_be_reached = limits.any(limit => {
-    @counted(limit, :unavailable) + @counted(limit, :unobserved) >= limit.needed()
-  })
+// What counts toward the limit, if filing was down in just these seconds.
+fn Day.downtime(self, limit: Limit, down: [Int]) -> Int {
+  counted = down.filter(second => limit.from <= second < limit.end() and not @is_excused(second))
+  if not limit.is_unbroken { return counted.size }
 
-  if could_be_reached {
+  // Two seconds are in one outage if filing was down in all of those between them.
+  var most = 0
+  for first in counted {
+    joined = counted.filter(last => every second in first..last { down.has(second) })
+    most = max(most, joined.count(last => last >= first))
+  }
+
+  most
+}
+
+fn Day.seconds_in(self, state: State) -> List<Int> {
+  List.filled_by(day_size, second => second).filter(second => @state(second) == state)
+}
+
+// Tries everything that filing could have done while it was unobserved.
+fn Day.verdict(self, limits: [Limit]) -> Str {
+  var histories: List<List<Int>> = [@seconds_in(:unavailable)]
+  for second in @seconds_in(:unobserved) {
+    histories.append(histories.map(down => down + [second]))
+  }
+
+  reaching = histories.count(down => limits.any(limit => @downtime(limit, down) >= limit.needed()))
+  if reaching == histories.size {
+    "REACHED"
+  } else if reaching > 0 {
     "UNDETERMINED (not proven, but the unobserved time could reach it)"
   } else {
     "NOT REACHED"
@@ -144,6 +167,15 @@ fn Day.outcome(self) -> List<Text> {
 }
 
 fn Day.threshold_lines(self, limit: Limit) -> List<Text> {
+  if limit.is_unbroken {
+    return [
+      "{limit.needed()} s unbroken from {clock(limit.from)} to {clock(limit.end())}: "
+        + @verdict([limit]),
+      "  counted {@downtime(limit, @seconds_in(:unavailable))} s unavailable in one outage, "
+        + "with {@counted(limit, :unobserved)} s unobserved",
+    ]
+  }
+
   [
     "{limit.needed()} s from {clock(limit.from)} to {clock(limit.end())}: {@verdict([limit])}",
     "  counted {@counted(limit, :unavailable)} s unavailable, "
@@ -238,6 +270,7 @@ fn Day.written(self) -> Text {
       from: limit.from,
       until: limit.end(),
       seconds: limit.needed(),
+      is_unbroken: limit.is_unbroken,
     }),
     excuses_maintenance: not @counts_maintenance,
     notice_seconds: @notice,
@@ -373,6 +406,7 @@ test "so are those of days that are full of entries" (seed: u64) {
         from: rng.below(3),
         size: rng.below(6),
         tolerated: rng.below(3),
+        is_unbroken: rng.below(2) == 0,
       }),
       counts_maintenance: rng.below(4) == 0,
       notice: rng.below(2),
