@@ -5,6 +5,7 @@ import ./calendar
 import ./config { Rules }
 import ./entries { Entry }
 import ./needs { Evidence, Need, State }
+import ./stretches
 import ./thresholds { Threshold, Verdict }
 import ./timelines { Span }
 
@@ -105,11 +106,36 @@ pub spec fn Facts.counted(self, threshold: Threshold, state: State) -> Int {
     .count(second => @counts(threshold, second) and @filing(second) == state)
 }
 
+pub spec fn Facts.counted_seconds(self, threshold: Threshold) -> [Bool] {
+  range_list(0, @day.until - @day.from).map(second => @counts(threshold, second))
+}
+
+pub spec fn Facts.surely_down(self) -> [Bool] {
+  range_list(0, @day.until - @day.from).map(second => @filing(second) is :unavailable)
+}
+
+pub spec fn Facts.possibly_down(self) -> [Bool] {
+  range_list(0, @day.until - @day.from).map(second => @filing(second) is not :available)
+}
+
 pub spec fn Facts.verdict_of(self, threshold: Threshold) -> Verdict {
+  if threshold.is_unbroken { return @unbroken_verdict_of(threshold) }
+
   proven = @counted(threshold, :unavailable)
   if proven >= threshold.seconds {
     :reached
   } else if proven + @counted(threshold, :unobserved) >= threshold.seconds {
+    :undetermined
+  } else {
+    :not_reached
+  }
+}
+
+pub spec fn Facts.unbroken_verdict_of(self, threshold: Threshold) -> Verdict {
+  counts = @counted_seconds(threshold)
+  if stretches.has_outage(@surely_down(), counts, threshold.seconds) {
+    :reached
+  } else if stretches.has_outage(@possibly_down(), counts, threshold.seconds) {
     :undetermined
   } else {
     :not_reached
@@ -139,7 +165,19 @@ pub spec fn Facts.could_file(self, working: Set<Text>) -> Bool {
   every service in @rules.services { needs.is_met(service.need, working) }
 }
 
+pub spec fn Facts.really_down(self, history: [Set<Text>]) -> [Bool] {
+  history.map(working => not @could_file(working))
+}
+
 pub spec fn Facts.was_reached(self, threshold: Threshold, history: [Set<Text>]) -> Bool {
+  if threshold.is_unbroken {
+    return stretches.has_outage(
+      @really_down(history),
+      @counted_seconds(threshold),
+      threshold.seconds,
+    )
+  }
+
   downtime = range_list(0, history.size)
     .count(second => @counts(threshold, second) and not @could_file(history[second]))
   downtime >= threshold.seconds
@@ -182,6 +220,26 @@ pub proof fn verdict_is_true(facts: Facts, history: [Set<Text>]) {
     needs.allows(facts.filing(second), facts.could_file(history[second]))
   } by {
     filing_is_true(facts, history, second)
+  }
+
+  prove every threshold in facts.rules.thresholds {
+    if threshold.is_unbroken and facts.verdict_of(threshold) is not :undetermined {
+      (facts.verdict_of(threshold) is :reached) == facts.was_reached(threshold, history)
+    }
+  } by {
+    spec counts = facts.counted_seconds(threshold)
+    stretches.outage_remains(
+      facts.surely_down(),
+      facts.really_down(history),
+      counts,
+      threshold.seconds,
+    )
+    stretches.outage_remains(
+      facts.really_down(history),
+      facts.possibly_down(),
+      counts,
+      threshold.seconds,
+    )
   }
 }
 
@@ -248,6 +306,32 @@ pub proof fn controls_only_add_doubt(facts: Facts) {
   } by {
     need_only_gains_doubt(facts, service.need, second)
   }
+
+  prove every threshold in facts.rules.thresholds {
+    facts.verdict_of(threshold) is :undetermined
+      or bare.verdict_of(threshold) == facts.verdict_of(threshold)
+  } by {
+    doubt_settles_nothing(bare, facts, threshold)
+  }
+}
+
+proof fn doubt_settles_nothing(bare: Facts, facts: Facts, threshold: Threshold) {
+  require bare.day == facts.day
+  require every second in 0..facts.day.size() {
+    only_adds_doubt(bare.filing(second), facts.filing(second))
+      and bare.counts(threshold, second) == facts.counts(threshold, second)
+  }
+
+  claim facts.verdict_of(threshold) is :undetermined
+    or bare.verdict_of(threshold) == facts.verdict_of(threshold)
+
+  if threshold.is_unbroken {
+    spec counts = facts.counted_seconds(threshold)
+    prove bare.counted_seconds(threshold) == counts
+    stretches.outage_remains(facts.surely_down(), bare.surely_down(), counts, threshold.seconds)
+    stretches.outage_remains(bare.surely_down(), bare.possibly_down(), counts, threshold.seconds)
+    stretches.outage_remains(bare.possibly_down(), facts.possibly_down(), counts, threshold.seconds)
+  }
 }
 
 proof fn need_only_gains_doubt(facts: Facts, need: Need, second: Int) {
@@ -287,6 +371,16 @@ pub proof fn maintenance_takes_nothing_back(before: Facts, entry: Entry) {
     }
   } by {
     maintenance_hides_nothing(before, entry, service.need, second)
+  }
+
+  if entry.span.from <= entry.made.at {
+    prove after.surely_down() == before.surely_down()
+    prove after.possibly_down() == before.possibly_down()
+    prove every threshold in before.rules.thresholds {
+      after.verdict_of(threshold) == before.verdict_of(threshold)
+    } by {
+      prove after.counted_seconds(threshold) == before.counted_seconds(threshold)
+    }
   }
 }
 

@@ -8,6 +8,7 @@ import ./controls
 import ./entries { Entry }
 import ./facts { Facts }
 import ./needs { Evidence, Need, State }
+import ./stretches
 import ./thresholds { Assessment, Second, Threshold, Verdict }
 import ./timelines { Period, Span, Totals }
 
@@ -52,7 +53,13 @@ pub spec fn is_listed(found: [SetAside], component: Text, instant: Int) -> Bool 
 }
 
 pub spec fn assesses(found: Assessment, facts: Facts, threshold: Threshold) -> Bool {
-  found.unavailable == facts.counted(threshold, :unavailable)
+  is_counted = if threshold.is_unbroken {
+    stretches.is_most(facts.surely_down(), facts.counted_seconds(threshold), found.unavailable)
+  } else {
+    found.unavailable == facts.counted(threshold, :unavailable)
+  }
+
+  is_counted
     and found.unobserved == facts.counted(threshold, :unobserved)
     and found.verdict == facts.verdict_of(threshold)
 }

@@ -163,4 +163,10 @@ proof fn assessments_agree(facts: Facts, seconds: [Second]) {
   claim every threshold in facts.rules.thresholds {
     assesses(threshold.assess(seconds), facts, threshold)
   }
+
+  prove thresholds.down_seconds(seconds, :worked) == facts.surely_down()
+  prove thresholds.down_seconds(seconds, :failed) == facts.possibly_down()
+  prove every threshold in facts.rules.thresholds {
+    threshold.counted_seconds(seconds) == facts.counted_seconds(threshold)
+  }
 }
