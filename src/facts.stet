@@ -243,6 +243,42 @@ pub proof fn verdict_is_true(facts: Facts, history: [Set<Text>]) {
   }
 }
 
+// Outages with working service between them never add up to an unbroken threshold: there really was
+// a time at least that long in which nobody could file.
+pub proof fn unbroken_is_true(facts: Facts, history: [Set<Text>], threshold: Threshold) {
+  require facts.allows(history), threshold.is_unbroken, facts.verdict_of(threshold) is :reached
+  claim any from: Int, until: Int {
+    0 <= from <= until <= history.size
+      and until - from >= threshold.seconds
+      and every second in from..until { not facts.could_file(history[second]) }
+  }
+
+  prove every second in 0..history.size {
+    needs.allows(facts.filing(second), facts.could_file(history[second]))
+  } by {
+    filing_is_true(facts, history, second)
+  }
+}
+
+// A lawyer who sat through one long enough outage isn't denied it, however much was excused in it.
+pub proof fn one_outage_is_enough(facts: Facts, threshold: Threshold, from: Int, until: Int) {
+  require threshold.is_unbroken, 0 <= from <= until <= facts.day.size()
+  require every second in from..until { facts.filing(second) is :unavailable }
+  require range_list(from, until).count(second => facts.counts(threshold, second))
+    >= threshold.seconds
+  claim facts.verdict_of(threshold) is :reached
+
+  prove facts.counted_seconds(threshold)[from..until]
+    == range_list(from, until).map(second => facts.counts(threshold, second))
+  prove stretches.is_outage(
+    facts.surely_down(),
+    facts.counted_seconds(threshold),
+    threshold.seconds,
+    from,
+    until,
+  )
+}
+
 // Whether the need fails on nothing but staff's corrections, and probes that failed with no control
 // or with one that held in that second and throughout the margin.
 pub spec fn Facts.is_seen_down(self, need: Need, second: Int) -> Bool {
