@@ -2,6 +2,7 @@
 """Issues a statement from the densest day that can be recorded: a reading every second, with
 outages that come and go all the time. COMPONENTS sets how many components there are."""
 import hashlib
+import itertools
 import os
 import random
 import time
@@ -36,12 +37,22 @@ os.chmod("data", 0o700)
 available = sum(count >= quorum for count in working)
 unavailable = sum(len(names) - count < quorum for count in failed)
 
-configure({name: ["true"] for name in names}, {"filing": {"at_least": quorum, "of": names}})
+is_down = [len(names) - count < quorum for count in failed[6 * 3600:23 * 3600]]
+longest = max(sum(seconds) for _, seconds in itertools.groupby(is_down))
+
+hours = {"from": "06:00", "until": "23:00", "seconds": 3601}
+configure(
+    {name: ["true"] for name in names},
+    {"filing": {"at_least": quorum, "of": names}},
+    {"thresholds": [hours, {**hours, "unbroken": True}]},
+)
 with daemon() as process:
     began = time.monotonic()
     statement = printed("statement", "2024-05-01")
     took = time.monotonic() - began
     assert totals(statement) == [available, unavailable, DAY - available - unavailable]
+    assert f"counted {sum(is_down)} s unavailable, with" in statement
+    assert f"counted {longest} s unavailable in one outage, with" in statement
     assert printed("statement", "2024-05-01") == statement
 
     body, _, checksum = statement.rpartition("SHA-256 of all the lines above: ")
