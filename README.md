@@ -62,9 +62,17 @@ its folder has to exist. It takes one line of JSON, such as
   change, add a set and keep the old one. List components that only old sets name in `retired`.
   - **`services`** says what each service needs: a component's name, `{"all": […]}`, `{"any": […]}`
     or `{"at_least": 2, "of": […]}`. Filing is unavailable while any service is.
-  - **`thresholds`** are each reached by at least `seconds` of downtime, unbroken or not, between
-    `from` and `until`. So "more than an hour" is 3601. Reaching any one is enough. The verdict is
+  - **`thresholds`** are each reached by at least `seconds` of downtime in all, between `from` and
+    `until`. So "more than an hour" is 3601. Reaching any one is enough. The verdict is
     *undetermined* if it hangs on the unobserved time.
+    - With **`"unbroken": true`**, it takes a single outage that long, as in
+      `{"from": "06:00", "until": "23:00", "seconds": 3601, "unbroken": true}`, and the statement
+      gives the most that any one outage counted. It's one outage while filing stays down, even if
+      what failed changes. Only its seconds that are in the day and those hours, and aren't excused,
+      count. Excused maintenance doesn't split it, but working service always does. **Unobserved
+      time doesn't join two outages,** even in excused maintenance. So a restart of the recorder in
+      the middle of one can leave the verdict *undetermined*, until staff correct the gap. The
+      default is `false`, and one set of rules may have both kinds.
   - **`controls`** says, for any component that a service needs, what shows that the recorder could
     see it. It's written like a service's need, over probed components that no service in the set
     needs, and *holds* while that's available. A failed probe counts only if its control holds in
@@ -117,6 +125,10 @@ timeline, the ledger and the rules. The findings that are handed to the wording 
   listed outage, and no other second is in any. The same goes for the unobserved periods.
 - Each threshold counts just the seconds in its hours that aren't excused. The day's verdict is
   *reached* if any threshold's is, and *not reached* if every one's is.
+- An unbroken threshold counts the most of those seconds that any one outage has, and is *reached*
+  just if that's enough. So outages with working service between them are never added together. It's
+  *not reached* just if no outage would be enough even had filing been down whenever it was
+  unobserved.
 - If the components' states are true, filing really was down during an outage and up during
   available time, by the court's definition, and a *reached* or *not reached* is right, whatever the
   unobserved components were doing. One working substitute keeps an `any` group up. If all of a
@@ -179,7 +191,8 @@ numbers that it lacks are issued again.
 - A statement's wording, and which services and components it blames for a period. On generated days
   of a few seconds, its printed verdicts, totals, periods, blame and failures set aside, with their
   order, are compared with a slow model (src/model.tests).
-- That a day with no controls gets the same bytes as before there were any.
+- That a day with no controls, or no unbroken threshold, gets the same bytes as before there were
+  any.
 - Reading the configuration, finding the components that rules name, time zones and clock changes,
   running probes and noticing that they were held up, the formats and names of the files,
   `init` and telling whether a folder is prepared, and the socket.
