@@ -268,8 +268,6 @@ pub proof fn one_outage_is_enough(facts: Facts, threshold: Threshold, from: Int,
     >= threshold.seconds
   claim facts.verdict_of(threshold) is :reached
 
-  prove facts.counted_seconds(threshold)[from..until]
-    == range_list(from, until).map(second => facts.counts(threshold, second))
   prove stretches.is_outage(
     facts.surely_down(),
     facts.counted_seconds(threshold),
@@ -363,7 +361,6 @@ proof fn doubt_settles_nothing(bare: Facts, facts: Facts, threshold: Threshold) 
 
   if threshold.is_unbroken {
     spec counts = facts.counted_seconds(threshold)
-    prove bare.counted_seconds(threshold) == counts
     stretches.outage_remains(facts.surely_down(), bare.surely_down(), counts, threshold.seconds)
     stretches.outage_remains(bare.surely_down(), bare.possibly_down(), counts, threshold.seconds)
     stretches.outage_remains(bare.possibly_down(), facts.possibly_down(), counts, threshold.seconds)
