@@ -117,55 +117,67 @@ order, before anything is amended.
 
 ## What's proved
 
-src/facts.stet says what a day's findings have to be, second by second, given each component's
-timeline, the ledger and the rules. The findings that are handed to the wording are proved to match.
+A *reading* is a probe's answer, with the seconds that it stands for. The proofs are about what the
+readings, the staff's entries and the rules imply, second by second (src/facts.stet). **They don't
+show that the readings are true.** Two probes in a row that agree stand for all the time between
+them, so a shorter outage, or a shorter recovery, can go unseen. Putting the findings into words is
+only tested.
 
+**A day's findings**
 - Available, unavailable and unobserved seconds are each counted exactly, for filing and for each
-  service, and filing's add up to the day. Every second when filing was down is in exactly one
-  listed outage, and no other second is in any. The same goes for the unobserved periods.
+  service, and filing's add up to the day. Every unavailable second is in exactly one listed outage,
+  and no other second is in any. The same goes for the unobserved periods.
 - Each threshold counts just the seconds in its hours that aren't excused. The day's verdict is
   *reached* if any threshold's is, and *not reached* if every one's is.
-- An unbroken threshold counts the most of those seconds that any one outage has, and is *reached*
-  just if that's enough. So outages with working service between them are never added together. It's
-  *not reached* just if no outage would be enough even had filing been down whenever it was
-  unobserved.
-- If the components' states are true, filing really was down during an outage and up during
-  available time, by the court's definition, and a *reached* or *not reached* is right, whatever the
-  unobserved components were doing. One working substitute keeps an `any` group up. If all of a
-  service's components were observed, so is the service.
-- A component's state is that of the latest standing correction for that second, or else its
-  probe's, unless that failed and its control didn't hold throughout the margin. Then it's
-  unobserved, and those are just the day's seconds that are listed as set aside. "By the probes
-  alone" is worked out just when a standing correction touches the day, or one of a control's
-  component touches its margin, in the same way, with the maintenance and without the corrections.
-- Every outage follows from staff's corrections, and from failed probes that have no control or
-  whose control held throughout the margin. Controls only turn unavailable seconds into unobserved
-  ones, and a day that's *reached* or *not reached* with them would be so without them.
-- A second is excused exactly if the rules allow that, and standing maintenance that covers it was
-  declared with more than the required notice. Declaring maintenance hides no outage and excuses no
-  second that has begun. If the maintenance itself has begun, it can't change the verdict.
-- A date is judged by the rules in force on it, the whole ledger, and the readings that the journal
-  found for each component that those rules name. Its statement isn't issued until the recorder's
-  clock has passed the day's end and its margin. That an amendment waits too is only tested.
-- A component is down in just the seconds that some reading says it failed and none says it worked,
-  however the readings overlap. A reading covers more than its own second only back to a previous
-  one that agreed with it, less than two intervals before. Exit codes mean what's said above.
-- The ledger is only saved to add one entry, dated by the recorder's clock, or to withdraw one that
-  stands. What's acknowledged as declared is in it, and stands. A correction is entered as it was
-  asked for, and only if it ends in the past.
-- A document is only issued with the next number after all that statements/ or register/ lists for
-  its day. It has the wording of that day's findings, and is what the person who asked is given.
-  It's saved before it's registered, and issuing only succeeds if both were done.
-- A document is only issued once the readings that it was judged on have been handed over to be
-  kept. An amendment is only issued if, file by file, they include every reading in the inventory
-  that the document before it names, or have the same checksum. Any that the day no longer rests on,
-  since its controls, margin or time zone have changed, have to be found in their files instead.
-  Which readings a day rests on, finding them, saving an inventory and naming it in the heading are
+- An unbroken threshold is *reached* just if one outage has enough of those seconds, so outages with
+  available time between them are never added together. It's *not reached* just if no outage would
+  be enough even had filing been down whenever it was unobserved.
+- If the readings and corrections are true, then so are the outages, the available time and a
+  verdict of *reached* or *not reached*, whatever the unobserved components were doing.
+- One working substitute keeps an `any` group up. If all of a service's components were observed, so
+  is the service.
+- A second is excused just if the rules allow that, and maintenance that covers it was declared with
+  more than the required notice and hasn't been withdrawn. Declaring maintenance hides no outage and
+  excuses no second that has begun. If the maintenance itself has begun, it can't change the
+  verdict.
+- A day is judged by the rules in force on it, all of the staff's entries, and the readings that
+  were found for the components that those rules name.
+
+**Readings, controls and corrections**
+- By its probes, a component is down in just the seconds that some reading says it failed and none
+  says it worked, and up in just the opposite case.
+- A reading reaches back only to the probe before it, and only if that one agreed and began less
+  than two intervals earlier. Exit codes mean what's said above. That the running daemon records by
+  these two rules, and what it makes of a timeout, a crash or a missing program, is only tested.
+- A failed probe should count only if its control held throughout the margin. **That's proved for
+  each second, but not for each probe:** a failed second counts just if the control held around that
+  second, and otherwise it's unobserved and listed as set aside. So the seconds between two failed
+  probes can still be an outage when the probes themselves were set aside. That's an open bug, which
+  [REVIEWS.md](REVIEWS.md) shows.
+- Controls only turn unavailable seconds into unobserved ones. A day that's *reached* or *not
+  reached* with them would be so without them.
+- A correction overrides the probes and the controls, unless it's withdrawn. Where two overlap, the
+  later one wins.
+- "By the probes alone" is worked out in the same way, with the maintenance and without the
+  corrections. It's given just when a correction that isn't withdrawn touches the day or, for a
+  control's component, the margin.
+
+**Entries and documents**
+
+These say what's never done. That a proper request is granted is only tested.
+- The ledger only changes by adding one entry, dated by the recorder's clock, or by withdrawing one.
+  An entry is saved before it's acknowledged.
+- A correction is entered with the component and state that were asked for, and only if it ends in
+  the past.
+- Maintenance is refused if a reading is found in it that's later than the recorder's clock.
+- A statement isn't issued until the day and its margin are over. That an amendment waits too is
   only tested.
-- Maintenance is only entered if the journal's search found no reading in it that's later than the
-  time that it's dated by. The search is only tested.
-- Apart from appending to readings, saving the ledger and running probes, the program's only writes
-  are to create files, folders and its lock. So it never replaces or removes an issued document.
+- A document gets its day's next number, after all that statements/ or register/ has, and carries
+  that day's findings. It's saved, and then registered, before the person who asked is given it.
+- A day isn't amended if a reading in its latest document's inventory can't be found. That the
+  inventory has the right readings, is saved, and is found again from the document is only tested.
+- Apart from appending to readings, saving the ledger and running probes, the program only creates
+  files and folders. So it never replaces or removes an issued document.
 
 The proofs take the court's clock as given: where a day starts and ends, and what time a second
 shows. **The recorder's clock is trusted,** apart from the check that `maintenance` makes against
@@ -193,9 +205,10 @@ numbers that it lacks are issued again.
   order, are compared with a slow model (src/model.tests).
 - That a day with no controls, or no unbroken threshold, gets the same bytes as before there were
   any.
-- Reading the configuration, finding the components that rules name, time zones and clock changes,
-  running probes and noticing that they were held up, the formats and names of the files,
-  `init` and telling whether a folder is prepared, and the socket.
+- Finding readings in their files, and the warnings that `statement` gives.
+- Reading the configuration and the times that staff type, finding the components that rules name,
+  time zones and clock changes, running probes and noticing that they were held up, the formats and
+  names of the files, `init` and telling whether a folder is prepared, and the socket.
 - That what someone has seen outlasts kills, power cuts, failing disks and simultaneous requests.
   Those are simulated, and the slowest simulations try only some of their faults and orders.
 
