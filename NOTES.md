@@ -1,10 +1,7 @@
 # Notes
 
 ## Open questions
-- Should unobserved time in excused maintenance join the outages on either side of it, for an
-  unbroken threshold? For now it doesn't, since filing may have worked then (rules 2, 5 and 13). If
-  that decides it, the threshold is UNDETERMINED, though it may show 0 s unobserved, since that
-  count leaves out excused time. A correction settles it.
+None.
 
 ## Rules that must always hold
 1. Available, unavailable and unobserved seconds add up to the whole day.
@@ -22,12 +19,13 @@
     throughout the margin.
 11. Controls only ever turn unavailable time into unobserved time. They never add an outage or
     available time, or make a day NOT REACHED.
-12. A day whose rules have no controls comes out exactly as it did before there were any, and needs
-    no amendment.
+12. A day whose rules have no controls has exactly the findings that it had before there were any,
+    and needs no amendment.
 13. Outages with working service between them are never added together to reach an unbroken
     threshold.
-14. A day whose rules have no unbroken threshold comes out exactly as it did before there were any,
-    and needs no amendment.
+14. A day whose rules have no unbroken threshold has exactly the findings that it had before there
+    were any, and needs no amendment.
+15. Ending maintenance never excuses a second that wasn't excused before.
 
 ## Other rules
 - A day runs from midnight to midnight on the court's clock, so it has 23 or 25 hours when that
@@ -52,11 +50,18 @@
   state it gives. "By the probes alone" applies the controls, with no corrections.
 - An unbroken threshold is REACHED only by one listed outage, so unobserved time ends an outage. It's
   NOT REACHED only if it would be even had filing been down in all of the unobserved time.
+- Unobserved time never joins two outages, even in excused maintenance. If that decides an unbroken
+  threshold, it's UNDETERMINED, though it may show 0 s unobserved, since that count leaves out
+  excused time.
 - Working service splits an outage even if it's in excused maintenance, or outside the threshold's
   hours, as between their two turns when the clock goes back.
 - `"unbroken": null` is refused, like any other value that isn't true or false.
 - Statements are unsigned, and in English. They give the facts for any day, even a weekend or a
   holiday. Whether a deadline moves is left to the court.
+- The heading of a preview or a new document ends by saying how far apart the probes were. That's the
+  whole length of the longest reading that overlaps the day, among the components that its services
+  and controls name. With no such reading there's no line. It's no part of the findings, so it never
+  calls for an amendment.
 - A preview shows the rest of today, or a future day, as unobserved. So it sets a failure aside
   until the control's readings for the margin after it are in.
 - An amendment restates the whole day, and names the SHA-256 of the document that it follows. One
@@ -85,7 +90,11 @@
   recorder's clock, even if it wouldn't be excused, or if the clock goes back as it's checked.
 - A correction may override a probe, or fill time that wasn't watched, and the probes' own result is
   shown beside it. It has to end in the past. Where two overlap, the later one wins.
-- A withdrawn entry has no effect, but is still listed. Repeating the latest entry adds nothing.
+- Maintenance can be ended once, at a time inside its period, past or future. From then on it isn't
+  maintenance, and its earlier seconds keep their notice. It's still listed on each day of its
+  declared period, but an outage or a gap only refers to it for the time before its new end.
+- A withdrawn entry has no effect, but is still listed. Repeating the latest entry adds nothing,
+  unless that has been withdrawn or ended.
 - Anyone who can use the socket may use every command, and is named by their user number.
 - A request may have 64 KiB with its newline, and has 10 s to arrive. One that's longer or
   unfinished gets an error, and isn't carried out. A client that sends nothing gets no reply. A
