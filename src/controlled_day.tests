@@ -51,7 +51,7 @@ const midnight = 1_773_111_600
 
 // Reads HH:MM or HH:MM:SS on the day's clock. Hours below 0 or from 24 on are in the days around
 // it.
-fn moment(clock: Str) -> Moment {
+pub fn moment(clock: Str) -> Moment {
   parts = clock.split(':').map(part => part.to_int() else panic("the test's time is valid"))
   Moment.from_seconds(midnight + parts[0] * 3600 + parts[1] * 60 + (parts.get(2) else 0))
 }
@@ -59,9 +59,15 @@ fn moment(clock: Str) -> Moment {
 // Replaces a component's readings with ones that each last from their time until the next's. The
 // last ends at 06:00 on the 11th, and an empty answer leaves a gap.
 pub fn record(component: Str, answers: [(Str, Str)]) {
+  write_readings(component, List.filled_by(answers.size, i => {
+    (moment(answers[i].0), moment(answers.get(i + 1)?.0 else "30:00"), answers[i].1)
+  }))
+}
+
+// Each reading has its start, its end and its answer.
+pub fn write_readings(component: Str, readings: [(Moment, Moment, Str)]) {
   var files = Map<time.Date, Text>()
-  for i, (start, answer) in answers {
-    (from, until) = (moment(start), moment(answers.get(i + 1)?.0 else "30:00"))
+  for (from, until, answer) in readings {
     fields = "{zone.format("%FT%TZ", from)} {zone.format("%FT%TZ", until)} {answer} exit"
     line = "{crc.crc32(crc.crc32(0, component), fields).hex(8)} {fields}\n"
     for date in time.date(from).through(time.date(until - 1s)) {
