@@ -15,8 +15,8 @@ None.
 8. No amendment is issued while readings that the document before it rested on are lost, even across
    a crash or restart.
 9. Declaring maintenance never excuses a second that the recorder had already probed.
-10. No outage rests on a probe's failure unless that component's control, if it has one, held
-    throughout the margin.
+10. No second of an outage rests on a probe that was set aside, since its component's control didn't
+    hold throughout the margin.
 11. Controls only ever turn unavailable time into unobserved time. They never add an outage or
     available time, or make a day NOT REACHED.
 12. A day whose rules have no controls has exactly the findings that it had before there were any,
@@ -40,12 +40,17 @@ None.
 - A second with readings that disagree, as after the clock is set back, is unobserved. So are the
   seconds of a reading that couldn't be saved or is damaged, which is logged.
 - A statement can be issued two intervals, a timeout and 5 s after its day ends, and not before.
-  Under rules with controls it waits for the margin too, and so does an amendment. Nothing is issued
-  until someone asks. A day before the first rules can't have one.
+  Under rules with controls that's counted from the end of their reach, and an amendment waits too.
+  So the time that a refusal gives can move on, once a failure is seen to cross midnight. Nothing is
+  issued until someone asks. A day before the first rules can't have one.
 - A margin with no controls has no effect, but still has to be from 0 to 3600.
-- The margin reaches into the days on either side, using this day's controls. A correction of a
-  control's component that touches only the margin is listed, and treated, as one that touches the
-  day. Other entries there aren't.
+- A day's controls reach into the days on either side, by the margin. If a failed reading of a
+  component with a control crosses midnight, they reach the margin past its probe there. A
+  correction of a control's component that touches only that reach is listed, and treated, as one
+  that touches the day. Other entries there aren't.
+- A failed reading that's longer than a second rests on a probe in the second before it, even if
+  that probe's own reading is gone. Where failed readings overlap, as after the clock is set back,
+  one whose probes count is enough.
 - A second that a standing correction of the component covers is never listed as set aside, whatever
   state it gives. "By the probes alone" applies the controls, with no corrections.
 - An unbroken threshold is REACHED only by one listed outage, so unobserved time ends an outage. It's
@@ -71,11 +76,11 @@ None.
 - A register entry that's missing is made again from its document, when the daemon starts or the day
   is asked for. One that's damaged stops the day.
 - A document rests on every sound reading that overlaps its day, even of a component that no rule
-  names, and on its controls' readings that overlap the margin, even once the rules have changed. A
+  names, and on its controls' readings that overlap their reach, even once the rules have changed. A
   reading is known by its file, its seconds and its answer. One that's lost with no copy blocks that
   day's amendments for good. Entries and previews go on.
 - An inventory that's lost or damaged blocks amendments too, unless the day's readings, with its
-  controls' in the margin, are exactly as they were. Then an amendment makes it again, once a
+  controls' in their reach, are exactly as they were. Then an amendment makes it again, once a
   damaged one has been removed.
 - A ledger that's lost, damaged, edited or older than its latest seal stops new findings and entries
   until it's restored. One that has no seal gets one when it's read or the daemon starts.

@@ -3,31 +3,58 @@ import ./config { Margin, Rules }
 import ./needs { Evidence, Need, State }
 import ./timelines { Span }
 
-// The second is counted from the start of the day, and may be outside it.
-pub spec fn holds_at(control: Need, around: Evidence, margin: Int, day: Span, second: Int) -> Bool {
-  -margin <= second < day.size() + margin
-    and control.state_at(around, second + min(margin, day.from)) is :available
+// What a day's controls go by. `failures` has the failed readings of the components that they're
+// for, and `states` has their own components' timelines, for the seconds of `reach`.
+pub data Around { failures: Map<Text, List<Span>>, reach: Span, states: Evidence }
+
+// The seconds in which controls bear on a day that has these failed readings. A reading's own probe
+// began in its last second. If it has more, the probe before began in the second before its first.
+pub fn reach(day: Span, failures: [Span], margin: Margin) -> Span {
+  claim result.from <= max(day.from - margin, 0)
+  claim result.until >= min(day.until + margin, timelines.end_of_time)
+  claim every failed in failures {
+    result.until >= min(failed.until + margin, timelines.end_of_time)
+      and (failed.size() <= 1 or result.from <= max(failed.from - 1 - margin, 0))
+  }
+
+  var probed = day
+  for failed in failures {
+    if failed.size() > 1 { probed.from = min(probed.from, max(failed.from - 1, 0)) }
+    probed.until = max(probed.until, failed.until)
+  }
+
+  probed.widened(margin)
 }
 
-pub spec fn holds_around(
+pub spec fn holds_at(control: Need, around: Around, instant: Int) -> Bool {
+  around.reach.from <= instant < around.reach.until
+    and control.state_at(around.states, instant - around.reach.from) is :available
+}
+
+pub spec fn holds_around(control: Need, around: Around, margin: Margin, instant: Int) -> Bool {
+  every near in instant - margin..instant + margin + 1 { holds_at(control, around, near) }
+}
+
+pub spec fn backs_up(
   control: Need,
-  around: Evidence,
+  around: Around,
   margin: Margin,
-  day: Span,
-  second: Int,
+  failures: [Span],
+  instant: Int,
 ) -> Bool {
-  every near in second - margin..second + margin + 1 {
-    holds_at(control, around, margin, day, near)
+  holds_around(control, around, margin, instant) and any failed in failures {
+    failed.from <= instant < failed.until
+      and holds_around(control, around, margin, failed.until - 1)
+      and (instant == failed.until - 1 or holds_around(control, around, margin, failed.from - 1))
   }
 }
 
-// A component's timeline with the failures set aside that its control doesn't back up. `around` has
-// the states of the controls' components, for the day with its margins.
+// A component's timeline with the failures set aside that its control doesn't back up.
 pub fn applied(
   probed: [State],
   component: Str,
   rules: Rules,
-  around: Evidence,
+  around: Around,
   day: Span,
 ) -> List<State> {
   require probed.size == day.size()
@@ -36,31 +63,52 @@ pub fn applied(
     state
       == if probed[second] is :unavailable
           and rules.control_of(component) is some(control)
-          and not holds_around(control, around, rules.margin_seconds, day, second) {
-            State.unobserved
-          } else {
-            probed[second]
-          }
+          and not (around.failures.get(component) is some(failures)
+            and backs_up(control, around, rules.margin_seconds, failures, day.from + second)) {
+              State.unobserved
+            } else {
+              probed[second]
+            }
   }
 
   control = rules.control_of(component) else return probed
-  margin = rules.margin_seconds
-
-  // This is negative if the margin begins before the first instant.
-  start = day.from - margin - day.widened(margin).from
-  holds = List.filled_by(day.size() + 2 * margin, at => {
-    control.state_at(around, start + at) is :available
-  })
-
-  could_see = throughout(holds, margin)
+  sight = sight_of(control, around, rules.margin_seconds)
+  failures = around.failures.get(component) else []
+  counts = timelines.coverage(failures.filter_map(failed => sight.counted_part(failed)), day)
 
   List.filled_by(day.size(), second => {
-    if probed[second] is :unavailable and not could_see[second] {
+    if probed[second] is :unavailable and not (counts[second] and sight.has(day.from + second)) {
       :unobserved
     } else {
       probed[second]
     }
   })
+}
+
+// For each second of `reach`, whether a control held then and for the margin on both sides.
+data Sight { reach: Span, held: List<Bool> } where held.size == reach.size()
+
+fn sight_of(control: Need, around: Around, margin: Margin) -> Sight {
+  claim every instant: Int {
+    result.has(instant) == holds_around(control, around, margin, instant)
+  }
+
+  size = around.reach.size()
+  holds = List.filled_by(size + 2 * margin, at => {
+    0 <= at - margin < size and control.state_at(around.states, at - margin) is :available
+  })
+
+  Sight { reach: around.reach, held: throughout(holds, margin) }
+}
+
+fn Sight.has(self, instant: Int) -> Bool {
+  @reach.from <= instant < @reach.until and @held[instant - @reach.from]
+}
+
+// The seconds of a failed reading that rest only on probes that count.
+fn Sight.counted_part(self, failed: Span) -> Span? {
+  if failed.size() == 0 or not @has(failed.until - 1) { return none }
+  if @has(failed.from - 1) { failed } else { Span { from: failed.until - 1, until: failed.until } }
 }
 
 // For each second that has a whole margin on both sides, whether it and all of those hold.

@@ -1,8 +1,8 @@
 import tzdata
 import server/scenarios { CommandResult, move_clock, wait }
 import ./controlled_day {
-  controlled, controls, court_with, record_cut, record_failure, record_working, restart_with, rules,
-  uncontrolled, with_day,
+  controlled, controls, court_with, record, record_cut, record_failure, record_working,
+  restart_with, rules, uncontrolled, with_day,
 }
 import ./scenes { outcome, printed, refused, section, staff }
 
@@ -171,7 +171,18 @@ test "the margin reaches into the day before" {
   with_day(controlled, _ => {
     record_failure(["portal"], "00:00", "00:01")
     record_failure(["out-1", "out-2"], "-1:59:00", "-1:59:55")
-    expect outcome(printed(show)) == "NOT REACHED, 86340 / 55 / 5"
+
+    // The reading's first 59 s rest on a probe at 23:59:59, which is set aside.
+    expect outcome(printed(show)) == "NOT REACHED, 86340 / 1 / 59"
+
+    record("portal", [
+      ("-6:00", "worked"),
+      ("00:00", "failed"),
+      ("00:00:05", "failed"),
+      ("00:00:06", "failed"),
+      ("00:01", "worked"),
+    ])
+    expect outcome(printed(preview)) == "NOT REACHED, 86340 / 55 / 5"
   })
 }
 
@@ -197,7 +208,12 @@ test "controls change a day that was issued without them only if they're in its 
 test "a control doesn't hold where its margin is before the first instant" {
   day = Span { from: 0, until: 4 }
   ruled = config.parse(court_with(rules(controls.replace("10", "2"))), tzdata.load).rules[0]
-  around: Evidence = Map.of_pairs([("switch", List.filled(6, State.available))])
+  around = Around {
+    failures: Map.of_pairs([("db-a", List.filled_by(4, from => Span { from, until: from + 1 }))]),
+    reach: day.widened(2),
+    states: Map.of_pairs([("switch", List.filled(6, State.available))]),
+  }
+
   expect applied(List.filled(4, State.unavailable), "db-a", ruled, around, day)
     == [:unobserved, :unobserved, :unavailable, :unavailable]
 }

@@ -5,6 +5,7 @@ import time
 import ./archive { Archive, Document }
 import ./calendar
 import ./config { Config, Line, Rules }
+import ./controls { Around }
 import ./entries { Entry, Signature }
 import ./facts { Facts }
 import ./findings
@@ -67,8 +68,8 @@ fn Desk.answer(self, request: Request, user: Int) -> Answer {
   // The readings that it was judged on are all of the day's, and were kept first.
   claim before Archive.issue(_, date, _, _) {
     last Desk.findings_text(_, _, readings) returned _
-      and (any Journal.inventory(_, scope, only) returned found {
-        found == readings and @is_scope_of(date, scope) and only is none
+      and (any Desk.readings(_, day, only) returned found {
+        found.0 == readings and day == date and only is none
       })
       and Desk.keep(_, date, readings) returned _
   }
@@ -162,16 +163,17 @@ fn Desk.preview(self, date: time.Date) -> Answer {
   claim before Desk.findings_text(_, judged, readings) {
     judged == date
       and @court.rules_on(date) is some(rules)
-      and any Journal.inventory(_, scope, only) returned found {
-        found == readings
-          and @is_scope_of(date, scope)
+      and any Desk.readings(_, day, only) returned found {
+        found.0 == readings
+          and day == date
           and only == rules.filing().components().union(rules.control_components())
       }
   }
 
-  scope = @scope(date)
-  named = @rules_on(date).filing().components().union(scope.control_components)
-  readings = @journal.inventory(scope, only: named)
+  _ = @day_span(date)  // A date that's out of range is refused as that, whatever its rules.
+  rules = @rules_on(date)
+  (readings, _) =
+    @readings(date, only: rules.filing().components().union(rules.control_components()))
   Answer { text: "PREVIEW, NOT AN ISSUED STATEMENT\n\n{@findings_text(date, readings)}" }
 }
 
@@ -186,18 +188,23 @@ fn Desk.statement(self, date: time.Date, user: Int) -> Answer {
 }
 
 fn Desk.warning(self, date: time.Date, latest: Document) -> Text? {
-  readings = @journal.inventory(@scope(date))
-  if @loss(date, latest, readings) is some(loss) { return loss }
+  (readings, scope) = @readings(date)
+  if @loss(date, latest, readings, scope) is some(loss) { return loss }
   if @findings_text(date, readings) == latest.findings { return none }
   "the findings for {date} have changed since this was issued, so it needs an amendment"
 }
 
 // Says what to restore, if the document rests on a reading that the day no longer has.
-fn Desk.loss(self, date: time.Date, document: Document, readings: Inventory) -> Text? {
+fn Desk.loss(
+  self,
+  date: time.Date,
+  document: Document,
+  readings: Inventory,
+  scope: Scope,
+) -> Text? {
   claim if succeeds and result is none and document.inventory() is some(cited) {
-    Inventory.checksum(readings) returned cited or any split(earlier, scope) returned parts {
+    Inventory.checksum(readings) returned cited or any split(earlier, _) returned parts {
       Inventories.load(_, date, cited) returned earlier
-        and @is_scope_of(date, scope)
         and (any lost_between(had, later) returned lost {
           lost.is_empty() and had == parts.0 and later == readings
         })
@@ -212,7 +219,7 @@ fn Desk.loss(self, date: time.Date, document: Document, readings: Inventory) -> 
 
   // If the controls, the margin or the time zone have changed, the day's scope may not have all
   // that the document rests on. Only the rest is read afresh, so what's judged is what's checked.
-  (inside, outside) = split(@inventories.load(date, checksum), @scope(date))
+  (inside, outside) = split(@inventories.load(date, checksum), scope)
   lost = lost_between(inside, readings) + lost_between(outside, @journal.reread(outside))
 
   if lost.is_empty() { return none }
@@ -244,11 +251,14 @@ fn Desk.keep(self, date: time.Date, readings: Inventory) -> Text {
 
 fn Desk.issue_statement(self, date: time.Date, user: Int) -> Answer {
   // A day that isn't over would be fixed for good with its last hours unobserved, and one whose
-  // margin isn't with its last failures set aside.
+  // controls' reach isn't with its last failures set aside.
   claim before Archive.issue(_, _, _, _) {
     calendar.day_span(@court.zone, date) is some(day)
       and @court.rules_on(date) is some(rules)
-      and any now returned at { at >= day.until + rules.margin_seconds }
+      and last Desk.readings(_, date, _) returned found
+      and any now returned at {
+        at >= day.until + rules.margin_seconds and at >= found.1.reach.until
+      }
   }
 
   // What staff are given is what was issued.
@@ -258,9 +268,9 @@ fn Desk.issue_statement(self, date: time.Date, user: Int) -> Answer {
     }
   }
 
-  scope = @scope(date)
-  @check_settled(date, scope)
-  readings = @journal.inventory(scope)
+  asked = now()
+  (readings, scope) = @readings(date)
+  @check_settled(date, scope, asked)
   document = Document {
     findings: @findings_text(date, readings),
     heading: wording.statement_heading(@court.zone, date, @keep(date, readings), now(), user),
@@ -270,11 +280,11 @@ fn Desk.issue_statement(self, date: time.Date, user: Int) -> Answer {
   Answer { text: document.text() }
 }
 
-// Fails until the probes of the scope's last second are in.
-fn Desk.check_settled(self, date: time.Date, scope: Scope) {
+// Fails unless the probes of the scope's last second were in by `asked`, before any were read.
+fn Desk.check_settled(self, date: time.Date, scope: Scope, asked: Instant) {
   settling = probes.settling_time(@court.schedule).seconds()
   ready = Instant.of(scope.reach.until + settling) else fail refusal("{date} is out of range")
-  if now() < ready {
+  if asked < ready {
     fail refusal("{date} can't be issued until {calendar.show(@court.zone, ready)}, so try preview")
   }
 }
@@ -287,7 +297,7 @@ fn Desk.amend(self, date: time.Date, made: Signature) -> Answer {
     last Archive.documents(_, date) returned issued
       and issued.last() is some(latest)
       and last Desk.findings_text(_, date, readings) returned _
-      and Desk.loss(_, date, latest, readings) returned none
+      and Desk.loss(_, date, latest, readings, _) returned none
   }
 
   // What staff are given is what was issued.
@@ -300,13 +310,13 @@ fn Desk.amend(self, date: time.Date, made: Signature) -> Answer {
   issued = @archive.documents(date)
   latest = issued.last() else fail refusal("{date} has no statement to amend")
 
-  // The margin may have been added or lengthened since the statement waited for it.
-  scope = @scope(date)
-  if not scope.control_components.is_empty() { @check_settled(date, scope) }
+  // The readings that are checked are the ones that are judged.
+  asked = now()
+  (readings, scope) = @readings(date)
 
-  // They're read just once, so that the readings that are checked are the ones that are judged.
-  readings = @journal.inventory(scope)
-  if @loss(date, latest, readings) is some(loss) { fail refusal(loss) }
+  // The margin may have been added or lengthened since the statement waited for it.
+  if not scope.control_components.is_empty() { @check_settled(date, scope, asked) }
+  if @loss(date, latest, readings, scope) is some(loss) { fail refusal(loss) }
 
   found = @findings_text(date, readings)
   if found == latest.findings {
@@ -332,25 +342,45 @@ fn Desk.day_span(self, date: time.Date) -> Span {
   calendar.day_span(@court.zone, date) else fail refusal("{date} is out of range")
 }
 
-spec fn Desk.is_scope_of(self, date: time.Date, scope: Scope) -> Bool {
+spec fn Desk.is_scope_of(self, date: time.Date, readings: Inventory, scope: Scope) -> Bool {
   calendar.day_span(@court.zone, date) == scope.day
+    and scope.day == readings.span
     and if @court.rules_on(date) is some(rules) {
-      scope.reach == scope.day.widened(rules.margin_seconds)
+      scope.reach == reach_of(readings, rules)
         and scope.control_components == rules.control_components()
     }
 }
 
-fn Desk.scope(self, date: time.Date) -> Scope {
-  claim if succeeds { @is_scope_of(date, result) }
+// The readings that a day rests on, of every component or `only` of these, and their scope.
+fn Desk.readings(self, date: time.Date, only: Set<Text>? = none) -> (Inventory, Scope) {
+  claim if succeeds {
+    @is_scope_of(date, result.0, result.1)
+      and any Journal.inventory(_, scope, named) returned found {
+        found == result.0 and scope == result.1 and named == only
+      }
+  }
 
   // A day whose rules have been removed can still lose readings.
   day = @day_span(date)
-  rules = @court.rules_on(date) else return Scope { day, reach: day, control_components: Set() }
-  Scope {
-    day,
-    reach: day.widened(rules.margin_seconds),
-    control_components: rules.control_components(),
+  rules = @court.rules_on(date) else {
+    bare = Scope { day, reach: day, control_components: Set() }
+    return (@journal.inventory(bare, only), bare)
   }
+
+  // A failure that crosses midnight takes the controls' reach with it. Then all is read again, so
+  // that the scope is the one for the very readings that are judged.
+  var reach = day.widened(rules.margin_seconds)
+  loop {
+    scope = Scope { day, reach, control_components: rules.control_components() }
+    readings = @journal.inventory(scope, only)
+    reach = reach_of(readings, rules)
+    if reach == scope.reach { return (readings, scope) }
+  }
+}
+
+fn reach_of(readings: Inventory, rules: Rules) -> Span {
+  failures = rules.controls.flat_map(control => readings.failures(control.component))
+  controls.reach(readings.span, failures, rules.margin_seconds)
 }
 
 fn Desk.rules_on(self, date: time.Date) -> Rules {
@@ -371,8 +401,12 @@ fn Desk.findings_text(self, date: time.Date, readings: Inventory) -> Text {
       and (every name in applied.filing().components() {
         probed.get(name) == readings.timeline(name, span)
       })
+      and (every control in applied.controls {
+        around.failures.get(control.component) == readings.failures(control.component)
+      })
+      and around.reach == reach_of(readings, applied)
       and every name in applied.control_components() {
-        around.get(name) == readings.timeline(name, span.widened(applied.margin_seconds))
+        around.states.get(name) == readings.timeline(name, around.reach)
       }
   }
 
@@ -384,7 +418,16 @@ fn Desk.findings_text(self, date: time.Date, readings: Inventory) -> Text {
   cores.compute(() => {
     day = readings.span
     probed = evidence_of(readings, rules.filing().components(), day)
-    around = evidence_of(readings, rules.control_components(), day.widened(rules.margin_seconds))
+    reach = reach_of(readings, rules)
+    around = Around {
+      failures: Map.of(
+        rules.controls,
+        control => (control.component, readings.failures(control.component)),
+      ),
+      reach,
+      states: evidence_of(readings, rules.control_components(), reach),
+    }
+
     describe(court, date, day, rules, probed, around, declared)
   }) else fail NoAnswer {}
 }
@@ -403,7 +446,7 @@ fn describe(
   day: Span,
   rules: Rules,
   probed: Evidence,
-  around: Evidence,
+  around: Around,
   ledger: [Entry],
 ) -> Text {
   claim before wording.of_findings(_, _, _, shown, shown_alone) {

@@ -1,5 +1,5 @@
 // What staff have declared, and how it bears on a day.
-import ./config { Line, Margin, Rules }
+import ./config { Line, Rules }
 import ./needs { State }
 import ./timelines { Instant, Span }
 
@@ -77,10 +77,10 @@ pub fn Entry.is_excused(self, rules: Rules) -> Bool {
     and @made.at + rules.notice_seconds < @span.from
 }
 
-// A correction of a control's component matters in the day's margins too.
-pub fn Entry.bears_on(self, day: Span, control_components: Set<Text>, margin: Margin) -> Bool {
+// A correction of a control's component matters in all of the controls' reach.
+pub fn Entry.bears_on(self, day: Span, control_components: Set<Text>, reach: Span) -> Bool {
   is_of_control = @kind is :correction(fact) and control_components.has(fact.component)
-  @span.overlaps(if is_of_control { day.widened(margin) } else { day })
+  @span.overlaps(if is_of_control { reach } else { day })
 }
 
 // For each second of the day, whether it's left out of the thresholds.

@@ -3,20 +3,20 @@
 import zone { Zone }
 import ./calendar
 import ./config { Rules }
+import ./controls { Around }
 import ./entries { Entry }
 import ./needs { Evidence, Need, State }
 import ./stretches
 import ./thresholds { Threshold, Verdict }
 import ./timelines { Span }
 
-// All that a day is judged by. `probed` has the services' components for the day, and `around` has
-// the controls' components for the day with its margins.
+// All that a day is judged by. `probed` has the services' components for the day.
 pub spec data Facts {
   day: Span,
   court: Zone,
   rules: Rules,
   probed: Evidence,
-  around: Evidence,
+  around: Around,
   ledger: [Entry],
 }
 
@@ -24,9 +24,8 @@ pub spec data Facts {
 pub spec fn Facts.holds(self, control: Need, second: Int) -> Bool {
   match control {
     :component(name) => {
-      timeline = @around.get(name) else return false
-      first = max(@day.from - @rules.margin_seconds, 0)
-      state = timeline.get(@day.from + second - first) else return false
+      timeline = @around.states.get(name) else return false
+      state = timeline.get(@day.from + second - @around.reach.from) else return false
       entries.corrected_at(state, name, @ledger, @day.from + second) is :available
     }
     :at_least(count, parts) => parts.count(part => @holds(part, second)) >= count
@@ -36,14 +35,26 @@ pub spec fn Facts.holds(self, control: Need, second: Int) -> Bool {
 pub spec fn Facts.could_see(self, name: Text, second: Int) -> Bool {
   control = @rules.control_of(name) else return true
   every near in second - @rules.margin_seconds..second + @rules.margin_seconds + 1 {
-    @holds(control, near)
+    @around.reach.from <= @day.from + near < @around.reach.until and @holds(control, near)
+  }
+}
+
+// A failed reading stands for its own probe, which began in its last second, and for the time since
+// the probe before, which began in the second before its first.
+pub spec fn Facts.failure_counts(self, name: Text, second: Int) -> Bool {
+  if @rules.control_of(name) is none { return true }
+  failures = @around.failures.get(name) else return false
+  @could_see(name, second) and any failed in failures {
+    failed.from <= @day.from + second < failed.until
+      and @could_see(name, failed.until - 1 - @day.from)
+      and (@day.from + second == failed.until - 1 or @could_see(name, failed.from - 1 - @day.from))
   }
 }
 
 pub spec fn Facts.component(self, name: Text, second: Int) -> State {
   timeline = @probed.get(name) else return :unobserved
   state = timeline.get(second) else return :unobserved
-  seen = if state is :unavailable and not @could_see(name, second) {
+  seen = if state is :unavailable and not @failure_counts(name, second) {
     State.unobserved
   } else {
     state
@@ -57,7 +68,7 @@ pub spec fn Facts.component(self, name: Text, second: Int) -> State {
 pub spec fn Facts.is_set_aside(self, name: Text, second: Int) -> Bool {
   timeline = @probed.get(name) else return false
   timeline.get(second) == :unavailable
-    and not @could_see(name, second)
+    and not @failure_counts(name, second)
     and not entries.is_corrected_at(name, @ledger, @day.from + second)
 }
 
@@ -277,13 +288,25 @@ pub proof fn one_outage_is_enough(facts: Facts, threshold: Threshold, from: Int,
   )
 }
 
+// Whether a probe failed in this second, or two in a row did on either side of it, and none of them
+// was set aside.
+spec fn Facts.rests_on_seen_probes(self, name: Text, second: Int) -> Bool {
+  failures = @around.failures.get(name) else return false
+  @could_see(name, second) and any failed in failures {
+    (earlier, later) = (failed.from - 1 - @day.from, failed.until - 1 - @day.from)
+    second == later
+      or (earlier < second < later and @could_see(name, earlier) and @could_see(name, later))
+  }
+}
+
 // Whether the need fails on nothing but staff's corrections, and probes that failed with no control
-// or with one that held in that second and throughout the margin.
+// or with one that held throughout the margin.
 pub spec fn Facts.is_seen_down(self, need: Need, second: Int) -> Bool {
   match need {
     :component(name) => entries.corrected_at(:unobserved, name, @ledger, @day.from + second)
         is :unavailable
-      or (needs.component_state(@probed, name, second) is :unavailable and @could_see(name, second))
+      or (needs.component_state(@probed, name, second) is :unavailable
+        and (@rules.control_of(name) is none or @rests_on_seen_probes(name, second)))
     :at_least(count, parts) => parts.count(part => not @is_seen_down(part, second)) < count
   }
 }
@@ -430,12 +453,11 @@ proof fn maintenance_hides_nothing(before: Facts, entry: Entry, need: Need, seco
   }
 
   if need is :component(name) and before.rules.control_of(name) is some(control) {
-    spec margin = before.rules.margin_seconds
-    prove every near in second - margin..second + margin + 1 {
-      after.holds(control, near) == before.holds(control, near)
-    } by {
+    prove every near: Int { after.holds(control, near) == before.holds(control, near) } by {
       maintenance_leaves_controls(before, entry, control, near)
     }
+
+    prove every near: Int { after.could_see(name, near) == before.could_see(name, near) }
   }
 }
 

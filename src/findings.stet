@@ -4,7 +4,7 @@ part proofs/findings
 import zone { Zone }
 import ./calendar
 import ./config { Rules }
-import ./controls
+import ./controls { Around }
 import ./entries { Entry }
 import ./facts { Facts }
 import ./needs { Evidence, Need, State }
@@ -22,7 +22,7 @@ pub data Findings {
   services: List<(Text, Totals)>,
   assessments: List<(Threshold, Assessment)>,
   verdict: Verdict,
-  // The staff's entries that touch this day, or correct a control's component in its margin.
+  // The staff's entries that touch this day, or correct a control's component within its reach.
   entries: List<Entry>,
 }
 
@@ -64,13 +64,13 @@ pub spec fn assesses(found: Assessment, facts: Facts, threshold: Threshold) -> B
     and found.verdict == facts.verdict_of(threshold)
 }
 
-pub spec fn touches(entry: Entry, day: Span, rules: Rules) -> Bool {
+pub spec fn touches(entry: Entry, day: Span, rules: Rules, reach: Span) -> Bool {
   is_of_control = entry.kind is :correction(fact) and rules.control_components().has(fact.component)
-  margin = if is_of_control { rules.margin_seconds } else { 0 }
+  span = if is_of_control { reach } else { day }
   entry.span.from < entry.span.until
-    and day.from - margin < day.until + margin
-    and entry.span.from < day.until + margin
-    and day.from - margin < entry.span.until
+    and span.from < span.until
+    and entry.span.from < span.until
+    and span.from < entry.span.until
 }
 
 pub spec fn sums_up(found: Totals, facts: Facts, need: Need) -> Bool {
@@ -94,13 +94,12 @@ pub spec fn reports(found: Findings, facts: Facts) -> Bool {
     and found.verdict == facts.verdict()
 }
 
-// `around` has the timelines of the controls' components, for the day with its margins.
 pub fn of_day(
   day: Span,
   court: Zone,
   rules: Rules,
   probed: Evidence,
-  around: Evidence,
+  around: Around,
   ledger: [Entry],
 ) -> Findings {
   claim result.totals.available + result.totals.unavailable + result.totals.unobserved == day.size()
@@ -125,12 +124,15 @@ pub fn of_day(
     }
   }
 
-  claim result.entries == ledger.filter(entry => touches(entry, day, rules))
+  claim result.entries == ledger.filter(entry => touches(entry, day, rules, around.reach))
 
-  reach = day.widened(rules.margin_seconds)
-  sight: Evidence = Map.of_pairs(
-    around.map((name, timeline) => (copy name, entries.corrected(timeline, name, ledger, reach)))
-  )
+  sight = Around {
+    failures: around.failures,
+    reach: around.reach,
+    states: Map.of_pairs(around.states.map((name, timeline) => {
+      (copy name, entries.corrected(timeline, name, ledger, around.reach))
+    })),
+  }
 
   prove holds_controls(sight, facts)
 
@@ -174,7 +176,7 @@ pub fn of_day(
     services: services.map((name, timeline) => (copy name, timelines.totals(timeline))),
     verdict: thresholds.overall(assessments.map(((_, assessment)) => assessment.verdict)),
     assessments,
-    entries: ledger.filter(entry => entry.bears_on(day, control_components, rules.margin_seconds)),
+    entries: ledger.filter(entry => entry.bears_on(day, control_components, around.reach)),
   }
 }
 
@@ -184,11 +186,13 @@ pub fn uncorrected(
   court: Zone,
   rules: Rules,
   probed: Evidence,
-  around: Evidence,
+  around: Around,
   ledger: [Entry],
 ) -> Findings? {
   claim (result is none) == every entry in ledger {
-    entry.kind is :maintenance or entry.withdrawn is not none or not touches(entry, day, rules)
+    entry.kind is :maintenance
+      or entry.withdrawn is not none
+      or not touches(entry, day, rules, around.reach)
   }
 
   // Maintenance is excused here just as it is in the corrected result.
@@ -207,7 +211,7 @@ pub fn uncorrected(
   is_corrected = ledger.any(entry => {
     entry.kind is :correction(_)
       and entry.withdrawn is none
-      and entry.bears_on(day, control_components, rules.margin_seconds)
+      and entry.bears_on(day, control_components, around.reach)
   })
 
   if not is_corrected { return none }

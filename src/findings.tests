@@ -21,6 +21,10 @@ fn rules_with(threshold: Threshold) -> Rules {
   }
 }
 
+fn no_controls() -> Around {
+  Around { failures: Map(), reach: Span { from: 0, until: 0 }, states: Map() }
+}
+
 type Moments = List<(State, State, State)> where it.size <= 40
 
 test "a short day agrees with the spec's own words" (moments: Moments) {
@@ -30,8 +34,14 @@ test "a short day agrees with the spec's own words" (moments: Moments) {
     ("c", moments.map(m => m.2)),
   ])
   rules = rules_with(Threshold { from: 0, until: 86_400, seconds: 3 })
-  found =
-    of_day(Span { from: 500, until: 500 + moments.size }, sao_paulo(), rules, evidence, Map(), [])
+  found = of_day(
+    Span { from: 500, until: 500 + moments.size },
+    sao_paulo(),
+    rules,
+    evidence,
+    no_controls(),
+    [],
+  )
 
   var down = 0, unknown = 0
   for second, (a, b, c) in moments {
@@ -63,7 +73,7 @@ fn late_and_early(text: Str) -> List<Int> {
     ],
   }
 
-  found = of_day(day, sao_paulo(), rules, evidence, Map(), [])
+  found = of_day(day, sao_paulo(), rules, evidence, no_controls(), [])
   found.assessments.map(((_, assessment)) => Int(assessment.unavailable))
 }
 
@@ -92,7 +102,7 @@ fn verdict_of_two(first: State, second: State) -> Verdict {
   var rules = rules_with(Threshold { from: 0, until: 1, seconds: 1 })
   rules.thresholds.push(Threshold { from: 1, until: 2, seconds: 1 })
   a = [first, second]
-  of_day(day_of(a), sao_paulo(), rules, evidence_of(a), Map(), []).verdict
+  of_day(day_of(a), sao_paulo(), rules, evidence_of(a), no_controls(), []).verdict
 }
 
 test verdict_of_two {
@@ -106,8 +116,9 @@ test verdict_of_two {
 test "unobserved time in excused maintenance can't leave the verdict open" {
   a: List<State> = [:unobserved, :unavailable, :available]
   rules = rules_with(Threshold { from: 0, until: 3, seconds: 1 })
-  found =
-    of_day(day_of(a), sao_paulo(), rules, evidence_of(a), Map(), [entry_of(:maintenance, 0, 2)])
+  found = of_day(day_of(a), sao_paulo(), rules, evidence_of(a), no_controls(), [
+    entry_of(:maintenance, 0, 2),
+  ])
   expect found.assessments[0].1
     == Assessment { unavailable: 0, unobserved: 0, verdict: :not_reached }
   expect found.totals == Totals { available: 1, unavailable: 1, unobserved: 1 }
@@ -120,8 +131,9 @@ test "the probes' own result leaves out corrections, but not excused maintenance
     entry_of(:maintenance, 0, 1),
     entry_of(:correction(entries.Correction { component: "a", state: :unavailable }), 1, 2),
   ]
-  expect of_day(day_of(a), sao_paulo(), rules, evidence_of(a), Map(), ledger).verdict == :reached
+  expect of_day(day_of(a), sao_paulo(), rules, evidence_of(a), no_controls(), ledger).verdict
+    == :reached
 
-  alone = uncorrected(day_of(a), sao_paulo(), rules, evidence_of(a), Map(), ledger)
+  alone = uncorrected(day_of(a), sao_paulo(), rules, evidence_of(a), no_controls(), ledger)
   expect alone?.verdict == :not_reached and alone?.totals.unavailable == 1
 }

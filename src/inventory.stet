@@ -21,7 +21,7 @@ pub data Source { date: time.Date, component: Text }
 Inventory is Bytes { is_saved = true }
 
 // The readings that a day rests on: any that overlaps it, and those of its controls' components
-// that overlap `reach`, which is the day with its margins.
+// that overlap `reach`, which is the day and its failed probes, with their margins.
 pub data Scope { day: Span, reach: Span, control_components: Set<Text> }
 
 // The seconds whose readings are wanted from this file, if any are.
@@ -90,6 +90,16 @@ pub fn Inventory.timeline(self, component: Str, span: Span) -> List<State> {
   worked = own.flat_map(sheet => sheet.worked)
   failed = own.flat_map(sheet => sheet.failed)
   timelines.of_component(worked, failed, span)
+}
+
+pub fn Inventory.failures(self, component: Str) -> List<Span> {
+  claim every failed: Span {
+    result.has(failed) == any sheet in @sheets {
+      sheet.source.component == component and sheet.failed.has(failed)
+    }
+  }
+
+  @sheets.filter(sheet => sheet.source.component == component).flat_map(sheet => sheet.failed)
 }
 
 spec fn Inventory.still_has(self, had: Sheet) -> Bool {

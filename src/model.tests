@@ -4,6 +4,7 @@ import random
 import time
 import tzdata
 import ./config { Control, Rules, Service }
+import ./controls
 import ./entries { Correction, Entry, Signature }
 import ./findings
 import ./needs { Evidence, State }
@@ -18,7 +19,9 @@ const day_size = 6
 // Filing needs a, and either b or c. With controls, a's is either x or y, b's is x, and c has none.
 type Part = a | b | c | x | y
 const needed: List<Part> = [:a, :b, :c]
-const max_margin = 2
+
+// The widest margin, around a probe that began just outside the day.
+const max_reach = 3
 
 type Few = Int where 0 <= it <= 7
 type Wide = Int where 0 <= it <= 11
@@ -30,7 +33,8 @@ data Declared { act: Act, from: Wide, size: Few, lead: Small, is_withdrawn: Bool
 data Limit { from: Small, size: Few, tolerated: Small, is_unbroken: Bool }
 type Declarations = List<Declared> where it.size <= 5
 type Seconds = List<[State; 3]> where it.size == day_size
-type Around = List<[State; 2]> where it.size == day_size + 2 * max_margin
+type Around = List<[State; 2]> where it.size == day_size + 2 * max_reach
+type Skips = List<[Bool; 2]> where it.size == day_size
 type Limits = List<Limit> where it.size == 2
 
 data Day {
@@ -42,6 +46,8 @@ data Day {
   // It's none if there are no controls.
   margin: Small?,
   around: Around,
+  // The seconds in which no probe of a, or of b, began, if it failed then and on both sides.
+  skips: Skips,
 }
 
 fn Declared.start(self) -> Int { @from - 3 }
@@ -61,7 +67,7 @@ fn Day.correction(self, part: Part, second: Int) -> State? {
 }
 
 fn Day.control_probe(self, part: Part, second: Int) -> State {
-  @around[max_margin + second][Int(part is :y)]
+  @around[max_reach + second][Int(part is :y)]
 }
 
 fn Day.control_holds(self, part: Part, second: Int) -> Bool {
@@ -69,12 +75,51 @@ fn Day.control_holds(self, part: Part, second: Int) -> Bool {
   any_of.any(other => (@correction(other, second) else @control_probe(other, second)) is :available)
 }
 
+fn Day.is_between_failures(self, part: Part, second: Int) -> Bool {
+  0 <= second < day_size
+    and @skips[second][Int(part)]
+    and every near in max(second - 1, 0)..min(second + 2, day_size) {
+      @probed[near][Int(part)] is :unavailable
+    }
+}
+
+// When the nearest probe began, going back or forward from this second.
+fn Day.nearest_probe(self, part: Part, second: Int, step: Int) -> Int {
+  var at = second
+  while @is_between_failures(part, at) { at += step }
+  at
+}
+
 fn Day.is_set_aside(self, part: Part, second: Int) -> Bool {
   margin = @margin else return false
   part is not :c
     and @probed[second][Int(part)] is :unavailable
     and @correction(part, second) is none
-    and any near in second - margin..=second + margin { not @control_holds(part, near) }
+    and any at in [@nearest_probe(part, second, -1), second, @nearest_probe(part, second, 1)] {
+      any near in at - margin..=at + margin { not @control_holds(part, near) }
+    }
+}
+
+// The first and the last second in which the controls matter.
+fn Day.reach(self) -> (Int, Int) {
+  margin = @margin else return (0, day_size - 1)
+  (
+    min(@nearest_probe(:a, 0, -1), @nearest_probe(:b, 0, -1)) - margin,
+    max(@nearest_probe(:a, day_size - 1, 1), @nearest_probe(:b, day_size - 1, 1)) + margin,
+  )
+}
+
+// The reading of each failed probe that bears on the day.
+fn Day.failures(self, part: Part) -> List<Span> {
+  var found = List<Span>()
+  for second in 0..day_size {
+    if @probed[second][Int(part)] is not :unavailable { continue }
+    if @is_between_failures(part, second - 1) { continue }
+    until = midnight + @nearest_probe(part, second, 1) + 1
+    found.push(Span { from: midnight + second, until })
+  }
+
+  found
 }
 
 fn Day.part_state(self, part: Part, second: Int) -> State {
@@ -83,8 +128,8 @@ fn Day.part_state(self, part: Part, second: Int) -> State {
 }
 
 fn Day.is_touched_by(self, declared: Declared) -> Bool {
-  margin = if declared.act is :correction(:x | :y, _) { @margin else 0 } else { 0 }
-  declared.start() < day_size + margin and declared.start() + declared.size >= -margin
+  (first, last) = if declared.act is :correction(:x | :y, _) { @reach() } else { (0, day_size - 1) }
+  declared.start() <= last and declared.start() + declared.size >= first
 }
 
 // Filing is in doubt if it matters what the unobserved parts were doing.
@@ -288,14 +333,19 @@ fn Day.written(self) -> Text {
   day = Span { from: midnight, until: midnight + day_size }
   probed: Evidence =
     Map.of(needed, part => (copy part.name, @probed.map(states => states[Int(part)])))
-  margin = rules.margin_seconds
-  around: Evidence = Map.of(
-    [Part.x, Part.y],
-    part => (
-      copy part.name,
-      List.filled_by(day_size + 2 * margin, at => @control_probe(part, at - margin)),
+  failures = if @margin is none { [] } else { @failures(:a) + @failures(:b) }
+  reach = controls.reach(day, failures, rules.margin_seconds)
+  around = controls.Around {
+    failures: Map.of([Part.a, Part.b], part => (copy part.name, @failures(part))),
+    reach,
+    states: Map.of(
+      [Part.x, Part.y],
+      part => (
+        copy part.name,
+        List.filled_by(reach.size(), at => @control_probe(part, reach.from + at - midnight)),
+      ),
     ),
-  )
+  }
 
   ledger = List.filled_by(@declared.size, i => @declared[i].entry(i + 1))
   found = findings.of_day(day, court.zone, rules, probed, around, ledger)
@@ -411,10 +461,11 @@ test "so are those of days that are full of entries" (seed: u64) {
       counts_maintenance: rng.below(4) == 0,
       notice: rng.below(2),
       margin: if rng.below(3) == 0 { none } else { rng.below(3) },
-      around: List.filled_by(day_size + 2 * max_margin, _ => [
+      around: List.filled_by(day_size + 2 * max_reach, _ => [
         mostly_available(edit rng),
         any_state(edit rng),
       ]),
+      skips: List.filled_by(day_size, _ => [rng.below(4) > 0, rng.below(4) > 0]),
     })
   }
 }

@@ -1,15 +1,16 @@
 // The seconds between two failed probes, when either of those is set aside.
 import random
 import time
-import server/scenarios
-import ./controlled_day { moment }
-import ./probed_day { Probe, court_with_margin, record_probes, record_two_cuts }
-import ./scenes { outcome, printed, section, with_court }
+import server/scenarios { CommandResult, move_clock, write_file }
+import ./controlled_day { moment, restart_with }
+import ./probed_day { Probe, court_with_margin, every_30s, record_probes, record_two_cuts }
+import ./scenes { outcome, printed, refused, section, staff, with_court }
 
 with scenarios
 
 const controlled = court_with_margin(10)
 const show = "statement 2026-03-10"
+const amend = "amend 2026-03-10 --reason advised"
 const aside = "Failures set aside"
 
 test "probes that were all set aside make no outage" {
@@ -20,6 +21,99 @@ test "probes that were all set aside make no outage" {
       and section(text, "Outages") == ["None."]
     expect section(text, aside)
       == ["portal: 2026-03-10 23:10:30-03:00 to 2026-03-10 23:12:01-03:00, 91 s (00:01:31)"]
+  })
+}
+
+// The program issued these while it went by each second alone.
+const early_two_cuts: Str = embed "golden/two-cuts.txt"
+const early_no_cut: Str = embed "golden/no-cut.txt"
+
+const statement_file = "data/statements/2026-03-10/statement.txt"
+
+test "a statement with an outage between such probes needs an amendment, and has lost nothing" {
+  with_court(controlled, _ => {
+    record_two_cuts()
+    write_file(statement_file, early_two_cuts)
+    shown = staff(show)
+    expect shown.stdout == early_two_cuts and shown.stderr.contains("needs an amendment")
+    expect outcome(printed(amend)) == "UNDETERMINED, 86251 / 0 / 149"
+  })
+}
+
+test "a probe that's set aside doesn't lengthen a real outage" {
+  with_court(controlled, _ => {
+    record_probes("portal", every_30s(["23:11:00", "23:11:30", "23:12:00"]))
+    record_probes("outside", every_30s(["23:12:00"]))
+    text = printed("preview 2026-03-10")
+    expect outcome(text) == "REACHED, 86281 / 1 / 118"
+    expect section(text, aside)
+      == ["portal: 2026-03-10 23:11:01-03:00 to 2026-03-10 23:12:01-03:00, 60 s (00:01:00)"]
+
+    record_probes("outside", every_30s([]))
+    expect outcome(printed("preview 2026-03-10")) == "REACHED, 86281 / 61 / 58"
+    write_file(statement_file, early_no_cut)
+    expect staff(show) == CommandResult { stdout: early_no_cut }
+  })
+}
+
+fn record_midnight_failure(outside_fails: [Str]) {
+  record_probes("portal", every_30s(["23:59:55", "24:00:25"], offset: 25s))
+  record_probes("outside", every_30s(outside_fails, offset: 25s))
+}
+
+test "a probe on the other side of midnight has to count too" {
+  with_court(controlled, _ => {
+    record_midnight_failure([])
+    expect outcome(printed("preview 2026-03-10")) == "REACHED, 86366 / 5 / 29"
+    record_midnight_failure(["24:00:55"])
+    expect outcome(printed(show)) == "REACHED, 86366 / 1 / 33"
+
+    record_midnight_failure(["23:59:25"])
+    next = printed("statement 2026-03-11")
+    expect outcome(next) == "NOT REACHED, 86345 / 1 / 54"
+    expect section(next, "Outages")[0].starts_with("2026-03-11 00:00:25-03:00 to")
+  })
+}
+
+test "a day rests on its control's readings around such a probe, whatever the interval is now" {
+  with_court(controlled, _ => {
+    record_midnight_failure([])
+    statement = printed(show)
+    restart_with(controlled.replace("30", "10"))
+    expect staff(show) == CommandResult { stdout: statement }
+
+    // The margin around 00:00:25 ends in the reading from 00:00:26 to 00:00:56.
+    (last, is_lost) = each(("24:00:25", true), ("24:00:55", false))
+    kept = every_30s([], offset: 25s).filter(probe => probe.began <= moment(last))
+    record_probes("outside", kept)
+    expect refused(amend)
+      .contains(if is_lost { "2026-03-11/outside.log" } else { "haven't changed" })
+  })
+}
+
+test "a correction of the control around such a probe is listed, and no later one" {
+  with_court(controlled, _ => {
+    record_midnight_failure([])
+    statement = printed(show)
+    correct = "correct outside unobserved --until 2026-03-11T00:05 --reason log"
+    _ = printed("{correct} --from 2026-03-11T00:00:36")
+    expect staff(show) == CommandResult { stdout: statement }
+
+    _ = printed("{correct} --from 2026-03-11T00:00:35")
+    first = printed(amend)
+    expect outcome(first, "Result, with corrections by staff") == "REACHED, 86366 / 1 / 33"
+    expect outcome(first, "By the probes alone") == "REACHED, 86366 / 5 / 29"
+    expect first.contains("correction 2") and not first.contains("correction 1")
+  })
+}
+
+test "a statement waits for the margin around such a probe" {
+  with_court(controlled, _ => {
+    record_midnight_failure([])
+    move_clock(moment("24:01:50") - scenarios.main_host().run_function(() => Clock.now()))
+    expect refused(show).contains("until 2026-03-11 00:01:51-03:00")
+    move_clock(1s)
+    expect outcome(printed(show)) == "REACHED, 86366 / 5 / 29"
   })
 }
 

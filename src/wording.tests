@@ -1,4 +1,5 @@
 import tzdata
+import ./controls { Around }
 import ./needs { Evidence }
 import ./timelines { Span }
 
@@ -28,7 +29,8 @@ test "a day's findings are written out in full" {
   ])
 
   rules = Rules { ..court.rules[0], controls: [], margin_seconds: 0 }
-  found = findings.of_day(day, court.zone, rules, evidence, Map(), [])
+  around = Around { failures: Map(), reach: day, states: Map() }
+  found = findings.of_day(day, court.zone, rules, evidence, around, [])
   expect of_findings(court, date, rules, found, none) == """
     Day
       Court: Tribunal de Justiça de Exemplo

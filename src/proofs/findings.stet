@@ -9,32 +9,43 @@ spec fn holds_components(evidence: Evidence, facts: Facts) -> Bool {
   }
 }
 
-spec fn holds_controls(sight: Evidence, facts: Facts) -> Bool {
-  every name: Text {
-    every second in -facts.rules.margin_seconds..facts.day.size() + facts.rules.margin_seconds {
-      controls.holds_at(:component(name), sight, facts.rules.margin_seconds, facts.day, second)
-        == facts.holds(:component(name), second)
+spec fn holds_controls(sight: Around, facts: Facts) -> Bool {
+  sight.reach == facts.around.reach
+    and identical(sight.failures, facts.around.failures)
+    and every name: Text {
+      every instant in sight.reach.from..sight.reach.until {
+        controls.holds_at(:component(name), sight, instant)
+          == facts.holds(:component(name), instant - facts.day.from)
+      }
     }
-  }
 }
 
-proof fn control_agrees(facts: Facts, sight: Evidence, control: Need, second: Int) {
-  spec margin = facts.rules.margin_seconds
-
-  require holds_controls(sight, facts), -margin <= second < facts.day.size() + margin
-
-  claim controls.holds_at(control, sight, margin, facts.day, second) == facts.holds(control, second)
+proof fn control_agrees(facts: Facts, sight: Around, control: Need, instant: Int) {
+  require holds_controls(sight, facts), sight.reach.from <= instant < sight.reach.until
+  claim controls.holds_at(control, sight, instant) == facts.holds(control, instant - facts.day.from)
 
   if control is :at_least(_, parts) {
     prove every part in parts {
-      controls.holds_at(part, sight, margin, facts.day, second) == facts.holds(part, second)
+      controls.holds_at(part, sight, instant) == facts.holds(part, instant - facts.day.from)
     } by {
-      control_agrees(facts, sight, part, second)
+      control_agrees(facts, sight, part, instant)
     }
   }
 }
 
-proof fn sight_agrees(facts: Facts, sight: Evidence) {
+proof fn view_agrees(facts: Facts, sight: Around, name: Text, control: Need, instant: Int) {
+  require holds_controls(sight, facts), facts.rules.control_of(name) == control
+  claim controls.holds_around(control, sight, facts.rules.margin_seconds, instant)
+    == facts.could_see(name, instant - facts.day.from)
+
+  prove every near in sight.reach.from..sight.reach.until {
+    controls.holds_at(control, sight, near) == facts.holds(control, near - facts.day.from)
+  } by {
+    control_agrees(facts, sight, control, near)
+  }
+}
+
+proof fn sight_agrees(facts: Facts, sight: Around) {
   spec margin = facts.rules.margin_seconds
 
   require holds_controls(sight, facts)
@@ -42,19 +53,20 @@ proof fn sight_agrees(facts: Facts, sight: Evidence) {
   claim every name: Text {
     every second in 0..facts.day.size() {
       if facts.rules.control_of(name) is some(control) {
-        controls.holds_around(control, sight, margin, facts.day, second)
-          == facts.could_see(name, second)
+        facts.failure_counts(name, second)
+          == (sight.failures.get(name) is some(failures)
+            and controls.backs_up(control, sight, margin, failures, facts.day.from + second))
       }
     }
-  }
-
-  prove every control in facts.rules.controls {
-    every second in -margin..facts.day.size() + margin {
-      controls.holds_at(control.need, sight, margin, facts.day, second)
-        == facts.holds(control.need, second)
-    }
   } by {
-    control_agrees(facts, sight, control.need, second)
+    if facts.rules.control_of(name) is some(control) {
+      prove every instant: Int {
+        controls.holds_around(control, sight, margin, instant)
+          == facts.could_see(name, instant - facts.day.from)
+      } by {
+        view_agrees(facts, sight, name, control, instant)
+      }
+    }
   }
 }
 
