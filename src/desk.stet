@@ -79,6 +79,7 @@ fn Desk.answer(self, request: Request, user: Int) -> Answer {
     made.user == user and last now returned at and made.at == at
   }
 
+  claim before Ledger.end(_, _, ending) { ending.made.user == user }
   claim before Ledger.withdraw(_, _, made) { made.user == user }
   claim before Desk.amend(_, _, made) { made.user == user }
 
@@ -88,6 +89,7 @@ fn Desk.answer(self, request: Request, user: Int) -> Answer {
     :amend(amendment) => @amend(amendment.date, sign(user, amendment.reason))
     :maintenance(declared) => @receipt(@declare_maintenance(declared, user))
     :correct(correction) => @receipt(@correct(correction, user))
+    :end(ending) => @receipt(@end(ending, user))
     :withdraw(withdrawal) =>
       @receipt(@ledger.withdraw(withdrawal.number, sign(user, withdrawal.reason)))
     :entries => Answer { text: wording.of_entries(@court.zone, @ledger.entries()) }
@@ -137,6 +139,14 @@ fn Desk.correct(self, request: protocol.Correction, user: Int) -> Entry {
   span = @span_of(declared)
   if span.until > now() { fail refusal("a correction can only be about the past") }
   @ledger.add(:correction(fact), span, sign(user, declared.reason))
+}
+
+fn Desk.end(self, request: protocol.Ending, user: Int) -> Entry {
+  until = calendar.parse_instant(@court.zone, request.at) catch e {
+    fail refusal("the new end {e.message}")
+  }
+
+  @ledger.end(request.number, entries.Ending { until, made: sign(user, request.reason) })
 }
 
 fn Desk.receipt(self, entry: Entry) -> Answer {

@@ -278,6 +278,7 @@ test "only the folder that the recorder locked is used, and it's used again once
       "amend 2027-02-27 --reason again",
       "maintenance {period("09:00", "10:00")}",
       "correct portal available {period("05:00", "06:00")}",
+      "end 1 --at 2027-03-01T07:30 --reason done",
       "withdraw 1 --reason postponed",
       "entries",
     ] {

@@ -12,6 +12,9 @@ pub type Kind = maintenance | correction(Correction)
 // applies as usual, so a correction can't make an outage of a component that had a substitute.
 pub data Correction { component: Text, state: State }
 
+// Says that maintenance lasts only until this time, which is inside the period that was declared.
+pub data Ending { until: Instant, made: Signature }
+
 // An entry that was withdrawn has no effect, but statements still show it.
 pub data Entry {
   number: Int,
@@ -19,11 +22,23 @@ pub data Entry {
   span: Span,
   made: Signature,
   withdrawn: Signature? = none,
+  ended: Ending? = none,
+}
+  where if ended is some(ending) {
+    kind is :maintenance and span.from < ending.until < span.until
+  }
+
+// The period that was declared, up to any new end.
+pub fn Entry.period(self) -> Span {
+  ending = @ended else return @span
+  Span { from: @span.from, until: ending.until }
 }
 
 // Whether the entry stands, and its period includes this instant.
 pub spec fn applies(entry: Entry, instant: Int) -> Bool {
-  entry.withdrawn is none and entry.span.from <= instant < entry.span.until
+  entry.withdrawn is none
+    and entry.span.from <= instant < entry.span.until
+    and if entry.ended is some(ending) { instant < ending.until }
 }
 
 // Whether it's maintenance that was declared with more than the notice that the rules ask for.
@@ -34,6 +49,31 @@ pub spec fn gave_notice(entry: Entry, rules: Rules) -> Bool {
 pub spec fn is_excused_at(entries: [Entry], rules: Rules, instant: Int) -> Bool {
   rules.excuses_maintenance
     and any entry in entries { applies(entry, instant) and gave_notice(entry, rules) }
+}
+
+// Ending maintenance excuses nothing new, and takes nothing from before its new end.
+pub proof fn ending_only_takes_the_rest(
+  before: [Entry],
+  after: [Entry],
+  ending: Ending,
+  rules: Rules,
+  instant: Int,
+) {
+  require after.size == before.size
+  require every i, entry in before { after[i] == entry or after[i].is_ending_of(entry, ending) }
+  claim if is_excused_at(after, rules, instant) { is_excused_at(before, rules, instant) }
+  claim if is_excused_at(before, rules, instant) and instant < ending.until {
+    is_excused_at(after, rules, instant)
+  }
+}
+
+// Whether this is `earlier`, which stood in full, with nothing changed but that it has this ending.
+pub spec fn Entry.is_ending_of(self, earlier: Entry, ending: Ending) -> Bool {
+  (@number, @kind, @span, @made) == (earlier.number, earlier.kind, earlier.span, earlier.made)
+    and @withdrawn is none
+    and earlier.withdrawn is none
+    and earlier.ended is none
+    and @ended == ending
 }
 
 pub spec fn is_corrected_at(component: Str, entries: [Entry], instant: Int) -> Bool {
@@ -102,7 +142,10 @@ pub fn excused_seconds(entries: [Entry], rules: Rules, day: Span) -> List<Bool> 
     }
   }
 
-  timelines.coverage(entries.filter(entry => entry.is_excused(rules)).map(entry => entry.span), day)
+  timelines.coverage(
+    entries.filter(entry => entry.is_excused(rules)).map(entry => entry.period()),
+    day,
+  )
 }
 
 // The state that this entry gives the component, if it gives one.

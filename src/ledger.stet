@@ -6,7 +6,7 @@ import io
 import json { Json }
 import sha256
 import ./damage
-import ./entries { Entry, Kind, Signature }
+import ./entries { Ending, Entry, Kind, Signature }
 import ./protocol { refusal }
 import ./timelines { Span }
 
@@ -69,6 +69,7 @@ pub fn Ledger.add(self, kind: Kind, span: Span, made: Signature) -> Entry {
   // What's acknowledged stands, is what was declared, and is in the ledger.
   claim if succeeds {
     result.withdrawn is none
+      and result.ended is none
       and result.kind == kind
       and result.span == span
       and result.made.user == made.user
@@ -92,6 +93,7 @@ pub fn Ledger.add(self, kind: Kind, span: Span, made: Signature) -> Entry {
   var all = @entries()
   if all.last() is some(last)
       and last.withdrawn is none
+      and last.ended is none
       and (last.kind, last.span, last.made.user) == (kind, span, made.user)
       and last.made.reason == made.reason {
     return last
@@ -121,12 +123,45 @@ pub fn Ledger.withdraw(self, number: Int, withdrawn: Signature) -> Entry {
   }
 
   var all = @entries()
-  at = all.find_where(entry => entry.number == number)
-    else fail refusal("there's no entry {number}")
-  if all[at].withdrawn is not none { fail refusal("entry {number} has already been withdrawn") }
+  at = find_standing(all, number)
   all[at].withdrawn = withdrawn
   @save(all)
   all[at]
+}
+
+pub fn Ledger.end(self, number: Int, ending: Ending) -> Entry {
+  claim if succeeds {
+    result.number == number
+      and result.ended == ending
+      and any Ledger.save(_, saved) returned _ { saved.has(result) }
+  }
+
+  // Nothing changes but that entry's ending, and only if it stood and had none.
+  claim before Ledger.save(_, saved) {
+    last Ledger.entries returned had and saved.size == had.size and every i, entry in had {
+      saved[i] == entry or (entry.number == number and saved[i].is_ending_of(entry, ending))
+    }
+  }
+
+  var all = @entries()
+  at = find_standing(all, number)
+  entry = all[at]
+  if entry.kind is not :maintenance { fail refusal("entry {number} isn't maintenance") }
+  if entry.ended is not none { fail refusal("entry {number} has already been ended") }
+  if not entry.span.from < ending.until < entry.span.until {
+    fail refusal("the new end has to be after the start of entry {number}, and before its end")
+  }
+
+  all[at] = Entry { ..entry, ended: ending }
+  @save(all)
+  all[at]
+}
+
+fn find_standing(all: [Entry], number: Int) -> Size {
+  at = all.find_where(entry => entry.number == number)
+    else fail refusal("there's no entry {number}")
+  if all[at].withdrawn is not none { fail refusal("entry {number} has already been withdrawn") }
+  at
 }
 
 fn Ledger.save(self, all: [Entry]) {
@@ -144,8 +179,12 @@ fn Ledger.save(self, all: [Entry]) {
 
 fn Ledger.file(self) -> Path { "{@data_folder}/ledger.json" }
 
-// Each change adds an entry or a withdrawal.
-fn version_of(all: [Entry]) -> Int { all.size + all.count(entry => entry.withdrawn is not none) }
+// Each change adds an entry, a withdrawal or an ending.
+fn version_of(all: [Entry]) -> Int {
+  all.size
+    + all.count(entry => entry.withdrawn is not none)
+    + all.count(entry => entry.ended is not none)
+}
 
 // Fails if this version was sealed with other contents. Otherwise its seal is durable on return.
 fn Ledger.seal(self, version: Int, contents: [u8]) {

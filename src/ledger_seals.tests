@@ -3,13 +3,14 @@ import error
 import io
 import sim
 import system { FakeDisk }
-import ./entries { Entry, Signature }
+import ./entries { Ending, Entry, Signature }
 import ./ledger { Ledger }
 import ./timelines { Span }
 
 with Fs, Disk, FileInfo, FileControl = FakeDisk.new()
 
-// Each step adds an entry, or withdraws the one with that number if it stands.
+// Each step adds an entry, or changes the one with that number if it stands. An even one is ended
+// before it's withdrawn.
 type Steps = List<Step?> where it.size <= 5
 type Step = Int where 1 <= it <= 3
 
@@ -22,7 +23,11 @@ fn keep_ledger(steps: [Step?]) -> (List<List<u8>>, List<Entry>) {
   var versions: List<List<u8>> = [io.read("data/ledger.json")]
   for step in steps {
     if step is some(number) and number <= all.size and all[number - 1].withdrawn is none {
-      all[number - 1] = ledger.withdraw(number, made)
+      all[number - 1] = if number % 2 == 0 and all[number - 1].ended is none {
+        ledger.end(number, Ending { until: 150, made })
+      } else {
+        ledger.withdraw(number, made)
+      }
     } else {
       all.push(ledger.add(:maintenance, Span { from: 100, until: 200 + all.size }, made))
     }

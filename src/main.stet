@@ -43,8 +43,12 @@ claim never uses io.save_new except [
   ledger.Ledger.seal,
 ]
 
-// The ledger only changes in those two ways.
-claim never uses ledger.Ledger.save except [ledger.Ledger.add, ledger.Ledger.withdraw]
+// The ledger only changes in those three ways.
+claim never uses ledger.Ledger.save except [
+  ledger.Ledger.add,
+  ledger.Ledger.end,
+  ledger.Ledger.withdraw,
+]
 
 // Nothing gets around the claims of `Desk.answer`, on a document's number and an entry's date.
 claim never uses archive.Archive.issue except [desk.Desk.answer]
@@ -67,8 +71,9 @@ type Action =
   | maintenance(Declaration)     // declare a period of maintenance
   // say that a component was really available, unavailable or unobserved
   | correct(component: Text, state: State, Declaration)
-  | withdraw(number: Int, Why)  // withdraw an entry
-  | entries                     // list everything that staff have declared
+  | end(number: Int, EndOptions)  // end maintenance before the time that was declared
+  | withdraw(number: Int, Why)    // withdraw an entry
+  | entries                       // list everything that staff have declared
 
 data InitOptions {
   data: cli.File,  // where to keep the records
@@ -85,6 +90,11 @@ data Declaration {
   reason: Line,  // why, as statements will show it
 }
 
+data EndOptions {
+  at: Text,      // when it ends on the court's clock, as in 2027-01-06T23:30
+  reason: Line,  // why, as statements will show it
+}
+
 data Why {
   reason: Line,  // why, as statements will show it
 }
@@ -93,6 +103,7 @@ Invocation is cli.Cli { socket as "--socket PATH", action as "COMMAND" }
 InitOptions is cli.Cli { data as "--data FOLDER" }
 DaemonOptions is cli.Cli { config as "--config FILE", data as "--data FOLDER" }
 Declaration is cli.Cli { from as "--from TIME", until as "--until TIME" }
+EndOptions is cli.Cli { at as "--at TIME" }
 
 // The system's zones come first, since its updates bring them any change in the law.
 fn find_zone(name: Str) -> Zone? {
@@ -153,6 +164,8 @@ fn run(action: Action, socket: Path) -> u8 {
 
       send(socket, :correct(correction))
     }
+    :end(number, options) =>
+      send(socket, :end(protocol.Ending { number, at: options.at, reason: options.reason }))
     :withdraw(number, why) =>
       send(socket, :withdraw(protocol.Withdrawal { number, reason: why.reason }))
     :entries => send(socket, :entries)

@@ -5,7 +5,7 @@ import time
 import tzdata
 import ./config { Control, Rules, Service }
 import ./controls
-import ./entries { Correction, Entry, Signature }
+import ./entries { Correction, Ending, Entry, Signature }
 import ./findings
 import ./needs { Evidence, State }
 import ./thresholds { Threshold }
@@ -29,7 +29,9 @@ type Small = Int where 0 <= it <= 2
 type Act = maintenance | correction(Part, State)
 
 // It may start outside the day and its margins, and was declared `lead` seconds before it starts.
-data Declared { act: Act, from: Wide, size: Few, lead: Small, is_withdrawn: Bool }
+// Maintenance is ended `cut` seconds early, if that leaves any of it.
+data Declared { act: Act, from: Wide, size: Few, lead: Small, is_withdrawn: Bool, cut: Small }
+
 data Limit { from: Small, size: Few, tolerated: Small, is_unbroken: Bool }
 type Declarations = List<Declared> where it.size <= 5
 type Seconds = List<[State; 3]> where it.size == day_size
@@ -52,7 +54,12 @@ data Day {
 
 fn Declared.start(self) -> Int { @from - 3 }
 
+fn Declared.new_end(self) -> Int? {
+  if @act is :maintenance and 1 <= @cut <= @size { @start() + @size + 1 - @cut } else { none }
+}
+
 fn Declared.applies(self, second: Int) -> Bool {
+  if @new_end() is some(end) and second >= end { return false }
   not @is_withdrawn and @start() <= second <= @start() + @size
 }
 
@@ -298,6 +305,7 @@ fn Declared.entry(self, number: Int) -> Entry {
     span: Span { from, until: from + @size + 1 },
     made,
     withdrawn: if @is_withdrawn { made } else { none },
+    ended: @new_end().map(end => Ending { until: midnight + end, made }),
   }
 }
 
@@ -368,6 +376,12 @@ fn check_what_counts(day: Day, lines: [Text]) {
 
     exceptions = named_in(day, line)
     for second in max(declared.start(), 0)..min(declared.start() + declared.size + 1, day_size) {
+      if line.contains("only until its new end")
+          and declared.new_end() is some(end)
+          and second >= end {
+        break
+      }
+
       is_said_to_count =
         line.contains("this time counts") and not exceptions.any(other => other.applies(second))
       expect is_said_to_count == not day.is_excused(second)
@@ -443,6 +457,7 @@ test "so are those of days that are full of entries" (seed: u64) {
       size: rng.below(4),
       lead: rng.below(3),
       is_withdrawn: rng.below(4) == 0,
+      cut: rng.below(3),
     })
 
     check_statement(Day {

@@ -11,6 +11,7 @@ pub type Request =
   | amend(Amendment)
   | maintenance(Declaration)
   | correct(Correction)
+  | end(Ending)
   | withdraw(Withdrawal)
   | entries
 
@@ -20,6 +21,7 @@ pub data Amendment { date: time.Date, reason: Line }
 // The times are as staff typed them, since only the recorder knows the court's time zone.
 pub data Declaration { from: Text, until: Text, reason: Line }
 pub data Correction { component: Text, state: State, declared: format.Flat<Declaration> }
+pub data Ending { number: Int, at: Text, reason: Line }
 pub data Withdrawal { number: Int, reason: Line }
 
 pub Request is Json { tag = :member("command") }

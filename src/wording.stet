@@ -4,7 +4,7 @@ import zone { Zone }
 import ./archive
 import ./calendar
 import ./config { Config, Rules }
-import ./entries { Entry, Signature }
+import ./entries { Ending, Entry, Signature }
 import ./findings { Findings, Incident }
 import ./needs { Need }
 import ./thresholds { Assessment, Threshold, Verdict }
@@ -161,7 +161,7 @@ fn incident(court: Zone, it: Incident, condition: Str, declared: [Entry]) -> Lis
     "  {condition} components: {it.components.join(", ")}",
   ]
 
-  related = declared.filter(entry => entry.withdrawn is none and entry.span.overlaps(it.span))
+  related = declared.filter(entry => entry.withdrawn is none and entry.period().overlaps(it.span))
   if not related.is_empty() { lines.push("  see: {related.map(entry_title).join(", ")}") }
   lines
 }
@@ -183,6 +183,11 @@ fn entry_lines(court: Zone, entry: Entry) -> List<Text> {
     "  declared {signed(court, entry.made.at, entry.made.user)}: {entry.made.reason}",
   ]
 
+  if entry.ended is some(Ending { until, made }) {
+    lines.push("  ENDED {signed(court, made.at, made.user)}: {made.reason}")
+    lines.push("  its new end is {calendar.show(court, until)}")
+  }
+
   if entry.withdrawn is some(withdrawn) {
     lines.push("  WITHDRAWN {signed(court, withdrawn.at, withdrawn.user)}: {withdrawn.reason}")
   }
@@ -193,9 +198,11 @@ fn entry_lines(court: Zone, entry: Entry) -> List<Text> {
 fn entry_on_day(court: Zone, entry: Entry, rules: Rules, declared: [Entry]) -> List<Text> {
   var lines = entry_lines(court, entry)
   if entry.is_excused(rules) {
-    lines.push("  excused, so this time doesn't count toward the thresholds")
+    limit = if entry.ended is none { "" } else { ", but only until its new end" }
+    lines.push("  excused, so this time doesn't count toward the thresholds{limit}")
   } else if entry.kind is :maintenance {
-    excused = declared.filter(other => other.is_excused(rules) and other.span.overlaps(entry.span))
+    excused =
+      declared.filter(other => other.is_excused(rules) and other.period().overlaps(entry.span))
     var line = "  not excused, so this time counts toward the thresholds"
     if not excused.is_empty() {
       line.add(", except during {excused.map(entry_title).join(", ")}")

@@ -1,0 +1,129 @@
+// Maintenance that's ended before the time that was declared.
+import tasks
+import server/scenarios { move_clock, power_loss, read_file }
+import ./controlled_day { record }
+import ./probed_day { court }
+import ./scenes { outcome, printed, refused, section, staff, start_recorder, with_court }
+
+with scenarios
+
+const declare = "maintenance --from 2026-03-10T18:00 --until 2026-03-11T02:00 --reason Upgrade"
+const preview = "preview 2026-03-10"
+
+fn end(at: Str, number: Int = 1) -> Text { "end {number} --at 2026-03-{at} --reason Done" }
+
+// Entry 1 was declared in time. The portal is down for the work, and again by itself at 23:30.
+fn with_maintenance(scene: fn()) {
+  with_court(court(`"excuses_maintenance": true, "notice_seconds": 3600,`), _ => {
+    move_clock(-24h * 357)
+    _ = printed(declare)
+    move_clock(24h * 357)
+    record("portal", [
+      ("-6:00", "worked"),
+      ("18:00", "failed"),
+      ("20:00", "worked"),
+      ("23:30", "failed"),
+      ("23:40", "worked"),
+    ])
+
+    scene()
+  })
+}
+
+fn counted(text: Str) -> List<Int> {
+  section(text, "Thresholds")
+    .filter_map(line => (try line.strip_prefix("  counted ")).cut(' ').0.to_int())
+}
+
+test "maintenance that has been ended doesn't excuse a later outage" {
+  with_maintenance(() => {
+    expect outcome(printed("statement 2026-03-10")) == "NOT REACHED, 78600 / 7800 / 0"
+    receipt = printed(end("10T20:00"))
+    expect receipt == """
+      Entries by staff
+        maintenance 1: 2026-03-10 18:00:00-03:00 to 2026-03-11 02:00:00-03:00
+          declared 2026-03-09 06:00:01-03:00 by user 0: Upgrade
+          ENDED 2027-03-01 06:00:01-03:00 by user 0: Done
+          its new end is 2026-03-10 20:00:00-03:00
+
+      """
+
+    power_loss()
+    _ = start_recorder()
+    first = printed("amend 2026-03-10 --reason advised")
+    expect outcome(first) == "REACHED, 78600 / 7800 / 0" and counted(first) == [0, 600]
+    expect section(first, "Outages").find("  see: maintenance 1") == 3 and first.count("see:") == 1
+
+    listed = receipt
+      + "    excused, so this time doesn't count toward the thresholds, but only until its new end\n"
+    expect printed("entries") == receipt
+    expect first.contains(listed) and printed("preview 2026-03-11").contains(listed)
+  })
+}
+
+test "only standing maintenance can be ended, and only inside its period" {
+  with_maintenance(() => {
+    _ = printed(
+      "correct portal available --from 2026-03-10T18:00 --until 2026-03-10T22:00 --reason log"
+    )
+    _ = printed(declare)
+    _ = printed("withdraw 3 --reason twice")
+    saved = read_file("data/ledger.json")
+    for at in ["10T17:00", "10T18:00", "11T02:00", "11T03:00"] {
+      expect refused(end(at)).contains("after the start of entry 1, and before its end")
+    }
+
+    expect refused(end("noon")).contains("the new end isn't a time")
+    expect refused(end("10T20:00", 9)).contains("no entry 9")
+    expect refused(end("10T20:00", 2)).contains("isn't maintenance")
+    expect refused(end("10T20:00", 3)).contains("withdrawn")
+    expect read_file("data/ledger.json") == saved
+    expect printed(end(each("10T18:00:01", "11T01:59:59"))).contains("ENDED")
+  })
+}
+
+test "maintenance is ended just once, and can still be withdrawn" {
+  with_maintenance(() => {
+    receipt = printed(end("10T20:00"))
+    for at in ["10T19:00", "10T20:00", "10T21:00"] {
+      expect refused(end(at)).contains("already been ended")
+    }
+
+    expect printed("withdraw 1 --reason mistake").starts_with("{receipt}    WITHDRAWN")
+    expect counted(printed(preview)) == [7200, 600]
+  })
+}
+
+test "an end can be in the future" {
+  with_maintenance(() => {
+    move_clock(-24h * 357)
+    _ = printed(end("10T19:00"))
+    expect counted(printed(preview)) == [3600, 600]
+  })
+}
+
+test "what was just ended can be declared again, with its own notice" {
+  with_maintenance(() => {
+    _ = printed(end("10T19:00"))
+    expect printed(declare).contains("maintenance 2")
+    expect counted(printed(preview)) == [3600, 600]
+  })
+}
+
+test "of staff who end an entry at the same time, just one does" {
+  with_maintenance(() => {
+    results = simulate(only: [], () => tasks.map_index(2, i => staff(end("10T2{i}:00"))))
+    expect results.count(result => result.exit_code == 0) == 1
+    expect printed("entries") == results[0].stdout + results[1].stdout
+  })
+}
+
+test "whatever fails, an ending that's acknowledged is kept" {
+  with_maintenance(() => {
+    first = simulate(() => staff(end("10T20:00")))
+    power_loss()
+    _ = start_recorder()
+    kept = printed("entries")
+    expect first.exit_code != 0 or kept == first.stdout
+  })
+}
