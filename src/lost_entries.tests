@@ -1,6 +1,7 @@
 // A ledger that has lost entries along with its seals, so that it looks sound.
 import io
-import server/scenarios { CommandResult, main_host, power_loss, write_file }
+import random
+import server/scenarios { CommandResult, main_host, power_loss, wait, write_file }
 import ./controlled_day { record_working }
 import ./probed_day { court }
 import ./scenes { contents_of, outcome, printed, refused, staff, start_recorder, with_court }
@@ -75,5 +76,72 @@ test "a lost ledger doesn't amend an outage away" {
 
     restart_from(backup)
     expect_loss("{statement}\n{first}")
+  })
+}
+
+// What staff do to the ledger. A declaration is for the 10th or else the 12th.
+type Number = Int where 1 <= it <= 3
+type Act = declare(is_maintenance: Bool, is_of_day: Bool) | end(Number) | withdraw(Number)
+
+fn draw_act(edit rng: random.Rng) -> Act {
+  match rng.below(4) {
+    0 => :end(1 + rng.below(2))
+    1 => :withdraw(1 + rng.below(3))
+    else => :declare(rng.below(3) > 0, rng.below(3) > 0)
+  }
+}
+
+// Carries it out, unless it's refused, and returns whether that changed an entry of the 10th.
+fn Act.perform(self) -> Bool {
+  wait(1s)
+  before = printed("entries")
+  request = match self {
+    :declare(is_maintenance, is_of_day) => {
+      date = if is_of_day { "2026-03-10" } else { "2026-03-12" }
+      what = if is_maintenance { "maintenance" } else { "correct portal unavailable" }
+      "{what} --from {date}T10:00Z --until {date}T12:00Z"
+    }
+    :end(number) => "end {number} --at 2026-03-10T11:00Z"
+    :withdraw(number) => "withdraw {number}"
+  }
+
+  receipt = staff("{request} --reason log").stdout
+  receipt.contains("2026-03-10") and printed("entries") != before
+}
+
+test "a day can be amended just if all that its latest document lists is still in the ledger" (
+  seed: u64,
+) {
+  var rng = random.new(seed)
+  acts = [Act.declare(true, true)] + List.filled_by(5, _ => draw_act(edit rng))
+  (issued_after, kept) = (rng.below(acts.size), rng.below(acts.size + 1))
+  (is_redone, is_zone_changed) = (rng.below(2) == 0, rng.below(2) == 0)
+
+  with_court(court(""), _ => {
+    var backups: List<Backup> = [[]], statement = "", is_lost = false
+    for i, act in acts {
+      if act.perform() and kept <= i <= issued_after { is_lost = true }
+      backups.push(back_up())
+      if i == issued_after { statement = printed(show) }
+    }
+
+    if is_zone_changed {
+      write_file("court.json", court("").replace("America/Sao_Paulo", "UTC"))
+    }
+
+    restart_from(backups[kept])
+    if is_redone {
+      for act in acts[kept..] { _ = act.perform() }
+    }
+
+    _ = printed(correct)
+    if is_lost {
+      expect_loss(statement)
+      restart_from(backups[acts.size])
+      _ = printed(correct)
+    }
+
+    expect staff(show).stderr.contains("needs an amendment")
+    expect printed(amend).starts_with("AMENDMENT 1 TO")
   })
 }
