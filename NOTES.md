@@ -26,6 +26,8 @@ None.
 14. A day whose rules have no unbroken threshold has exactly the findings that it had before there
     were any, and needs no amendment.
 15. Ending maintenance never excuses a second that wasn't excused before.
+16. No amendment is issued while an entry, an ending or a withdrawal that the document before it
+    lists is lost, even across a restart.
 
 ## Other rules
 - A day runs from midnight to midnight on the court's clock, so it has 23 or 25 hours when that
@@ -84,6 +86,9 @@ None.
   damaged one has been removed.
 - A ledger that's lost, damaged, edited or older than its latest seal stops new findings and entries
   until it's restored. One that has no seal gets one when it's read or the daemon starts.
+- An entry, ending or withdrawal is known by all that a document shows of it, in any time zone: its
+  number, period, date, user and reason. That goes for an earlier version's documents too. Its loss
+  blocks only the days whose latest document lists it. Entries and previews go on.
 - If the data folder or its lock is moved or replaced under the daemon, every request is refused
   until it's put back or the daemon is restarted. Readings go on only if a prepared folder is there.
 - A folder counts as prepared if it has the lock, which `init` makes, or any kind of record. `init`

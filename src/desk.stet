@@ -58,16 +58,17 @@ fn Desk.answer(self, request: Request, user: Int) -> Answer {
     last Archive.documents(_, checked) returned issued and checked == date and number == issued.size
   }
 
-  // It has that day's findings, as they stand.
+  // It has that day's findings, as they stand, by the whole ledger.
   claim before Archive.issue(_, date, _, document) {
-    last Desk.findings_text(_, judged, _) returned text
+    last Desk.findings_text(_, judged, _, declared) returned text
       and judged == date
+      and last Ledger.entries returned declared
       and document.findings == text
   }
 
   // The readings that it was judged on are all of the day's, and were kept first.
   claim before Archive.issue(_, date, _, _) {
-    last Desk.findings_text(_, _, readings) returned _
+    last Desk.findings_text(_, _, readings, _) returned _
       and (any Desk.readings(_, day, only) returned found {
         found.0 == readings and day == date and only is none
       })
@@ -169,9 +170,10 @@ fn Desk.span_of(self, declared: Declaration) -> Span {
 }
 
 fn Desk.preview(self, date: time.Date) -> Answer {
-  // It's judged on the readings of each component that the day's rules name.
-  claim before Desk.findings_text(_, judged, readings) {
+  // It's judged on the readings of each component that the day's rules name, and the whole ledger.
+  claim before Desk.findings_text(_, judged, readings, declared) {
     judged == date
+      and last Ledger.entries returned declared
       and @court.rules_on(date) is some(rules)
       and any Desk.readings(_, day, only) returned found {
         found.0 == readings
@@ -184,7 +186,8 @@ fn Desk.preview(self, date: time.Date) -> Answer {
   rules = @rules_on(date)
   (readings, _) =
     @readings(date, only: rules.filing().components().union(rules.control_components()))
-  Answer { text: "PREVIEW, NOT AN ISSUED STATEMENT\n\n{@findings_text(date, readings)}" }
+  found = @findings_text(date, readings, @ledger.entries())
+  Answer { text: "PREVIEW, NOT AN ISSUED STATEMENT\n\n{found}" }
 }
 
 // Issues the day's statement if it has none, and returns all that has been issued for it.
@@ -199,13 +202,56 @@ fn Desk.statement(self, date: time.Date, user: Int) -> Answer {
 
 fn Desk.warning(self, date: time.Date, latest: Document) -> Text? {
   (readings, scope) = @readings(date)
-  if @loss(date, latest, readings, scope) is some(loss) { return loss }
-  if @findings_text(date, readings) == latest.findings { return none }
+  declared = match @check_records(date, latest, readings, scope) {
+    :intact(all) => all
+    :lost(advice) => return advice
+  }
+
+  if @findings_text(date, readings, declared) == latest.findings { return none }
   "the findings for {date} have changed since this was issued, so it needs an amendment"
 }
 
+// The ledger's entries, if all that a document rests on is still there, or else what to restore.
+type Records = intact(List<Entry>) | lost(Text)
+
+fn Desk.check_records(
+  self,
+  date: time.Date,
+  document: Document,
+  readings: Inventory,
+  scope: Scope,
+) -> Records {
+  claim if succeeds and result is :intact(declared) {
+    last Ledger.entries returned declared
+      and Desk.lost_readings(_, date, document, readings, _) returned none
+      and Desk.lost_entries(_, date, document, declared) returned none
+  }
+
+  of_readings = @lost_readings(date, document, readings, scope)
+  declared = @ledger.entries() catch e { return :lost(of_readings else fail e) }
+  match (of_readings, @lost_entries(date, document, declared)) {
+    (none, none) => :intact(declared)
+    (some(advice), none) | (none, some(advice)) => :lost(advice)
+    (some(first), some(second)) => :lost("{first}, and {second}")
+  }
+}
+
+// Says what to restore, if the document lists something that the ledger no longer has.
+fn Desk.lost_entries(self, date: time.Date, document: Document, declared: List<Entry>) -> Text? {
+  claim if succeeds {
+    (result is none) == wording.lost_entries(document.findings, @court.zone, declared).is_empty()
+  }
+
+  court = @court.zone
+  lost = cores.compute(() => wording.lost_entries(document.findings, court, declared))
+    else fail NoAnswer {}
+  if lost.is_empty() { return none }
+  "records of {lost.join(", ")} have been lost since {date} was last issued, so restore the ledger, "
+    + "{@ledger.file().display()}, with its seals"
+}
+
 // Says what to restore, if the document rests on a reading that the day no longer has.
-fn Desk.loss(
+fn Desk.lost_readings(
   self,
   date: time.Date,
   document: Document,
@@ -282,7 +328,7 @@ fn Desk.issue_statement(self, date: time.Date, user: Int) -> Answer {
   (readings, scope) = @readings(date)
   @check_settled(date, scope, asked)
   document = Document {
-    findings: @findings_text(date, readings),
+    findings: @findings_text(date, readings, @ledger.entries()),
     heading: wording.statement_heading(@court.zone, date, @keep(date, readings), now(), user),
   }
 
@@ -302,12 +348,14 @@ fn Desk.check_settled(self, date: time.Date, scope: Scope, asked: Instant) {
 // It's safe to try this again after a failure, since the same findings aren't issued twice in a
 // row.
 fn Desk.amend(self, date: time.Date, made: Signature) -> Answer {
-  // The readings that it's judged on have lost nothing since the document before it.
+  // The readings and the entries that it's judged on have lost nothing since the document before
+  // it.
   claim before Archive.issue(_, _, _, _) {
     last Archive.documents(_, date) returned issued
       and issued.last() is some(latest)
-      and last Desk.findings_text(_, date, readings) returned _
-      and Desk.loss(_, date, latest, readings, _) returned none
+      and last Desk.findings_text(_, date, readings, declared) returned _
+      and Desk.lost_readings(_, date, latest, readings, _) returned none
+      and Desk.lost_entries(_, date, latest, declared) returned none
   }
 
   // What staff are given is what was issued.
@@ -320,15 +368,18 @@ fn Desk.amend(self, date: time.Date, made: Signature) -> Answer {
   issued = @archive.documents(date)
   latest = issued.last() else fail refusal("{date} has no statement to amend")
 
-  // The readings that are checked are the ones that are judged.
+  // The readings and the entries that are checked are the ones that are judged.
   asked = now()
   (readings, scope) = @readings(date)
 
   // The margin may have been added or lengthened since the statement waited for it.
   if not scope.control_components.is_empty() { @check_settled(date, scope, asked) }
-  if @loss(date, latest, readings, scope) is some(loss) { fail refusal(loss) }
+  declared = match @check_records(date, latest, readings, scope) {
+    :intact(all) => all
+    :lost(advice) => fail refusal(advice)
+  }
 
-  found = @findings_text(date, readings)
+  found = @findings_text(date, readings, declared)
   if found == latest.findings {
     fail refusal("the findings for {date} haven't changed since they were last issued")
   }
@@ -397,17 +448,17 @@ fn Desk.rules_on(self, date: time.Date) -> Rules {
   @court.rules_on(date) else fail refusal("the court had no rules in force on {date}")
 }
 
-// What the records say about a day, given its readings.
-fn Desk.findings_text(self, date: time.Date, readings: Inventory) -> Text {
+// What the records say about a day, given its readings and the ledger's entries.
+fn Desk.findings_text(self, date: time.Date, readings: Inventory, declared: List<Entry>) -> Text {
   proved require calendar.day_span(@court.zone, date) == readings.span
 
-  // A date is judged on its own seconds and rules, the whole ledger, and each component's readings.
+  // A date is judged on its own seconds and rules, those entries, and each component's readings.
   claim before describe(config, named, span, applied, probed, around, ledger) {
     identical(config, @court)
       and named == date
       and calendar.day_span(@court.zone, date) == span
       and @court.rules_on(date) == applied
-      and (last Ledger.entries returned had and ledger == had)
+      and ledger == declared
       and (every name in applied.filing().components() {
         probed.get(name) == readings.timeline(name, span)
       })
@@ -422,7 +473,7 @@ fn Desk.findings_text(self, date: time.Date, readings: Inventory) -> Text {
 
   claim if succeeds { describe returned result }
 
-  (court, rules, declared) = (@court, @rules_on(date), @ledger.entries())
+  (court, rules) = (@court, @rules_on(date))
 
   // Probes have to stay on time while this runs.
   cores.compute(() => {

@@ -177,7 +177,7 @@ fn Ledger.save(self, all: [Entry]) {
   @seal(version_of(all), text)
 }
 
-fn Ledger.file(self) -> Path { "{@data_folder}/ledger.json" }
+pub fn Ledger.file(self) -> Path { "{@data_folder}/ledger.json" }
 
 // Each change adds an entry, a withdrawal or an ending.
 fn version_of(all: [Entry]) -> Int {

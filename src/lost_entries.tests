@@ -79,6 +79,31 @@ test "a lost ledger doesn't amend an outage away" {
   })
 }
 
+test "a loss of both readings and entries names both" {
+  with_court(court(""), _ => {
+    record_working(["portal"])
+    _ = printed(correct)
+    statement = printed(show)
+    scenes.lose("data/readings/2026-03-10/portal.log")
+    restart_from([])
+    expect_loss(statement)
+    expect refused(amend).contains("portal.log")
+  })
+}
+
+// The program issued these before it looked for lost entries.
+const early_statement: Str = embed "golden/statement.txt"
+const early_amendment: Str = embed "golden/amendment-1.txt"
+
+test "an earlier version's document is guarded too" {
+  with_court(court(""), _ => {
+    write_file("data/statements/2024-05-01/statement.txt", early_statement)
+    write_file("data/statements/2024-05-01/amendment-1.txt", early_amendment)
+    expect refused("amend 2024-05-01 --reason advised")
+      .contains("records of correction 1 (portal was unavailable) have been lost")
+  })
+}
+
 // What staff do to the ledger. A declaration is for the 10th or else the 12th.
 type Number = Int where 1 <= it <= 3
 type Act = declare(is_maintenance: Bool, is_of_day: Bool) | end(Number) | withdraw(Number)

@@ -73,7 +73,7 @@ pub fn of_findings(
     ),
     unobserved_sections(court.zone, rules, found),
     section(
-      "Entries by staff",
+      entries_title,
       found.entries.flat_map(entry => entry_on_day(court.zone, entry, rules, found.entries)),
     ),
     section("Services", found.services.map(((name, totals)) => "{name}: {in_brief(totals)}")),
@@ -166,8 +166,12 @@ fn incident(court: Zone, it: Incident, condition: Str, declared: [Entry]) -> Lis
   lines
 }
 
+// `listed_in` reads this section of issued documents, so its title and the lines that `entry_lines`
+// writes can never be reworded.
+const entries_title = "Entries by staff"
+
 pub fn of_entries(court: Zone, all: [Entry]) -> Text {
-  section("Entries by staff", all.flat_map(entry => entry_lines(court, entry)))
+  section(entries_title, all.flat_map(entry => entry_lines(court, entry)))
 }
 
 fn entry_title(entry: Entry) -> Text {
@@ -194,6 +198,40 @@ fn entry_lines(court: Zone, entry: Entry) -> List<Text> {
 
   lines
 }
+
+// The titles of the entries whose declaration, ending or withdrawal is in these findings, but isn't
+// in the ledger.
+pub fn lost_entries(issued: Str, court: Zone, ledger: [Entry]) -> List<Text> {
+  listed = listed_in(issued)
+  titles = Set.of(listed.map(line => line.title))
+  still_there = ledger.filter(entry => titles.has(entry_title(entry)))
+  kept = Set.of(listed_in("\n{of_entries(court, still_there)}"))
+  Set.of(listed.filter(line => not kept.has(line)).map(line => line.title)).keys()
+}
+
+// One of an entry's lines, with its times in UTC, since the court's time zone may have changed.
+data Listed { title: Text, words: Text }
+
+fn listed_in(text: Str) -> List<Listed> {
+  (_, some(rest)) = text.cut_text("\n{entries_title}\n") else return []
+  var found = List<Listed>(), title = ""
+  for line in rest.cut_text("\n\n").0.lines() {
+    if not line.starts_with("    ") and line.trim_start().cut_text(": ") is (named, some(period)) {
+      title = named
+      found.push(Listed { title, words: period.split_text(" to ").map(in_utc).join(" to ") })
+    }
+
+    for label in ["declared", "ENDED", "its new end is", "WITHDRAWN"] {
+      (at, signer) = (line.strip_prefix("    {label} ") else continue).cut_text(" by user ")
+      found.push(Listed { title, words: "{label} {in_utc(at)} {signer else ""}" })
+    }
+  }
+
+  found
+}
+
+// The very end of the year 9999 has no date in UTC, so it's compared as it's written.
+fn in_utc(shown: Str) -> Text { time.parse(shown).map(moment => "{moment}") else shown }
 
 fn entry_on_day(court: Zone, entry: Entry, rules: Rules, declared: [Entry]) -> List<Text> {
   var lines = entry_lines(court, entry)
