@@ -50,3 +50,38 @@ test "check and the daemon refuse an unbroken that isn't true or false" with sce
     expect result.exit_code == 1 and result.stderr.contains("rules[0].thresholds[0].unbroken")
   })
 }
+
+// Each set has its first day, the component that filing needs, and any control for that.
+fn retiring_portal(sets: [(Str, Str, Str?)]) -> Text {
+  history = sets.map(((since, needed, control)) => {
+    controls =
+      control.map(name => "\"controls\": \{\"{needed}\": \"{name}\"}, \"margin_seconds\": 0,")
+    rules(controls else "", since)
+      .replace(`{"all": ["portal", {"any": ["db-a", "db-b"]}]}`, "\"{needed}\"")
+  })
+
+  court_with(history.join(", "))
+    .replace(`"portal": ["portal"]`, `"new-portal": ["portal"]`)
+    .replace(`"probes"`, `"retired": ["portal"], "probes"`)
+}
+
+// The simulated clock starts on 2027-03-01.
+test "a component can't be retired until the day when the rules stop naming it" with scenarios {
+  first: (Str, Str, Str?) =
+    each(("2026-01-01", "portal", none), ("2026-01-01", "db-a", some("portal")))
+  too_soon = retiring_portal([first, ("2027-03-02", "new-portal", none)])
+  in_time = retiring_portal([first, ("2027-03-01", "new-portal", none)])
+  scenarios.run(
+    main,
+    autostart: false,
+    files: [("soon.json", too_soon), ("ok.json", in_time)],
+    () => {
+      expect run_command("check ok.json").exit_code == 0
+      expect run_command("init --data data").exit_code == 0
+      for command in ["check soon.json", "daemon --config soon.json --data data"] {
+        result = run_command(command)
+        expect result.exit_code == 1 and result.stderr.contains("portal is retired")
+      }
+    },
+  )
+}
