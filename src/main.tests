@@ -85,3 +85,31 @@ test "a component can't be retired until the day when the rules stop naming it" 
     },
   )
 }
+
+type Use = unused | needed | control
+
+test "a configuration is valid just if no day from today on is judged by a retired component"
+    with scenarios {
+  // Each set may begin yesterday, today or tomorrow, on a clock whose date may not be UTC's.
+  (zone_name, today) = each(("Pacific/Honolulu", 1), ("America/Sao_Paulo", 2))
+  dates = ["2027-02-27", "2027-02-28", "2027-03-01", "2027-03-02"]
+  uses_from =
+    List.filled_by(3, _ => each(none, some(Use.unused), some(Use.needed), some(Use.control)))
+
+  var sets = List<(Str, Str, Str?)>(), in_force: Use? = none, is_valid = true
+  for i, given in uses_from {
+    in_force = given else in_force
+    if i >= 1 and in_force is some(:needed | :control) { is_valid = false }
+    use = given else continue
+    control: Str? = if use is :control { "portal" } else { "switch" }
+    sets.push((dates[today - 1 + i], if use is :needed { "portal" } else { "db-a" }, control))
+  }
+
+  if sets.is_empty() { return }
+  config = retiring_portal(sets).replace("America/Sao_Paulo", zone_name)
+  scenarios.run(main, autostart: false, files: [("court.json", config)], () => {
+    result = run_command("check court.json")
+    expect result.exit_code == Int(not is_valid)
+    expect is_valid or result.stderr.contains("portal is retired")
+  })
+}
