@@ -45,6 +45,8 @@ None.
   Under rules with controls that's counted from the end of their reach, and an amendment waits too.
   So the time that a refusal gives can move on, once a failure is seen to cross midnight. Nothing is
   issued until someone asks. A day before the first rules can't have one.
+- A component is retired if it has no probe. Rules that are in force today or later can't name one,
+  which is checked by `check` and as the daemon starts.
 - A margin with no controls has no effect, but still has to be from 0 to 3600.
 - A day's controls reach into the days on either side, by the margin. If a failed reading of a
   component with a control crosses midnight, they reach the margin past its probe there. A

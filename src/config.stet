@@ -80,7 +80,7 @@ pub fn Rules.control_components(self) -> Set<Text> {
 
 const seconds_in_day = 86_400
 
-pub fn parse(source: [u8], find_zone: fn(Str) -> Zone?) -> Config {
+pub fn parse(source: [u8], find_zone: fn(Str) -> Zone?, now: Moment) -> Config {
   document = json.parse(source)
   top = document.root()
   top.deny_unknown_names([
@@ -98,9 +98,12 @@ pub fn parse(source: [u8], find_zone: fn(Str) -> Zone?) -> Config {
   retired = top.at("retired").opt_list(f: node => component_name(node.text(), node)) else []
   components = probed.union(Set.of(retired))
 
+  court = line(top.at("court").text(), top.at("court"))
+  clock = find_zone(zone_name) else fail top.at("time_zone").error("isn't a known time zone")
+
   Config {
-    court: line(top.at("court").text(), top.at("court")),
-    zone: find_zone(zone_name) else fail top.at("time_zone").error("isn't a known time zone"),
+    court,
+    zone: clock,
     zone_name,
     staff_group: top.at("staff_group").opt_int(0, 0xffff_fffe),
     schedule: Schedule {
@@ -108,7 +111,7 @@ pub fn parse(source: [u8], find_zone: fn(Str) -> Zone?) -> Config {
       timeout: Duration.from_seconds(timeout),
     },
     probes,
-    rules: parse_history(top.at("rules"), components, probed),
+    rules: parse_history(top.at("rules"), components, probed, today: clock.to_local(now).date),
     components,
   }
 }
@@ -133,7 +136,12 @@ fn parse_probe(name: Str, command: Node) -> Probe {
   Probe { component: component_name(name, command), program, arguments: words[1..] }
 }
 
-fn parse_history(list: Node, components: Set<Text>, probed: Set<Text>) -> List<Rules> {
+fn parse_history(
+  list: Node,
+  components: Set<Text>,
+  probed: Set<Text>,
+  today: time.Date,
+) -> List<Rules> {
   history = list.list(min_items: 1, f: node => parse_rules(node, components))
   for i in 1..history.size {
     if not history[i].since.is_after(history[i - 1].since) {
@@ -141,21 +149,24 @@ fn parse_history(list: Node, components: Set<Text>, probed: Set<Text>) -> List<R
     }
   }
 
-  (latest, at) = (history[history.size - 1], list.item(history.size - 1))
-  if not probed.has_all(latest.filing().components()) {
-    fail at.error("the latest rules can't name a retired component")
-  }
-
-  for control in latest.controls {
-    if not probed.has_all(control.need.components()) {
-      fail at
-        .at("controls")
-        .at(control.component)
-        .error("the latest rules can't name a retired component")
+  for i, rules in history {
+    if history.get(i + 1) is some(next) and not next.since.is_after(today) { continue }
+    check_probed(rules.filing(), probed, list.item(i))
+    for control in rules.controls {
+      check_probed(control.need, probed, list.item(i).at("controls").at(control.component))
     }
   }
 
   history
+}
+
+fn check_probed(need: Need, probed: Set<Text>, at: Node) {
+  name = need.components().difference(probed).keys().first() else return
+  error = at.error("names a retired component")
+  fail json.Error {
+    ..error,
+    reason: "{name} is retired, but these rules are in force today or later",
+  }
 }
 
 fn parse_rules(node: Node, components: Set<Text>) -> Rules {

@@ -3,7 +3,10 @@ import ./controlled_day { controlled, controls, court_with, rules }
 
 const example: Str = embed "../court.example.json"
 
-fn parsed(source: Str) -> Config { parse(source, tzdata.load) }
+// The example's rules are in force by then.
+const march_2027 = Moment.from_seconds(1_803_891_600)
+
+fn parsed(source: Str) -> Config { parse(source, tzdata.load, march_2027) }
 
 // Where the example goes wrong once it has this edit.
 fn fault_after(before: Str, after: Str) -> Text {

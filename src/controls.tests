@@ -207,7 +207,11 @@ test "controls change a day that was issued without them only if they're in its 
 
 test "a control doesn't hold where its margin is before the first instant" {
   day = Span { from: 0, until: 4 }
-  ruled = config.parse(court_with(rules(controls.replace("10", "2"))), tzdata.load).rules[0]
+  ruled = config.parse(
+    court_with(rules(controls.replace("10", "2"))),
+    tzdata.load,
+    Moment.epoch(),
+  ).rules[0]
   around = Around {
     failures: Map.of_pairs([("db-a", List.filled_by(4, from => Span { from, until: from + 1 }))]),
     reach: day.widened(2),

@@ -111,7 +111,7 @@ fn find_zone(name: Str) -> Zone? {
 }
 
 fn load_config(file: Path) -> Config {
-  config.parse(io.read(file), find_zone) catch json.Error(e) {
+  config.parse(io.read(file), find_zone, Clock.now()) catch json.Error(e) {
     // The error's own text hides names that came from the file, which the operator needs to see.
     fail error.other("{file.display()}: {e.path}: {e.reason}")
   }

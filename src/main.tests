@@ -80,7 +80,7 @@ test "a component can't be retired until the day when the rules stop naming it" 
       expect run_command("init --data data").exit_code == 0
       for command in ["check soon.json", "daemon --config soon.json --data data"] {
         result = run_command(command)
-        expect result.exit_code == 1 and result.stderr.contains("portal is retired")
+        expect result.exit_code == 1 and result.stderr.contains(`"portal" is retired`)
       }
     },
   )
@@ -110,6 +110,6 @@ test "a configuration is valid just if no day from today on is judged by a retir
   scenarios.run(main, autostart: false, files: [("court.json", config)], () => {
     result = run_command("check court.json")
     expect result.exit_code == Int(not is_valid)
-    expect is_valid or result.stderr.contains("portal is retired")
+    expect is_valid or result.stderr.contains(`"portal" is retired`)
   })
 }

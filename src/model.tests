@@ -311,7 +311,7 @@ fn Declared.entry(self, number: Int) -> Entry {
 
 // What the real code writes about this day.
 fn Day.written(self) -> Text {
-  court = config.parse(example, tzdata.load)
+  court = config.parse(example, tzdata.load, Moment.epoch())
   date = time.Date { year: 1970, month: 1, day: 1 }
   rules = Rules {
     since: date,

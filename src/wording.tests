@@ -74,7 +74,7 @@ test "an entry that lasts for all time isn't taken for lost" {
 }
 
 test "a day's findings are written out in full" {
-  court = config.parse(example, tzdata.load)
+  court = config.parse(example, tzdata.load, Moment.epoch())
   date = time.Date { year: 2027, month: 1, day: 6 }
   day = calendar.day_span(court.zone, date) else panic("the date is in range")
   evidence: Evidence = Map.of_pairs([
