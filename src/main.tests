@@ -48,6 +48,7 @@ test "check and the daemon refuse an unbroken that isn't true or false" with sce
     expect run_command("init --data data").exit_code == 0
     result = run_command(each("check court.json", "daemon --config court.json --data data"))
     expect result.exit_code == 1 and result.stderr.contains("rules[0].thresholds[0].unbroken")
+    expect result.stderr.contains("must be true or false")
   })
 }
 
