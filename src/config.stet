@@ -273,8 +273,13 @@ fn parse_threshold(node: Node) -> Threshold {
     from,
     until,
     seconds: node.at("seconds").int(1, until - from),
-    is_unbroken: node.get("unbroken")?.bool() else false,
+    is_unbroken: node.get("unbroken").map(true_or_false) else false,
   }
+}
+
+// `Node.bool` would take a null for a value that's missing.
+fn true_or_false(node: Node) -> Bool {
+  node.as_bool() else fail node.error("must be true or false")
 }
 
 fn parse_clock_time(node: Node) -> ClockTime {
