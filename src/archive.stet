@@ -34,12 +34,15 @@ pub fn Document.inventory(self) -> Text? {
   line.trim_prefix("  {inventory_label}")
 }
 
-// Whether this can be the day's next document. An amendment's heading ends with the checksum of the
-// document that it follows.
+// A heading's last line may begin with this, which can't be reworded either.
+pub const spacing_label = "Probes were up to "
+
+// Whether this can be the day's next document. Apart from that line, an amendment's heading ends
+// with the checksum of the document that it follows.
 fn Document.comes_after(self, earlier: [Document], date: time.Date) -> Bool {
   if not @heading.starts_with("{title(date, earlier.size)}\n") { return false }
   previous = earlier.last() else return true
-  @heading.ends_with(previous.checksum())
+  @heading.cut_text("\n  {spacing_label}").0.ends_with(previous.checksum())
 }
 
 // Returns none unless the document would be written as exactly this text.

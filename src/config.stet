@@ -78,6 +78,9 @@ pub fn Rules.control_components(self) -> Set<Text> {
   Set.of(@controls.flat_map(control => control.need.components().keys()))
 }
 
+// The components that the services or the controls name.
+pub fn Rules.components(self) -> Set<Text> { @filing().components().union(@control_components()) }
+
 const seconds_in_day = 86_400
 
 pub fn parse(source: [u8], find_zone: fn(Str) -> Zone?, now: Moment) -> Config {

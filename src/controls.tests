@@ -1,10 +1,10 @@
 import tzdata
-import server/scenarios { CommandResult, move_clock, wait }
+import server/scenarios { CommandResult, move_clock, wait, write_file }
 import ./controlled_day {
   controlled, controls, court_with, record, record_cut, record_failure, record_working,
   restart_with, rules, uncontrolled, with_day,
 }
-import ./scenes { outcome, printed, refused, section, staff }
+import ./scenes { outcome, printed, refused, section, staff, with_spacing }
 
 with scenarios
 
@@ -31,7 +31,7 @@ const early: Str = embed "golden/before-controls.txt"
 test "a day with no controls comes out as it did before there were any" {
   with_day(uncontrolled, _ => {
     record_cut()
-    expect printed(show) == early
+    expect printed(show) == with_spacing(early, 129_600)
   })
 }
 
@@ -189,7 +189,7 @@ test "the margin reaches into the day before" {
 test "controls change a day that was issued without them only if they're in its own rules" {
   with_day(uncontrolled, _ => {
     record_cut()
-    expect printed(show) == early
+    write_file("data/statements/2026-03-10/statement.txt", early)
     restart_with(court_with("{rules("")}, {rules(controls, "2026-03-11")}"))
     expect staff(show) == CommandResult { stdout: early }
 

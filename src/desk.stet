@@ -183,11 +183,9 @@ fn Desk.preview(self, date: time.Date) -> Answer {
   }
 
   _ = @day_span(date)  // A date that's out of range is refused as that, whatever its rules.
-  rules = @rules_on(date)
-  (readings, _) =
-    @readings(date, only: rules.filing().components().union(rules.control_components()))
+  (readings, _) = @readings(date, only: @rules_on(date).components())
   found = @findings_text(date, readings, @ledger.entries())
-  Answer { text: "PREVIEW, NOT AN ISSUED STATEMENT\n\n{found}" }
+  Answer { text: "{wording.preview_heading(@spacing(date, readings))}\n\n{found}" }
 }
 
 // Issues the day's statement if it has none, and returns all that has been issued for it.
@@ -329,7 +327,14 @@ fn Desk.issue_statement(self, date: time.Date, user: Int) -> Answer {
   @check_settled(date, scope, asked)
   document = Document {
     findings: @findings_text(date, readings, @ledger.entries()),
-    heading: wording.statement_heading(@court.zone, date, @keep(date, readings), now(), user),
+    heading: wording.statement_heading(
+      @court.zone,
+      date,
+      @keep(date, readings),
+      now(),
+      user,
+      @spacing(date, readings),
+    ),
   }
 
   @archive.issue(date, 0, document)
@@ -385,7 +390,15 @@ fn Desk.amend(self, date: time.Date, made: Signature) -> Answer {
   }
 
   kept = @keep(date, readings)
-  heading = wording.amendment_heading(@court.zone, date, issued.size, latest.checksum(), kept, made)
+  heading = wording.amendment_heading(
+    @court.zone,
+    date,
+    issued.size,
+    latest.checksum(),
+    kept,
+    made,
+    @spacing(date, readings),
+  )
   document = Document { heading, findings: found }
   @archive.issue(date, issued.size, document)
   Answer { text: document.text() }
@@ -446,6 +459,12 @@ fn reach_of(readings: Inventory, rules: Rules) -> Span {
 
 fn Desk.rules_on(self, date: time.Date) -> Rules {
   @court.rules_on(date) else fail refusal("the court had no rules in force on {date}")
+}
+
+// How far apart the probes were that a day is judged by.
+fn Desk.spacing(self, date: time.Date, readings: Inventory) -> Size? {
+  named = @rules_on(date).components()
+  cores.compute(() => readings.longest_reading(named)) else fail NoAnswer {}
 }
 
 // What the records say about a day, given its readings and the ledger's entries.

@@ -102,6 +102,36 @@ pub fn Inventory.failures(self, component: Str) -> List<Span> {
   @sheets.filter(sheet => sheet.source.component == component).flat_map(sheet => sheet.failed)
 }
 
+// The length of the longest of these components' readings that overlaps the day, if any does.
+pub fn Inventory.longest_reading(self, components: Set<Text>) -> Size? {
+  claim every sheet in @sheets {
+    every works: Bool {
+      every seen in sheet.readings(works) {
+        if components.has(sheet.source.component) and seen.overlaps(@span) {
+          result is some(longest) and seen.size() <= longest
+        }
+      }
+    }
+  }
+
+  claim if result is some(longest) {
+    any sheet in @sheets {
+      components.has(sheet.source.component) and any seen in sheet.worked + sheet.failed {
+        seen.overlaps(@span) and seen.size() == longest
+      }
+    }
+  }
+
+  @sheets
+    .filter(sheet => components.has(sheet.source.component))
+    .filter_map(sheet => sheet.longest_reading(@span))
+    .max()
+}
+
+fn Sheet.longest_reading(self, day: Span) -> Size? {
+  (@worked + @failed).filter(seen => seen.overlaps(day)).map(seen => seen.size()).max()
+}
+
 spec fn Inventory.still_has(self, had: Sheet) -> Bool {
   any sheet in @sheets {
     sheet.source == had.source

@@ -5,6 +5,7 @@ import sim
 import server/scenarios {
   CommandResult, HostProcess, main_host, move_clock, run_command, start_command, wait,
 }
+import ./archive { Document }
 import ./main
 
 with scenarios
@@ -69,6 +70,17 @@ pub fn refused(arguments: Str) -> Text {
 pub fn section(text: Str, title: Str) -> List<Text> {
   (_, some(rest)) = text.cut_text("\n\n{title}\n") else panic("there's no section {title}")
   rest.cut_text("\n\n").0.lines().map(line => copy line[2..])
+}
+
+pub fn spacing_line(seconds: Int) -> Text {
+  "  Probes were up to {seconds} s apart. A shorter outage, or a shorter recovery, may have gone unseen."
+}
+
+// A document from before headings had that line, as it would be issued now.
+pub fn with_spacing(early: Str, seconds: Int) -> Text {
+  (heading, some(rest)) = early.cut_text("\n\n") else panic("it has findings")
+  findings = rest.cut_text("\nSHA-256 of all").0
+  Document { heading: "{heading}\n{spacing_line(seconds)}", findings }.text()
 }
 
 // The verdict, and the seconds that were available, unavailable and unobserved.

@@ -1,9 +1,9 @@
 // Thresholds that ask for one unbroken outage, from the readings to the statement.
-import server/scenarios { CommandResult, move_clock }
+import server/scenarios { CommandResult, move_clock, write_file }
 import ./controlled_day {
   court_with, record, record_failure, record_working, restart_with, with_day,
 }
-import ./scenes { outcome, printed, section, staff }
+import ./scenes { outcome, printed, section, staff, with_spacing }
 
 with scenarios
 
@@ -42,7 +42,7 @@ const early: Str = embed "golden/before-unbroken.txt"
 test "a day with no unbroken threshold comes out as it did before there were any" {
   with_day(court(each(ordinary, unbroken.replace("true", "false"))), _ => {
     record_two_outages()
-    expect printed(show) == early
+    expect printed(show) == with_spacing(early, 129_600)
   })
 }
 
@@ -176,7 +176,7 @@ test "a correction can join two outages" {
 test "an issued day needs an amendment once its threshold is made unbroken" {
   with_day(court(ordinary), _ => {
     record_two_outages()
-    expect printed(show) == early
+    write_file("data/statements/2026-03-10/statement.txt", early)
     restart_with(court(unbroken.replace("true", "false")))
     expect staff(show) == CommandResult { stdout: early }
 

@@ -10,17 +10,22 @@ import ./needs { Need }
 import ./thresholds { Assessment, Threshold, Verdict }
 import ./timelines { Instant, Totals }
 
+pub fn preview_heading(spacing: Size?) -> Text {
+  "PREVIEW, NOT AN ISSUED STATEMENT{spacing_line(spacing)}"
+}
+
 pub fn statement_heading(
   court: Zone,
   date: time.Date,
   inventory: Str,
   at: Instant,
   user: Int,
+  spacing: Size?,
 ) -> Text {
   """
     {archive.title(date, 0)}
       Issued {signed(court, at, user)}
-      {archive.inventory_label}{inventory}
+      {archive.inventory_label}{inventory}{spacing_line(spacing)}
     """
 }
 
@@ -31,6 +36,7 @@ pub fn amendment_heading(
   previous_checksum: Str,
   inventory: Str,
   made: Signature,
+  spacing: Size?,
 ) -> Text {
   previous = if number == 1 { "the original statement" } else { "amendment {number - 1}" }
   """
@@ -38,8 +44,15 @@ pub fn amendment_heading(
       Issued {signed(court, made.at, made.user)}
       Reason: {made.reason}
       {archive.inventory_label}{inventory}
-      Takes the place of {previous}, whose SHA-256 is {previous_checksum}
+      Takes the place of {previous}, whose SHA-256 is {previous_checksum}{spacing_line(spacing)}
     """
+}
+
+// `spacing` is the length of the day's longest reading, if it has any.
+fn spacing_line(spacing: Size?) -> Text {
+  seconds = spacing else return ""
+  "\n  {archive.spacing_label}{seconds} s apart. "
+    + "A shorter outage, or a shorter recovery, may have gone unseen."
 }
 
 fn signed(court: Zone, at: Instant, user: Int) -> Text {
