@@ -221,7 +221,7 @@ fn Desk.check_records(
 ) -> Records {
   claim if succeeds and result is :intact(declared) {
     last Ledger.entries returned declared
-      and Desk.lost_readings(_, date, document, readings, _) returned none
+      and Desk.lost_readings(_, date, document, readings, scope) returned none
       and Desk.lost_entries(_, date, document, declared) returned none
   }
 
@@ -257,8 +257,9 @@ fn Desk.lost_readings(
   scope: Scope,
 ) -> Text? {
   claim if succeeds and result is none and document.inventory() is some(cited) {
-    Inventory.checksum(readings) returned cited or any split(earlier, _) returned parts {
+    Inventory.checksum(readings) returned cited or any split(earlier, used) returned parts {
       Inventories.load(_, date, cited) returned earlier
+        and used == scope
         and (any lost_between(had, later) returned lost {
           lost.is_empty() and had == parts.0 and later == readings
         })
@@ -359,7 +360,9 @@ fn Desk.amend(self, date: time.Date, made: Signature) -> Answer {
     last Archive.documents(_, date) returned issued
       and issued.last() is some(latest)
       and last Desk.findings_text(_, date, readings, declared) returned _
-      and Desk.lost_readings(_, date, latest, readings, _) returned none
+      and (any Desk.lost_readings(_, day, document, checked, scope) returned none {
+        (day, document, checked) == (date, latest, readings) and @is_scope_of(date, readings, scope)
+      })
       and Desk.lost_entries(_, date, latest, declared) returned none
   }
 
@@ -418,7 +421,6 @@ fn Desk.day_span(self, date: time.Date) -> Span {
 
 spec fn Desk.is_scope_of(self, date: time.Date, readings: Inventory, scope: Scope) -> Bool {
   calendar.day_span(@court.zone, date) == scope.day
-    and scope.day == readings.span
     and if @court.rules_on(date) is some(rules) {
       scope.reach == reach_of(readings, rules)
         and scope.control_components == rules.control_components()
@@ -427,6 +429,7 @@ spec fn Desk.is_scope_of(self, date: time.Date, readings: Inventory, scope: Scop
 
 // The readings that a day rests on, of every component or `only` of these, and their scope.
 fn Desk.readings(self, date: time.Date, only: Set<Text>? = none) -> (Inventory, Scope) {
+  claim if succeeds { calendar.day_span(@court.zone, date) == result.0.span }
   claim if succeeds {
     @is_scope_of(date, result.0, result.1)
       and any Journal.inventory(_, scope, named) returned found {
