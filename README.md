@@ -28,6 +28,7 @@ sleep 2; touch down; sleep 5; rm down
 staff() { ./outages --socket demo.sock "$@"; }
 staff preview "$(TZ=America/Sao_Paulo date +%F)"
 staff maintenance --from 2030-01-05T22:00 --until 2030-01-06T02:00 --reason "Database upgrade"
+staff end 1 --at 2030-01-05T23:30 --reason "A shorter upgrade"
 staff withdraw 1 --reason "Postponed"
 staff statement 2024-05-01
 staff correct portal unavailable --from 2024-05-01T10:00 --until 2024-05-01T11:30 --reason "Ticket 41"
@@ -40,9 +41,10 @@ kill $!
 |-|-|
 | `init --data FOLDER` | Prepares a missing or empty folder, once, for a new recorder. The daemon won't start on a folder that's missing or unprepared, as when its disk isn't mounted. One that an earlier version used needs no `init` |
 | `preview DATE` | Shows what the records say now, without issuing anything |
-| `statement DATE` | Issues the statement the first time, once the day and its margin are over. After that it prints the same one and its amendments, and warns if the findings have since changed, or readings have been lost |
-| `amend DATE` | Issues the changed findings as the next numbered amendment, unless readings have been lost |
+| `statement DATE` | Issues the statement the first time, once the day and its margin are over. After that it prints the same one and its amendments, and warns if the findings have since changed, or readings or entries have been lost |
+| `amend DATE` | Issues the changed findings as the next numbered amendment, unless readings or entries have been lost |
 | `maintenance` | Declares maintenance. It's refused if one of its seconds is later than the recorder's clock, and yet has a reading |
+| `end NUMBER --at TIME` | Ends maintenance early, once, at a past or future time inside its period. Its earlier seconds keep their notice, and it can still be withdrawn |
 | `correct COMPONENT STATE` | Says that a component was really `available`, `unavailable` or `unobserved` |
 | `withdraw NUMBER`, `entries` | Withdraws a declaration or a correction, or lists them all |
 
@@ -60,6 +62,7 @@ its folder has to exist. It takes one line of JSON, such as
   failed. Anything else, such as 3, a crash or a missing program, means that the probe can't tell.
 - **`rules`** lists the court's rules, oldest first, each in force from its `since` date. When they
   change, add a set and keep the old one. List components that only old sets name in `retired`.
+  One that's named by the set in force today, or by a later one, can't be retired yet.
   - **`services`** says what each service needs: a component's name, `{"all": […]}`, `{"any": […]}`
     or `{"at_least": 2, "of": […]}`. Filing is unavailable while any service is.
   - **`thresholds`** are each reached by at least `seconds` of downtime in all, between `from` and
@@ -77,8 +80,10 @@ its folder has to exist. It takes one line of JSON, such as
     see it. It's written like a service's need, over probed components that no service in the set
     needs, and *holds* while that's available. A failed probe counts only if its control holds in
     that second and for **`margin_seconds`** (0 to 3600, which has to be stated) before and after
-    it. Otherwise it's *set aside*: the component is unobserved, and the statement lists the period
-    under "Failures set aside". A probe that worked always stands, and so does a correction.
+    it. A second between two failed probes counts only if both of them do, even across midnight,
+    and the control holds around that second too. Otherwise it's *set aside*: the component is
+    unobserved, and the statement lists the period under "Failures set aside". A probe that worked
+    always stands, and so does a correction.
   - **`excuses_maintenance`**, if true, leaves maintenance out of the thresholds when it was
     declared more than `notice_seconds` before it began. Rules that excuse it have to state that
     number. **With 0, staff can stop the count during an outage,** by declaring maintenance from the
@@ -108,20 +113,29 @@ If a day loses a reading that it had when its latest document was issued, `state
 name the file, and the day can't be amended until the reading is back. The order of a file's lines
 doesn't matter, so if it has grown since its backup, append the backup to it. Old readings can be
 deleted once their days need no more amendments. Their folders go by the date in UTC, so one may
-serve two of the court's days, and a day's controls need their readings in its margins too. A
-document from before there were inventories has no such protection.
+serve two of the court's days, and a day's controls need their readings in its margins too, and
+around the probes of a failure that crosses midnight. A document from before there were inventories
+has no such protection.
 
-If only an older ledger.json can be found, remove the highest-numbered seals until it's accepted.
-The later entries are then gone and their numbers will be used again, so declare them afresh, in
-order, before anything is amended.
+If the ledger loses an entry, an ending or a withdrawal that a day's latest document lists,
+`statement` and `amend` say to restore it, and the day can't be amended until ledger.json and its
+seals are back. Declaring it afresh makes another entry, and doesn't help. **With no copy, that day
+stays blocked for good.** Its documents can still be printed.
+
+If only an older ledger.json can be found, removing the highest-numbered seals until it's accepted
+lets the other days go on. What was entered later is then gone, and its numbers will be used again.
+**Nothing notices that for a day whose documents don't list it,** so enter it again before issuing
+such a day. Maintenance that's declared afresh has only the notice that it gives then, so that can
+change a verdict.
 
 ## What's proved
 
 A *reading* is a probe's answer, with the seconds that it stands for. The proofs are about what the
 readings, the staff's entries and the rules imply, second by second (src/facts.stet). **They don't
 show that the readings are true.** Two probes in a row that agree stand for all the time between
-them, so a shorter outage, or a shorter recovery, can go unseen. Putting the findings into words is
-only tested.
+them, so a shorter outage, or a shorter recovery, can go unseen. The heading of each new document
+and preview says so, with the length of the day's longest reading. Putting the findings into words
+is only tested.
 
 **A day's findings**
 - Available, unavailable and unobserved seconds are each counted exactly, for filing and for each
@@ -137,9 +151,11 @@ only tested.
 - One working substitute keeps an `any` group up. If all of a service's components were observed, so
   is the service.
 - A second is excused just if the rules allow that, and maintenance that covers it was declared with
-  more than the required notice and hasn't been withdrawn. Declaring maintenance hides no outage and
-  excuses no second that has begun. If the maintenance itself has begun, it can't change the
-  verdict.
+  more than the required notice, hasn't been withdrawn, and wasn't ended by that second. Declaring
+  maintenance hides no outage and excuses no second that has begun. If the maintenance itself has
+  begun, it can't change the verdict.
+- Ending maintenance excuses no second that wasn't excused before, and those before its new end stay
+  as they were.
 - A day is judged by the rules in force on it, all of the staff's entries, and the readings that
   were found for the components that those rules name.
 
@@ -149,33 +165,33 @@ only tested.
 - A reading reaches back only to the probe before it, and only if that one agreed and began less
   than two intervals earlier. Exit codes mean what's said above. That the running daemon records by
   these two rules, and what it makes of a timeout, a crash or a missing program, is only tested.
-- A failed probe should count only if its control held throughout the margin. **That's proved for
-  each second, but not for each probe:** a failed second counts just if the control held around that
-  second, and otherwise it's unobserved and listed as set aside. So the seconds between two failed
-  probes can still be an outage when the probes themselves were set aside. That's an open bug, which
-  [REVIEWS.md](REVIEWS.md) shows.
+- No second of an outage rests on a probe that was set aside. A failed second counts just if the
+  control held for the margin around it, and around the probe that began in it, or else both of the
+  probes that it's between. Otherwise it's unobserved, and listed as set aside.
 - Controls only turn unavailable seconds into unobserved ones. A day that's *reached* or *not
   reached* with them would be so without them.
 - A correction overrides the probes and the controls, unless it's withdrawn. Where two overlap, the
   later one wins.
 - "By the probes alone" is worked out in the same way, with the maintenance and without the
   corrections. It's given just when a correction that isn't withdrawn touches the day or, for a
-  control's component, the margin.
+  control's component, the time around it in which the controls matter.
 
 **Entries and documents**
 
 These say what's never done. That a proper request is granted is only tested.
-- The ledger only changes by adding one entry, dated by the recorder's clock, or by withdrawing one.
-  An entry is saved before it's acknowledged.
+- The ledger only changes by adding one entry, dated by the recorder's clock, or by ending or
+  withdrawing one. An entry is saved before it's acknowledged.
 - A correction is entered with the component and state that were asked for, and only if it ends in
   the past.
 - Maintenance is refused if a reading is found in it that's later than the recorder's clock.
-- A statement isn't issued until the day and its margin are over. That an amendment waits too is
-  only tested.
+- A statement isn't issued until the day and its margin are over, and the margin after a failed
+  probe that it rests on. That an amendment waits too is only tested.
 - A document gets its day's next number, after all that statements/ or register/ has, and carries
   that day's findings. It's saved, and then registered, before the person who asked is given it.
 - A day isn't amended if a reading in its latest document's inventory can't be found. That the
   inventory has the right readings, is saved, and is found again from the document is only tested.
+- A day isn't amended unless the entries that it's judged on were compared with its latest document,
+  and nothing was found to be lost. The comparison itself is only tested.
 - Apart from appending to readings, saving the ledger and running probes, the program only creates
   files and folders. So it never replaces or removes an issued document.
 
@@ -203,8 +219,10 @@ numbers that it lacks are issued again.
 - A statement's wording, and which services and components it blames for a period. On generated days
   of a few seconds, its printed verdicts, totals, periods, blame and failures set aside, with their
   order, are compared with a slow model (src/model.tests).
-- That a day with no controls, or no unbroken threshold, gets the same bytes as before there were
+- That a day with no controls, or no unbroken threshold, gets the same findings as before there were
   any.
+- The heading's line about how far apart the probes were, and when `end` or a retired component is
+  refused.
 - Finding readings in their files, and the warnings that `statement` gives.
 - Reading the configuration and the times that staff type, finding the components that rules name,
   time zones and clock changes, running probes and noticing that they were held up, the formats and
