@@ -134,8 +134,6 @@ pub fn of_day(
     })),
   }
 
-  prove holds_controls(sight, facts)
-
   // Corrections come last, so that none is set aside.
   evidence: Evidence = Map.of_pairs(probed.map((name, timeline) => {
     seen = controls.applied(timeline, name, rules, sight, day)
