@@ -17,6 +17,15 @@ pub fn reach(day: Span, failures: [Span], margin: Margin) -> Span {
       and (failed.size() <= 1 or result.from <= max(failed.from - 1 - margin, 0))
   }
 
+  // It goes no further than that.
+  claim result.from == max(day.from - margin, 0) or any failed in failures {
+    failed.size() > 1 and result.from == max(failed.from - 1 - margin, 0)
+  }
+
+  claim result.until == min(day.until + margin, timelines.end_of_time) or any failed in failures {
+    result.until == min(failed.until + margin, timelines.end_of_time)
+  }
+
   var probed = day
   for failed in failures {
     if failed.size() > 1 { probed.from = min(probed.from, max(failed.from - 1, 0)) }

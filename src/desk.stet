@@ -456,6 +456,17 @@ fn Desk.readings(self, date: time.Date, only: Set<Text>? = none) -> (Inventory, 
 }
 
 fn reach_of(readings: Inventory, rules: Rules) -> Span {
+  // No failure is set aside just because its control's readings weren't looked for.
+  spec margin = rules.margin_seconds
+  claim result.from <= readings.span.widened(margin).from
+  claim result.until >= readings.span.widened(margin).until
+  claim every control in rules.controls {
+    every failed in readings.failures(control.component) {
+      result.until >= failed.widened(margin).until
+        and (failed.size() <= 1 or result.from <= max(failed.from - 1 - margin, 0))
+    }
+  }
+
   failures = rules.controls.flat_map(control => readings.failures(control.component))
   controls.reach(readings.span, failures, rules.margin_seconds)
 }
