@@ -15,8 +15,8 @@ None.
 8. No amendment is issued while readings that the document before it rested on are lost, even across
    a crash or restart.
 9. Declaring maintenance never excuses a second that the recorder had already probed.
-10. No second of an outage rests on a probe that was set aside, since its component's control didn't
-    hold throughout the margin.
+10. No second of an outage rests on a probe that was set aside. A failed probe is set aside unless
+    its component's control, if it has one, held throughout the margin.
 11. Controls only ever turn unavailable time into unobserved time. They never add an outage or
     available time, or make a day NOT REACHED.
 12. A day whose rules have no controls has exactly the findings that it had before there were any,
@@ -57,8 +57,8 @@ None.
   one whose probes count is enough.
 - A second that a standing correction of the component covers is never listed as set aside, whatever
   state it gives. "By the probes alone" applies the controls, with no corrections.
-- An unbroken threshold is REACHED only by one listed outage, so unobserved time ends an outage. It's
-  NOT REACHED only if it would be even had filing been down in all of the unobserved time.
+- An unbroken threshold is REACHED only by one listed outage, so unobserved time ends an outage.
+  It's NOT REACHED only if it would be even had filing been down in all of the unobserved time.
 - Unobserved time never joins two outages, even in excused maintenance. If that decides an unbroken
   threshold, it's UNDETERMINED, though it may show 0 s unobserved, since that count leaves out
   excused time.
@@ -67,10 +67,10 @@ None.
 - `"unbroken": null` is refused, like any other value that isn't true or false.
 - Statements are unsigned, and in English. They give the facts for any day, even a weekend or a
   holiday. Whether a deadline moves is left to the court.
-- The heading of a preview or a new document ends by saying how far apart the probes were. That's the
-  whole length of the longest reading that overlaps the day, among the components that its services
-  and controls name. With no such reading there's no line. It's no part of the findings, so it never
-  calls for an amendment.
+- The heading of a preview or a new document ends by saying how far apart the probes were. That's
+  the whole length of the longest reading that overlaps the day, among the components that its
+  services and controls name. With no such reading there's no line. It's no part of the findings, so
+  it never calls for an amendment.
 - A preview shows the rest of today, or a future day, as unobserved. So it sets a failure aside
   until the control's readings for the margin after it are in.
 - An amendment restates the whole day, and names the SHA-256 of the document that it follows. One
