@@ -10,24 +10,18 @@ None.
 4. A failed component with a working substitute isn't an outage.
 5. The threshold is called reached, or not reached, only if that's so whatever happened while nobody
    was watching.
-6. Declaring maintenance afterward never takes away a lawyer's outage.
+6. Maintenance never takes away a lawyer's outage after the fact. Declaring it never excuses a second
+   that has begun, or that the recorder had already probed, and ending it never excuses a second
+   that wasn't excused before.
 7. An issued statement never changes. Corrections appear as numbered amendments.
-8. No amendment is issued while readings that the document before it rested on are lost, even across
-   a crash or restart.
-9. Declaring maintenance never excuses a second that the recorder had already probed.
-10. No second of an outage rests on a probe that was set aside. A failed probe is set aside unless
-    its component's control, if it has one, held throughout the margin.
-11. Controls only ever turn unavailable time into unobserved time. They never add an outage or
+8. No amendment is issued while a reading that the document before it rested on is lost, or an
+   entry, an ending or a withdrawal that it lists, even across a crash or restart.
+9. No second of an outage rests on a probe that was set aside. A failed probe is set aside unless
+   its component's control, if it has one, held throughout the margin.
+10. Controls only ever turn unavailable time into unobserved time. They never add an outage or
     available time, or make a day NOT REACHED.
-12. A day whose rules have no controls has exactly the findings that it had before there were any,
-    and needs no amendment.
-13. Outages with working service between them are never added together to reach an unbroken
+11. Outages with working service between them are never added together to reach an unbroken
     threshold.
-14. A day whose rules have no unbroken threshold has exactly the findings that it had before there
-    were any, and needs no amendment.
-15. Ending maintenance never excuses a second that wasn't excused before.
-16. No amendment is issued while an entry, an ending or a withdrawal that the document before it
-    lists is lost, even across a restart.
 
 ## Other rules
 - A day runs from midnight to midnight on the court's clock, so it has 23 or 25 hours when that
