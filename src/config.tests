@@ -1,5 +1,8 @@
 import tzdata
-import ./controlled_day { controlled, controls, court_with, rules }
+import ./support/courts {
+  Court, Limit, RuleSet, controlled_court, controlled_rules, court_with_notice, database_court,
+  database_rules, over_an_hour,
+}
 
 const example: Str = embed "../court.example.json"
 
@@ -8,11 +11,13 @@ const march_2027 = Moment.from_seconds(1_803_891_600)
 
 fn parsed(source: Str) -> Config { parse(source, tzdata.load, march_2027) }
 
-// Where the example goes wrong once it has this edit.
-fn fault_after(before: Str, after: Str) -> Text {
-  _ = parsed(example.replace(before, after)) catch e { return e.path }
+// Where a configuration goes wrong.
+fn fault_in(source: Str) -> Text {
+  _ = parsed(source) catch e { return e.path }
   "nowhere"
 }
+
+fn fault_after(before: Str, after: Str) -> Text { fault_in(example.replace(before, after)) }
 
 test "the example is read" {
   config = parsed(example)
@@ -29,25 +34,25 @@ test "the example is read" {
 }
 
 test "maintenance counts unless the rules excuse it" {
-  unsaid = parsed(example.replace(`"excuses_maintenance": false`, `"notice_seconds": 60`)).rules[0]
+  unsaid = parsed(Court { rules: [RuleSet { notice_seconds: 60 }] }.json()).rules[0]
   expect not unsaid.excuses_maintenance and unsaid.notice_seconds == 60
-  expect parsed(example.replace("false", `true, "notice_seconds": 0`)).rules[0].excuses_maintenance
+  expect parsed(court_with_notice(0).json()).rules[0].excuses_maintenance
 }
 
 test fault_after {
-  "Sao_Paulo", "Atlantis"                      => "time_zone"
-  "de Exemplo", `\nde Exemplo`                 => "court"
-  `: 10,`, `: 31,`                             => "timeout_seconds"
-  `"portal": [`, `"../portal": [`              => "probes.../portal"
-  `["pg_isready", "-h", "db-a.example"]`, "[]" => "probes.database-a"
-  `"at_least": 2`, `"at_least": 4`             => "rules[0].services.petitions.all[1].at_least"
-  `"signer-3"]`, `"signer-4"]`                 => "rules[0].services.petitions.all[1].of[2]"
-  `"signer-3"]`, `"signer-2"]`                 => "rules[0].services.petitions.all[1].of"
-  `"at_least"`, `"most"`                       => "rules[0].services.petitions.all[1]"
-  `"until": "23:00"`, `"until": "05:00"`       => "rules[0].thresholds[0].until"
-  `"seconds": 1}`, `"seconds": 3601}`          => "rules[0].thresholds[1].seconds"
-  `"seconds": 1}`, `"seconds": 0}`             => "rules[0].thresholds[1].seconds"
-  "excuses_maintenance", "excuse"              => "rules[0].excuse"
+  "Sao_Paulo", "Atlantis"                          => "time_zone"
+  "de Exemplo", `\nde Exemplo`                     => "court"
+  `"timeout_seconds": 10`, `"timeout_seconds": 31` => "timeout_seconds"
+  `"portal": [`, `"../portal": [`                  => "probes.../portal"
+  `["pg_isready", "-h", "db-a.example"]`, "[]"     => "probes.database-a"
+  `"at_least": 2`, `"at_least": 4`                 => "rules[0].services.petitions.all[1].at_least"
+  `"signer-3"]`, `"signer-4"]`                     => "rules[0].services.petitions.all[1].of[2]"
+  `"signer-3"]`, `"signer-2"]`                     => "rules[0].services.petitions.all[1].of"
+  `"at_least"`, `"most"`                           => "rules[0].services.petitions.all[1]"
+  `"until": "23:00"`, `"until": "05:00"`           => "rules[0].thresholds[0].until"
+  `"seconds": 1}`, `"seconds": 3601}`              => "rules[0].thresholds[1].seconds"
+  `"seconds": 1}`, `"seconds": 0}`                 => "rules[0].thresholds[1].seconds"
+  "excuses_maintenance", "excuse"                  => "rules[0].excuse"
 }
 
 // Puts another set of rules before the example's, which names a component that has no probe.
@@ -81,23 +86,16 @@ test "the rules come in order, and the latest have all their probes" {
 }
 
 // With no service, threshold or part, a day would seem to be judged though nothing was looked at.
-fn fault_with(services: Str, thresholds: Str) -> Text {
-  rules = `"rules": [{"since": "2020-01-01", "services": `
-    + "{services}, "
-    + `"thresholds": `
-    + "{thresholds}"
-    + "},"
-  fault_after(`"rules": [`, rules)
+fn fault_with(services: Str, thresholds: [Limit]) -> Text {
+  fault_in(Court { rules: [RuleSet { services, thresholds }] }.json())
 }
 
-const any_threshold = `[{"from": "00:00", "until": "24:00", "seconds": 1}]`
-
 test fault_with {
-  `{"filing": "portal"}`, any_threshold    => "nowhere"
-  `{}`, any_threshold                      => "rules[0].services"
-  `{"filing": {"all": []}}`, any_threshold => "rules[0].services.filing.all"
-  `{"filing": {"any": []}}`, any_threshold => "rules[0].services.filing.any"
-  `{"filing": "portal"}`, "[]"             => "rules[0].thresholds"
+  `{"filing": "portal"}`, [over_an_hour]    => "nowhere"
+  `{}`, [over_an_hour]                      => "rules[0].services"
+  `{"filing": {"all": []}}`, [over_an_hour] => "rules[0].services.filing.all"
+  `{"filing": {"any": []}}`, [over_an_hour] => "rules[0].services.filing.any"
+  `{"filing": "portal"}`, []                => "rules[0].thresholds"
 }
 
 test "a service or a probe can't be named twice" {
@@ -135,7 +133,7 @@ test "wherever rules excuse maintenance, its notice is one that the court stated
 }
 
 test "controls are read with their margin" {
-  read = parsed(controlled).rules[0]
+  read = parsed(controlled_court.json()).rules[0]
   expect read.margin_seconds == 10
     and read.controls == [
       Control {
@@ -148,17 +146,18 @@ test "controls are read with their margin" {
 }
 
 test "an empty controls means none, with or without a margin" {
-  fields = each(`"controls": {},`, `"controls": {}, "margin_seconds": 10,`, `"margin_seconds": 10,`)
-  expect parsed(court_with(rules(fields))).rules == parsed(court_with(rules(""))).rules
-}
-
-fn fault_in(source: Str) -> Text {
-  _ = parsed(source) catch e { return e.path }
-  "nowhere"
+  rules = each(
+    RuleSet { ..database_rules, controls: `{}` },
+    RuleSet { ..database_rules, controls: `{}`, margin_seconds: 10 },
+    RuleSet { ..database_rules, margin_seconds: 10 },
+  )
+  expect parsed(database_court([rules]).json()).rules == parsed(database_court().json()).rules
 }
 
 fn fault_in_controls(given: Str, margin: Str) -> Text {
-  fault_in(court_with(rules(`"controls": ` + "{given}, " + `"margin_seconds": ` + "{margin},")))
+  // The margin is edited in as text, since a RuleSet can't give it a null.
+  source = database_court([RuleSet { ..database_rules, controls: given, margin_seconds: 0 }]).json()
+  fault_in(source.replace(`"margin_seconds": 0`, `"margin_seconds": ` + margin))
 }
 
 test fault_in_controls {
@@ -177,14 +176,18 @@ test fault_in_controls {
   `{"portal": "nope"}`, "10"                    => "rules[0].controls.portal"
 }
 
-fn with_out_1_retired(history: Str) -> Text {
-  court_with(history)
-    .replace(`"out-1": ["out-1"],`, "")
-    .replace(`"probes"`, `"retired": ["out-1"], "probes"`)
+fn with_out_1_retired(history: [RuleSet]) -> Text {
+  court = database_court(history)
+  Court { ..court, probes: court.probes.filter(name => name != "out-1"), retired: ["out-1"] }.json()
 }
 
 test "only an older set's control can name a retired component" {
-  (older, later) = (rules(controls), rules(controls.replace("out-1", "switch"), "2026-06-01"))
-  expect fault_in(with_out_1_retired(older)) == "rules[0].controls.portal"
-  expect fault_in(with_out_1_retired("{older}, {later}")) == "nowhere"
+  later = RuleSet {
+    ..controlled_rules,
+    since: "2026-06-01",
+    controls: `{"portal": {"any": ["switch", "out-2"]}, "db-b": "switch", "db-a": "switch"}`,
+  }
+
+  expect fault_in(with_out_1_retired([controlled_rules])) == "rules[0].controls.portal"
+  expect fault_in(with_out_1_retired([controlled_rules, later])) == "nowhere"
 }

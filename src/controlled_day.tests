@@ -3,49 +3,10 @@ import crc
 import time
 import zone
 import server/scenarios { HostProcess, write_file }
-import ./scenes { start_recorder, with_court }
+import ./scenes { configure, start_recorder, with_court }
+import ./support/courts { Court }
 
 with scenarios
-
-// A set of rules, with these fields besides its services and thresholds.
-pub fn rules(fields: Str, since: Str = "2026-01-01") -> Text {
-  `
-    {
-      "since": "SINCE", FIELDS
-      "services": {"filing": {"all": ["portal", {"any": ["db-a", "db-b"]}]}},
-      "thresholds": [
-        {"from": "06:00", "until": "23:00", "seconds": 3601},
-        {"from": "23:00", "until": "24:00", "seconds": 1}
-      ]
-    }
-    `
-    .replace("SINCE", since)
-    .replace("FIELDS", fields)
-}
-
-pub fn court_with(history: Str) -> Text {
-  `
-    {
-      "court": "Tribunal de Teste",
-      "time_zone": "America/Sao_Paulo",
-      "interval_seconds": 30,
-      "timeout_seconds": 10,
-      "probes": {
-        "out-1": ["out-1"], "out-2": ["out-2"], "switch": ["switch"],
-        "portal": ["portal"], "db-a": ["db-a"], "db-b": ["db-b"]
-      },
-      "rules": [HISTORY]
-    }
-    `.replace("HISTORY", history)
-}
-
-pub const controls = `
-  "controls": {"portal": {"any": ["out-1", "out-2"]}, "db-b": "switch", "db-a": "switch"},
-  "margin_seconds": 10,
-  `
-
-pub const controlled = court_with(rules(controls))
-pub const uncontrolled = court_with(rules(""))
 
 const midnight = 1_773_111_600
 
@@ -94,15 +55,15 @@ pub fn record_cut() {
 }
 
 // Every component's readings work at first.
-pub fn with_day(config: Str, scene: fn(HostProcess)) {
-  with_court(config, recorder => {
-    for component in scenes.components { record_working([component]) }
+pub fn with_day(court: Court, scene: fn(HostProcess)) {
+  with_court(court, recorder => {
+    for component in court.probes { record_working([component]) }
     scene(recorder)
   })
 }
 
-pub fn restart_with(config: Str) {
+pub fn restart_with(court: Court) {
   scenarios.power_loss()
-  write_file("court.json", config)
+  configure(court)
   _ = start_recorder()
 }

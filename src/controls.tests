@@ -1,10 +1,12 @@
 import tzdata
 import server/scenarios { CommandResult, move_clock, wait, write_file }
 import ./controlled_day {
-  controlled, controls, court_with, record, record_cut, record_failure, record_working,
-  restart_with, rules, uncontrolled, with_day,
+  record, record_cut, record_failure, record_working, restart_with, with_day,
 }
 import ./scenes { outcome, printed, refused, section, staff, with_spacing }
+import ./support/courts {
+  Court, RuleSet, controlled_court, controlled_rules, database_court, database_rules,
+}
 
 with scenarios
 
@@ -13,6 +15,10 @@ const preview = "preview 2026-03-10"
 const amend = "amend 2026-03-10 --reason advised"
 
 const aside = "Failures set aside"
+
+fn with_margin(margin_seconds: Int) -> Court {
+  database_court([RuleSet { ..controlled_rules, margin_seconds }])
+}
 
 fn listing(component: Str, from: Str, until: Str, length: Str) -> Text {
   "{component}: 2026-03-10 {from}-03:00 to 2026-03-10 {until}-03:00, {length}"
@@ -29,14 +35,14 @@ fn correct(what: Str, from: Str, until: Str) {
 const early: Str = embed "golden/before-controls.txt"
 
 test "a day with no controls comes out as it did before there were any" {
-  with_day(uncontrolled, _ => {
+  with_day(database_court(), _ => {
     record_cut()
     expect printed(show) == with_spacing(early, 129_600)
   })
 }
 
 test "a cut in the recorder's own link is no outage" {
-  with_day(controlled, _ => {
+  with_day(controlled_court, _ => {
     record_cut()
     text = printed(each(show, preview))
     expect outcome(text) == "UNDETERMINED, 86100 / 0 / 300"
@@ -66,7 +72,7 @@ test "a cut in the recorder's own link is no outage" {
 }
 
 test "a failure counts while its control holds" {
-  with_day(controlled, _ => {
+  with_day(controlled_court, _ => {
     record_cut()
     record_working(["out-2"])
     text = printed(show)
@@ -76,7 +82,7 @@ test "a failure counts while its control holds" {
 }
 
 test "a failure is set aside for the margin around a control that fails or has no readings" {
-  with_day(controlled, _ => {
+  with_day(controlled_court, _ => {
     record_failure(["portal"], "10:00", "12:00")
     record_failure(["out-1", "out-2"], "10:30:00", "11:29:45", answer: each("failed", ""))
     text = printed(preview)
@@ -84,13 +90,13 @@ test "a failure is set aside for the margin around a control that fails or has n
     expect section(text, "Outages").count(line => line.starts_with("2026")) == 2
     expect section(text, aside) == [listing("portal", "10:29:50", "11:29:55", "3605 s (01:00:05)")]
 
-    restart_with(court_with(rules(controls.replace("10", "0"))))
+    restart_with(with_margin(0))
     expect outcome(printed(preview)) == "REACHED, 79200 / 3615 / 3585"
   })
 }
 
 test "a probe that worked stands, whatever its control did" {
-  with_day(controlled, _ => {
+  with_day(controlled_court, _ => {
     record_failure(["out-1", "out-2"], "10:30:00", "11:29:45")
     text = printed(show)
     expect outcome(text) == "NOT REACHED, 86400 / 0 / 0" and section(text, aside) == ["None."]
@@ -98,7 +104,7 @@ test "a probe that worked stands, whatever its control did" {
 }
 
 test "substitutes and blame follow from what's left" {
-  with_day(controlled, _ => {
+  with_day(controlled_court, _ => {
     record_failure(["db-a", "switch"], "10:00", "12:00")
     one = printed(preview)
     expect outcome(one) == "NOT REACHED, 86400 / 0 / 0"
@@ -115,7 +121,7 @@ test "substitutes and blame follow from what's left" {
 }
 
 test "what's set aside is listed by start, and then by name" {
-  with_day(controlled, _ => {
+  with_day(controlled_court, _ => {
     record_failure(["out-1", "out-2", "switch"], "09:00", "13:00")
     record_failure(["db-a"], "11:00", "12:00")
     record_failure(["portal", "db-b"], "10:00", "12:00")
@@ -125,7 +131,7 @@ test "what's set aside is listed by start, and then by name" {
 }
 
 test "a correction of the component itself is never set aside" {
-  with_day(controlled, _ => {
+  with_day(controlled_court, _ => {
     record_cut()
     correct("portal unavailable", "10T23:10", "10T23:12")
     text = printed(show)
@@ -136,7 +142,7 @@ test "a correction of the component itself is never set aside" {
 }
 
 test "a correction of a control's component changes whether it holds" {
-  with_day(controlled, _ => {
+  with_day(controlled_court, _ => {
     record_failure(["db-a", "db-b"], "10:00", "12:00")
     correct("switch unobserved", "10T10:00", "10T12:00")
     text = printed(show)
@@ -147,7 +153,8 @@ test "a correction of a control's component changes whether it holds" {
 
 test "the margin reaches past midnight, and so do the corrections that matter" {
   // The next day's own rules have no say in it.
-  with_day(each(controlled, court_with("{rules(controls)}, {rules("", "2026-03-11")}")), _ => {
+  next = RuleSet { ..database_rules, since: "2026-03-11" }
+  with_day(each(controlled_court, database_court([controlled_rules, next])), _ => {
     record_failure(["portal"], "23:59:55", "24:00")
     record_failure(["out-1", "out-2"], "24:00:02", "24:01")
     statement = printed(show)
@@ -168,7 +175,7 @@ test "the margin reaches past midnight, and so do the corrections that matter" {
 }
 
 test "the margin reaches into the day before" {
-  with_day(controlled, _ => {
+  with_day(controlled_court, _ => {
     record_failure(["portal"], "00:00", "00:01")
     record_failure(["out-1", "out-2"], "-1:59:00", "-1:59:55")
 
@@ -187,17 +194,18 @@ test "the margin reaches into the day before" {
 }
 
 test "controls change a day that was issued without them only if they're in its own rules" {
-  with_day(uncontrolled, _ => {
+  with_day(database_court(), _ => {
     record_cut()
     write_file("data/statements/2026-03-10/statement.txt", early)
-    restart_with(court_with("{rules("")}, {rules(controls, "2026-03-11")}"))
+    next = RuleSet { ..controlled_rules, since: "2026-03-11" }
+    restart_with(database_court([database_rules, next]))
     expect staff(show) == CommandResult { stdout: early }
 
-    for (config, found) in [
-      (controlled, "UNDETERMINED, 86100 / 0 / 300"),
-      (uncontrolled, "REACHED, 86100 / 300 / 0"),
+    for (court, found) in [
+      (controlled_court, "UNDETERMINED, 86100 / 0 / 300"),
+      (database_court(), "REACHED, 86100 / 300 / 0"),
     ] {
-      restart_with(config)
+      restart_with(court)
       warning = staff(show).stderr
       expect warning.contains("needs an amendment") and not warning.contains("lost")
       expect outcome(printed(amend)) == found
@@ -207,11 +215,7 @@ test "controls change a day that was issued without them only if they're in its 
 
 test "a control doesn't hold where its margin is before the first instant" {
   day = Span { from: 0, until: 4 }
-  ruled = config.parse(
-    court_with(rules(controls.replace("10", "2"))),
-    tzdata.load,
-    Moment.epoch(),
-  ).rules[0]
+  ruled = config.parse(with_margin(2).json(), tzdata.load, Moment.epoch()).rules[0]
   around = Around {
     failures: Map.of_pairs([("db-a", List.filled_by(4, from => Span { from, until: from + 1 }))]),
     reach: day.widened(2),
@@ -223,8 +227,8 @@ test "a control doesn't hold where its margin is before the first instant" {
 }
 
 test "a statement waits for the margin too" {
-  (config, ready) = each((uncontrolled, 15), (controlled, 25))
-  with_day(config, _ => {
+  (court, ready) = each((database_court(), 15), (controlled_court, 25))
+  with_day(court, _ => {
     move_clock(18h + 1m + Duration.from_seconds(ready - 2))
     expect refused("statement 2027-03-01").contains("until 2027-03-02 00:01:{ready}-03:00")
     wait(1s)
@@ -233,10 +237,10 @@ test "a statement waits for the margin too" {
 }
 
 test "an amendment waits for a margin that was added since the statement" {
-  with_day(uncontrolled, _ => {
+  with_day(database_court(), _ => {
     move_clock(18h + 2m)
     _ = printed("statement 2027-03-01")
-    restart_with(court_with(rules(controls.replace("10", "600"))))
+    restart_with(with_margin(600))
     expect refused("amend 2027-03-01 --reason controls").contains("until 2027-03-02 00:11:15-03:00")
     move_clock(10m)
     expect printed("amend 2027-03-01 --reason controls").starts_with("AMENDMENT 1 TO")

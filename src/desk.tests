@@ -3,9 +3,10 @@ import sockets
 import tasks
 import server/scenarios { move_clock, power_loss, read_file, wait, write_file }
 import ./scenes {
-  court_config, lose, move, period, printed, record_outage, refused, skip_to_next_day, staff,
+  configure, lose, move, period, printed, record_outage, refused, skip_to_next_day, staff,
   start_recorder, with_recorder,
 }
+import ./support/courts { Court, Limit, RuleSet, live_court, live_rules, over_an_hour }
 
 with scenarios
 
@@ -47,6 +48,10 @@ test "a day that nobody watched has no outage, and no verdict" {
   })
 }
 
+fn rules_reached_by(seconds: Int) -> RuleSet {
+  RuleSet { ..live_rules, thresholds: [Limit { ..over_an_hour, seconds }] }
+}
+
 test "a statement outlasts a power cut and any change to the rules" {
   with_recorder(_ => {
     record_outage()
@@ -55,12 +60,12 @@ test "a statement outlasts a power cut and any change to the rules" {
     expect first.contains("Threshold: REACHED")
     expect staff("statement 2027-03-01") == scenarios.CommandResult { stdout: first }
 
-    (was, now, warning) = each(
-      ("180", "3600", "needs an amendment"),
-      ("2027-02-01", "2027-03-02", "couldn't be compared"),
+    (rules, warning) = each(
+      (rules_reached_by(3600), "needs an amendment"),
+      (RuleSet { ..live_rules, since: "2027-03-02" }, "couldn't be compared"),
     )
     power_loss()
-    write_file("court.json", court_config.replace(was, now))
+    configure(Court { ..live_court, rules: [rules] })
     _ = start_recorder()
     again = staff("statement 2027-03-01")
     expect again.exit_code == 0 and again.stdout == first and again.stderr.contains(warning)
@@ -73,10 +78,14 @@ test "new rules leave an earlier day's findings alone" {
     skip_to_next_day()
     first = printed("statement 2027-03-01")
 
-    later = `true}, {"since": "2027-03-02", "services": {"records": "db-a"}, `
-      + `"thresholds": [{"from": "00:00", "until": "24:00", "seconds": 7200}]`
+    later = RuleSet {
+      since: "2027-03-02",
+      services: `{"records": "db-a"}`,
+      thresholds: [Limit { from: "00:00", until: "24:00", seconds: 7200 }],
+    }
+
     power_loss()
-    write_file("court.json", court_config.replace("true", later))
+    configure(Court { ..live_court, rules: [live_rules, later] })
     _ = start_recorder()
     expect staff("statement 2027-03-01") == scenarios.CommandResult { stdout: first }
     expect printed("preview 2027-03-02").contains("Definition in force since 2027-03-02")
@@ -229,9 +238,9 @@ test "each change can be issued, even one that goes back to earlier findings" {
   with_recorder(recorder => {
     _ = printed("statement 2027-02-27")
     var running = recorder
-    for i, seconds in ["3600", "180", "3600", "180"] {
+    for i, seconds in [3600, 180, 3600, 180] {
       running.signal(:kill)
-      write_file("court.json", court_config.replace("180", seconds))
+      configure(Court { ..live_court, rules: [rules_reached_by(seconds)] })
       running = start_recorder()
       amendment = printed("amend 2027-02-27 --reason rules")
       expect amendment.starts_with("AMENDMENT {i + 1} TO")

@@ -2,8 +2,8 @@
 import tasks
 import server/scenarios { move_clock, power_loss, read_file }
 import ./controlled_day { record }
-import ./probed_day { court }
 import ./scenes { outcome, printed, refused, section, staff, start_recorder, with_court }
+import ./support/courts { court_with_notice }
 
 with scenarios
 
@@ -14,7 +14,7 @@ fn end(at: Str, number: Int = 1) -> Text { "end {number} --at 2026-03-{at} --rea
 
 // Entry 1 was declared in time. The portal is down for the work, and again by itself at 23:30.
 fn with_maintenance(scene: fn()) {
-  with_court(court(`"excuses_maintenance": true, "notice_seconds": 3600,`), _ => {
+  with_court(court_with_notice(3600), _ => {
     move_clock(-24h * 357)
     _ = printed(declare)
     move_clock(24h * 357)

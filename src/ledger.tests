@@ -1,8 +1,9 @@
 import tasks
 import server/scenarios { power_loss, read_file, write_file }
 import ./scenes {
-  court_config, lose, period, printed, record_outage, refused, staff, start_recorder, with_recorder,
+  configure, lose, period, printed, record_outage, refused, staff, start_recorder, with_recorder,
 }
+import ./support/courts { Court, live_court }
 
 with scenarios
 
@@ -176,8 +177,7 @@ test "a correction has to be about a known component's past" {
 test "a retired component's past can still be corrected" {
   with_recorder(recorder => {
     recorder.signal(:kill)
-    retiring = court_config.replace(`"probes"`, `"retired": ["mainframe"], "probes"`)
-    write_file("court.json", retiring)
+    configure(Court { ..live_court, retired: ["mainframe"] })
     _ = start_recorder()
     expect printed("correct mainframe unobserved {period("05:00", "06:00")}")
       .contains("correction 1 (mainframe was unobserved)")

@@ -3,8 +3,10 @@ import io
 import random
 import server/scenarios { CommandResult, main_host, power_loss, wait, write_file }
 import ./controlled_day { record_working }
-import ./probed_day { court }
-import ./scenes { contents_of, outcome, printed, refused, staff, start_recorder, with_court }
+import ./scenes {
+  configure, contents_of, outcome, printed, refused, staff, start_recorder, with_court,
+}
+import ./support/courts { Court }
 
 with scenarios
 
@@ -54,7 +56,7 @@ fn expect_loss(issued: Str) {
 }
 
 test "a lost ledger doesn't amend an outage away" {
-  with_court(court(""), _ => {
+  with_court(Court {}, _ => {
     record_working(["portal"])
     ninth = printed("statement 2026-03-09")
     _ = printed(correct)
@@ -80,7 +82,7 @@ test "a lost ledger doesn't amend an outage away" {
 }
 
 test "a loss of both readings and entries names both" {
-  with_court(court(""), _ => {
+  with_court(Court {}, _ => {
     record_working(["portal"])
     _ = printed(correct)
     statement = printed(show)
@@ -96,7 +98,7 @@ const early_statement: Str = embed "golden/statement.txt"
 const early_amendment: Str = embed "golden/amendment-1.txt"
 
 test "an earlier version's document is guarded too" {
-  with_court(court(""), _ => {
+  with_court(Court {}, _ => {
     write_file("data/statements/2024-05-01/statement.txt", early_statement)
     write_file("data/statements/2024-05-01/amendment-1.txt", early_amendment)
     expect refused("amend 2024-05-01 --reason advised")
@@ -142,7 +144,7 @@ test "a day can be amended just if all that its latest document lists is still i
   (issued_after, kept) = (rng.below(acts.size), rng.below(acts.size + 1))
   (is_redone, is_zone_changed) = (rng.below(2) == 0, rng.below(2) == 0)
 
-  with_court(court(""), _ => {
+  with_court(Court {}, _ => {
     var backups: List<Backup> = [[]], statement = "", is_lost = false
     for i, act in acts {
       if act.perform() and kept <= i <= issued_after { is_lost = true }
@@ -150,9 +152,7 @@ test "a day can be amended just if all that its latest document lists is still i
       if i == issued_after { statement = printed(show) }
     }
 
-    if is_zone_changed {
-      write_file("court.json", court("").replace("America/Sao_Paulo", "UTC"))
-    }
+    if is_zone_changed { configure(Court { time_zone: "UTC" }) }
 
     restart_from(backups[kept])
     if is_redone {

@@ -1,14 +1,14 @@
 import io
 import sim
 import server/scenarios { CommandResult, main_host, power_loss, read_file, write_file }
-import ./controlled_day {
-  controlled, controls, court_with, record, record_failure, restart_with, rules, uncontrolled,
-  with_day,
-}
-import ./scenes { contents_of, lose, printed, refused, staff, start_recorder }
+import ./controlled_day { record, record_failure, restart_with, with_day }
+import ./scenes { configure, contents_of, lose, printed, refused, staff, start_recorder }
 import ./the_day {
-  afternoon, evening, first_file, morning, outage, portal_config, reading, restore_readings,
-  second_file, with_the_day,
+  afternoon, evening, first_file, morning, outage, reading, restore_readings, second_file,
+  with_the_day,
+}
+import ./support/courts {
+  Court, RuleSet, controlled_court, controlled_rules, database_court, database_rules, over_an_hour,
 }
 
 with scenarios
@@ -186,7 +186,7 @@ test "readings that are added later are no loss" {
 const early: Str = embed "golden/before-inventories.txt"
 
 test "a day whose latest document has no inventory can be amended, and then has one" {
-  with_the_day(_ => {
+  with_the_day(Court { rules: [RuleSet { thresholds: [over_an_hour] }] }, _ => {
     write_file("data/statements/2026-03-10/statement.txt", early)
     expect staff(show) == CommandResult { stdout: early }
 
@@ -226,7 +226,7 @@ test "a change of time zone is no loss, and hides none" {
   with_the_day(recorder => {
     statement = printed(show)
     recorder.signal(:kill)
-    write_file("court.json", portal_config.replace("America/Sao_Paulo", "UTC"))
+    configure(Court { time_zone: "UTC" })
     _ = start_recorder()
 
     lose(second_file)
@@ -284,7 +284,7 @@ fn record_margins(component: Str, lost: Str = "") {
 }
 
 test "a document rests on its controls' readings in the margin, and on no others there" {
-  with_day(controlled, _ => {
+  with_day(controlled_court, _ => {
     record_failure(["portal"], "23:59:55", "24:00")
     component = each("out-1", "db-a")
     record_margins(component)
@@ -293,7 +293,7 @@ test "a document rests on its controls' readings in the margin, and on no others
 
     lost = each("-1:59:40", "-1:59:50", "24:00", "24:00:10")
     record_margins(component, lost)
-    restart_with(controlled)
+    restart_with(controlled_court)
     match (component, lost) {
       ("out-1", "-1:59:50") => expect_loss_of("readings/2026-03-10/out-1.log", statement)
       ("out-1", "24:00") => expect_loss_of("readings/2026-03-11/out-1.log", statement)
@@ -303,13 +303,19 @@ test "a document rests on its controls' readings in the margin, and on no others
 }
 
 test "a change of controls is no loss, and hides none" {
-  with_day(controlled, _ => {
+  with_day(controlled_court, _ => {
     record_margins("out-1")
     statement = printed(show)
     correct("14:00", "14:30")
 
-    (was, now) = each((controls, ""), ("10", "0"), ("10", "15"), (`"out-1"`, `"switch"`))
-    restart_with(court_with(rules(controls.replace(was, now))))
+    without_out_1 = `{"portal": {"any": ["switch", "out-2"]}, "db-b": "switch", "db-a": "switch"}`
+    rules = each(
+      database_rules,
+      RuleSet { ..controlled_rules, margin_seconds: 0 },
+      RuleSet { ..controlled_rules, margin_seconds: 15 },
+      RuleSet { ..controlled_rules, controls: without_out_1 },
+    )
+    restart_with(database_court([rules]))
     record_margins("out-1", lost: "24:00")
     expect_loss_of("readings/2026-03-11/out-1.log", statement)
 
@@ -320,23 +326,23 @@ test "a change of controls is no loss, and hides none" {
 }
 
 test "a margin's readings are kept from loss when their file has none of the day's" {
-  with_day(controlled.replace("America/Sao_Paulo", "UTC"), _ => {
+  with_day(Court { ..controlled_court, time_zone: "UTC" }, _ => {
     statement = printed(show)
     lose("data/readings/2026-03-11/portal.log")
     expect staff(show) == CommandResult { stdout: statement }
 
     lose("data/readings/2026-03-11/out-1.log")
     expect_loss_of("readings/2026-03-11/out-1.log", statement)
-    restart_with(uncontrolled.replace("America/Sao_Paulo", "UTC"))
+    restart_with(Court { ..database_court(), time_zone: "UTC" })
     expect_loss_of("readings/2026-03-11/out-1.log", statement)
   })
 }
 
 test "with its controls taken out, an amendment has the outage, whenever its reading is restored" {
-  with_day(controlled, _ => {
+  with_day(controlled_court, _ => {
     record_failure(["portal"], "10:00", "12:00")
     _ = printed(show)
-    restart_with(uncontrolled)
+    restart_with(database_court())
     correct("14:00", "14:30")
     record_failure(["portal"], "10:00", "12:00", answer: "")
 

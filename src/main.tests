@@ -1,5 +1,5 @@
 import server/scenarios { CommandResult, run_command }
-import ./controlled_day { court_with, rules }
+import ./support/courts { Court, RuleSet }
 
 const example: Str = embed "../court.example.json"
 
@@ -33,7 +33,7 @@ test "check and the daemon refuse a probe with no program's name" with scenarios
 }
 
 test "check and the daemon refuse controls with no margin" with scenarios {
-  wrong = court_with(rules(`"controls": {"portal": "out-1"},`))
+  wrong = Court { rules: [RuleSet { controls: `{"portal": "outside"}` }] }.json()
   scenarios.run(main, autostart: false, files: [("court.json", wrong)], () => {
     expect run_command("init --data data").exit_code == 0
     result = run_command(each("check court.json", "daemon --config court.json --data data"))
@@ -43,7 +43,7 @@ test "check and the daemon refuse controls with no margin" with scenarios {
 
 test "check and the daemon refuse an unbroken that isn't true or false" with scenarios {
   value = each(`"yes"`, `"true"`, "1", "0", "null", "[]")
-  wrong = example.replace("3601", `3601, "unbroken": ` + value)
+  wrong = example.replace(`"seconds": 3601`, `"seconds": 3601, "unbroken": ` + value)
   scenarios.run(main, autostart: false, files: [("court.json", wrong)], () => {
     expect run_command("init --data data").exit_code == 0
     result = run_command(each("check court.json", "daemon --config court.json --data data"))
@@ -53,17 +53,15 @@ test "check and the daemon refuse an unbroken that isn't true or false" with sce
 }
 
 // Each set has its first day, the component that filing needs, and any control for that.
-fn retiring_portal(sets: [(Str, Str, Str?)]) -> Text {
-  history = sets.map(((since, needed, control)) => {
-    controls =
-      control.map(name => "\"controls\": \{\"{needed}\": \"{name}\"}, \"margin_seconds\": 0,")
-    rules(controls else "", since)
-      .replace(`{"all": ["portal", {"any": ["db-a", "db-b"]}]}`, "\"{needed}\"")
+fn retiring_portal(sets: [(Str, Str, Str?)]) -> Court {
+  rules = sets.map(((since, needed, control)) => RuleSet {
+    since,
+    services: "\{\"filing\": \"{needed}\"}",
+    controls: control.map(name => "\{\"{needed}\": \"{name}\"}"),
+    margin_seconds: control.map(_ => 0),
   })
 
-  court_with(history.join(", "))
-    .replace(`"portal": ["portal"]`, `"new-portal": ["portal"]`)
-    .replace(`"probes"`, `"retired": ["portal"], "probes"`)
+  Court { probes: ["new-portal", "db-a", "switch"], retired: ["portal"], rules }
 }
 
 // The simulated clock starts on 2027-03-01.
@@ -75,7 +73,7 @@ test "a component can't be retired until the day when the rules stop naming it" 
   scenarios.run(
     main,
     autostart: false,
-    files: [("soon.json", too_soon), ("ok.json", in_time)],
+    files: [("soon.json", too_soon.json()), ("ok.json", in_time.json())],
     () => {
       expect run_command("check ok.json").exit_code == 0
       expect run_command("init --data data").exit_code == 0
@@ -92,7 +90,7 @@ type Use = unused | needed | control
 test "a configuration is valid just if no day from today on is judged by a retired component"
     with scenarios {
   // Each set may begin yesterday, today or tomorrow, on a clock whose date may not be UTC's.
-  (zone_name, today) = each(("Pacific/Honolulu", 1), ("America/Sao_Paulo", 2))
+  (time_zone, today) = each(("Pacific/Honolulu", 1), ("America/Sao_Paulo", 2))
   dates = ["2027-02-27", "2027-02-28", "2027-03-01", "2027-03-02"]
   uses_from =
     List.filled_by(3, _ => each(none, some(Use.unused), some(Use.needed), some(Use.control)))
@@ -107,8 +105,8 @@ test "a configuration is valid just if no day from today on is judged by a retir
   }
 
   if sets.is_empty() { return }
-  config = retiring_portal(sets).replace("America/Sao_Paulo", zone_name)
-  scenarios.run(main, autostart: false, files: [("court.json", config)], () => {
+  court = Court { ..retiring_portal(sets), time_zone }
+  scenarios.run(main, autostart: false, files: [("court.json", court.json())], () => {
     result = run_command("check court.json")
     expect result.exit_code == Int(not is_valid)
     expect is_valid or result.stderr.contains(`"portal" is retired`)

@@ -1,17 +1,13 @@
 // Maintenance that's declared while the recorder's clock is wrong, or with little notice.
 import sim
-import server/scenarios { main_host, move_clock, run_command, wait, write_file }
+import server/scenarios { main_host, move_clock, run_command, wait }
 import ./journal { Journal, Observation }
-import ./scenes { printed, refused, staff, start_recorder, with_court }
-import ./the_day { portal_config, restore_readings, with_the_day }
+import ./scenes { configure, printed, refused, staff, start_recorder, with_court }
+import ./the_day { restore_readings, with_the_day }
 import ./timelines { Span }
+import ./support/courts { Court, RuleSet, court_with_notice }
 
 with scenarios
-
-fn excusing(notice_seconds: Int) -> Text {
-  stated = `"excuses_maintenance": true, "notice_seconds": ` + "{notice_seconds}"
-  portal_config.replace(`"services"`, stated + `, "services"`)
-}
 
 // From the simulated clock's start to 06:00 on the day.
 const back_to_the_day = -24h * 356
@@ -21,7 +17,7 @@ fn maintenance(from: Str, until: Str) -> Text {
 }
 
 test "with the clock set back, maintenance doesn't excuse an outage that was recorded" {
-  with_the_day(excusing(0), _ => {
+  with_the_day(court_with_notice(0), _ => {
     move_clock(back_to_the_day - 24h)
     expect refused(maintenance("2026-03-10T10:00", "2026-03-10T12:00")).contains("check the clock")
     expect printed("entries") == "Entries by staff\n  None.\n"
@@ -53,7 +49,7 @@ test "maintenance is refused just if one of its seconds has a reading and is lat
   declared: Stretch,
   is_excusing: Bool,
 ) {
-  with_the_day(if is_excusing { excusing(0) } else { portal_config }, _ => {
+  with_the_day(if is_excusing { court_with_notice(0) } else { Court {} }, _ => {
     main_host()
       .run_function(
         () => {
@@ -89,7 +85,7 @@ test "maintenance is refused just if one of its seconds has a reading and is lat
 const last_operation = 70
 
 test "with a right clock, maintenance that has begun is accepted, even if a probe comes meanwhile" {
-  with_the_day(excusing(0), _ => {
+  with_the_day(court_with_notice(0), _ => {
     operation = each(1..=last_operation)
     (result, paused) = sim.pause_at_file_operation(
       operation,
@@ -107,7 +103,7 @@ test "with a right clock, maintenance that has begun is accepted, even if a prob
 }
 
 test "if the clock is set back during a declaration, it still excuses nothing that was recorded" {
-  with_the_day(excusing(0), _ => {
+  with_the_day(court_with_notice(0), _ => {
     _ = sim.pause_at_file_operation(
       each(1..=last_operation),
       1s,
@@ -130,7 +126,7 @@ fn add_reading_of_now() {
 test "rules that excuse maintenance have to state its notice" {
   with_the_day(recorder => {
     recorder.signal(:kill)
-    write_file("court.json", excusing(0).replace(`, "notice_seconds": 0`, ""))
+    configure(Court { rules: [RuleSet { excuses_maintenance: true }] })
     checked = run_command("check court.json")
     expect checked.exit_code == 1 and checked.stderr.contains("notice_seconds")
     again = start_recorder()
@@ -140,7 +136,7 @@ test "rules that excuse maintenance have to state its notice" {
 
 test "a minute's notice stops the count only if the court asks for no more" {
   (notice_seconds, verdict, counted) = each((0, "NOT REACHED", 3540), (86_400, "REACHED", 7200))
-  with_court(excusing(notice_seconds), _ => {
+  with_court(court_with_notice(notice_seconds), _ => {
     move_clock(back_to_the_day + 4h + 58m)
     expect printed(maintenance("2026-03-10T10:59", "2026-03-10T12:00"))
       .contains("declared 2026-03-10 10:58")

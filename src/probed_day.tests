@@ -2,31 +2,6 @@
 // probes around 2026-03-10.
 import ./controlled_day { moment, write_readings }
 
-// Its rules have these fields besides their services and thresholds.
-pub fn court(fields: Str) -> Text {
-  `
-    {
-      "court": "Tribunal de Teste",
-      "time_zone": "America/Sao_Paulo",
-      "interval_seconds": 30,
-      "timeout_seconds": 10,
-      "probes": {"portal": ["portal"], "outside": ["out-1"]},
-      "rules": [{
-        "since": "2026-01-01", FIELDS
-        "services": {"filing": "portal"},
-        "thresholds": [
-          {"from": "06:00", "until": "23:00", "seconds": 3601},
-          {"from": "23:00", "until": "24:00", "seconds": 1}
-        ]
-      }]
-    }
-    `.replace("FIELDS", fields)
-}
-
-pub fn court_with_margin(seconds: Int) -> Text {
-  court(`"controls": {"portal": "outside"}, "margin_seconds": ` + "{seconds},")
-}
-
 pub data Probe { began: Moment, works: Bool }
 
 // A reading reaches back to the probe before it, if that one agreed.

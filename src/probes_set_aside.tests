@@ -3,8 +3,9 @@ import random
 import time
 import server/scenarios { CommandResult, move_clock, write_file }
 import ./controlled_day { moment, restart_with }
-import ./probed_day { Probe, court_with_margin, every_30s, record_probes, record_two_cuts }
+import ./probed_day { Probe, every_30s, record_probes, record_two_cuts }
 import ./scenes { outcome, printed, refused, section, staff, with_court }
+import ./support/courts { Court, court_with_margin }
 
 with scenarios
 
@@ -79,7 +80,7 @@ test "a day rests on its control's readings around such a probe, whatever the in
   with_court(controlled, _ => {
     record_midnight_failure([])
     statement = printed(show)
-    restart_with(controlled.replace("30", "10"))
+    restart_with(Court { ..controlled, interval_seconds: 10 })
     expect staff(show) == CommandResult { stdout: statement }
 
     // The margin around 00:00:25 ends in the reading from 00:00:26 to 00:00:56.

@@ -3,32 +3,13 @@ import exec { Script }
 import io
 import sim
 import server/scenarios {
-  CommandResult, HostProcess, main_host, move_clock, run_command, start_command, wait,
+  CommandResult, HostProcess, main_host, move_clock, run_command, start_command, wait, write_file,
 }
 import ./archive { Document }
 import ./main
+import ./support/courts { Court, live_court }
 
 with scenarios
-
-// Filing needs the portal, and either database.
-pub const court_config = `
-  {
-    "court": "Tribunal de Teste",
-    "time_zone": "America/Sao_Paulo",
-    "interval_seconds": 60,
-    "timeout_seconds": 10,
-    "probes": {"portal": ["portal"], "db-a": ["db-a"], "db-b": ["db-b"]},
-    "rules": [{
-      "since": "2027-02-01",
-      "services": {"records": {"any": ["db-a", "db-b"]}, "petitions": "portal"},
-      "thresholds": [{"from": "06:00", "until": "23:00", "seconds": 180}],
-      "notice_seconds": 0,
-      "excuses_maintenance": true
-    }]
-  }
-  `
-
-pub const components: List<Text> = ["portal", "db-a", "db-b", "out-1", "out-2", "switch"]
 
 pub fn set_exit_code(component: Str, code: Int) { Exec.register(component, Script { code }) }
 
@@ -38,13 +19,16 @@ pub fn start_recorder() -> HostProcess {
   recorder
 }
 
-pub fn with_recorder(scene: fn(HostProcess)) { with_court(court_config, scene) }
+// The recorder goes by this from its next start.
+pub fn configure(court: Court) { write_file("court.json", court.json()) }
+
+pub fn with_recorder(scene: fn(HostProcess)) { with_court(live_court, scene) }
 
 // Every component works at first.
-pub fn with_court(config: Str, scene: fn(HostProcess)) {
-  scenarios.run(main.main, autostart: false, files: [("court.json", config)], () => {
+pub fn with_court(court: Court, scene: fn(HostProcess)) {
+  scenarios.run(main.main, autostart: false, files: [("court.json", court.json())], () => {
     sim.set_max_delay(0ms)
-    for component in components { set_exit_code(component, 0) }
+    for component in court.probes { set_exit_code(component, 0) }
     expect run_command("init --data data").exit_code == 0
     scene(start_recorder())
   })

@@ -1,8 +1,9 @@
 // The line of a heading that says how far apart the probes were.
 import server/scenarios { CommandResult, write_file }
-import ./controlled_day { moment, record, record_cut, uncontrolled, with_day, write_readings }
-import ./probed_day { Probe, court, court_with_margin, every_30s, record_probes, record_two_cuts }
+import ./controlled_day { moment, record, record_cut, with_day, write_readings }
+import ./probed_day { Probe, every_30s, record_probes, record_two_cuts }
 import ./scenes { printed, refused, spacing_line, staff, with_court }
+import ./support/courts { Court, court_with_margin, database_court }
 
 with scenarios
 
@@ -23,8 +24,7 @@ fn correct(state: Str) {
 
 test "a preview, a statement and its amendments say how far apart the probes were" {
   // The interval that's set now has no part in it.
-  schedule = controlled.replace("30", each("30", "5")).replace(`t_seconds": 10`, `t_seconds": 5`)
-  with_court(schedule, _ => {
+  with_court(Court { ..controlled, interval_seconds: each(30, 5), timeout_seconds: 5 }, _ => {
     record_two_cuts()
     write_readings("spare", [(moment("10:00"), moment("10:10"), "worked")])
     expect printed(preview).starts_with("""
@@ -63,7 +63,7 @@ test "it's the whole of the longest reading that overlaps the day, even a contro
 }
 
 test "a day with no readings of what its rules name has no such line" {
-  with_court(court(""), _ => {
+  with_court(Court {}, _ => {
     if each(false, true) { record("outside", [("-6:00", "worked")]) }
     expect not printed(each(show, preview)).contains("Probes were")
   })
@@ -73,7 +73,7 @@ test "a day with no readings of what its rules name has no such line" {
 const early: Str = embed "golden/before-controls.txt"
 
 test "a statement from before the line needs no amendment for it" {
-  with_day(uncontrolled, _ => {
+  with_day(database_court(), _ => {
     record_cut()
     write_file("data/statements/2026-03-10/statement.txt", early)
     expect staff(show) == CommandResult { stdout: early }

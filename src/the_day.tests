@@ -2,23 +2,9 @@
 import crc
 import server/scenarios { HostProcess, write_file }
 import ./scenes { with_court }
+import ./support/courts { Court }
 
 with scenarios
-
-pub const portal_config = `
-  {
-    "court": "Tribunal de Teste",
-    "time_zone": "America/Sao_Paulo",
-    "interval_seconds": 60,
-    "timeout_seconds": 10,
-    "probes": {"portal": ["portal"]},
-    "rules": [{
-      "since": "2026-01-01",
-      "services": {"filing": "portal"},
-      "thresholds": [{"from": "06:00", "until": "23:00", "seconds": 3601}]
-    }]
-  }
-  `
 
 // The second has the day's last three hours.
 pub const first_file = "data/readings/2026-03-10/portal.log"
@@ -40,8 +26,8 @@ pub fn restore_readings() {
   write_file(second_file, evening)
 }
 
-pub fn with_the_day(config: Str = portal_config, scene: fn(HostProcess)) {
-  with_court(config, recorder => {
+pub fn with_the_day(court: Court = Court {}, scene: fn(HostProcess)) {
+  with_court(court, recorder => {
     restore_readings()
     scene(recorder)
   })

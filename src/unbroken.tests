@@ -1,28 +1,16 @@
 // Thresholds that ask for one unbroken outage, from the readings to the statement.
 import server/scenarios { CommandResult, move_clock, write_file }
-import ./controlled_day {
-  court_with, record, record_failure, record_working, restart_with, with_day,
-}
+import ./controlled_day { record, record_failure, record_working, restart_with, with_day }
 import ./scenes { outcome, printed, section, staff, with_spacing }
+import ./support/courts { Court, Limit, RuleSet, database_court, database_rules, over_an_hour }
 
 with scenarios
 
-const ordinary = `{"from": "06:00", "until": "23:00", "seconds": 3601}`
-const unbroken = `{"from": "06:00", "until": "23:00", "seconds": 3601, "unbroken": true}`
+const unbroken = Limit { ..over_an_hour, unbroken: true }
+const not_unbroken = Limit { ..over_an_hour, unbroken: false }
 
-// Its rules have these fields besides their services and thresholds.
-fn court(thresholds: Str, fields: Str = "") -> Text {
-  court_with(
-    `
-      {
-        "since": "2026-01-01", FIELDS
-        "services": {"filing": {"all": ["portal", {"any": ["db-a", "db-b"]}]}},
-        "thresholds": [THRESHOLDS]
-      }
-      `
-      .replace("THRESHOLDS", thresholds)
-      .replace("FIELDS", fields)
-  )
+fn court_with(thresholds: [Limit]) -> Court {
+  database_court([RuleSet { ..database_rules, thresholds }])
 }
 
 const show = "statement 2026-03-10"
@@ -40,7 +28,7 @@ fn record_two_outages() { record_outages([("10:00", "10:40"), ("11:00", "11:40")
 const early: Str = embed "golden/before-unbroken.txt"
 
 test "a day with no unbroken threshold comes out as it did before there were any" {
-  with_day(court(each(ordinary, unbroken.replace("true", "false"))), _ => {
+  with_day(court_with([each(over_an_hour, not_unbroken)]), _ => {
     record_two_outages()
     expect printed(show) == with_spacing(early, 129_600)
   })
@@ -57,7 +45,7 @@ fn shown(verdict: Str, counted: Int, unobserved: Int = 0) -> List<Text> {
 fn previewed() -> List<Text> { section(printed(preview), "Thresholds") }
 
 test "separate outages aren't added together" {
-  with_day(court(unbroken), _ => {
+  with_day(court_with([unbroken]), _ => {
     record_two_outages()
     text = printed(each(show, preview))
     expect outcome(text) == "NOT REACHED, 81600 / 4800 / 0"
@@ -70,7 +58,7 @@ test "separate outages aren't added together" {
 }
 
 test "one outage has to last for all of the threshold's seconds" {
-  with_day(court(unbroken), _ => {
+  with_day(court_with([unbroken]), _ => {
     expect previewed() == shown("NOT REACHED", 0)
     record_outages([("10:00:00", "11:00:00")])
     expect previewed() == shown("NOT REACHED", 3600)
@@ -80,7 +68,7 @@ test "one outage has to last for all of the threshold's seconds" {
 }
 
 test "it's one outage though the failed component changes" {
-  with_day(court(unbroken), _ => {
+  with_day(court_with([unbroken]), _ => {
     record_outages([("10:00", "10:40")])
     record_failure(["db-a", "db-b"], "10:40", "11:10")
     expect previewed() == shown("REACHED", 4200)
@@ -90,11 +78,11 @@ test "it's one outage though the failed component changes" {
 }
 
 test "only the threshold's hours count, and either kind of threshold is enough" {
-  with_day(court(unbroken), _ => {
+  with_day(court_with([unbroken]), _ => {
     record_outages([("04:00", "06:30"), ("12:00", "12:45"), ("22:40", "23:30")])
     expect previewed() == shown("NOT REACHED", 2700)
 
-    restart_with(court("{unbroken}, {ordinary}"))
+    restart_with(court_with([unbroken, over_an_hour]))
     expect outcome(printed(preview)) == "REACHED, 71700 / 14700 / 0"
     expect previewed()
       == shown("NOT REACHED", 2700) + [
@@ -106,8 +94,16 @@ test "only the threshold's hours count, and either kind of threshold is enough" 
 
 // The day's readings come after excused maintenance from 10:30 has been declared.
 fn with_maintenance(until: Str, scene: fn()) {
-  with_day(court(unbroken, `"excuses_maintenance": true, "notice_seconds": 0,`), _ => {
-    for component in scenes.components { record(component, [("-6:00", "")]) }
+  court = database_court([
+    RuleSet {
+      ..database_rules,
+      thresholds: [unbroken],
+      excuses_maintenance: true,
+      notice_seconds: 0,
+    },
+  ])
+  with_day(court, _ => {
+    for component in court.probes { record(component, [("-6:00", "")]) }
     move_clock(-24h * 357)
     _ = printed("maintenance --from 2026-03-10T10:30 --until 2026-03-10T{until} --reason upgrade")
     move_clock(24h * 357)
@@ -147,7 +143,7 @@ test "excused maintenance doesn't join outages if filing worked in it, or may ha
 }
 
 test "unobserved time leaves the verdict open only if it could complete one outage" {
-  with_day(court(unbroken), _ => {
+  with_day(court_with([unbroken]), _ => {
     record_interruption("", "10:30:01")
     expect previewed() == shown(undetermined, 3599, unobserved: 1)
 
@@ -158,7 +154,7 @@ test "unobserved time leaves the verdict open only if it could complete one outa
 }
 
 test "a correction can join two outages" {
-  with_day(court(unbroken), _ => {
+  with_day(court_with([unbroken]), _ => {
     record_two_outages()
     _ = printed(show)
     _ = printed(
@@ -174,13 +170,13 @@ test "a correction can join two outages" {
 }
 
 test "an issued day needs an amendment once its threshold is made unbroken" {
-  with_day(court(ordinary), _ => {
+  with_day(court_with([over_an_hour]), _ => {
     record_two_outages()
     write_file("data/statements/2026-03-10/statement.txt", early)
-    restart_with(court(unbroken.replace("true", "false")))
+    restart_with(court_with([not_unbroken]))
     expect staff(show) == CommandResult { stdout: early }
 
-    restart_with(court(unbroken))
+    restart_with(court_with([unbroken]))
     expect staff(show).stderr.contains("needs an amendment")
     expect section(printed(amend), "Thresholds") == shown("NOT REACHED", 2400)
   })
