@@ -1,5 +1,5 @@
 import server/scenarios { main_host, wait }
-import ./scenes { printed, record_outage, refused, set_exit_code, with_recorder }
+import ./support/recorder { printed, record_outage, refused, set_exit_code, with_recorder }
 
 with scenarios
 

@@ -1,12 +1,11 @@
 import tzdata
 import server/scenarios { CommandResult, move_clock, wait, write_file }
-import ./controlled_day {
-  record, record_cut, record_failure, record_working, restart_with, with_day,
-}
-import ./scenes { outcome, printed, refused, section, staff, with_spacing }
 import ./support/courts {
   Court, RuleSet, controlled_court, controlled_rules, database_court, database_rules,
 }
+import ./support/documents { outcome, section, with_spacing }
+import ./support/march_10 { record, record_cut, record_failure, record_working, with_working_day }
+import ./support/recorder { printed, refused, restart_with, staff }
 
 with scenarios
 
@@ -35,14 +34,14 @@ fn correct(what: Str, from: Str, until: Str) {
 const early: Str = embed "golden/before-controls.txt"
 
 test "a day with no controls comes out as it did before there were any" {
-  with_day(database_court(), _ => {
+  with_working_day(database_court(), _ => {
     record_cut()
     expect printed(show) == with_spacing(early, 129_600)
   })
 }
 
 test "a cut in the recorder's own link is no outage" {
-  with_day(controlled_court, _ => {
+  with_working_day(controlled_court, _ => {
     record_cut()
     text = printed(each(show, preview))
     expect outcome(text) == "UNDETERMINED, 86100 / 0 / 300"
@@ -72,7 +71,7 @@ test "a cut in the recorder's own link is no outage" {
 }
 
 test "a failure counts while its control holds" {
-  with_day(controlled_court, _ => {
+  with_working_day(controlled_court, _ => {
     record_cut()
     record_working(["out-2"])
     text = printed(show)
@@ -82,7 +81,7 @@ test "a failure counts while its control holds" {
 }
 
 test "a failure is set aside for the margin around a control that fails or has no readings" {
-  with_day(controlled_court, _ => {
+  with_working_day(controlled_court, _ => {
     record_failure(["portal"], "10:00", "12:00")
     record_failure(["out-1", "out-2"], "10:30:00", "11:29:45", answer: each("failed", ""))
     text = printed(preview)
@@ -96,7 +95,7 @@ test "a failure is set aside for the margin around a control that fails or has n
 }
 
 test "a probe that worked stands, whatever its control did" {
-  with_day(controlled_court, _ => {
+  with_working_day(controlled_court, _ => {
     record_failure(["out-1", "out-2"], "10:30:00", "11:29:45")
     text = printed(show)
     expect outcome(text) == "NOT REACHED, 86400 / 0 / 0" and section(text, aside) == ["None."]
@@ -104,7 +103,7 @@ test "a probe that worked stands, whatever its control did" {
 }
 
 test "substitutes and blame follow from what's left" {
-  with_day(controlled_court, _ => {
+  with_working_day(controlled_court, _ => {
     record_failure(["db-a", "switch"], "10:00", "12:00")
     one = printed(preview)
     expect outcome(one) == "NOT REACHED, 86400 / 0 / 0"
@@ -121,7 +120,7 @@ test "substitutes and blame follow from what's left" {
 }
 
 test "what's set aside is listed by start, and then by name" {
-  with_day(controlled_court, _ => {
+  with_working_day(controlled_court, _ => {
     record_failure(["out-1", "out-2", "switch"], "09:00", "13:00")
     record_failure(["db-a"], "11:00", "12:00")
     record_failure(["portal", "db-b"], "10:00", "12:00")
@@ -131,7 +130,7 @@ test "what's set aside is listed by start, and then by name" {
 }
 
 test "a correction of the component itself is never set aside" {
-  with_day(controlled_court, _ => {
+  with_working_day(controlled_court, _ => {
     record_cut()
     correct("portal unavailable", "10T23:10", "10T23:12")
     text = printed(show)
@@ -142,7 +141,7 @@ test "a correction of the component itself is never set aside" {
 }
 
 test "a correction of a control's component changes whether it holds" {
-  with_day(controlled_court, _ => {
+  with_working_day(controlled_court, _ => {
     record_failure(["db-a", "db-b"], "10:00", "12:00")
     correct("switch unobserved", "10T10:00", "10T12:00")
     text = printed(show)
@@ -154,7 +153,7 @@ test "a correction of a control's component changes whether it holds" {
 test "the margin reaches past midnight, and so do the corrections that matter" {
   // The next day's own rules have no say in it.
   next = RuleSet { ..database_rules, since: "2026-03-11" }
-  with_day(each(controlled_court, database_court([controlled_rules, next])), _ => {
+  with_working_day(each(controlled_court, database_court([controlled_rules, next])), _ => {
     record_failure(["portal"], "23:59:55", "24:00")
     record_failure(["out-1", "out-2"], "24:00:02", "24:01")
     statement = printed(show)
@@ -175,7 +174,7 @@ test "the margin reaches past midnight, and so do the corrections that matter" {
 }
 
 test "the margin reaches into the day before" {
-  with_day(controlled_court, _ => {
+  with_working_day(controlled_court, _ => {
     record_failure(["portal"], "00:00", "00:01")
     record_failure(["out-1", "out-2"], "-1:59:00", "-1:59:55")
 
@@ -194,7 +193,7 @@ test "the margin reaches into the day before" {
 }
 
 test "controls change a day that was issued without them only if they're in its own rules" {
-  with_day(database_court(), _ => {
+  with_working_day(database_court(), _ => {
     record_cut()
     write_file("data/statements/2026-03-10/statement.txt", early)
     next = RuleSet { ..controlled_rules, since: "2026-03-11" }
@@ -228,7 +227,7 @@ test "a control doesn't hold where its margin is before the first instant" {
 
 test "a statement waits for the margin too" {
   (court, ready) = each((database_court(), 15), (controlled_court, 25))
-  with_day(court, _ => {
+  with_working_day(court, _ => {
     move_clock(18h + 1m + Duration.from_seconds(ready - 2))
     expect refused("statement 2027-03-01").contains("until 2027-03-02 00:01:{ready}-03:00")
     wait(1s)
@@ -237,7 +236,7 @@ test "a statement waits for the margin too" {
 }
 
 test "an amendment waits for a margin that was added since the statement" {
-  with_day(database_court(), _ => {
+  with_working_day(database_court(), _ => {
     move_clock(18h + 2m)
     _ = printed("statement 2027-03-01")
     restart_with(with_margin(600))

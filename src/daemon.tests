@@ -1,8 +1,7 @@
 import exec { Script }
 import server/scenarios { main_host, move_clock, read_file, run_command, set_disk_fault, wait }
-import ./scenes {
-  make_folder, move, printed, refused, set_exit_code, start_recorder, with_recorder,
-}
+import ./support/disk { make_folder, move }
+import ./support/recorder { printed, refused, set_exit_code, start_recorder, with_recorder }
 
 with scenarios
 

@@ -2,11 +2,12 @@ import sim
 import sockets
 import tasks
 import server/scenarios { move_clock, power_loss, read_file, wait, write_file }
-import ./scenes {
-  configure, lose, move, period, printed, record_outage, refused, skip_to_next_day, staff,
-  start_recorder, with_recorder,
-}
 import ./support/courts { Court, Limit, RuleSet, live_court, live_rules, over_an_hour }
+import ./support/disk { lose, move }
+import ./support/recorder {
+  configure, period, printed, record_outage, refused, skip_to_next_day, staff, start_recorder,
+  with_recorder,
+}
 
 with scenarios
 

@@ -1,9 +1,10 @@
 // Maintenance that's ended before the time that was declared.
 import tasks
 import server/scenarios { move_clock, power_loss, read_file }
-import ./controlled_day { record }
-import ./scenes { outcome, printed, refused, section, staff, start_recorder, with_court }
 import ./support/courts { court_with_notice }
+import ./support/documents { outcome, section }
+import ./support/march_10 { record }
+import ./support/recorder { printed, refused, staff, start_recorder, with_court }
 
 with scenarios
 

@@ -1,9 +1,10 @@
 import tasks
 import server/scenarios { power_loss, read_file, write_file }
-import ./scenes {
-  configure, lose, period, printed, record_outage, refused, staff, start_recorder, with_recorder,
-}
 import ./support/courts { Court, live_court }
+import ./support/disk { lose }
+import ./support/recorder {
+  configure, period, printed, record_outage, refused, staff, start_recorder, with_recorder,
+}
 
 with scenarios
 

@@ -2,11 +2,11 @@
 import io
 import random
 import server/scenarios { CommandResult, main_host, power_loss, wait, write_file }
-import ./controlled_day { record_working }
-import ./scenes {
-  configure, contents_of, outcome, printed, refused, staff, start_recorder, with_court,
-}
 import ./support/courts { Court }
+import ./support/disk { contents_of, lose }
+import ./support/documents { outcome }
+import ./support/march_10 { record_working }
+import ./support/recorder { configure, printed, refused, staff, start_recorder, with_court }
 
 with scenarios
 
@@ -86,7 +86,7 @@ test "a loss of both readings and entries names both" {
     record_working(["portal"])
     _ = printed(correct)
     statement = printed(show)
-    scenes.lose("data/readings/2026-03-10/portal.log")
+    lose("data/readings/2026-03-10/portal.log")
     restart_from([])
     expect_loss(statement)
     expect refused(amend).contains("portal.log")

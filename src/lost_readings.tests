@@ -1,14 +1,16 @@
 import io
 import sim
 import server/scenarios { CommandResult, main_host, power_loss, read_file, write_file }
-import ./controlled_day { record, record_failure, restart_with, with_day }
-import ./scenes { configure, contents_of, lose, printed, refused, staff, start_recorder }
-import ./the_day {
-  afternoon, evening, first_file, morning, outage, reading, restore_readings, second_file,
-  with_the_day,
-}
 import ./support/courts {
   Court, RuleSet, controlled_court, controlled_rules, database_court, database_rules, over_an_hour,
+}
+import ./support/disk { contents_of, lose }
+import ./support/journal_lines { damaged }
+import ./support/march_10 { record, record_failure, with_working_day }
+import ./support/recorder { configure, printed, refused, restart_with, staff, start_recorder }
+import ./support/two_hour_outage {
+  afternoon, evening, first_file, morning, outage, reading, restore_readings, second_file,
+  with_two_hour_outage,
 }
 
 with scenarios
@@ -28,7 +30,7 @@ fn expect_loss_of(file: Str, issued: Str) {
 }
 
 test "lost readings don't amend an outage away" {
-  with_the_day(_ => {
+  with_two_hour_outage(_ => {
     statement = printed(show)
     expect statement.contains("Threshold: REACHED\n  Available: 79200 s")
 
@@ -36,7 +38,10 @@ test "lost readings don't amend an outage away" {
     match loss {
       "file" => lose(first_file)
       "line" => write_file(first_file, morning + afternoon)
-      "digit" => write_file(first_file, morning + outage.replace("T15", "T14") + afternoon)
+      "digit" => {
+        ending_early = outage.replace("T15:00:00Z failed", "T14:00:00Z failed")
+        write_file(first_file, morning + ending_early + afternoon)
+      }
       else => lose(second_file)
     }
 
@@ -58,14 +63,14 @@ const spare_file = "data/readings/2026-03-10/spare.log"
 data Sample { file: Text, line: Text, is_of_day: Bool = true }
 
 const samples: List<Sample> = [
-  Sample { file: first_file, line: reading("10T01", "10T03", "failed exit 7"), is_of_day: false },
-  Sample { file: first_file, line: reading("10T02", "10T04", "failed exit 7") },
+  Sample { file: first_file, line: reading("-2:00", "00:00", "failed"), is_of_day: false },
+  Sample { file: first_file, line: reading("-1:00", "01:00", "failed") },
   Sample { file: first_file, line: outage },
   // The outage covers this one, so the findings don't show its loss.
-  Sample { file: first_file, line: reading("10T13", "10T14", "failed exit 7") },
+  Sample { file: first_file, line: reading("10:00", "11:00", "failed") },
   Sample { file: second_file, line: evening },
-  Sample { file: second_file, line: reading("11T03", "11T04", "failed exit 7"), is_of_day: false },
-  Sample { file: spare_file, line: reading("10T13", "10T15", "failed exit 7", "spare") },
+  Sample { file: second_file, line: reading("24:00", "25:00", "failed"), is_of_day: false },
+  Sample { file: spare_file, line: reading("10:00", "12:00", "failed", "spare") },
 ]
 
 type Condition = sound | absent | damaged
@@ -75,9 +80,7 @@ fn write_samples(conditions: [Condition], is_reversed: Bool) {
     var lines = List<Text>()
     for i, sample in samples {
       if sample.file != file or conditions[i] is :absent { continue }
-      lines.push(
-        if conditions[i] is :sound { sample.line } else { sample.line.replace("it ", "it 1") }
-      )
+      lines.push(if conditions[i] is :sound { sample.line } else { damaged(sample.line) })
     }
 
     if is_reversed { lines.reverse() }
@@ -95,7 +98,7 @@ test "a day can be amended just if each reading that it had when last issued is 
   is_reversed: Bool,
   is_amended: Bool,
 ) {
-  with_the_day(_ => {
+  with_two_hour_outage(_ => {
     var documents = List<Text>()
     if is_amended {
       write_samples(List.filled(7, Condition.absent), false)
@@ -125,7 +128,7 @@ test "a day can be amended just if each reading that it had when last issued is 
 }
 
 test "whatever fails as a document is issued, it's either absent or guards its readings" {
-  with_the_day(_ => {
+  with_two_hour_outage(_ => {
     request = each(show, amend)
     var earlier = ""
     if request == amend {
@@ -151,7 +154,7 @@ test "whatever fails as a document is issued, it's either absent or guards its r
 }
 
 test "a correction is accepted while readings are lost, and issued once they're restored" {
-  with_the_day(_ => {
+  with_two_hour_outage(_ => {
     statement = printed(show)
     lose(first_file)
     correct("14:00", "14:30")
@@ -168,13 +171,13 @@ test "a correction is accepted while readings are lost, and issued once they're 
 }
 
 test "readings that are added later are no loss" {
-  with_the_day(_ => {
+  with_two_hour_outage(_ => {
     write_file(first_file, morning + afternoon)
     statement = printed(show)
     expect statement.contains("UNDETERMINED") and statement.contains("Unobserved: 7200 s")
 
     restore_readings()
-    write_file(second_file, evening + reading("11T03", "11T09", "worked exit 0"))
+    write_file(second_file, evening + reading("24:00", "30:00", "worked"))
     warning = staff(show).stderr
     expect warning.contains("needs an amendment") and not warning.contains("lost")
     first = printed(amend)
@@ -186,7 +189,7 @@ test "readings that are added later are no loss" {
 const early: Str = embed "golden/before-inventories.txt"
 
 test "a day whose latest document has no inventory can be amended, and then has one" {
-  with_the_day(Court { rules: [RuleSet { thresholds: [over_an_hour] }] }, _ => {
+  with_two_hour_outage(Court { rules: [RuleSet { thresholds: [over_an_hour] }] }, _ => {
     write_file("data/statements/2026-03-10/statement.txt", early)
     expect staff(show) == CommandResult { stdout: early }
 
@@ -199,7 +202,7 @@ test "a day whose latest document has no inventory can be amended, and then has 
 }
 
 test "an inventory that's lost or damaged doesn't let a loss of readings through" {
-  with_the_day(_ => {
+  with_two_hour_outage(_ => {
     statement = printed(show)
     some([(name, saved)]) = contents_of("data/inventories/2026-03-10") else panic("one was kept")
     file: Path = "data/inventories/2026-03-10/{name}"
@@ -223,7 +226,7 @@ test "an inventory that's lost or damaged doesn't let a loss of readings through
 }
 
 test "a change of time zone is no loss, and hides none" {
-  with_the_day(recorder => {
+  with_two_hour_outage(recorder => {
     statement = printed(show)
     recorder.signal(:kill)
     configure(Court { time_zone: "UTC" })
@@ -237,8 +240,8 @@ test "a change of time zone is no loss, and hides none" {
 }
 
 test "a power cut can't take back a reading that a document rests on" {
-  with_the_day(_ => {
-    line = reading("10T13", "10T15", "failed exit 7", "spare")
+  with_two_hour_outage(_ => {
+    line = reading("10:00", "12:00", "failed", "spare")
     main_host()
       .run_function(() => io.save(spare_file, line, durable: false) catch e { panic("{e}") })
     statement = printed(show)
@@ -252,7 +255,7 @@ test "a power cut can't take back a reading that a document rests on" {
 const last_operation = 160
 
 test "an amendment has the outage, whenever in its making the readings are lost or restored" {
-  with_the_day(_ => {
+  with_two_hour_outage(_ => {
     _ = printed(show)
     correct("14:00", "14:30")
     starts_lost = each(false, true)
@@ -284,7 +287,7 @@ fn record_margins(component: Str, lost: Str = "") {
 }
 
 test "a document rests on its controls' readings in the margin, and on no others there" {
-  with_day(controlled_court, _ => {
+  with_working_day(controlled_court, _ => {
     record_failure(["portal"], "23:59:55", "24:00")
     component = each("out-1", "db-a")
     record_margins(component)
@@ -303,7 +306,7 @@ test "a document rests on its controls' readings in the margin, and on no others
 }
 
 test "a change of controls is no loss, and hides none" {
-  with_day(controlled_court, _ => {
+  with_working_day(controlled_court, _ => {
     record_margins("out-1")
     statement = printed(show)
     correct("14:00", "14:30")
@@ -326,7 +329,7 @@ test "a change of controls is no loss, and hides none" {
 }
 
 test "a margin's readings are kept from loss when their file has none of the day's" {
-  with_day(Court { ..controlled_court, time_zone: "UTC" }, _ => {
+  with_working_day(Court { ..controlled_court, time_zone: "UTC" }, _ => {
     statement = printed(show)
     lose("data/readings/2026-03-11/portal.log")
     expect staff(show) == CommandResult { stdout: statement }
@@ -339,7 +342,7 @@ test "a margin's readings are kept from loss when their file has none of the day
 }
 
 test "with its controls taken out, an amendment has the outage, whenever its reading is restored" {
-  with_day(controlled_court, _ => {
+  with_working_day(controlled_court, _ => {
     record_failure(["portal"], "10:00", "12:00")
     _ = printed(show)
     restart_with(database_court())

@@ -2,10 +2,10 @@
 import sim
 import server/scenarios { main_host, move_clock, run_command, wait }
 import ./journal { Journal, Observation }
-import ./scenes { configure, printed, refused, staff, start_recorder, with_court }
-import ./the_day { restore_readings, with_the_day }
 import ./timelines { Span }
 import ./support/courts { Court, RuleSet, court_with_notice }
+import ./support/recorder { configure, printed, refused, staff, start_recorder, with_court }
+import ./support/two_hour_outage { restore_readings, with_two_hour_outage }
 
 with scenarios
 
@@ -17,7 +17,7 @@ fn maintenance(from: Str, until: Str) -> Text {
 }
 
 test "with the clock set back, maintenance doesn't excuse an outage that was recorded" {
-  with_the_day(court_with_notice(0), _ => {
+  with_two_hour_outage(court_with_notice(0), _ => {
     move_clock(back_to_the_day - 24h)
     expect refused(maintenance("2026-03-10T10:00", "2026-03-10T12:00")).contains("check the clock")
     expect printed("entries") == "Entries by staff\n  None.\n"
@@ -49,7 +49,7 @@ test "maintenance is refused just if one of its seconds has a reading and is lat
   declared: Stretch,
   is_excusing: Bool,
 ) {
-  with_the_day(if is_excusing { court_with_notice(0) } else { Court {} }, _ => {
+  with_two_hour_outage(if is_excusing { court_with_notice(0) } else { Court {} }, _ => {
     main_host()
       .run_function(
         () => {
@@ -85,7 +85,7 @@ test "maintenance is refused just if one of its seconds has a reading and is lat
 const last_operation = 70
 
 test "with a right clock, maintenance that has begun is accepted, even if a probe comes meanwhile" {
-  with_the_day(court_with_notice(0), _ => {
+  with_two_hour_outage(court_with_notice(0), _ => {
     operation = each(1..=last_operation)
     (result, paused) = sim.pause_at_file_operation(
       operation,
@@ -103,7 +103,7 @@ test "with a right clock, maintenance that has begun is accepted, even if a prob
 }
 
 test "if the clock is set back during a declaration, it still excuses nothing that was recorded" {
-  with_the_day(court_with_notice(0), _ => {
+  with_two_hour_outage(court_with_notice(0), _ => {
     _ = sim.pause_at_file_operation(
       each(1..=last_operation),
       1s,
@@ -124,7 +124,7 @@ fn add_reading_of_now() {
 }
 
 test "rules that excuse maintenance have to state its notice" {
-  with_the_day(recorder => {
+  with_two_hour_outage(recorder => {
     recorder.signal(:kill)
     configure(Court { rules: [RuleSet { excuses_maintenance: true }] })
     checked = run_command("check court.json")

@@ -2,10 +2,11 @@
 import random
 import time
 import server/scenarios { CommandResult, move_clock, write_file }
-import ./controlled_day { moment, restart_with }
-import ./probed_day { Probe, every_30s, record_probes, record_two_cuts }
-import ./scenes { outcome, printed, refused, section, staff, with_court }
 import ./support/courts { Court, court_with_margin }
+import ./support/documents { outcome, section }
+import ./support/march_10 { moment }
+import ./support/probe_runs { Probe, every_30s, record_probes, record_two_cuts }
+import ./support/recorder { printed, refused, restart_with, staff, with_court }
 
 with scenarios
 

@@ -1,9 +1,11 @@
 // The line of a heading that says how far apart the probes were.
 import server/scenarios { CommandResult, write_file }
-import ./controlled_day { moment, record, record_cut, with_day, write_readings }
-import ./probed_day { Probe, every_30s, record_probes, record_two_cuts }
-import ./scenes { printed, refused, spacing_line, staff, with_court }
 import ./support/courts { Court, court_with_margin, database_court }
+import ./support/documents { spacing_line }
+import ./support/journal_lines { write_readings }
+import ./support/march_10 { moment, record, record_cut, with_working_day }
+import ./support/probe_runs { Probe, every_30s, record_probes, record_two_cuts }
+import ./support/recorder { printed, refused, staff, with_court }
 
 with scenarios
 
@@ -73,7 +75,7 @@ test "a day with no readings of what its rules name has no such line" {
 const early: Str = embed "golden/before-controls.txt"
 
 test "a statement from before the line needs no amendment for it" {
-  with_day(database_court(), _ => {
+  with_working_day(database_court(), _ => {
     record_cut()
     write_file("data/statements/2026-03-10/statement.txt", early)
     expect staff(show) == CommandResult { stdout: early }

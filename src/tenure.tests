@@ -1,7 +1,6 @@
 import server/scenarios { power_loss, run_command, wait, write_file }
-import ./scenes {
-  contents_of, make_folder, move, period, printed, staff, start_recorder, with_recorder,
-}
+import ./support/disk { contents_of, make_folder, move }
+import ./support/recorder { period, printed, staff, start_recorder, with_recorder }
 
 with scenarios
 

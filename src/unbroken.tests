@@ -1,8 +1,9 @@
 // Thresholds that ask for one unbroken outage, from the readings to the statement.
 import server/scenarios { CommandResult, move_clock, write_file }
-import ./controlled_day { record, record_failure, record_working, restart_with, with_day }
-import ./scenes { outcome, printed, section, staff, with_spacing }
 import ./support/courts { Court, Limit, RuleSet, database_court, database_rules, over_an_hour }
+import ./support/documents { outcome, section, with_spacing }
+import ./support/march_10 { record, record_failure, record_working, with_working_day }
+import ./support/recorder { printed, restart_with, staff }
 
 with scenarios
 
@@ -28,7 +29,7 @@ fn record_two_outages() { record_outages([("10:00", "10:40"), ("11:00", "11:40")
 const early: Str = embed "golden/before-unbroken.txt"
 
 test "a day with no unbroken threshold comes out as it did before there were any" {
-  with_day(court_with([each(over_an_hour, not_unbroken)]), _ => {
+  with_working_day(court_with([each(over_an_hour, not_unbroken)]), _ => {
     record_two_outages()
     expect printed(show) == with_spacing(early, 129_600)
   })
@@ -45,7 +46,7 @@ fn shown(verdict: Str, counted: Int, unobserved: Int = 0) -> List<Text> {
 fn previewed() -> List<Text> { section(printed(preview), "Thresholds") }
 
 test "separate outages aren't added together" {
-  with_day(court_with([unbroken]), _ => {
+  with_working_day(court_with([unbroken]), _ => {
     record_two_outages()
     text = printed(each(show, preview))
     expect outcome(text) == "NOT REACHED, 81600 / 4800 / 0"
@@ -58,7 +59,7 @@ test "separate outages aren't added together" {
 }
 
 test "one outage has to last for all of the threshold's seconds" {
-  with_day(court_with([unbroken]), _ => {
+  with_working_day(court_with([unbroken]), _ => {
     expect previewed() == shown("NOT REACHED", 0)
     record_outages([("10:00:00", "11:00:00")])
     expect previewed() == shown("NOT REACHED", 3600)
@@ -68,7 +69,7 @@ test "one outage has to last for all of the threshold's seconds" {
 }
 
 test "it's one outage though the failed component changes" {
-  with_day(court_with([unbroken]), _ => {
+  with_working_day(court_with([unbroken]), _ => {
     record_outages([("10:00", "10:40")])
     record_failure(["db-a", "db-b"], "10:40", "11:10")
     expect previewed() == shown("REACHED", 4200)
@@ -78,7 +79,7 @@ test "it's one outage though the failed component changes" {
 }
 
 test "only the threshold's hours count, and either kind of threshold is enough" {
-  with_day(court_with([unbroken]), _ => {
+  with_working_day(court_with([unbroken]), _ => {
     record_outages([("04:00", "06:30"), ("12:00", "12:45"), ("22:40", "23:30")])
     expect previewed() == shown("NOT REACHED", 2700)
 
@@ -102,7 +103,7 @@ fn with_maintenance(until: Str, scene: fn()) {
       notice_seconds: 0,
     },
   ])
-  with_day(court, _ => {
+  with_working_day(court, _ => {
     for component in court.probes { record(component, [("-6:00", "")]) }
     move_clock(-24h * 357)
     _ = printed("maintenance --from 2026-03-10T10:30 --until 2026-03-10T{until} --reason upgrade")
@@ -143,7 +144,7 @@ test "excused maintenance doesn't join outages if filing worked in it, or may ha
 }
 
 test "unobserved time leaves the verdict open only if it could complete one outage" {
-  with_day(court_with([unbroken]), _ => {
+  with_working_day(court_with([unbroken]), _ => {
     record_interruption("", "10:30:01")
     expect previewed() == shown(undetermined, 3599, unobserved: 1)
 
@@ -154,7 +155,7 @@ test "unobserved time leaves the verdict open only if it could complete one outa
 }
 
 test "a correction can join two outages" {
-  with_day(court_with([unbroken]), _ => {
+  with_working_day(court_with([unbroken]), _ => {
     record_two_outages()
     _ = printed(show)
     _ = printed(
@@ -170,7 +171,7 @@ test "a correction can join two outages" {
 }
 
 test "an issued day needs an amendment once its threshold is made unbroken" {
-  with_day(court_with([over_an_hour]), _ => {
+  with_working_day(court_with([over_an_hour]), _ => {
     record_two_outages()
     write_file("data/statements/2026-03-10/statement.txt", early)
     restart_with(court_with([not_unbroken]))

@@ -1,10 +1,8 @@
-// A court whose components have controls, and its readings around 2026-03-10.
-import crc
-import time
-import zone
-import server/scenarios { HostProcess, write_file }
-import ./scenes { configure, start_recorder, with_court }
-import ./support/courts { Court }
+// 2026-03-10, the past day that most tests judge. Its readings are written straight to the disk.
+import server/scenarios { HostProcess }
+import ./courts { Court }
+import ./journal_lines { write_readings }
+import ./recorder { with_court }
 
 with scenarios
 
@@ -25,20 +23,6 @@ pub fn record(component: Str, answers: [(Str, Str)]) {
   }))
 }
 
-// Each reading has its start, its end and its answer.
-pub fn write_readings(component: Str, readings: [(Moment, Moment, Str)]) {
-  var files = Map<time.Date, Text>()
-  for (from, until, answer) in readings {
-    fields = "{zone.format("%FT%TZ", from)} {zone.format("%FT%TZ", until)} {answer} exit"
-    line = "{crc.crc32(crc.crc32(0, component), fields).hex(8)} {fields}\n"
-    for date in time.date(from).through(time.date(until - 1s)) {
-      files.get_or_insert(date, "").add(if answer == "" { "" } else { line })
-    }
-  }
-
-  for date, lines in files { write_file("data/readings/{date}/{component}.log", lines) }
-}
-
 pub fn record_failure(components: [Str], from: Str, until: Str, answer: Str = "failed") {
   for component in components {
     record(component, [("-6:00", "worked"), (from, answer), (until, "worked")])
@@ -55,15 +39,9 @@ pub fn record_cut() {
 }
 
 // Every component's readings work at first.
-pub fn with_day(court: Court, scene: fn(HostProcess)) {
+pub fn with_working_day(court: Court, scene: fn(HostProcess)) {
   with_court(court, recorder => {
     for component in court.probes { record_working([component]) }
     scene(recorder)
   })
-}
-
-pub fn restart_with(court: Court) {
-  scenarios.power_loss()
-  configure(court)
-  _ = start_recorder()
 }

@@ -1,6 +1,7 @@
-// A court whose filing needs only the portal, with the readings that the daemon would record of its
-// probes around 2026-03-10.
-import ./controlled_day { moment, write_readings }
+// The readings that the daemon would record of single probes around 2026-03-10, for tests in which
+// it matters when each probe began.
+import ./journal_lines { write_readings }
+import ./march_10 { moment }
 
 pub data Probe { began: Moment, works: Bool }
 
