@@ -3,17 +3,16 @@ import server/scenarios { CommandResult, move_clock, wait, write_file }
 import ./support/courts {
   Court, RuleSet, controlled_court, controlled_rules, database_court, database_rules,
 }
-import ./support/documents { outcome, section, with_spacing }
-import ./support/march_10 { record, record_cut, record_failure, record_working, with_working_day }
+import ./support/documents {
+  corrected_title, outcome, probes_alone_title, section, set_aside_title, with_spacing,
+}
+import ./support/march_10 {
+  amend, correct, preview, record, record_cut, record_failure, record_working, show,
+  with_working_day,
+}
 import ./support/recorder { printed, refused, restart_with, staff }
 
 with scenarios
-
-const show = "statement 2026-03-10"
-const preview = "preview 2026-03-10"
-const amend = "amend 2026-03-10 --reason advised"
-
-const aside = "Failures set aside"
 
 fn with_margin(margin_seconds: Int) -> Court {
   database_court([RuleSet { ..controlled_rules, margin_seconds }])
@@ -21,13 +20,6 @@ fn with_margin(margin_seconds: Int) -> Court {
 
 fn listing(component: Str, from: Str, until: Str, length: Str) -> Text {
   "{component}: 2026-03-10 {from}-03:00 to 2026-03-10 {until}-03:00, {length}"
-}
-
-const corrected = "Result, with corrections by staff"
-const alone = "By the probes alone"
-
-fn correct(what: Str, from: Str, until: Str) {
-  _ = printed("correct {what} --from 2026-03-{from} --until 2026-03-{until} --reason log")
 }
 
 // The program issued this before there were controls. Its heading has its inventory's checksum.
@@ -75,7 +67,8 @@ test "a failure counts while its control holds" {
     record_cut()
     record_working(["out-2"])
     text = printed(show)
-    expect outcome(text) == "REACHED, 86100 / 300 / 0" and section(text, aside) == ["None."]
+    expect outcome(text) == "REACHED, 86100 / 300 / 0"
+      and section(text, set_aside_title) == ["None."]
     expect section(text, "Outages")[2] == "  failed components: portal"
   })
 }
@@ -87,7 +80,8 @@ test "a failure is set aside for the margin around a control that fails or has n
     text = printed(preview)
     expect outcome(text) == "UNDETERMINED, 79200 / 3595 / 3605"
     expect section(text, "Outages").count(line => line.starts_with("2026")) == 2
-    expect section(text, aside) == [listing("portal", "10:29:50", "11:29:55", "3605 s (01:00:05)")]
+    expect section(text, set_aside_title)
+      == [listing("portal", "10:29:50", "11:29:55", "3605 s (01:00:05)")]
 
     restart_with(with_margin(0))
     expect outcome(printed(preview)) == "REACHED, 79200 / 3615 / 3585"
@@ -98,7 +92,8 @@ test "a probe that worked stands, whatever its control did" {
   with_working_day(controlled_court, _ => {
     record_failure(["out-1", "out-2"], "10:30:00", "11:29:45")
     text = printed(show)
-    expect outcome(text) == "NOT REACHED, 86400 / 0 / 0" and section(text, aside) == ["None."]
+    expect outcome(text) == "NOT REACHED, 86400 / 0 / 0"
+      and section(text, set_aside_title) == ["None."]
   })
 }
 
@@ -107,14 +102,15 @@ test "substitutes and blame follow from what's left" {
     record_failure(["db-a", "switch"], "10:00", "12:00")
     one = printed(preview)
     expect outcome(one) == "NOT REACHED, 86400 / 0 / 0"
-    expect section(one, aside) == [listing("db-a", "10:00:00", "12:00:00", "7200 s (02:00:00)")]
+    expect section(one, set_aside_title)
+      == [listing("db-a", "10:00:00", "12:00:00", "7200 s (02:00:00)")]
 
     record_failure(["db-b"], "10:00", "12:00")
     record_failure(["portal"], "11:00", "11:30")
     both = printed(preview)
     expect outcome(both) == "UNDETERMINED, 79200 / 1800 / 5400"
     expect section(both, "Outages")[2] == "  failed components: portal"
-    expect section(both, aside)
+    expect section(both, set_aside_title)
       == ["db-a", "db-b"].map(name => listing(name, "10:00:00", "12:00:00", "7200 s (02:00:00)"))
   })
 }
@@ -124,7 +120,7 @@ test "what's set aside is listed by start, and then by name" {
     record_failure(["out-1", "out-2", "switch"], "09:00", "13:00")
     record_failure(["db-a"], "11:00", "12:00")
     record_failure(["portal", "db-b"], "10:00", "12:00")
-    expect section(printed(show), aside).map(line => copy line.cut(':').0)
+    expect section(printed(show), set_aside_title).map(line => copy line.cut(':').0)
       == ["db-b", "portal", "db-a"]
   })
 }
@@ -134,9 +130,10 @@ test "a correction of the component itself is never set aside" {
     record_cut()
     correct("portal unavailable", "10T23:10", "10T23:12")
     text = printed(show)
-    expect outcome(text, corrected) == "REACHED, 86100 / 120 / 180"
-    expect section(text, aside) == [listing("portal", "23:12:00", "23:15:00", "180 s (00:03:00)")]
-    expect outcome(text, alone) == "UNDETERMINED, 86100 / 0 / 300"
+    expect outcome(text, corrected_title) == "REACHED, 86100 / 120 / 180"
+    expect section(text, set_aside_title)
+      == [listing("portal", "23:12:00", "23:15:00", "180 s (00:03:00)")]
+    expect outcome(text, probes_alone_title) == "UNDETERMINED, 86100 / 0 / 300"
   })
 }
 
@@ -145,8 +142,8 @@ test "a correction of a control's component changes whether it holds" {
     record_failure(["db-a", "db-b"], "10:00", "12:00")
     correct("switch unobserved", "10T10:00", "10T12:00")
     text = printed(show)
-    expect outcome(text, corrected) == "UNDETERMINED, 79200 / 0 / 7200"
-    expect outcome(text, alone) == "REACHED, 79200 / 7200 / 0"
+    expect outcome(text, corrected_title) == "UNDETERMINED, 79200 / 0 / 7200"
+    expect outcome(text, probes_alone_title) == "REACHED, 79200 / 7200 / 0"
   })
 }
 
@@ -166,8 +163,8 @@ test "the margin reaches past midnight, and so do the corrections that matter" {
     correct("out-1 available", "11T00:00", "11T00:05")
     expect staff(show).stderr.contains("needs an amendment")
     first = printed(amend)
-    expect outcome(first, corrected) == "REACHED, 86395 / 5 / 0"
-    expect outcome(first, alone) == "UNDETERMINED, 86395 / 0 / 5"
+    expect outcome(first, corrected_title) == "REACHED, 86395 / 5 / 0"
+    expect outcome(first, probes_alone_title) == "UNDETERMINED, 86395 / 0 / 5"
     listed = section(first, "Entries by staff")
     expect listed.size == 2 and listed[0].starts_with("correction 3 (out-1 was available)")
   })

@@ -3,13 +3,12 @@ import tasks
 import server/scenarios { move_clock, power_loss, read_file }
 import ./support/courts { court_with_notice }
 import ./support/documents { outcome, section }
-import ./support/march_10 { record }
+import ./support/march_10 { amend, correct, preview, record, show }
 import ./support/recorder { printed, refused, staff, start_recorder, with_court }
 
 with scenarios
 
 const declare = "maintenance --from 2026-03-10T18:00 --until 2026-03-11T02:00 --reason Upgrade"
-const preview = "preview 2026-03-10"
 
 fn end(at: Str, number: Int = 1) -> Text { "end {number} --at 2026-03-{at} --reason Done" }
 
@@ -38,7 +37,7 @@ fn counted(text: Str) -> List<Int> {
 
 test "maintenance that has been ended doesn't excuse a later outage" {
   with_maintenance(() => {
-    expect outcome(printed("statement 2026-03-10")) == "NOT REACHED, 78600 / 7800 / 0"
+    expect outcome(printed(show)) == "NOT REACHED, 78600 / 7800 / 0"
     receipt = printed(end("10T20:00"))
     expect receipt == """
       Entries by staff
@@ -51,7 +50,7 @@ test "maintenance that has been ended doesn't excuse a later outage" {
 
     power_loss()
     _ = start_recorder()
-    first = printed("amend 2026-03-10 --reason advised")
+    first = printed(amend)
     expect outcome(first) == "REACHED, 78600 / 7800 / 0" and counted(first) == [0, 600]
     expect section(first, "Outages").find("  see: maintenance 1") == 3 and first.count("see:") == 1
 
@@ -64,9 +63,7 @@ test "maintenance that has been ended doesn't excuse a later outage" {
 
 test "only standing maintenance can be ended, and only inside its period" {
   with_maintenance(() => {
-    _ = printed(
-      "correct portal available --from 2026-03-10T18:00 --until 2026-03-10T22:00 --reason log"
-    )
+    correct("portal available", "10T18:00", "10T22:00")
     _ = printed(declare)
     _ = printed("withdraw 3 --reason twice")
     saved = read_file("data/ledger.json")

@@ -4,19 +4,13 @@ import random
 import server/scenarios { CommandResult, main_host, power_loss, wait, write_file }
 import ./support/courts { Court }
 import ./support/disk { contents_of, lose }
-import ./support/documents { outcome }
-import ./support/march_10 { record_working }
+import ./support/documents { corrected_title, outcome }
+import ./support/march_10 { amend, correct, record_working, show }
 import ./support/recorder { configure, printed, refused, staff, start_recorder, with_court }
 
 with scenarios
 
-const show = "statement 2026-03-10"
-const amend = "amend 2026-03-10 --reason advised"
-
-const correct =
-  "correct portal unavailable --from 2026-03-10T10:00 --until 2026-03-10T12:00 --reason log"
-
-const corrected = "Result, with corrections by staff"
+fn enter_outage() { correct("portal unavailable", "10T10:00", "10T12:00") }
 
 // The paths and contents of the ledger and its seals.
 type Backup = List<(Text, List<u8>)>
@@ -59,14 +53,14 @@ test "a lost ledger doesn't amend an outage away" {
   with_court(Court {}, _ => {
     record_working(["portal"])
     ninth = printed("statement 2026-03-09")
-    _ = printed(correct)
+    enter_outage()
     statement = printed(show)
-    expect outcome(statement, corrected) == "REACHED, 79200 / 7200 / 0"
+    expect outcome(statement, corrected_title) == "REACHED, 79200 / 7200 / 0"
 
     backup = back_up()
     restart_from([])
     expect_loss(statement)
-    _ = printed(correct)
+    enter_outage()
     expect_loss(statement)
     expect staff("statement 2026-03-09") == CommandResult { stdout: ninth }
 
@@ -84,7 +78,7 @@ test "a lost ledger doesn't amend an outage away" {
 test "a loss of both readings and entries names both" {
   with_court(Court {}, _ => {
     record_working(["portal"])
-    _ = printed(correct)
+    enter_outage()
     statement = printed(show)
     lose("data/readings/2026-03-10/portal.log")
     restart_from([])
@@ -159,11 +153,11 @@ test "a day can be amended just if all that its latest document lists is still i
       for act in acts[kept..] { _ = act.perform() }
     }
 
-    _ = printed(correct)
+    enter_outage()
     if is_lost {
       expect_loss(statement)
       restart_from(backups[acts.size])
-      _ = printed(correct)
+      enter_outage()
     }
 
     expect staff(show).stderr.contains("needs an amendment")

@@ -6,7 +6,7 @@ import ./support/courts {
 }
 import ./support/disk { contents_of, lose }
 import ./support/journal_lines { damaged }
-import ./support/march_10 { record, record_failure, with_working_day }
+import ./support/march_10 { amend, correct, record, record_failure, show, with_working_day }
 import ./support/recorder { configure, printed, refused, restart_with, staff, start_recorder }
 import ./support/two_hour_outage {
   afternoon, evening, first_file, morning, outage, reading, restore_readings, second_file,
@@ -14,9 +14,6 @@ import ./support/two_hour_outage {
 }
 
 with scenarios
-
-const show = "statement 2026-03-10"
-const amend = "amend 2026-03-10 --reason advised"
 
 // `issued` is all of the day's documents so far.
 fn expect_loss_of(file: Str, issued: Str) {
@@ -49,12 +46,6 @@ test "lost readings don't amend an outage away" {
     _ = start_recorder()
     expect_loss_of(if loss == "second file" { second_file } else { first_file }, statement)
   })
-}
-
-fn correct(from: Str, until: Str) {
-  _ = printed(
-    "correct portal unavailable --from 2026-03-10T{from} --until 2026-03-10T{until} --reason log"
-  )
 }
 
 // No rule names this component, but a later edit of the day's rules could.
@@ -103,13 +94,13 @@ test "a day can be amended just if each reading that it had when last issued is 
     if is_amended {
       write_samples(List.filled(7, Condition.absent), false)
       documents.push(printed(show))
-      correct("14:00", "14:10")
+      correct("portal unavailable", "10T14:00", "10T14:10")
     }
 
     write_samples(then, false)
     documents.push(printed(if is_amended { amend } else { show }))
     write_samples(now, is_reversed)
-    correct("15:00", "15:10")
+    correct("portal unavailable", "10T15:00", "10T15:10")
 
     var lost = Set<Text>()
     for i, sample in samples {
@@ -141,7 +132,7 @@ test "whatever fails as a document is issued, it's either absent or guards its r
     power_loss()
     _ = start_recorder()
     write_file(first_file, morning + afternoon)
-    correct("14:00", "14:30")
+    correct("portal unavailable", "10T14:00", "10T14:30")
 
     issued = printed(show)
     expect issued.starts_with(earlier) and (first.exit_code != 0 or issued.ends_with(first.stdout))
@@ -157,7 +148,7 @@ test "a correction is accepted while readings are lost, and issued once they're 
   with_two_hour_outage(_ => {
     statement = printed(show)
     lose(first_file)
-    correct("14:00", "14:30")
+    correct("portal unavailable", "10T14:00", "10T14:30")
     expect_loss_of(first_file, statement)
 
     restore_readings()
@@ -210,7 +201,7 @@ test "an inventory that's lost or damaged doesn't let a loss of readings through
     if is_damaged { write_file("{file.display()}", saved + [0]) } else { lose(file) }
     lose("data/register/2026-03-10/statement.seal")
     lose(first_file)
-    correct("14:00", "14:30")
+    correct("portal unavailable", "10T14:00", "10T14:30")
     expect_loss_of(name, statement)
 
     // Readings that are just as they were need no list.
@@ -257,7 +248,7 @@ const last_operation = 160
 test "an amendment has the outage, whenever in its making the readings are lost or restored" {
   with_two_hour_outage(_ => {
     _ = printed(show)
-    correct("14:00", "14:30")
+    correct("portal unavailable", "10T14:00", "10T14:30")
     starts_lost = each(false, true)
     if starts_lost { write_file(first_file, morning + afternoon) }
 
@@ -309,7 +300,7 @@ test "a change of controls is no loss, and hides none" {
   with_working_day(controlled_court, _ => {
     record_margins("out-1")
     statement = printed(show)
-    correct("14:00", "14:30")
+    correct("portal unavailable", "10T14:00", "10T14:30")
 
     without_out_1 = `{"portal": {"any": ["switch", "out-2"]}, "db-b": "switch", "db-a": "switch"}`
     rules = each(
@@ -346,7 +337,7 @@ test "with its controls taken out, an amendment has the outage, whenever its rea
     record_failure(["portal"], "10:00", "12:00")
     _ = printed(show)
     restart_with(database_court())
-    correct("14:00", "14:30")
+    correct("portal unavailable", "10T14:00", "10T14:30")
     record_failure(["portal"], "10:00", "12:00", answer: "")
 
     operation = each(1..=last_operation)

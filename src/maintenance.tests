@@ -4,6 +4,7 @@ import server/scenarios { main_host, move_clock, run_command, wait }
 import ./journal { Journal, Observation }
 import ./timelines { Span }
 import ./support/courts { Court, RuleSet, court_with_notice }
+import ./support/march_10 { preview }
 import ./support/recorder { configure, printed, refused, staff, start_recorder, with_court }
 import ./support/two_hour_outage { restore_readings, with_two_hour_outage }
 
@@ -21,7 +22,7 @@ test "with the clock set back, maintenance doesn't excuse an outage that was rec
     move_clock(back_to_the_day - 24h)
     expect refused(maintenance("2026-03-10T10:00", "2026-03-10T12:00")).contains("check the clock")
     expect printed("entries") == "Entries by staff\n  None.\n"
-    expect printed("preview 2026-03-10").contains("Threshold: REACHED")
+    expect printed(preview).contains("Threshold: REACHED")
 
     expect printed(maintenance("2026-03-11T10:00", "2026-03-11T12:00"))
       .contains("declared 2026-03-09 06:00:01")
@@ -111,7 +112,7 @@ test "if the clock is set back during a declaration, it still excuses nothing th
       _ => move_clock(back_to_the_day),
     )
 
-    expect printed("preview 2026-03-10").contains("Threshold: REACHED")
+    expect printed(preview).contains("Threshold: REACHED")
   })
 }
 
@@ -142,7 +143,7 @@ test "a minute's notice stops the count only if the court asks for no more" {
       .contains("declared 2026-03-10 10:58")
 
     restore_readings()
-    preview = printed("preview 2026-03-10")
-    expect preview.contains("Threshold: {verdict}\n") and preview.contains("counted {counted} s")
+    text = printed(preview)
+    expect text.contains("Threshold: {verdict}\n") and text.contains("counted {counted} s")
   })
 }

@@ -3,17 +3,16 @@ import random
 import time
 import server/scenarios { CommandResult, move_clock, write_file }
 import ./support/courts { Court, court_with_margin }
-import ./support/documents { outcome, section }
-import ./support/march_10 { moment }
+import ./support/documents {
+  corrected_title, outcome, probes_alone_title, section, set_aside_title,
+}
+import ./support/march_10 { amend, correct, moment, preview, show }
 import ./support/probe_runs { Probe, every_30s, record_probes, record_two_cuts }
 import ./support/recorder { printed, refused, restart_with, staff, with_court }
 
 with scenarios
 
 const controlled = court_with_margin(10)
-const show = "statement 2026-03-10"
-const amend = "amend 2026-03-10 --reason advised"
-const aside = "Failures set aside"
 
 test "probes that were all set aside make no outage" {
   with_court(controlled, _ => {
@@ -21,7 +20,7 @@ test "probes that were all set aside make no outage" {
     text = printed(show)
     expect outcome(text) == "UNDETERMINED, 86251 / 0 / 149"
       and section(text, "Outages") == ["None."]
-    expect section(text, aside)
+    expect section(text, set_aside_title)
       == ["portal: 2026-03-10 23:10:30-03:00 to 2026-03-10 23:12:01-03:00, 91 s (00:01:31)"]
   })
 }
@@ -46,13 +45,13 @@ test "a probe that's set aside doesn't lengthen a real outage" {
   with_court(controlled, _ => {
     record_probes("portal", every_30s(["23:11:00", "23:11:30", "23:12:00"]))
     record_probes("outside", every_30s(["23:12:00"]))
-    text = printed("preview 2026-03-10")
+    text = printed(preview)
     expect outcome(text) == "REACHED, 86281 / 1 / 118"
-    expect section(text, aside)
+    expect section(text, set_aside_title)
       == ["portal: 2026-03-10 23:11:01-03:00 to 2026-03-10 23:12:01-03:00, 60 s (00:01:00)"]
 
     record_probes("outside", every_30s([]))
-    expect outcome(printed("preview 2026-03-10")) == "REACHED, 86281 / 61 / 58"
+    expect outcome(printed(preview)) == "REACHED, 86281 / 61 / 58"
     write_file(statement_file, early_no_cut)
     expect staff(show) == CommandResult { stdout: early_no_cut }
   })
@@ -66,7 +65,7 @@ fn record_midnight_failure(outside_fails: [Str]) {
 test "a probe on the other side of midnight has to count too" {
   with_court(controlled, _ => {
     record_midnight_failure([])
-    expect outcome(printed("preview 2026-03-10")) == "REACHED, 86366 / 5 / 29"
+    expect outcome(printed(preview)) == "REACHED, 86366 / 5 / 29"
     record_midnight_failure(["24:00:55"])
     expect outcome(printed(show)) == "REACHED, 86366 / 1 / 33"
 
@@ -97,14 +96,13 @@ test "a correction of the control around such a probe is listed, and no later on
   with_court(controlled, _ => {
     record_midnight_failure([])
     statement = printed(show)
-    correct = "correct outside unobserved --until 2026-03-11T00:05 --reason log"
-    _ = printed("{correct} --from 2026-03-11T00:00:36")
+    correct("outside unobserved", "11T00:00:36", "11T00:05")
     expect staff(show) == CommandResult { stdout: statement }
 
-    _ = printed("{correct} --from 2026-03-11T00:00:35")
+    correct("outside unobserved", "11T00:00:35", "11T00:05")
     first = printed(amend)
-    expect outcome(first, "Result, with corrections by staff") == "REACHED, 86366 / 1 / 33"
-    expect outcome(first, "By the probes alone") == "REACHED, 86366 / 5 / 29"
+    expect outcome(first, corrected_title) == "REACHED, 86366 / 1 / 33"
+    expect outcome(first, probes_alone_title) == "REACHED, 86366 / 5 / 29"
     expect first.contains("correction 2") and not first.contains("correction 1")
   })
 }
@@ -188,6 +186,6 @@ test "a failed second counts just if the recorder could see then, and at each pr
     days = [printed(show), printed("preview 2026-03-11")]
     (counted, set_aside) = night.failures()
     expect days.flat_map(text => seconds_listed(text, "Outages")) == counted
-    expect days.flat_map(text => seconds_listed(text, aside)) == set_aside
+    expect days.flat_map(text => seconds_listed(text, set_aside_title)) == set_aside
   })
 }

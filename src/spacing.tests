@@ -3,25 +3,18 @@ import server/scenarios { CommandResult, write_file }
 import ./support/courts { Court, court_with_margin, database_court }
 import ./support/documents { spacing_line }
 import ./support/journal_lines { write_readings }
-import ./support/march_10 { moment, record, record_cut, with_working_day }
+import ./support/march_10 {
+  amend, correct, moment, preview, record, record_cut, show, with_working_day,
+}
 import ./support/probe_runs { Probe, every_30s, record_probes, record_two_cuts }
 import ./support/recorder { printed, refused, staff, with_court }
 
 with scenarios
 
 const controlled = court_with_margin(10)
-const show = "statement 2026-03-10"
-const preview = "preview 2026-03-10"
-const amend = "amend 2026-03-10 --reason advised"
 
 fn end_of_heading(text: Str) -> Text {
   text.cut_text("\n\n").0.lines().last() else panic("it has a heading")
-}
-
-fn correct(state: Str) {
-  _ = printed(
-    "correct portal {state} --from 2026-03-10T10:00 --until 2026-03-10T11:00 --reason log"
-  )
 }
 
 test "a preview, a statement and its amendments say how far apart the probes were" {
@@ -38,7 +31,7 @@ test "a preview, a statement and its amendments say how far apart the probes wer
 
     var documents: List<Text> = [printed(show)]
     for state in ["unavailable", "unobserved"] {
-      correct(state)
+      correct("portal {state}", "10T10:00", "10T11:00")
       documents.push(printed(amend))
     }
 

@@ -1,8 +1,10 @@
 // Thresholds that ask for one unbroken outage, from the readings to the statement.
 import server/scenarios { CommandResult, move_clock, write_file }
 import ./support/courts { Court, Limit, RuleSet, database_court, database_rules, over_an_hour }
-import ./support/documents { outcome, section, with_spacing }
-import ./support/march_10 { record, record_failure, record_working, with_working_day }
+import ./support/documents { corrected_title, outcome, probes_alone_title, section, with_spacing }
+import ./support/march_10 {
+  amend, correct, preview, record, record_failure, record_working, show, with_working_day,
+}
 import ./support/recorder { printed, restart_with, staff }
 
 with scenarios
@@ -13,10 +15,6 @@ const not_unbroken = Limit { ..over_an_hour, unbroken: false }
 fn court_with(thresholds: [Limit]) -> Court {
   database_court([RuleSet { ..database_rules, thresholds }])
 }
-
-const show = "statement 2026-03-10"
-const preview = "preview 2026-03-10"
-const amend = "amend 2026-03-10 --reason advised"
 
 fn record_outages(periods: [(Str, Str)]) {
   changes = periods.flat_map(((from, until)) => [(from, "failed"), (until, "worked")])
@@ -158,15 +156,13 @@ test "a correction can join two outages" {
   with_working_day(court_with([unbroken]), _ => {
     record_two_outages()
     _ = printed(show)
-    _ = printed(
-      "correct portal unavailable --from 2026-03-10T10:40 --until 2026-03-10T11:00 --reason log"
-    )
+    correct("portal unavailable", "10T10:40", "10T11:00")
 
     first = printed(amend)
     expect first.starts_with("AMENDMENT 1 TO")
     expect section(first, "Thresholds") == shown("REACHED", 6000)
-    expect outcome(first, "Result, with corrections by staff") == "REACHED, 80400 / 6000 / 0"
-    expect outcome(first, "By the probes alone") == "NOT REACHED, 81600 / 4800 / 0"
+    expect outcome(first, corrected_title) == "REACHED, 80400 / 6000 / 0"
+    expect outcome(first, probes_alone_title) == "NOT REACHED, 81600 / 4800 / 0"
   })
 }
 

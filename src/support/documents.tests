@@ -1,6 +1,10 @@
 // Reads the parts of a document that staff were given.
 import ../archive { Document }
 
+pub const corrected_title = "Result, with corrections by staff"
+pub const probes_alone_title = "By the probes alone"
+pub const set_aside_title = "Failures set aside"
+
 // The lines under one of a document's titles.
 pub fn section(text: Str, title: Str) -> List<Text> {
   (_, some(rest)) = text.cut_text("\n\n{title}\n") else panic("there's no section {title}")

@@ -2,9 +2,18 @@
 import server/scenarios { HostProcess }
 import ./courts { Court }
 import ./journal_lines { write_readings }
-import ./recorder { with_court }
+import ./recorder { printed, with_court }
 
 with scenarios
+
+pub const show = "statement 2026-03-10"
+pub const preview = "preview 2026-03-10"
+pub const amend = "amend 2026-03-10 --reason advised"
+
+// Enters a correction, such as "portal unavailable". The times are in March 2026, as in 10T14:00.
+pub fn correct(what: Str, from: Str, until: Str) {
+  _ = printed("correct {what} --from 2026-03-{from} --until 2026-03-{until} --reason log")
+}
 
 const midnight = 1_773_111_600
 
