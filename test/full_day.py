@@ -6,33 +6,22 @@ import itertools
 import os
 import random
 import time
-import zlib
 from pathlib import Path
 
+from dense_day import DAY, peak_memory, write_readings
 from recorder import configure, daemon, printed, run, totals
 
-DAY = 86400
-MIDNIGHT = 1714532400  # 2024-05-01 in São Paulo
 names = [f"server-{n}" for n in range(int(os.environ.get("COMPONENTS", 20)))]
 quorum = len(names) * 3 // 4
-stamps = [time.strftime("%Y-%m-%dT%H:%M:%SZ", time.gmtime(MIDNIGHT + s)) for s in range(DAY + 1)]
 
 generator = random.Random(1)
 working, failed = [0] * DAY, [0] * DAY
 for name in names:
-    files = {}
-    for second, draw in enumerate(generator.choices([True, False, None], [75, 22, 3], k=DAY)):
-        if draw is None:
-            continue
-        (working if draw else failed)[second] += 1
-        answer = "worked exit 0" if draw else "failed exit 1"
-        fields = f"{stamps[second]} {stamps[second + 1]} {answer}"
-        checksum = zlib.crc32((name + fields).encode())
-        files.setdefault(stamps[second][:10], []).append(f"{checksum:08x} {fields}\n")
-    for date, lines in files.items():
-        os.makedirs(f"data/readings/{date}", mode=0o700, exist_ok=True)
-        Path(f"data/readings/{date}/{name}.log").write_text("".join(lines))
-os.chmod("data", 0o700)
+    draws = generator.choices([True, False, None], [75, 22, 3], k=DAY)
+    works = {second: draw for second, draw in enumerate(draws) if draw is not None}
+    write_readings(name, works)
+    for second, worked in works.items():
+        (working if worked else failed)[second] += 1
 
 available = sum(count >= quorum for count in working)
 unavailable = sum(len(names) - count < quorum for count in failed)
@@ -69,6 +58,4 @@ with daemon() as process:
     file.write_text(whole)
     assert printed("amend", "2024-05-01", "--reason", "log").startswith("AMENDMENT 1")
 
-    status = Path(f"/proc/{process.pid}/status").read_text()
-    peak = status.split("VmHWM:")[1].split("\n")[0].strip()
-    print(f"{len(statement)} bytes in {took:.1f} s, with a peak of {peak}")
+    print(f"{len(statement)} bytes in {took:.1f} s, with a peak of {peak_memory(process)}")

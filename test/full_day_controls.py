@@ -5,19 +5,13 @@ import itertools
 import os
 import random
 import time
-import zlib
 from pathlib import Path
 
+from dense_day import DAY, peak_memory, write_readings
 from recorder import configure, daemon, run, totals
 
-DAY = 86400
 WIDEST = 3600
-MIDNIGHT = 1714532400  # 2024-05-01 in São Paulo
 seconds = range(-WIDEST, DAY + WIDEST)
-stamps = {
-    s: time.strftime("%Y-%m-%dT%H:%M:%SZ", time.gmtime(MIDNIGHT + s))
-    for s in [*seconds, seconds.stop]
-}
 names = [f"server-{n}" for n in range(int(os.environ.get("COMPONENTS", 10)))]
 quorum = len(names) * 3 // 4
 generator = random.Random(1)
@@ -26,14 +20,7 @@ generator = random.Random(1)
 def record(name, weights):
     """Returns whether the component worked in each second."""
     works = dict(zip(seconds, generator.choices([True, False], weights, k=len(seconds))))
-    files = {}
-    for second, answer in works.items():
-        fields = f"{stamps[second]} {stamps[second + 1]} {'worked' if answer else 'failed'} exit"
-        checksum = zlib.crc32((name + fields).encode())
-        files.setdefault(stamps[second][:10], []).append(f"{checksum:08x} {fields}\n")
-    for date, lines in files.items():
-        os.makedirs(f"data/readings/{date}", mode=0o700, exist_ok=True)
-        Path(f"data/readings/{date}/{name}.log").write_text("".join(lines))
+    write_readings(name, works)
     return works
 
 
@@ -42,7 +29,6 @@ controls = {name: f"near-{name}" for name in names}
 works = {name: record(name, [3, 1]) for name in names}
 for n, control in enumerate(controls.values()):
     works[control] = record(control, [1, 1] if n % 2 else [20000, 1])
-os.chmod("data", 0o700)
 
 
 def expected(margin):
@@ -70,8 +56,8 @@ def issue(margin, *command):
         began = time.monotonic()
         result = run(*command)
         took = time.monotonic() - began
-        peak = Path(f"/proc/{process.pid}/status").read_text().split("VmHWM:")[1].split("\n")[0]
-    print(f"margin {margin}: {len(result.stdout)} bytes in {took:.1f} s, with a peak of {peak.strip()}")
+        peak = peak_memory(process)
+    print(f"margin {margin}: {len(result.stdout)} bytes in {took:.1f} s, with a peak of {peak}")
     return result
 
 
