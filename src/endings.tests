@@ -1,10 +1,12 @@
 // Maintenance that's ended before the time that was declared.
 import tasks
+import time
 import server/scenarios { move_clock, power_loss, read_file }
-import ./support/courts { court_with_notice }
-import ./support/documents { outcome, section }
-import ./support/march_10 { amend, correct, preview, record, show }
-import ./support/recorder { printed, refused, staff, start_recorder, with_court }
+import ./support/courts { Court, Limit, RuleSet, court_with_notice }
+import ./support/documents { counted, outcome, section }
+import ./support/journal_lines { write_readings }
+import ./support/march_10 { amend, correct, moment, preview, record, record_failure, show }
+import ./support/recorder { printed, refused, set_clock, staff, start_recorder, with_court }
 
 with scenarios
 
@@ -28,11 +30,6 @@ fn with_maintenance(scene: fn()) {
 
     scene()
   })
-}
-
-fn counted(text: Str) -> List<Int> {
-  section(text, "Thresholds")
-    .filter_map(line => (try line.strip_prefix("  counted ")).cut(' ').0.to_int())
 }
 
 test "maintenance that has been ended doesn't excuse a later outage" {
@@ -123,5 +120,52 @@ test "whatever fails, an ending that's acknowledged is kept" {
     _ = start_recorder()
     kept = printed("entries")
     expect first.exit_code != 0 or kept == first.stdout
+  })
+}
+
+test "late maintenance only names ended maintenance as an exception up to its new end" {
+  with_court(court_with_notice(0), _ => {
+    set_clock(moment("-12:00"))
+    _ = printed("maintenance --from 2026-03-10T10:00 --until 2026-03-10T14:00 --reason Upgrade")
+    _ = printed(end("10T11:00"))
+    set_clock(moment("36:00"))
+    record_failure(["portal"], "10:00", "13:00")
+    for from in ["10:30", "11:00"] {
+      _ = printed("maintenance --from 2026-03-10T{from} --until 2026-03-10T13:00 --reason Overran")
+    }
+
+    text = printed(show)
+    expect outcome(text) == "REACHED, 75600 / 10800 / 0" and counted(text) == [7200, 0]
+    expect section(text, "Outages").last() == "  see: maintenance 1, maintenance 2, maintenance 3"
+    expect section(text, "Entries by staff").filter(line => line.contains("not excused")) == [
+      "  not excused, so this time counts toward the thresholds, except during maintenance 1",
+      "  not excused, so this time counts toward the thresholds",
+    ]
+  })
+}
+
+test "an end in the hour that comes twice needs its offset" {
+  last_hour = Limit { from: "23:00", until: "24:00", seconds: 3600, unbroken: true }
+  rules = RuleSet {
+    since: "2019-01-01",
+    thresholds: [last_hour],
+    excuses_maintenance: true,
+    notice_seconds: 0,
+  }
+
+  with_court(Court { rules: [rules] }, _ => {
+    start = time.parse("2019-02-16T00:00:00-02:00") else panic("the test's time is valid")
+    set_clock(start - 12h)
+    _ = printed("maintenance --from 2019-02-16T22:00 --until 2019-02-17T01:00 --reason Upgrade")
+    set_clock(start + 72h)
+    write_readings("portal", [(start, start + 23h, "worked"), (start + 23h, start + 25h, "failed")])
+    before = printed("preview 2019-02-16")
+    expect outcome(before) == "NOT REACHED, 82800 / 7200 / 0" and counted(before) == [0]
+
+    expect refused("end 1 --at 2019-02-16T23:30 --reason Done").contains("happens twice")
+    _ = printed("end 1 --at 2019-02-16T23:30-02:00 --reason Done")
+    statement = printed("statement 2019-02-16")
+    expect outcome(statement) == "REACHED, 82800 / 7200 / 0"
+    expect statement.contains("counted 5400 s unavailable in one outage")
   })
 }

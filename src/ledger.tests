@@ -2,6 +2,8 @@ import tasks
 import server/scenarios { power_loss, read_file, write_file }
 import ./support/courts { Court, live_court }
 import ./support/disk { lose }
+import ./support/documents { corrected_title, outcome, probes_alone_title, section }
+import ./support/march_10 { amend, correct, show, with_working_day }
 import ./support/recorder {
   configure, period, printed, record_outage, refused, staff, start_recorder, with_recorder,
 }
@@ -251,5 +253,20 @@ test "whatever fails, an entry that someone has seen outlasts a power cut" {
     power_loss()
     _ = start_recorder()
     expect printed("entries") == seen
+  })
+}
+
+test "a correction of a component that no rule names is listed, and changes no total or verdict" {
+  with_working_day(Court { probes: ["portal", "other"] }, _ => {
+    untouched = "NOT REACHED, 86400 / 0 / 0"
+    expect outcome(printed(show)) == untouched
+    correct("other unavailable", "10T10:00", "10T12:00")
+    expect staff(show).stderr.contains("needs an amendment")
+
+    first = printed(amend)
+    expect first.starts_with("AMENDMENT 1 TO") and section(first, "Outages") == ["None."]
+    expect section(first, "Entries by staff")[0].starts_with("correction 1 (other was unavailable)")
+    expect outcome(first, corrected_title) == untouched
+    expect outcome(first, probes_alone_title) == untouched
   })
 }

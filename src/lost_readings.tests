@@ -5,6 +5,7 @@ import ./support/courts {
   Court, RuleSet, controlled_court, controlled_rules, database_court, database_rules, over_an_hour,
 }
 import ./support/disk { contents_of, lose }
+import ./support/documents { outcome }
 import ./support/journal_lines { damaged }
 import ./support/march_10 { amend, correct, record, record_failure, show, with_working_day }
 import ./support/recorder { configure, printed, refused, restart_with, staff, start_recorder }
@@ -350,5 +351,58 @@ test "with its controls taken out, an amendment has the outage, whenever its rea
 
     if operation == last_operation { expect changed is none and result.exit_code == 1 }
     expect result.exit_code == 1 or result.stdout.contains("Unavailable: 9000 s")
+  })
+}
+
+// The statement is printed as it was issued and an amendment is refused, both because of this.
+fn expect_stopped_by(problem: Str, statement: Str) {
+  shown = staff(show)
+  expect shown.exit_code == 0 and shown.stdout == statement
+  expect shown.stderr.contains("couldn't be compared with the records")
+  expect shown.stderr.contains(problem) and refused(amend).contains(problem)
+}
+
+test "lost readings are reported in place of a damaged ledger" {
+  with_two_hour_outage(_ => {
+    correct("portal unavailable", "10T10:00", "10T12:00")
+    statement = printed(show)
+    write_file("data/ledger.json", "\{")
+    expect_stopped_by(`ledger.json" is damaged`, statement)
+
+    lose(first_file)
+    expect_loss_of(first_file, statement)
+    expect not staff(show).stderr.contains("ledger") and not refused(amend).contains("ledger")
+  })
+}
+
+test "lost readings are reported even for a day that no longer has rules" {
+  with_two_hour_outage(_ => {
+    correct("portal unavailable", "10T10:00", "10T12:00")
+    statement = printed(show)
+    restart_with(Court { rules: [RuleSet { since: "2026-03-11" }] })
+    expect_stopped_by("the court had no rules in force", statement)
+
+    lose(first_file)
+    expect_loss_of(first_file, statement)
+    expect not staff(show).stderr.contains("rules") and not refused(amend).contains("rules")
+    expect refused("preview 2019-01-01").contains("no rules in force")
+    expect refused("preview 1969-12-30").contains("out of range")
+  })
+}
+
+test "a reading that's damaged before its day is issued is only logged, and can be put back" {
+  with_two_hour_outage(recorder => {
+    with_damage = morning + damaged(outage) + afternoon
+    write_file(first_file, with_damage)
+    issued = staff(show)
+    expect issued.exit_code == 0 and issued.stderr == ""
+    expect outcome(issued.stdout) == "UNDETERMINED, 79200 / 0 / 7200"
+    expect recorder.stderr().contains("skipped 1 damaged line")
+
+    write_file(first_file, with_damage + morning + outage + afternoon)
+    warning = staff(show).stderr
+    expect warning.contains("needs an amendment") and not warning.contains("lost")
+    first = printed(amend)
+    expect first.starts_with("AMENDMENT 1 TO") and outcome(first) == "REACHED, 79200 / 7200 / 0"
   })
 }

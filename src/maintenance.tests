@@ -5,7 +5,9 @@ import ./journal { Journal, Observation }
 import ./timelines { Span }
 import ./support/courts { Court, RuleSet, court_with_notice }
 import ./support/march_10 { preview }
-import ./support/recorder { configure, printed, refused, staff, start_recorder, with_court }
+import ./support/recorder {
+  configure, printed, refused, set_clock, staff, start_recorder, with_court,
+}
 import ./support/two_hour_outage { restore_readings, with_two_hour_outage }
 
 with scenarios
@@ -65,9 +67,7 @@ test "maintenance is refused just if one of its seconds has a reading and is lat
       )
 
     // The clock only moves by whole milliseconds, so this aims at the middle of the second.
-    move_clock(
-      Moment.from_seconds(origin + clock) + 500ms - main_host().run_function(() => Clock.now())
-    )
+    set_clock(Moment.from_seconds(origin + clock) + 500ms)
     result = staff(maintenance(at(declared.span().from), at(declared.span().until)))
 
     var is_probed = false
@@ -136,7 +136,7 @@ test "rules that excuse maintenance have to state its notice" {
 }
 
 test "a minute's notice stops the count only if the court asks for no more" {
-  (notice_seconds, verdict, counted) = each((0, "NOT REACHED", 3540), (86_400, "REACHED", 7200))
+  (notice_seconds, verdict, seconds) = each((0, "NOT REACHED", 3540), (86_400, "REACHED", 7200))
   with_court(court_with_notice(notice_seconds), _ => {
     move_clock(back_to_the_day + 4h + 58m)
     expect printed(maintenance("2026-03-10T10:59", "2026-03-10T12:00"))
@@ -144,6 +144,6 @@ test "a minute's notice stops the count only if the court asks for no more" {
 
     restore_readings()
     text = printed(preview)
-    expect text.contains("Threshold: {verdict}\n") and text.contains("counted {counted} s")
+    expect text.contains("Threshold: {verdict}\n") and text.contains("counted {seconds} s")
   })
 }

@@ -8,7 +8,7 @@ import ./support/documents {
 }
 import ./support/march_10 { amend, correct, moment, preview, show }
 import ./support/probe_runs { Probe, every_30s, record_probes, record_two_cuts }
-import ./support/recorder { printed, refused, restart_with, staff, with_court }
+import ./support/recorder { printed, refused, restart_with, set_clock, staff, with_court }
 
 with scenarios
 
@@ -110,7 +110,7 @@ test "a correction of the control around such a probe is listed, and no later on
 test "a statement waits for the margin around such a probe" {
   with_court(controlled, _ => {
     record_midnight_failure([])
-    move_clock(moment("24:01:50") - scenarios.main_host().run_function(() => Clock.now()))
+    set_clock(moment("24:01:50"))
     expect refused(show).contains("until 2026-03-11 00:01:51-03:00")
     move_clock(1s)
     expect outcome(printed(show)) == "REACHED, 86366 / 5 / 29"

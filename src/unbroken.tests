@@ -34,10 +34,10 @@ test "a day with no unbroken threshold comes out as it did before there were any
 }
 
 // How a document shows the unbroken threshold.
-fn shown(verdict: Str, counted: Int, unobserved: Int = 0) -> List<Text> {
+fn shown(verdict: Str, seconds: Int, unobserved: Int = 0) -> List<Text> {
   [
     "3601 s unbroken from 06:00:00 to 23:00:00: {verdict}",
-    "  counted {counted} s unavailable in one outage, with {unobserved} s unobserved",
+    "  counted {seconds} s unavailable in one outage, with {unobserved} s unobserved",
   ]
 }
 
@@ -112,10 +112,10 @@ fn with_maintenance(until: Str, scene: fn()) {
 }
 
 test "excused maintenance isn't counted, but doesn't split an outage" {
-  (until, verdict, counted) = each(("10:50", "REACHED", 4200), ("11:10", "NOT REACHED", 3000))
+  (until, verdict, seconds) = each(("10:50", "REACHED", 4200), ("11:10", "NOT REACHED", 3000))
   with_maintenance(until, () => {
     record_outages([("10:00", "11:30")])
-    expect previewed() == shown(verdict, counted)
+    expect previewed() == shown(verdict, seconds)
   })
 }
 

@@ -28,3 +28,9 @@ pub fn outcome(text: Str, title: Str = "Result") -> Text {
   totals = values[1..].map(value => copy value.cut(' ').0)
   "{values[0].cut_text(" (").0}, {totals.join(" / ")}"
 }
+
+// The unavailable seconds that each threshold counted.
+pub fn counted(text: Str) -> List<Int> {
+  section(text, "Thresholds")
+    .filter_map(line => (try line.strip_prefix("  counted ")).cut(' ').0.to_int())
+}

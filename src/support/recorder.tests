@@ -2,7 +2,8 @@
 import exec { Script }
 import sim
 import server/scenarios {
-  CommandResult, HostProcess, move_clock, power_loss, run_command, start_command, wait, write_file,
+  CommandResult, HostProcess, main_host, move_clock, power_loss, run_command, start_command, wait,
+  write_file,
 }
 import ../main
 import ./courts { Court, live_court }
@@ -53,6 +54,9 @@ pub fn refused(arguments: Str) -> Text {
   expect result.exit_code == 1 and result.stdout == ""
   result.stderr
 }
+
+// The recorder's clock goes on from there.
+pub fn set_clock(to: Moment) { move_clock(to - main_host().run_function(() => Clock.now())) }
 
 // The portal fails from 06:01:00 to 06:04:01. This returns just after the probe at 06:05:00.
 pub fn record_outage() {
