@@ -8,6 +8,7 @@ import io
 import sha256
 import time
 import ./damage
+import ./folders { names_in }
 
 // The heading has no blank line, since one separates it from the findings.
 pub data Document { heading: Text, findings: Text }
@@ -211,10 +212,6 @@ fn Archive.count(self, shelf: Shelf, date: time.Date) -> Int {
 
 fn Archive.numbers(self, shelf: Shelf, date: time.Date) -> Set<Size> {
   Set.of(names_in(@folder(shelf, date)).filter_map(name => shelf.number_of(name)))
-}
-
-fn names_in(folder: Path) -> List<Text> {
-  io.list_names(folder) catch io.Error { reason: :missing, .. } { [] }
 }
 
 fn Archive.top(self, shelf: Shelf) -> Path { "{@data_folder}/{shelf.name}" }

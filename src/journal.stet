@@ -9,6 +9,7 @@ import io
 import time
 import zone
 import ./calendar { utc_date, utc_dates }
+import ./folders { names_in }
 import ./inventory { Inventory, Scope, Sheet, Source }
 import ./tenure
 import ./timelines { Instant, Span }
@@ -93,10 +94,6 @@ fn Journal.sources(self, dates: [time.Date]) -> List<Source> {
   dates.flat_map(date => names_in("{@folder}/{date}").filter_map(name => {
     some(Source { date, component: try name.strip_suffix(".log") })
   }))
-}
-
-fn names_in(folder: Path) -> List<Text> {
-  io.list_names(folder) catch io.Error { reason: :missing, .. } { [] }
 }
 
 // A file that can't be read is a failure, since it may well hold an outage.

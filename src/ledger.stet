@@ -7,6 +7,7 @@ import json { Json }
 import sha256
 import ./damage
 import ./entries { Ending, Entry, Kind, Signature }
+import ./folders { names_in }
 import ./protocol { refusal }
 import ./timelines { Span }
 
@@ -202,8 +203,7 @@ fn Ledger.seal(self, version: Int, contents: [u8]) {
 
 // The latest version that has a seal, or else 0.
 fn Ledger.sealed_version(self) -> Int {
-  names = io.list_names(@seals()) catch io.Error { reason: :missing, .. } { [] }
-  names.filter_map(name => Size.of(try name.parse_digits(10))).max() else 0
+  names_in(@seals()).filter_map(name => Size.of(try name.parse_digits(10))).max() else 0
 }
 
 fn Ledger.seals(self) -> Path { "{@data_folder}/ledger-seals" }

@@ -2,6 +2,7 @@
 // moved or unmounted, whatever took its place would pass for the records.
 import error
 import io
+import ./folders { names_in }
 
 pub type Tenure { data_folder: Path, lock_file: io.Stat }
 
@@ -22,8 +23,7 @@ pub fn prepare(data_folder: Path) {
   }
 
   // A new disk comes with lost+found.
-  names = io.list_names(data_folder) catch io.Error { reason: :missing, .. } { [] }
-  if names.any(name => name != "lost+found") {
+  if names_in(data_folder).any(name => name != "lost+found") {
     fail error.other("{data_folder.display()} isn't empty, so it was left alone")
   }
 
