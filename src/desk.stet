@@ -1,8 +1,8 @@
 // Carries out the staff's requests.
-import cores
 import semaphore
 import time
 import ./archive { Archive, Document }
+import ./background
 import ./calendar
 import ./config { Config, Line, Rules }
 import ./controls { Around }
@@ -241,8 +241,7 @@ fn Desk.lost_entries(self, date: time.Date, document: Document, declared: List<E
   }
 
   court = @court.zone
-  lost = cores.compute(() => wording.lost_entries(document.findings, court, declared))
-    else fail NoAnswer {}
+  lost = background.compute(() => wording.lost_entries(document.findings, court, declared))
   if lost.is_empty() { return none }
   "records of {lost.join(", ")} have been lost since {date} was last issued, so restore the ledger, "
     + "{@ledger.file().display()}, with its seals"
@@ -270,7 +269,7 @@ fn Desk.lost_readings(
   }
 
   checksum = try document.inventory()
-  if checksum == (cores.compute(() => readings.checksum()) else fail NoAnswer {}) { return none }
+  if checksum == background.compute(() => readings.checksum()) { return none }
 
   // If the controls, the margin or the time zone have changed, the day's scope may not have all
   // that the document rests on. Only the rest is read afresh, so what's judged is what's checked.
@@ -289,13 +288,13 @@ fn split(earlier: Inventory, scope: Scope) -> (Inventory, Inventory) {
     result == (earlier.part(scope, true), earlier.part(scope, false))
   }
 
-  cores.compute(() => (earlier.part(scope, true), earlier.part(scope, false))) else fail NoAnswer {}
+  background.compute(() => (earlier.part(scope, true), earlier.part(scope, false)))
 }
 
 fn lost_between(earlier: Inventory, later: Inventory) -> List<inventory.Source> {
   claim if succeeds { result == later.lost_since(earlier) }
 
-  cores.compute(() => later.lost_since(earlier)) else fail NoAnswer {}
+  background.compute(() => later.lost_since(earlier))
 }
 
 // Makes the readings and their inventory durable, and returns its checksum for a document to cite.
@@ -478,7 +477,7 @@ fn Desk.rules_on(self, date: time.Date) -> Rules {
 // How far apart the probes were that a day is judged by.
 fn Desk.spacing(self, date: time.Date, readings: Inventory) -> Size? {
   named = @rules_on(date).components()
-  cores.compute(() => readings.longest_reading(named)) else fail NoAnswer {}
+  background.compute(() => readings.longest_reading(named))
 }
 
 // What the records say about a day, given its readings and the ledger's entries.
@@ -508,8 +507,7 @@ fn Desk.findings_text(self, date: time.Date, readings: Inventory, declared: List
 
   (court, rules) = (@court, @rules_on(date))
 
-  // Probes have to stay on time while this runs.
-  cores.compute(() => {
+  background.compute(() => {
     day = readings.span
     probed = evidence_of(readings, rules.filing().components(), day)
     reach = reach_of(readings, rules)
@@ -523,7 +521,7 @@ fn Desk.findings_text(self, date: time.Date, readings: Inventory, declared: List
     }
 
     describe(court, date, day, rules, probed, around, declared)
-  }) else fail NoAnswer {}
+  })
 }
 
 fn evidence_of(readings: Inventory, components: Set<Text>, span: Span) -> Evidence {

@@ -2,11 +2,11 @@
 // so that a reading that's lost afterward can be told from time when nobody was watching.
 import bytes { Bytes }
 import codec
-import cores
 import error
 import io
 import sha256
 import time
+import ./background
 import ./calendar
 import ./needs { State }
 import ./timelines { Span, covers }
@@ -172,10 +172,10 @@ pub fn Inventories.new(data_folder: Path) -> Inventories { Inventories { data_fo
 
 // Returns the inventory's checksum, once it's durable.
 pub fn Inventories.keep(self, date: time.Date, inventory: Inventory) -> Text {
-  (contents, checksum) = cores.compute(() => {
+  (contents, checksum) = background.compute(() => {
     encoded = bytes.encode(inventory)
     (encoded, checksum_of(encoded))
-  }) else fail NoAnswer {}
+  })
 
   file = @file(date, checksum)
   if not io.exists(file) {
@@ -193,9 +193,9 @@ pub fn Inventories.keep(self, date: time.Date, inventory: Inventory) -> Text {
 pub fn Inventories.load(self, date: time.Date, checksum: Str) -> Inventory {
   file = @file(date, checksum)
   contents = io.read(file) catch io.Error { reason: :missing, .. } { fail unusable(file) }
-  inventory = cores.compute(() => {
+  inventory = background.compute(() => {
     if checksum_of(contents) == checksum { bytes.try_decode<Inventory>(contents) } else { none }
-  }) else fail NoAnswer {}
+  })
 
   inventory else fail unusable(file)
 }

@@ -3,11 +3,11 @@
 // own seconds unobserved:
 //
 //     5f0e9a11 2027-01-06T12:00:01Z 2027-01-06T12:00:31Z failed exit 7
-import cores
 import crc
 import io
 import time
 import zone
+import ./background
 import ./calendar { utc_date, utc_dates }
 import ./folders { names_in }
 import ./inventory { Inventory, Scope, Sheet, Source }
@@ -99,9 +99,7 @@ fn Journal.sources(self, dates: [time.Date]) -> List<Source> {
 // A file that can't be read is a failure, since it may well hold an outage.
 fn Journal.sheet(self, source: Source, span: Span) -> Sheet {
   contents = io.read(@file(source.date, source.component))
-
-  // Probes have to stay on time while this runs.
-  (sheet, damaged) = cores.compute(() => replay(source, contents, span)) else fail NoAnswer {}
+  (sheet, damaged) = background.compute(() => replay(source, contents, span))
   if damaged > 0 {
     Log.line("{source.component}: skipped {damaged} damaged lines of its readings")
   }
