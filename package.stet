@@ -8,4 +8,4 @@ limits src/main.stet
   may connect to $--socket, /run/outages/socket
   may run anything
   only src/probes may use programs, exec.any_program
-  only src/control may use network
+  only src/staff_socket may use network

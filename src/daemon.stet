@@ -6,17 +6,17 @@ import sockets
 import tasks
 import ./archive { Archive }
 import ./config { Config }
-import ./control
 import ./desk { Desk, Turns }
 import ./inventory { Inventories }
 import ./journal { Journal }
 import ./ledger { Ledger }
 import ./probes
+import ./staff_socket
 import ./tenure
 
 pub fn run(court: Config, data_folder: Path, socket: Path) {
   (_lock, held) = tenure.begin(data_folder)
-  listener = control.listen(socket, court.staff_group)
+  listener = staff_socket.listen(socket, court.staff_group)
   log = Journal.open(data_folder)
   office = Desk {
     court,
@@ -49,6 +49,6 @@ fn serve_staff(listener: net.Conn, office: Desk) {
   // Reading the ledger seals it, if that hasn't been done.
   _ = office.ledger.entries() catch e { Log.line("the ledger can't be used: {e}") }
   with Turns = semaphore.Semaphore.new(1) {
-    control.serve(listener, (request, user) => office.respond(request, user))
+    staff_socket.serve(listener, (request, user) => office.respond(request, user))
   }
 }

@@ -11,10 +11,9 @@ import ./background
 import ./calendar { utc_date, utc_dates }
 import ./folders { names_in }
 import ./inventory { Inventory, Scope, Sheet, Source }
+import ./readings { Reading }
 import ./tenure
 import ./timelines { Instant, Span }
-
-pub data Observation { span: Span, works: Bool }
 
 pub type Journal { data_folder: Path, folder: Path }
 
@@ -24,8 +23,8 @@ pub fn Journal.open(data_folder: Path) -> Journal {
   Journal { data_folder, folder }
 }
 
-// The observation is durable when this returns. `detail` is only for people who read the file.
-pub fn Journal.add(self, component: Str, observation: Observation, detail: Str) {
+// The reading is durable when this returns. `detail` is only for people who read the file.
+pub fn Journal.add(self, component: Str, reading: Reading, detail: Str) {
   claim never uses files except [files.read, io.make_folders, io.append_lines]
   claim before io.append_lines(path, _, _, _) {
     any date: time.Date { path == @file(date, component) }
@@ -34,8 +33,8 @@ pub fn Journal.add(self, component: Str, observation: Observation, detail: Str) 
   // If the data folder has gone, a reading would make whatever is there pass for it at next start.
   if not tenure.is_prepared(@data_folder) { fail io.error(@data_folder, :missing) }
 
-  line = encode(component, observation, detail)
-  for date in utc_dates(observation.span) {
+  line = encode(component, reading, detail)
+  for date in utc_dates(reading.span) {
     io.make_folders("{@folder}/{date}")
     io.append_lines(@file(date, component), line)
   }
@@ -131,15 +130,15 @@ fn checksum(component: Str, fields: [u8]) -> Text {
   crc.crc32(crc.crc32(0, component), fields).hex(8)
 }
 
-fn encode(component: Str, observation: Observation, detail: Str) -> Text {
-  answer = if observation.works { "worked" } else { "failed" }
-  fields = "{utc(observation.span.from)} {utc(observation.span.until)} {answer} {detail}"
+fn encode(component: Str, reading: Reading, detail: Str) -> Text {
+  answer = if reading.works { "worked" } else { "failed" }
+  fields = "{utc(reading.span.from)} {utc(reading.span.until)} {answer} {detail}"
   "{checksum(component, fields)} {fields}\n"
 }
 
 fn utc(instant: Instant) -> Text { zone.format("%FT%TZ", Moment.from_seconds(instant)) }
 
-fn decode(component: Str, line: [u8]) -> Observation? {
+fn decode(component: Str, line: [u8]) -> Reading? {
   (sum, some(fields)) = line.cut(' ') else return none
   if sum != checksum(component, fields).bytes { return none }
 
@@ -147,5 +146,5 @@ fn decode(component: Str, line: [u8]) -> Observation? {
   from = try Instant.of((try time.parse(start)).seconds())
   until = try Instant.of((try time.parse(end)).seconds())
   if until < from or answer is not "worked" | "failed" { return none }
-  Observation { span: Span { from, until }, works: answer is "worked" }
+  Reading { span: Span { from, until }, works: answer is "worked" }
 }

@@ -5,8 +5,7 @@ with Fs, Disk, FileInfo, FileControl = FakeDisk.new(), Log = FakeLog.new()
 const file = "data/readings/1970-01-01/portal.log"
 
 fn add_failure(from: Instant, until: Instant) {
-  Journal.open("data")
-    .add("portal", Observation { span: Span { from, until }, works: false }, "exit 7")
+  Journal.open("data").add("portal", Reading { span: Span { from, until }, works: false }, "exit 7")
 }
 
 fn scope_of(from: Instant, until: Instant) -> Scope {
@@ -22,11 +21,11 @@ fn seconds_down(from: Instant, until: Instant, component: Str = "portal") -> Int
 }
 
 test "a line reads back" (from: u32, size: u16, works: Bool) {
-  observation = Observation { span: Span { from, until: Int(from) + size }, works }
-  expect decode("portal", encode("portal", observation, "exit 0").trim_end()) == observation
+  reading = Reading { span: Span { from, until: Int(from) + size }, works }
+  expect decode("portal", encode("portal", reading, "exit 0").trim_end()) == reading
 }
 
-test "an observation that crosses midnight in UTC is found from either side, and counted once" {
+test "a reading that crosses midnight in UTC is found from either side, and counted once" {
   add_failure(86_390, 86_420)
   expect seconds_down(0, 86_400) == 10 and seconds_down(86_400, 172_800) == 20
   expect seconds_down(10_800, 97_200) == 30

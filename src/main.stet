@@ -11,7 +11,6 @@ import tzdata
 import zone { Zone }
 import ./archive
 import ./config { Config, Line }
-import ./control
 import ./daemon
 import ./desk
 import ./inventory
@@ -19,6 +18,7 @@ import ./journal
 import ./ledger
 import ./needs { State }
 import ./protocol { Request }
+import ./staff_socket
 import ./tenure
 
 // Apart from adding to the journal, saving the ledger and running the operator's probes, the
@@ -122,7 +122,7 @@ fn Declaration.to_send(self) -> protocol.Declaration {
 }
 
 fn send(socket: Path, request: Request) -> u8 {
-  match control.ask(socket, request) {
+  match staff_socket.ask(socket, request) {
     :done(answer) => {
       io.write_stdout(answer.text)
       if answer.warning is some(warning) { io.print_error("outages: {warning}") }

@@ -1,14 +1,15 @@
 // Maintenance that's declared while the recorder's clock is wrong, or with little notice.
 import sim
 import server/scenarios { main_host, move_clock, run_command, wait }
-import ./journal { Journal, Observation }
-import ./timelines { Span }
+import ./journal { Journal }
+import ./readings { Reading }
 import ./support/courts { Court, RuleSet, court_with_notice }
 import ./support/march_10 { preview }
 import ./support/recorder {
   configure, printed, refused, set_clock, staff, start_recorder, with_court,
 }
 import ./support/two_hour_outage { restore_readings, with_two_hour_outage }
+import ./timelines { Span }
 
 with scenarios
 
@@ -57,7 +58,7 @@ test "maintenance is refused just if one of its seconds has a reading and is lat
       .run_function(
         () => {
           for probed in probes {
-            seen = Observation { span: probed.stretch.span(), works: probed.works }
+            seen = Reading { span: probed.stretch.span(), works: probed.works }
             Journal.open("data")
               .add(if probed.is_retired { "mainframe" } else { "portal" }, seen, "")
           }
@@ -119,7 +120,7 @@ test "if the clock is set back during a declaration, it still excuses nothing th
 fn add_reading_of_now() {
   main_host().run_function(() => {
     now = Clock.now().seconds()
-    seen = Observation { span: Span { from: now, until: now + 1 }, works: true }
+    seen = Reading { span: Span { from: now, until: now + 1 }, works: true }
     Journal.open("data").add("portal", seen, "") catch e { panic("{e}") }
   })
 }

@@ -3,8 +3,8 @@ import clock
 import exec
 import tasks
 import ./config { Probe, Schedule }
-import ./journal { Journal, Observation }
-import ./readings { Reading, Stamp }
+import ./journal { Journal }
+import ./readings { ProbeResult, Reading, Stamp }
 
 // How long after its timeout a probe may take to be killed and reaped.
 const reaping_time = 2s
@@ -72,7 +72,7 @@ fn ask(probe: Probe, timeout: Duration, origin: MonotonicTime) -> (Stamp, Answer
     () => exec.run(command, options, timeout, stop: stop) catch e { e.result },
     () => time_held_up(),
   )
-  if not readings.is_unbroken(began, stamp(origin), timeout + reaping_time) {
+  if not readings.follows_without_jump(began, stamp(origin), timeout + reaping_time) {
     return (began, Answer { works: none, detail: "the recorder was paused, or its date was set" })
   }
 
@@ -100,17 +100,17 @@ fn time_held_up() -> Duration {
 // Runs until the task is canceled.
 pub fn watch(probe: Probe, schedule: Schedule, log: Journal) {
   origin = Clock.monotonic()
-  var previous: Reading? = none, last_news = ""
+  var previous: ProbeResult? = none, last_news = ""
   loop {
     (began, answer) = ask(probe, schedule.timeout, origin)
     if tasks.is_canceled() { return }
 
     var news = "{condition(answer.works)} ({answer.detail})"
-    reading = answer.works.map(works => Reading { works, began })
-    if reading is some(current) {
+    probed = answer.works.map(works => ProbeResult { works, began })
+    if probed is some(current) {
       if readings.proven_span(previous, current, schedule.interval) is some(span) {
-        observation = Observation { span, works: current.works }
-        as_cleanup(() => log.add(probe.component, observation, answer.detail)) catch e {
+        reading = Reading { span, works: current.works }
+        as_cleanup(() => log.add(probe.component, reading, answer.detail)) catch e {
           news.add(", but this couldn't be recorded: {e}")
         }
       } else {
@@ -119,7 +119,7 @@ pub fn watch(probe: Probe, schedule: Schedule, log: Journal) {
     }
 
     if news != last_news { Log.line("{probe.component}: {news}") }
-    (previous, last_news) = (reading, news)
+    (previous, last_news) = (probed, news)
 
     next = origin + began.steady + schedule.interval
     if tasks.sleep(next - Clock.monotonic()) is not :woke { return }

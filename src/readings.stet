@@ -8,24 +8,27 @@ pub data Stamp { wall: Moment, steady: Duration }
 const max_drift = 1s
 
 // Whether `later` came less than `limit` after `earlier`, with no jump in the date between them.
-pub fn is_unbroken(earlier: Stamp, later: Stamp, limit: Duration) -> Bool {
+pub fn follows_without_jump(earlier: Stamp, later: Stamp, limit: Duration) -> Bool {
   elapsed = later.steady - earlier.steady
   elapsed < limit and elapsed - max_drift < later.wall - earlier.wall < elapsed + max_drift
 }
 
+// What the journal keeps: a probe's answer, with the seconds that it stands for.
+pub data Reading { span: Span, works: Bool }
+
 // A probe's answer. It's dated by when the probe began, since one that hung shows that the
 // component didn't serve a request made then, and not that it was still down at the timeout.
-pub data Reading { works: Bool, began: Stamp }
+pub data ProbeResult { works: Bool, began: Stamp }
 
-// The seconds that a reading is evidence for: its own, and those since the previous reading if
+// The seconds that a probe is evidence for: its own, and those since the previous probe if
 // that one agrees and no probe was missed. Returns none if the date is before 1970 or after 9999.
-pub fn proven_span(previous: Reading?, current: Reading, interval: Duration) -> Span? {
+pub fn proven_span(previous: ProbeResult?, current: ProbeResult, interval: Duration) -> Span? {
   claim if 0 <= current.began.wall.seconds() < 253_402_300_800 { result is not none }
   claim if result is some(span) {
     span.size() >= 1 and span.until == current.began.wall.seconds() + 1
   }
 
-  // Nothing is assumed about the time before the first reading, or across a change or a long gap.
+  // Nothing is assumed about the time before the first probe, or across a change or a long gap.
   claim if result is some(span) and span.size() > 1 {
     previous is some(earlier)
       and earlier.works == current.works
@@ -38,7 +41,7 @@ pub fn proven_span(previous: Reading?, current: Reading, interval: Duration) -> 
   until = try Instant.of(second + 1)
   if previous is some(earlier)
       and earlier.works == current.works
-      and is_unbroken(earlier.began, current.began, interval * 2)
+      and follows_without_jump(earlier.began, current.began, interval * 2)
       and Instant.of(earlier.began.wall.seconds()) is some(earlier_second)
       and earlier_second < second {
     return Span { from: earlier_second + 1, until }

@@ -1,10 +1,10 @@
-fn reading(works: Bool, wall: Duration, steady: Duration) -> Reading {
-  Reading { works, began: Stamp { wall: Moment.epoch() + wall, steady } }
+fn probed(works: Bool, wall: Duration, steady: Duration) -> ProbeResult {
+  ProbeResult { works, began: Stamp { wall: Moment.epoch() + wall, steady } }
 }
 
-// What a reading proves when it follows a failure at second 100, with a probe every 30 s.
+// What a probe proves when it follows a failure at second 100, with a probe every 30 s.
 fn proven(works: Bool, wall: Duration, steady: Duration) -> (Int, Int)? {
-  span = try proven_span(reading(false, 100s, 0s), reading(works, wall, steady), 30s)
+  span = try proven_span(probed(false, 100s, 0s), probed(works, wall, steady), 30s)
   (span.from, span.until)
 }
 
@@ -20,4 +20,4 @@ test proven {
   false, -5s, 30s      => none
 }
 
-expect proven_span(none, reading(true, 130s, 30s), 30s) == Span { from: 130, until: 131 }
+expect proven_span(none, probed(true, 130s, 30s), 30s) == Span { from: 130, until: 131 }

@@ -18,7 +18,7 @@ test "a second that was seen both working and failed is unobserved" {
   expect drawn(of_component([span(0, 4)], [span(2, 6)], span(0, 6))) == "++??--"
 }
 
-test "a day with no observations is one unobserved period" {
+test "a day with no readings is one unobserved period" {
   timeline = of_component([], [], span(0, 86_400))
   expect periods(timeline, :unobserved) == [Period { from: 0, until: 86_400 }]
   expect periods(timeline, :unavailable).is_empty()
