@@ -7,8 +7,17 @@ import ./timelines { Span }
 // for, and `states` has their own components' timelines, for the seconds of `reach`.
 pub data Around { failures: Map<Text, List<Span>>, reach: Span, states: Evidence }
 
-// The seconds in which controls bear on a day that has these failed readings. A reading's own probe
-// began in its last second. If it has more, the probe before began in the second before its first.
+// A reading rests on one or two probes. Its own began in its last second.
+fn own_probe(reading: Span) -> Int { reading.until - 1 }
+
+// A reading of more than a second also rests on the probe before, which began in the second before
+// its first.
+fn previous_probe(reading: Span) -> Int? {
+  if reading.size() > 1 { reading.from - 1 } else { none }
+}
+
+// The seconds in which controls bear on a day that has these failed readings. The claims here and
+// in `backs_up` work the two probes out for themselves, so that they check the functions above.
 pub fn reach(day: Span, failures: [Span], margin: Margin) -> Span {
   claim result.from <= max(day.from - margin, 0)
   claim result.until >= min(day.until + margin, timelines.end_of_time)
@@ -28,8 +37,8 @@ pub fn reach(day: Span, failures: [Span], margin: Margin) -> Span {
 
   var probed = day
   for failed in failures {
-    if failed.size() > 1 { probed.from = min(probed.from, max(failed.from - 1, 0)) }
-    probed.until = max(probed.until, failed.until)
+    if previous_probe(failed) is some(began) { probed.from = min(probed.from, max(began, 0)) }
+    probed.until = max(probed.until, own_probe(failed) + 1)
   }
 
   probed.widened(margin)
@@ -116,8 +125,12 @@ fn Sight.has(self, instant: Int) -> Bool {
 
 // The seconds of a failed reading that rest only on probes that count.
 fn Sight.counted_part(self, failed: Span) -> Span? {
-  if failed.size() == 0 or not @has(failed.until - 1) { return none }
-  if @has(failed.from - 1) { failed } else { Span { from: failed.until - 1, until: failed.until } }
+  if failed.size() == 0 or not @has(own_probe(failed)) { return none }
+  if previous_probe(failed) is some(began) and not @has(began) {
+    return Span { from: own_probe(failed), until: failed.until }
+  }
+
+  failed
 }
 
 // For each second that has a whole margin on both sides, whether it and all of those hold.
@@ -128,14 +141,14 @@ fn throughout(holds: [Bool], margin: Margin) -> List<Bool> {
     all_held == every at in first..first + 2 * margin + 1 { holds[at] }
   }
 
-  var found = List<Bool>(), unbroken_from = 0
+  var found = List<Bool>(), held_from = 0
   for at, held in holds {
     invariant found.size == max(at - 2 * margin, 0)
-    invariant 0 <= unbroken_from <= at and (unbroken_from == 0 or not holds[unbroken_from - 1])
-    invariant every earlier in unbroken_from..at { holds[earlier] }
+    invariant 0 <= held_from <= at and (held_from == 0 or not holds[held_from - 1])
+    invariant every earlier in held_from..at { holds[earlier] }
 
-    if not held { unbroken_from = at + 1 }
-    if at >= 2 * margin { found.push(unbroken_from <= at - 2 * margin) }
+    if not held { held_from = at + 1 }
+    if at >= 2 * margin { found.push(held_from <= at - 2 * margin) }
   }
 
   found

@@ -161,27 +161,28 @@ pub fn Entry.corrects(self, component: Str) -> State? {
   if @withdrawn is none and correction.component == component { correction.state } else { none }
 }
 
-// Where corrections overlap, the later entry wins.
-pub fn corrected(probed: [State], component: Str, entries: [Entry], day: Span) -> List<State> {
-  require probed.size == day.size()
-  claim result.size == day.size()
-  claim every second in 0..day.size() {
-    result[second] == corrected_at(probed[second], component, entries, day.from + second)
+// A timeline for `span`, which is a day or its controls' reach, once staff have corrected it. Where
+// corrections overlap, the later entry wins.
+pub fn corrected(probed: [State], component: Str, entries: [Entry], span: Span) -> List<State> {
+  require probed.size == span.size()
+  claim result.size == span.size()
+  claim every second in 0..span.size() {
+    result[second] == corrected_at(probed[second], component, entries, span.from + second)
   }
 
   // A second has the state that its probe gave it, or one that staff have signed for.
-  claim every second in 0..day.size() {
+  claim every second in 0..span.size() {
     result[second] == probed[second] or any entry in entries {
       entry.corrects(component) == result[second]
-        and entry.span.from <= day.from + second < entry.span.until
+        and entry.span.from <= span.from + second < entry.span.until
     }
   }
 
   var timeline = copy probed
   for entry in entries {
     state = entry.corrects(component) else continue
-    for instant in max(entry.span.from, day.from)..min(entry.span.until, day.until) {
-      timeline[instant - day.from] = state
+    for instant in max(entry.span.from, span.from)..min(entry.span.until, span.until) {
+      timeline[instant - span.from] = state
     }
   }
 

@@ -126,7 +126,7 @@ pub fn of_day(
 
   claim result.entries == ledger.filter(entry => touches(entry, day, rules, around.reach))
 
-  sight = Around {
+  corrected_around = Around {
     failures: around.failures,
     reach: around.reach,
     states: Map.of_pairs(around.states.map((name, timeline) => {
@@ -136,11 +136,11 @@ pub fn of_day(
 
   // Corrections come last, so that none is set aside.
   evidence: Evidence = Map.of_pairs(probed.map((name, timeline) => {
-    seen = controls.applied(timeline, name, rules, sight, day)
+    seen = controls.applied(timeline, name, rules, corrected_around, day)
     (copy name, entries.corrected(seen, name, ledger, day))
   }))
 
-  proof sight_agrees(facts, sight)
+  proof backing_agrees(facts, corrected_around)
 
   aside = set_aside(day, rules, probed, evidence, ledger)
   proof set_aside_agrees(facts, evidence)

@@ -1,5 +1,5 @@
-// A timeline has a state for each second of a day. A second has only one, so nothing that's worked
-// out from a timeline can count it twice.
+// A timeline has a state for each second of a day, or of its controls' reach. A second has only
+// one, so nothing that's worked out from a timeline can count it twice.
 import ./needs { Evidence, Need, State }
 
 // Seconds since 1970, up to the end of the year 9999.
@@ -28,15 +28,15 @@ pub spec fn covers(spans: [Span], instant: Int) -> Bool {
   any span in spans { span.from <= instant < span.until }
 }
 
-// For each second of the day, whether any of the spans includes it.
-pub fn coverage(spans: [Span], day: Span) -> List<Bool> {
-  claim result.size == day.size()
-  claim every second in 0..day.size() { result[second] == covers(spans, day.from + second) }
+// For each second of `within`, whether any of the spans includes it.
+pub fn coverage(spans: [Span], within: Span) -> List<Bool> {
+  claim result.size == within.size()
+  claim every second in 0..within.size() { result[second] == covers(spans, within.from + second) }
 
-  var covered = List.filled(day.size(), false)
+  var covered = List.filled(within.size(), false)
   for span in spans {
-    for instant in max(span.from, day.from)..min(span.until, day.until) {
-      covered[instant - day.from] = true
+    for instant in max(span.from, within.from)..min(span.until, within.until) {
+      covered[instant - within.from] = true
     }
   }
 
@@ -45,21 +45,21 @@ pub fn coverage(spans: [Span], day: Span) -> List<Bool> {
 
 // A component's timeline, given when it was seen to work and to fail. A second can be in both after
 // the clock has been set back, and then neither is trusted.
-pub fn of_component(worked: [Span], failed: [Span], day: Span) -> List<State> {
-  claim result.size == day.size()
+pub fn of_component(worked: [Span], failed: [Span], within: Span) -> List<State> {
+  claim result.size == within.size()
   claim every second, state in result {
     (state is :available)
-      == (covers(worked, day.from + second) and not covers(failed, day.from + second))
+      == (covers(worked, within.from + second) and not covers(failed, within.from + second))
   }
 
   claim every second, state in result {
     (state is :unavailable)
-      == (covers(failed, day.from + second) and not covers(worked, day.from + second))
+      == (covers(failed, within.from + second) and not covers(worked, within.from + second))
   }
 
-  has_worked = coverage(worked, day)
-  has_failed = coverage(failed, day)
-  List.filled_by(day.size(), second => seen_state(has_worked[second], has_failed[second]))
+  has_worked = coverage(worked, within)
+  has_failed = coverage(failed, within)
+  List.filled_by(within.size(), second => seen_state(has_worked[second], has_failed[second]))
 }
 
 table seen_state(has_worked: Bool, has_failed: Bool) -> State {

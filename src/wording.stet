@@ -68,7 +68,7 @@ pub fn of_findings(
   found: Findings,
   uncorrected: Findings?,
 ) -> Text {
-  [
+  var sections: List<Text> = [
     section("Day", [
       "Court: {court.court}",
       "Date: {date} in {court.zone_name}, {length(found.day.size())}",
@@ -84,7 +84,14 @@ pub fn of_findings(
       "Outages",
       found.outages.flat_map(outage => incident(court.zone, outage, "failed", found.entries)),
     ),
-    unobserved_sections(court.zone, rules, found),
+    section(
+      "Unobserved periods",
+      found.gaps.flat_map(gap => incident(court.zone, gap, "unobserved", found.entries)),
+    ),
+  ]
+
+  if not rules.controls.is_empty() { sections.push(set_aside_section(court.zone, found)) }
+  sections.append([
     section(
       entries_title,
       found.entries.flat_map(entry => entry_on_day(court.zone, entry, rules, found.entries)),
@@ -96,7 +103,9 @@ pub fn of_findings(
         + control_lines(rules),
     ),
     section("How to read this", explanation(rules)),
-  ].join("\n")
+  ])
+
+  sections.join("\n")
 }
 
 fn threshold_lines(threshold: Threshold, found: Assessment) -> List<Text> {
@@ -108,14 +117,8 @@ fn threshold_lines(threshold: Threshold, found: Assessment) -> List<Text> {
   ]
 }
 
-fn unobserved_sections(court: Zone, rules: Rules, found: Findings) -> Text {
-  gaps = section(
-    "Unobserved periods",
-    found.gaps.flat_map(gap => incident(court, gap, "unobserved", found.entries)),
-  )
-
-  if rules.controls.is_empty() { return gaps }
-  gaps + "\n" + section("Failures set aside", found.set_aside.map(period => {
+fn set_aside_section(court: Zone, found: Findings) -> Text {
+  section("Failures set aside", found.set_aside.map(period => {
     "{period.component}: {calendar.show_span(court, period.span)}, {length(period.span.size())}"
   }))
 }

@@ -9,62 +9,63 @@ spec fn holds_components(evidence: Evidence, facts: Facts) -> Bool {
   }
 }
 
-spec fn holds_controls(sight: Around, facts: Facts) -> Bool {
-  sight.reach == facts.around.reach
-    and identical(sight.failures, facts.around.failures)
+spec fn holds_controls(around: Around, facts: Facts) -> Bool {
+  around.reach == facts.around.reach
+    and identical(around.failures, facts.around.failures)
     and every name: Text {
-      every instant in sight.reach.from..sight.reach.until {
-        controls.holds_at(:component(name), sight, instant)
+      every instant in around.reach.from..around.reach.until {
+        controls.holds_at(:component(name), around, instant)
           == facts.holds(:component(name), instant - facts.day.from)
       }
     }
 }
 
-proof fn control_agrees(facts: Facts, sight: Around, control: Need, instant: Int) {
-  require holds_controls(sight, facts), sight.reach.from <= instant < sight.reach.until
-  claim controls.holds_at(control, sight, instant) == facts.holds(control, instant - facts.day.from)
+proof fn control_agrees(facts: Facts, around: Around, control: Need, instant: Int) {
+  require holds_controls(around, facts), around.reach.from <= instant < around.reach.until
+  claim controls.holds_at(control, around, instant)
+    == facts.holds(control, instant - facts.day.from)
 
   if control is :at_least(_, parts) {
     prove every part in parts {
-      controls.holds_at(part, sight, instant) == facts.holds(part, instant - facts.day.from)
+      controls.holds_at(part, around, instant) == facts.holds(part, instant - facts.day.from)
     } by {
-      control_agrees(facts, sight, part, instant)
+      control_agrees(facts, around, part, instant)
     }
   }
 }
 
-proof fn view_agrees(facts: Facts, sight: Around, name: Text, control: Need, instant: Int) {
-  require holds_controls(sight, facts), facts.rules.control_of(name) == control
-  claim controls.holds_around(control, sight, facts.rules.margin_seconds, instant)
+proof fn view_agrees(facts: Facts, around: Around, name: Text, control: Need, instant: Int) {
+  require holds_controls(around, facts), facts.rules.control_of(name) == control
+  claim controls.holds_around(control, around, facts.rules.margin_seconds, instant)
     == facts.could_see(name, instant - facts.day.from)
 
-  prove every near in sight.reach.from..sight.reach.until {
-    controls.holds_at(control, sight, near) == facts.holds(control, near - facts.day.from)
+  prove every near in around.reach.from..around.reach.until {
+    controls.holds_at(control, around, near) == facts.holds(control, near - facts.day.from)
   } by {
-    control_agrees(facts, sight, control, near)
+    control_agrees(facts, around, control, near)
   }
 }
 
-proof fn sight_agrees(facts: Facts, sight: Around) {
+proof fn backing_agrees(facts: Facts, around: Around) {
   spec margin = facts.rules.margin_seconds
 
-  require holds_controls(sight, facts)
+  require holds_controls(around, facts)
 
   claim every name: Text {
     every second in 0..facts.day.size() {
       if facts.rules.control_of(name) is some(control) {
         facts.failure_counts(name, second)
-          == (sight.failures.get(name) is some(failures)
-            and controls.backs_up(control, sight, margin, failures, facts.day.from + second))
+          == (around.failures.get(name) is some(failures)
+            and controls.backs_up(control, around, margin, failures, facts.day.from + second))
       }
     }
   } by {
     if facts.rules.control_of(name) is some(control) {
       prove every instant: Int {
-        controls.holds_around(control, sight, margin, instant)
+        controls.holds_around(control, around, margin, instant)
           == facts.could_see(name, instant - facts.day.from)
       } by {
-        view_agrees(facts, sight, name, control, instant)
+        view_agrees(facts, around, name, control, instant)
       }
     }
   }
