@@ -6,9 +6,9 @@ import ./timelines { Instant, Span }
 
 // The seconds of a date, which last 23 or 25 hours when the clocks change. Returns none for a date
 // that instants don't reach.
-pub fn day_span(court: Zone, date: time.Date) -> Span? {
-  from = try Instant.of(court.start_of_day(date).seconds())
-  until = try Instant.of(court.start_of_day(try date.plus_days(1)).seconds())
+pub fn day_span(time_zone: Zone, date: time.Date) -> Span? {
+  from = try Instant.of(time_zone.start_of_day(date).seconds())
+  until = try Instant.of(time_zone.start_of_day(try date.plus_days(1)).seconds())
   Span { from, until }
 }
 
@@ -18,8 +18,8 @@ pub fn utc_dates(span: Span) -> List<time.Date> {
   utc_date(span.from).through(utc_date(span.until - 1))
 }
 
-pub fn clock_time(court: Zone, instant: Instant) -> ClockTime {
-  court.to_local(Moment.from_seconds(instant)).time.ms_since_midnight() / 1000
+pub fn clock_time(time_zone: Zone, instant: Instant) -> ClockTime {
+  time_zone.to_local(Moment.from_seconds(instant)).time.ms_since_midnight() / 1000
 }
 
 // Reads HH:MM or HH:MM:SS, where 24:00 is the end of the day.
@@ -36,12 +36,12 @@ pub fn hours(seconds: Size) -> Text {
 }
 
 // The offset tells apart the two times that look alike when the clocks go back.
-pub fn show(court: Zone, instant: Instant) -> Text {
-  court.format("%F %T%:z", Moment.from_seconds(instant))
+pub fn show(time_zone: Zone, instant: Instant) -> Text {
+  time_zone.format("%F %T%:z", Moment.from_seconds(instant))
 }
 
-pub fn show_span(court: Zone, span: Span) -> Text {
-  "{show(court, span.from)} to {show(court, span.until)}"
+pub fn show_span(time_zone: Zone, span: Span) -> Text {
+  "{show(time_zone, span.from)} to {show(time_zone, span.until)}"
 }
 
 pub table BadTime | message: Str {
@@ -51,9 +51,9 @@ pub table BadTime | message: Str {
 }
 
 // Reads a time that staff typed. Without an offset, it's on the court's clock.
-pub fn parse_instant(court: Zone, text: Str) -> Instant {
+pub fn parse_instant(time_zone: Zone, text: Str) -> Instant {
   parsed = zone.parse_iso8601(text) else fail BadTime.unreadable
-  moment = match parsed.moment_in(court) {
+  moment = match parsed.moment_in(time_zone) {
     :unique(only) => only
     :ambiguous(_, _) => fail BadTime.ambiguous
     :skipped(_, _) => fail BadTime.skipped

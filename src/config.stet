@@ -12,9 +12,9 @@ pub type Line = Text
     "has to be one line of text"
 
 pub data Config {
-  court: Line,
-  zone_name: Text,
-  zone: Zone,
+  name: Line,
+  time_zone_name: Text,
+  time_zone: Zone,
   staff_group: Int?,
   schedule: Schedule,
   probes: List<Probe>,
@@ -91,7 +91,7 @@ pub fn parse(source: [u8], find_zone: fn(Str) -> Zone?, now: Moment) -> Config {
     "rules",
   ])
 
-  zone_name = top.at("time_zone").text()
+  time_zone_name = top.at("time_zone").text()
   interval = top.at("interval_seconds").int(1, seconds_in_day)
   timeout = top.at("timeout_seconds").int(1, interval)
 
@@ -101,20 +101,21 @@ pub fn parse(source: [u8], find_zone: fn(Str) -> Zone?, now: Moment) -> Config {
   retired = top.at("retired").opt_list(f: node => component_name(node.text(), node)) else []
   components = probed.union(Set.of(retired))
 
-  court = line(top.at("court").text(), top.at("court"))
-  clock = find_zone(zone_name) else fail top.at("time_zone").error("isn't a known time zone")
+  name = line(top.at("court").text(), top.at("court"))
+  time_zone =
+    find_zone(time_zone_name) else fail top.at("time_zone").error("isn't a known time zone")
 
   Config {
-    court,
-    zone: clock,
-    zone_name,
+    name,
+    time_zone,
+    time_zone_name,
     staff_group: top.at("staff_group").opt_int(0, 0xffff_fffe),
     schedule: Schedule {
       interval: Duration.from_seconds(interval),
       timeout: Duration.from_seconds(timeout),
     },
     probes,
-    rules: parse_history(top.at("rules"), components, probed, today: clock.to_local(now).date),
+    rules: parse_history(top.at("rules"), components, probed, today: time_zone.to_local(now).date),
     components,
   }
 }

@@ -93,7 +93,7 @@ fn Desk.answer(self, request: Request, user: Int) -> Answer {
     :end(ending) => @receipt(@end(ending, user))
     :withdraw(withdrawal) =>
       @receipt(@ledger.withdraw(withdrawal.number, sign(user, withdrawal.reason)))
-    :entries => Answer { text: wording.of_entries(@court.zone, @ledger.entries()) }
+    :entries => Answer { text: wording.of_entries(@court.time_zone, @ledger.entries()) }
   }
 }
 
@@ -117,8 +117,8 @@ fn Desk.declare_maintenance(self, declared: Declaration, user: Int) -> Entry {
 
   if probed is some(second) and second > made.at {
     fail refusal(
-      "there's already a reading for {calendar.show(@court.zone, second)}, but the recorder's time "
-        + "is {calendar.show(@court.zone, made.at)}, so check the clock"
+      "there's already a reading for {calendar.show(@court.time_zone, second)}, but the recorder's time "
+        + "is {calendar.show(@court.time_zone, made.at)}, so check the clock"
     )
   }
 
@@ -143,7 +143,7 @@ fn Desk.correct(self, request: protocol.Correction, user: Int) -> Entry {
 }
 
 fn Desk.end(self, request: protocol.Ending, user: Int) -> Entry {
-  until = calendar.parse_instant(@court.zone, request.at) catch e {
+  until = calendar.parse_instant(@court.time_zone, request.at) catch e {
     fail refusal("the new end {e.message}")
   }
 
@@ -151,17 +151,17 @@ fn Desk.end(self, request: protocol.Ending, user: Int) -> Entry {
 }
 
 fn Desk.receipt(self, entry: Entry) -> Answer {
-  Answer { text: wording.of_entries(@court.zone, [entry]) }
+  Answer { text: wording.of_entries(@court.time_zone, [entry]) }
 }
 
 fn sign(user: Int, reason: Line) -> Signature { Signature { at: now(), user, reason } }
 
 fn Desk.span_of(self, declared: Declaration) -> Span {
-  from = calendar.parse_instant(@court.zone, declared.from) catch e {
+  from = calendar.parse_instant(@court.time_zone, declared.from) catch e {
     fail refusal("the start {e.message}")
   }
 
-  until = calendar.parse_instant(@court.zone, declared.until) catch e {
+  until = calendar.parse_instant(@court.time_zone, declared.until) catch e {
     fail refusal("the end {e.message}")
   }
 
@@ -237,11 +237,12 @@ fn Desk.check_records(
 // Says what to restore, if the document lists something that the ledger no longer has.
 fn Desk.lost_entries(self, date: time.Date, document: Document, declared: List<Entry>) -> Text? {
   claim if succeeds {
-    (result is none) == wording.lost_entries(document.findings, @court.zone, declared).is_empty()
+    (result is none)
+      == wording.lost_entries(document.findings, @court.time_zone, declared).is_empty()
   }
 
-  court = @court.zone
-  lost = background.compute(() => wording.lost_entries(document.findings, court, declared))
+  time_zone = @court.time_zone
+  lost = background.compute(() => wording.lost_entries(document.findings, time_zone, declared))
   if lost.is_empty() { return none }
   "records of {lost.join(", ")} have been lost since {date} was last issued, so restore the ledger, "
     + "{@ledger.file().display()}, with its seals"
@@ -307,7 +308,7 @@ fn Desk.issue_statement(self, date: time.Date, user: Int) -> Answer {
   // A day that isn't over would be fixed for good with its last hours unobserved, and one whose
   // controls' reach isn't with its last failures set aside.
   claim before Archive.issue(_, _, _, _) {
-    calendar.day_span(@court.zone, date) is some(day)
+    calendar.day_span(@court.time_zone, date) is some(day)
       and @court.rules_on(date) is some(rules)
       and last Desk.readings(_, date, _) returned found
       and any now returned at {
@@ -328,7 +329,7 @@ fn Desk.issue_statement(self, date: time.Date, user: Int) -> Answer {
   document = Document {
     findings: @findings_text(date, readings, @ledger.entries()),
     heading: wording.statement_heading(
-      @court.zone,
+      @court.time_zone,
       date,
       @keep(date, readings),
       now(),
@@ -346,7 +347,9 @@ fn Desk.check_settled(self, date: time.Date, scope: Scope, asked: Instant) {
   settling = probes.settling_time(@court.schedule).seconds()
   ready = Instant.of(scope.reach.until + settling) else fail refusal("{date} is out of range")
   if asked < ready {
-    fail refusal("{date} can't be issued until {calendar.show(@court.zone, ready)}, so try preview")
+    fail refusal(
+      "{date} can't be issued until {calendar.show(@court.time_zone, ready)}, so try preview"
+    )
   }
 }
 
@@ -393,7 +396,7 @@ fn Desk.amend(self, date: time.Date, made: Signature) -> Answer {
 
   kept = @keep(date, readings)
   heading = wording.amendment_heading(
-    @court.zone,
+    @court.time_zone,
     date,
     issued.size,
     latest.checksum(),
@@ -415,11 +418,11 @@ fn now() -> Instant {
 }
 
 fn Desk.day_span(self, date: time.Date) -> Span {
-  calendar.day_span(@court.zone, date) else fail refusal("{date} is out of range")
+  calendar.day_span(@court.time_zone, date) else fail refusal("{date} is out of range")
 }
 
 spec fn Desk.is_scope_of(self, date: time.Date, readings: Inventory, scope: Scope) -> Bool {
-  calendar.day_span(@court.zone, date) == scope.day
+  calendar.day_span(@court.time_zone, date) == scope.day
     and if @court.rules_on(date) is some(rules) {
       scope.reach == reach_of(readings, rules)
         and scope.control_components == rules.control_components()
@@ -428,7 +431,7 @@ spec fn Desk.is_scope_of(self, date: time.Date, readings: Inventory, scope: Scop
 
 // The readings that a day rests on, of every component or `only` of these, and their scope.
 fn Desk.readings(self, date: time.Date, only: Set<Text>? = none) -> (Inventory, Scope) {
-  claim if succeeds { calendar.day_span(@court.zone, date) == result.0.span }
+  claim if succeeds { calendar.day_span(@court.time_zone, date) == result.0.span }
   claim if succeeds {
     @is_scope_of(date, result.0, result.1)
       and any Journal.inventory(_, scope, named) returned found {
@@ -482,13 +485,13 @@ fn Desk.spacing(self, date: time.Date, readings: Inventory) -> Size? {
 
 // What the records say about a day, given its readings and the ledger's entries.
 fn Desk.findings_text(self, date: time.Date, readings: Inventory, declared: List<Entry>) -> Text {
-  proved require calendar.day_span(@court.zone, date) == readings.span
+  proved require calendar.day_span(@court.time_zone, date) == readings.span
 
   // A date is judged on its own seconds and rules, those entries, and each component's readings.
   claim before describe(config, named, span, applied, probed, around, ledger) {
     identical(config, @court)
       and named == date
-      and calendar.day_span(@court.zone, date) == span
+      and calendar.day_span(@court.time_zone, date) == span
       and @court.rules_on(date) == applied
       and ledger == declared
       and (every name in applied.filing().components() {
@@ -542,14 +545,21 @@ fn describe(
   ledger: [Entry],
 ) -> Text {
   claim before wording.of_findings(_, _, _, shown, shown_alone) {
-    findings.reports(shown, Facts { day, court: court.zone, rules, probed, around, ledger })
-      and shown == findings.of_day(day, court.zone, rules, probed, around, ledger)
-      and shown_alone == findings.uncorrected(day, court.zone, rules, probed, around, ledger)
+    findings.reports(shown, Facts {
+      day,
+      time_zone: court.time_zone,
+      rules,
+      probed,
+      around,
+      ledger,
+    })
+      and shown == findings.of_day(day, court.time_zone, rules, probed, around, ledger)
+      and shown_alone == findings.uncorrected(day, court.time_zone, rules, probed, around, ledger)
   }
 
   claim wording.of_findings returned result
 
-  found = findings.of_day(day, court.zone, rules, probed, around, ledger)
-  uncorrected = findings.uncorrected(day, court.zone, rules, probed, around, ledger)
+  found = findings.of_day(day, court.time_zone, rules, probed, around, ledger)
+  uncorrected = findings.uncorrected(day, court.time_zone, rules, probed, around, ledger)
   wording.of_findings(court, date, rules, found, uncorrected)
 }

@@ -13,7 +13,7 @@ import ./timelines { Span }
 // All that a day is judged by. `probed` has the services' components for the day.
 pub spec data Facts {
   day: Span,
-  court: Zone,
+  time_zone: Zone,
   rules: Rules,
   probed: Evidence,
   around: Around,
@@ -108,7 +108,7 @@ pub spec fn Facts.service_total(self, need: Need, state: State) -> Int {
 pub spec fn Facts.counts(self, threshold: Threshold, second: Int) -> Bool {
   instant = @day.from + second
   @day.from <= instant < @day.until
-    and threshold.from <= calendar.clock_time(@court, instant) < threshold.until
+    and threshold.from <= calendar.clock_time(@time_zone, instant) < threshold.until
     and not entries.is_excused_at(@ledger, @rules, instant)
 }
 

@@ -96,7 +96,7 @@ pub spec fn reports(found: Findings, facts: Facts) -> Bool {
 
 pub fn of_day(
   day: Span,
-  court: Zone,
+  time_zone: Zone,
   rules: Rules,
   probed: Evidence,
   around: Around,
@@ -106,7 +106,7 @@ pub fn of_day(
   claim result.outages.sum(outage => outage.span.size()) == result.totals.unavailable
   claim result.gaps.sum(gap => gap.span.size()) == result.totals.unobserved
 
-  spec facts = Facts { day, court, rules, probed, around, ledger }
+  spec facts = Facts { day, time_zone, rules, probed, around, ledger }
   claim reports(result, facts)
   claim every name: Text {
     every second in 0..day.size() {
@@ -156,7 +156,7 @@ pub fn of_day(
   excused = entries.excused_seconds(ledger, rules, day)
   seconds = List.filled_by(day.size(), second => Second {
     state: filing[second],
-    clock: calendar.clock_time(court, day.from + second),
+    clock: calendar.clock_time(time_zone, day.from + second),
     is_excused: excused[second],
   })
 
@@ -181,7 +181,7 @@ pub fn of_day(
 // What the probes showed by themselves, or none if staff haven't corrected this day.
 pub fn uncorrected(
   day: Span,
-  court: Zone,
+  time_zone: Zone,
   rules: Rules,
   probed: Evidence,
   around: Around,
@@ -197,7 +197,7 @@ pub fn uncorrected(
   claim if result is some(found) {
     reports(found, Facts {
       day,
-      court,
+      time_zone,
       rules,
       probed,
       around,
@@ -215,7 +215,7 @@ pub fn uncorrected(
   if not is_corrected { return none }
   of_day(
     day,
-    court,
+    time_zone,
     rules,
     probed,
     around,

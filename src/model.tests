@@ -356,8 +356,8 @@ fn Day.written(self) -> Text {
   }
 
   ledger = List.filled_by(@declared.size, i => @declared[i].entry(i + 1))
-  found = findings.of_day(day, court.zone, rules, probed, around, ledger)
-  uncorrected = findings.uncorrected(day, court.zone, rules, probed, around, ledger)
+  found = findings.of_day(day, court.time_zone, rules, probed, around, ledger)
+  uncorrected = findings.uncorrected(day, court.time_zone, rules, probed, around, ledger)
   wording.of_findings(court, date, rules, found, uncorrected)
 }
 

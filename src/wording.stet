@@ -15,7 +15,7 @@ pub fn preview_heading(spacing: Size?) -> Text {
 }
 
 pub fn statement_heading(
-  court: Zone,
+  time_zone: Zone,
   date: time.Date,
   inventory: Str,
   at: Instant,
@@ -24,13 +24,13 @@ pub fn statement_heading(
 ) -> Text {
   """
     {archive.title(date, 0)}
-      Issued {signed(court, at, user)}
+      Issued {signed(time_zone, at, user)}
       {archive.inventory_label}{inventory}{spacing_line(spacing)}
     """
 }
 
 pub fn amendment_heading(
-  court: Zone,
+  time_zone: Zone,
   date: time.Date,
   number: Int,
   previous_checksum: Str,
@@ -41,7 +41,7 @@ pub fn amendment_heading(
   previous = if number == 1 { "the original statement" } else { "amendment {number - 1}" }
   """
     {archive.title(date, number)}
-      Issued {signed(court, made.at, made.user)}
+      Issued {signed(time_zone, made.at, made.user)}
       Reason: {made.reason}
       {archive.inventory_label}{inventory}
       Takes the place of {previous}, whose SHA-256 is {previous_checksum}{spacing_line(spacing)}
@@ -55,8 +55,8 @@ fn spacing_line(spacing: Size?) -> Text {
     + "A shorter outage, or a shorter recovery, may have gone unseen."
 }
 
-fn signed(court: Zone, at: Instant, user: Int) -> Text {
-  "{calendar.show(court, at)} by user {user}"
+fn signed(time_zone: Zone, at: Instant, user: Int) -> Text {
+  "{calendar.show(time_zone, at)} by user {user}"
 }
 
 // The same facts always give the same text, which is how the need for an amendment is noticed. So
@@ -70,8 +70,8 @@ pub fn of_findings(
 ) -> Text {
   var sections: List<Text> = [
     section("Day", [
-      "Court: {court.court}",
-      "Date: {date} in {court.zone_name}, {length(found.day.size())}",
+      "Court: {court.name}",
+      "Date: {date} in {court.time_zone_name}, {length(found.day.size())}",
     ]),
     result_sections(found, uncorrected),
     section(
@@ -82,19 +82,19 @@ pub fn of_findings(
     ),
     section(
       "Outages",
-      found.outages.flat_map(outage => incident(court.zone, outage, "failed", found.entries)),
+      found.outages.flat_map(outage => incident(court.time_zone, outage, "failed", found.entries)),
     ),
     section(
       "Unobserved periods",
-      found.gaps.flat_map(gap => incident(court.zone, gap, "unobserved", found.entries)),
+      found.gaps.flat_map(gap => incident(court.time_zone, gap, "unobserved", found.entries)),
     ),
   ]
 
-  if not rules.controls.is_empty() { sections.push(set_aside_section(court.zone, found)) }
+  if not rules.controls.is_empty() { sections.push(set_aside_section(court.time_zone, found)) }
   sections.append([
     section(
       entries_title,
-      found.entries.flat_map(entry => entry_on_day(court.zone, entry, rules, found.entries)),
+      found.entries.flat_map(entry => entry_on_day(court.time_zone, entry, rules, found.entries)),
     ),
     section("Services", found.services.map(((name, totals)) => "{name}: {in_brief(totals)}")),
     section(
@@ -117,9 +117,9 @@ fn threshold_lines(threshold: Threshold, found: Assessment) -> List<Text> {
   ]
 }
 
-fn set_aside_section(court: Zone, found: Findings) -> Text {
+fn set_aside_section(time_zone: Zone, found: Findings) -> Text {
   section("Failures set aside", found.set_aside.map(period => {
-    "{period.component}: {calendar.show_span(court, period.span)}, {length(period.span.size())}"
+    "{period.component}: {calendar.show_span(time_zone, period.span)}, {length(period.span.size())}"
   }))
 }
 
@@ -170,9 +170,9 @@ fn section(title: Str, lines: [Text]) -> Text {
   "{title}\n{lines.map(line => "  {line}\n").join("")}"
 }
 
-fn incident(court: Zone, it: Incident, condition: Str, declared: [Entry]) -> List<Text> {
+fn incident(time_zone: Zone, it: Incident, condition: Str, declared: [Entry]) -> List<Text> {
   var lines: List<Text> = [
-    "{calendar.show_span(court, it.span)}, {length(it.span.size())}",
+    "{calendar.show_span(time_zone, it.span)}, {length(it.span.size())}",
     "  services: {it.services.join(", ")}",
     "  {condition} components: {it.components.join(", ")}",
   ]
@@ -186,8 +186,8 @@ fn incident(court: Zone, it: Incident, condition: Str, declared: [Entry]) -> Lis
 // writes can never be reworded.
 const entries_title = "Entries by staff"
 
-pub fn of_entries(court: Zone, all: [Entry]) -> Text {
-  section(entries_title, all.flat_map(entry => entry_lines(court, entry)))
+pub fn of_entries(time_zone: Zone, all: [Entry]) -> Text {
+  section(entries_title, all.flat_map(entry => entry_lines(time_zone, entry)))
 }
 
 fn entry_title(entry: Entry) -> Text {
@@ -197,19 +197,19 @@ fn entry_title(entry: Entry) -> Text {
   }
 }
 
-fn entry_lines(court: Zone, entry: Entry) -> List<Text> {
+fn entry_lines(time_zone: Zone, entry: Entry) -> List<Text> {
   var lines: List<Text> = [
-    "{entry_title(entry)}: {calendar.show_span(court, entry.span)}",
-    "  declared {signed(court, entry.made.at, entry.made.user)}: {entry.made.reason}",
+    "{entry_title(entry)}: {calendar.show_span(time_zone, entry.span)}",
+    "  declared {signed(time_zone, entry.made.at, entry.made.user)}: {entry.made.reason}",
   ]
 
   if entry.ended is some(Ending { until, made }) {
-    lines.push("  ENDED {signed(court, made.at, made.user)}: {made.reason}")
-    lines.push("  its new end is {calendar.show(court, until)}")
+    lines.push("  ENDED {signed(time_zone, made.at, made.user)}: {made.reason}")
+    lines.push("  its new end is {calendar.show(time_zone, until)}")
   }
 
   if entry.withdrawn is some(withdrawn) {
-    lines.push("  WITHDRAWN {signed(court, withdrawn.at, withdrawn.user)}: {withdrawn.reason}")
+    lines.push("  WITHDRAWN {signed(time_zone, withdrawn.at, withdrawn.user)}: {withdrawn.reason}")
   }
 
   lines
@@ -217,11 +217,11 @@ fn entry_lines(court: Zone, entry: Entry) -> List<Text> {
 
 // The titles of the entries whose declaration, ending or withdrawal is in these findings, but isn't
 // in the ledger.
-pub fn lost_entries(issued: Str, court: Zone, ledger: [Entry]) -> List<Text> {
+pub fn lost_entries(issued: Str, time_zone: Zone, ledger: [Entry]) -> List<Text> {
   listed = listed_in(issued)
   titles = Set.of(listed.map(line => line.title))
   still_there = ledger.filter(entry => titles.has(entry_title(entry)))
-  kept = Set.of(listed_in("\n{of_entries(court, still_there)}"))
+  kept = Set.of(listed_in("\n{of_entries(time_zone, still_there)}"))
   Set.of(listed.filter(line => not kept.has(line)).map(line => line.title)).keys()
 }
 
@@ -249,8 +249,8 @@ fn listed_in(text: Str) -> List<Listed> {
 // The very end of the year 9999 has no date in UTC, so it's compared as it's written.
 fn in_utc(shown: Str) -> Text { time.parse(shown).map(moment => "{moment}") else shown }
 
-fn entry_on_day(court: Zone, entry: Entry, rules: Rules, declared: [Entry]) -> List<Text> {
-  var lines = entry_lines(court, entry)
+fn entry_on_day(time_zone: Zone, entry: Entry, rules: Rules, declared: [Entry]) -> List<Text> {
+  var lines = entry_lines(time_zone, entry)
   if entry.is_excused(rules) {
     limit = if entry.ended is none { "" } else { ", but only until its new end" }
     lines.push("  excused, so this time doesn't count toward the thresholds{limit}")

@@ -76,7 +76,7 @@ test "an entry that lasts for all time isn't taken for lost" {
 test "a day's findings are written out in full" {
   court = config.parse(example, tzdata.load, Moment.epoch())
   date = time.Date { year: 2027, month: 1, day: 6 }
-  day = calendar.day_span(court.zone, date) else panic("the date is in range")
+  day = calendar.day_span(court.time_zone, date) else panic("the date is in range")
   evidence: Evidence = Map.of_pairs([
     ("portal", down_for(day, 36_000, 37_800)),
     ("database-a", down_for(day, 36_900, 50_400)),
@@ -88,7 +88,7 @@ test "a day's findings are written out in full" {
 
   rules = Rules { ..court.rules[0], controls: [], margin_seconds: 0 }
   around = Around { failures: Map(), reach: day, states: Map() }
-  found = findings.of_day(day, court.zone, rules, evidence, around, [])
+  found = findings.of_day(day, court.time_zone, rules, evidence, around, [])
   expect of_findings(court, date, rules, found, none) == """
     Day
       Court: Tribunal de Justiça de Exemplo

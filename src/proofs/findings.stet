@@ -168,7 +168,7 @@ proof fn assessments_agree(facts: Facts, seconds: [Second]) {
   require seconds.size == facts.day.size()
   require every second, seen in seconds {
     seen.state == facts.filing(second)
-      and seen.clock == calendar.clock_time(facts.court, facts.day.from + second)
+      and seen.clock == calendar.clock_time(facts.time_zone, facts.day.from + second)
       and seen.is_excused
         == entries.is_excused_at(facts.ledger, facts.rules, facts.day.from + second)
   }
