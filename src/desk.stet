@@ -488,28 +488,28 @@ fn Desk.findings_text(self, date: time.Date, readings: Inventory, declared: List
   proved require calendar.day_span(@court.time_zone, date) == readings.span
 
   // A date is judged on its own seconds and rules, those entries, and each component's readings.
-  claim before describe(config, named, span, applied, probed, around, ledger) {
-    identical(config, @court)
+  claim before describe(court, named, facts) {
+    identical(court, @court)
       and named == date
-      and calendar.day_span(@court.time_zone, date) == span
-      and @court.rules_on(date) == applied
-      and ledger == declared
-      and (every name in applied.filing().components() {
-        probed.get(name) == readings.timeline(name, span)
+      and calendar.day_span(@court.time_zone, date) == facts.day
+      and identical(facts.time_zone, @court.time_zone)
+      and @court.rules_on(date) == facts.rules
+      and facts.ledger == declared
+      and (every name in facts.rules.filing().components() {
+        facts.probed.get(name) == readings.timeline(name, facts.day)
       })
-      and (every control in applied.controls {
-        around.failures.get(control.component) == readings.failures(control.component)
+      and (every control in facts.rules.controls {
+        facts.around.failures.get(control.component) == readings.failures(control.component)
       })
-      and around.reach == reach_of(readings, applied)
-      and every name in applied.control_components() {
-        around.states.get(name) == readings.timeline(name, around.reach)
+      and facts.around.reach == reach_of(readings, facts.rules)
+      and every name in facts.rules.control_components() {
+        facts.around.states.get(name) == readings.timeline(name, facts.around.reach)
       }
   }
 
   claim if succeeds { describe returned result }
 
   (court, rules) = (@court, @rules_on(date))
-
   background.compute(() => {
     day = readings.span
     probed = evidence_of(readings, rules.filing().components(), day)
@@ -523,7 +523,14 @@ fn Desk.findings_text(self, date: time.Date, readings: Inventory, declared: List
       states: evidence_of(readings, rules.control_components(), reach),
     }
 
-    describe(court, date, day, rules, probed, around, declared)
+    describe(court, date, Facts {
+      day,
+      time_zone: court.time_zone,
+      rules,
+      probed: Frozen.of(probed),
+      around: Frozen.of(around),
+      ledger: declared,
+    })
   })
 }
 
@@ -535,31 +542,14 @@ fn evidence_of(readings: Inventory, components: Set<Text>, span: Span) -> Eviden
   evidence
 }
 
-fn describe(
-  court: Config,
-  date: time.Date,
-  day: Span,
-  rules: Rules,
-  probed: Evidence,
-  around: Around,
-  ledger: [Entry],
-) -> Text {
+fn describe(court: Config, date: time.Date, facts: Facts) -> Text {
   claim before wording.of_findings(_, _, _, shown, shown_alone) {
-    findings.reports(shown, Facts {
-      day,
-      time_zone: court.time_zone,
-      rules,
-      probed,
-      around,
-      ledger,
-    })
-      and shown == findings.of_day(day, court.time_zone, rules, probed, around, ledger)
-      and shown_alone == findings.uncorrected(day, court.time_zone, rules, probed, around, ledger)
+    findings.reports(shown, facts)
+      and shown == findings.of_day(facts)
+      and shown_alone == findings.uncorrected(facts)
   }
 
   claim wording.of_findings returned result
 
-  found = findings.of_day(day, court.time_zone, rules, probed, around, ledger)
-  uncorrected = findings.uncorrected(day, court.time_zone, rules, probed, around, ledger)
-  wording.of_findings(court, date, rules, found, uncorrected)
+  wording.of_findings(court, date, facts.rules, findings.of_day(facts), findings.uncorrected(facts))
 }

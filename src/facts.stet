@@ -1,5 +1,6 @@
-// What a day's findings have to say, second by second. Only claims use this. It calls none of the
-// code that works the findings out, apart from the court's clock.
+// What a day is judged by, and what its findings have to say, second by second. Only claims use the
+// functions here. They call none of the code that works the findings out, apart from the court's
+// clock.
 import zone { Zone }
 import ./calendar
 import ./config { Rules }
@@ -10,13 +11,14 @@ import ./stretches
 import ./thresholds { Threshold, Verdict }
 import ./timelines { Span }
 
-// All that a day is judged by. `probed` has the services' components for the day.
-pub spec data Facts {
+// All that a day is judged by. `probed` has the services' components for the day. The large parts
+// are shared, since a corrected day is judged again with another ledger.
+pub data Facts {
   day: Span,
   time_zone: Zone,
   rules: Rules,
-  probed: Evidence,
-  around: Around,
+  probed: Frozen<Evidence>,
+  around: Frozen<Around>,
   ledger: [Entry],
 }
 
@@ -404,12 +406,17 @@ proof fn need_only_gains_doubt(facts: Facts, need: Need, second: Int) {
   }
 }
 
+// Whether these are the earlier facts, once this maintenance has been declared.
+pub spec fn Facts.adds_maintenance(self, before: Facts, entry: Entry) -> Bool {
+  entry.kind is :maintenance
+    and @ledger == before.ledger + [entry]
+    and identical(self, Facts { ..before, ledger: @ledger })
+}
+
 // Declaring maintenance hides no outage. It takes nothing from the thresholds that had happened by
 // then, and nothing at all if the maintenance had already begun.
-pub proof fn maintenance_takes_nothing_back(before: Facts, entry: Entry) {
-  require entry.kind is :maintenance
-
-  spec after = Facts { ..before, ledger: before.ledger + [entry] }
+pub proof fn maintenance_takes_nothing_back(before: Facts, after: Facts, entry: Entry) {
+  require after.adds_maintenance(before, entry)
   claim every second in 0..before.day.size() { after.filing(second) == before.filing(second) }
   claim every threshold in before.rules.thresholds {
     every second in 0..before.day.size() {
@@ -426,7 +433,7 @@ pub proof fn maintenance_takes_nothing_back(before: Facts, entry: Entry) {
       after.state(service.need, second) == before.state(service.need, second)
     }
   } by {
-    maintenance_hides_nothing(before, entry, service.need, second)
+    maintenance_hides_nothing(before, after, entry, service.need, second)
   }
 
   if entry.span.from <= entry.made.at {
@@ -440,36 +447,44 @@ pub proof fn maintenance_takes_nothing_back(before: Facts, entry: Entry) {
   }
 }
 
-proof fn maintenance_hides_nothing(before: Facts, entry: Entry, need: Need, second: Int) {
-  require entry.kind is :maintenance
-
-  spec after = Facts { ..before, ledger: before.ledger + [entry] }
+proof fn maintenance_hides_nothing(
+  before: Facts,
+  after: Facts,
+  entry: Entry,
+  need: Need,
+  second: Int,
+) {
+  require after.adds_maintenance(before, entry)
   claim after.state(need, second) == before.state(need, second)
 
   if need is :at_least(_, parts) {
     prove every part in parts { after.state(part, second) == before.state(part, second) } by {
-      maintenance_hides_nothing(before, entry, part, second)
+      maintenance_hides_nothing(before, after, entry, part, second)
     }
   }
 
   if need is :component(name) and before.rules.control_of(name) is some(control) {
     prove every near: Int { after.holds(control, near) == before.holds(control, near) } by {
-      maintenance_leaves_controls(before, entry, control, near)
+      maintenance_leaves_controls(before, after, entry, control, near)
     }
 
     prove every near: Int { after.could_see(name, near) == before.could_see(name, near) }
   }
 }
 
-proof fn maintenance_leaves_controls(before: Facts, entry: Entry, control: Need, second: Int) {
-  require entry.kind is :maintenance
-
-  spec after = Facts { ..before, ledger: before.ledger + [entry] }
+proof fn maintenance_leaves_controls(
+  before: Facts,
+  after: Facts,
+  entry: Entry,
+  control: Need,
+  second: Int,
+) {
+  require after.adds_maintenance(before, entry)
   claim after.holds(control, second) == before.holds(control, second)
 
   if control is :at_least(_, parts) {
     prove every part in parts { after.holds(part, second) == before.holds(part, second) } by {
-      maintenance_leaves_controls(before, entry, part, second)
+      maintenance_leaves_controls(before, after, entry, part, second)
     }
   }
 }

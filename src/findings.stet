@@ -1,9 +1,7 @@
 // Works out a day's facts from the evidence and the court's rules.
 part proofs/findings
 
-import zone { Zone }
 import ./calendar
-import ./config { Rules }
 import ./controls { Around }
 import ./entries { Entry }
 import ./facts { Facts }
@@ -64,9 +62,10 @@ pub spec fn assesses(found: Assessment, facts: Facts, threshold: Threshold) -> B
     and found.verdict == facts.verdict_of(threshold)
 }
 
-pub spec fn touches(entry: Entry, day: Span, rules: Rules, reach: Span) -> Bool {
-  is_of_control = entry.kind is :correction(fact) and rules.control_components().has(fact.component)
-  span = if is_of_control { reach } else { day }
+pub spec fn touches(entry: Entry, facts: Facts) -> Bool {
+  is_of_control =
+    entry.kind is :correction(fact) and facts.rules.control_components().has(fact.component)
+  span = if is_of_control { facts.around.reach } else { facts.day }
   entry.span.from < entry.span.until
     and span.from < span.until
     and entry.span.from < span.until
@@ -94,38 +93,32 @@ pub spec fn reports(found: Findings, facts: Facts) -> Bool {
     and found.verdict == facts.verdict()
 }
 
-pub fn of_day(
-  day: Span,
-  time_zone: Zone,
-  rules: Rules,
-  probed: Evidence,
-  around: Around,
-  ledger: [Entry],
-) -> Findings {
-  claim result.totals.available + result.totals.unavailable + result.totals.unobserved == day.size()
+pub fn of_day(facts: Facts) -> Findings {
+  claim result.totals.available + result.totals.unavailable + result.totals.unobserved
+    == facts.day.size()
   claim result.outages.sum(outage => outage.span.size()) == result.totals.unavailable
   claim result.gaps.sum(gap => gap.span.size()) == result.totals.unobserved
 
-  spec facts = Facts { day, time_zone, rules, probed, around, ledger }
   claim reports(result, facts)
   claim every name: Text {
-    every second in 0..day.size() {
-      is_listed(result.set_aside, name, day.from + second) == facts.is_set_aside(name, second)
+    every second in 0..facts.day.size() {
+      is_listed(result.set_aside, name, facts.day.from + second) == facts.is_set_aside(name, second)
     }
   }
 
-  claim every service in rules.services {
+  claim every service in facts.rules.services {
     any named in result.services { named.0 == service.name }
   }
 
   claim every named in result.services {
-    any service in rules.services {
+    any service in facts.rules.services {
       service.name == named.0 and sums_up(named.1, facts, service.need)
     }
   }
 
-  claim result.entries == ledger.filter(entry => touches(entry, day, rules, around.reach))
+  claim result.entries == facts.ledger.filter(entry => touches(entry, facts))
 
+  Facts { day, time_zone, rules, probed, around, ledger } = facts
   corrected_around = Around {
     failures: around.failures,
     reach: around.reach,
@@ -142,7 +135,7 @@ pub fn of_day(
 
   proof backing_agrees(facts, corrected_around)
 
-  aside = set_aside(day, rules, probed, evidence, ledger)
+  aside = set_aside(facts, evidence)
   proof set_aside_agrees(facts, evidence)
 
   filing = timelines.of_service(rules.filing(), evidence, day)
@@ -179,80 +172,53 @@ pub fn of_day(
 }
 
 // What the probes showed by themselves, or none if staff haven't corrected this day.
-pub fn uncorrected(
-  day: Span,
-  time_zone: Zone,
-  rules: Rules,
-  probed: Evidence,
-  around: Around,
-  ledger: [Entry],
-) -> Findings? {
-  claim (result is none) == every entry in ledger {
-    entry.kind is :maintenance
-      or entry.withdrawn is not none
-      or not touches(entry, day, rules, around.reach)
+pub fn uncorrected(facts: Facts) -> Findings? {
+  claim (result is none) == every entry in facts.ledger {
+    entry.kind is :maintenance or entry.withdrawn is not none or not touches(entry, facts)
   }
 
   // Maintenance is excused here just as it is in the corrected result.
   claim if result is some(found) {
     reports(found, Facts {
-      day,
-      time_zone,
-      rules,
-      probed,
-      around,
-      ledger: ledger.filter(entry => entry.kind is :maintenance),
+      ..facts,
+      ledger: facts.ledger.filter(entry => entry.kind is :maintenance),
     })
   }
 
-  control_components = rules.control_components()
-  is_corrected = ledger.any(entry => {
+  control_components = facts.rules.control_components()
+  is_corrected = facts.ledger.any(entry => {
     entry.kind is :correction(_)
       and entry.withdrawn is none
-      and entry.bears_on(day, control_components, around.reach)
+      and entry.bears_on(facts.day, control_components, facts.around.reach)
   })
 
   if not is_corrected { return none }
-  of_day(
-    day,
-    time_zone,
-    rules,
-    probed,
-    around,
-    ledger.filter(entry => entry.kind is not :correction(_)),
-  )
+  of_day(Facts { ..facts, ledger: facts.ledger.filter(entry => entry.kind is not :correction(_)) })
 }
 
 // The seconds in which `evidence` differs from what it would be with no controls.
-fn set_aside(
-  day: Span,
-  rules: Rules,
-  probed: Evidence,
-  evidence: Evidence,
-  ledger: [Entry],
-) -> List<SetAside> {
+fn set_aside(facts: Facts, evidence: Evidence) -> List<SetAside> {
   claim every name: Text {
-    every second in 0..day.size() {
-      is_listed(result, name, day.from + second)
-        == (rules.control_of(name) is not none
-          and differs(day, probed, evidence, ledger, name, second))
+    every second in 0..facts.day.size() {
+      is_listed(result, name, facts.day.from + second)
+        == (facts.rules.control_of(name) is not none and differs(facts, evidence, name, second))
     }
   }
 
   var found = List<SetAside>()
-  for component, timeline in probed {
+  for component, timeline in facts.probed {
     invariant every name: Text {
-      every second in 0..day.size() {
-        is_listed(found, name, day.from + second)
+      every second in 0..facts.day.size() {
+        is_listed(found, name, facts.day.from + second)
           == (not _rest.has(name)
-            and rules.control_of(name) is not none
-            and differs(day, probed, evidence, ledger, name, second))
+            and facts.rules.control_of(name) is not none
+            and differs(facts, evidence, name, second))
       }
     }
 
-    if rules.control_of(component) is none { continue }
-    unchecked = entries.corrected(timeline, component, ledger, day)
-    found.append(differences(component, unchecked, evidence[component], day))
+    if facts.rules.control_of(component) is none { continue }
+    unchecked = entries.corrected(timeline, component, facts.ledger, facts.day)
+    found.append(differences(component, unchecked, evidence[component], facts.day))
   }
 
   found.sort_by(period => (period.span.from, period.component[..]))

@@ -1,6 +1,7 @@
 import time
 import tzdata
-import ./config { Service }
+import zone { Zone }
+import ./config { Rules, Service }
 
 fn sao_paulo() -> Zone {
   tzdata.load("America/Sao_Paulo") else panic("the zone is built in")
@@ -21,8 +22,19 @@ fn rules_with(threshold: Threshold) -> Rules {
   }
 }
 
-fn no_controls() -> Around {
-  Around { failures: Map(), reach: Span { from: 0, until: 0 }, states: Map() }
+// There are no controls.
+fn facts_of(day: Span, rules: Rules, probed: Evidence, ledger: [Entry] = []) -> Facts {
+  from ledger
+
+  around = Around { failures: Map(), reach: Span { from: 0, until: 0 }, states: Map() }
+  Facts {
+    day,
+    time_zone: sao_paulo(),
+    rules,
+    probed: Frozen.of(probed),
+    around: Frozen.of(around),
+    ledger,
+  }
 }
 
 type Moments = List<(State, State, State)> where it.size <= 40
@@ -34,14 +46,7 @@ test "a short day agrees with the spec's own words" (moments: Moments) {
     ("c", moments.map(m => m.2)),
   ])
   rules = rules_with(Threshold { from: 0, until: 86_400, seconds: 3 })
-  found = of_day(
-    Span { from: 500, until: 500 + moments.size },
-    sao_paulo(),
-    rules,
-    evidence,
-    no_controls(),
-    [],
-  )
+  found = of_day(facts_of(Span { from: 500, until: 500 + moments.size }, rules, evidence))
 
   var down = 0, unknown = 0
   for second, (a, b, c) in moments {
@@ -73,7 +78,7 @@ fn late_and_early(text: Str) -> List<Int> {
     ],
   }
 
-  found = of_day(day, sao_paulo(), rules, evidence, no_controls(), [])
+  found = of_day(facts_of(day, rules, evidence))
   found.assessments.map(((_, assessment)) => Int(assessment.unavailable))
 }
 
@@ -85,10 +90,11 @@ test "a threshold's hours follow the court's clock when it changes" {
 // A few seconds from midnight in São Paulo, in which only `a` is ever in doubt.
 const midnight = 10_800
 
-fn day_of(a: [State]) -> Span { Span { from: midnight, until: midnight + a.size } }
+fn short_day(a: [State], rules: Rules, ledger: [Entry] = []) -> Facts {
+  from ledger
 
-fn evidence_of(a: [State]) -> Evidence {
-  Map.of_pairs([("a", copy a), ("b", List.filled(a.size, State.available))])
+  probed: Evidence = Map.of_pairs([("a", copy a), ("b", List.filled(a.size, State.available))])
+  facts_of(Span { from: midnight, until: midnight + a.size }, rules, probed, ledger)
 }
 
 // An entry for these seconds after midnight, which was made well before them.
@@ -101,8 +107,7 @@ fn entry_of(kind: entries.Kind, from: u8, until: u8) -> Entry {
 fn verdict_of_two(first: State, second: State) -> Verdict {
   var rules = rules_with(Threshold { from: 0, until: 1, seconds: 1 })
   rules.thresholds.push(Threshold { from: 1, until: 2, seconds: 1 })
-  a = [first, second]
-  of_day(day_of(a), sao_paulo(), rules, evidence_of(a), no_controls(), []).verdict
+  of_day(short_day([first, second], rules)).verdict
 }
 
 test verdict_of_two {
@@ -116,9 +121,7 @@ test verdict_of_two {
 test "unobserved time in excused maintenance can't leave the verdict open" {
   a: List<State> = [:unobserved, :unavailable, :available]
   rules = rules_with(Threshold { from: 0, until: 3, seconds: 1 })
-  found = of_day(day_of(a), sao_paulo(), rules, evidence_of(a), no_controls(), [
-    entry_of(:maintenance, 0, 2),
-  ])
+  found = of_day(short_day(a, rules, [entry_of(:maintenance, 0, 2)]))
   expect found.assessments[0].1
     == Assessment { unavailable: 0, unobserved: 0, verdict: :not_reached }
   expect found.totals == Totals { available: 1, unavailable: 1, unobserved: 1 }
@@ -131,9 +134,8 @@ test "the probes' own result leaves out corrections, but not excused maintenance
     entry_of(:maintenance, 0, 1),
     entry_of(:correction(entries.Correction { component: "a", state: :unavailable }), 1, 2),
   ]
-  expect of_day(day_of(a), sao_paulo(), rules, evidence_of(a), no_controls(), ledger).verdict
-    == :reached
+  expect of_day(short_day(a, rules, ledger)).verdict == :reached
 
-  alone = uncorrected(day_of(a), sao_paulo(), rules, evidence_of(a), no_controls(), ledger)
+  alone = uncorrected(short_day(a, rules, ledger))
   expect alone?.verdict == :not_reached and alone?.totals.unavailable == 1
 }

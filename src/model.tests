@@ -6,6 +6,7 @@ import tzdata
 import ./config { Control, Rules, Service }
 import ./controls
 import ./entries { Correction, Ending, Entry, Signature }
+import ./facts { Facts }
 import ./findings
 import ./needs { Evidence, State }
 import ./thresholds { Threshold }
@@ -356,9 +357,16 @@ fn Day.written(self) -> Text {
   }
 
   ledger = List.filled_by(@declared.size, i => @declared[i].entry(i + 1))
-  found = findings.of_day(day, court.time_zone, rules, probed, around, ledger)
-  uncorrected = findings.uncorrected(day, court.time_zone, rules, probed, around, ledger)
-  wording.of_findings(court, date, rules, found, uncorrected)
+  facts = Facts {
+    day,
+    time_zone: court.time_zone,
+    rules,
+    probed: Frozen.of(probed),
+    around: Frozen.of(around),
+    ledger,
+  }
+
+  wording.of_findings(court, date, rules, findings.of_day(facts), findings.uncorrected(facts))
 }
 
 fn section(text: Str, title: Str) -> List<Text>? {

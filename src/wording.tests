@@ -1,5 +1,6 @@
 import tzdata
 import ./controls { Around }
+import ./facts { Facts }
 import ./needs { Evidence }
 import ./timelines { Span }
 
@@ -77,7 +78,7 @@ test "a day's findings are written out in full" {
   court = config.parse(example, tzdata.load, Moment.epoch())
   date = time.Date { year: 2027, month: 1, day: 6 }
   day = calendar.day_span(court.time_zone, date) else panic("the date is in range")
-  evidence: Evidence = Map.of_pairs([
+  probed: Evidence = Map.of_pairs([
     ("portal", down_for(day, 36_000, 37_800)),
     ("database-a", down_for(day, 36_900, 50_400)),
     ("database-b", down_for(day, 37_000, 39_601)),
@@ -88,7 +89,15 @@ test "a day's findings are written out in full" {
 
   rules = Rules { ..court.rules[0], controls: [], margin_seconds: 0 }
   around = Around { failures: Map(), reach: day, states: Map() }
-  found = findings.of_day(day, court.time_zone, rules, evidence, around, [])
+  found = findings.of_day(Facts {
+    day,
+    time_zone: court.time_zone,
+    rules,
+    probed: Frozen.of(probed),
+    around: Frozen.of(around),
+    ledger: [],
+  })
+
   expect of_findings(court, date, rules, found, none) == """
     Day
       Court: Tribunal de Justiça de Exemplo

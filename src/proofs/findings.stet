@@ -71,20 +71,13 @@ proof fn backing_agrees(facts: Facts, around: Around) {
   }
 }
 
-spec fn differs(
-  day: Span,
-  probed: Evidence,
-  evidence: Evidence,
-  ledger: [Entry],
-  name: Text,
-  second: Int,
-) -> Bool {
-  probed.has(name)
+spec fn differs(facts: Facts, evidence: Evidence, name: Text, second: Int) -> Bool {
+  facts.probed.has(name)
     and needs.component_state(evidence, name, second) != entries.corrected_at(
-      needs.component_state(probed, name, second),
+      needs.component_state(facts.probed, name, second),
       name,
-      ledger,
-      day.from + second,
+      facts.ledger,
+      facts.day.from + second,
     )
 }
 
@@ -93,8 +86,7 @@ proof fn set_aside_agrees(facts: Facts, evidence: Evidence) {
   require every _, timeline in facts.probed { timeline.size == facts.day.size() }
   claim every name: Text {
     every second in 0..facts.day.size() {
-      facts.is_set_aside(name, second)
-        == differs(facts.day, facts.probed, evidence, facts.ledger, name, second)
+      facts.is_set_aside(name, second) == differs(facts, evidence, name, second)
     }
   } by {
     entries.correction_overrides(name, facts.ledger, facts.day.from + second)
