@@ -5,14 +5,13 @@ import ./archive { Archive, Document }
 import ./background
 import ./calendar
 import ./config { Config, Line, Rules }
-import ./controls { Around }
+import ./day_readings { DayReadings }
 import ./entries { Entry, Signature }
 import ./facts { Facts }
 import ./findings
 import ./inventory { Inventories, Inventory, Scope }
 import ./journal { Journal }
 import ./ledger { Ledger }
-import ./needs { Evidence }
 import ./probes
 import ./protocol { Answer, Declaration, Refusal, Reply, Request, refusal }
 import ./tenure { Tenure }
@@ -69,8 +68,8 @@ fn Desk.answer(self, request: Request, user: Int) -> Answer {
   // The readings that it was judged on are all of the day's, and were kept first.
   claim before Archive.issue(_, date, _, _) {
     last Desk.findings_text(_, _, readings, _) returned _
-      and (any Desk.readings(_, day, only) returned found {
-        found.0 == readings and day == date and only is none
+      and (any day_readings.gather(_, _, day, only) returned found {
+        found == readings and day == date and only is none
       })
       and Desk.keep(_, date, readings) returned _
   }
@@ -175,15 +174,16 @@ fn Desk.preview(self, date: time.Date) -> Answer {
     judged == date
       and last Ledger.entries returned declared
       and @court.rules_on(date) is some(rules)
-      and any Desk.readings(_, day, only) returned found {
-        found.0 == readings
+      and any day_readings.gather(_, _, day, only) returned found {
+        found == readings
           and day == date
           and only == rules.filing().components().union(rules.control_components())
       }
   }
 
-  _ = @day_span(date)  // A date that's out of range is refused as that, whatever its rules.
-  (readings, _) = @readings(date, only: @rules_on(date).components())
+  // A date that's out of range is refused as that, whatever its rules.
+  _ = day_readings.day_span(@court, date)
+  readings = day_readings.gather(@journal, @court, date, only: @rules_on(date).components())
   found = @findings_text(date, readings, @ledger.entries())
   Answer { text: "{wording.preview_heading(@spacing(date, readings))}\n\n{found}" }
 }
@@ -199,8 +199,8 @@ fn Desk.statement(self, date: time.Date, user: Int) -> Answer {
 }
 
 fn Desk.warning(self, date: time.Date, latest: Document) -> Text? {
-  (readings, scope) = @readings(date)
-  declared = match @check_records(date, latest, readings, scope) {
+  readings = day_readings.gather(@journal, @court, date)
+  declared = match @check_records(date, latest, readings) {
     :intact(all) => all
     :lost(advice) => return advice
   }
@@ -212,21 +212,21 @@ fn Desk.warning(self, date: time.Date, latest: Document) -> Text? {
 // The ledger's entries, if all that a document rests on is still there, or else what to restore.
 type Records = intact(List<Entry>) | lost(Text)
 
-fn Desk.check_records(
-  self,
-  date: time.Date,
-  document: Document,
-  readings: Inventory,
-  scope: Scope,
-) -> Records {
+fn Desk.check_records(self, date: time.Date, document: Document, readings: DayReadings) -> Records {
   claim if succeeds and result is :intact(declared) {
     last Ledger.entries returned declared
-      and Desk.lost_readings(_, date, document, readings, scope) returned none
+      and Desk.lost_readings(_, date, document, readings) returned none
       and Desk.lost_entries(_, date, document, declared) returned none
   }
 
-  of_readings = @lost_readings(date, document, readings, scope)
-  declared = @ledger.entries() catch e { return :lost(of_readings else fail e) }
+  of_readings = @lost_readings(date, document, readings)
+  declared = @ledger.entries() catch e {
+    // A ledger that can't be used mustn't hide lost readings. Other requests report the ledger, but
+    // only this check reports them.
+    if of_readings is some(advice) { return :lost(advice) }
+    fail e
+  }
+
   match (of_readings, @lost_entries(date, document, declared)) {
     (none, none) => :intact(declared)
     (some(advice), none) | (none, some(advice)) => :lost(advice)
@@ -249,33 +249,30 @@ fn Desk.lost_entries(self, date: time.Date, document: Document, declared: List<E
 }
 
 // Says what to restore, if the document rests on a reading that the day no longer has.
-fn Desk.lost_readings(
-  self,
-  date: time.Date,
-  document: Document,
-  readings: Inventory,
-  scope: Scope,
-) -> Text? {
+fn Desk.lost_readings(self, date: time.Date, document: Document, readings: DayReadings) -> Text? {
   claim if succeeds and result is none and document.inventory() is some(cited) {
-    Inventory.checksum(readings) returned cited or any split(earlier, used) returned parts {
-      Inventories.load(_, date, cited) returned earlier
-        and used == scope
-        and (any lost_between(had, later) returned lost {
-          lost.is_empty() and had == parts.0 and later == readings
-        })
-        and any lost_between(had, later) returned lost {
-          lost.is_empty() and had == parts.1 and Journal.reread(_, had) returned later
-        }
-    }
+    Inventory.checksum(readings.inventory) returned cited
+      or any split(earlier, day, scope) returned parts {
+        Inventories.load(_, date, cited) returned earlier
+          and day == readings.day()
+          and scope == readings.scope
+          and (any lost_between(had, later) returned lost {
+            lost.is_empty() and had == parts.inside and later == readings.inventory
+          })
+          and any lost_between(had, later) returned lost {
+            lost.is_empty() and had == parts.outside and Journal.reread(_, had) returned later
+          }
+      }
   }
 
   checksum = try document.inventory()
-  if checksum == background.compute(() => readings.checksum()) { return none }
+  if checksum == background.compute(() => readings.inventory.checksum()) { return none }
 
   // If the controls, the margin or the time zone have changed, the day's scope may not have all
   // that the document rests on. Only the rest is read afresh, so what's judged is what's checked.
-  (inside, outside) = split(@inventories.load(date, checksum), scope)
-  lost = lost_between(inside, readings) + lost_between(outside, @journal.reread(outside))
+  parts = split(@inventories.load(date, checksum), readings.day(), readings.scope)
+  lost = lost_between(parts.inside, readings.inventory)
+    + lost_between(parts.outside, @journal.reread(parts.outside))
 
   if lost.is_empty() { return none }
   files = Set.of(lost)
@@ -284,12 +281,19 @@ fn Desk.lost_readings(
   "readings have been lost or damaged since {date} was last issued, so restore {files}"
 }
 
-fn split(earlier: Inventory, scope: Scope) -> (Inventory, Inventory) {
+// An earlier inventory's readings, by whether they're in the day's scope as it is now.
+data Parts { inside: Inventory, outside: Inventory }
+
+fn split(earlier: Inventory, day: Span, scope: Scope) -> Parts {
   claim if succeeds {
-    result == (earlier.part(scope, true), earlier.part(scope, false))
+    result.inside == earlier.part(day, scope, true)
+      and result.outside == earlier.part(day, scope, false)
   }
 
-  background.compute(() => (earlier.part(scope, true), earlier.part(scope, false)))
+  background.compute(() => Parts {
+    inside: earlier.part(day, scope, true),
+    outside: earlier.part(day, scope, false),
+  })
 }
 
 fn lost_between(earlier: Inventory, later: Inventory) -> List<inventory.Source> {
@@ -299,9 +303,9 @@ fn lost_between(earlier: Inventory, later: Inventory) -> List<inventory.Source> 
 }
 
 // Makes the readings and their inventory durable, and returns its checksum for a document to cite.
-fn Desk.keep(self, date: time.Date, readings: Inventory) -> Text {
-  @journal.sync(readings)
-  @inventories.keep(date, readings)
+fn Desk.keep(self, date: time.Date, readings: DayReadings) -> Text {
+  @journal.sync(readings.inventory)
+  @inventories.keep(date, readings.inventory)
 }
 
 fn Desk.issue_statement(self, date: time.Date, user: Int) -> Answer {
@@ -310,9 +314,9 @@ fn Desk.issue_statement(self, date: time.Date, user: Int) -> Answer {
   claim before Archive.issue(_, _, _, _) {
     calendar.day_span(@court.time_zone, date) is some(day)
       and @court.rules_on(date) is some(rules)
-      and last Desk.readings(_, date, _) returned found
+      and last day_readings.gather(_, _, date, _) returned readings
       and any now returned at {
-        at >= day.until + rules.margin_seconds and at >= found.1.reach.until
+        at >= day.until + rules.margin_seconds and at >= readings.scope.reach.until
       }
   }
 
@@ -324,8 +328,8 @@ fn Desk.issue_statement(self, date: time.Date, user: Int) -> Answer {
   }
 
   asked = now()
-  (readings, scope) = @readings(date)
-  @check_settled(date, scope, asked)
+  readings = day_readings.gather(@journal, @court, date)
+  @check_settled(date, readings.scope, asked)
   document = Document {
     findings: @findings_text(date, readings, @ledger.entries()),
     heading: wording.statement_heading(
@@ -362,9 +366,8 @@ fn Desk.amend(self, date: time.Date, made: Signature) -> Answer {
     last Archive.documents(_, date) returned issued
       and issued.last() is some(latest)
       and last Desk.findings_text(_, date, readings, declared) returned _
-      and (any Desk.lost_readings(_, day, document, checked, scope) returned none {
-        (day, document, checked) == (date, latest, readings) and @is_scope_of(date, readings, scope)
-      })
+      and readings.are_of(@court, date)
+      and Desk.lost_readings(_, date, latest, readings) returned none
       and Desk.lost_entries(_, date, latest, declared) returned none
   }
 
@@ -380,11 +383,14 @@ fn Desk.amend(self, date: time.Date, made: Signature) -> Answer {
 
   // The readings and the entries that are checked are the ones that are judged.
   asked = now()
-  (readings, scope) = @readings(date)
+  readings = day_readings.gather(@journal, @court, date)
 
   // The margin may have been added or lengthened since the statement waited for it.
-  if not scope.control_components.is_empty() { @check_settled(date, scope, asked) }
-  declared = match @check_records(date, latest, readings, scope) {
+  if not readings.scope.control_components.is_empty() {
+    @check_settled(date, readings.scope, asked)
+  }
+
+  declared = match @check_records(date, latest, readings) {
     :intact(all) => all
     :lost(advice) => fail refusal(advice)
   }
@@ -417,75 +423,19 @@ fn now() -> Instant {
   Instant.of(Clock.now().seconds()) else fail refusal("the recorder's date is out of range")
 }
 
-fn Desk.day_span(self, date: time.Date) -> Span {
-  calendar.day_span(@court.time_zone, date) else fail refusal("{date} is out of range")
-}
-
-spec fn Desk.is_scope_of(self, date: time.Date, readings: Inventory, scope: Scope) -> Bool {
-  calendar.day_span(@court.time_zone, date) == scope.day
-    and if @court.rules_on(date) is some(rules) {
-      scope.reach == reach_of(readings, rules)
-        and scope.control_components == rules.control_components()
-    }
-}
-
-// The readings that a day rests on, of every component or `only` of these, and their scope.
-fn Desk.readings(self, date: time.Date, only: Set<Text>? = none) -> (Inventory, Scope) {
-  claim if succeeds { calendar.day_span(@court.time_zone, date) == result.0.span }
-  claim if succeeds {
-    @is_scope_of(date, result.0, result.1)
-      and any Journal.inventory(_, scope, named) returned found {
-        found == result.0 and scope == result.1 and named == only
-      }
-  }
-
-  // A day whose rules have been removed can still lose readings.
-  day = @day_span(date)
-  rules = @court.rules_on(date) else {
-    bare = Scope { day, reach: day, control_components: Set() }
-    return (@journal.inventory(bare, only), bare)
-  }
-
-  // A failure that crosses midnight takes the controls' reach with it. Then all is read again, so
-  // that the scope is the one for the very readings that are judged.
-  var reach = day.widened(rules.margin_seconds)
-  loop {
-    scope = Scope { day, reach, control_components: rules.control_components() }
-    readings = @journal.inventory(scope, only)
-    reach = reach_of(readings, rules)
-    if reach == scope.reach { return (readings, scope) }
-  }
-}
-
-fn reach_of(readings: Inventory, rules: Rules) -> Span {
-  // No failure is set aside just because its control's readings weren't looked for.
-  spec margin = rules.margin_seconds
-  claim result.from <= readings.span.widened(margin).from
-  claim result.until >= readings.span.widened(margin).until
-  claim every control in rules.controls {
-    every failed in readings.failures(control.component) {
-      result.until >= failed.widened(margin).until
-        and (failed.size() <= 1 or result.from <= max(failed.from - 1 - margin, 0))
-    }
-  }
-
-  failures = rules.controls.flat_map(control => readings.failures(control.component))
-  controls.reach(readings.span, failures, rules.margin_seconds)
-}
-
 fn Desk.rules_on(self, date: time.Date) -> Rules {
   @court.rules_on(date) else fail refusal("the court had no rules in force on {date}")
 }
 
 // How far apart the probes were that a day is judged by.
-fn Desk.spacing(self, date: time.Date, readings: Inventory) -> Size? {
+fn Desk.spacing(self, date: time.Date, readings: DayReadings) -> Size? {
   named = @rules_on(date).components()
-  background.compute(() => readings.longest_reading(named))
+  background.compute(() => readings.inventory.longest_reading(named))
 }
 
 // What the records say about a day, given its readings and the ledger's entries.
-fn Desk.findings_text(self, date: time.Date, readings: Inventory, declared: List<Entry>) -> Text {
-  proved require calendar.day_span(@court.time_zone, date) == readings.span
+fn Desk.findings_text(self, date: time.Date, readings: DayReadings, declared: List<Entry>) -> Text {
+  proved require readings.are_of(@court, date)
 
   // A date is judged on its own seconds and rules, those entries, and each component's readings.
   claim before describe(court, named, facts) {
@@ -496,50 +446,22 @@ fn Desk.findings_text(self, date: time.Date, readings: Inventory, declared: List
       and @court.rules_on(date) == facts.rules
       and facts.ledger == declared
       and (every name in facts.rules.filing().components() {
-        facts.probed.get(name) == readings.timeline(name, facts.day)
+        facts.probed.get(name) == readings.inventory.timeline(name, facts.day)
       })
       and (every control in facts.rules.controls {
-        facts.around.failures.get(control.component) == readings.failures(control.component)
+        facts.around.failures.get(control.component)
+          == readings.inventory.failures(control.component)
       })
-      and facts.around.reach == reach_of(readings, facts.rules)
+      and facts.around.reach == day_readings.reach_of(readings.inventory, facts.rules)
       and every name in facts.rules.control_components() {
-        facts.around.states.get(name) == readings.timeline(name, facts.around.reach)
+        facts.around.states.get(name) == readings.inventory.timeline(name, facts.around.reach)
       }
   }
 
   claim if succeeds { describe returned result }
 
   (court, rules) = (@court, @rules_on(date))
-  background.compute(() => {
-    day = readings.span
-    probed = evidence_of(readings, rules.filing().components(), day)
-    reach = reach_of(readings, rules)
-    around = Around {
-      failures: Map.of(
-        rules.controls,
-        control => (control.component, readings.failures(control.component)),
-      ),
-      reach,
-      states: evidence_of(readings, rules.control_components(), reach),
-    }
-
-    describe(court, date, Facts {
-      day,
-      time_zone: court.time_zone,
-      rules,
-      probed: Frozen.of(probed),
-      around: Frozen.of(around),
-      ledger: declared,
-    })
-  })
-}
-
-fn evidence_of(readings: Inventory, components: Set<Text>, span: Span) -> Evidence {
-  claim every name in components { result.get(name) == readings.timeline(name, span) }
-
-  var evidence: Evidence = Map()
-  for component in components { evidence[component] = readings.timeline(component, span) }
-  evidence
+  background.compute(() => describe(court, date, readings.facts(court.time_zone, rules, declared)))
 }
 
 fn describe(court: Config, date: time.Date, facts: Facts) -> Text {

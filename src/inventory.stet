@@ -20,13 +20,13 @@ pub data Source { date: time.Date, component: Text }
 
 Inventory is Bytes { is_saved = true }
 
-// The readings that a day rests on: any that overlaps it, and those of its controls' components
+// A day rests on any reading that overlaps it. Its scope adds those of its controls' components
 // that overlap `reach`, which is the day and its failed probes, with their margins.
-pub data Scope { day: Span, reach: Span, control_components: Set<Text> }
+pub data Scope { reach: Span, control_components: Set<Text> }
 
 // The seconds whose readings are wanted from this file, if any are.
-pub fn Scope.span_in(self, source: Source) -> Span? {
-  span = if @control_components.has(source.component) { @reach } else { @day }
+pub fn Scope.span_in(self, day: Span, source: Source) -> Span? {
+  span = if @control_components.has(source.component) { @reach } else { day }
   if calendar.utc_dates(span).has(source.date) { span } else { none }
 }
 
@@ -36,12 +36,12 @@ spec fn Sheet.readings(self, works: Bool) -> [Span] {
 
 pub fn Sheet.is_empty(self) -> Bool { @worked.is_empty() and @failed.is_empty() }
 
-// Just the readings that are in the scope, or just those that aren't.
-pub fn Inventory.part(self, scope: Scope, is_inside: Bool) -> Inventory {
+// Just the readings that are in the day's scope, or just those that aren't.
+pub fn Inventory.part(self, day: Span, scope: Scope, is_inside: Bool) -> Inventory {
   claim every had in @sheets {
     every works: Bool {
       every seen in had.readings(works) {
-        if is_wanted(seen, scope.span_in(had.source)) == is_inside {
+        if is_wanted(seen, scope.span_in(day, had.source)) == is_inside {
           any sheet in result.sheets {
             sheet.source == had.source and sheet.readings(works).has(seen)
           }
@@ -50,7 +50,7 @@ pub fn Inventory.part(self, scope: Scope, is_inside: Bool) -> Inventory {
     }
   }
 
-  sheets = @sheets.map(sheet => sheet.part(scope.span_in(sheet.source), is_inside))
+  sheets = @sheets.map(sheet => sheet.part(scope.span_in(day, sheet.source), is_inside))
   Inventory { span: @span, sheets: sheets.filter(sheet => not sheet.is_empty()) }
 }
 

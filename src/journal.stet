@@ -40,17 +40,17 @@ pub fn Journal.add(self, component: Str, reading: Reading, detail: Str) {
   }
 }
 
-// The readings in a scope, of every component or `only` of these.
-pub fn Journal.inventory(self, scope: Scope, only: Set<Text>? = none) -> Inventory {
+// The readings in a day's scope, of every component or `only` of these.
+pub fn Journal.inventory(self, day: Span, scope: Scope, only: Set<Text>? = none) -> Inventory {
   var sheets = List<Sheet>()
   for source in @sources(utc_dates(scope.reach)) {
     if only is some(wanted) and not wanted.has(source.component) { continue }
-    span = scope.span_in(source) else continue
+    span = scope.span_in(day, source) else continue
     sheet = @sheet(source, span)
     if not sheet.is_empty() { sheets.push(sheet) }
   }
 
-  Inventory { span: scope.day, sheets }
+  Inventory { span: day, sheets }
 }
 
 // All the readings that an earlier inventory's files have now.

@@ -1,4 +1,5 @@
 import system { FakeDisk, FakeLog }
+import ./needs { State }
 
 with Fs, Disk, FileInfo, FileControl = FakeDisk.new(), Log = FakeLog.new()
 
@@ -8,16 +9,15 @@ fn add_failure(from: Instant, until: Instant) {
   Journal.open("data").add("portal", Reading { span: Span { from, until }, works: false }, "exit 7")
 }
 
-fn scope_of(from: Instant, until: Instant) -> Scope {
+fn timeline(from: Instant, until: Instant, component: Str = "portal") -> List<State> {
   day = Span { from, until }
-  Scope { day, reach: day, control_components: Set() }
+  Journal.open("data")
+    .inventory(day, Scope { reach: day, control_components: Set() })
+    .timeline(component, day)
 }
 
 fn seconds_down(from: Instant, until: Instant, component: Str = "portal") -> Int {
-  Journal.open("data")
-    .inventory(scope_of(from, until))
-    .timeline(component, Span { from, until })
-    .count(state => state is :unavailable)
+  timeline(from, until, component).count(state => state is :unavailable)
 }
 
 test "a line reads back" (from: u32, size: u16, works: Bool) {
@@ -45,10 +45,7 @@ test "a changed byte is never believed" {
   add_failure(0, 30)
   at = each(0..64)
   Fs.files[file][at] ^= 1
-  expect Journal.open("data")
-    .inventory(scope_of(0, 100))
-    .timeline("portal", Span { from: 0, until: 100 })
-    .all(state => state is :unobserved)
+  expect timeline(0, 100).all(state => state is :unobserved)
 }
 
 test "another component's lines aren't believed" {
