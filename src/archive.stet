@@ -2,59 +2,13 @@
 // its amendments. Each is a text file that's created once, and ends with its own checksum.
 // The register keeps that checksum in another folder, so that a document that's lost or replaced is
 // noticed. It's written once the document is durable, and before anyone sees the document.
-import codec
 import error
 import io
-import sha256
 import time
 import ./damage
 import ./folders { names_in }
-
-// The heading has no blank line, since one separates it from the findings.
-pub data Document { heading: Text, findings: Text }
-
-const seal_label = "SHA-256 of all the lines above: "
-
-fn Document.body(self) -> Text { "{@heading}\n\n{@findings}\n" }
-pub fn Document.checksum(self) -> Text { codec.hex(sha256.sha256(@body())) }
-pub fn Document.text(self) -> Text { "{@body()}{seal_label}{@checksum()}\n" }
-fn Document.seal(self) -> Text { "{@checksum()}\n" }
-
-// The first line of a heading. Issued documents are recognized by it, so it can never be reworded.
-pub fn title(date: time.Date, number: Int) -> Text {
-  statement = "STATEMENT OF FILING AVAILABILITY FOR {date}"
-  if number == 0 { statement } else { "AMENDMENT {number} TO THE {statement}" }
-}
-
-// The line of a heading that names an inventory begins with this, so it can't be reworded either.
-pub const inventory_label = "Inventory of readings: "
-
-// The checksum of the inventory that it rests on, or none if it's from before there were any.
-pub fn Document.inventory(self) -> Text? {
-  line = try @heading.lines().first_where(line => line.starts_with("  {inventory_label}"))
-  line.trim_prefix("  {inventory_label}")
-}
-
-// A heading's last line may begin with this, which can't be reworded either.
-pub const spacing_label = "Probes were up to "
-
-// Whether this can be the day's next document. Apart from that line, an amendment's heading ends
-// with the checksum of the document that it follows.
-fn Document.comes_after(self, earlier: [Document], date: time.Date) -> Bool {
-  if not @heading.starts_with("{title(date, earlier.size)}\n") { return false }
-  previous = earlier.last() else return true
-  @heading.cut_text("\n  {spacing_label}").0.ends_with(previous.checksum())
-}
-
-// Returns none unless the document would be written as exactly this text.
-fn parse(text: Str) -> Document? {
-  claim if result is some(document) { document.text() == text }
-
-  (heading, rest) = text.cut_text("\n\n")
-  (findings, _) = (try rest).cut_text("\n{seal_label}")
-  document = Document { heading, findings }
-  if document.text() == text { document } else { none }
-}
+import ./read_back/layout { Document }
+import ./read_back/headings { comes_after }
 
 // A folder with a file for each document. Their names differ too, so that one slip can't hit both.
 table Shelf  | extension: Str {
@@ -78,7 +32,7 @@ pub fn Archive.documents(self, date: time.Date) -> List<Document> {
   }
 
   claim if succeeds {
-    every i, document in result { document.comes_after(result[..i], date) }
+    every i, document in result { comes_after(document, result[..i], date) }
   }
 
   // None is returned unless it matched the register, or has just been entered there.
@@ -137,8 +91,8 @@ fn Archive.next_document(self, date: time.Date, earlier: [Document]) -> Document
     fail unusable(file, "was issued but is missing")
   }
 
-  document = parse(text) else fail unusable(file, "has been damaged or edited")
-  if not document.comes_after(earlier, date) {
+  document = layout.parse(text) else fail unusable(file, "has been damaged or edited")
+  if not comes_after(document, earlier, date) {
     fail unusable(file, "is another day's or number's, or doesn't follow the one before it")
   }
 
@@ -149,10 +103,14 @@ fn Archive.next_document(self, date: time.Date, earlier: [Document]) -> Document
 fn Archive.is_registered(self, date: time.Date, number: Size, document: Document) -> Bool {
   file = @file(:register, date, number)
   seal = io.read(file) catch io.Error { reason: :missing, .. } { return false }
-  if seal != document.seal().bytes { fail damage.mismatch(@file(:statements, date, number), file) }
+  if seal != seal_of(document).bytes {
+    fail damage.mismatch(@file(:statements, date, number), file)
+  }
 
   true
 }
+
+fn seal_of(document: Document) -> Text { "{document.checksum()}\n" }
 
 fn unusable(file: Path, problem: LogLine) -> error.Error {
   error.other("{file.display()} {problem}, so restore it from a backup")
@@ -175,7 +133,7 @@ pub fn Archive.issue(self, date: time.Date, number: Size, document: Document) {
 }
 
 fn Archive.register(self, date: time.Date, number: Size, document: Document) {
-  @create(:register, date, number, document.seal())
+  @create(:register, date, number, seal_of(document))
 }
 
 fn Archive.create(self, shelf: Shelf, date: time.Date, number: Size, text: Str) {

@@ -1,10 +1,14 @@
 import sim
 import system { FakeDisk, FakeLog }
+import ./read_back/headings { title }
 
 with Fs, Disk, FileInfo, FileControl = FakeDisk.new(), Log = FakeLog.new()
 
 const date = time.Date { year: 2027, month: 1, day: 6 }
 const statement_file = "data/statements/2027-01-06/statement.txt"
+
+// These documents quote the words that their own last line begins with.
+const seal_label = "SHA-256 of all the lines above: "
 
 fn numbered(number: Int) -> Document {
   previous = if number > 0 { numbered(number - 1).checksum() } else { "" }

@@ -35,7 +35,8 @@ pub fn hours(seconds: Size) -> Text {
   "{(seconds / 3600).zero_pad(2)}:{(seconds / 60 % 60).zero_pad(2)}:{(seconds % 60).zero_pad(2)}"
 }
 
-// The offset tells apart the two times that look alike when the clocks go back.
+// The offset tells apart the two times that look alike when the clocks go back. This form is
+// READ BACK from issued documents, by read_back/entry_list.stet, so it can never change.
 pub fn show(time_zone: Zone, instant: Instant) -> Text {
   time_zone.format("%F %T%:z", Moment.from_seconds(instant))
 }

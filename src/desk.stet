@@ -3,7 +3,7 @@ part desk/declaring, desk/issuing, desk/losses
 
 import semaphore
 import time
-import ./archive { Archive, Document }
+import ./archive { Archive }
 import ./background
 import ./calendar
 import ./config { Config, Line, Rules }
@@ -16,6 +16,9 @@ import ./journal { Journal }
 import ./ledger { Ledger }
 import ./probes
 import ./protocol { Answer, Declaration, Refusal, Reply, Request, refusal }
+import ./read_back/entry_list
+import ./read_back/headings
+import ./read_back/layout { Document }
 import ./tenure { Tenure }
 import ./timelines { Instant, Span }
 import ./wording
@@ -94,7 +97,7 @@ fn Desk.answer(self, request: Request, user: Int) -> Answer {
     :end(ending) => @receipt(@end(ending, user))
     :withdraw(withdrawal) =>
       @receipt(@ledger.withdraw(withdrawal.number, sign(user, withdrawal.reason)))
-    :entries => Answer { text: wording.of_entries(@court.time_zone, @ledger.entries()) }
+    :entries => Answer { text: entry_list.of_entries(@court.time_zone, @ledger.entries()) }
   }
 }
 

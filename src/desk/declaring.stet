@@ -55,7 +55,7 @@ fn Desk.end(self, request: protocol.Ending, user: Int) -> Entry {
 }
 
 fn Desk.receipt(self, entry: Entry) -> Answer {
-  Answer { text: wording.of_entries(@court.time_zone, [entry]) }
+  Answer { text: entry_list.of_entries(@court.time_zone, [entry]) }
 }
 
 fn Desk.span_of(self, declared: Declaration) -> Span {

@@ -18,7 +18,7 @@ fn Desk.preview(self, date: time.Date) -> Answer {
   _ = day_readings.day_span(@court, date)
   readings = day_readings.gather(@journal, @court, date, only: @rules_on(date).components())
   found = @findings_text(date, readings, @ledger.entries())
-  Answer { text: "{wording.preview_heading(@spacing(date, readings))}\n\n{found}" }
+  Answer { text: "{headings.of_preview(@spacing(date, readings))}\n\n{found}" }
 }
 
 // Issues the day's statement if it has none, and returns all that has been issued for it.
@@ -66,7 +66,7 @@ fn Desk.issue_statement(self, date: time.Date, user: Int) -> Answer {
   @check_settled(date, readings.scope, asked)
   document = Document {
     findings: @findings_text(date, readings, @ledger.entries()),
-    heading: wording.statement_heading(
+    heading: headings.of_statement(
       @court.time_zone,
       date,
       @keep(date, readings),
@@ -135,7 +135,7 @@ fn Desk.amend(self, date: time.Date, made: Signature) -> Answer {
   }
 
   kept = @keep(date, readings)
-  heading = wording.amendment_heading(
+  heading = headings.of_amendment(
     @court.time_zone,
     date,
     issued.size,

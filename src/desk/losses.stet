@@ -30,11 +30,11 @@ fn Desk.check_records(self, date: time.Date, document: Document, readings: DayRe
 fn Desk.lost_entries(self, date: time.Date, document: Document, declared: List<Entry>) -> Text? {
   claim if succeeds {
     (result is none)
-      == wording.lost_entries(document.findings, @court.time_zone, declared).is_empty()
+      == entry_list.lost_entries(document.findings, @court.time_zone, declared).is_empty()
   }
 
   time_zone = @court.time_zone
-  lost = background.compute(() => wording.lost_entries(document.findings, time_zone, declared))
+  lost = background.compute(() => entry_list.lost_entries(document.findings, time_zone, declared))
   if lost.is_empty() { return none }
   "records of {lost.join(", ")} have been lost since {date} was last issued, so restore the ledger, "
     + "{@ledger.file().display()}, with its seals"
@@ -42,7 +42,7 @@ fn Desk.lost_entries(self, date: time.Date, document: Document, declared: List<E
 
 // Says what to restore, if the document rests on a reading that the day no longer has.
 fn Desk.lost_readings(self, date: time.Date, document: Document, readings: DayReadings) -> Text? {
-  claim if succeeds and result is none and document.inventory() is some(cited) {
+  claim if succeeds and result is none and headings.cited_inventory(document) is some(cited) {
     Inventory.checksum(readings.inventory) returned cited
       or any split(earlier, day, scope) returned parts {
         Inventories.load(_, date, cited) returned earlier
@@ -57,7 +57,7 @@ fn Desk.lost_readings(self, date: time.Date, document: Document, readings: DayRe
       }
   }
 
-  checksum = try document.inventory()
+  checksum = try headings.cited_inventory(document)
   if checksum == background.compute(() => readings.inventory.checksum()) { return none }
 
   // If the controls, the margin or the time zone have changed, the day's scope may not have all

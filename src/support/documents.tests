@@ -1,5 +1,5 @@
 // Reads the parts of a document that staff were given.
-import ../archive { Document }
+import ../read_back/layout { Document }
 
 pub const corrected_title = "Result, with corrections by staff"
 pub const probes_alone_title = "By the probes alone"
