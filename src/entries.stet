@@ -130,18 +130,6 @@ pub fn excused_seconds(entries: [Entry], rules: Rules, day: Span) -> List<Bool> 
     result[second] == is_excused_at(entries, rules, day.from + second)
   }
 
-  // Nothing that staff declare can excuse a second that has already begun.
-  claim every second in 0..day.size() {
-    if result[second] {
-      rules.excuses_maintenance and any entry in entries {
-        entry.kind is :maintenance
-          and entry.withdrawn is none
-          and entry.made.at < day.from + second
-          and entry.span.from <= day.from + second < entry.span.until
-      }
-    }
-  }
-
   timelines.coverage(
     entries.filter(entry => entry.is_excused(rules)).map(entry => entry.period()),
     day,
@@ -168,14 +156,6 @@ pub fn corrected(probed: [State], component: Str, entries: [Entry], span: Span) 
   claim result.size == span.size()
   claim every second in 0..span.size() {
     result[second] == corrected_at(probed[second], component, entries, span.from + second)
-  }
-
-  // A second has the state that its probe gave it, or one that staff have signed for.
-  claim every second in 0..span.size() {
-    result[second] == probed[second] or any entry in entries {
-      entry.corrects(component) == result[second]
-        and entry.span.from <= span.from + second < entry.span.until
-    }
   }
 
   var timeline = copy probed

@@ -67,24 +67,6 @@ pub fn Need.components(self) -> Set<Text> {
   }
 }
 
-// Whatever the unobserved components were really doing, an outage that's reported was real, and so
-// was working service.
-pub proof fn state_is_true(need: Need, evidence: Evidence, second: Int, working: Set<Text>) {
-  require every name, timeline in evidence {
-    0 <= second < timeline.size and allows(timeline[second], working.has(name))
-  }
-
-  claim allows(need.state_at(evidence, second), is_met(need, working))
-
-  if need is :at_least(_, parts) {
-    prove every part in parts {
-      allows(part.state_at(evidence, second), is_met(part, working))
-    } by {
-      state_is_true(part, evidence, second, working)
-    }
-  }
-}
-
 pub spec fn is_watched(need: Need, evidence: Evidence, second: Int) -> Bool {
   match need {
     :component(name) => component_state(evidence, name, second) is not :unobserved

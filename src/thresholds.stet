@@ -112,6 +112,8 @@ pub fn Threshold.assess(self, day: [Second]) -> Assessment {
 }
 
 // Had the gaps been watched, nothing that was seen in them could have overturned a verdict.
+// Unlike `facts.verdict_is_true`, this is about each threshold, and gaps that are only partly
+// filled.
 pub proof fn verdict_stands(threshold: Threshold, seen: [Second], real: [Second]) {
   require real.size == seen.size
   require every i in 0..seen.size {
