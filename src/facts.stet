@@ -1,6 +1,8 @@
 // What a day is judged by, and what its findings have to say, second by second. Only claims use the
 // functions here. They call none of the code that works the findings out, apart from the court's
-// clock.
+// clock. The harm that these rules can never do is in promises.stet.
+part promises, proofs/promises
+
 import zone { Zone }
 import ./calendar
 import ./config { Rules }
@@ -162,329 +164,5 @@ pub spec fn Facts.verdict(self) -> Verdict {
     :not_reached
   } else {
     :undetermined
-  }
-}
-
-// What follows is about the harm that those rules mustn't do. A `history` has the components that
-// really worked in each second of the day, whether or not anyone saw them.
-
-pub spec fn Facts.allows(self, history: [Set<Text>]) -> Bool {
-  history.size == @day.until - @day.from and every second, working in history {
-    every name: Text { needs.allows(@component(name, second), working.has(name)) }
-  }
-}
-
-pub spec fn Facts.could_file(self, working: Set<Text>) -> Bool {
-  every service in @rules.services { needs.is_met(service.need, working) }
-}
-
-pub spec fn Facts.really_down(self, history: [Set<Text>]) -> [Bool] {
-  history.map(working => not @could_file(working))
-}
-
-pub spec fn Facts.was_reached(self, threshold: Threshold, history: [Set<Text>]) -> Bool {
-  if threshold.is_unbroken {
-    return stretches.has_outage(
-      @really_down(history),
-      @counted_seconds(threshold),
-      threshold.seconds,
-    )
-  }
-
-  downtime = range_list(0, history.size)
-    .count(second => @counts(threshold, second) and not @could_file(history[second]))
-  downtime >= threshold.seconds
-}
-
-// Nobody could file during an outage, by any substitute, and anyone could during available time.
-pub proof fn filing_is_true(facts: Facts, history: [Set<Text>], second: Int) {
-  require facts.allows(history), 0 <= second < history.size
-  claim needs.allows(facts.filing(second), facts.could_file(history[second]))
-
-  prove every service in facts.rules.services {
-    needs.allows(facts.state(service.need, second), needs.is_met(service.need, history[second]))
-  } by {
-    need_is_true(facts, service.need, history, second)
-  }
-}
-
-proof fn need_is_true(facts: Facts, need: Need, history: [Set<Text>], second: Int) {
-  require facts.allows(history), 0 <= second < history.size
-  claim needs.allows(facts.state(need, second), needs.is_met(need, history[second]))
-
-  if need is :at_least(_, parts) {
-    prove every part in parts {
-      needs.allows(facts.state(part, second), needs.is_met(part, history[second]))
-    } by {
-      need_is_true(facts, part, history, second)
-    }
-  }
-}
-
-// No lawyer is granted or denied more time by a verdict that the unobserved seconds could overturn.
-pub proof fn verdict_is_true(facts: Facts, history: [Set<Text>]) {
-  require facts.allows(history)
-  claim if facts.verdict() is not :undetermined {
-    (facts.verdict() is :reached)
-      == any threshold in facts.rules.thresholds { facts.was_reached(threshold, history) }
-  }
-
-  prove every second in 0..history.size {
-    needs.allows(facts.filing(second), facts.could_file(history[second]))
-  } by {
-    filing_is_true(facts, history, second)
-  }
-
-  prove every threshold in facts.rules.thresholds {
-    if threshold.is_unbroken and facts.verdict_of(threshold) is not :undetermined {
-      (facts.verdict_of(threshold) is :reached) == facts.was_reached(threshold, history)
-    }
-  } by {
-    spec counts = facts.counted_seconds(threshold)
-    stretches.outage_remains(
-      facts.surely_down(),
-      facts.really_down(history),
-      counts,
-      threshold.seconds,
-    )
-    stretches.outage_remains(
-      facts.really_down(history),
-      facts.possibly_down(),
-      counts,
-      threshold.seconds,
-    )
-  }
-}
-
-// Outages with working service between them never add up to an unbroken threshold: there really was
-// a time at least that long in which nobody could file.
-pub proof fn unbroken_is_true(facts: Facts, history: [Set<Text>], threshold: Threshold) {
-  require facts.allows(history), threshold.is_unbroken, facts.verdict_of(threshold) is :reached
-  claim any from: Int, until: Int {
-    0 <= from <= until <= history.size
-      and until - from >= threshold.seconds
-      and every second in from..until { not facts.could_file(history[second]) }
-  }
-
-  prove every second in 0..history.size {
-    needs.allows(facts.filing(second), facts.could_file(history[second]))
-  } by {
-    filing_is_true(facts, history, second)
-  }
-}
-
-// A lawyer who sat through one long enough outage isn't denied it, however much was excused in it.
-pub proof fn one_outage_is_enough(facts: Facts, threshold: Threshold, from: Int, until: Int) {
-  require threshold.is_unbroken, 0 <= from <= until <= facts.day.size()
-  require every second in from..until { facts.filing(second) is :unavailable }
-  require range_list(from, until).count(second => facts.counts(threshold, second))
-    >= threshold.seconds
-  claim facts.verdict_of(threshold) is :reached
-
-  prove stretches.is_outage(
-    facts.surely_down(),
-    facts.counted_seconds(threshold),
-    threshold.seconds,
-    from,
-    until,
-  )
-}
-
-// Whether a probe failed in this second, or two in a row did on either side of it, and none of them
-// was set aside.
-spec fn Facts.rests_on_seen_probes(self, name: Text, second: Int) -> Bool {
-  failures = @around.failures.get(name) else return false
-  @could_see(name, second) and any failed in failures {
-    (earlier, later) = (failed.from - 1 - @day.from, failed.until - 1 - @day.from)
-    second == later
-      or (earlier < second < later and @could_see(name, earlier) and @could_see(name, later))
-  }
-}
-
-// Whether the need fails on nothing but staff's corrections, and probes that failed with no control
-// or with one that held throughout the margin.
-pub spec fn Facts.is_seen_down(self, need: Need, second: Int) -> Bool {
-  match need {
-    :component(name) => entries.corrected_at(:unobserved, name, @ledger, @day.from + second)
-        is :unavailable
-      or (needs.component_state(@probed, name, second) is :unavailable
-        and (@rules.control_of(name) is none or @rests_on_seen_probes(name, second)))
-    :at_least(count, parts) => parts.count(part => not @is_seen_down(part, second)) < count
-  }
-}
-
-// The recorder's own blindness is never certified as an outage.
-pub proof fn outage_was_seen(facts: Facts, second: Int) {
-  require facts.filing(second) is :unavailable
-  claim any service in facts.rules.services { facts.is_seen_down(service.need, second) }
-
-  prove every service in facts.rules.services {
-    if facts.state(service.need, second) is :unavailable {
-      facts.is_seen_down(service.need, second)
-    }
-  } by {
-    failure_was_seen(facts, service.need, second)
-  }
-}
-
-proof fn failure_was_seen(facts: Facts, need: Need, second: Int) {
-  claim if facts.state(need, second) is :unavailable { facts.is_seen_down(need, second) }
-
-  match need {
-    :component(name) => entries.correction_overrides(name, facts.ledger, facts.day.from + second)
-    :at_least(_, parts) => prove every part in parts {
-      if facts.state(part, second) is :unavailable { facts.is_seen_down(part, second) }
-    } by {
-      failure_was_seen(facts, part, second)
-    }
-  }
-}
-
-spec fn only_adds_doubt(without: State, checked: State) -> Bool {
-  checked == without or (without is :unavailable and checked is :unobserved)
-}
-
-spec fn Facts.without_controls(self) -> Facts {
-  Facts { ..self, rules: Rules { ..@rules, controls: [], margin_seconds: 0 } }
-}
-
-// Controls can't give a lawyer more time, and can't be what denies it.
-pub proof fn controls_only_add_doubt(facts: Facts) {
-  spec bare = facts.without_controls()
-  claim every second in 0..facts.day.size() {
-    only_adds_doubt(bare.filing(second), facts.filing(second))
-  }
-
-  claim if facts.verdict() is :reached { bare.verdict() is :reached }
-  claim if facts.verdict() is :not_reached { bare.verdict() is :not_reached }
-
-  prove every second in 0..facts.day.size() {
-    every service in facts.rules.services {
-      only_adds_doubt(bare.state(service.need, second), facts.state(service.need, second))
-    }
-  } by {
-    need_only_gains_doubt(facts, service.need, second)
-  }
-
-  prove every threshold in facts.rules.thresholds {
-    facts.verdict_of(threshold) is :undetermined
-      or bare.verdict_of(threshold) == facts.verdict_of(threshold)
-  } by {
-    doubt_settles_nothing(bare, facts, threshold)
-  }
-}
-
-proof fn doubt_settles_nothing(bare: Facts, facts: Facts, threshold: Threshold) {
-  require bare.day == facts.day
-  require every second in 0..facts.day.size() {
-    only_adds_doubt(bare.filing(second), facts.filing(second))
-      and bare.counts(threshold, second) == facts.counts(threshold, second)
-  }
-
-  claim facts.verdict_of(threshold) is :undetermined
-    or bare.verdict_of(threshold) == facts.verdict_of(threshold)
-
-  if threshold.is_unbroken {
-    spec counts = facts.counted_seconds(threshold)
-    stretches.outage_remains(facts.surely_down(), bare.surely_down(), counts, threshold.seconds)
-    stretches.outage_remains(bare.surely_down(), bare.possibly_down(), counts, threshold.seconds)
-    stretches.outage_remains(bare.possibly_down(), facts.possibly_down(), counts, threshold.seconds)
-  }
-}
-
-proof fn need_only_gains_doubt(facts: Facts, need: Need, second: Int) {
-  spec bare = facts.without_controls()
-  claim only_adds_doubt(bare.state(need, second), facts.state(need, second))
-
-  match need {
-    :component(name) => entries.correction_overrides(name, facts.ledger, facts.day.from + second)
-    :at_least(_, parts) => prove every part in parts {
-      only_adds_doubt(bare.state(part, second), facts.state(part, second))
-    } by {
-      need_only_gains_doubt(facts, part, second)
-    }
-  }
-}
-
-// Whether these are the earlier facts, once this maintenance has been declared.
-pub spec fn Facts.adds_maintenance(self, before: Facts, entry: Entry) -> Bool {
-  entry.kind is :maintenance
-    and @ledger == before.ledger + [entry]
-    and identical(self, Facts { ..before, ledger: @ledger })
-}
-
-// Declaring maintenance hides no outage. It takes nothing from the thresholds that had happened by
-// then, and nothing at all if the maintenance had already begun.
-pub proof fn maintenance_takes_nothing_back(before: Facts, after: Facts, entry: Entry) {
-  require after.adds_maintenance(before, entry)
-  claim every second in 0..before.day.size() { after.filing(second) == before.filing(second) }
-  claim every threshold in before.rules.thresholds {
-    every second in 0..before.day.size() {
-      if before.day.from + second <= entry.made.at {
-        after.counts(threshold, second) == before.counts(threshold, second)
-      }
-    }
-  }
-
-  claim if entry.span.from <= entry.made.at { after.verdict() == before.verdict() }
-
-  prove every second in 0..before.day.size() {
-    every service in before.rules.services {
-      after.state(service.need, second) == before.state(service.need, second)
-    }
-  } by {
-    maintenance_hides_nothing(before, after, entry, service.need, second)
-  }
-
-  if entry.span.from <= entry.made.at {
-    prove after.surely_down() == before.surely_down()
-    prove after.possibly_down() == before.possibly_down()
-    prove every threshold in before.rules.thresholds {
-      after.verdict_of(threshold) == before.verdict_of(threshold)
-    } by {
-      prove after.counted_seconds(threshold) == before.counted_seconds(threshold)
-    }
-  }
-}
-
-proof fn maintenance_hides_nothing(
-  before: Facts,
-  after: Facts,
-  entry: Entry,
-  need: Need,
-  second: Int,
-) {
-  require after.adds_maintenance(before, entry)
-  claim after.state(need, second) == before.state(need, second)
-
-  if need is :at_least(_, parts) {
-    prove every part in parts { after.state(part, second) == before.state(part, second) } by {
-      maintenance_hides_nothing(before, after, entry, part, second)
-    }
-  }
-
-  if need is :component(name) and before.rules.control_of(name) is some(control) {
-    prove every near: Int { after.holds(control, near) == before.holds(control, near) } by {
-      maintenance_leaves_controls(before, after, entry, control, near)
-    }
-
-    prove every near: Int { after.could_see(name, near) == before.could_see(name, near) }
-  }
-}
-
-proof fn maintenance_leaves_controls(
-  before: Facts,
-  after: Facts,
-  entry: Entry,
-  control: Need,
-  second: Int,
-) {
-  require after.adds_maintenance(before, entry)
-  claim after.holds(control, second) == before.holds(control, second)
-
-  if control is :at_least(_, parts) {
-    prove every part in parts { after.holds(part, second) == before.holds(part, second) } by {
-      maintenance_leaves_controls(before, after, entry, part, second)
-    }
   }
 }
