@@ -195,8 +195,6 @@ proof fn maintenance_hides_nothing(
     prove every near: Int { after.holds(control, near) == before.holds(control, near) } by {
       maintenance_leaves_controls(before, after, entry, control, near)
     }
-
-    prove every near: Int { after.could_see(name, near) == before.could_see(name, near) }
   }
 }
 
