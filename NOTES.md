@@ -24,23 +24,20 @@ None.
     threshold.
 
 ## Other rules
+
+### Probes and readings
+- The time between two probes that disagree is unobserved, so an outage's edges are, up to one
+  interval at each end.
+- Nothing is assumed across a restart, or a jump of a second or more in the date. A probe during
+  which the date jumped, or that ended over 2 s after its timeout because the recorder was held up,
+  is no evidence. Nor is one that failed, if the recorder was held up for half a second of it in
+  all, counting stretches of over 0.2 s.
+- A probe's output is discarded, and whatever it started is killed when it ends.
+- The seconds of a reading that couldn't be saved are unobserved, and that's logged.
+
+### Days, controls and thresholds
 - A day runs from midnight to midnight on the court's clock, so it has 23 or 25 hours when that
   changes. The system's time zone data is used, or else a copy that's built in.
-- A reading is dated by the second in which its probe began. The time between two probes counts only
-  if they agree, so an outage's edges are unobserved, up to one interval at each end.
-- Nothing is assumed across a restart, a gap of two intervals, or a jump of a second or more in the
-  date. A probe during which the date jumped, or that ended over 2 s after its timeout because the
-  recorder was held up, is no evidence. Nor is one that failed, if the recorder was held up for half
-  a second of it in all, counting stretches of over 0.2 s.
-- A probe's output is discarded, and whatever it started is killed when it ends.
-- A second with readings that disagree, as after the clock is set back, is unobserved. So are the
-  seconds of a reading that couldn't be saved or is damaged, which is logged.
-- A statement can be issued two intervals, a timeout and 5 s after its day ends, and not before.
-  Under rules with controls that's counted from the end of their reach, and an amendment waits too.
-  So the time that a refusal gives can move on, once a failure is seen to cross midnight. Nothing is
-  issued until someone asks. A day before the first rules can't have one.
-- A component is retired if it has no probe. Rules that are in force today or later can't name one,
-  which is checked by `check` and as the daemon starts.
 - A margin with no controls has no effect, but still has to be from 0 to 3600.
 - A day's controls reach into the days on either side, by the margin. If a failed reading of a
   component with a control crosses midnight, they reach the margin past its probe there. A
@@ -49,58 +46,59 @@ None.
 - A failed reading that's longer than a second rests on a probe in the second before it, even if
   that probe's own reading is gone. Where failed readings overlap, as after the clock is set back,
   one whose probes count is enough.
-- A second that a standing correction of the component covers is never listed as set aside, whatever
-  state it gives. "By the probes alone" applies the controls, with no corrections.
-- An unbroken threshold is REACHED only by one listed outage, so unobserved time ends an outage.
-  It's NOT REACHED only if it would be even had filing been down in all of the unobserved time.
-- Unobserved time never joins two outages, even in excused maintenance. If that decides an unbroken
-  threshold, it's UNDETERMINED, though it may show 0 s unobserved, since that count leaves out
-  excused time.
-- Working service splits an outage even if it's in excused maintenance, or outside the threshold's
-  hours, as between their two turns when the clock goes back.
+- A threshold's count of unobserved seconds leaves out excused time. So an unbroken one may be
+  UNDETERMINED, and yet show 0 s unobserved.
+- Working service splits an outage even if it's outside the threshold's hours, as between their two
+  turns when the clock goes back.
 - `"unbroken": null` is refused, like any other value that isn't true or false.
+
+### Documents
+- A statement can be issued two intervals, a timeout and 5 s after its day ends, and not before.
+  Under rules with controls that's counted from the end of their reach, and an amendment waits too.
+  So the time that a refusal gives can move on, once a failure is seen to cross midnight. Nothing is
+  issued until someone asks. A day before the first rules can't have one.
 - Statements are unsigned, and in English. They give the facts for any day, even a weekend or a
   holiday. Whether a deadline moves is left to the court.
-- The heading of a preview or a new document ends by saying how far apart the probes were. That's
-  the whole length of the longest reading that overlaps the day, among the components that its
-  services and controls name. With no such reading there's no line. It's no part of the findings, so
-  it never calls for an amendment.
+- How far apart a heading says that the probes were is the whole length of the longest reading that
+  overlaps the day, among the components that its services and controls name. With no such reading
+  there's no line. It's no part of the findings, so it never calls for an amendment.
 - A preview shows the rest of today, or a future day, as unobserved. So it sets a failure aside
   until the control's readings for the margin after it are in.
 - An amendment restates the whole day, and names the SHA-256 of the document that it follows. One
   that would change nothing is refused. Editing a past day's rules also calls for one.
+
+### Entries
+- Maintenance covers all of filing. If it's declared late, none of it is excused.
+- Maintenance is refused for any component's reading that's later than the recorder's clock, even if
+  it wouldn't be excused. It's also refused if the clock goes back as it's checked.
+- Maintenance that has been ended is still listed on each day of its declared period, but an outage
+  or a gap only refers to it for the time before its new end.
+- Repeating the latest entry adds nothing, unless that has been withdrawn or ended.
+
+### Lost and damaged records
 - An issued document that's missing, damaged, replaced or in another's place stops that day's
   statements and amendments until it's restored, and for good if there's no copy.
-- A register entry that's missing is made again from its document, when the daemon starts or the day
-  is asked for. One that's damaged stops the day.
+- A register entry that's missing is also made again when the daemon starts. One that's damaged
+  stops the day.
 - A document rests on every sound reading that overlaps its day, even of a component that no rule
   names, and on its controls' readings that overlap their reach, even once the rules have changed. A
-  reading is known by its file, its seconds and its answer. One that's lost with no copy blocks that
-  day's amendments for good. Entries and previews go on.
+  reading is known by its file, its seconds and its answer.
+- An entry, ending or withdrawal is known by all that a document shows of it, in any time zone: its
+  number, period, date, user and reason. That goes for an earlier version's documents too.
+- Entries and previews go on while a day's amendments are blocked by a lost reading or entry.
+- Lost readings are reported first, even if the ledger can't be used or the day has no rules.
 - An inventory that's lost or damaged blocks amendments too, unless the day's readings, with its
   controls' in their reach, are exactly as they were. Then an amendment makes it again, once a
   damaged one has been removed.
 - A ledger that's lost, damaged, edited or older than its latest seal stops new findings and entries
   until it's restored. One that has no seal gets one when it's read or the daemon starts.
-- An entry, ending or withdrawal is known by all that a document shows of it, in any time zone: its
-  number, period, date, user and reason. That goes for an earlier version's documents too. Its loss
-  blocks only the days whose latest document lists it. Entries and previews go on.
+
+### The daemon
 - If the data folder or its lock is moved or replaced under the daemon, every request is refused
   until it's put back or the daemon is restarted. Readings go on only if a prepared folder is there.
 - A folder counts as prepared if it has the lock, which `init` makes, or any kind of record. `init`
   refuses such a folder, and one that holds anything else but lost+found. If the folder goes away in
   the middle of a write, that may land in its place, and has to be cleared out before a restart.
-- Maintenance covers all of filing, and counts toward the thresholds unless the rules excuse it. An
-  outage is listed either way. If it's declared late, none of it is excused.
-- Maintenance is refused if any component has a reading for one of its seconds that's later than the
-  recorder's clock, even if it wouldn't be excused, or if the clock goes back as it's checked.
-- A correction may override a probe, or fill time that wasn't watched, and the probes' own result is
-  shown beside it. It has to end in the past. Where two overlap, the later one wins.
-- Maintenance can be ended once, at a time inside its period, past or future. From then on it isn't
-  maintenance, and its earlier seconds keep their notice. It's still listed on each day of its
-  declared period, but an outage or a gap only refers to it for the time before its new end.
-- A withdrawn entry has no effect, but is still listed. Repeating the latest entry adds nothing,
-  unless that has been withdrawn or ended.
 - Anyone who can use the socket may use every command, and is named by their user number.
 - A request may have 64 KiB with its newline, and has 10 s to arrive. One that's longer or
   unfinished gets an error, and isn't carried out. A client that sends nothing gets no reply. A

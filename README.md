@@ -281,9 +281,12 @@ found for the components that those rules name.
 ### Readings and controls
 
 By its probes, a component is down in just the seconds that some reading says it failed and none
-says it worked. It's up in just the opposite case. A reading reaches back only to the probe before
-it, and only if that one agreed and began less than two intervals earlier. Exit codes mean what
-[Probes](#probes) says. That the running daemon records by those last two rules is only tested.
+says it worked. It's up in just the opposite case. So it's unobserved where its readings disagree, as
+they may after the clock is set back.
+
+A reading reaches back only to the probe before it, and only if that one agreed and began less than
+two intervals earlier. Exit codes mean what [Probes](#probes) says. That the running daemon records
+by these two rules is only tested.
 
 No second of an outage rests on a probe that was set aside. A failed second counts just when
 [Controls](#controls) says that it does. Otherwise it's unobserved, and it's listed as set aside
