@@ -2,8 +2,7 @@
 //
 // Nothing here is parsed again. The text that is, such as the lines of an entry, is in read_back/.
 // But the findings are compared whole with those that were issued, which is how the need for an
-// amendment is noticed. So after any change to this wording, every issued day will seem to need
-// one.
+// amendment is noticed. So after any change here, every issued day will seem to need one.
 import time
 import zone { Zone }
 import ./calendar

@@ -35,8 +35,7 @@ pub fn title_of(entry: Entry) -> Text {
   }
 }
 
-// A caller may add indented lines of its own. They aren't read back, unless they begin with a
-// label.
+// Indented lines that a caller adds aren't read back, unless they begin with a label.
 pub fn lines_of(time_zone: Zone, entry: Entry) -> List<Text> {
   from = calendar.show(time_zone, entry.span.from)
   until = calendar.show(time_zone, entry.span.until)
