@@ -55,15 +55,11 @@ test fault_after {
   "excuses_maintenance", "excuse"                  => "rules[0].excuse"
 }
 
-// Puts another set of rules before the example's, which names a component that has no probe.
-fn with_earlier_rules(since: Str) -> Text {
-  earlier = `
-    "retired": ["mainframe"],
-    "rules": [
-      {"since": "SINCE", "services": {"all": "mainframe"},
-       "thresholds": [{"from": "00:00", "until": "24:00", "seconds": 60}]},
-    `
-  example.replace(`"rules": [`, earlier.replace("SINCE", since))
+// Its first set of rules names a component that has no probe. The second begins on 2027-01-01.
+fn with_earlier_rules(since: Str, later_services: Str = `{"filing": "portal"}`) -> Text {
+  earlier = RuleSet { since, services: `{"filing": "mainframe"}` }
+  later = RuleSet { since: "2027-01-01", services: later_services }
+  Court { retired: ["mainframe"], rules: [earlier, later] }.json()
 }
 
 fn rules_since(date: Str) -> Text? {
@@ -79,9 +75,8 @@ test "a day is judged by the rules of its own date" {
 
 test "the rules come in order, and the latest have all their probes" {
   expect parsed(with_earlier_rules("2027-01-01")) fails json.Error { path: "rules[1].since", .. }
-  retired = with_earlier_rules("2020-06-01")
-    .replace(`"signer-3"]`, `"mainframe"]`)
-    .replace(`"signer-3": "switch"`, `"mainframe": "switch"`)
+  services = `{"records": "portal", "petitions": {"all": ["portal", {"any": ["mainframe"]}]}}`
+  retired = with_earlier_rules("2020-06-01", services)
   expect parsed(retired) fails json.Error { path: "rules[1]", .. }
 }
 
@@ -118,9 +113,7 @@ test "wherever rules excuse maintenance, its notice is one that the court stated
   if notice is some(value) { fields.add(`"notice_seconds": ` + "{value}, ") }
 
   (at, since) = each((0, `"since": "2020-06-01"`), (1, `"since": "2027-01-01"`))
-  source = with_earlier_rules("2020-06-01")
-    .replace(",\n      \"excuses_maintenance\": false", "")
-    .replace(since, fields + since)
+  source = with_earlier_rules("2020-06-01").replace(since, fields + since)
 
   stated = notice?.to_int()
   config = parsed(source) catch e {
