@@ -2,7 +2,7 @@ import io
 import sim
 import server/scenarios { CommandResult, main_host, power_loss, read_file, write_file }
 import ./support/courts {
-  Court, RuleSet, controlled_court, controlled_rules, database_court, database_rules, over_an_hour,
+  Court, RuleSet, controlled_court, controlled_rules, database_court, database_rules,
 }
 import ./support/disk { contents_of, lose }
 import ./support/documents { outcome }
@@ -10,8 +10,8 @@ import ./support/journal_lines { damaged }
 import ./support/march_10 { amend, correct, record, record_failure, show, with_working_day }
 import ./support/recorder { configure, printed, refused, restart_with, staff, start_recorder }
 import ./support/two_hour_outage {
-  afternoon, evening, first_file, morning, outage, reading, restore_readings, second_file,
-  with_two_hour_outage,
+  afternoon, evening, first_file, lean_court, morning, outage, reading, restore_readings,
+  second_file, with_two_hour_outage,
 }
 
 with scenarios
@@ -181,7 +181,7 @@ test "readings that are added later are no loss" {
 const early: Str = embed "golden/before-inventories.txt"
 
 test "a day whose latest document has no inventory can be amended, and then has one" {
-  with_two_hour_outage(Court { rules: [RuleSet { thresholds: [over_an_hour] }] }, _ => {
+  with_two_hour_outage(_ => {
     write_file("data/statements/2026-03-10/statement.txt", early)
     expect staff(show) == CommandResult { stdout: early }
 
@@ -221,7 +221,7 @@ test "a change of time zone is no loss, and hides none" {
   with_two_hour_outage(recorder => {
     statement = printed(show)
     recorder.signal(:kill)
-    configure(Court { time_zone: "UTC" })
+    configure(Court { ..lean_court, time_zone: "UTC" })
     _ = start_recorder()
 
     lose(second_file)
@@ -363,7 +363,7 @@ fn expect_stopped_by(problem: Str, statement: Str) {
 }
 
 test "lost readings are reported in place of a damaged ledger" {
-  with_two_hour_outage(_ => {
+  with_two_hour_outage(Court {}, _ => {
     correct("portal unavailable", "10T10:00", "10T12:00")
     statement = printed(show)
     write_file("data/ledger.json", "\{")
@@ -376,7 +376,7 @@ test "lost readings are reported in place of a damaged ledger" {
 }
 
 test "lost readings are reported even for a day that no longer has rules" {
-  with_two_hour_outage(_ => {
+  with_two_hour_outage(Court {}, _ => {
     correct("portal unavailable", "10T10:00", "10T12:00")
     statement = printed(show)
     restart_with(Court { rules: [RuleSet { since: "2026-03-11" }] })
@@ -391,7 +391,7 @@ test "lost readings are reported even for a day that no longer has rules" {
 }
 
 test "a reading that's damaged before its day is issued is only logged, and can be put back" {
-  with_two_hour_outage(recorder => {
+  with_two_hour_outage(Court {}, recorder => {
     with_damage = morning + damaged(outage) + afternoon
     write_file(first_file, with_damage)
     issued = staff(show)

@@ -3,13 +3,13 @@ import sim
 import server/scenarios { main_host, move_clock, run_command, wait }
 import ./journal { Journal }
 import ./readings { Reading }
+import ./timelines { Span }
 import ./support/courts { Court, RuleSet, court_with_notice }
 import ./support/march_10 { preview }
 import ./support/recorder {
   configure, printed, refused, set_clock, staff, start_recorder, with_court,
 }
 import ./support/two_hour_outage { restore_readings, with_two_hour_outage }
-import ./timelines { Span }
 
 with scenarios
 

@@ -1,7 +1,7 @@
 // 2026-03-10 with the portal down from 10:00 to 12:00, line by line, for tests that lose or damage
 // some of its readings.
 import server/scenarios { HostProcess, write_file }
-import ./courts { Court }
+import ./courts { Court, RuleSet, over_an_hour }
 import ./journal_lines { journal_line }
 import ./march_10 { moment }
 import ./recorder { with_court }
@@ -27,7 +27,14 @@ pub fn restore_readings() {
   write_file(second_file, evening)
 }
 
-pub fn with_two_hour_outage(court: Court = Court {}, scene: fn(HostProcess)) {
+// With fewer probes and thresholds each run is shorter, so a simulation tries more of its faults.
+pub const lean_court = Court {
+  interval_seconds: 60,
+  probes: ["portal"],
+  rules: [RuleSet { thresholds: [over_an_hour] }],
+}
+
+pub fn with_two_hour_outage(court: Court = lean_court, scene: fn(HostProcess)) {
   with_court(court, recorder => {
     restore_readings()
     scene(recorder)
